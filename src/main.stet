@@ -1,0 +1,38 @@
+// notices --listen HOST:PORT
+//
+// A broker that delivers each workplace announcement at a break in a person's tasks, while keeping
+// the warning that they asked for. README.md has the settings and the protocol.
+import cli
+import net
+import system
+import tasks
+import server/listener
+import server/saved_state
+import ./state { database }
+import ./talk
+import ./workplace { Workplace }
+
+data Options is cli.Cli {
+  listen: net.Address,  // where clients connect
+}
+
+fn run_listener(address: net.Address, workplace: Workplace) {
+  has_listened = listener.serve(
+    address.host,
+    address.port,
+    talk.options,
+    port => Console.line("listening on {address.line_with_port(port)}"),
+    connection => talk.handle_connection(edit connection, workplace),
+    (_, _) => {},
+  )
+  if not has_listened { tasks.quit(1) }
+}
+
+fn main() {
+  system.private_file_modes()  // so that this machine's other users can't read the plans
+  options = cli.read<Options>("notices")
+  workplace = Workplace.from_settings()
+  with saved_state.Store = database.open() {
+    database.upkeep().run(() => run_listener(options.listen, workplace))
+  }
+}

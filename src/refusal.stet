@@ -1,0 +1,16 @@
+// Why a request was refused. The client gets "ERR", the case's name and its explanation.
+
+pub table Refusal  | explanation: Str {
+  unknown          | "That is not a command that you can send."
+  token            | "Begin with HELLO and your token."
+  usage            | "A part of the command is missing or out of place."
+  time             | "Write a time as 14:00 or 2027-03-01T14:00."
+  clocks           | "The clocks change at that time. Add the date and the offset from UTC."
+  period           | "Write a period as 14:00..15:00, with the end after the start."
+  warning          | "Write the warning as 30m, 2h or 1d."
+  text             | "The text is empty, is too long, or has a control character."
+  order            | "Each task or break has to start at or after the end of the one before it."
+  too_many_entries | "The plan has too many tasks and breaks."
+  unsaved          | "That could not be saved. Try again later."
+  unsure           | "That may or may not have been saved. Check before you send it again."
+}

@@ -1,0 +1,38 @@
+// Reads and writes times as the clock on the workplace's wall shows them.
+import time
+import zone { Zone }
+import ./refusal { Refusal }
+
+pub data WallClock { zone: read Zone, now: Moment }
+
+// Reads "14:00..15:00", or just a start. Without a date, a start is today and an end is on the
+// start's day.
+pub fn WallClock.parse_period(self, text: Str) -> (Moment, Moment?) {
+  (first, second) = text.cut_text("..")
+  start = @parse_time(first)
+  end = WallClock { zone: @zone, now: start }.parse_time(second else return (start, none))
+  if end <= start { fail Refusal.period }
+  (start, end)
+}
+
+pub fn WallClock.parse_time(self, text: Str) -> Moment {
+  found = if time.TimeOfDay.parse(text) is some(time_of_day) {
+    @zone.to_moment(zone.LocalTime { date: @today(), time: time_of_day })
+  } else {
+    parsed = zone.parse_iso8601(text) else fail Refusal.time
+    parsed.moment_in(@zone)
+  }
+
+  // A guess at a time that's skipped or repeated could cost someone an hour of warning.
+  :unique(moment) = found else fail Refusal.clocks
+  moment
+}
+
+pub fn WallClock.show(self, moment: Moment) -> Text {
+  local = @zone.to_local(moment)
+  date = if local.date == @today() { "" } else { "%a %-d %b %Y " }
+  seconds = if local.time.second == 0 { "" } else { ":%S" }
+  @zone.format("{date}%H:%M{seconds}", moment)
+}
+
+fn WallClock.today(self) -> time.Date { @zone.to_local(@now).date }
