@@ -24,9 +24,23 @@ fn respond(name: Str, request: EmployeeRequest, clock: WallClock) -> Text {
       database.change(rules.no_caller(), (state, _) => state.plans.put(name, plan))
       "OK\n"
     }
+    :done => {
+      title = database.change(
+        rules.no_caller(),
+        (state, tx) => state.plan_to_edit(name).finish_task(tx.now),
+      )
+      "OK {title}\n"
+    }
+    :overrun(until) => {
+      title = database.change(
+        rules.no_caller(),
+        (state, tx) => state.plan_to_edit(name).overrun(until, tx.now),
+      )
+      "OK {title}\n"
+    }
     :show => {
       plan = database.state().plan_of(name)
-      wording.timetable(plan.warning, plan.entries, clock) + "OK\n"
+      wording.timetable(plan.warning, plan.remaining(clock.now), clock) + "OK\n"
     }
   }
 }

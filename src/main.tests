@@ -1,5 +1,5 @@
 // These tests run the real main on a simulated network, disk and clock, from just after 09:00.
-import server/scenarios { checkpoint, close, power_loss, send_sigterm, start, write_bytes }
+import server/scenarios { checkpoint, close, power_loss, send_sigterm, start, wait, write_bytes }
 
 with scenarios
 
@@ -62,6 +62,19 @@ test "a plan is its owner's alone, and survives a power failure" {
       ENTRY 10:45 to 12:00 Scanning
       OK
       """
+  })
+}
+
+test "an overrun moves the rest of the plan, and DONE ends the task" {
+  with_server(() => {
+    start_work("ann", "PLAN 30m | task 09:00..09:05 Post | break 09:05..09:15 Tea")
+    expect send("ann", "OVERRUN 09:20") == "OK Post"
+    expect send("ann", "SHOW").contains("ENTRY 09:20 to 09:30 Tea (break)")
+
+    wait(8m)
+    expect send("ann", "DONE") == "OK Post"
+    expect send("ann", "SHOW") == "WARNING 30 minutes\nENTRY 09:08 to 09:18 Tea (break)\nOK"
+    expect send("ann", "DONE") == "ERR no_task No task is under way."
   })
 }
 

@@ -7,7 +7,7 @@ import ./wall_clock { WallClock }
 // This has room for the largest plan.
 pub const max_line_size = 32 << 10
 
-pub type EmployeeRequest = set_plan(Plan) | show
+pub type EmployeeRequest = set_plan(Plan) | done | overrun(until: Moment) | show
 
 // Returns the token.
 pub fn parse_hello(line: [u8]) -> Str? { (try (try line.utf8()).strip_prefix("HELLO ")).trim() }
@@ -15,8 +15,10 @@ pub fn parse_hello(line: [u8]) -> Str? { (try (try line.utf8()).strip_prefix("HE
 pub fn parse_employee_request(line: [u8], clock: WallClock) -> EmployeeRequest {
   match first_word(line.utf8() else fail Refusal.unknown) {
     ("PLAN", rest) => :set_plan(parse_plan(rest, clock))
+    ("DONE", "") => :done
+    ("OVERRUN", until) => :overrun(clock.parse_time(until))
     ("SHOW", "") => :show
-    ("SHOW", _) => fail Refusal.usage
+    ("DONE" | "SHOW", _) => fail Refusal.usage
     else => fail Refusal.unknown
   }
 }

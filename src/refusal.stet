@@ -11,6 +11,8 @@ pub table Refusal  | explanation: Str {
   text             | "The text is empty, is too long, or has a control character."
   order            | "Each task or break has to start at or after the end of the one before it."
   too_many_entries | "The plan has too many tasks and breaks."
+  no_task          | "No task is under way."
+  past             | "That time has already passed."
   unsaved          | "That could not be saved. Try again later."
   unsure           | "That may or may not have been saved. Check before you send it again."
 }

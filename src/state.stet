@@ -2,6 +2,7 @@
 import server/saved_state
 import server/store
 import ./plan { Plan }
+import ./refusal { Refusal }
 
 pub type State { pub plans: store.Table<Text, Plan> = store.Table() }
 pub State is store.Tables
@@ -14,3 +15,8 @@ pub State is saved_state.Stored {
 
 // Someone who hasn't sent a plan has no tasks, and has asked for no warning.
 pub fn State.plan_of(self, name: Str) -> Plan { @plans.get(name) else Plan {} }
+
+pub fn State.plan_to_edit(edit self, name: Str) -> edit Plan fails Refusal {
+  edit plan = @plans.get_to_edit(name) else fail Refusal.no_task
+  plan
+}
