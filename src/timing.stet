@@ -1,0 +1,101 @@
+// Chooses the moment at which a person is given a notice. A choice is never saved. It's made again
+// from the plan as it stands, which is how an overrun or an early finish revises it.
+import ./plan { Plan }
+
+// A notice that can't wait for a break goes out this much early, so that the time it takes to
+// arrive doesn't come out of the warning.
+const sending_margin = 5s
+
+// Someone who has just finished a task is between tasks for this long, even if the next is due.
+const changeover = 10s
+
+pub type Occasion = preferred_break | between_tasks | during_task
+pub data Choice { at: Moment, occasion: Occasion }
+
+// The parts of a plan that timing depends on. They're worked out once for all of a person's
+// notices.
+pub type Outlook {
+  pub readonly now: Moment,
+  pub readonly warning: Duration,
+  next_break: Moment?,  // the first moment, from now on, of a preferred break
+  next_gap: Moment,     // the first moment, from now on, that isn't in the middle of a task
+}
+
+pub fn Outlook.new(plan: Plan, now: Moment) -> Outlook {
+  expected = plan.expected(now)
+  next_break = expected.first_where(entry => entry.kind is :preferred_break and now < entry.end)
+  task = expected.first_where(entry => entry.kind is :task and entry.start <= now < entry.end)
+  is_changing_over = plan.last_done is some(done) and done.is_within_last(changeover, now)
+  Outlook {
+    now,
+    warning: plan.warning,
+    next_break: next_break.map(entry => max(entry.start, now)),
+    next_gap: if is_changing_over { now } else { task?.end else now },
+  }
+}
+
+// Chooses for a change that takes effect at `effect`.
+pub fn Outlook.choose(self, effect: Moment) -> Choice {
+  last_chance = max(effect - @warning - sending_margin, @now)
+  if @next_break is some(start) and start <= last_chance {
+    Choice { at: start, occasion: :preferred_break }
+  } else if @next_gap <= last_chance {
+    Choice { at: @next_gap, occasion: :between_tasks }
+  } else {
+    Choice { at: last_chance, occasion: :during_task }
+  }
+}
+
+// ## What people can rely on
+
+// A notice waits only while the whole warning can still be given, with five seconds to spare.
+pub proof fn waiting_never_costs_warning(plan: Plan, now: Moment, effect: Moment) {
+  spec at = Outlook(plan, now).choose(effect).at
+
+  claim at >= now
+  claim if at > now { effect - at >= plan.warning + 5s }
+}
+
+// A notice isn't sent in the middle of a task, or planned for one, if it could wait any longer.
+pub proof fn no_needless_interruption(plan: Plan, now: Moment, effect: Moment) {
+  spec at = Outlook(plan, now).choose(effect).at
+  spec could_wait = effect - at > plan.warning + 5s
+  spec has_just_finished = plan.last_done is some(done) and done <= now <= done + 10s
+
+  claim every entry in plan.expected(now) {
+    if entry.kind is :task and could_wait and not has_just_finished {
+      not (entry.start < at < entry.end)
+    }
+  }
+}
+
+// If a preferred break comes in time, the notice is sent in one, and in the first.
+pub proof fn preferred_breaks_come_first(plan: Plan, now: Moment, effect: Moment) {
+  spec at = Outlook(plan, now).choose(effect).at
+  spec latest = effect - plan.warning - 5s
+  spec is_in_a_break = any entry in plan.expected(now) {
+    entry.kind is :preferred_break and entry.start <= at <= entry.end
+  }
+
+  claim every entry in plan.expected(now) {
+    if entry.kind is :preferred_break and now < entry.end and max(entry.start, now) <= latest {
+      is_in_a_break and at <= max(entry.start, now)
+    }
+  }
+}
+
+// If the end of any task comes in time, the notice isn't planned for the middle of one.
+pub proof fn any_break_beats_interrupting(plan: Plan, now: Moment, effect: Moment) {
+  spec at = Outlook(plan, now).choose(effect).at
+  spec latest = effect - plan.warning - 5s
+  spec has_just_finished = plan.last_done is some(done) and done <= now <= done + 10s
+  spec ends_in_time = any entry in plan.expected(now) {
+    entry.kind is :task and now < entry.end and entry.end <= latest
+  }
+
+  claim every entry in plan.expected(now) {
+    if entry.kind is :task and ends_in_time and not has_just_finished {
+      not (entry.start < at < entry.end)
+    }
+  }
+}
