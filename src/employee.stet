@@ -1,46 +1,140 @@
-// Serves an employee who has signed in.
+// Serves an employee who has signed in: answers their requests, and sends each notice when it's
+// due.
 import server/listener
 import server/rules
+import ./announcement { Id, Receipt }
 import ./protocol { EmployeeRequest }
-import ./state { database }
+import ./pulse
+import ./refusal { Refusal }
+import ./state { database, State }
 import ./talk
+import ./timing { Outlook }
 import ./wall_clock { WallClock }
 import ./wording
 import ./workplace { Workplace }
 
+// How long notices wait for a new connection's first request, which may be the day's plan.
+const time_to_send_plan = 2s
+
+type Session {
+  name: Text,
+  silent_since: Moment?,           // when the person signed in, if they have sent nothing since
+  sent: Map<Id, Receipt> = Map(),  // what this connection has sent, and is still unconfirmed
+}
+
 pub fn serve(edit connection: listener.Connection, name: Str, workplace: Workplace) {
+  var session = Session { name, silent_since: Clock.now() }
   loop {
-    connection.mark_idle()
-    line = connection.read_line(protocol.max_line_size)
+    line = session.deliver_then_wait(edit connection, workplace) else continue
+    session.silent_since = none
     clock = workplace.clock()
-    reply = talk.answer(() => respond(name, protocol.parse_employee_request(line, clock), clock))
+    reply = talk.answer(() => session.respond(protocol.parse_employee_request(line, clock), clock))
     connection.send(reply)
   }
 }
 
-fn respond(name: Str, request: EmployeeRequest, clock: WallClock) -> Text {
+// Returns the next line, or none as soon as another notice may be due.
+fn Session.deliver_then_wait(
+  edit self,
+  edit connection: listener.Connection,
+  workplace: Workplace,
+) -> List<u8>? {
+  name = copy @name
+  (plan, owed, next_due) = {
+    state = database.state()
+    (state.plan_of(name), state.owed_to(name), @deliver(edit connection, state, workplace.clock()))
+  }
+
+  news = database.watch(
+    state => state.plan_of(name) != plan or state.owed_to(name) != owed
+  ) catch _ {
+    fail listener.EndReason.aborted
+  }
+
+  connection.mark_idle()
+  connection.read_line_or(
+    protocol.max_line_size,
+    pulse.key,
+    () => news.is_due() or (next_due is some(moment) and moment <= Clock.now()),
+  )
+}
+
+// Sends the notices that are due, and returns when the next one will be.
+fn Session.deliver(
+  edit self,
+  edit connection: listener.Connection,
+  state: State,
+  clock: WallClock,
+) -> Moment? {
+  if @silent_since is some(since) and since <= clock.now < since + time_to_send_plan {
+    return since + time_to_send_plan
+  }
+
+  owed = Set.of(state.owed_to(@name))
+  @sent.retain((id, _) => owed.has(id))
+  outlook = Outlook(state.plan_of(@name), clock.now)
+  var waiting = List<Moment>()
+  for id in owed {
+    if @sent.has(id) { continue }
+    announcement = state.announcement(id)
+    if announcement.lapses() <= clock.now { continue }
+
+    choice = outlook.choose(announcement.period.start)
+    if choice.at > clock.now {
+      waiting.push(choice.at)
+    } else {
+      @send(
+        edit connection,
+        id,
+        wording.notice(id, announcement, choice, outlook.warning, clock),
+        outlook.warning,
+      )
+    }
+  }
+
+  waiting.min()
+}
+
+fn Session.send(
+  edit self,
+  edit connection: listener.Connection,
+  id: Id,
+  text: Str,
+  warning: Duration,
+) {
+  connection.send(text)
+  connection.flush()
+  @sent[id] = Receipt { sent: Clock.now(), warning }
+}
+
+fn Session.respond(self, request: EmployeeRequest, clock: WallClock) -> Text {
   match request {
     :set_plan(plan) => {
-      database.change(rules.no_caller(), (state, _) => state.plans.put(name, plan))
+      database.change(rules.no_caller(), (state, _) => state.plans.put(@name, plan))
       "OK\n"
     }
     :done => {
       title = database.change(
         rules.no_caller(),
-        (state, tx) => state.plan_to_edit(name).finish_task(tx.now),
+        (state, tx) => state.plan_to_edit(@name).finish_task(tx.now),
       )
       "OK {title}\n"
     }
     :overrun(until) => {
       title = database.change(
         rules.no_caller(),
-        (state, tx) => state.plan_to_edit(name).overrun(until, tx.now),
+        (state, tx) => state.plan_to_edit(@name).overrun(until, tx.now),
       )
       "OK {title}\n"
     }
     :show => {
-      plan = database.state().plan_of(name)
+      plan = database.state().plan_of(@name)
       wording.timetable(plan.warning, plan.remaining(clock.now), clock) + "OK\n"
+    }
+    :got(id) => {
+      receipt = @sent.get(id) else fail Refusal.no_such_notice
+      database.change(rules.no_caller(), (state, _) => state.confirm(id, @name, receipt))
+      "OK\n"
     }
   }
 }

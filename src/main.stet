@@ -8,6 +8,7 @@ import system
 import tasks
 import server/listener
 import server/saved_state
+import ./pulse
 import ./state { database }
 import ./talk
 import ./workplace { Workplace }
@@ -24,6 +25,7 @@ fn run_listener(address: net.Address, workplace: Workplace) {
     port => Console.line("listening on {address.line_with_port(port)}"),
     connection => talk.handle_connection(edit connection, workplace),
     (_, _) => {},
+    background: pulse.run,
   )
   if not has_listened { tasks.quit(1) }
 }

@@ -1,5 +1,8 @@
 // These tests run the real main on a simulated network, disk and clock, from just after 09:00.
-import server/scenarios { checkpoint, close, power_loss, send_sigterm, start, wait, write_bytes }
+import server/scenarios {
+  checkpoint, close, move_clock, power_loss, send_sigterm, start, wait, write_bytes,
+}
+import ./helpers { at }
 
 with scenarios
 
@@ -16,6 +19,7 @@ fn with_server(scenario: fn()) {
       "127.0.0.1:8090",
       "TZ=UTC",
       "EMPLOYEES=ann:{token("ann")},bo:{token("bo")}",
+      "SUPERVISORS=sam:{token("sam")},sue:{token("sue")}",
     ],
     scenario,
   )
@@ -25,6 +29,16 @@ fn with_server(scenario: fn()) {
 fn send(connection: Str, line: Str) -> Text {
   write_bytes(connection, "{line}\n", 1s).bytes().utf8_lossy().trim_end()
 }
+
+// Returns the next lines that the server sends by itself, if any come in time.
+fn listen(connection: Str, limit: Duration = 3s) -> Text {
+  write_bytes(connection, "", limit).bytes().utf8_lossy().trim_end()
+}
+
+fn time_now() -> Moment { Moment.from_ms(checkpoint().at) }
+
+// Moves the clock on, which is much cheaper than simulating each second.
+fn skip_to(time_of_day: Str) { move_clock(at(time_of_day) - time_now()) }
 
 // Opens a connection with the person's name, and returns what comes after the greeting.
 fn sign_in(name: Str) -> Text {
@@ -42,6 +56,18 @@ fn reconnect(name: Str) -> Text {
 fn start_work(name: Str, plan: Str) {
   expect sign_in(name) == ""
   expect send(name, plan) == "OK"
+}
+
+// Publishes a change as Sam, and returns the last line of the reply.
+fn publish(change: Str) -> Text { send("sam", "CHANGE {change}").lines().last() else "" }
+
+// Runs a scenario in which Ann has started her morning, Sam is connected and Bo isn't.
+fn with_morning(scenario: fn()) {
+  with_server(() => {
+    start_work("ann", morning)
+    expect sign_in("sam") == ""
+    scenario()
+  })
 }
 
 // ## Signing in, and plans
@@ -104,5 +130,102 @@ test "a shutdown doesn't wait for people who are listening" {
     send_sigterm()
     expect since.exit_codes() == [0]
     expect checkpoint().at - since.at < 1000
+  })
+}
+
+// ## Delivering notices
+
+test "a notice waits for the preferred break, however long the task before it overruns" {
+  with_morning(() => {
+    expect publish("ann 11:30..11:45 The team meets in room 2.") == "OK 1"
+    skip_to("10:00")
+    expect send("ann", "DONE") == "OK Post"
+    skip_to("10:29:59")
+    expect listen("ann") == ""
+    skip_to("10:40")
+    expect listen("ann") == ""
+    expect send("ann", "DONE") == """
+      OK Filing
+      NOTICE 1 from sam, published at 09:00
+      WHAT The team meets in room 2.
+      WHEN 11:30 to 11:45
+      WHY You are on a break.
+      END 1
+      """
+  })
+}
+
+test "after an early finish, the notice comes when the break starts" {
+  with_morning(() => {
+    start_work("bo", "PLAN 5m | task 09:00..09:30 Post | break 09:30..09:45 Tea")
+    expect publish("bo 11:00 Use the back door.") == "OK 1"
+    expect send("bo", "DONE") == "OK Post"
+    skip_to("09:29:56")
+    expect listen("bo") == ""
+    expect listen("bo").contains("WHEN 11:00 onward")
+  })
+}
+
+test "when an overrun pushes the break too late, the notice moves up to the end of a task" {
+  with_morning(() => {
+    expect publish("ann 11:05 Use the back door.") == "OK 1"
+    skip_to("10:10")
+    expect listen("ann") == ""
+    expect send("ann", "DONE").contains("WHY You are between tasks.")
+  })
+}
+
+test "a task that overruns is interrupted at the last moment that keeps the warning" {
+  with_morning(() => {
+    expect publish("ann 11:05 Use the back door.") == "OK 1"
+    skip_to("10:34:40")
+    expect listen("ann", 1m).contains("WHY Waiting for a break would give you less warning")
+    expect at("10:34:55") <= time_now() < at("10:35")
+  })
+}
+
+test "a late change goes at once, to its recipients alone, while other notices still wait" {
+  with_morning(() => {
+    start_work("bo", "PLAN 5m")
+    expect publish("ann 11:30 Use the back door.") == "OK 1"
+    expect publish("ann 09:10 The lift stops.") == "OK 2"
+    notice = listen("ann", 10ms)
+    expect notice.starts_with("NOTICE 2 ") and notice.ends_with("so it could not wait.\nEND 2")
+    expect listen("ann") == "" and listen("bo") == ""
+  })
+}
+
+test "a notice is sent on each new connection until it's confirmed" {
+  with_morning(() => {
+    expect publish("* 11:30 Use the back door.") == "OK 1"
+    expect sign_in("bo") == "" and listen("bo").starts_with("NOTICE 1 ")
+    expect listen("bo") == ""
+    expect reconnect("bo") == "" and listen("bo").starts_with("NOTICE 1 ")
+    expect send("bo", "GOT 1") == "OK"
+    expect reconnect("bo") == "" and listen("bo") == ""
+
+    // Ann hasn't been sent hers yet.
+    expect send("ann", "GOT 1").starts_with("ERR no_such_notice ")
+  })
+}
+
+test "the plan that someone connects with times the notices that were waiting" {
+  with_morning(() => {
+    expect publish("bo 11:30 Use the back door.") == "OK 1"
+    start_work("bo", morning)
+    expect listen("bo") == ""
+  })
+}
+
+test "a repeated change is one notice, and a faulty one is none" {
+  with_morning(() => {
+    expect publish("bo,ann,bo 11:30 Use the back door.") == "OK 1"
+    expect publish("* 11:30 Use the back door.") == "OK 1"
+    expect publish("bo,eve 11:30 Hello.").starts_with("ERR no_such_person ")
+    expect publish("bo 08:00..08:30 Hello.").starts_with("ERR past ")
+    expect publish("bo 11:30 Hello.\rEND 2").starts_with("ERR text ")
+    expect send("ann", "CHANGE bo 11:30 Go home.").starts_with("ERR unknown ")
+    expect send("sam", "SHOW").starts_with("ERR unknown ")
+    expect sign_in("bo") == "" and listen("bo").count("NOTICE") == 1
   })
 }

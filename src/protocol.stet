@@ -1,5 +1,6 @@
 // Parses a line into a request. README.md lists the commands.
 import time
+import ./announcement { Id, Message, Period }
 import ./plan { Entry, Kind, Plan, Title, Warning }
 import ./refusal { Refusal }
 import ./wall_clock { WallClock }
@@ -7,7 +8,9 @@ import ./wall_clock { WallClock }
 // This has room for the largest plan.
 pub const max_line_size = 32 << 10
 
-pub type EmployeeRequest = set_plan(Plan) | done | overrun(until: Moment) | show
+pub type EmployeeRequest = set_plan(Plan) | done | overrun(until: Moment) | show | got(Id)
+pub type SupervisorRequest = | change(Audience, Period, Message)
+pub type Audience = everyone | only(List<Text>)
 
 // Returns the token.
 pub fn parse_hello(line: [u8]) -> Str? { (try (try line.utf8()).strip_prefix("HELLO ")).trim() }
@@ -18,10 +21,31 @@ pub fn parse_employee_request(line: [u8], clock: WallClock) -> EmployeeRequest {
     ("DONE", "") => :done
     ("OVERRUN", until) => :overrun(clock.parse_time(until))
     ("SHOW", "") => :show
+    ("GOT", id) => :got(parse_id(id))
     ("DONE" | "SHOW", _) => fail Refusal.usage
     else => fail Refusal.unknown
   }
 }
+
+pub fn parse_supervisor_request(line: [u8], clock: WallClock) -> SupervisorRequest {
+  match first_word(line.utf8() else fail Refusal.unknown) {
+    ("CHANGE", rest) => {
+      (audience, details) = first_word(rest)
+      (period, message) = first_word(details)
+      (start, end) = clock.parse_period(period)
+      :change(parse_audience(audience), Period { start, end }, parse_message(message))
+    }
+    else => fail Refusal.unknown
+  }
+}
+
+fn parse_id(text: Str) -> Id { text.to_int() else fail Refusal.usage }
+
+fn parse_audience(text: Str) -> Audience {
+  if text == "*" { :everyone } else { :only(text.split(',').map(name => copy name)) }
+}
+
+fn parse_message(text: Str) -> Message { Message.of(printable(text)) else fail Refusal.text }
 
 // Reads "30m | task 09:00..10:30 Sort the post | break 10:30..10:45 Tea".
 fn parse_plan(text: Str, clock: WallClock) -> Plan {

@@ -13,6 +13,8 @@ pub table Refusal  | explanation: Str {
   too_many_entries | "The plan has too many tasks and breaks."
   no_task          | "No task is under way."
   past             | "That time has already passed."
+  no_such_person   | "One of those names is not an employee's."
+  no_such_notice   | "You have no open notice with that number."
   unsaved          | "That could not be saved. Try again later."
   unsure           | "That may or may not have been saved. Check before you send it again."
 }

@@ -1,17 +1,55 @@
 // The saved data, and the rules that every change to it has to follow.
 import server/saved_state
 import server/store
+import ./announcement { Announcement, Id, Receipt }
 import ./plan { Plan }
 import ./refusal { Refusal }
 
-pub type State { pub plans: store.Table<Text, Plan> = store.Table() }
+// One announcement on its way to one person. Writing to a socket doesn't show that anyone got it,
+// so it's owed until the person confirms it.
+pub data Delivery { receipt: Receipt? = none }
+
+data AnnouncementIndexes { author: store.Index<Text> }
+data DeliveryIndexes { owed_to: store.Index<Text> }
+
+AnnouncementIndexes is store.Indexes<Id, Announcement> {
+  fn add_keys(edit self, _id: Id, announcement: Announcement) { @author.add(announcement.author) }
+}
+
+DeliveryIndexes is store.Indexes<(Id, Text), Delivery> {
+  fn add_keys(edit self, key: (Id, Text), delivery: Delivery) {
+    if delivery.receipt is none { @owed_to.add(key.1) }
+  }
+}
+
+pub type State {
+  pub plans: store.Table<Text, Plan> = store.Table(),
+  announcements: store.Table<Id, Announcement, store.InMemory, AnnouncementIndexes> = store.Table(),
+  deliveries: store.Table<(Id, Text), Delivery, store.InMemory, DeliveryIndexes> = store.Table(),
+  last_id: Id = 0,
+}
+
 pub State is store.Tables
 
 pub const database = saved_state.Database<State>.new()
 
 pub State is saved_state.Stored {
-  fn rules(_before: State, _after: State, edit _tx: saved_state.Tx) {}
+  // This runs after every change, and nothing is saved if a rule is broken.
+  fn rules(before: State, after: State, edit tx: saved_state.Tx) {
+    tx.guard_rule(
+      "an announcement is never reworded or lost",
+      after.announcements.all_old_rows(before.announcements, _ => false),
+    )
+
+    deliveries_last = after.deliveries.all_changes(before.deliveries, (_, earlier, later) => {
+      later is some(delivery) and (earlier?.receipt is none or earlier?.receipt == delivery.receipt)
+    })
+
+    tx.guard_rule("a delivery is never lost, and its receipt never changes", deliveries_last)
+  }
 }
+
+// ## Plans
 
 // Someone who hasn't sent a plan has no tasks, and has asked for no warning.
 pub fn State.plan_of(self, name: Str) -> Plan { @plans.get(name) else Plan {} }
@@ -19,4 +57,46 @@ pub fn State.plan_of(self, name: Str) -> Plan { @plans.get(name) else Plan {} }
 pub fn State.plan_to_edit(edit self, name: Str) -> edit Plan fails Refusal {
   edit plan = @plans.get_to_edit(name) else fail Refusal.no_task
   plan
+}
+
+// ## Announcements
+
+pub fn State.announcement(self, id: Id) -> Announcement {
+  @announcements.get(id) else panic("the id came from this State")
+}
+
+pub fn State.published_by(self, author: Str) -> List<Id> {
+  @announcements.all_with_key(it => it.author, author).keys()
+}
+
+// Repeating a change returns its first id, so a supervisor who lost the reply can send it again
+// without disturbing anyone twice. The recipients have to be sorted.
+pub fn State.publish(edit self, announcement: Announcement, recipients: [Text]) -> Id {
+  if announcement.lapses() <= announcement.published { fail Refusal.past }
+  for id in @published_by(announcement.author) {
+    repeated = Announcement { ..@announcement(id), published: announcement.published }
+    if repeated == announcement and @recipients(id) == recipients { return id }
+  }
+
+  @last_id += 1
+  @announcements.insert(@last_id, announcement)
+  for name in recipients { @deliveries.insert((@last_id, name), Delivery {}) }
+  @last_id
+}
+
+// ## Deliveries
+
+pub fn State.recipients(self, id: Id) -> List<Text> {
+  @deliveries.all().under(id).keys().map(key => key.1)
+}
+
+pub fn State.owed_to(self, name: Str) -> List<Id> {
+  @deliveries.all_with_key(it => it.owed_to, name).keys().map(key => key.0)
+}
+
+// If a person has two devices, the first to confirm is the one that counts.
+pub fn State.confirm(edit self, id: Id, name: Str, receipt: Receipt) {
+  is_known =
+    @deliveries.update((id, name), delivery => { delivery.receipt = delivery.receipt else receipt })
+  if not is_known { fail Refusal.no_such_notice }
 }

@@ -1,10 +1,12 @@
 // What all connections have in common: signing in, and refusals.
 import error
-import server/auth_throttle
+import net
+import server/auth_throttle { verify_token_text }
 import server/listener
 import ./employee
 import ./protocol
 import ./refusal { Refusal }
+import ./supervisor
 import ./wording
 import ./workplace { Workplace }
 
@@ -17,16 +19,30 @@ pub const options: listener.Options = listener.Options {
   memory_per_connection: 256 << 10,
 }
 
+type Role = employee | supervisor
+
 pub fn handle_connection(edit connection: listener.Connection, workplace: Workplace) {
   connection.mark_idle()
   line = connection.read_line(max_hello_size)
   token = protocol.parse_hello(line) else return connection.send(wording.refusal(:token))
-  :valid(name) = auth_throttle.verify_token_text(connection.socket, token, workplace.employees)
+  (role, name) = identify(connection.socket, token, workplace)
     else return connection.send(wording.refusal(:token))
 
   connection.idle_timeout = forever  // People who have signed in mostly listen.
-  connection.send("OK employee {name}\n")
-  employee.serve(edit connection, name, workplace)
+  connection.send("OK {role.name} {name}\n")
+  match role {
+    :employee => employee.serve(edit connection, name, workplace)
+    :supervisor => supervisor.serve(edit connection, name, workplace)
+  }
+}
+
+fn identify(socket: net.Conn, token: Str, workplace: Workplace) -> (Role, Text)? {
+  if verify_token_text(socket, token, workplace.employees) is :valid(name) {
+    return (:employee, name)
+  }
+
+  :valid(name) = verify_token_text(socket, token, workplace.supervisors) else return none
+  (:supervisor, name)
 }
 
 // Returns the reply to a request, or says why there's none. The connection stays open either way,

@@ -1,13 +1,53 @@
 // The lines that the broker sends. Each begins with a keyword for programs, and goes on in plain,
 // literal words for people.
+import ./announcement { Announcement, Id, Period }
 import ./plan { Entry }
 import ./refusal { Refusal }
+import ./timing { Choice }
 import ./wall_clock { WallClock }
 
 pub fn refusal(reason: Refusal) -> Text { "ERR {reason.name} {reason.explanation}\n" }
 
 pub fn timetable(warning: Duration, entries: [Entry], clock: WallClock) -> Text {
   "WARNING {length(warning)}\n" + entries.map(entry => "ENTRY {describe(entry, clock)}\n").join("")
+}
+
+pub fn notice(
+  id: Id,
+  change: Announcement,
+  choice: Choice,
+  warning: Duration,
+  clock: WallClock,
+) -> Text {
+  """
+    NOTICE {id} {origin(change, clock)}
+    WHAT {change.message}
+    WHEN {describe_period(change.period, clock)}
+    WHY {why_now(choice, change.period.start, warning)}
+    END {id}
+
+    """
+}
+
+fn origin(announcement: Announcement, clock: WallClock) -> Text {
+  "from {announcement.author}, published at {clock.show(announcement.published.round_down(1m))}"
+}
+
+fn why_now(choice: Choice, effect: Moment, warning: Duration) -> Str {
+  if effect - choice.at < warning {
+    return "This comes with less warning than you asked for, so it could not wait."
+  }
+
+  match choice.occasion {
+    :preferred_break => "You are on a break."
+    :between_tasks => "You are between tasks."
+    :during_task => "Waiting for a break would give you less warning than you asked for."
+  }
+}
+
+fn describe_period(period: Period, clock: WallClock) -> Text {
+  end = period.end else return "{clock.show(period.start)} onward"
+  "{clock.show(period.start)} to {clock.show(end)}"
 }
 
 fn describe(entry: Entry, clock: WallClock) -> Text {

@@ -2,12 +2,27 @@
 import system
 import zone { Zone }
 import server/config
+import ./protocol { Audience }
+import ./refusal { Refusal }
 import ./wall_clock { WallClock }
 
-pub data Workplace { employees: config.Tokens, zone: Zone }
+pub data Workplace { employees: config.Tokens, supervisors: config.Tokens, zone: Zone }
 
 pub fn Workplace.from_settings() -> Workplace {
-  Workplace { employees: config.tokens_from_env("EMPLOYEES"), zone: zone.local(system.time_zone()) }
+  employees = config.tokens_from_env("EMPLOYEES")
+  supervisors = config.tokens_from_env("SUPERVISORS")
+  if employees.overlaps(supervisors) {
+    fail config.invalid("SUPERVISORS", "it shares a token with EMPLOYEES")
+  }
+
+  Workplace { employees, supervisors, zone: zone.local(system.time_zone()) }
 }
 
 pub fn Workplace.clock(self) -> WallClock { WallClock { zone: @zone, now: Clock.now() } }
+
+// Returns each name once, in sorted order.
+pub fn Workplace.recipients(self, audience: Audience) -> List<Text> {
+  :only(names) = audience else return @employees.names()
+  if not names.all(name => @employees.has(name)) { fail Refusal.no_such_person }
+  Set.of(names).keys().sorted()
+}

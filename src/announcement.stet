@@ -1,0 +1,22 @@
+// What a supervisor publishes, and the record of its arrival.
+
+pub const max_message_size = 1000
+
+// How long a change with no end is still worth sending, once it has taken effect.
+const open_change_lifetime = 7 * 24h
+
+pub type Id = Int
+pub type Message = Text where 1 <= it.size <= max_message_size
+
+// When a change is in effect. With no end, it applies from then on.
+pub data Period { start: Moment, end: Moment? } where start <= (end else start)
+
+pub data Announcement { author: Text, published: Moment, message: Message, period: Period }
+
+// Once an announcement has lapsed, sending it would only mislead.
+pub fn Announcement.lapses(self) -> Moment {
+  @period.end else (@period.start + open_change_lifetime)
+}
+
+// When the copy that a person confirmed was sent, and the warning that they were then asking for.
+pub data Receipt { sent: Moment, warning: Duration }
