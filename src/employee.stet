@@ -72,7 +72,8 @@ fn Session.deliver(
 
   owed = Set.of(state.owed_to(@name))
   @sent.retain((id, _) => owed.has(id))
-  outlook = Outlook(state.plan_of(@name), clock.now)
+  plan = state.plan_of(@name)
+  outlook = Outlook(plan, clock.now)
   var waiting = List<Moment>()
   for id in owed {
     if @sent.has(id) { continue }
@@ -86,8 +87,8 @@ fn Session.deliver(
       @send(
         edit connection,
         id,
-        wording.notice(id, announcement, choice, outlook.warning, clock),
-        outlook.warning,
+        wording.notice(id, announcement, plan, choice, clock),
+        plan.warning,
       )
     }
   }
@@ -111,7 +112,7 @@ fn Session.respond(self, request: EmployeeRequest, clock: WallClock) -> Text {
   match request {
     :set_plan(plan) => {
       database.change(rules.no_caller(), (state, _) => state.plans.put(@name, plan))
-      "OK\n"
+      "{@reminders(database.state(), clock)}OK\n"
     }
     :done => {
       title = database.change(
@@ -128,8 +129,8 @@ fn Session.respond(self, request: EmployeeRequest, clock: WallClock) -> Text {
       "OK {title}\n"
     }
     :show => {
-      plan = database.state().plan_of(@name)
-      wording.timetable(plan.warning, plan.remaining(clock.now), clock) + "OK\n"
+      state = database.state()
+      "{wording.timetable(state.plan_of(@name), clock)}{@reminders(state, clock)}OK\n"
     }
     :got(id) => {
       receipt = @sent.get(id) else fail Refusal.no_such_notice
@@ -137,4 +138,20 @@ fn Session.respond(self, request: EmployeeRequest, clock: WallClock) -> Text {
       "OK\n"
     }
   }
+}
+
+// A change may be announced before the person has planned that day, so it's explained again with
+// each new plan.
+fn Session.reminders(self, state: State, clock: WallClock) -> Text {
+  plan = state.plan_of(@name)
+  unconfirmed = state.owed_to(@name).filter(id => @sent.has(id))
+  var text = ""
+  for id in (state.confirmed_by(@name) + unconfirmed).sorted() {
+    announcement = state.announcement(id)
+    if clock.now < announcement.lapses() {
+      text.add(wording.reminder(id, announcement, plan, clock))
+    }
+  }
+
+  text
 }

@@ -149,6 +149,10 @@ test "a notice waits for the preferred break, however long the task before it ov
       NOTICE 1 from sam, published at 09:00
       WHAT The team meets in room 2.
       WHEN 11:30 to 11:45
+      CHANGES 11:30 to 11:45 Scanning
+      SAME 10:40 to 10:55 Tea (break)
+      SAME 10:55 to 11:30 Scanning
+      SAME 11:45 to 12:10 Scanning
       WHY You are on a break.
       END 1
       """
@@ -227,5 +231,27 @@ test "a repeated change is one notice, and a faulty one is none" {
     expect send("ann", "CHANGE bo 11:30 Go home.").starts_with("ERR unknown ")
     expect send("sam", "SHOW").starts_with("ERR unknown ")
     expect sign_in("bo") == "" and listen("bo").count("NOTICE") == 1
+  })
+}
+
+test "a change that came before the plan is explained again with it, but a waiting one isn't" {
+  with_morning(() => {
+    start_work("bo", "PLAN 30m")
+    expect publish("* 10:00..10:45 Training is in room 2.") == "OK 1"
+    expect listen("bo").contains("CHANGES You have nothing planned at that time.")
+    expect send("bo", "GOT 1") == "OK"
+    expect send("bo", morning) == """
+      REMINDER 1 from sam, published at 09:00
+      WHAT Training is in room 2.
+      WHEN 10:00 to 10:45
+      CHANGES 10:00 to 10:30 Filing
+      CHANGES 10:30 to 10:45 Tea (break)
+      SAME 09:00 to 10:00 Post
+      SAME 10:45 to 12:00 Scanning
+      END 1
+      OK
+      """
+    expect send("bo", "SHOW").contains("Training")
+    expect not send("ann", "SHOW").contains("Training")
   })
 }

@@ -10,7 +10,7 @@ import ./refusal { Refusal }
 pub data Delivery { receipt: Receipt? = none }
 
 data AnnouncementIndexes { author: store.Index<Text> }
-data DeliveryIndexes { owed_to: store.Index<Text> }
+data DeliveryIndexes { owed_to: store.Index<Text>, confirmed_by: store.Index<Text> }
 
 AnnouncementIndexes is store.Indexes<Id, Announcement> {
   fn add_keys(edit self, _id: Id, announcement: Announcement) { @author.add(announcement.author) }
@@ -18,7 +18,7 @@ AnnouncementIndexes is store.Indexes<Id, Announcement> {
 
 DeliveryIndexes is store.Indexes<(Id, Text), Delivery> {
   fn add_keys(edit self, key: (Id, Text), delivery: Delivery) {
-    if delivery.receipt is none { @owed_to.add(key.1) }
+    if delivery.receipt is none { @owed_to.add(key.1) } else { @confirmed_by.add(key.1) }
   }
 }
 
@@ -92,6 +92,10 @@ pub fn State.recipients(self, id: Id) -> List<Text> {
 
 pub fn State.owed_to(self, name: Str) -> List<Id> {
   @deliveries.all_with_key(it => it.owed_to, name).keys().map(key => key.0)
+}
+
+pub fn State.confirmed_by(self, name: Str) -> List<Id> {
+  @deliveries.all_with_key(it => it.confirmed_by, name).keys().map(key => key.0)
 }
 
 // If a person has two devices, the first to confirm is the one that counts.

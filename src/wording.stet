@@ -1,32 +1,42 @@
 // The lines that the broker sends. Each begins with a keyword for programs, and goes on in plain,
 // literal words for people.
 import ./announcement { Announcement, Id, Period }
-import ./plan { Entry }
+import ./impact { Impact }
+import ./plan { Entry, Plan }
 import ./refusal { Refusal }
 import ./timing { Choice }
 import ./wall_clock { WallClock }
 
 pub fn refusal(reason: Refusal) -> Text { "ERR {reason.name} {reason.explanation}\n" }
 
-pub fn timetable(warning: Duration, entries: [Entry], clock: WallClock) -> Text {
-  "WARNING {length(warning)}\n" + entries.map(entry => "ENTRY {describe(entry, clock)}\n").join("")
+pub fn timetable(plan: Plan, clock: WallClock) -> Text {
+  "WARNING {length(plan.warning)}\n" + (list("ENTRY", plan.remaining(clock.now), clock) else "")
 }
 
-pub fn notice(
-  id: Id,
-  change: Announcement,
-  choice: Choice,
-  warning: Duration,
-  clock: WallClock,
-) -> Text {
-  """
-    NOTICE {id} {origin(change, clock)}
-    WHAT {change.message}
-    WHEN {describe_period(change.period, clock)}
-    WHY {why_now(choice, change.period.start, warning)}
-    END {id}
+pub fn notice(id: Id, change: Announcement, plan: Plan, choice: Choice, clock: WallClock) -> Text {
+  why = why_now(choice, change.period.start, plan.warning)
+  "NOTICE {id} {explain(change, plan, clock)}WHY {why}\nEND {id}\n"
+}
 
-    """
+// A notice that the person has already had, set against their plan as it is now.
+pub fn reminder(id: Id, change: Announcement, plan: Plan, clock: WallClock) -> Text {
+  "REMINDER {id} {explain(change, plan, clock)}END {id}\n"
+}
+
+fn explain(change: Announcement, plan: Plan, clock: WallClock) -> Text {
+  impact = Impact(plan.remaining(clock.now), change.period)
+  "{origin(change, clock)}\n"
+    + "WHAT {change.message}\n"
+    + "WHEN {describe_period(change.period, clock)}\n"
+    + (list("CHANGES", impact.changed, clock)
+      else "CHANGES You have nothing planned at that time.\n")
+    + (list("SAME", impact.same, clock) else "SAME You have nothing planned at other times.\n")
+}
+
+// Returns a line for each entry, or none if there are no entries.
+fn list(keyword: Str, entries: [Entry], clock: WallClock) -> Text? {
+  if entries.is_empty() { return none }
+  entries.map(entry => "{keyword} {describe(entry, clock)}\n").join("")
 }
 
 fn origin(announcement: Announcement, clock: WallClock) -> Text {
