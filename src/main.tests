@@ -255,3 +255,66 @@ test "a change that came before the plan is explained again with it, but a waiti
     expect not send("ann", "SHOW").contains("Training")
   })
 }
+
+// ## Telling supervisors
+
+test "the reply to a change names those who get short notice" {
+  with_morning(() => {
+    start_work("bo", "PLAN 5m | task 09:00..09:15 Post | break 09:15..09:30 Tea")
+    skip_to("09:09:59.500")
+    expect send("sam", "CHANGE * 09:30 The lift stops.") == """
+      SHORT 1 ann gets short notice (asked for 30 minutes, given 20 minutes)
+      WAITING 1 bo should get it at 09:15
+      OK 1
+      """
+    expect send("bo", "OVERRUN 09:20") == "OK Post"
+    expect send("sam", "STATUS 1").contains("WAITING 1 bo should get it at 09:20")
+
+    expect listen("ann").starts_with("NOTICE 1 ") and send("ann", "GOT 1") == "OK"
+    expect listen("sam")
+      == "TOLD_SHORT 1 ann got it at 09:09 (asked for 30 minutes, given 20 minutes)"
+  })
+}
+
+test "a notice that arrives in time doesn't trouble the supervisor" {
+  with_morning(() => {
+    expect publish("ann 10:00 The lift stops.") == "OK 1"
+    skip_to("09:29:54")
+    expect listen("ann").starts_with("NOTICE 1 ") and send("ann", "GOT 1") == "OK"
+    expect listen("sam", 10s) == ""
+    expect send("sam", "STATUS 1") == "TOLD 1 ann got it at 09:29\nOK 1"
+    expect sign_in("sue") == ""
+    for line in ["STATUS 1", "GOT 1", "STATUS 2"] {
+      expect send("sue", line).starts_with("ERR no_such_notice ")
+    }
+  })
+}
+
+test "the supervisor hears when someone who is away loses their warning" {
+  with_morning(() => {
+    expect publish("ann 10:00 The lift stops.") == "OK 1"
+    close("ann")
+    skip_to("09:29:59")
+    expect listen("sam") == "UNCONFIRMED 1 ann should have it by now, and has not confirmed it"
+
+    skip_to("09:50")
+    expect sign_in("ann") == "" and listen("ann").starts_with("NOTICE 1 ")
+    expect send("ann", "GOT 1") == "OK"
+    expect listen("sam").starts_with("TOLD_SHORT 1 ann got it at 09:50 ")
+  })
+}
+
+test "a change that's over isn't sent, and its author is told so until they confirm" {
+  with_morning(() => {
+    expect publish("bo 10:00..10:15 The lift stops.") == "OK 1"
+    close("sam")
+    skip_to("10:15")
+    expect sign_in("bo") == "" and listen("bo") == ""
+
+    missed = "MISSED 1 bo never confirmed it, and it is now over"
+    expect sign_in("sam") == missed
+    expect reconnect("sam") == missed
+    expect send("sam", "GOT 1") == "OK"
+    expect reconnect("sam") == "" and listen("sam") == ""
+  })
+}

@@ -9,7 +9,7 @@ import ./wall_clock { WallClock }
 pub const max_line_size = 32 << 10
 
 pub type EmployeeRequest = set_plan(Plan) | done | overrun(until: Moment) | show | got(Id)
-pub type SupervisorRequest = | change(Audience, Period, Message)
+pub type SupervisorRequest = change(Audience, Period, Message) | status(Id) | got(Id)
 pub type Audience = everyone | only(List<Text>)
 
 // Returns the token.
@@ -35,6 +35,8 @@ pub fn parse_supervisor_request(line: [u8], clock: WallClock) -> SupervisorReque
       (start, end) = clock.parse_period(period)
       :change(parse_audience(audience), Period { start, end }, parse_message(message))
     }
+    ("STATUS", id) => :status(parse_id(id))
+    ("GOT", id) => :got(parse_id(id))
     else => fail Refusal.unknown
   }
 }

@@ -4,10 +4,16 @@ import server/store
 import ./announcement { Announcement, Id, Receipt }
 import ./plan { Plan }
 import ./refusal { Refusal }
+import ./standing { Standing }
 
 // One announcement on its way to one person. Writing to a socket doesn't show that anyone got it,
 // so it's owed until the person confirms it.
-pub data Delivery { receipt: Receipt? = none }
+pub data Delivery {
+  receipt: Receipt? = none,
+  acknowledged: Standing = :waiting,  // the last report of it that the author confirmed
+}
+
+pub data Report { name: Text, delivery: Delivery, standing: Standing }
 
 data AnnouncementIndexes { author: store.Index<Text> }
 data DeliveryIndexes { owed_to: store.Index<Text>, confirmed_by: store.Index<Text> }
@@ -69,6 +75,10 @@ pub fn State.published_by(self, author: Str) -> List<Id> {
   @announcements.all_with_key(it => it.author, author).keys()
 }
 
+pub fn State.check_author(self, id: Id, name: Str) {
+  if @announcements.get(id)?.author != name { fail Refusal.no_such_notice }
+}
+
 // Repeating a change returns its first id, so a supervisor who lost the reply can send it again
 // without disturbing anyone twice. The recipients have to be sorted.
 pub fn State.publish(edit self, announcement: Announcement, recipients: [Text]) -> Id {
@@ -102,5 +112,29 @@ pub fn State.confirmed_by(self, name: Str) -> List<Id> {
 pub fn State.confirm(edit self, id: Id, name: Str, receipt: Receipt) {
   is_known =
     @deliveries.update((id, name), delivery => { delivery.receipt = delivery.receipt else receipt })
+  if not is_known { fail Refusal.no_such_notice }
+}
+
+// ## Reports
+
+pub fn State.reports(self, id: Id, now: Moment) -> List<Report> {
+  announcement = @announcement(id)
+  var reports = List<Report>()
+  for row in @deliveries.all().under(id) {
+    (_, name) = row.key()
+    delivery = row.value()
+    warning = @plans.read(name, plan => plan.warning) else 0s
+    reports.push(Report {
+      name,
+      delivery,
+      standing: standing.assess(announcement, delivery.receipt, warning, now),
+    })
+  }
+
+  reports
+}
+
+pub fn State.acknowledge(edit self, id: Id, name: Str, heard: Standing) {
+  is_known = @deliveries.update((id, name), delivery => { delivery.acknowledged = heard })
   if not is_known { fail Refusal.no_such_notice }
 }

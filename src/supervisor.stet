@@ -1,40 +1,100 @@
-// Serves a supervisor who has signed in.
+// Serves a supervisor who has signed in: publishes their announcements, and tells them about anyone
+// who didn't get one in time.
 import server/listener
 import server/rules
-import ./announcement { Announcement }
+import ./announcement { Announcement, Id }
 import ./protocol { SupervisorRequest }
 import ./pulse
-import ./state { database }
+import ./standing { Standing }
+import ./state { database, Report, State }
 import ./talk
+import ./wall_clock { WallClock }
+import ./wording
 import ./workplace { Workplace }
 
-type Session { name: Text }
+// Looking for news reads all of a supervisor's deliveries, so it's done no more often than this.
+const time_between_looks = 500ms
+
+type Session {
+  name: Text,
+  heard: Map<(Id, Text), Standing> = Map(),  // what this connection last said of each delivery
+}
 
 pub fn serve(edit connection: listener.Connection, name: Str, workplace: Workplace) {
-  session = Session { name }
+  var session = Session { name }, next_look = Clock.monotonic()
   loop {
+    if next_look <= Clock.monotonic() {
+      session.send_news(edit connection, workplace)
+      next_look = Clock.monotonic() + time_between_looks
+    }
+
     connection.mark_idle()
-    line = connection.read_line(protocol.max_line_size)
-    reply = talk.answer(
-      () => session.respond(protocol.parse_supervisor_request(line, workplace.clock()), workplace)
-    )
+    line = connection.read_line_or(
+      protocol.max_line_size,
+      pulse.key,
+      () => next_look <= Clock.monotonic(),
+    ) else continue
+    reply = talk.answer(() => {
+      request = protocol.parse_supervisor_request(line, workplace.clock())
+      session.respond(request, workplace)
+    })
+
     connection.send(reply)
   }
 }
 
-fn Session.respond(self, request: SupervisorRequest, workplace: Workplace) -> Text {
+fn Session.send_news(edit self, edit connection: listener.Connection, workplace: Workplace) {
+  state = database.state()
+  clock = workplace.clock()
+  for id in state.published_by(@name) {
+    news = state.reports(id, clock.now).filter(report => {
+      report.standing.is_news(@heard.get((id, report.name)) else report.delivery.acknowledged)
+    })
+
+    if not news.is_empty() { connection.send(@tell(id, news, state, clock)) }
+  }
+}
+
+// Returns a line for each report, and notes that the supervisor has heard it.
+fn Session.tell(edit self, id: Id, reports: [Report], state: State, clock: WallClock) -> Text {
+  announcement = state.announcement(id)
+  var lines = ""
+  for report in reports {
+    lines.add(wording.report(id, announcement, report, state.plan_of(report.name), clock))
+    @heard[(id, report.name)] = report.standing
+  }
+
+  lines
+}
+
+fn Session.respond(edit self, request: SupervisorRequest, workplace: Workplace) -> Text {
   match request {
     :change(audience, period, message) => {
       recipients = workplace.recipients(audience)
       id = database.change(rules.no_caller(), (state, tx) => {
-        state.publish(
-          Announcement { author: @name, published: tx.now, message, period },
-          recipients,
-        )
+        change = Announcement { author: @name, published: tx.now, message, period }
+        state.publish(change, recipients)
       })
 
       pulse.key.wake_all()
-      "OK {id}\n"
+      @status(id, workplace.clock())
+    }
+    :status(id) => @status(id, workplace.clock())
+    :got(id) => {
+      database.change(rules.no_caller(), (state, _) => {
+        state.check_author(id, @name)
+        for name in state.recipients(id) {
+          if @heard.get((id, name)) is some(heard) { state.acknowledge(id, name, heard) }
+        }
+      })
+
+      "OK\n"
     }
   }
+}
+
+fn Session.status(edit self, id: Id, clock: WallClock) -> Text {
+  state = database.state()
+  state.check_author(id, @name)
+  "{@tell(id, state.reports(id, clock.now), state, clock)}OK {id}\n"
 }

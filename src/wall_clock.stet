@@ -35,4 +35,6 @@ pub fn WallClock.show(self, moment: Moment) -> Text {
   @zone.format("{date}%H:%M{seconds}", moment)
 }
 
+pub fn WallClock.show_minute(self, moment: Moment) -> Text { @show(moment.round_down(1m)) }
+
 fn WallClock.today(self) -> time.Date { @zone.to_local(@now).date }

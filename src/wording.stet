@@ -4,10 +4,13 @@ import ./announcement { Announcement, Id, Period }
 import ./impact { Impact }
 import ./plan { Entry, Plan }
 import ./refusal { Refusal }
-import ./timing { Choice }
+import ./state { Report }
+import ./timing { Choice, Outlook }
 import ./wall_clock { WallClock }
 
 pub fn refusal(reason: Refusal) -> Text { "ERR {reason.name} {reason.explanation}\n" }
+
+// ## For employees
 
 pub fn timetable(plan: Plan, clock: WallClock) -> Text {
   "WARNING {length(plan.warning)}\n" + (list("ENTRY", plan.remaining(clock.now), clock) else "")
@@ -40,7 +43,7 @@ fn list(keyword: Str, entries: [Entry], clock: WallClock) -> Text? {
 }
 
 fn origin(announcement: Announcement, clock: WallClock) -> Text {
-  "from {announcement.author}, published at {clock.show(announcement.published.round_down(1m))}"
+  "from {announcement.author}, published at {clock.show_minute(announcement.published)}"
 }
 
 fn why_now(choice: Choice, effect: Moment, warning: Duration) -> Str {
@@ -65,7 +68,43 @@ fn describe(entry: Entry, clock: WallClock) -> Text {
   "{clock.show(entry.start)} to {clock.show(entry.end)} {entry.title}{mark}"
 }
 
-// Leaves out any fraction of a second.
+// ## For supervisors
+
+// A report has only times, and nothing of what's in the person's plan.
+pub fn report(
+  id: Id,
+  announcement: Announcement,
+  report: Report,
+  plan: Plan,
+  clock: WallClock,
+) -> Text {
+  effect = announcement.period.start
+  detail = match report.standing {
+    :waiting => "should get it at {clock.show_minute(Outlook(plan, clock.now).choose(effect).at)}"
+    :short => "gets short notice {compare(plan.warning, effect - announcement.published)}"
+    :told | :told_short => {
+      receipt = report.delivery.receipt else panic("only a receipt makes someone told")
+      told = "got it at {clock.show_minute(receipt.sent)}"
+      if report.standing is :told {
+        told
+      } else {
+        "{told} {compare(receipt.warning, effect - receipt.sent)}"
+      }
+    }
+    :unconfirmed => "should have it by now, and has not confirmed it"
+    :missed => "never confirmed it, and it is now over"
+  }
+
+  "{report.standing.name.upper_ascii()} {id} {report.name} {detail}\n"
+}
+
+// ## Lengths of time
+
+fn compare(asked: Duration, given: Duration) -> Text {
+  "(asked for {length(asked)}, given {length(given)})"
+}
+
+// Leaves out any fraction of a second. A warning that comes after the change is "none".
 fn length(duration: Duration) -> Text {
   seconds = duration.seconds()
   units = [(seconds / 3600, "hour"), (seconds / 60 % 60, "minute"), (seconds % 60, "second")]
@@ -78,6 +117,7 @@ fn length(duration: Duration) -> Text {
 }
 
 test length {
+  -90s  => "none"
   0s    => "none"
   30m   => "30 minutes"
   3661s => "1 hour 1 minute 1 second"
