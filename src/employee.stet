@@ -3,6 +3,7 @@
 import server/listener
 import server/rules
 import ./announcement { Id, Receipt }
+import ./presence { Presence }
 import ./protocol { EmployeeRequest }
 import ./pulse
 import ./refusal { Refusal }
@@ -23,6 +24,7 @@ type Session {
 }
 
 pub fn serve(edit connection: listener.Connection, name: Str, workplace: Workplace) {
+  _visit = Presence.arrive(name)
   var session = Session { name, silent_since: Clock.now() }
   loop {
     line = session.deliver_then_wait(edit connection, workplace) else continue

@@ -8,6 +8,7 @@ import system
 import tasks
 import server/listener
 import server/saved_state
+import ./presence { Connections, Presence }
 import ./pulse
 import ./state { database }
 import ./talk
@@ -34,7 +35,7 @@ fn main() {
   system.private_file_modes()  // so that this machine's other users can't read the plans
   options = cli.read<Options>("notices")
   workplace = Workplace.from_settings()
-  with saved_state.Store = database.open() {
+  with saved_state.Store = database.open(), Presence = Connections() {
     database.upkeep().run(() => run_listener(options.listen, workplace))
   }
 }

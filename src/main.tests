@@ -318,3 +318,16 @@ test "a change that's over isn't sent, and its author is told so until they conf
     expect reconnect("sam") == "" and listen("sam") == ""
   })
 }
+
+test "the supervisor sees who isn't connected, while there's time to tell them in person" {
+  with_morning(() => {
+    expect send("ann's phone", "HELLO {token("ann")}") == "OK employee ann"
+    close("ann")
+    reply = send("sam", "CHANGE * 11:30 The lift stops.")
+    expect reply.contains("OFFLINE 1 bo is not connected") and not reply.contains("OFFLINE 1 ann")
+
+    close("ann's phone")
+    wait(1s)
+    expect send("sam", "STATUS 1").contains("OFFLINE 1 ann ")
+  })
+}

@@ -3,6 +3,7 @@
 import server/listener
 import server/rules
 import ./announcement { Announcement, Id }
+import ./presence { Presence }
 import ./protocol { SupervisorRequest }
 import ./pulse
 import ./standing { Standing }
@@ -96,5 +97,14 @@ fn Session.respond(edit self, request: SupervisorRequest, workplace: Workplace) 
 fn Session.status(edit self, id: Id, clock: WallClock) -> Text {
   state = database.state()
   state.check_author(id, @name)
-  "{@tell(id, state.reports(id, clock.now), state, clock)}OK {id}\n"
+  reports = state.reports(id, clock.now)
+  owed = reports.filter(report => report.delivery.receipt is none).map(report => report.name)
+  "{@tell(id, reports, state, clock)}{list_offline(id, owed)}OK {id}\n"
+}
+
+fn list_offline(id: Id, names: [Text]) -> Text {
+  names
+    .filter(name => not Presence.is_connected(name))
+    .map(name => wording.offline(id, name))
+    .join("")
 }

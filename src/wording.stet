@@ -98,6 +98,8 @@ pub fn report(
   "{report.standing.name.upper_ascii()} {id} {report.name} {detail}\n"
 }
 
+pub fn offline(id: Id, name: Str) -> Text { "OFFLINE {id} {name} is not connected\n" }
+
 // ## Lengths of time
 
 fn compare(asked: Duration, given: Duration) -> Text {
