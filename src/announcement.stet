@@ -5,17 +5,25 @@ pub const max_message_size = 1000
 // How long a change with no end is still worth sending, once it has taken effect.
 const open_change_lifetime = 7 * 24h
 
+// How long an emergency message is still sent to people who connect.
+pub const emergency_lifetime = 12h
+
 pub type Id = Int
 pub type Message = Text where 1 <= it.size <= max_message_size
 
 // When a change is in effect. With no end, it applies from then on.
 pub data Period { start: Moment, end: Moment? } where start <= (end else start)
 
-pub data Announcement { author: Text, published: Moment, message: Message, period: Period }
+pub type Subject = change(Period) | emergency
+
+pub data Announcement { author: Text, published: Moment, message: Message, subject: Subject }
 
 // Once an announcement has lapsed, sending it would only mislead.
 pub fn Announcement.lapses(self) -> Moment {
-  @period.end else (@period.start + open_change_lifetime)
+  match @subject {
+    :change(period) => period.end else (period.start + open_change_lifetime)
+    :emergency => @published + emergency_lifetime
+  }
 }
 
 // When the copy that a person confirmed was sent, and the warning that they were then asking for.

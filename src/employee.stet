@@ -68,30 +68,34 @@ fn Session.deliver(
   state: State,
   clock: WallClock,
 ) -> Moment? {
+  owed = Set.of(state.owed_to(@name))
+  @sent.retain((id, _) => owed.has(id))
+  unsent = owed
+    .filter(id => not @sent.has(id))
+    .map(id => (id, state.announcement(id)))
+    .filter(((_, announcement)) => clock.now < announcement.lapses())
+
+  for (id, announcement) in unsent {
+    if announcement.subject is :emergency {
+      @send(edit connection, id, wording.emergency(id, announcement, clock), warning: 0s)
+    }
+  }
+
   if @silent_since is some(since) and since <= clock.now < since + time_to_send_plan {
     return since + time_to_send_plan
   }
 
-  owed = Set.of(state.owed_to(@name))
-  @sent.retain((id, _) => owed.has(id))
   plan = state.plan_of(@name)
   outlook = Outlook(plan, clock.now)
   var waiting = List<Moment>()
-  for id in owed {
-    if @sent.has(id) { continue }
-    announcement = state.announcement(id)
-    if announcement.lapses() <= clock.now { continue }
-
-    choice = outlook.choose(announcement.period.start)
+  for (id, announcement) in unsent {
+    :change(period) = announcement.subject else continue
+    choice = outlook.choose(period.start)
     if choice.at > clock.now {
       waiting.push(choice.at)
     } else {
-      @send(
-        edit connection,
-        id,
-        wording.notice(id, announcement, plan, choice, clock),
-        plan.warning,
-      )
+      notice = wording.notice(id, announcement, period, plan, choice, clock)
+      @send(edit connection, id, notice, plan.warning)
     }
   }
 
@@ -150,8 +154,8 @@ fn Session.reminders(self, state: State, clock: WallClock) -> Text {
   var text = ""
   for id in (state.confirmed_by(@name) + unconfirmed).sorted() {
     announcement = state.announcement(id)
-    if clock.now < announcement.lapses() {
-      text.add(wording.reminder(id, announcement, plan, clock))
+    if announcement.subject is :change(period) and clock.now < announcement.lapses() {
+      text.add(wording.reminder(id, announcement, period, plan, clock))
     }
   }
 

@@ -331,3 +331,51 @@ test "the supervisor sees who isn't connected, while there's time to tell them i
     expect send("sam", "STATUS 1").contains("OFFLINE 1 ann ")
   })
 }
+
+// ## Emergencies
+
+test "an emergency interrupts at once, each time it's raised, and other notices still wait" {
+  with_morning(() => {
+    expect publish("ann 11:30 The lift stops.") == "OK 1"
+    for id in 2..=3 {
+      expect send("sam", "EMERGENCY Leave by the front door.") == """
+        UNCONFIRMED {id} ann should have it by now, and has not confirmed it
+        UNCONFIRMED {id} bo should have it by now, and has not confirmed it
+        OFFLINE {id} bo is not connected
+        OK {id}
+        """
+      expect listen("ann", 10ms) == """
+        EMERGENCY {id} from sam, published at 09:00
+        WHAT Leave by the front door.
+        END {id}
+        """
+    }
+
+    expect send("ann", "GOT 2") == "OK"
+    expect listen("sam") == "TOLD 2 ann got it at 09:00"
+    expect listen("ann") == ""
+  })
+}
+
+test "someone who connects later gets an emergency first, until it's stale" {
+  with_morning(() => {
+    expect publish("bo 11:30..12:00 The lift stops.") == "OK 1"
+    expect send("sam", "EMERGENCY_TO bo Call home.").ends_with("OK 2")
+    expect listen("ann") == ""
+    expect sign_in("bo").starts_with("EMERGENCY 2 ")
+    expect listen("bo").starts_with("NOTICE 1 ")
+
+    skip_to("21:01")
+    expect reconnect("bo") == "" and listen("bo") == ""
+  })
+}
+
+test "a half-typed command doesn't hold up an emergency" {
+  with_morning(() => {
+    _ = write_bytes("ann", "DO", 1s)
+    expect send("sam", "EMERGENCY Leave now.").ends_with("OK 1")
+    expect listen("ann", 10ms).starts_with("EMERGENCY 1 ")
+    expect send("ann", "NE") == "OK Post"
+    expect send("ann", "EMERGENCY Go home.").starts_with("ERR unknown ")
+  })
+}

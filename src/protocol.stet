@@ -9,7 +9,13 @@ import ./wall_clock { WallClock }
 pub const max_line_size = 32 << 10
 
 pub type EmployeeRequest = set_plan(Plan) | done | overrun(until: Moment) | show | got(Id)
-pub type SupervisorRequest = change(Audience, Period, Message) | status(Id) | got(Id)
+
+pub type SupervisorRequest =
+  | change(Audience, Period, Message)
+  | emergency(Audience, Message)
+  | status(Id)
+  | got(Id)
+
 pub type Audience = everyone | only(List<Text>)
 
 // Returns the token.
@@ -34,6 +40,11 @@ pub fn parse_supervisor_request(line: [u8], clock: WallClock) -> SupervisorReque
       (period, message) = first_word(details)
       (start, end) = clock.parse_period(period)
       :change(parse_audience(audience), Period { start, end }, parse_message(message))
+    }
+    ("EMERGENCY", message) => :emergency(:everyone, parse_message(message))
+    ("EMERGENCY_TO", rest) => {
+      (audience, message) = first_word(rest)
+      :emergency(parse_audience(audience), parse_message(message))
     }
     ("STATUS", id) => :status(parse_id(id))
     ("GOT", id) => :got(parse_id(id))

@@ -1,5 +1,5 @@
 // How an announcement stands for one of its recipients, which is what its author is told.
-import ./announcement { Announcement, Receipt }
+import ./announcement { Announcement, Period, Receipt }
 
 pub table Standing | is_concern: Bool {
   waiting          | false  // There's still time for the whole warning.
@@ -17,31 +17,36 @@ pub fn assess(
   warning: Duration,
   now: Moment,
 ) -> Standing {
-  spec starts = announcement.period.start
+  spec is_current = announcement.published <= now < announcement.lapses()
 
   // All is reported to be well only if the person had their warning, or can still have it.
-  claim if receipt is some(got) {
-    result.is_concern == (starts - got.sent < got.warning)
-  } else {
-    result.is_concern == (starts - now < warning or announcement.lapses() <= now)
+  claim if announcement.subject is :change(Period { start, .. }) {
+    match receipt {
+      some(got) => result.is_concern == (start - got.sent < got.warning)
+      none => result.is_concern == (start - now < warning or announcement.lapses() <= now)
+    }
   }
 
   // A change that comes too late is reported as short from the moment it's published.
-  claim if receipt is none and announcement.published <= now < announcement.lapses() {
-    (result is :short) == (starts - announcement.published < warning)
+  claim if announcement.subject is :change(Period { start, .. })
+      and receipt is none
+      and is_current {
+    (result is :short) == (start - announcement.published < warning)
   }
 
   // Nobody is said to have been told unless they confirmed it.
   claim (result is :told | :told_short) == (receipt is not none)
+  claim if announcement.subject is :emergency { result.is_concern == (receipt is none) }
 
-  effect = announcement.period.start
+  if receipt is none and announcement.lapses() <= now { return :missed }
+  :change(period) = announcement.subject
+    else return if receipt is none { :unconfirmed } else { :told }
   if receipt is some(got) {
-    return if effect - got.sent < got.warning { :told_short } else { :told }
+    return if period.start - got.sent < got.warning { :told_short } else { :told }
   }
 
-  if announcement.lapses() <= now { return :missed }
-  if effect - now >= warning { return :waiting }
-  if effect - announcement.published < warning { :short } else { :unconfirmed }
+  if period.start - now >= warning { return :waiting }
+  if period.start - announcement.published < warning { :short } else { :unconfirmed }
 }
 
 // Whether to tell the author, unasked, given what they last heard.

@@ -85,7 +85,11 @@ pub fn State.publish(edit self, announcement: Announcement, recipients: [Text]) 
   if announcement.lapses() <= announcement.published { fail Refusal.past }
   for id in @published_by(announcement.author) {
     repeated = Announcement { ..@announcement(id), published: announcement.published }
-    if repeated == announcement and @recipients(id) == recipients { return id }
+    if announcement.subject is :change(_)
+        and repeated == announcement
+        and @recipients(id) == recipients {
+      return id
+    }
   }
 
   @last_id += 1

@@ -2,9 +2,9 @@
 // who didn't get one in time.
 import server/listener
 import server/rules
-import ./announcement { Announcement, Id }
+import ./announcement { Announcement, Id, Message, Subject }
 import ./presence { Presence }
-import ./protocol { SupervisorRequest }
+import ./protocol { Audience, SupervisorRequest }
 import ./pulse
 import ./standing { Standing }
 import ./state { database, Report, State }
@@ -70,16 +70,8 @@ fn Session.tell(edit self, id: Id, reports: [Report], state: State, clock: WallC
 
 fn Session.respond(edit self, request: SupervisorRequest, workplace: Workplace) -> Text {
   match request {
-    :change(audience, period, message) => {
-      recipients = workplace.recipients(audience)
-      id = database.change(rules.no_caller(), (state, tx) => {
-        change = Announcement { author: @name, published: tx.now, message, period }
-        state.publish(change, recipients)
-      })
-
-      pulse.key.wake_all()
-      @status(id, workplace.clock())
-    }
+    :change(audience, period, message) => @publish(:change(period), message, audience, workplace)
+    :emergency(audience, message) => @publish(:emergency, message, audience, workplace)
     :status(id) => @status(id, workplace.clock())
     :got(id) => {
       database.change(rules.no_caller(), (state, _) => {
@@ -92,6 +84,22 @@ fn Session.respond(edit self, request: SupervisorRequest, workplace: Workplace) 
       "OK\n"
     }
   }
+}
+
+fn Session.publish(
+  edit self,
+  subject: Subject,
+  message: Message,
+  audience: Audience,
+  workplace: Workplace,
+) -> Text {
+  recipients = workplace.recipients(audience)
+  id = database.change(rules.no_caller(), (state, tx) => {
+    state.publish(Announcement { author: @name, published: tx.now, message, subject }, recipients)
+  })
+
+  pulse.key.wake_all()
+  @status(id, workplace.clock())
 }
 
 fn Session.status(edit self, id: Id, clock: WallClock) -> Text {

@@ -16,21 +16,37 @@ pub fn timetable(plan: Plan, clock: WallClock) -> Text {
   "WARNING {length(plan.warning)}\n" + (list("ENTRY", plan.remaining(clock.now), clock) else "")
 }
 
-pub fn notice(id: Id, change: Announcement, plan: Plan, choice: Choice, clock: WallClock) -> Text {
-  why = why_now(choice, change.period.start, plan.warning)
-  "NOTICE {id} {explain(change, plan, clock)}WHY {why}\nEND {id}\n"
+pub fn emergency(id: Id, announcement: Announcement, clock: WallClock) -> Text {
+  "EMERGENCY {id} {heading(announcement, clock)}END {id}\n"
+}
+
+// `period` is when the change is in effect.
+pub fn notice(
+  id: Id,
+  change: Announcement,
+  period: Period,
+  plan: Plan,
+  choice: Choice,
+  clock: WallClock,
+) -> Text {
+  why = why_now(choice, period.start, plan.warning)
+  "NOTICE {id} {heading(change, clock)}{explain(period, plan, clock)}WHY {why}\nEND {id}\n"
 }
 
 // A notice that the person has already had, set against their plan as it is now.
-pub fn reminder(id: Id, change: Announcement, plan: Plan, clock: WallClock) -> Text {
-  "REMINDER {id} {explain(change, plan, clock)}END {id}\n"
+pub fn reminder(
+  id: Id,
+  change: Announcement,
+  period: Period,
+  plan: Plan,
+  clock: WallClock,
+) -> Text {
+  "REMINDER {id} {heading(change, clock)}{explain(period, plan, clock)}END {id}\n"
 }
 
-fn explain(change: Announcement, plan: Plan, clock: WallClock) -> Text {
-  impact = Impact(plan.remaining(clock.now), change.period)
-  "{origin(change, clock)}\n"
-    + "WHAT {change.message}\n"
-    + "WHEN {describe_period(change.period, clock)}\n"
+fn explain(period: Period, plan: Plan, clock: WallClock) -> Text {
+  impact = Impact(plan.remaining(clock.now), period)
+  "WHEN {describe_period(period, clock)}\n"
     + (list("CHANGES", impact.changed, clock)
       else "CHANGES You have nothing planned at that time.\n")
     + (list("SAME", impact.same, clock) else "SAME You have nothing planned at other times.\n")
@@ -42,8 +58,9 @@ fn list(keyword: Str, entries: [Entry], clock: WallClock) -> Text? {
   entries.map(entry => "{keyword} {describe(entry, clock)}\n").join("")
 }
 
-fn origin(announcement: Announcement, clock: WallClock) -> Text {
-  "from {announcement.author}, published at {clock.show_minute(announcement.published)}"
+fn heading(announcement: Announcement, clock: WallClock) -> Text {
+  "from {announcement.author}, published at {clock.show_minute(announcement.published)}\n"
+    + "WHAT {announcement.message}\n"
 }
 
 fn why_now(choice: Choice, effect: Moment, warning: Duration) -> Str {
@@ -78,21 +95,20 @@ pub fn report(
   plan: Plan,
   clock: WallClock,
 ) -> Text {
-  effect = announcement.period.start
-  detail = match report.standing {
-    :waiting => "should get it at {clock.show_minute(Outlook(plan, clock.now).choose(effect).at)}"
-    :short => "gets short notice {compare(plan.warning, effect - announcement.published)}"
-    :told | :told_short => {
-      receipt = report.delivery.receipt else panic("only a receipt makes someone told")
-      told = "got it at {clock.show_minute(receipt.sent)}"
-      if report.standing is :told {
-        told
-      } else {
-        "{told} {compare(receipt.warning, effect - receipt.sent)}"
-      }
+  detail = match (report.standing, announcement.subject, report.delivery.receipt) {
+    (:waiting, :change(period), _) => {
+      choice = Outlook(plan, clock.now).choose(period.start)
+      "should get it at {clock.show_minute(choice.at)}"
     }
-    :unconfirmed => "should have it by now, and has not confirmed it"
-    :missed => "never confirmed it, and it is now over"
+    (:short, :change(period), _) =>
+      "gets short notice {compare(plan.warning, period.start - announcement.published)}"
+    (:told, _, some(got)) => "got it at {clock.show_minute(got.sent)}"
+    (:told_short, :change(period), some(got)) =>
+      "got it at {clock.show_minute(got.sent)} {compare(got.warning, period.start - got.sent)}"
+    (:unconfirmed, _, _) => "should have it by now, and has not confirmed it"
+    (:missed, _, _) => "never confirmed it, and it is now over"
+    (:waiting | :short | :told | :told_short, _, _) =>
+      panic("the standing doesn't fit its delivery")
   }
 
   "{report.standing.name.upper_ascii()} {id} {report.name} {detail}\n"
