@@ -6,7 +6,7 @@ pub const max_message_size = 1000
 const open_change_lifetime = 7 * 24h
 
 // How long an emergency message is still sent to people who connect.
-pub const emergency_lifetime = 12h
+const emergency_lifetime = 12h
 
 pub type Id = Int
 pub type Message = Text where 1 <= it.size <= max_message_size

@@ -1,13 +1,15 @@
 // Serves an employee who has signed in: answers their requests, and sends each notice when it's
 // due.
-import server/listener
+import tasks
+import server/listener { Connection, EndReason }
 import server/rules
-import ./announcement { Id, Receipt }
+import ./announcement { Announcement, Id, Receipt }
+import ./emergencies { Emergencies, Emergency }
 import ./presence { Presence }
 import ./protocol { EmployeeRequest }
 import ./pulse
 import ./refusal { Refusal }
-import ./state { database, State }
+import ./state { database, Inbox, State }
 import ./talk
 import ./timing { Outlook }
 import ./wall_clock { WallClock }
@@ -20,64 +22,96 @@ const time_to_send_plan = 2s
 type Session {
   name: Text,
   silent_since: Moment?,           // when the person signed in, if they have sent nothing since
-  sent: Map<Id, Receipt> = Map(),  // what this connection has sent, and is still unconfirmed
+  sent: Map<Id, Receipt> = Map(),  // what this connection has sent
+  latest_emergency: Id? = none,    // the last one that this connection has looked at
 }
 
-pub fn serve(edit connection: listener.Connection, name: Str, workplace: Workplace) {
+pub fn serve(edit connection: Connection, name: Str, workplace: Workplace) {
   _visit = Presence.arrive(name)
   var session = Session { name, silent_since: Clock.now() }
   loop {
     line = session.deliver_then_wait(edit connection, workplace) else continue
     session.silent_since = none
-    clock = workplace.clock()
-    reply = talk.answer(() => session.respond(protocol.parse_employee_request(line, clock), clock))
+    reply = session.answer(edit connection, line, workplace)
     connection.send(reply)
+  }
+}
+
+// A request may wait a long time for the disk, so emergencies go on being sent in the meantime.
+fn Session.answer(
+  edit self,
+  edit connection: Connection,
+  line: [u8],
+  workplace: Workplace,
+) -> Text {
+  asker = copy self
+  clock = workplace.clock()
+  (failure, reply) = tasks.race(
+    () => @relay_emergencies(edit connection, workplace),
+    () => talk.answer(() => asker.respond(protocol.parse_employee_request(line, clock), clock)),
+  )
+  if failure is some(reason) { fail reason }
+  reply
+}
+
+// Runs until it's canceled, or else returns why the connection failed.
+fn Session.relay_emergencies(
+  edit self,
+  edit connection: Connection,
+  workplace: Workplace,
+) -> EndReason? {
+  while tasks.may_wait() and pulse.key.wait_until(forever, () => @has_new_emergency()) {
+    // A cancel mustn't cut a message in two.
+    tasks.uncanceled(
+      5s,
+      () => @send_unsaved_emergencies(edit connection, workplace.clock()),
+    ) catch reason {
+      return reason
+    }
+  }
+
+  none
+}
+
+fn Session.has_new_emergency(self) -> Bool { Emergencies.latest() != @latest_emergency }
+
+fn Session.send_unsaved_emergencies(edit self, edit connection: Connection, clock: WallClock) {
+  @latest_emergency = Emergencies.latest()
+  for Emergency { id, announcement, recipients } in Emergencies.unsaved() {
+    if recipients.has(@name) { @send_emergency(edit connection, id, announcement, clock) }
   }
 }
 
 // Returns the next line, or none as soon as another notice may be due.
 fn Session.deliver_then_wait(
   edit self,
-  edit connection: listener.Connection,
+  edit connection: Connection,
   workplace: Workplace,
 ) -> List<u8>? {
-  name = copy @name
-  (plan, owed, next_due) = {
-    state = database.state()
-    (state.plan_of(name), state.owed_to(name), @deliver(edit connection, state, workplace.clock()))
-  }
+  // This comes before the store is read, so that an emergency that's being saved can't be missed.
+  @send_unsaved_emergencies(edit connection, workplace.clock())
 
-  news = database.watch(
-    state => state.plan_of(name) != plan or state.owed_to(name) != owed
-  ) catch _ {
-    fail listener.EndReason.aborted
-  }
+  inbox = database.state().inbox(@name)
+  next_due = @deliver(edit connection, inbox, workplace.clock())
+  news = database.watch(state => state.inbox(@name) != inbox) catch _ { fail EndReason.aborted }
 
   connection.mark_idle()
-  connection.read_line_or(
-    protocol.max_line_size,
-    pulse.key,
-    () => news.is_due() or (next_due is some(moment) and moment <= Clock.now()),
-  )
+  connection.read_line_or(protocol.max_line_size, pulse.key, () => {
+    @has_new_emergency() or news.is_due() or (next_due is some(moment) and moment <= Clock.now())
+  })
 }
 
-// Sends the notices that are due, and returns when the next one will be.
+// Sends what's due, with emergencies first, and returns when the next notice will be.
 fn Session.deliver(
   edit self,
-  edit connection: listener.Connection,
-  state: State,
+  edit connection: Connection,
+  inbox: Inbox,
   clock: WallClock,
 ) -> Moment? {
-  owed = Set.of(state.owed_to(@name))
-  @sent.retain((id, _) => owed.has(id))
-  unsent = owed
-    .filter(id => not @sent.has(id))
-    .map(id => (id, state.announcement(id)))
-    .filter(((_, announcement)) => clock.now < announcement.lapses())
-
+  unsent = @unsent(inbox.owed, clock.now)
   for (id, announcement) in unsent {
     if announcement.subject is :emergency {
-      @send(edit connection, id, wording.emergency(id, announcement, clock), warning: 0s)
+      @send_emergency(edit connection, id, announcement, clock)
     }
   }
 
@@ -85,8 +119,7 @@ fn Session.deliver(
     return since + time_to_send_plan
   }
 
-  plan = state.plan_of(@name)
-  outlook = Outlook(plan, clock.now)
+  outlook = Outlook(inbox.plan, clock.now)
   var waiting = List<Moment>()
   for (id, announcement) in unsent {
     :change(period) = announcement.subject else continue
@@ -94,21 +127,37 @@ fn Session.deliver(
     if choice.at > clock.now {
       waiting.push(choice.at)
     } else {
-      notice = wording.notice(id, announcement, period, plan, choice, clock)
-      @send(edit connection, id, notice, plan.warning)
+      notice = wording.notice(id, announcement, period, inbox.plan, choice, clock)
+      @send(edit connection, id, notice, inbox.plan.warning)
     }
   }
 
   waiting.min()
 }
 
-fn Session.send(
+// Returns the announcements that this connection has yet to send, unless they have lapsed.
+fn Session.unsent(self, owed: [Id], now: Moment) -> List<(Id, Announcement)> {
+  state = database.state()
+  owed.filter_map(id => {
+    if @sent.has(id) { return none }
+    announcement = state.announcement(id)
+    if now < announcement.lapses() { (id, announcement) } else { none }
+  })
+}
+
+fn Session.send_emergency(
   edit self,
-  edit connection: listener.Connection,
+  edit connection: Connection,
   id: Id,
-  text: Str,
-  warning: Duration,
+  emergency: Announcement,
+  clock: WallClock,
 ) {
+  if not @sent.has(id) and clock.now < emergency.lapses() {
+    @send(edit connection, id, wording.emergency(id, emergency, clock), warning: 0s)
+  }
+}
+
+fn Session.send(edit self, edit connection: Connection, id: Id, text: Str, warning: Duration) {
   connection.send(text)
   connection.flush()
   @sent[id] = Receipt { sent: Clock.now(), warning }
@@ -140,6 +189,7 @@ fn Session.respond(self, request: EmployeeRequest, clock: WallClock) -> Text {
     }
     :got(id) => {
       receipt = @sent.get(id) else fail Refusal.no_such_notice
+      if not emergencies.wait_until_saved(id) { fail Refusal.unsaved }
       database.change(rules.no_caller(), (state, _) => state.confirm(id, @name, receipt))
       "OK\n"
     }

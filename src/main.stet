@@ -8,6 +8,8 @@ import system
 import tasks
 import server/listener
 import server/saved_state
+import ./emergencies { Emergencies, Unsaved }
+import ./numbering { Counter, Numbering }
 import ./presence { Connections, Presence }
 import ./pulse
 import ./state { database }
@@ -26,7 +28,7 @@ fn run_listener(address: net.Address, workplace: Workplace) {
     port => Console.line("listening on {address.line_with_port(port)}"),
     connection => talk.handle_connection(edit connection, workplace),
     (_, _) => {},
-    background: pulse.run,
+    background: () => { _ = tasks.all(pulse.run, emergencies.keep_saving) },
   )
   if not has_listened { tasks.quit(1) }
 }
@@ -35,7 +37,10 @@ fn main() {
   system.private_file_modes()  // so that this machine's other users can't read the plans
   options = cli.read<Options>("notices")
   workplace = Workplace.from_settings()
-  with saved_state.Store = database.open(), Presence = Connections() {
-    database.upkeep().run(() => run_listener(options.listen, workplace))
+  with saved_state.Store = database.open() {
+    counter = Counter { last_id: database.state().last_id }
+    with Numbering = counter, Emergencies = Unsaved(), Presence = Connections() {
+      database.upkeep().run(() => run_listener(options.listen, workplace))
+    }
   }
 }

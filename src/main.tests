@@ -1,6 +1,7 @@
 // These tests run the real main on a simulated network, disk and clock, from just after 09:00.
 import server/scenarios {
-  checkpoint, close, move_clock, power_loss, send_sigterm, start, wait, write_bytes,
+  checkpoint, close, move_clock, power_loss, send_sigterm, set_disk_fault, start, wait, write_bytes,
+  write_bytes_until,
 }
 import ./helpers { at }
 
@@ -377,5 +378,38 @@ test "a half-typed command doesn't hold up an emergency" {
     expect listen("ann", 10ms).starts_with("EMERGENCY 1 ")
     expect send("ann", "NE") == "OK Post"
     expect send("ann", "EMERGENCY Go home.").starts_with("ERR unknown ")
+  })
+}
+
+test "an emergency goes out while the disk is full, and is saved once there's room" {
+  with_morning(() => {
+    set_disk_fault(:full)
+    expect publish("ann 11:30 The lift stops.").starts_with("ERR unsaved ")
+    _ = write_bytes("sam", "EMERGENCY Leave now.\n", 10ms)
+    expect listen("ann", 10ms).starts_with("EMERGENCY 2 ")
+    expect listen("sam") == """
+      UNSAVED 2 has gone out, but is not saved yet, so nobody can confirm it
+      OFFLINE 2 bo is not connected
+      OK 2
+      """
+    expect sign_in("bo").starts_with("EMERGENCY 2 ")
+
+    set_disk_fault(:ok)
+    expect listen("ann", 20s) == ""
+    expect send("ann", "GOT 2") == "OK"
+    power_loss()
+    start([])
+    expect reconnect("bo").starts_with("EMERGENCY 2 ") and reconnect("ann") == ""
+  })
+}
+
+test "an emergency reaches someone whose own request is stuck on a slow disk" {
+  with_morning(() => {
+    set_disk_fault(:slow(20s))
+    expect send("ann", "OVERRUN 10:10") == ""
+    _ = write_bytes("sam", "EMERGENCY Leave now.\n", 10ms)
+    expect listen("ann", 10ms).starts_with("EMERGENCY 1 ")
+    expect listen("ann", 1m) == "OK Post"
+    set_disk_fault(:ok)
   })
 }

@@ -13,6 +13,9 @@ pub data Delivery {
   acknowledged: Standing = :waiting,  // the last report of it that the author confirmed
 }
 
+// All that decides what a person is sent.
+pub data Inbox { plan: Plan, owed: List<Id> }
+
 pub data Report { name: Text, delivery: Delivery, standing: Standing }
 
 data AnnouncementIndexes { author: store.Index<Text> }
@@ -32,7 +35,7 @@ pub type State {
   pub plans: store.Table<Text, Plan> = store.Table(),
   announcements: store.Table<Id, Announcement, store.InMemory, AnnouncementIndexes> = store.Table(),
   deliveries: store.Table<(Id, Text), Delivery, store.InMemory, DeliveryIndexes> = store.Table(),
-  last_id: Id = 0,
+  pub readonly last_id: Id = 0,
 }
 
 pub State is store.Tables
@@ -67,6 +70,8 @@ pub fn State.plan_to_edit(edit self, name: Str) -> edit Plan fails Refusal {
 
 // ## Announcements
 
+pub fn State.has_announcement(self, id: Id) -> Bool { @announcements.has(id) }
+
 pub fn State.announcement(self, id: Id) -> Announcement {
   @announcements.get(id) else panic("the id came from this State")
 }
@@ -81,27 +86,31 @@ pub fn State.check_author(self, id: Id, name: Str) {
 
 // Repeating a change returns its first id, so a supervisor who lost the reply can send it again
 // without disturbing anyone twice. The recipients have to be sorted.
-pub fn State.publish(edit self, announcement: Announcement, recipients: [Text]) -> Id {
-  if announcement.lapses() <= announcement.published { fail Refusal.past }
-  for id in @published_by(announcement.author) {
-    repeated = Announcement { ..@announcement(id), published: announcement.published }
-    if announcement.subject is :change(_)
-        and repeated == announcement
-        and @recipients(id) == recipients {
-      return id
-    }
+pub fn State.publish_change(edit self, new_id: Id, change: Announcement, recipients: [Text]) -> Id {
+  if change.lapses() <= change.published { fail Refusal.past }
+  for id in @published_by(change.author) {
+    repeated = Announcement { ..@announcement(id), published: change.published }
+    if repeated == change and @recipients(id) == recipients { return id }
   }
 
-  @last_id += 1
-  @announcements.insert(@last_id, announcement)
-  for name in recipients { @deliveries.insert((@last_id, name), Delivery {}) }
-  @last_id
+  @add(new_id, change, recipients)
+  new_id
+}
+
+pub fn State.add(edit self, id: Id, announcement: Announcement, recipients: [Text]) {
+  @last_id = max(@last_id, id)
+  @announcements.insert(id, announcement)
+  for name in recipients { @deliveries.insert((id, name), Delivery {}) }
 }
 
 // ## Deliveries
 
 pub fn State.recipients(self, id: Id) -> List<Text> {
   @deliveries.all().under(id).keys().map(key => key.1)
+}
+
+pub fn State.inbox(self, name: Str) -> Inbox {
+  Inbox { plan: @plan_of(name), owed: @owed_to(name) }
 }
 
 pub fn State.owed_to(self, name: Str) -> List<Id> {

@@ -2,7 +2,9 @@
 // who didn't get one in time.
 import server/listener
 import server/rules
-import ./announcement { Announcement, Id, Message, Subject }
+import ./announcement { Announcement, Id, Message, Period }
+import ./emergencies { Emergencies, Emergency }
+import ./numbering { Numbering }
 import ./presence { Presence }
 import ./protocol { Audience, SupervisorRequest }
 import ./pulse
@@ -70,8 +72,16 @@ fn Session.tell(edit self, id: Id, reports: [Report], state: State, clock: WallC
 
 fn Session.respond(edit self, request: SupervisorRequest, workplace: Workplace) -> Text {
   match request {
-    :change(audience, period, message) => @publish(:change(period), message, audience, workplace)
-    :emergency(audience, message) => @publish(:emergency, message, audience, workplace)
+    :change(audience, period, message) => {
+      id = @publish_change(period, message, workplace.recipients(audience))
+      @status(id, workplace.clock())
+    }
+    :emergency(audience, message) => {
+      recipients = workplace.recipients(audience)
+      id = @raise_emergency(message, recipients)
+      if emergencies.wait_until_saved(id) { return @status(id, workplace.clock()) }
+      "{wording.unsaved(id)}{list_offline(id, recipients)}OK {id}\n"
+    }
     :status(id) => @status(id, workplace.clock())
     :got(id) => {
       database.change(rules.no_caller(), (state, _) => {
@@ -86,20 +96,28 @@ fn Session.respond(edit self, request: SupervisorRequest, workplace: Workplace) 
   }
 }
 
-fn Session.publish(
-  edit self,
-  subject: Subject,
-  message: Message,
-  audience: Audience,
-  workplace: Workplace,
-) -> Text {
-  recipients = workplace.recipients(audience)
+fn Session.publish_change(self, period: Period, message: Message, recipients: [Text]) -> Id {
+  new_id = Numbering.next_id()
   id = database.change(rules.no_caller(), (state, tx) => {
-    state.publish(Announcement { author: @name, published: tx.now, message, subject }, recipients)
+    change = Announcement { author: @name, published: tx.now, message, subject: :change(period) }
+    state.publish_change(new_id, change, recipients)
   })
 
   pulse.key.wake_all()
-  @status(id, workplace.clock())
+  id
+}
+
+fn Session.raise_emergency(self, message: Message, recipients: [Text]) -> Id {
+  id = Numbering.next_id()
+  announcement = Announcement {
+    author: @name,
+    published: Clock.now(),
+    message,
+    subject: :emergency,
+  }
+
+  Emergencies.raise(Emergency { id, announcement, recipients })
+  id
 }
 
 fn Session.status(edit self, id: Id, clock: WallClock) -> Text {

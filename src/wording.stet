@@ -116,6 +116,10 @@ pub fn report(
 
 pub fn offline(id: Id, name: Str) -> Text { "OFFLINE {id} {name} is not connected\n" }
 
+pub fn unsaved(id: Id) -> Text {
+  "UNSAVED {id} has gone out, but is not saved yet, so nobody can confirm it\n"
+}
+
 // ## Lengths of time
 
 fn compare(asked: Duration, given: Duration) -> Text {

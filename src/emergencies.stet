@@ -1,0 +1,67 @@
+// Emergency messages go out from memory, and are saved afterward, so that a slow or full disk can't
+// hold one up.
+import tasks
+import server/rules
+import ./announcement { Announcement, Id }
+import ./pulse
+import ./state { database }
+
+// Beyond this many, the oldest makes room. It has been offered to everyone who was connected.
+const max_unsaved = 1000
+
+const time_to_save = 1s
+const list_changed = tasks.Notify.new()
+
+pub data Emergency { id: Id, announcement: Announcement, recipients: List<Text> }
+
+pub shared port Emergencies = Unsaved { raise, latest, unsaved, is_unsaved, mark_saved }
+
+pub type Unsaved { list: List<Emergency> = [], latest_id: Id? = none }
+
+pub fn Unsaved.new() -> Unsaved { Unsaved {} }
+
+fn Unsaved.raise(edit self, take emergency: Emergency) {
+  if @list.size >= max_unsaved { _ = @list.remove(0) }
+  @latest_id = emergency.id
+  @list.push(emergency)
+  pulse.key.wake_all()
+  list_changed.wake_all()
+}
+
+fn Unsaved.latest(self) -> Id? { @latest_id }
+
+fn Unsaved.unsaved(self) -> List<Emergency> { @list }
+
+fn Unsaved.is_unsaved(self, id: Id) -> Bool { @list.any(emergency => emergency.id == id) }
+
+fn Unsaved.mark_saved(edit self, ids: [Id]) {
+  @list.retain(emergency => not ids.has(emergency.id))
+  list_changed.wake_all()
+}
+
+// Returns false if the announcement is an emergency that's still only in memory after a short wait.
+pub fn wait_until_saved(id: Id) -> Bool {
+  list_changed.wait_until(time_to_save, () => not Emergencies.is_unsaved(id))
+}
+
+// Runs until it's canceled.
+pub fn keep_saving() {
+  while tasks.may_wait()
+      and list_changed.wait_until(forever, () => not Emergencies.unsaved().is_empty()) {
+    save(Emergencies.unsaved()) catch e {
+      Log.line("can't save an emergency message: {e}")
+      _ = tasks.sleep(5s)
+    }
+  }
+}
+
+fn save(emergencies: [Emergency]) {
+  database.change(rules.no_caller(), (state, _) => {
+    for Emergency { id, announcement, recipients } in emergencies {
+      // An earlier try that failed may still have saved it.
+      if not state.has_announcement(id) { state.add(id, announcement, recipients) }
+    }
+  })
+
+  Emergencies.mark_saved(emergencies.map(emergency => emergency.id))
+}
