@@ -8,6 +8,9 @@ const open_change_lifetime = 7 * 24h
 // How long an emergency message is still sent to people who connect.
 const emergency_lifetime = 12h
 
+// How long a lapsed announcement is kept, so that its author can see how it went.
+const time_on_record = 30 * 24h
+
 pub type Id = Int
 pub type Message = Text where 1 <= it.size <= max_message_size
 
@@ -25,6 +28,8 @@ pub fn Announcement.lapses(self) -> Moment {
     :emergency => @published + emergency_lifetime
   }
 }
+
+pub fn Announcement.has_expired(self, now: Moment) -> Bool { @lapses() + time_on_record <= now }
 
 // When the copy that a person confirmed was sent, and the warning that they were then asking for.
 pub data Receipt { sent: Moment, warning: Duration }

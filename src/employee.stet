@@ -32,9 +32,15 @@ pub fn serve(edit connection: Connection, name: Str, workplace: Workplace) {
   loop {
     line = session.deliver_then_wait(edit connection, workplace) else continue
     session.silent_since = none
+    session.forget_expired()
     reply = session.answer(edit connection, line, workplace)
     connection.send(reply)
   }
+}
+
+fn Session.forget_expired(edit self) {
+  state = database.state()
+  @sent.retain((id, _) => state.has_announcement(id) or Emergencies.is_unsaved(id))
 }
 
 // A request may wait a long time for the disk, so emergencies go on being sent in the meantime.

@@ -14,6 +14,7 @@ import ./presence { Connections, Presence }
 import ./pulse
 import ./state { database }
 import ./talk
+import ./tidying
 import ./workplace { Workplace }
 
 data Options is cli.Cli {
@@ -28,7 +29,9 @@ fn run_listener(address: net.Address, workplace: Workplace) {
     port => Console.line("listening on {address.line_with_port(port)}"),
     connection => talk.handle_connection(edit connection, workplace),
     (_, _) => {},
-    background: () => { _ = tasks.all(pulse.run, emergencies.keep_saving) },
+    background: () => {
+      _ = tasks.all(pulse.run, emergencies.keep_saving, () => tidying.run(workplace))
+    },
   )
   if not has_listened { tasks.quit(1) }
 }

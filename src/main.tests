@@ -1,7 +1,7 @@
 // These tests run the real main on a simulated network, disk and clock, from just after 09:00.
 import server/scenarios {
-  checkpoint, close, move_clock, power_loss, send_sigterm, set_disk_fault, start, wait, write_bytes,
-  write_bytes_until,
+  checkpoint, close, move_clock, power_loss, send_sigterm, set_disk_fault, start, stored_rows, wait,
+  write_bytes, write_bytes_until,
 }
 import ./helpers { at }
 
@@ -411,5 +411,26 @@ test "an emergency reaches someone whose own request is stuck on a slow disk" {
     expect listen("ann", 10ms).starts_with("EMERGENCY 1 ")
     expect listen("ann", 1m) == "OK Post"
     set_disk_fault(:ok)
+  })
+}
+
+// ## Old data
+
+test "an announcement is forgotten a month after it's over, and a leaver's plan within the hour" {
+  with_morning(() => {
+    start_work("bo", morning)
+    expect publish("bo 11:00..12:00 The lift stops.") == "OK 1"
+    expect publish("bo 2027-06-01T09:00 We move upstairs.") == "OK 2"
+    send_sigterm()
+    start(["EMPLOYEES=bo:{token("bo")}"])
+    move_clock(31 * 24h)
+    wait(61m)
+
+    expect reconnect("sam") == ""
+    expect send("sam", "STATUS 1").starts_with("ERR no_such_notice ")
+    expect send("sam", "STATUS 2").starts_with("WAITING 2 bo ")
+    expect publish("bo 2027-06-02T09:00 We move back.") == "OK 3"
+    expect stored_rows("plans").size == 1
+    expect reconnect("bo") == "" and send("bo", "SHOW").starts_with("WARNING 30 minutes")
   })
 }

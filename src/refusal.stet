@@ -11,6 +11,7 @@ pub table Refusal  | explanation: Str {
   text             | "The text is empty, is too long, or has a control character."
   order            | "Each task or break has to start at or after the end of the one before it."
   too_many_entries | "The plan has too many tasks and breaks."
+  too_many_changes | "You have too many changes on record."
   no_task          | "No task is under way."
   past             | "That time has already passed."
   no_such_person   | "One of those names is not an employee's."

@@ -6,6 +6,9 @@ import ./plan { Plan }
 import ./refusal { Refusal }
 import ./standing { Standing }
 
+// Emergencies have no quota.
+const max_changes_per_supervisor = 1000
+
 // One announcement on its way to one person. Writing to a socket doesn't show that anyone got it,
 // so it's owed until the person confirms it.
 pub data Delivery {
@@ -45,13 +48,13 @@ pub const database = saved_state.Database<State>.new()
 pub State is saved_state.Stored {
   // This runs after every change, and nothing is saved if a rule is broken.
   fn rules(before: State, after: State, edit tx: saved_state.Tx) {
-    tx.guard_rule(
-      "an announcement is never reworded or lost",
-      after.announcements.all_old_rows(before.announcements, _ => false),
-    )
+    announcements_last =
+      after.announcements.all_old_rows(before.announcements, row => row.has_expired(tx.now))
+    tx.guard_rule("an announcement stays as it is until it expires", announcements_last)
 
-    deliveries_last = after.deliveries.all_changes(before.deliveries, (_, earlier, later) => {
-      later is some(delivery) and (earlier?.receipt is none or earlier?.receipt == delivery.receipt)
+    deliveries_last = after.deliveries.all_changes(before.deliveries, (key, earlier, later) => {
+      delivery = later else return not after.announcements.has(key.0)
+      earlier?.receipt is none or earlier?.receipt == delivery.receipt
     })
 
     tx.guard_rule("a delivery is never lost, and its receipt never changes", deliveries_last)
@@ -88,11 +91,14 @@ pub fn State.check_author(self, id: Id, name: Str) {
 // without disturbing anyone twice. The recipients have to be sorted.
 pub fn State.publish_change(edit self, new_id: Id, change: Announcement, recipients: [Text]) -> Id {
   if change.lapses() <= change.published { fail Refusal.past }
+  var changes = 0
   for id in @published_by(change.author) {
     repeated = Announcement { ..@announcement(id), published: change.published }
     if repeated == change and @recipients(id) == recipients { return id }
+    if repeated.subject is :change(_) { changes += 1 }
   }
 
+  if changes >= max_changes_per_supervisor { fail Refusal.too_many_changes }
   @add(new_id, change, recipients)
   new_id
 }
@@ -101,6 +107,15 @@ pub fn State.add(edit self, id: Id, announcement: Announcement, recipients: [Tex
   @last_id = max(@last_id, id)
   @announcements.insert(id, announcement)
   for name in recipients { @deliveries.insert((id, name), Delivery {}) }
+}
+
+pub fn State.expired(self, now: Moment) -> List<Id> {
+  @announcements.all().keys().filter(id => @announcement(id).has_expired(now))
+}
+
+pub fn State.forget(edit self, id: Id) {
+  for name in @recipients(id) { @deliveries.remove((id, name)) }
+  @announcements.remove(id)
 }
 
 // ## Deliveries

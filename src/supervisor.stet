@@ -49,6 +49,7 @@ pub fn serve(edit connection: listener.Connection, name: Str, workplace: Workpla
 fn Session.send_news(edit self, edit connection: listener.Connection, workplace: Workplace) {
   state = database.state()
   clock = workplace.clock()
+  @heard.retain((key, _) => state.has_announcement(key.0))
   for id in state.published_by(@name) {
     news = state.reports(id, clock.now).filter(report => {
       report.standing.is_news(@heard.get((id, report.name)) else report.delivery.acknowledged)

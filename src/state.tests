@@ -1,0 +1,44 @@
+import ./announcement { Period }
+import ./helpers { at }
+
+fn change(author: Str, message: Str) -> Announcement {
+  period = Period { start: at("10:00"), end: at("11:00") }
+  Announcement { author, published: at("09:00"), message, subject: :change(period) }
+}
+
+// Returns whether the rules allow this edit at `now`, when Ann has confirmed a change and Bo
+// hasn't.
+fn is_allowed(now: Moment, make_edit: fn(edit State) fails Refusal) -> Bool {
+  var before = State {}
+  before.add(1, change("sam", "The lift stops."), ["ann", "bo"])
+  before.confirm(1, "ann", Receipt { sent: at("09:10"), warning: 30m })
+
+  var after = copy before, tx = saved_state.fake_tx("", now)
+  make_edit(edit after)
+  saved_state.run_rules(before, after, edit tx)
+  tx.broken_rule is none
+}
+
+test "the rules refuse to lose or rewrite anything until it has expired" {
+  now = at("09:30")
+  expect not is_allowed(now, state => state.announcements.remove(1))
+  expect not is_allowed(now, state => state.announcements.put(1, change("sam", "It doesn't.")))
+  expect not is_allowed(now, state => state.deliveries.remove((1, "bo")))
+  expect not is_allowed(now, state => state.deliveries.put((1, "ann"), Delivery {}))
+  expect not is_allowed(at("10:59") + 30 * 24h, state => state.forget(1))
+
+  expect is_allowed(at("11:00") + 30 * 24h, state => state.forget(1))
+  expect is_allowed(now, state => state.confirm(1, each("ann", "bo"), Receipt {
+    sent: now,
+    warning: 0s,
+  }))
+}
+
+test "a supervisor's quota of changes is their own" {
+  var state = State {}
+  for id in 1..1000 { state.add(id, change("sam", "{id}"), ["ann"]) }
+
+  expect state.publish_change(1000, change("sam", "The last."), ["ann"]) == 1000
+  expect state.publish_change(1001, change("sam", "One more."), ["ann"]) fails :too_many_changes
+  expect state.publish_change(1002, change("sue", "One more."), ["ann"]) == 1002
+}

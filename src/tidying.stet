@@ -1,0 +1,24 @@
+// Removes what the broker no longer needs to know.
+import tasks
+import server/rules
+import ./state { database }
+import ./workplace { Workplace }
+
+// Runs until it's canceled.
+pub fn run(workplace: Workplace) {
+  while tasks.sleep(1h) is :woke {
+    tidy(workplace) catch e { Log.line("can't remove old data: {e}") }
+  }
+}
+
+fn tidy(workplace: Workplace) {
+  // Each is a change of its own, so that other writers don't wait for all of them.
+  for id in database.state().expired(Clock.now()) {
+    database.change(rules.no_caller(), (state, _) => state.forget(id))
+  }
+
+  for name in database.state().plans.all().keys() {
+    if workplace.employees.has(name) { continue }
+    database.change(rules.no_caller(), (state, _) => state.plans.remove(name))
+  }
+}
