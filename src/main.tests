@@ -1,7 +1,7 @@
 // These tests run the real main on a simulated network, disk and clock, from just after 09:00.
 import server/scenarios {
-  checkpoint, close, move_clock, power_loss, send_sigterm, set_disk_fault, start, stored_rows, wait,
-  write_bytes, write_bytes_until,
+  checkpoint, close, kill, move_clock, power_loss, send_sigterm, set_disk_fault, start, stored_rows,
+  wait, write_bytes, write_bytes_until,
 }
 import ./helpers { at }
 
@@ -432,5 +432,102 @@ test "an announcement is forgotten a month after it's over, and a leaver's plan 
     expect publish("bo 2027-06-02T09:00 We move back.") == "OK 3"
     expect stored_rows("plans").size == 1
     expect reconnect("bo") == "" and send("bo", "SHOW").starts_with("WARNING 30 minutes")
+  })
+}
+
+// ## Races and failures
+
+test "notices that are published just as a task ends each arrive once" {
+  with_morning(() => {
+    expect sign_in("sue") == ""
+    requests = [
+      ("sam", "CHANGE ann 10:45 The lift stops."),
+      ("sue", "EMERGENCY Leave now."),
+      ("ann", "DONE"),
+    ]
+    replies = simulate(only: [], () => tasks.map(requests, ((name, line)) => send(name, line)))
+    expect replies[..2].map(reply => copy reply.last_bytes(4)).sorted() == ["OK 1", "OK 2"]
+
+    heard = replies[2] + listen("ann")
+    for text in ["OK Post", "The lift stops.", "Leave now."] { expect heard.count(text) == 1 }
+  })
+}
+
+test "whatever fails, a change that's sent until it's accepted arrives once, and is reported" {
+  with_morning(() => {
+    close("ann")
+    change = "ann 09:20 The lift stops."
+    reply = simulate(() => publish(change))
+    if reply != "OK 1" {
+      _ = reconnect("sam")
+      expect publish(change).starts_with("OK ")
+    }
+
+    power_loss()
+    start([])
+    expect sign_in("ann") == "" and listen("ann").count("The lift stops.") == 1
+    expect reconnect("sam").count("ann gets short notice") == 1
+  })
+}
+
+test "whatever fails, an emergency that's said to be saved reaches someone who connects later" {
+  with_morning(() => {
+    reply = simulate(() => send("sam", "EMERGENCY Leave now."))
+    power_loss()
+    start([])
+    if reply.ends_with("OK 1") and not reply.contains("UNSAVED") {
+      expect sign_in("bo").count("Leave now.") == 1
+    }
+  })
+}
+
+// ## A generated morning
+
+type Minutes = Int where 1 <= it <= 60
+type Action = work(Minutes) | finish | publish(ahead: Minutes) | crash
+type Actions = List<Action> where it.size <= 12
+
+fn after_nine(minutes: Int) -> Text {
+  "{(9 + minutes / 60).zero_pad(2)}:{(minutes % 60).zero_pad(2)}"
+}
+
+test "a notice comes exactly when its person is free or their warning begins" (actions: Actions) {
+  with_server(() => {
+    start_work("ann", "PLAN 15m | task 09:00..09:20 A | task 09:20..09:40 B | task 09:40..10:00 C")
+    expect sign_in("sam") == ""
+    var minute = 0, tasks_done = 0, published = 0, effects = Map<Int, Int>()
+    for action in actions {
+      minute += if action is :work(minutes) { minutes } else { 1 }
+      skip_to(after_nine(minute))
+      var is_free = tasks_done == 3 or minute < 20 * tasks_done, heard = ""
+      match action {
+        :work(_) => {}
+        :finish => if not is_free {
+          heard = send("ann", "DONE")
+          tasks_done += 1
+          is_free = true
+        }
+        :publish(ahead) => {
+          published += 1
+          effects[published] = minute + ahead
+          expect send("sam", "CHANGE ann {after_nine(minute + ahead)} No. {published}")
+            .contains("OK {published}")
+        }
+        :crash => {
+          kill()
+          start([])
+          _ = reconnect("sam")
+          heard = reconnect("ann")
+        }
+      }
+
+      heard.add(listen("ann"))
+      due = effects.filter((_, effect) => is_free or effect - minute <= 15).keys()
+      expect heard.count("NOTICE ") == due.size
+      for id in due {
+        expect heard.contains("NOTICE {id} ") and send("ann", "GOT {id}") == "OK"
+        _ = effects.swap_remove(id)
+      }
+    }
   })
 }
