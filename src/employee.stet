@@ -6,10 +6,10 @@ import server/rules
 import ./announcement { Announcement, Id, Receipt }
 import ./emergencies { Emergencies, Emergency }
 import ./presence { Presence }
-import ./protocol { EmployeeRequest }
+import ./protocol
 import ./pulse
 import ./refusal { Refusal }
-import ./state { database, Inbox, State }
+import ./state { database, Inbox }
 import ./talk
 import ./timing { Outlook }
 import ./wall_clock { WallClock }
@@ -26,6 +26,11 @@ type Session {
   latest_emergency: Id? = none,    // the last one that this connection has looked at
 }
 
+// Any reminders come before the text.
+data Reply { text: Text, has_reminders: Bool = false }
+
+// A refused request leaves the connection open, so that a slip of the hand doesn't cut someone off
+// from emergency messages.
 pub fn serve(edit connection: Connection, name: Str, workplace: Workplace) {
   _visit = Presence.arrive(name)
   var session = Session { name, silent_since: Clock.now() }
@@ -34,7 +39,8 @@ pub fn serve(edit connection: Connection, name: Str, workplace: Workplace) {
     session.silent_since = none
     session.forget_expired()
     reply = session.answer(edit connection, line, workplace)
-    connection.send(reply)
+    if reply.has_reminders { session.send_reminders(edit connection, workplace.clock()) }
+    connection.send(reply.text)
   }
 }
 
@@ -49,16 +55,20 @@ fn Session.answer(
   edit connection: Connection,
   line: [u8],
   workplace: Workplace,
-) -> Text {
+) -> Reply {
   asker = copy self
   clock = workplace.clock()
   (failure, reply) = tasks.race(
     () => @relay_emergencies(edit connection, workplace),
-    () => talk.answer(() => asker.respond(protocol.parse_employee_request(line, clock), clock)),
+    () => talk.attempt(() => asker.respond(line, clock)) catch reason {
+      Reply { text: wording.refusal(reason) }
+    },
   )
   if failure is some(reason) { fail reason }
   reply
 }
+
+// ## Sending notices and emergencies
 
 // Runs until it's canceled, or else returns why the connection failed.
 fn Session.relay_emergencies(
@@ -169,51 +179,51 @@ fn Session.send(edit self, edit connection: Connection, id: Id, text: Str, warni
   @sent[id] = Receipt { sent: Clock.now(), warning }
 }
 
-fn Session.respond(self, request: EmployeeRequest, clock: WallClock) -> Text {
-  match request {
+// ## Carrying out requests
+
+fn Session.respond(self, line: [u8], clock: WallClock) -> Reply {
+  match protocol.parse_employee_request(line, clock) {
     :set_plan(plan) => {
       database.change(rules.no_caller(), (state, _) => state.plans.put(@name, plan))
-      "{@reminders(database.state(), clock)}OK\n"
+      Reply { text: "OK\n", has_reminders: true }
     }
     :done => {
       title = database.change(
         rules.no_caller(),
         (state, tx) => state.plan_to_edit(@name).finish_task(tx.now),
       )
-      "OK {title}\n"
+      Reply { text: "OK {title}\n" }
     }
     :overrun(until) => {
       title = database.change(
         rules.no_caller(),
         (state, tx) => state.plan_to_edit(@name).overrun(until, tx.now),
       )
-      "OK {title}\n"
+      Reply { text: "OK {title}\n" }
     }
     :show => {
-      state = database.state()
-      "{wording.timetable(state.plan_of(@name), clock)}{@reminders(state, clock)}OK\n"
+      timetable = wording.timetable(database.state().plan_of(@name), clock)
+      Reply { text: "{timetable}OK\n", has_reminders: true }
     }
     :got(id) => {
       receipt = @sent.get(id) else fail Refusal.no_such_notice
       if not emergencies.wait_until_saved(id) { fail Refusal.unsaved }
       database.change(rules.no_caller(), (state, _) => state.confirm(id, @name, receipt))
-      "OK\n"
+      Reply { text: "OK\n" }
     }
   }
 }
 
 // A change may be announced before the person has planned that day, so it's explained again with
-// each new plan.
-fn Session.reminders(self, state: State, clock: WallClock) -> Text {
+// each new plan. Reminders are sent one at a time, since each repeats the whole plan.
+fn Session.send_reminders(self, edit connection: Connection, clock: WallClock) {
+  state = database.state()
   plan = state.plan_of(@name)
   unconfirmed = state.owed_to(@name).filter(id => @sent.has(id))
-  var text = ""
   for id in (state.confirmed_by(@name) + unconfirmed).sorted() {
     announcement = state.announcement(id)
     if announcement.subject is :change(period) and clock.now < announcement.lapses() {
-      text.add(wording.reminder(id, announcement, period, plan, clock))
+      connection.send(wording.reminder(id, announcement, period, plan, clock))
     }
   }
-
-  text
 }

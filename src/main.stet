@@ -28,7 +28,7 @@ fn run_listener(address: net.Address, workplace: Workplace) {
     talk.options,
     port => Console.line("listening on {address.line_with_port(port)}"),
     connection => talk.handle_connection(edit connection, workplace),
-    (_, _) => {},
+    talk.send_goodbye,
     background: () => {
       _ = tasks.all(pulse.run, emergencies.keep_saving, () => tidying.run(workplace))
     },

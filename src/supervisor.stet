@@ -1,5 +1,6 @@
 // Serves a supervisor who has signed in: publishes their announcements, and tells them about anyone
 // who didn't get one in time.
+import tasks
 import server/listener
 import server/rules
 import ./announcement { Announcement, Id, Message, Period }
@@ -37,10 +38,12 @@ pub fn serve(edit connection: listener.Connection, name: Str, workplace: Workpla
       pulse.key,
       () => next_look <= Clock.monotonic(),
     ) else continue
-    reply = talk.answer(() => {
+    reply = talk.attempt(() => {
       request = protocol.parse_supervisor_request(line, workplace.clock())
       session.respond(request, workplace)
-    })
+    }) catch reason {
+      wording.refusal(reason)
+    }
 
     connection.send(reply)
   }
@@ -56,6 +59,7 @@ fn Session.send_news(edit self, edit connection: listener.Connection, workplace:
     })
 
     if not news.is_empty() { connection.send(@tell(id, news, state, clock)) }
+    _ = tasks.yield_now()
   }
 }
 

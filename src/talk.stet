@@ -1,4 +1,4 @@
-// What all connections have in common: signing in, and refusals.
+// What all connections have in common: signing in, refusals and goodbyes.
 import error
 import net
 import server/auth_throttle { verify_token_text }
@@ -45,16 +45,22 @@ fn identify(socket: net.Conn, token: Str, workplace: Workplace) -> (Role, Text)?
   (:supervisor, name)
 }
 
-// Returns the reply to a request, or says why there's none. The connection stays open either way,
-// so that a slip of the hand doesn't cut someone off from emergency messages.
-pub fn answer(respond: fn() -> Text fails Refusal | error.Error) -> Text {
-  respond() catch e {
-    match e {
-      Refusal(reason) => wording.refusal(reason)
-      error.Error(failure) => {
-        Log.line("can't save a change: {failure}")
-        wording.refusal(if failure.had_no_effect() { :unsaved } else { :unsure })
-      }
-    }
+// Runs a request, and turns a failure of the store into a refusal.
+pub fn attempt<T: Owned>(request: fn() -> T fails Refusal | error.Error) -> T {
+  request() catch error.Error(failure) {
+    Log.line("can't save a change: {failure}")
+    fail if failure.had_no_effect() { Refusal.unsaved } else { Refusal.unsure }
   }
+}
+
+pub fn send_goodbye(socket: net.Conn, reason: listener.EndReason) {
+  words = match reason {
+    :full => "The broker is too busy. Connect again later."
+    :idle => "A whole line did not arrive in time."
+    :draining => "The broker is stopping."
+    :too_long => "That line is too long."
+    :stopped(_) | :closed | :aborted => return
+  }
+
+  _ = Net.write(socket, "BYE {words}\n")
 }

@@ -1,0 +1,111 @@
+#!/usr/bin/env python3
+"""Runs the built broker on real sockets and the real clock, with the largest plans and messages.
+
+EMPLOYEE_COUNT sets the size of the workplace.
+"""
+import os
+import secrets
+import socket
+import subprocess
+import time
+
+NAMES = [f"person{i}" for i in range(int(os.environ.get("EMPLOYEE_COUNT", "30")))]
+TOKENS = {name: secrets.token_hex(16) for name in NAMES + ["sam"]}
+PORT = int(os.environ["PORT"])
+QUOTA = 1000
+
+
+class Client:
+    def __init__(self, name):
+        self.socket = socket.create_connection(("127.0.0.1", PORT), timeout=60)
+        self.lines = self.socket.makefile()
+        self.ask(f"HELLO {TOKENS[name]}")
+
+    def read_until(self, *starts):
+        lines = []
+        for line in self.lines:
+            lines.append(line.rstrip("\n"))
+            if line.startswith(starts):
+                return lines
+        raise EOFError(lines[-3:])
+
+    def send(self, line):
+        self.socket.sendall(f"{line}\n".encode())
+
+    def ask(self, line, expected="OK"):
+        self.send(line)
+        reply = self.read_until("OK", "ERR")
+        assert reply[-1].startswith(expected), reply[-1]
+        return reply
+
+
+def stamp(seconds):
+    return time.strftime("%Y-%m-%dT%H:%M:%SZ", time.gmtime(seconds))
+
+
+def send_largest_plans(people):
+    start = time.time() - 60
+    tasks = [f"task {stamp(start + i * 3600)}..{stamp(start + (i + 1) * 3600)} {'t' * 200}" for i in range(100)]
+    for person in people:
+        person.ask(" | ".join(["PLAN 30m"] + tasks))
+
+
+def check_warning_is_kept(sam, people):
+    warning_begins = int(time.time()) + 8
+    sam.ask(f"CHANGE * {stamp(warning_begins + 1800)} The lift stops.")
+    for person in people:
+        person.read_until("END 1")
+        assert warning_begins - 5 <= time.time() <= warning_begins
+    for person in people:
+        person.ask("GOT 1")
+    assert [line.split()[0] for line in sam.ask("STATUS 1")] == ["TOLD"] * len(people) + ["OK"]
+
+
+def fill_quota(sam):
+    tomorrow = stamp(time.time() + 86400)
+    for number in range(2, QUOTA + 1):
+        sam.ask(f"CHANGE * {tomorrow} {number:m>1000}")
+    sam.ask(f"CHANGE * {tomorrow} One more.", "ERR too_many_changes")
+
+
+def check_emergency(sam, people):
+    began = time.time()
+    sam.send(f"EMERGENCY {'e' * 1000}")
+    for person in people:
+        assert person.read_until("END")[0].startswith("EMERGENCY")
+    elapsed = time.time() - began
+    print(f"the emergency reached {len(people)} people in {elapsed:.3f} s")
+    assert elapsed < 3
+    sam.read_until("OK")
+
+
+def check_largest_backlog(person):
+    person.ask("DONE")
+    assert sum(line.startswith("NOTICE") for line in person.read_until(f"END {QUOTA}")) == QUOTA - 1
+    assert sum(line.startswith("REMINDER") for line in person.ask("SHOW")) == QUOTA
+    person.send("x" * 40_000)
+    assert person.read_until("BYE") == ["BYE That line is too long."]
+
+
+def main():
+    settings = {
+        "EMPLOYEES": ",".join(f"{name}:{TOKENS[name]}" for name in NAMES),
+        "SUPERVISORS": f"sam:{TOKENS['sam']}",
+    }
+    command = [os.environ["PROGRAM"], "--listen", f"127.0.0.1:{PORT}"]
+    server = subprocess.Popen(command, env=os.environ | settings, stdout=subprocess.PIPE)
+    try:
+        assert server.stdout.readline().startswith(b"listening")
+        sam, people = Client("sam"), [Client(name) for name in NAMES]
+        send_largest_plans(people)
+        check_warning_is_kept(sam, people)
+        fill_quota(sam)
+        check_emergency(sam, people)
+        check_largest_backlog(people[0])
+        server.terminate()
+        assert server.wait(10) == 0
+    finally:
+        server.kill()
+
+
+main()
