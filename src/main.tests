@@ -333,6 +333,18 @@ test "the supervisor sees who isn't connected, while there's time to tell them i
   })
 }
 
+test "extreme times and warnings are saved and reported like any others" {
+  with_morning(() => {
+    start_work("bo", "PLAN 30000y | task 0000-01-01T00:00+14:00..9999-12-31T23:59-12:00 Post")
+    expect publish("bo 9999-12-31T23:59-12:00 We close.") == "OK 1"
+    expect listen("bo").contains("could not wait")
+    power_loss()
+    start([])
+    expect reconnect("sam").starts_with("SHORT 1 bo ")
+    expect reconnect("bo") == "" and send("bo", "DONE").starts_with("OK Post")
+  })
+}
+
 // ## Emergencies
 
 test "an emergency interrupts at once, each time it's raised, and other notices still wait" {

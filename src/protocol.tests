@@ -16,6 +16,8 @@ test "a faulty plan is refused, with the reason" {
   expect plan_from("5m | nap 09:00..10:00 A") fails :usage
   expect plan_from("5m | task 09:00 A") fails :period
   expect plan_from("5m | task 09:00..09:00 A") fails :period
+  expect plan_from("5m | task 0900..1000 A") fails :time
+  expect plan_from("30") fails :warning
   expect plan_from("5m | task 09:00..25:00 A") fails :time
   expect plan_from("5m | task 09:00..10:00") fails :text
   expect plan_from("5m | task 09:00..10:00 A\rOK") fails :text

@@ -15,7 +15,20 @@ pub fn Workplace.from_settings() -> Workplace {
     fail config.invalid("SUPERVISORS", "it shares a token with EMPLOYEES")
   }
 
+  if not employees.names().all(name => can_be_addressed(name)) {
+    fail config.invalid("EMPLOYEES", "a name can't have a space or a comma, or be *")
+  }
+
   Workplace { employees, supervisors, zone: zone.local(system.time_zone()) }
+}
+
+fn can_be_addressed(name: Str) -> Bool { name != "*" and not name.has(' ') and not name.has(',') }
+
+test can_be_addressed {
+  "Zoë"     => true
+  "Ann Lee" => false
+  "ann,bo"  => false
+  "*"       => false
 }
 
 pub fn Workplace.clock(self) -> WallClock { WallClock { zone: @zone, now: Clock.now() } }
