@@ -6,6 +6,8 @@ SPEC.md is a short brief. These are the readings that its owner should confirm.
 - **How does the broker learn of an overrun?** Someone absorbed in a task won't stop to report one. So a task lasts until its owner says that it's done. The cost is that someone who never says so gets each notice at the last moment that keeps their warning.
 - **What if no break comes in time?** The warning wins. The notice waits as long as it can, in case the task ends early, and then interrupts.
 - **Does a change rewrite a person's plan?** No. A change names a period, and the notice says which parts of the plan fall inside it. Only its owner edits a plan.
+- **Can a change be withdrawn?** Not yet. A supervisor publishes a correction. Each notice is timed by itself, so a correction that takes effect sooner can arrive first, and should say what it replaces.
+- **How much may a supervisor learn?** They see when each person should get a notice, whether they're connected, and the warning of anyone who got less. They never see a plan, but could guess at an overrun from those times.
 
 ## Rules that must always hold
 1. I get the warning that I asked for, if I'm connected and the change was published in time.
@@ -15,3 +17,17 @@ SPEC.md is a short brief. These are the readings that its owner should confirm.
 5. As a supervisor, I'm told of everyone who got short notice of my change.
 6. A dropped connection or a restart never loses a notice that's meant for me.
 7. Nobody else can read or edit my plan, and only a supervisor can publish.
+
+## Other rules
+- A notice that can't wait for a break is sent five seconds before the warning begins.
+- A person is between tasks whenever no task is under way, and for ten seconds after `DONE`.
+- A task that's past its expected end is expected to end at the next whole minute. What follows keeps its length, and never starts before its planned time.
+- Someone who has sent no plan has no tasks, and has asked for no warning.
+- On a new connection, notices wait up to two seconds for the first request, which may be the day's plan. Emergencies don't.
+- The warning that someone had is counted from when the copy that they confirmed was sent, and compared with what they were then asking for.
+- A change that has begun is accepted, and one that's over is refused. One with no end counts as over after seven days, and an emergency after twelve hours. What's over isn't sent.
+- An emergency goes out even if the disk is full or slow. One that was never saved is lost in a restart, and its number may be used again.
+- A supervisor's requests run in order, so if a `CHANGE` is stuck on a failing disk, an emergency needs another connection.
+- Only employees are sent emergencies.
+- A mistake after signing in leaves the connection open, unless the line is over 32 KB or stops partway for a minute.
+- An announcement is forgotten 30 days after it's over. A plan is removed an hour after the broker restarts without its owner in `EMPLOYEES`.
