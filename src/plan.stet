@@ -16,8 +16,21 @@ pub data Plan {
   last_done: Moment? = none,  // when that task was finished
 }
 
+pub spec fn is_in_order(entries: [Entry]) -> Bool {
+  every j in 0..entries.size {
+    every i in 0..j { entries[i].end <= entries[j].start }
+  }
+}
+
 // Entries that have already ended count as done, so a whole day's plan can be sent at any time.
 pub fn Plan.new(warning: Warning, entries: [Entry], now: Moment) -> Plan {
+  claim succeeds == (entries.size <= 100 and is_in_order(entries))
+  claim if succeeds {
+    result.warning == warning
+      and result.last_done is none
+      and result.entries == entries.filter(entry => now < entry.end)
+  }
+
   if entries.size > max_entries { fail Refusal.too_many_entries }
   for i in 1..entries.size {
     if entries[i].start < entries[i - 1].end { fail Refusal.order }
@@ -34,8 +47,24 @@ pub fn Plan.expected(self, now: Moment) -> List<Entry> {
     entry.kind == @entries[i].kind and entry.start >= @entries[i].start
   }
 
-  claim every j in 0..result.size {
-    every i in 0..j { result[i].end <= result[j].start }
+  claim every i, entry in result { entry.title == @entries[i].title }
+  claim is_in_order(result)
+
+  // An entry starts late only if what comes before it ends late.
+  claim every i, entry in result {
+    entry.start == @entries[i].start
+      or (i > 0 and entry.start == result[i - 1].end)
+      or (i == 0 and @last_done is some(done) and entry.start == done.round_down(1m))
+  }
+
+  // An entry keeps its length, unless it's a task that has used that up and isn't done.
+  claim every i, entry in result {
+    planned_end = entry.start + (@entries[i].end - @entries[i].start)
+    if entry.kind is :task and planned_end <= now {
+      entry.end == (now + 1us).round_up(1m)
+    } else {
+      entry.end == planned_end
+    }
   }
 
   // A task lasts until its owner says that it's done.
@@ -58,11 +87,36 @@ pub fn Plan.expected(self, now: Moment) -> List<Entry> {
 
 // Returns what's under way or still to come.
 pub fn Plan.remaining(self, now: Moment) -> List<Entry> {
+  claim every entry: Entry {
+    result.has(entry) == (@expected(now).has(entry) and now < entry.end)
+  }
+
+  claim is_in_order(result)
+
   @expected(now).filter(entry => entry.end > now)
 }
 
+spec fn has_begun(entry: Entry, now: Moment) -> Bool { entry.kind is :task and entry.start <= now }
+
 // Ends the task that's under way, and returns its title.
 pub fn Plan.finish_task(edit self, now: Moment) -> Title {
+  spec before = old self
+
+  claim succeeds == before.expected(now).any(entry => has_begun(entry, now))
+  claim if fails { self == before }
+
+  // One task is taken off the plan, along with any breaks before it, which are over.
+  claim if succeeds {
+    any i, task in before.expected(now) {
+      has_begun(task, now)
+        and result == task.title
+        and self == Plan { ..before, entries: before.entries[i + 1..], last_done: now }
+        and every earlier in before.expected(now)[..i] {
+          earlier.kind is :preferred_break and earlier.end <= now
+        }
+    }
+  }
+
   (index, task) = @current_task(now)
   @entries.remove_range(0, index + 1)
   @last_done = now
@@ -71,6 +125,23 @@ pub fn Plan.finish_task(edit self, now: Moment) -> Title {
 
 // Gives the task that's under way a new expected end, and returns its title.
 pub fn Plan.overrun(edit self, until: Moment, now: Moment) -> Title {
+  spec before = old self
+
+  claim succeeds == (now < until and before.expected(now).any(entry => has_begun(entry, now)))
+  claim if fails { self == before }
+  claim @warning == before.warning and @last_done == before.last_done
+  claim @entries.size == before.entries.size
+
+  // That task is the only entry that's edited.
+  claim if succeeds {
+    any i, task in before.expected(now) {
+      has_begun(task, now)
+        and result == task.title
+        and @entries[i] == Entry { ..task, end: until }
+        and every other, entry in @entries { other == i or entry == before.entries[other] }
+    }
+  }
+
   (index, task) = @current_task(now)
   if until <= now { fail Refusal.past }
   @entries[index] = Entry { ..task, end: until }
