@@ -45,7 +45,7 @@ pub fn reminder(
 }
 
 fn explain(period: Period, plan: Plan, clock: WallClock) -> Text {
-  impact = Impact(plan.remaining(clock.now), period)
+  impact = Impact(plan, period, clock.now)
   "WHEN {describe_period(period, clock)}\n"
     + (list("CHANGES", impact.changed, clock)
       else "CHANGES You have nothing planned at that time.\n")
