@@ -48,6 +48,10 @@ pub fn Outlook.choose(self, effect: Moment) -> Choice {
 
 // ## What people can rely on
 
+spec fn has_just_finished(plan: Plan, now: Moment) -> Bool {
+  plan.last_done is some(done) and done <= now <= done + 10s
+}
+
 // A notice waits only while the whole warning can still be given, with five seconds to spare.
 pub proof fn waiting_never_costs_warning(plan: Plan, now: Moment, effect: Moment) {
   spec at = Outlook(plan, now).choose(effect).at
@@ -60,10 +64,9 @@ pub proof fn waiting_never_costs_warning(plan: Plan, now: Moment, effect: Moment
 pub proof fn no_needless_interruption(plan: Plan, now: Moment, effect: Moment) {
   spec at = Outlook(plan, now).choose(effect).at
   spec could_wait = effect - at > plan.warning + 5s
-  spec has_just_finished = plan.last_done is some(done) and done <= now <= done + 10s
 
   claim every entry in plan.expected(now) {
-    if entry.kind is :task and could_wait and not has_just_finished {
+    if entry.kind is :task and could_wait and not (has_just_finished(plan, now) and at == now) {
       not (entry.start < at < entry.end)
     }
   }
@@ -88,14 +91,53 @@ pub proof fn preferred_breaks_come_first(plan: Plan, now: Moment, effect: Moment
 pub proof fn any_break_beats_interrupting(plan: Plan, now: Moment, effect: Moment) {
   spec at = Outlook(plan, now).choose(effect).at
   spec latest = effect - plan.warning - 5s
-  spec has_just_finished = plan.last_done is some(done) and done <= now <= done + 10s
   spec ends_in_time = any entry in plan.expected(now) {
     entry.kind is :task and now < entry.end and entry.end <= latest
   }
 
   claim every entry in plan.expected(now) {
-    if entry.kind is :task and ends_in_time and not has_just_finished {
+    if entry.kind is :task and ends_in_time and not (has_just_finished(plan, now) and at == now) {
       not (entry.start < at < entry.end)
     }
+  }
+}
+
+// Unless it's waiting for a preferred break, a notice doesn't let a gap between tasks go by.
+pub proof fn no_gap_is_passed_up(plan: Plan, now: Moment, effect: Moment) {
+  spec choice = Outlook(plan, now).choose(effect)
+  spec is_busy = any entry in plan.expected(now) { entry.kind is :task and entry.start <= now }
+
+  claim if choice.occasion is not :preferred_break {
+    (if has_just_finished(plan, now) or not is_busy { choice.at == now })
+      and every entry in plan.expected(now) {
+        if entry.kind is :task { choice.at <= entry.end }
+      }
+  }
+}
+
+// The occasion, which a notice gives as the reason for its timing, is true of the chosen moment.
+pub proof fn the_occasion_is_true(plan: Plan, now: Moment, effect: Moment) {
+  spec choice = Outlook(plan, now).choose(effect)
+  spec at = choice.at
+
+  claim if choice.occasion is :preferred_break {
+    any entry in plan.expected(now) {
+      entry.kind is :preferred_break and entry.start <= at <= entry.end and now < entry.end
+    }
+  }
+
+  claim if choice.occasion is :between_tasks and at > now {
+    any entry in plan.expected(now) { entry.kind is :task and entry.end == at }
+  }
+
+  claim if choice.occasion is :between_tasks and at == now {
+    every entry in plan.expected(now) {
+      if entry.start <= now < entry.end { entry.kind is :task and has_just_finished(plan, now) }
+    }
+  }
+
+  claim if choice.occasion is :during_task {
+    effect - at <= plan.warning + 5s
+      and any entry in plan.expected(now) { entry.kind is :task and entry.start <= at < entry.end }
   }
 }
