@@ -37,6 +37,7 @@ pub fn assess(
   // Nobody is said to have been told unless they confirmed it.
   claim (result is :told | :told_short) == (receipt is not none)
   claim if announcement.subject is :emergency { result.is_concern == (receipt is none) }
+  claim (result is :missed) == (receipt is none and announcement.lapses() <= now)
 
   if receipt is none and announcement.lapses() <= now { return :missed }
   :change(period) = announcement.subject
@@ -51,5 +52,24 @@ pub fn assess(
 
 // Whether to tell the author, unasked, given what they last heard.
 pub fn Standing.is_news(self, last_heard: Standing) -> Bool {
+  // Bad news is told once, and so is its clearing up. Nothing else troubles the author.
+  claim if self == last_heard { not result }
+  claim if self != last_heard {
+    result == not (self is :waiting | :told and last_heard is :waiting | :told)
+  }
+
   self != last_heard and (@is_concern or last_heard.is_concern)
+}
+
+// Whether the person had less warning of a change than they asked for, or is now bound to.
+pub spec fn is_short_notice(
+  announcement: Announcement,
+  receipt: Receipt?,
+  warning: Duration,
+  now: Moment,
+) -> Bool {
+  announcement.subject is :change(period) and match receipt {
+    some(got) => period.start - got.sent < got.warning
+    none => period.start - now < warning
+  }
 }

@@ -145,7 +145,25 @@ pub fn State.confirm(edit self, id: Id, name: Str, receipt: Receipt) {
 
 // ## Reports
 
+pub spec fn State.delivery(self, id: Id, name: Text) -> Delivery? { @deliveries.row((id, name)) }
+
 pub fn State.reports(self, id: Id, now: Moment) -> List<Report> {
+  claim every name: Text {
+    if @delivery(id, name) is not none {
+      any report in result { report.name == name }
+    }
+  }
+
+  claim every report in result {
+    @delivery(id, report.name) == report.delivery
+      and report.standing == standing.assess(
+        @announcement(id),
+        report.delivery.receipt,
+        @plan_of(report.name).warning,
+        now,
+      )
+  }
+
   announcement = @announcement(id)
   var reports = List<Report>()
   for row in @deliveries.all().under(id) {

@@ -10,7 +10,7 @@ import ./presence { Presence }
 import ./protocol { Audience, SupervisorRequest }
 import ./pulse
 import ./standing { Standing }
-import ./state { database, Report, State }
+import ./state { database, Delivery, Report, State }
 import ./talk
 import ./wall_clock { WallClock }
 import ./wording
@@ -54,13 +54,31 @@ fn Session.send_news(edit self, edit connection: listener.Connection, workplace:
   clock = workplace.clock()
   @heard.retain((key, _) => state.has_announcement(key.0))
   for id in state.published_by(@name) {
-    news = state.reports(id, clock.now).filter(report => {
-      report.standing.is_news(@heard.get((id, report.name)) else report.delivery.acknowledged)
-    })
-
+    news = @news(state, id, clock.now)
     if not news.is_empty() { connection.send(@tell(id, news, state, clock)) }
     _ = tasks.yield_now()
   }
+}
+
+// Returns the reports to send unasked.
+fn Session.news(self, state: State, id: Id, now: Moment) -> List<Report> {
+  // Whoever gets short notice is reported, unless that very report is what the supervisor last
+  // heard.
+  claim every name: Text {
+    if state.delivery(id, name) is some(Delivery { receipt, acknowledged }) {
+      warning = state.plan_of(name).warning
+      current = standing.assess(state.announcement(id), receipt, warning, now)
+      if standing.is_short_notice(state.announcement(id), receipt, warning, now) {
+        current.is_concern
+          and (current == (@heard.get((id, name)) else acknowledged)
+            or any report in result { report.name == name and report.standing == current })
+      }
+    }
+  }
+
+  state.reports(id, now).filter(report => {
+    report.standing.is_news(@heard.get((id, report.name)) else report.delivery.acknowledged)
+  })
 }
 
 // Returns a line for each report, and notes that the supervisor has heard it.
