@@ -2,6 +2,7 @@
 // hold one up.
 import tasks
 import server/rules
+import server/saved_state
 import ./announcement { Announcement, Id }
 import ./pulse
 import ./state { database }
@@ -56,6 +57,9 @@ pub fn keep_saving() {
 }
 
 fn save(emergencies: [Emergency]) {
+  // An emergency stays in memory until it's on disk.
+  claim before Emergencies.mark_saved(_) { saved_state.Database.change returned _ }
+
   database.change(rules.no_caller(), (state, _) => {
     for Emergency { id, announcement, recipients } in emergencies {
       // An earlier try that failed may still have saved it.

@@ -50,14 +50,38 @@ pub State is saved_state.Stored {
   fn rules(before: State, after: State, edit tx: saved_state.Tx) {
     announcements_last =
       after.announcements.all_old_rows(before.announcements, row => row.has_expired(tx.now))
-    tx.guard_rule("an announcement stays as it is until it expires", announcements_last)
+    kept_announcements =
+      tx.keeps_rule("an announcement stays as it is until it expires", announcements_last)
+    proved require kept_announcements
 
     deliveries_last = after.deliveries.all_changes(before.deliveries, (key, earlier, later) => {
       delivery = later else return not after.announcements.has(key.0)
       earlier?.receipt is none or earlier?.receipt == delivery.receipt
     })
 
-    tx.guard_rule("a delivery is never lost, and its receipt never changes", deliveries_last)
+    kept_deliveries =
+      tx.keeps_rule("a delivery is never lost, and its receipt never changes", deliveries_last)
+    proved require kept_deliveries
+
+    // A delivery of nothing would end its recipient's connection each time that they signed in.
+    none_is_stranded = after.deliveries.all_changes(before.deliveries, (key, earlier, _) => {
+      earlier is not none or after.announcements.has(key.0)
+    })
+      and after.announcements.all_changes(before.announcements, (id, _, later) => {
+        later is not none or after.deliveries.count_under(id) == 0
+      })
+
+    kept_together = tx.keeps_rule("every delivery has its announcement", none_is_stranded)
+    proved require kept_together
+
+    // Otherwise a restart could reuse a number, and a new emergency would pass for a saved one.
+    numbers_are_counted = before.last_id <= after.last_id
+      and after.announcements.all_changes(before.announcements, (id, earlier, _) => {
+        earlier is not none or id <= after.last_id
+      })
+
+    kept_numbers = tx.keeps_rule("the last number covers every announcement", numbers_are_counted)
+    proved require kept_numbers
   }
 }
 
@@ -90,6 +114,21 @@ pub fn State.check_author(self, id: Id, name: Str) {
 // Repeating a change returns its first id, so a supervisor who lost the reply can send it again
 // without disturbing anyone twice. The recipients have to be sorted.
 pub fn State.publish_change(edit self, new_id: Id, change: Announcement, recipients: [Text]) -> Id {
+  // The change is on record as it was given, with a delivery for each recipient.
+  claim if succeeds {
+    @announcements.row(result) is some(saved)
+      and Announcement { ..saved, published: change.published } == change
+  }
+
+  claim if succeeds {
+    every name in recipients { @delivery(result, name) is not none }
+  }
+
+  // It's only refused if it's over, or if its author has many announcements on record.
+  claim if fails {
+    change.lapses() <= change.published or (old self).published_by(change.author).size >= 1000
+  }
+
   if change.lapses() <= change.published { fail Refusal.past }
   var changes = 0
   for id in @published_by(change.author) {
@@ -104,6 +143,17 @@ pub fn State.publish_change(edit self, new_id: Id, change: Announcement, recipie
 }
 
 pub fn State.add(edit self, id: Id, announcement: Announcement, recipients: [Text]) {
+  claim @announcements.row(id) == announcement
+
+  // Each recipient gets a new delivery, and the others are left alone.
+  claim every key: (Id, Text) {
+    if key.0 == id and recipients.has(key.1) {
+      (old @deliveries).row(key) is none and @deliveries.row(key) == Delivery {}
+    } else {
+      @deliveries.row(key) == (old @deliveries).row(key)
+    }
+  }
+
   @last_id = max(@last_id, id)
   @announcements.insert(id, announcement)
   for name in recipients { @deliveries.insert((id, name), Delivery {}) }
@@ -114,13 +164,21 @@ pub fn State.expired(self, now: Moment) -> List<Id> {
 }
 
 pub fn State.forget(edit self, id: Id) {
+  claim @deliveries.count_under(id) == 0
+
   for name in @recipients(id) { @deliveries.remove((id, name)) }
+  prove every name: Text { @delivery(id, name) is none }
+  prove @recipients(id).is_empty()
   @announcements.remove(id)
 }
 
 // ## Deliveries
 
+pub spec fn State.delivery(self, id: Id, name: Text) -> Delivery? { @deliveries.row((id, name)) }
+
 pub fn State.recipients(self, id: Id) -> List<Text> {
+  claim every name: Text { result.has(name) == (@delivery(id, name) is not none) }
+
   @deliveries.all().under(id).keys().map(key => key.1)
 }
 
@@ -129,6 +187,11 @@ pub fn State.inbox(self, name: Str) -> Inbox {
 }
 
 pub fn State.owed_to(self, name: Str) -> List<Id> {
+  // Whatever is meant for someone is owed to them until they confirm it.
+  claim every id: Id {
+    result.has(id) == (@delivery(id, name) is some(Delivery { receipt: none, .. }))
+  }
+
   @deliveries.all_with_key(it => it.owed_to, name).keys().map(key => key.0)
 }
 
@@ -144,8 +207,6 @@ pub fn State.confirm(edit self, id: Id, name: Str, receipt: Receipt) {
 }
 
 // ## Reports
-
-pub spec fn State.delivery(self, id: Id, name: Text) -> Delivery? { @deliveries.row((id, name)) }
 
 pub fn State.reports(self, id: Id, now: Moment) -> List<Report> {
   claim every name: Text {

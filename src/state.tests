@@ -34,8 +34,19 @@ test "the rules refuse to lose or rewrite anything until it has expired" {
   }))
 }
 
-test "a supervisor's quota of changes is their own" {
+test "the rules refuse a delivery without its announcement, and a number that isn't counted" {
+  now = at("09:30")
+  expect not is_allowed(now, state => state.deliveries.put((2, "bo"), Delivery {}))
+  expect not is_allowed(at("11:00") + 30 * 24h, state => state.announcements.remove(1))
+  expect not is_allowed(now, state => state.announcements.put(2, change("sam", "It doesn't.")))
+  expect not is_allowed(now, state => { state.last_id = 0 })
+
+  expect is_allowed(now, state => state.add(2, change("sam", "It doesn't."), ["bo"]))
+}
+
+test "a supervisor's quota of changes is their own, and leaves out emergencies" {
   var state = State {}
+  state.add(0, Announcement { ..change("sam", "Leave now."), subject: :emergency }, ["ann"])
   for id in 1..1000 { state.add(id, change("sam", "{id}"), ["ann"]) }
 
   expect state.publish_change(1000, change("sam", "The last."), ["ann"]) == 1000

@@ -14,7 +14,10 @@ pub fn run(workplace: Workplace) {
 fn tidy(workplace: Workplace) {
   // Each is a change of its own, so that other writers don't wait for all of them.
   for id in database.state().expired(Clock.now()) {
-    database.change(rules.no_caller(), (state, _) => state.forget(id))
+    database.change(rules.no_caller(), (state, tx) => {
+      // The clock may have been set back since the list was made.
+      if state.announcement(id).has_expired(tx.now) { state.forget(id) }
+    })
   }
 
   for name in database.state().plans.all().keys() {
