@@ -5,11 +5,12 @@ import server/listener { Connection, EndReason }
 import server/rules
 import ./announcement { Announcement, Id, Receipt }
 import ./emergencies { Emergencies, Emergency }
+import ./plan { Plan, Title }
 import ./presence { Presence }
 import ./protocol
 import ./pulse
 import ./refusal { Refusal }
-import ./state { database, Inbox }
+import ./state { database, Inbox, State }
 import ./talk
 import ./timing { Outlook }
 import ./wall_clock { WallClock }
@@ -32,6 +33,15 @@ data Reply { text: Text, has_reminders: Bool = false }
 // A refused request leaves the connection open, so that a slip of the hand doesn't cut someone off
 // from emergency messages.
 pub fn serve(edit connection: Connection, name: Str, workplace: Workplace) {
+  // An employee's connection reads and edits nobody's plan but theirs, and confirms for nobody
+  // else.
+  claim before State.plan_of(_, owner) { owner == name }
+  claim before State.set_plan(_, owner, _) { owner == name }
+  claim before State.confirm(_, _, recipient, _) { recipient == name }
+  claim never uses State.warning_of
+  claim never uses State.names_with_plans
+  claim never uses State.remove_plan
+
   _visit = Presence.arrive(name)
   var session = Session { name, silent_since: Clock.now() }
   loop {
@@ -184,21 +194,15 @@ fn Session.send(edit self, edit connection: Connection, id: Id, text: Str, warni
 fn Session.respond(self, line: [u8], clock: WallClock) -> Reply {
   match protocol.parse_employee_request(line, clock) {
     :set_plan(plan) => {
-      database.change(rules.no_caller(), (state, _) => state.plans.put(@name, plan))
+      database.change(rules.no_caller(), (state, _) => state.set_plan(@name, plan))
       Reply { text: "OK\n", has_reminders: true }
     }
     :done => {
-      title = database.change(
-        rules.no_caller(),
-        (state, tx) => state.plan_to_edit(@name).finish_task(tx.now),
-      )
+      title = @edit_task((plan, now) => plan.finish_task(now))
       Reply { text: "OK {title}\n" }
     }
     :overrun(until) => {
-      title = database.change(
-        rules.no_caller(),
-        (state, tx) => state.plan_to_edit(@name).overrun(until, tx.now),
-      )
+      title = @edit_task((plan, now) => plan.overrun(until, now))
       Reply { text: "OK {title}\n" }
     }
     :show => {
@@ -212,6 +216,16 @@ fn Session.respond(self, line: [u8], clock: WallClock) -> Reply {
       Reply { text: "OK\n" }
     }
   }
+}
+
+// Saves an edit to the task that's under way, and returns its title.
+fn Session.edit_task(self, make_edit: pure fn(edit Plan, Moment) -> Title fails Refusal) -> Title {
+  database.change(rules.no_caller(), (state, tx) => {
+    var plan = state.plan_of(@name)
+    title = make_edit(edit plan, tx.now)
+    state.set_plan(@name, plan)
+    title
+  })
 }
 
 // A change may be announced before the person has planned that day, so it's explained again with

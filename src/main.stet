@@ -9,13 +9,29 @@ import tasks
 import server/listener
 import server/saved_state
 import ./emergencies { Emergencies, Unsaved }
+import ./employee
 import ./numbering { Counter, Numbering }
 import ./presence { Connections, Presence }
 import ./pulse
-import ./state { database }
+import ./state { database, State }
+import ./supervisor
 import ./talk
 import ./tidying
 import ./workplace { Workplace }
+
+// Only an employee's own connection sets a plan or confirms a notice, and only a supervisor's
+// publishes.
+claim never uses State.set_plan except [employee.serve]
+claim never uses State.confirm except [employee.serve]
+claim never uses State.remove_plan except [tidying.run]
+claim never uses State.publish_change except [supervisor.serve]
+claim never uses Emergencies.raise except [supervisor.serve]
+claim never uses State.add except [State.publish_change, emergencies.keep_saving]
+claim never uses employee.serve except [talk.handle_connection]
+claim never uses supervisor.serve except [talk.handle_connection]
+
+// Plans are only read for their owners, and to work out a report (privacy.stet).
+claim never uses State.plan_of except [employee.serve, supervisor.Session.tell]
 
 data Options is cli.Cli {
   listen: net.Address,  // where clients connect

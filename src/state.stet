@@ -35,7 +35,7 @@ DeliveryIndexes is store.Indexes<(Id, Text), Delivery> {
 }
 
 pub type State {
-  pub plans: store.Table<Text, Plan> = store.Table(),
+  plans: store.Table<Text, Plan> = store.Table(),
   announcements: store.Table<Id, Announcement, store.InMemory, AnnouncementIndexes> = store.Table(),
   deliveries: store.Table<(Id, Text), Delivery, store.InMemory, DeliveryIndexes> = store.Table(),
   pub readonly last_id: Id = 0,
@@ -90,9 +90,20 @@ pub State is saved_state.Stored {
 // Someone who hasn't sent a plan has no tasks, and has asked for no warning.
 pub fn State.plan_of(self, name: Str) -> Plan { @plans.get(name) else Plan {} }
 
-pub fn State.plan_to_edit(edit self, name: Str) -> edit Plan fails Refusal {
-  edit plan = @plans.get_to_edit(name) else fail Refusal.no_task
-  plan
+fn State.warning_of(self, name: Str) -> Duration { @plans.read(name, plan => plan.warning) else 0s }
+
+pub fn State.names_with_plans(self) -> List<Text> { @plans.all().keys() }
+
+pub fn State.set_plan(edit self, name: Str, plan: Plan) {
+  claim @plan_of(name) == plan and @plans.differs_only_at(old @plans, name)
+
+  @plans.put(name, plan)
+}
+
+pub fn State.remove_plan(edit self, name: Str) {
+  claim @plans.differs_only_at(old @plans, name)
+
+  @plans.remove(name)
 }
 
 // ## Announcements
@@ -230,7 +241,7 @@ pub fn State.reports(self, id: Id, now: Moment) -> List<Report> {
   for row in @deliveries.all().under(id) {
     (_, name) = row.key()
     delivery = row.value()
-    warning = @plans.read(name, plan => plan.warning) else 0s
+    warning = @warning_of(name)
     reports.push(Report {
       name,
       delivery,

@@ -22,6 +22,19 @@ pub const options: listener.Options = listener.Options {
 type Role = employee | supervisor
 
 pub fn handle_connection(edit connection: listener.Connection, workplace: Workplace) {
+  // A client is only served as the owner of a token that's on the list for that role.
+  claim before employee.serve(_, name, _) {
+    any verify_token_text(_, _, tokens) returned :valid(owner) {
+      owner == name and identical(tokens, workplace.employees)
+    }
+  }
+
+  claim before supervisor.serve(_, name, _) {
+    any verify_token_text(_, _, tokens) returned :valid(owner) {
+      owner == name and identical(tokens, workplace.supervisors)
+    }
+  }
+
   connection.mark_idle()
   line = connection.read_line(max_hello_size)
   token = protocol.parse_hello(line) else return connection.send(wording.refusal(:token))

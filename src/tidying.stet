@@ -1,7 +1,7 @@
 // Removes what the broker no longer needs to know.
 import tasks
 import server/rules
-import ./state { database }
+import ./state { database, State }
 import ./workplace { Workplace }
 
 // Runs until it's canceled.
@@ -12,6 +12,8 @@ pub fn run(workplace: Workplace) {
 }
 
 fn tidy(workplace: Workplace) {
+  claim before State.remove_plan(_, name) { not workplace.employees.has(name) }
+
   // Each is a change of its own, so that other writers don't wait for all of them.
   for id in database.state().expired(Clock.now()) {
     database.change(rules.no_caller(), (state, tx) => {
@@ -20,8 +22,8 @@ fn tidy(workplace: Workplace) {
     })
   }
 
-  for name in database.state().plans.all().keys() {
+  for name in database.state().names_with_plans() {
     if workplace.employees.has(name) { continue }
-    database.change(rules.no_caller(), (state, _) => state.plans.remove(name))
+    database.change(rules.no_caller(), (state, _) => state.remove_plan(name))
   }
 }
