@@ -12,11 +12,13 @@ import ./emergencies { Emergencies, Unsaved }
 import ./employee
 import ./numbering { Counter, Numbering }
 import ./presence { Connections, Presence }
+import ./privacy
 import ./pulse
 import ./state { database, State }
 import ./supervisor
 import ./talk
 import ./tidying
+import ./wording
 import ./workplace { Workplace }
 
 // Only an employee's own connection sets a plan or confirms a notice, and only a supervisor's
@@ -31,7 +33,8 @@ claim never uses employee.serve except [talk.handle_connection]
 claim never uses supervisor.serve except [talk.handle_connection]
 
 // Plans are only read for their owners, and to work out a report (privacy.stet).
-claim never uses State.plan_of except [employee.serve, supervisor.Session.tell]
+claim never uses State.plan_of except [employee.serve, wording.reports]
+claim never uses State.warning_of except [State.reports]
 
 data Options is cli.Cli {
   listen: net.Address,  // where clients connect

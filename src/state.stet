@@ -237,19 +237,11 @@ pub fn State.reports(self, id: Id, now: Moment) -> List<Report> {
   }
 
   announcement = @announcement(id)
-  var reports = List<Report>()
-  for row in @deliveries.all().under(id) {
-    (_, name) = row.key()
-    delivery = row.value()
-    warning = @warning_of(name)
-    reports.push(Report {
-      name,
-      delivery,
-      standing: standing.assess(announcement, delivery.receipt, warning, now),
-    })
-  }
-
-  reports
+  @deliveries.all().under(id).to_list().map((((_, name), delivery)) => Report {
+    name,
+    delivery,
+    standing: standing.assess(announcement, delivery.receipt, @warning_of(name), now),
+  })
 }
 
 pub fn State.acknowledge(edit self, id: Id, name: Str, heard: Standing) {

@@ -83,14 +83,8 @@ fn Session.news(self, state: State, id: Id, now: Moment) -> List<Report> {
 
 // Returns a line for each report, and notes that the supervisor has heard it.
 fn Session.tell(edit self, id: Id, reports: [Report], state: State, clock: WallClock) -> Text {
-  announcement = state.announcement(id)
-  var lines = ""
-  for report in reports {
-    lines.add(wording.report(id, announcement, report, state.plan_of(report.name), clock))
-    @heard[(id, report.name)] = report.standing
-  }
-
-  lines
+  for report in reports { @heard[(id, report.name)] = report.standing }
+  wording.reports(id, reports, state, clock)
 }
 
 fn Session.respond(edit self, request: SupervisorRequest, workplace: Workplace) -> Text {

@@ -4,7 +4,7 @@ import ./announcement { Announcement, Id, Period }
 import ./impact { Impact }
 import ./plan { Entry, Plan }
 import ./refusal { Refusal }
-import ./state { Report }
+import ./state { Report, State }
 import ./timing { Choice, Outlook }
 import ./wall_clock { WallClock }
 
@@ -87,8 +87,13 @@ fn describe(entry: Entry, clock: WallClock) -> Text {
 
 // ## For supervisors
 
+pub fn reports(id: Id, to_tell: [Report], state: State, clock: WallClock) -> Text {
+  announcement = state.announcement(id)
+  to_tell.map(each => report(id, announcement, each, state.plan_of(each.name), clock)).join("")
+}
+
 // A report has only times, and nothing of what's in the person's plan.
-pub fn report(
+fn report(
   id: Id,
   announcement: Announcement,
   report: Report,
