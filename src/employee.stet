@@ -20,6 +20,10 @@ import ./workplace { Workplace }
 // How long notices wait for a new connection's first request, which may be the day's plan.
 const time_to_send_plan = 2s
 
+// How often a connection looks for notices that can't wait, while a request is waiting for the
+// disk.
+const time_between_looks = 500ms
+
 type Session {
   name: Text,
   silent_since: Moment?,           // when the person signed in, if they have sent nothing since
@@ -59,7 +63,7 @@ fn Session.forget_expired(edit self) {
   @sent.retain((id, _) => state.has_announcement(id) or Emergencies.is_unsaved(id))
 }
 
-// A request may wait a long time for the disk, so emergencies go on being sent in the meantime.
+// A request may wait a long time for the disk, so what can't wait is sent in the meantime.
 fn Session.answer(
   edit self,
   edit connection: Connection,
@@ -69,7 +73,7 @@ fn Session.answer(
   asker = copy self
   clock = workplace.clock()
   (failure, reply) = tasks.race(
-    () => @relay_emergencies(edit connection, workplace),
+    () => @relay_urgent(edit connection, workplace),
     () => talk.attempt(() => asker.respond(line, clock)) catch reason {
       Reply { text: wording.refusal(reason) }
     },
@@ -81,17 +85,25 @@ fn Session.answer(
 // ## Sending notices and emergencies
 
 // Runs until it's canceled, or else returns why the connection failed.
-fn Session.relay_emergencies(
+fn Session.relay_urgent(
   edit self,
   edit connection: Connection,
   workplace: Workplace,
 ) -> EndReason? {
-  while tasks.may_wait() and pulse.key.wait_until(forever, () => @has_new_emergency()) {
+  var next_look = Clock.monotonic() + time_between_looks
+  while tasks.may_wait()
+      and pulse.key.wait_until(
+        forever,
+        () => @has_new_emergency() or next_look <= Clock.monotonic(),
+      ) {
+    next_look = Clock.monotonic() + time_between_looks
+
     // A cancel mustn't cut a message in two.
-    tasks.uncanceled(
-      5s,
-      () => @send_unsaved_emergencies(edit connection, workplace.clock()),
-    ) catch reason {
+    tasks.uncanceled(5s, () => {
+      @send_unsaved_emergencies(edit connection, workplace.clock())
+      inbox = database.state().inbox(@name)
+      _ = @deliver(edit connection, inbox, workplace.clock(), is_plan_settled: false)
+    }) catch reason {
       return reason
     }
   }
@@ -118,7 +130,10 @@ fn Session.deliver_then_wait(
   @send_unsaved_emergencies(edit connection, workplace.clock())
 
   inbox = database.state().inbox(@name)
-  next_due = @deliver(edit connection, inbox, workplace.clock())
+  clock = workplace.clock()
+  wait_ends = @end_of_wait_for_plan(clock.now)
+  next_notice = @deliver(edit connection, inbox, clock, is_plan_settled: wait_ends is none)
+  next_due = wait_ends else next_notice
   news = database.watch(state => state.inbox(@name) != inbox) catch _ { fail EndReason.aborted }
 
   connection.mark_idle()
@@ -127,22 +142,26 @@ fn Session.deliver_then_wait(
   })
 }
 
-// Sends what's due, with emergencies first, and returns when the next notice will be.
+// Returns none unless this is a new connection whose first request may still be on its way.
+fn Session.end_of_wait_for_plan(self, now: Moment) -> Moment? {
+  since = try @silent_since
+  if since <= now < since + time_to_send_plan { since + time_to_send_plan } else { none }
+}
+
+// Sends what's due, with emergencies first, and returns when the next notice will be. While the
+// plan may be about to change, a notice is held back unless that would cost its warning.
 fn Session.deliver(
   edit self,
   edit connection: Connection,
   inbox: Inbox,
   clock: WallClock,
+  is_plan_settled: Bool,
 ) -> Moment? {
   unsent = @unsent(inbox.owed, clock.now)
   for (id, announcement) in unsent {
     if announcement.subject is :emergency {
       @send_emergency(edit connection, id, announcement, clock)
     }
-  }
-
-  if @silent_since is some(since) and since <= clock.now < since + time_to_send_plan {
-    return since + time_to_send_plan
   }
 
   outlook = Outlook(inbox.plan, clock.now)
@@ -152,7 +171,7 @@ fn Session.deliver(
     choice = outlook.choose(period.start)
     if choice.at > clock.now {
       waiting.push(choice.at)
-    } else {
+    } else if is_plan_settled or outlook.is_last_chance(period.start) {
       notice = wording.notice(id, announcement, period, inbox.plan, choice, clock)
       @send(edit connection, id, notice, inbox.plan.warning)
     }

@@ -189,6 +189,35 @@ test "a task that overruns is interrupted at the last moment that keeps the warn
   })
 }
 
+test "a request that's stuck on a slow disk doesn't cost someone their warning" {
+  with_morning(() => {
+    expect publish("ann 10:00 The lift stops.") == "OK 1"
+    expect publish("ann 10:01 Use the back door.") == "OK 2"
+    skip_to("09:29:50")
+    set_disk_fault(:slow(20s))
+    expect send("ann", "OVERRUN 10:10") == ""
+    notice = listen("ann", 1m)
+    expect notice.starts_with("NOTICE 1 ") and notice.ends_with("END 1")
+    expect at("09:29:55") <= time_now() < at("09:30")
+
+    expect listen("ann", 1m) == "OK Post"
+    set_disk_fault(:ok)
+    expect listen("sam").starts_with("UNCONFIRMED 1 ann ")
+    expect send("ann", "GOT 1") == "OK"
+    expect listen("sam") == "TOLD 1 ann got it at 09:29"
+  })
+}
+
+test "the wait for a new connection's plan doesn't cost someone their warning" {
+  with_morning(() => {
+    expect publish("ann 10:00 The lift stops.") == "OK 1"
+    close("ann")
+    skip_to("09:29:59")
+    expect sign_in("ann").starts_with("NOTICE 1 ") and send("ann", "GOT 1") == "OK"
+    expect send("sam", "STATUS 1") == "TOLD 1 ann got it at 09:29\nOK 1"
+  })
+}
+
 test "a late change goes at once, to its recipients alone, while other notices still wait" {
   with_morning(() => {
     start_work("bo", "PLAN 5m")

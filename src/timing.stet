@@ -46,6 +46,13 @@ pub fn Outlook.choose(self, effect: Moment) -> Choice {
   }
 }
 
+// Whether these are the last few seconds in which a notice would give the whole warning.
+pub fn Outlook.is_last_chance(self, effect: Moment) -> Bool {
+  claim result == (@warning <= effect - @now <= @warning + 5s)
+
+  @warning <= effect - @now <= @warning + sending_margin
+}
+
 // ## What people can rely on
 
 spec fn has_just_finished(plan: Plan, now: Moment) -> Bool {
