@@ -4,6 +4,7 @@ import server/scenarios {
   wait, write_bytes, write_bytes_until,
 }
 import ./helpers { at }
+import ./model { after_nine, Model, Slot, Span, Who }
 
 with scenarios
 
@@ -528,10 +529,6 @@ type Minutes = Int where 1 <= it <= 60
 type Action = work(Minutes) | finish | publish(ahead: Minutes) | crash
 type Actions = List<Action> where it.size <= 12
 
-fn after_nine(minutes: Int) -> Text {
-  "{(9 + minutes / 60).zero_pad(2)}:{(minutes % 60).zero_pad(2)}"
-}
-
 test "a notice comes exactly when its person is free or their warning begins" (actions: Actions) {
   with_server(() => {
     start_work("ann", "PLAN 15m | task 09:00..09:20 A | task 09:20..09:40 B | task 09:40..10:00 C")
@@ -568,6 +565,131 @@ test "a notice comes exactly when its person is free or their warning begins" (a
       for id in due {
         expect heard.contains("NOTICE {id} ") and send("ann", "GOT {id}") == "OK"
         _ = effects.swap_remove(id)
+      }
+    }
+  })
+}
+
+// ## A generated workplace, against the model
+
+// Plans and changes are only a few minutes long, so that their edges often meet.
+type Few = Int where 0 <= it <= 4
+type Ahead = Int where -1 <= it <= 12
+
+// A plan, with its times counted from when it's sent.
+data Sketch { warning: Few, begun_ago: Few, parts: [Part; 5] }
+data Part { is_break: Bool, has_gap_before: Bool, extra_length: Few }
+
+type Recipients = both | just(Who)
+
+type Step =
+  | change(Recipients, Ahead, extra_length: Few?)
+  | done(Who)
+  | overrun(Who, Few)
+  | plan(Who, Sketch)
+  | show(Who)
+  | got(Who)
+
+// Something happens 20 seconds into each minute.
+type Steps = [Step; 20]
+
+// The real broker and the model, side by side.
+type Trial { model: Model = Model(), heard: Map<Text, Text> = Map() }
+
+fn Recipients.list(self) -> List<Who> {
+  if self is :just(who) { [who] } else { [:ann, :bo] }
+}
+
+fn Recipients.word(self) -> Text {
+  if self is :just(who) { who.name } else { "*" }
+}
+
+fn Sketch.slots(self, who: Who, minute: Int) -> List<Slot> {
+  var slots = List<Slot>(), end = minute - @begun_ago
+  for index, part in @parts {
+    start = if part.has_gap_before { end + 1 } else { end }
+    end = start + 1 + part.extra_length
+    slots.push(Slot { is_break: part.is_break, start, end, title: "{who.name}'s no. {index % 3}" })
+  }
+
+  slots
+}
+
+fn Trial.write(edit self, name: Str, text: Str, limit: Duration) {
+  @heard.get_or_insert(name, "").add(write_bytes(name, text, limit).bytes().utf8_lossy())
+}
+
+fn Trial.ask(edit self, name: Str, line: Str) { @write(name, "{line}\n", 1s) }
+
+fn Trial.skip_to(edit self, minute: Int, second: Int) {
+  @model.now = minute * 60 + second
+  skip_to("{after_nine(minute)}:{second.zero_pad(2)}")
+}
+
+// Gives the broker time to act, and then expects everyone to have been sent just what the model
+// says.
+fn Trial.compare(edit self) {
+  wait(1100ms)
+  @model.deliver()
+  for name in ["ann", "bo"] {
+    @write(name, "", 1ms)
+    expect (@heard.swap_remove(name) else "") == @model.take_output(name)
+  }
+}
+
+fn Trial.take_step(edit self, step: Step) {
+  minute = @model.minute()
+  match step {
+    :change(recipients, ahead, extra_length) => {
+      start = minute + ahead
+      end = extra_length.map(extra => max(start, minute) + 1 + extra)
+      id = @model.publish(recipients.list(), Span { start, end })
+      until = end.map(last => "..{after_nine(last)}") else ""
+      @ask("sam", "CHANGE {recipients.word()} {after_nine(start)}{until} No. {id}")
+    }
+    :done(who) => {
+      @model.finish(who)
+      @ask(who.name, "DONE")
+    }
+    :overrun(who, extra) => {
+      @model.overrun(who, minute + 1 + extra)
+      @ask(who.name, "OVERRUN {after_nine(minute + 1 + extra)}")
+    }
+    :plan(who, sketch) => {
+      slots = sketch.slots(who, minute)
+      @model.plan(who, sketch.warning, slots)
+      entries = slots.map(slot => {
+        kind = if slot.is_break { "break" } else { "task" }
+        " | {kind} {after_nine(slot.start)}..{after_nine(slot.end)} {slot.title}"
+      })
+
+      @ask(who.name, "PLAN {sketch.warning}m{entries.join("")}")
+    }
+    :show(who) => {
+      @model.show(who)
+      @ask(who.name, "SHOW")
+    }
+    :got(who) => for id in @model.confirm(who) { @ask(who.name, "GOT {id}") }
+  }
+}
+
+test "everyone is sent just what the model says, and when" (
+  anns: Sketch,
+  bos: Sketch,
+  steps: Steps,
+) {
+  with_server(() => {
+    for name in ["ann", "bo", "sam"] { expect sign_in(name) == "" }
+    var trial = Trial {}
+    trial.skip_to(4, 20)
+    trial.take_step(:plan(:ann, anns))
+    trial.take_step(:plan(:bo, bos))
+    for index, step in steps {
+      // Breaks and warnings begin on the minute, and a notice's last chance is at 55 seconds.
+      for second in [0, 20, 53, 55] {
+        trial.skip_to(5 + index, second)
+        if second == 20 { trial.take_step(step) }
+        trial.compare()
       }
     }
   })
