@@ -589,6 +589,9 @@ type Step =
   | plan(Who, Sketch)
   | show(Who)
   | got(Who)
+  | emergency(Recipients)
+  | leave(Who)
+  | power_cut
 
 // Something happens 20 seconds into each minute.
 type Steps = [Step; 20]
@@ -626,26 +629,36 @@ fn Trial.skip_to(edit self, minute: Int, second: Int) {
   skip_to("{after_nine(minute)}:{second.zero_pad(2)}")
 }
 
-// Gives the broker time to act, and then expects everyone to have been sent just what the model
-// says.
+// Expects everyone to have been sent just what the model says.
 fn Trial.compare(edit self) {
-  wait(1100ms)
-  @model.deliver()
-  for name in ["ann", "bo"] {
-    @write(name, "", 1ms)
-    expect (@heard.swap_remove(name) else "") == @model.take_output(name)
+  for who in Who.all {
+    if @model.is_connected(who) { @write(who.name, "", 1ms) }
+    expect (@heard.swap_remove(who.name) else "") == @model.take_output(who.name)
   }
+}
+
+fn Trial.connect(edit self, who: Who) {
+  if @model.is_connected(who) { return }
+  @model.connect(who)
+  @ask(who.name, "HELLO {token(who.name)}")
+}
+
+fn Trial.disconnect(edit self, who: Who) {
+  if not @model.is_connected(who) { return }
+  @model.disconnect(who)
+  close(who.name)
 }
 
 fn Trial.take_step(edit self, step: Step) {
   minute = @model.minute()
+  if step is :done(who) | :overrun(who, _) | :plan(who, _) | :show(who) { @connect(who) }
   match step {
     :change(recipients, ahead, extra_length) => {
-      start = minute + ahead
-      end = extra_length.map(extra => max(start, minute) + 1 + extra)
-      id = @model.publish(recipients.list(), Span { start, end })
+      first = minute + ahead
+      end = extra_length.map(extra => max(first, minute) + 1 + extra)
+      id = @model.publish(recipients.list(), Span { start: first, end })
       until = end.map(last => "..{after_nine(last)}") else ""
-      @ask("sam", "CHANGE {recipients.word()} {after_nine(start)}{until} No. {id}")
+      @ask("sam", "CHANGE {recipients.word()} {after_nine(first)}{until} No. {id}")
     }
     :done(who) => {
       @model.finish(who)
@@ -669,7 +682,24 @@ fn Trial.take_step(edit self, step: Step) {
       @model.show(who)
       @ask(who.name, "SHOW")
     }
+    :got(who) if not @model.is_connected(who) => @connect(who)
     :got(who) => for id in @model.confirm(who) { @ask(who.name, "GOT {id}") }
+    :emergency(recipients) => {
+      id = @model.publish(recipients.list(), none)
+      @ask("sam", "EMERGENCY_TO {recipients.word()} No. {id}")
+      @model.deliver_emergencies()
+      @compare()  // No time is allowed for these.
+    }
+    :leave(who) => @disconnect(who)
+    :power_cut => {
+      power_loss()
+      start([])
+      _ = reconnect("sam")
+      for who in Who.all {
+        @disconnect(who)
+        @connect(who)
+      }
+    }
   }
 }
 
@@ -679,7 +709,7 @@ test "everyone is sent just what the model says, and when" (
   steps: Steps,
 ) {
   with_server(() => {
-    for name in ["ann", "bo", "sam"] { expect sign_in(name) == "" }
+    expect sign_in("sam") == ""
     var trial = Trial {}
     trial.skip_to(4, 20)
     trial.take_step(:plan(:ann, anns))
@@ -688,7 +718,13 @@ test "everyone is sent just what the model says, and when" (
       // Breaks and warnings begin on the minute, and a notice's last chance is at 55 seconds.
       for second in [0, 20, 53, 55] {
         trial.skip_to(5 + index, second)
-        if second == 20 { trial.take_step(step) }
+        if second == 20 {
+          trial.take_step(step)
+          wait(2s)  // for a new connection's first request
+        }
+
+        wait(1100ms)
+        trial.model.deliver_notices()
         trial.compare()
       }
     }

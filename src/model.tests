@@ -21,14 +21,15 @@ type Letter {
   id: Int,
   to: Who,
   published: Int,
-  span: Span,
-  is_sent: Bool = false,
+  span: Span?,            // An emergency has none.
+  is_sent: Bool = false,  // on the person's present connection
   is_confirmed: Bool = false,
 }
 
 pub type Model {
   pub now: Int = 0,
   people: List<Person> = [Person {}, Person {}],
+  connected: List<Who> = [],
   letters: List<Letter> = [],
   last_id: Int = 0,
   outboxes: Map<Text, Text> = Map(),
@@ -46,6 +47,23 @@ fn Model.say(edit self, name: Str, line: Str) { @outboxes.get_or_insert(name, ""
 
 // Returns what a client should have been sent since the last call.
 pub fn Model.take_output(edit self, name: Str) -> Text { @outboxes.swap_remove(name) else "" }
+
+// ## Connections
+
+pub fn Model.is_connected(self, who: Who) -> Bool { @connected.has(who) }
+
+pub fn Model.connect(edit self, who: Who) {
+  @connected.push(who)
+  @say(who.name, "OK employee {who.name}")
+  @deliver_emergencies()
+}
+
+pub fn Model.disconnect(edit self, who: Who) {
+  @connected.retain(each => each != who)
+  for edit letter in @letters {
+    if letter.to == who { letter.is_sent = false }
+  }
+}
 
 // ## Plans
 
@@ -96,7 +114,9 @@ fn Model.remind(edit self, who: Who, before_ok: Str = "") {
   reminders = @letters
     .filter(letter => letter.to == who and not letter.is_over(@minute()))
     .filter(letter => letter.is_sent or letter.is_confirmed)
-    .map(letter => "REMINDER {@explain(letter)}END {letter.id}\n")
+    .filter_map(
+      letter => letter.span.map(span => "REMINDER {@explain(letter, span)}END {letter.id}\n")
+    )
   @say(who.name, "{reminders.join("")}{before_ok}OK")
 }
 
@@ -133,7 +153,7 @@ pub fn Model.confirm(edit self, who: Who) -> List<Int> {
 // ## A supervisor's requests
 
 // Returns the number, which is also the message.
-pub fn Model.publish(edit self, recipients: [Who], span: Span) -> Int {
+pub fn Model.publish(edit self, recipients: [Who], span: Span?) -> Int {
   @last_id += 1
   for to in recipients {
     @letters.push(Letter { id: @last_id, to, published: @minute(), span })
@@ -146,28 +166,49 @@ pub fn Model.publish(edit self, recipients: [Who], span: Span) -> Int {
 
 fn Span.has(self, minute: Int) -> Bool { @start <= minute < (@end else (minute + 1)) }
 
-fn Letter.is_over(self, minute: Int) -> Bool { @span.end is some(end) and end <= minute }
+fn Letter.is_over(self, minute: Int) -> Bool { @span?.end is some(end) and end <= minute }
 
-// Sends whatever is due.
-pub fn Model.deliver(edit self) {
-  for index in 0..@letters.size {
-    letter = copy @letters[index]
+fn Letter.heading(self) -> Text {
+  "{@id} from sam, published at {after_nine(@published)}\nWHAT No. {@id}\n"
+}
+
+// Returns the letters that could be sent now, each with its position.
+fn Model.unsent(self) -> List<(Int, Letter)> {
+  var unsent = List<(Int, Letter)>()
+  for index, letter in @letters {
     if letter.is_sent or letter.is_confirmed or letter.is_over(@minute()) { continue }
-    why = @reason_to_send(letter) else continue
-    @say(letter.to.name, "NOTICE {@explain(letter)}WHY {why}\nEND {letter.id}")
+    if @is_connected(letter.to) { unsent.push((index, letter)) }
+  }
+
+  unsent
+}
+
+pub fn Model.deliver_emergencies(edit self) {
+  for (index, letter) in @unsent() {
+    if letter.span is not none { continue }
+    @say(letter.to.name, "EMERGENCY {letter.heading()}END {letter.id}")
+    @letters[index].is_sent = true
+  }
+}
+
+pub fn Model.deliver_notices(edit self) {
+  for (index, letter) in @unsent() {
+    span = letter.span else continue
+    why = @reason_to_send(letter.to, span) else continue
+    @say(letter.to.name, "NOTICE {@explain(letter, span)}WHY {why}\nEND {letter.id}")
     @letters[index].is_sent = true
   }
 }
 
 // Returns none if the notice should wait.
-fn Model.reason_to_send(self, letter: Letter) -> Text? {
-  person = @people[Int(letter.to)]
-  warning_begins = (letter.span.start - person.warning) * 60
+fn Model.reason_to_send(self, who: Who, span: Span) -> Text? {
+  person = @people[Int(who)]
+  warning_begins = (span.start - person.warning) * 60
   if @now > warning_begins {
     return "This comes with less warning than you asked for, so it could not wait."
   }
 
-  breaks = @timetable(letter.to).filter(slot => slot.is_break)
+  breaks = @timetable(who).filter(slot => slot.is_break)
   if breaks.any(slot => slot.start <= @minute()) { return "You are on a break." }
   if breaks.any(slot => slot.start * 60 + 5 <= warning_begins) { return none }
 
@@ -180,13 +221,12 @@ fn Model.reason_to_send(self, letter: Letter) -> Text? {
   "Waiting for a break would give you less warning than you asked for."
 }
 
-fn Model.explain(self, letter: Letter) -> Text {
-  Span { start, end } = letter.span
+fn Model.explain(self, letter: Letter, span: Span) -> Text {
+  Span { start, end } = span
   until = if end is some(minute) { "to {after_nine(minute)}" } else { "onward" }
-  changes = @list_minutes(letter.to, "CHANGES", minute => letter.span.has(minute))
-  same = @list_minutes(letter.to, "SAME", minute => not letter.span.has(minute))
-  "{letter.id} from sam, published at {after_nine(letter.published)}\n"
-    + "WHAT No. {letter.id}\nWHEN {after_nine(start)} {until}\n"
+  changes = @list_minutes(letter.to, "CHANGES", minute => span.has(minute))
+  same = @list_minutes(letter.to, "SAME", minute => not span.has(minute))
+  "{letter.heading()}WHEN {after_nine(start)} {until}\n"
     + (changes else "CHANGES You have nothing planned at that time.\n")
     + (same else "SAME You have nothing planned at other times.\n")
 }
