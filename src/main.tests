@@ -592,9 +592,12 @@ type Step =
   | emergency(Recipients)
   | leave(Who)
   | power_cut
+  | status(numbers_ago: Few)
+  | acknowledge(numbers_ago: Few)
+  | sam_leaves
 
 // Something happens 20 seconds into each minute.
-type Steps = [Step; 20]
+type Steps = [Step; 30]
 
 // The real broker and the model, side by side.
 type Trial { model: Model = Model(), heard: Map<Text, Text> = Map() }
@@ -633,8 +636,34 @@ fn Trial.skip_to(edit self, minute: Int, second: Int) {
 fn Trial.compare(edit self) {
   for who in Who.all {
     if @model.is_connected(who) { @write(who.name, "", 1ms) }
-    expect (@heard.swap_remove(who.name) else "") == @model.take_output(who.name)
   }
+
+  if @model.is_sam_connected { @write("sam", "", 1ms) }
+  for name in ["ann", "bo", "sam"] {
+    expect hide_seconds(@heard.swap_remove(name) else "") == @model.take_output(name)
+  }
+}
+
+// Turns "given 39 seconds)" into "given N seconds)".
+fn hide_seconds(text: Str) -> Text {
+  var hidden = copy text
+  for seconds in 35..=40 {
+    hidden = hidden.replace(" {seconds} seconds)", " N seconds)")
+  }
+
+  hidden
+}
+
+fn Trial.connect_sam(edit self) {
+  if @model.is_sam_connected { return }
+  @model.connect_sam()
+  @ask("sam", "HELLO {token("sam")}")
+}
+
+fn Trial.disconnect_sam(edit self) {
+  if not @model.is_sam_connected { return }
+  @model.disconnect_sam()
+  close("sam")
 }
 
 fn Trial.connect(edit self, who: Who) {
@@ -652,6 +681,7 @@ fn Trial.disconnect(edit self, who: Who) {
 fn Trial.take_step(edit self, step: Step) {
   minute = @model.minute()
   if step is :done(who) | :overrun(who, _) | :plan(who, _) | :show(who) { @connect(who) }
+  if step is :change(_, _, _) | :emergency(_) | :status(_) | :acknowledge(_) { @connect_sam() }
   match step {
     :change(recipients, ahead, extra_length) => {
       first = minute + ahead
@@ -690,11 +720,23 @@ fn Trial.take_step(edit self, step: Step) {
       @model.deliver_emergencies()
       @compare()  // No time is allowed for these.
     }
+    :status(numbers_ago) => {
+      id = @model.last_id - numbers_ago
+      @model.status(id)
+      @ask("sam", "STATUS {id}")
+    }
+    :acknowledge(numbers_ago) => {
+      id = @model.last_id - numbers_ago
+      @model.acknowledge(id)
+      @ask("sam", "GOT {id}")
+    }
+    :sam_leaves => @disconnect_sam()
     :leave(who) => @disconnect(who)
     :power_cut => {
       power_loss()
       start([])
-      _ = reconnect("sam")
+      @disconnect_sam()
+      @connect_sam()
       for who in Who.all {
         @disconnect(who)
         @connect(who)
@@ -709,7 +751,6 @@ test "everyone is sent just what the model says, and when" (
   steps: Steps,
 ) {
   with_server(() => {
-    expect sign_in("sam") == ""
     var trial = Trial {}
     trial.skip_to(4, 20)
     trial.take_step(:plan(:ann, anns))
@@ -725,6 +766,7 @@ test "everyone is sent just what the model says, and when" (
 
         wait(1100ms)
         trial.model.deliver_notices()
+        trial.model.deliver_news()
         trial.compare()
       }
     }

@@ -16,22 +16,30 @@ type Person {
   last_done: Int? = none,  // in seconds
 }
 
+// When a notice was sent, and the warning that its person was then asking for.
+data Sending { minute: Int, warning: Int }
+
+type Verdict = waiting | told | short | told_short | unconfirmed | missed
+
 // One announcement for one person.
 type Letter {
   id: Int,
   to: Who,
   published: Int,
   span: Span?,            // An emergency has none.
-  is_sent: Bool = false,  // on the person's present connection
-  is_confirmed: Bool = false,
+  sent: Sending? = none,  // on the person's present connection
+  confirmed: Sending? = none,
+  reported: Verdict? = none,  // on Sam's present connection
+  acknowledged: Verdict = :waiting,
 }
 
 pub type Model {
   pub now: Int = 0,
   people: List<Person> = [Person {}, Person {}],
   connected: List<Who> = [],
+  pub readonly is_sam_connected: Bool = false,
   letters: List<Letter> = [],
-  last_id: Int = 0,
+  pub readonly last_id: Int = 0,
   outboxes: Map<Text, Text> = Map(),
 }
 
@@ -61,8 +69,19 @@ pub fn Model.connect(edit self, who: Who) {
 pub fn Model.disconnect(edit self, who: Who) {
   @connected.retain(each => each != who)
   for edit letter in @letters {
-    if letter.to == who { letter.is_sent = false }
+    if letter.to == who { letter.sent = none }
   }
+}
+
+pub fn Model.connect_sam(edit self) {
+  @is_sam_connected = true
+  @say("sam", "OK supervisor sam")
+  @deliver_news()
+}
+
+pub fn Model.disconnect_sam(edit self) {
+  @is_sam_connected = false
+  for edit letter in @letters { letter.reported = none }
 }
 
 // ## Plans
@@ -82,6 +101,10 @@ fn Person.timetable(self, minute: Int) -> List<Slot> {
 
 fn Person.task_under_way(self, minute: Int) -> Int? {
   @timetable(minute).find_where(slot => not slot.is_break and slot.start <= minute)
+}
+
+fn Person.has_just_finished(self, now: Int) -> Bool {
+  @last_done is some(done) and now <= done + 10
 }
 
 fn Slot.line(self, keyword: Str) -> Text {
@@ -113,7 +136,7 @@ pub fn Model.show(edit self, who: Who) {
 fn Model.remind(edit self, who: Who, before_ok: Str = "") {
   reminders = @letters
     .filter(letter => letter.to == who and not letter.is_over(@minute()))
-    .filter(letter => letter.is_sent or letter.is_confirmed)
+    .filter(letter => letter.was_sent())
     .filter_map(
       letter => letter.span.map(span => "REMINDER {@explain(letter, span)}END {letter.id}\n")
     )
@@ -140,8 +163,8 @@ pub fn Model.overrun(edit self, who: Who, until: Int) {
 pub fn Model.confirm(edit self, who: Who) -> List<Int> {
   var ids = List<Int>()
   for edit letter in @letters {
-    if letter.to == who and letter.is_sent and not letter.is_confirmed {
-      letter.is_confirmed = true
+    if letter.to == who and letter.sent is not none and letter.confirmed is none {
+      letter.confirmed = letter.sent
       ids.push(letter.id)
     }
   }
@@ -159,7 +182,34 @@ pub fn Model.publish(edit self, recipients: [Who], span: Span?) -> Int {
     @letters.push(Letter { id: @last_id, to, published: @minute(), span })
   }
 
+  @status(@last_id)
   @last_id
+}
+
+const no_such_notice = "ERR no_such_notice You have no open notice with that number."
+
+pub fn Model.status(edit self, id: Int) {
+  letters = @letters.filter(letter => letter.id == id)
+  if letters.is_empty() { return @say("sam", no_such_notice) }
+  for index in 0..@letters.size {
+    if @letters[index].id == id { @report(index) }
+  }
+
+  for letter in letters {
+    if letter.confirmed is none and not @is_connected(letter.to) {
+      @say("sam", "OFFLINE {id} {letter.to.name} is not connected")
+    }
+  }
+
+  @say("sam", "OK {id}")
+}
+
+pub fn Model.acknowledge(edit self, id: Int) {
+  for edit letter in @letters {
+    if letter.id == id and letter.reported is some(verdict) { letter.acknowledged = verdict }
+  }
+
+  @say("sam", if @letters.any(letter => letter.id == id) { "OK" } else { no_such_notice })
 }
 
 // ## Notices
@@ -167,6 +217,13 @@ pub fn Model.publish(edit self, recipients: [Who], span: Span?) -> Int {
 fn Span.has(self, minute: Int) -> Bool { @start <= minute < (@end else (minute + 1)) }
 
 fn Letter.is_over(self, minute: Int) -> Bool { @span?.end is some(end) and end <= minute }
+
+fn Letter.was_sent(self) -> Bool { @sent is not none or @confirmed is not none }
+
+fn Model.mark_sent(edit self, index: Int) {
+  warning = @people[Int(@letters[index].to)].warning
+  @letters[index].sent = Sending { minute: @minute(), warning }
+}
 
 fn Letter.heading(self) -> Text {
   "{@id} from sam, published at {after_nine(@published)}\nWHAT No. {@id}\n"
@@ -176,7 +233,7 @@ fn Letter.heading(self) -> Text {
 fn Model.unsent(self) -> List<(Int, Letter)> {
   var unsent = List<(Int, Letter)>()
   for index, letter in @letters {
-    if letter.is_sent or letter.is_confirmed or letter.is_over(@minute()) { continue }
+    if letter.was_sent() or letter.is_over(@minute()) { continue }
     if @is_connected(letter.to) { unsent.push((index, letter)) }
   }
 
@@ -187,7 +244,7 @@ pub fn Model.deliver_emergencies(edit self) {
   for (index, letter) in @unsent() {
     if letter.span is not none { continue }
     @say(letter.to.name, "EMERGENCY {letter.heading()}END {letter.id}")
-    @letters[index].is_sent = true
+    @mark_sent(index)
   }
 }
 
@@ -196,7 +253,7 @@ pub fn Model.deliver_notices(edit self) {
     span = letter.span else continue
     why = @reason_to_send(letter.to, span) else continue
     @say(letter.to.name, "NOTICE {@explain(letter, span)}WHY {why}\nEND {letter.id}")
-    @letters[index].is_sent = true
+    @mark_sent(index)
   }
 }
 
@@ -212,8 +269,7 @@ fn Model.reason_to_send(self, who: Who, span: Span) -> Text? {
   if breaks.any(slot => slot.start <= @minute()) { return "You are on a break." }
   if breaks.any(slot => slot.start * 60 + 5 <= warning_begins) { return none }
 
-  has_just_finished = person.last_done is some(done) and @now <= done + 10
-  if has_just_finished or person.task_under_way(@minute()) is none {
+  if person.has_just_finished(@now) or person.task_under_way(@minute()) is none {
     return "You are between tasks."
   }
 
@@ -244,4 +300,70 @@ fn Model.list_minutes(self, who: Who, keyword: Str, is_wanted: fn(Int) -> Bool) 
   }
 
   if lines.is_empty() { none } else { lines }
+}
+
+// ## Reports
+
+pub fn Model.deliver_news(edit self) {
+  if not @is_sam_connected { return }
+  for index in 0..@letters.size {
+    earlier = @letters[index].reported else @letters[index].acknowledged
+    (verdict, _) = @judge(@letters[index])
+    was_and_is_well = earlier is :waiting | :told and verdict is :waiting | :told
+    if verdict != earlier and not was_and_is_well { @report(index) }
+  }
+}
+
+fn Model.report(edit self, index: Int) {
+  letter = copy @letters[index]
+  (verdict, detail) = @judge(letter)
+  @say("sam", "{verdict.name.upper_ascii()} {letter.id} {letter.to.name} {detail}")
+  @letters[index].reported = verdict
+}
+
+// Everything happens a little after the start of its minute, so 09:10 is too late for ten minutes'
+// warning of 09:20.
+fn Model.judge(self, letter: Letter) -> (Verdict, Text) {
+  if letter.confirmed is some(Sending { minute, warning }) {
+    got_it = "got it at {after_nine(minute)}"
+    if letter.span is some(span) and minute >= span.start - warning {
+      return (:told_short, "{got_it} {shortfall(warning, span.start - minute)}")
+    }
+
+    return (:told, got_it)
+  }
+
+  if letter.is_over(@minute()) { return (:missed, "never confirmed it, and it is now over") }
+  if letter.span is some(span) {
+    warning = @people[Int(letter.to)].warning
+    if letter.published >= span.start - warning {
+      return (:short, "gets short notice {shortfall(warning, span.start - letter.published)}")
+    }
+
+    if @minute() < span.start - warning {
+      due = @due_minute(letter.to, last: span.start - warning - 1)
+      return (:waiting, "should get it at {after_nine(due)}")
+    }
+  }
+
+  (:unconfirmed, "should have it by now, and has not confirmed it")
+}
+
+// The model doesn't know the seconds, so it writes N.
+fn shortfall(asked: Int, minutes_begun: Int) -> Text {
+  whole = if minutes_begun > 1 { "{minutes_in_words(minutes_begun - 1)} " } else { "" }
+  given = if minutes_begun > 0 { "{whole}N seconds" } else { "none" }
+  "(asked for {minutes_in_words(asked)}, given {given})"
+}
+
+// The first break, or else the first gap between tasks, or else the last minute that's in time.
+fn Model.due_minute(self, who: Who, last: Int) -> Int {
+  slots = @timetable(who)
+  for minute in @minute()..=last {
+    if slots.any(slot => slot.is_break and slot.start <= minute) { return minute }
+  }
+
+  if @people[Int(who)].has_just_finished(@now) { return @minute() }
+  task = slots.first_where(slot => slot.start <= @minute())
+  min(task?.end else @minute(), last)
 }
