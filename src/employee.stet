@@ -53,7 +53,7 @@ pub fn serve(edit connection: Connection, name: Str, workplace: Workplace) {
     session.silent_since = none
     session.forget_expired()
     reply = session.answer(edit connection, line, workplace)
-    if reply.has_reminders { session.send_reminders(edit connection, workplace.clock()) }
+    if reply.has_reminders { session.send_reminders(edit connection, workplace) }
     connection.send(reply.text)
   }
 }
@@ -99,16 +99,19 @@ fn Session.relay_urgent(
     next_look = Clock.monotonic() + time_between_looks
 
     // A cancel mustn't cut a message in two.
-    tasks.uncanceled(5s, () => {
-      @send_unsaved_emergencies(edit connection, workplace.clock())
-      inbox = database.state().inbox(@name)
-      _ = @deliver(edit connection, inbox, workplace.clock(), is_plan_settled: false)
-    }) catch reason {
+    tasks.uncanceled(5s, () => @send_urgent(edit connection, workplace)) catch reason {
       return reason
     }
   }
 
   none
+}
+
+// Sends what can't wait for the end of a request.
+fn Session.send_urgent(edit self, edit connection: Connection, workplace: Workplace) {
+  @send_unsaved_emergencies(edit connection, workplace.clock())
+  inbox = database.state().inbox(@name)
+  _ = @deliver(edit connection, inbox, workplace.clock(), is_plan_settled: false)
 }
 
 fn Session.has_new_emergency(self) -> Bool { Emergencies.latest() != @latest_emergency }
@@ -167,6 +170,8 @@ fn Session.deliver(
   outlook = Outlook(inbox.plan, clock.now)
   var waiting = List<Moment>()
   for (id, announcement) in unsent {
+    // A slow reader may take a long time over the rest, so start again with the emergency.
+    if @has_new_emergency() { return clock.now }
     :change(period) = announcement.subject else continue
     choice = outlook.choose(period.start)
     if choice.at > clock.now {
@@ -249,11 +254,13 @@ fn Session.edit_task(self, make_edit: pure fn(edit Plan, Moment) -> Title fails 
 
 // A change may be announced before the person has planned that day, so it's explained again with
 // each new plan. Reminders are sent one at a time, since each repeats the whole plan.
-fn Session.send_reminders(self, edit connection: Connection, clock: WallClock) {
+fn Session.send_reminders(edit self, edit connection: Connection, workplace: Workplace) {
+  clock = workplace.clock()
   state = database.state()
   plan = state.plan_of(@name)
   unconfirmed = state.owed_to(@name).filter(id => @sent.has(id))
   for id in (state.confirmed_by(@name) + unconfirmed).sorted() {
+    if @has_new_emergency() { @send_urgent(edit connection, workplace) }
     announcement = state.announcement(id)
     if announcement.subject is :change(period) and clock.now < announcement.lapses() {
       connection.send(wording.reminder(id, announcement, period, plan, clock))

@@ -456,6 +456,61 @@ test "an emergency reaches someone whose own request is stuck on a slow disk" {
   })
 }
 
+// Each notice or reminder against this plan is over 20 KB, and a connection holds 64 KB unread.
+fn longest_plan() -> Text {
+  var plan = "PLAN 30m"
+  for n in 0..100 {
+    plan.add(" | task {after_nine(n)}..{after_nine(n + 1)} {"t".repeat(200)}")
+  }
+
+  plan
+}
+
+// Runs a scenario in which twelve long notices have just come due, and Bo isn't reading.
+fn with_backlog(scenario: fn()) {
+  with_morning(() => {
+    start_work("bo", longest_plan())
+    for n in 1..=12 { expect publish("bo 10:00 No. {n}") == "OK {n}" }
+    skip_to("09:29:55")
+    wait(2s)
+    scenario()
+  })
+}
+
+// Raises an emergency, and returns what Bo reads before and after it. Ann doesn't wait for him.
+fn interrupt_bo() -> (Text, Text) {
+  expect send("sam", "EMERGENCY Leave now.").ends_with("OK 13")
+  expect listen("ann", 10ms).starts_with("EMERGENCY 13 ")
+  heard = listen("bo")
+  expect heard.count("EMERGENCY 13 ") == 1
+  (earlier, later) = heard.cut_text("EMERGENCY 13 ")
+  (earlier, later else "")
+}
+
+test "an emergency goes ahead of notices that a slow reader has yet to be sent" {
+  with_backlog(() => {
+    (earlier, later) = interrupt_bo()
+    expect earlier.count("NOTICE ") <= 4
+    expect (earlier + later).count("NOTICE ") == 12
+  })
+}
+
+test "an emergency goes ahead of reminders that a slow reader has yet to be sent" {
+  with_backlog(() => {
+    expect listen("bo").count("NOTICE ") == 12
+
+    // The slow disk lets Bo stop reading before his reply begins.
+    set_disk_fault(:slow(2s))
+    expect send("bo", longest_plan()) == ""
+    wait(10s)
+    set_disk_fault(:ok)
+
+    (earlier, later) = interrupt_bo()
+    expect earlier.count("REMINDER ") <= 6
+    expect (earlier + later).count("REMINDER ") == 12 and later.ends_with("END 12\nOK")
+  })
+}
+
 // ## Old data
 
 test "an announcement is forgotten a month after it's over, and a leaver's plan within the hour" {
