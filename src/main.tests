@@ -532,6 +532,63 @@ test "an announcement is forgotten a month after it's over, and a leaver's plan 
   })
 }
 
+// ## Privacy
+
+// Returns all that the others are sent on a morning when Ann has this plan. She overruns and
+// finishes a task along the way, and confirms the late change and the emergency.
+fn what_others_hear(anns_plan: Str) -> List<Text> {
+  var heard = List<Text>()
+  with_server(() => {
+    start_work("ann", anns_plan)
+    start_work("bo", morning)
+    expect sign_in("sam") == "" and sign_in("sue") == ""
+    skip_to("09:10:20.500")
+    for line in ["CHANGE * 11:30 The lift stops.", "CHANGE * 09:05 Late.", "EMERGENCY Leave now."] {
+      heard.push(send("sam", line))
+    }
+
+    expect listen("ann").contains("EMERGENCY 3 ")
+    for line in ["OVERRUN 09:50", "GOT 2", "GOT 3", "DONE"] {
+      expect send("ann", line).starts_with("OK")
+    }
+
+    probes = [
+      "SHOW",
+      "SHOW ann",
+      "DONE",
+      "OVERRUN 11:00",
+      morning,
+      "HELLO {token("ann")}",
+      "STATUS 1",
+      "STATUS 2",
+      "STATUS 3",
+      "GOT 1",
+      "GOT 2",
+      "CHANGE ann 12:00..12:30 Lunch is late.",
+      "CHANGE ann 08:00..08:30 Over.",
+      "EMERGENCY_TO ann Call home.",
+    ]
+    for name in ["bo", "sam", "sue"] {
+      heard.push(listen(name))
+      for line in probes { heard.push(send(name, line)) }
+    }
+
+    skip_to("13:00")
+    for name in ["bo", "sam", "sue"] { heard.push(listen(name) + reconnect(name)) }
+  })
+
+  heard
+}
+
+test "nobody can tell two plans apart if they have the same warning and the same next break" {
+  heard = what_others_hear(morning)
+  expect heard.any(text => text.contains("WAITING 1 ann should get it at 10:30"))
+  expect heard == what_others_hear(
+    "PLAN 30m | task 08:00..09:20 See the doctor | break 10:30..10:35 Lie down"
+      + " | break 11:00..11:20 Call home | task 11:40..15:00 Look for a job"
+  )
+}
+
 // ## Races and failures
 
 test "notices that are published just as a task ends each arrive once" {
