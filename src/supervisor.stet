@@ -3,6 +3,7 @@
 import tasks
 import server/listener
 import server/rules
+import server/saved_state
 import ./announcement { Announcement, Id, Message, Period }
 import ./emergencies { Emergencies, Emergency }
 import ./numbering { Numbering }
@@ -88,6 +89,10 @@ fn Session.tell(edit self, id: Id, reports: [Report], state: State, clock: WallC
 }
 
 fn Session.respond(edit self, request: SupervisorRequest, workplace: Workplace) -> Text {
+  // An emergency is raised before anything is saved, so it can't be kept waiting by the disk.
+  claim before Emergencies.raise(_) { not saved_state.Database.change called }
+  claim if succeeds and request is :emergency(_, _) { Emergencies.raise called }
+
   match request {
     :change(audience, period, message) => {
       id = @publish_change(period, message, workplace.recipients(audience))

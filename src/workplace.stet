@@ -35,6 +35,10 @@ pub fn Workplace.clock(self) -> WallClock { WallClock { zone: @zone, now: Clock.
 
 // Returns each name once, in sorted order.
 pub fn Workplace.recipients(self, audience: Audience) -> List<Text> {
+  claim if audience is :only(asked) and succeeds {
+    every name: Text { result.has(name) == asked.has(name) }
+  }
+
   :only(names) = audience else return @employees.names()
   if not names.all(name => @employees.has(name)) { fail Refusal.no_such_person }
   Set.of(names).keys().sorted()
