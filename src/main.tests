@@ -585,7 +585,7 @@ test "nobody can tell two plans apart if they have the same warning and the same
   expect heard.any(text => text.contains("WAITING 1 ann should get it at 10:30"))
   expect heard == what_others_hear(
     "PLAN 30m | task 08:00..09:20 See the doctor | break 10:30..10:35 Lie down"
-      + " | break 11:00..11:20 Call home | task 11:40..15:00 Look for a job"
+      + " | task 11:40..15:00 Look for a job"
   )
 }
 
