@@ -23,6 +23,10 @@ pub data Announcement { author: Text, published: Moment, message: Message, subje
 
 // Once an announcement has lapsed, sending it would only mislead.
 pub fn Announcement.lapses(self) -> Moment {
+  claim if @subject is :change(Period { end: some(end), .. }) { result == end }
+  claim if @subject is :change(Period { start, end: none }) { result == start + 7 * 24h }
+  claim if @subject is :emergency { result == @published + 12h }
+
   match @subject {
     :change(period) => period.end else (period.start + open_change_lifetime)
     :emergency => @published + emergency_lifetime

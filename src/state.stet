@@ -64,14 +64,16 @@ pub State is saved_state.Stored {
     proved require kept_deliveries
 
     // A delivery of nothing would end its recipient's connection each time that they signed in.
-    none_is_stranded = after.deliveries.all_changes(before.deliveries, (key, earlier, _) => {
+    none_added_alone = after.deliveries.all_changes(before.deliveries, (key, earlier, _) => {
       earlier is not none or after.announcements.has(key.0)
     })
-      and after.announcements.all_changes(before.announcements, (id, _, later) => {
-        later is not none or after.deliveries.count_under(id) == 0
-      })
 
-    kept_together = tx.keeps_rule("every delivery has its announcement", none_is_stranded)
+    none_left_behind = after.announcements.all_changes(before.announcements, (id, _, later) => {
+      later is not none or after.deliveries.count_under(id) == 0
+    })
+
+    kept_together =
+      tx.keeps_rule("every delivery has its announcement", none_added_alone and none_left_behind)
     proved require kept_together
 
     // Otherwise a restart could reuse a number, and a new emergency would pass for a saved one.
@@ -101,7 +103,7 @@ pub fn State.set_plan(edit self, name: Str, plan: Plan) {
 }
 
 pub fn State.remove_plan(edit self, name: Str) {
-  claim @plans.differs_only_at(old @plans, name)
+  claim @plans.row(name) is none and @plans.differs_only_at(old @plans, name)
 
   @plans.remove(name)
 }
@@ -115,6 +117,8 @@ pub fn State.announcement(self, id: Id) -> Announcement {
 }
 
 pub fn State.published_by(self, author: Str) -> List<Id> {
+  claim every id: Id { result.has(id) == (@announcements.row(id)?.author == author) }
+
   @announcements.all_with_key(it => it.author, author).keys()
 }
 
