@@ -28,6 +28,7 @@ SPEC.md is a short brief. These are the readings that its owner should confirm.
 - A change that has begun is accepted, and one that's over is refused. One with no end counts as over after seven days, and an emergency after twelve hours. What's over isn't sent.
 - An emergency goes out even if the disk is full or slow. One that was never saved is lost in a restart, and its number may be used again.
 - A supervisor's requests run in order, so if a `CHANGE` is stuck on a failing disk, an emergency needs another connection.
-- Only employees are sent emergencies.
+- Only employees are sent emergencies. One goes ahead of any notices or reminders that are still to be sent, but not of what's already on its way.
+- A supervisor's `GOT` confirms every report that was sent before the broker read it. A new connection isn't sent a report that's the same as the last one confirmed, even if it cleared up in between. The `TOLD_SHORT` or `MISSED` that follows is still sent.
 - A mistake after signing in leaves the connection open, unless the line is over 32 KB or stops partway for a minute.
 - An announcement is forgotten 30 days after it's over. A plan is removed an hour after the broker restarts without its owner in `EMPLOYEES`.

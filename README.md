@@ -96,18 +96,38 @@ The reply to all but `GOT` has a report for each recipient. The middle four belo
 A plan may have 100 entries, a title 200 bytes and a message 1,000 bytes. Each supervisor may have 1,000 changes on record.
 
 ## What's proved, and what's tested
-These are proved of the functions that decide, for every plan and time:
-- The moment that's chosen for a notice is either now, or early enough to give the whole warning (src/timing.stet).
-- It's in the first preferred break, if one comes in time. It's in the middle of a task only if no task ends in time and the notice can wait no longer, or if the person finished another task in the last ten seconds.
-- A task that isn't done is never taken to have ended, and an overrun never makes entries overlap or start early (src/plan.stet).
-- Every moment of the entries that a notice covers is listed as changed if it's in the change's period, and otherwise as the same (src/impact.stet).
-- A delivery counts as going well only if the person had their warning or can still have it. A late change counts as short from the start, and nobody counts as told until they confirm (src/standing.stet).
+The numbers are those of the rules in NOTES.md. Proofs about saved data take the store's word for what its tables do.
 
-Two rules are checked at every save. An announcement isn't reworded or removed until it expires, and until then none of its deliveries is lost or has its confirmation changed.
+**When a notice comes (1 and 2).** These are proved for every plan and time, in src/timing.stet and src/plan.stet:
+- The moment that's chosen is either now, or early enough to give the whole warning.
+- It's in the first preferred break, if one comes in time, and otherwise no later than the next gap between tasks. It's in the middle of a task only if no task ends in time and the notice can wait no longer, or if it's now and the person finished another task in the last ten seconds.
+- The occasion that's chosen with it is true: the person is on a break, is between tasks, or is on a task and the notice can't wait.
+- A task that isn't done is never taken to have ended. Entries never overlap or start early, and each keeps its title and its length, unless it's a task that's overrunning.
+- A plan is accepted if it's in order and not too long. `DONE` and `OVERRUN` work whenever a task has begun, provided that the new end is still to come, and touch no other task.
 
-The rest is only tested. That includes sending each notice at its chosen moment, sending emergencies at once, sending reports, the wording, reading requests, signing in, keeping plans private, and surviving crashes and disk faults.
+Sending the notice at that moment is only tested, and so is turning its occasion into the `WHY` line.
+
+**Emergencies (3).** It's proved that a request to raise one saves nothing first, and that it isn't marked as saved unless a save has succeeded. That it reaches people at once is only tested, including with a full or slow disk, a half-typed command and a backlog of notices.
+
+**What a notice lists (4).** It's proved that every moment still to come of each task and break is listed as changed if it's in the change's period, and otherwise as the same. Nothing is made up, listed twice or out of order (src/impact.stet). Writing those lists out as lines is only tested.
+
+**Short notice (5).** It's proved that a delivery counts as going well only if the person had their warning or can still have it, that a late change counts as short from the start, and that nobody counts as told until they confirm (src/standing.stet). When the broker looks for news of a change, it's proved to find everyone who got short notice, unless that very report is what the supervisor last heard (src/supervisor.stet). Looking every second, sending the reports, remembering what was heard, and noting when a notice was sent are only tested.
+
+**Nothing is lost (6).** These are proved in src/state.stet:
+- A change that's accepted is on record as it was given, with a delivery for each recipient. It's owed to each of them until they confirm it. The record only refuses one that's over, or whose author has 1,000 or more announcements on it.
+- No save rewords or removes an announcement until it expires, loses one of its deliveries, changes a confirmation, leaves a delivery without its announcement, or lets the count of numbers fall behind. That's also checked at every save.
+
+Sending what's owed on each new connection, and surviving crashes and disk faults, are only tested.
+
+**Privacy (7).** These are proved of the whole program:
+- A client is only served under the name and role that its token was verified for (src/talk.stet). Comparing tokens is left to the library.
+- An employee's connection reads and sets no plan but their own, and confirms for nobody else (src/employee.stet). Nothing else sets a plan, and one is only removed if its owner is no longer an employee.
+- Only a supervisor's connection publishes a change or raises an emergency, and it only reads plans to make reports (src/main.stet).
+- A report depends on a plan only while its owner hasn't confirmed a change, and then only on the minute when they should get it or, once they can't have their warning, on that warning (src/privacy.stet). After they confirm, it shows what was saved then: when the notice was sent, and their warning if they got less.
+
+Those claims name the functions that reach the plans today, so a new one in src/state.stet needs a claim too. They say nothing of how long a reply takes. That a supervisor sees only their own announcements is only tested, and so is reading requests.
 
 ## The code
-The four modules above make the decisions, and do no input or output. talk.stet signs a client in, and employee.stet or supervisor.stet then serves it, reading with protocol.stet and writing with wording.stet. state.stet has what's saved, and emergencies.stet holds an emergency until it is.
+plan.stet, timing.stet, impact.stet and standing.stet make the decisions, and do no input or output. talk.stet signs a client in, and employee.stet or supervisor.stet then serves it, reading with protocol.stet and writing with wording.stet. state.stet has what's saved, and emergencies.stet holds an emergency until it is.
 
-src/main.tests runs the whole broker on a simulated clock, network and disk. test/workplace.py runs the built program with the largest plans and messages.
+src/main.tests runs the whole broker on a simulated clock, network and disk. One of its tests generates half an hour of plans, overruns, changes, emergencies, dropped connections and power cuts, and compares every line that two employees and a supervisor are sent with the plain broker in src/model.tests. Another plays the same morning with two different plans, and expects nobody else to see a difference. test/workplace.py runs the built program with the largest plans and messages.
