@@ -35,6 +35,7 @@ claim never uses supervisor.serve except [talk.handle_connection]
 // Plans are only read for their owners, and to work out a report (privacy.stet).
 claim never uses State.plan_of except [employee.serve, wording.reports]
 claim never uses State.warning_of except [State.reports]
+claim never uses State.names_with_plans except [tidying.run]
 
 data Options is cli.Cli {
   listen: net.Address,  // where clients connect

@@ -129,7 +129,7 @@ pub proof fn the_occasion_is_true(plan: Plan, now: Moment, effect: Moment) {
 
   claim if choice.occasion is :preferred_break {
     any entry in plan.expected(now) {
-      entry.kind is :preferred_break and entry.start <= at <= entry.end and now < entry.end
+      entry.kind is :preferred_break and now < entry.end and at == max(entry.start, now)
     }
   }
 
