@@ -265,6 +265,24 @@ test "a repeated change is one notice, and a faulty one is none" {
   })
 }
 
+test "a change that's published again after a correction is a new notice" {
+  with_morning(() => {
+    start_work("bo", "PLAN 5m")
+    expect sign_in("sue") == ""
+    expect publish("bo 11:30 Meet in room 2.") == "OK 1"
+    expect send(each("sam", "sue"), "CHANGE * 14:00 Meet in room 3 instead.").ends_with("OK 2")
+    expect listen("bo").count("NOTICE ") == 2
+
+    expect publish("bo 11:30 Meet in room 2.") == "OK 3"
+    expect listen("bo").contains("WHAT Meet in room 2.")
+
+    // Neither of these can have corrected it.
+    expect publish("ann 11:30 Meet in room 4.") == "OK 4"
+    expect send("sam", "EMERGENCY Leave now.").ends_with("OK 5")
+    expect publish("bo 11:30 Meet in room 2.") == "OK 3"
+  })
+}
+
 test "a change that came before the plan is explained again with it, but a waiting one isn't" {
   with_morning(() => {
     start_work("bo", "PLAN 30m")
