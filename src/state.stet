@@ -139,6 +139,15 @@ pub fn State.publish_change(edit self, new_id: Id, change: Announcement, recipie
     every name in recipients { @delivery(result, name) is not none }
   }
 
+  // Unless it gets a new notice, it's already the last word that each of its recipients has had.
+  claim if succeeds and result != new_id {
+    every later: Id, name: Text {
+      if later > result and recipients.has(name) and @delivery(later, name) is not none {
+        @announcements.row(later)?.subject is not some(:change(_))
+      }
+    }
+  }
+
   // It's only refused if it's over, or if its author has many announcements on record.
   claim if fails {
     change.lapses() <= change.published or (old self).published_by(change.author).size >= 1000
