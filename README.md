@@ -74,7 +74,7 @@ The replies to `PLAN` and `SHOW` have a `REMINDER` of each change that the perso
 
 | A supervisor sends | |
 |-|-|
-| `CHANGE who when message` | Publishes a change. `who` is `ann,bo`, or `*` for every employee. `when` is a period, or a time from which it applies. Sending the same change again is safe. |
+| `CHANGE who when message` | Publishes a change. `who` is `ann,bo`, or `*` for every employee. `when` is a period, or a time from which it applies. Sending the same change again makes no second notice, unless another change has been published for one of those people since. |
 | `EMERGENCY message` | Tells every employee at once. |
 | `EMERGENCY_TO who message` | Tells just those employees at once. |
 | `STATUS number` | Reports on one of their own announcements. |

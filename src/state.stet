@@ -126,8 +126,9 @@ pub fn State.check_author(self, id: Id, name: Str) {
   if @announcements.get(id)?.author != name { fail Refusal.no_such_notice }
 }
 
-// Repeating a change returns its first id, so a supervisor who lost the reply can send it again
-// without disturbing anyone twice. The recipients have to be sorted.
+// Repeating a change returns its earlier id, so a supervisor who lost the reply can send it again
+// without disturbing anyone twice. After a change that may have corrected it, a repeat is news.
+// The recipients have to be sorted.
 pub fn State.publish_change(edit self, new_id: Id, change: Announcement, recipients: [Text]) -> Id {
   // The change is on record as it was given, with a delivery for each recipient.
   claim if succeeds {
@@ -157,13 +158,26 @@ pub fn State.publish_change(edit self, new_id: Id, change: Announcement, recipie
   var changes = 0
   for id in @published_by(change.author) {
     repeated = Announcement { ..@announcement(id), published: change.published }
-    if repeated == change and @recipients(id) == recipients { return id }
+    if repeated == change
+        and @recipients(id) == recipients
+        and not @has_change_after(id, recipients) {
+      return id
+    }
+
     if repeated.subject is :change(_) { changes += 1 }
   }
 
   if changes >= max_changes_per_supervisor { fail Refusal.too_many_changes }
   @add(new_id, change, recipients)
   new_id
+}
+
+fn State.has_change_after(self, id: Id, names: [Text]) -> Bool {
+  @announcements.all().keys().any(later => {
+    later > id
+      and @announcement(later).subject is :change(_)
+      and names.any(name => @deliveries.has((later, name)))
+  })
 }
 
 pub fn State.add(edit self, id: Id, announcement: Announcement, recipients: [Text]) {
