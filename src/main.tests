@@ -474,6 +474,17 @@ test "an emergency reaches someone whose own request is stuck on a slow disk" {
   })
 }
 
+test "an emergency doesn't wait for its author's change that's stuck on a slow disk" {
+  with_morning(() => {
+    set_disk_fault(:slow(20s))
+    expect send("sam", "CHANGE ann 11:30 The lift stops.") == ""
+    _ = write_bytes("sam", "EMERGENCY Leave now.\n", 10ms)
+    expect listen("ann", 10ms).starts_with("EMERGENCY 2 ")
+    expect listen("sam", 1m).starts_with("WAITING 1 ann should get it at 10:30\nOK 1")
+    set_disk_fault(:ok)
+  })
+}
+
 // Each notice or reminder against this plan is over 20 KB, and a connection holds 64 KB unread.
 fn longest_plan() -> Text {
   var plan = "PLAN 30m"
