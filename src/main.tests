@@ -485,6 +485,42 @@ test "an emergency doesn't wait for its author's change that's stuck on a slow d
   })
 }
 
+type Errand = change | emergency | got | mistake | many_reports
+type Errands = List<Errand> where it.size <= 4
+
+fn Errand.lines(self) -> Text {
+  match self {
+    :change => "CHANGE bo 11:30 The lift stops.\n"
+    :emergency => "EMERGENCY_TO bo Call home.\n"
+    :got => "GOT 1\n"
+    :mistake => "PLAM\n"
+    :many_reports => "STATUS 1\n".repeat(240)
+  }
+}
+
+fn count_replies(text: Str) -> Int {
+  text.lines().count(line => line.starts_with("OK") or line.starts_with("ERR "))
+}
+
+test "an emergency goes out at once, whatever its author has asked for first" (errands: Errands) {
+  with_morning(() => {
+    expect publish("* 09:10 Late.") == "OK 1" and listen("ann").starts_with("NOTICE 1 ")
+    set_disk_fault(each(:ok, :slow(20s), :full, :error))
+    requests = errands.map(errand => errand.lines()).join("") + "EMERGENCY Leave now.\n"
+    var replies = write_bytes("sam", requests, 0s).bytes().utf8_lossy()
+    expect listen("ann", 10ms).contains("WHAT Leave now.")
+
+    set_disk_fault(:ok)
+    while count_replies(replies) < requests.count("\n") {
+      more = listen("sam", 1m)
+      expect more != ""
+      replies.add("{more}\n")
+    }
+
+    expect count_replies(replies) == requests.count("\n")
+  })
+}
+
 // Each notice or reminder against this plan is over 20 KB, and a connection holds 64 KB unread.
 fn longest_plan() -> Text {
   var plan = "PLAN 30m"
