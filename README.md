@@ -58,7 +58,7 @@ But Ann finishes early, so she isn't interrupted after all:
     OK
 
 ## The protocol
-A request is one line of UTF-8, and the first is `HELLO token`. Requests are carried out in order, and each reply ends with a line that begins with `OK` or `ERR reason`. After `ERR unsure`, or no reply, the request may or may not have been saved. Notices, emergencies and reports can arrive at any time, and `BYE` says why the broker is closing the connection.
+A request is one line of UTF-8, and the first is `HELLO token`. Requests are carried out in order, except that an emergency doesn't wait for its turn. Replies come in order, and each ends with a line that begins with `OK` or `ERR reason`. After `ERR unsure`, or no reply, the request may or may not have been saved. Notices, emergencies and reports can arrive at any time, and `BYE` says why the broker is closing the connection.
 
 A time is `14:00` for today, or `2027-03-02T14:00`, with an offset such as `+01:00` if it isn't local. A period is `14:00..15:00`, and ends on the day that it starts unless its end has a date.
 
@@ -107,7 +107,7 @@ The numbers are those of the rules in NOTES.md. Proofs about saved data take the
 
 Sending the notice at that moment is only tested, and so is turning its occasion into the `WHY` line.
 
-**Emergencies (3).** It's proved that a request to raise one saves nothing first, and that it isn't marked as saved unless a save has succeeded. That it reaches people at once is only tested, including with a full or slow disk, a half-typed command and a backlog of notices.
+**Emergencies (3).** It's proved that the task that reads a supervisor's requests, and raises their emergencies, neither saves anything nor sends replies, and that an emergency isn't marked as saved unless a save has succeeded. That it reaches people at once is only tested, including with a full or slow disk, a half-typed command and a backlog of notices or requests.
 
 **What a notice lists (4).** It's proved that every moment still to come of each task and break is listed as changed if it's in the change's period, and otherwise as the same. Nothing is made up, listed twice or out of order (src/impact.stet). Writing those lists out as lines is only tested.
 

@@ -135,6 +135,20 @@ test "a shutdown doesn't wait for people who are listening" {
   })
 }
 
+test "a shutdown waits a little for a change that's being saved, but not for a stuck disk" {
+  with_morning(() => {
+    delay = each(1s, 5m)
+    set_disk_fault(:slow(delay))
+    _ = write_bytes("sam", "CHANGE ann 11:30 The lift stops.\n", 10ms)
+    since = checkpoint()
+    send_sigterm()
+    expect checkpoint().at - since.at < 10_000
+    if delay == 1s {
+      expect listen("sam").ends_with("OK 1\nBYE The broker is stopping.")
+    }
+  })
+}
+
 // ## Delivering notices
 
 test "a notice waits for the preferred break, however long the task before it overruns" {

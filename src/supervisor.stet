@@ -1,7 +1,9 @@
 // Serves a supervisor who has signed in: publishes their announcements, and tells them about anyone
 // who didn't get one in time.
+import net
+import queue
 import tasks
-import server/listener
+import server/listener { Connection, EndReason }
 import server/rules
 import server/saved_state
 import ./announcement { Announcement, Id, Message, Period }
@@ -10,6 +12,7 @@ import ./numbering { Numbering }
 import ./presence { Presence }
 import ./protocol { Audience, SupervisorRequest }
 import ./pulse
+import ./refusal { Refusal }
 import ./standing { Standing }
 import ./state { database, Delivery, Report, State }
 import ./talk
@@ -18,45 +21,132 @@ import ./wording
 import ./workplace { Workplace }
 
 // Looking for news reads all of a supervisor's deliveries, so it's done no more often than this.
-const time_between_looks = 500ms
+const time_between_looks = 1s
+
+// This has room for a supervisor's whole quota of changes.
+const max_waiting_jobs = 1000
 
 type Session {
   name: Text,
   heard: Map<(Id, Text), Standing> = Map(),  // what this connection last said of each delivery
 }
 
-pub fn serve(edit connection: listener.Connection, name: Str, workplace: Workplace) {
-  var session = Session { name }, next_look = Clock.monotonic()
+// What's left to do for a request, once it has been read.
+type Job =
+  | publish(Period, Message, recipients: List<Text>)
+  | report_emergency(Id, recipients: List<Text>)
+  | report(Id)
+  | acknowledge(Id)
+  | refuse(Refusal)
+
+// One task reads and another answers, so an emergency never waits for the requests before it.
+pub fn serve(edit connection: Connection, name: Str, workplace: Workplace) {
+  connection.flush()
+  socket = connection.socket
+  (reason, _) = queue.Queue<Job>.new(max_waiting_jobs).with_handle(
+    jobs => tasks.all(
+      () => {
+        why_ended = read_requests(edit connection, name, workplace, job => queue.put(jobs, job))
+        queue.close(jobs)
+        why_ended
+      },
+      // The listener takes this connection for idle, so a shutdown would cancel a reply that's
+      // owed.
+      () => as_cleanup(() => answer_requests(socket, name, workplace, () => queue.pop(jobs))),
+    )
+  )
+  fail reason
+}
+
+// ## Reading requests
+
+fn read_requests(
+  edit connection: Connection,
+  name: Str,
+  workplace: Workplace,
+  add_job: fn(Job) -> Bool,
+) -> EndReason {
+  // Reading never waits for the disk, or for the supervisor to take a reply.
+  claim never uses saved_state.Database.change
+  claim never uses emergencies.wait_until_saved
+  claim never uses Connection.send
+  claim never uses send
+
   loop {
-    if next_look <= Clock.monotonic() {
-      session.send_news(edit connection, workplace)
-      next_look = Clock.monotonic() + time_between_looks
-    }
-
     connection.mark_idle()
-    line = connection.read_line_or(
-      protocol.max_line_size,
-      pulse.key,
-      () => next_look <= Clock.monotonic(),
-    ) else continue
-    reply = talk.attempt(() => {
-      request = protocol.parse_supervisor_request(line, workplace.clock())
-      session.respond(request, workplace)
-    }) catch reason {
-      wording.refusal(reason)
+    line = connection.read_line(protocol.max_line_size) catch reason { return reason }
+    job = begin(
+      protocol.parse_supervisor_request(line, workplace.clock()),
+      name,
+      workplace,
+    ) catch reason {
+      Job.refuse(reason)
     }
 
-    connection.send(reply)
+    if not add_job(job) { return :aborted }
   }
 }
 
-fn Session.send_news(edit self, edit connection: listener.Connection, workplace: Workplace) {
+// Raises an emergency at once, and leaves all else for its turn.
+fn begin(request: SupervisorRequest, author: Str, workplace: Workplace) -> Job {
+  claim if succeeds and request is :emergency(_, _) { Emergencies.raise called }
+
+  match request {
+    :change(audience, period, message) => :publish(period, message, workplace.recipients(audience))
+    :emergency(audience, message) => {
+      recipients = workplace.recipients(audience)
+      id = Numbering.next_id()
+      announcement = Announcement { author, published: Clock.now(), message, subject: :emergency }
+      Emergencies.raise(Emergency { id, announcement, recipients })
+      :report_emergency(id, recipients)
+    }
+    :status(id) => :report(id)
+    :got(id) => :acknowledge(id)
+  }
+}
+
+// ## Sending replies and news
+
+fn answer_requests(
+  socket: net.Conn,
+  name: Str,
+  workplace: Workplace,
+  next_job: fn() -> tasks.Next<Job>,
+) {
+  var session = Session { name }, next_look = Clock.monotonic()
+  while tasks.may_wait() {
+    if next_look <= Clock.monotonic() {
+      session.send_news(socket, workplace)
+      next_look = Clock.monotonic() + time_between_looks
+    }
+
+    job = match tasks.within(next_look - Clock.monotonic(), next_job) {
+      :whole(:ok(next)) | :cut_short(:ok(next)) => next
+      :whole(:done) => return
+      else => continue
+    }
+
+    reply = talk.attempt(() => session.respond(job, workplace)) catch reason {
+      wording.refusal(reason)
+    }
+
+    send(socket, reply)
+  }
+}
+
+// If the client has gone, the reading task finds that out, once it has read all that they sent.
+fn send(socket: net.Conn, text: Str) {
+  outcome = tasks.idle_write_timeout(talk.options.write_timeout, () => Net.write(socket, text))
+  if outcome is not :sent | :closed { fail EndReason.aborted }
+}
+
+fn Session.send_news(edit self, socket: net.Conn, workplace: Workplace) {
   state = database.state()
   clock = workplace.clock()
   @heard.retain((key, _) => state.has_announcement(key.0))
   for id in state.published_by(@name) {
     news = @news(state, id, clock.now)
-    if not news.is_empty() { connection.send(@tell(id, news, state, clock)) }
+    if not news.is_empty() { send(socket, @tell(id, news, state, clock)) }
     _ = tasks.yield_now()
   }
 }
@@ -88,24 +178,19 @@ fn Session.tell(edit self, id: Id, reports: [Report], state: State, clock: WallC
   wording.reports(id, reports, state, clock)
 }
 
-fn Session.respond(edit self, request: SupervisorRequest, workplace: Workplace) -> Text {
-  // An emergency is raised before anything is saved, so it can't be kept waiting by the disk.
-  claim before Emergencies.raise(_) { not saved_state.Database.change called }
-  claim if succeeds and request is :emergency(_, _) { Emergencies.raise called }
-
-  match request {
-    :change(audience, period, message) => {
-      id = @publish_change(period, message, workplace.recipients(audience))
+fn Session.respond(edit self, job: Job, workplace: Workplace) -> Text {
+  match job {
+    :publish(period, message, recipients) => {
+      id = @publish_change(period, message, recipients)
       @status(id, workplace.clock())
     }
-    :emergency(audience, message) => {
-      recipients = workplace.recipients(audience)
-      id = @raise_emergency(message, recipients)
+    :report_emergency(id, recipients) => {
       if emergencies.wait_until_saved(id) { return @status(id, workplace.clock()) }
       "{wording.unsaved(id)}{list_offline(id, recipients)}OK {id}\n"
     }
-    :status(id) => @status(id, workplace.clock())
-    :got(id) => {
+    :report(id) => @status(id, workplace.clock())
+    :refuse(reason) => fail reason
+    :acknowledge(id) => {
       database.change(rules.no_caller(), (state, _) => {
         state.check_author(id, @name)
         for name in state.recipients(id) {
@@ -126,19 +211,6 @@ fn Session.publish_change(self, period: Period, message: Message, recipients: [T
   })
 
   pulse.key.wake_all()
-  id
-}
-
-fn Session.raise_emergency(self, message: Message, recipients: [Text]) -> Id {
-  id = Numbering.next_id()
-  announcement = Announcement {
-    author: @name,
-    published: Clock.now(),
-    message,
-    subject: :emergency,
-  }
-
-  Emergencies.raise(Emergency { id, announcement, recipients })
   id
 }
 
