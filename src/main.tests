@@ -477,6 +477,15 @@ test "an emergency goes out while the disk is full, and is saved once there's ro
   })
 }
 
+test "its author can ask about an emergency that isn't saved yet" {
+  with_morning(() => {
+    set_disk_fault(:full)
+    reply = send("sam", "EMERGENCY Leave now.") + listen("sam")
+    expect reply.starts_with("UNSAVED 1 ")
+    expect send("sam", "STATUS 1") == reply
+  })
+}
+
 test "an emergency reaches someone whose own request is stuck on a slow disk" {
   with_morning(() => {
     set_disk_fault(:slow(20s))
