@@ -477,12 +477,15 @@ test "an emergency goes out while the disk is full, and is saved once there's ro
   })
 }
 
-test "its author can ask about an emergency that isn't saved yet" {
+test "its author alone can ask about an emergency, whether or not it's saved yet" {
   with_morning(() => {
-    set_disk_fault(:full)
-    reply = send("sam", "EMERGENCY Leave now.") + listen("sam")
-    expect reply.starts_with("UNSAVED 1 ")
+    fault: scenarios.DiskFault = each(:full, :ok, :error, :slow(20s))
+    set_disk_fault(fault)
+    reply = send("sam", "EMERGENCY_TO {each("*", "ann", "bo")} Leave now.") + listen("sam")
+    expect reply.starts_with("UNSAVED 1 ") == (fault is not :ok)
     expect send("sam", "STATUS 1") == reply
+    expect sign_in("sue") == "" and send("sue", "STATUS 1").starts_with("ERR no_such_notice ")
+    set_disk_fault(:ok)
   })
 }
 
