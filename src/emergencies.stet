@@ -15,7 +15,14 @@ const list_changed = tasks.Notify.new()
 
 pub data Emergency { id: Id, announcement: Announcement, recipients: List<Text> }
 
-pub shared port Emergencies = Unsaved { raise, latest, unsaved, is_unsaved, mark_saved }
+pub shared port Emergencies = Unsaved {
+  raise,
+  latest,
+  unsaved,
+  find_unsaved,
+  is_unsaved,
+  mark_saved,
+}
 
 pub type Unsaved { list: List<Emergency> = [], latest_id: Id? = none }
 
@@ -32,6 +39,10 @@ fn Unsaved.raise(edit self, take emergency: Emergency) {
 fn Unsaved.latest(self) -> Id? { @latest_id }
 
 fn Unsaved.unsaved(self) -> List<Emergency> { @list }
+
+fn Unsaved.find_unsaved(self, id: Id) -> Emergency? {
+  @list.first_where(emergency => emergency.id == id)
+}
 
 fn Unsaved.is_unsaved(self, id: Id) -> Bool { @list.any(emergency => emergency.id == id) }
 

@@ -34,7 +34,7 @@ type Session {
 // What's left to do for a request, once it has been read.
 type Job =
   | publish(Period, Message, recipients: List<Text>)
-  | report_emergency(Id, recipients: List<Text>)
+  | report_emergency(Id)
   | report(Id)
   | acknowledge(Id)
   | refuse(Refusal)
@@ -50,8 +50,7 @@ pub fn serve(edit connection: Connection, name: Str, workplace: Workplace) {
         queue.close(jobs)
         why_ended
       },
-      // The listener takes this connection for idle, so a shutdown would cancel a reply that's
-      // owed.
+      // The listener takes the connection for idle, so a shutdown would cut off its replies.
       () => as_cleanup(() => answer_requests(socket, name, workplace, () => queue.pop(jobs))),
     )
   )
@@ -98,7 +97,7 @@ fn begin(request: SupervisorRequest, author: Str, workplace: Workplace) -> Job {
       id = Numbering.next_id()
       announcement = Announcement { author, published: Clock.now(), message, subject: :emergency }
       Emergencies.raise(Emergency { id, announcement, recipients })
-      :report_emergency(id, recipients)
+      :report_emergency(id)
     }
     :status(id) => :report(id)
     :got(id) => :acknowledge(id)
@@ -184,9 +183,9 @@ fn Session.respond(edit self, job: Job, workplace: Workplace) -> Text {
       id = @publish_change(period, message, recipients)
       @status(id, workplace.clock())
     }
-    :report_emergency(id, recipients) => {
-      if emergencies.wait_until_saved(id) { return @status(id, workplace.clock()) }
-      "{wording.unsaved(id)}{list_offline(id, recipients)}OK {id}\n"
+    :report_emergency(id) => {
+      _ = emergencies.wait_until_saved(id)
+      @status(id, workplace.clock())
     }
     :report(id) => @status(id, workplace.clock())
     :refuse(reason) => fail reason
@@ -215,6 +214,10 @@ fn Session.publish_change(self, period: Period, message: Message, recipients: [T
 }
 
 fn Session.status(edit self, id: Id, clock: WallClock) -> Text {
+  if Emergencies.find_unsaved(id) is some(emergency) and emergency.announcement.author == @name {
+    return "{wording.unsaved(id)}{list_offline(id, emergency.recipients)}OK {id}\n"
+  }
+
   state = database.state()
   state.check_author(id, @name)
   reports = state.reports(id, clock.now)
