@@ -477,6 +477,17 @@ test "an emergency goes out while the disk is full, and is saved once there's ro
   })
 }
 
+test "a shutdown saves an emergency that was waiting for the disk to recover" {
+  with_morning(() => {
+    set_disk_fault(:full)
+    expect (send("sam", "EMERGENCY Leave now.") + listen("sam")).starts_with("UNSAVED 1 ")
+    set_disk_fault(:ok)
+    send_sigterm()
+    start([])
+    expect sign_in("bo").starts_with("EMERGENCY 1 ")
+  })
+}
+
 test "its author alone can ask about an emergency, whether or not it's saved yet" {
   with_morning(() => {
     fault: scenarios.DiskFault = each(:full, :ok, :error, :slow(20s))
