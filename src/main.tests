@@ -140,6 +140,7 @@ test "a shutdown waits a little for a change that's being saved, but not for a s
     delay = each(1s, 5m)
     set_disk_fault(:slow(delay))
     _ = write_bytes("sam", "CHANGE ann 11:30 The lift stops.\n", 10ms)
+    _ = write_bytes("sue", "HELLO {token("sue")}\nEMERGENCY Leave now.\n", 10ms)
     since = checkpoint()
     send_sigterm()
     expect checkpoint().at - since.at < 10_000
@@ -477,10 +478,12 @@ test "an emergency goes out while the disk is full, and is saved once there's ro
   })
 }
 
-test "a shutdown saves an emergency that was waiting for the disk to recover" {
+test "a shutdown saves every emergency that has gone out, if the disk works by then" {
   with_morning(() => {
-    set_disk_fault(:full)
-    expect (send("sam", "EMERGENCY Leave now.") + listen("sam")).starts_with("UNSAVED 1 ")
+    set_disk_fault(each(:ok, :full, :slow(1s), :error))
+    _ = write_bytes("sam", "EMERGENCY Leave now.\n", 0s)
+    expect listen("ann", 10ms).starts_with("EMERGENCY 1 ")
+    wait(each(0s, 2s, 4900ms, 6s))
     set_disk_fault(:ok)
     send_sigterm()
     start([])
