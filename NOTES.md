@@ -26,7 +26,7 @@ SPEC.md is a short brief. These are the readings that its owner should confirm.
 - On a new connection, notices wait up to two seconds for the first request, which may be the day's plan. They also wait while one of the person's requests is being saved. Emergencies don't, and nor does a notice in the last five seconds before its warning begins.
 - The warning that someone had is counted from when the copy that they confirmed was sent, and compared with what they were then asking for.
 - A change that has begun is accepted, and one that's over is refused. One with no end counts as over after seven days, and an emergency after twelve hours. What's over isn't sent.
-- An emergency goes out even if the disk is full or slow. One that was never saved is lost in a restart, and its number may be used again.
+- An emergency goes out even if the disk is full or slow. A shutdown has one last try at saving it. One that was never saved is lost in a restart, and its number may be used again.
 - An emergency goes out ahead of up to 1,000 of its author's requests that are still waiting, so its number may be lower than theirs.
 - Only employees are sent emergencies. One goes ahead of any notices or reminders that are still to be sent, but not of what's already on its way.
 - A supervisor's `GOT` confirms every report that was sent before the broker read it. A new connection isn't sent a report that's the same as the last one confirmed, even if it cleared up in between. The `TOLD_SHORT` or `MISSED` that follows is still sent.

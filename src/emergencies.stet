@@ -56,15 +56,25 @@ pub fn wait_until_saved(id: Id) -> Bool {
   list_changed.wait_until(time_to_save, () => not Emergencies.is_unsaved(id))
 }
 
-// Runs until it's canceled.
+// Runs until it's canceled, and then has one last try.
 pub fn keep_saving() {
   while tasks.may_wait()
       and list_changed.wait_until(forever, () => not Emergencies.unsaved().is_empty()) {
-    save(Emergencies.unsaved()) catch e {
-      Log.line("can't save an emergency message: {e}")
-      _ = tasks.sleep(5s)
-    }
+    if try_to_save() { continue }
+    if tasks.is_canceled() { return }  // Another try would only queue behind that one.
+    _ = tasks.sleep(5s)
   }
+
+  if not Emergencies.unsaved().is_empty() { _ = tasks.uncanceled(time_to_save, try_to_save) }
+}
+
+fn try_to_save() -> Bool {
+  save(Emergencies.unsaved()) catch e {
+    Log.line("can't save an emergency message: {e}")
+    return false
+  }
+
+  true
 }
 
 fn save(emergencies: [Emergency]) {
