@@ -224,6 +224,18 @@ test "a request that's stuck on a slow disk doesn't cost someone their warning" 
   })
 }
 
+test "a late change doesn't wait for a request that's stuck on a slow disk" {
+  with_morning(() => {
+    set_disk_fault(:slow(20s))
+    expect send("sam", "CHANGE ann 09:01 The lift stops.") == ""
+    wait(17s)
+    expect send("ann", "OVERRUN 10:10") == ""
+    expect listen("sam").starts_with("SHORT 1 ann ")
+    expect listen("ann", 2s).starts_with("NOTICE 1 ")
+    set_disk_fault(:ok)
+  })
+}
+
 test "the wait for a new connection's plan doesn't cost someone their warning" {
   with_morning(() => {
     expect publish("ann 10:00 The lift stops.") == "OK 1"
@@ -613,6 +625,18 @@ test "an emergency goes ahead of reminders that a slow reader has yet to be sent
     (earlier, later) = interrupt_bo()
     expect earlier.count("REMINDER ") <= 6
     expect (earlier + later).count("REMINDER ") == 12 and later.ends_with("END 12\nOK")
+  })
+}
+
+test "a backlog of reminders doesn't hold up a notice that can't wait" {
+  with_backlog(() => {
+    expect listen("bo").count("NOTICE ") == 12
+    expect publish("bo 10:00:15 The lift stops.") == "OK 13"
+    _ = write_bytes("bo", "SHOW\n", 0s)
+    wait(15s)
+
+    (earlier, later) = listen("bo").cut_text("NOTICE 13 ")
+    expect later is not none and earlier.count("REMINDER ") <= 6
   })
 }
 
