@@ -628,15 +628,25 @@ test "an emergency goes ahead of reminders that a slow reader has yet to be sent
   })
 }
 
-test "a backlog of reminders doesn't hold up a notice that can't wait" {
-  with_backlog(() => {
-    expect listen("bo").count("NOTICE ") == 12
-    expect publish("bo 10:00:15 The lift stops.") == "OK 13"
-    _ = write_bytes("bo", "SHOW\n", 0s)
-    wait(15s)
+test "no backlog holds up a notice that can't wait, or runs on into the next task" {
+  with_morning(() => {
+    (request, keyword) = each(("SHOW", "REMINDER "), ("DONE", "NOTICE "))
+    start_work("bo", longest_plan())
+    for n in 1..=12 { expect publish("bo 11:30 No. {n}") == "OK {n}" }
+    if request == "SHOW" { expect send("bo", "DONE").count("NOTICE ") == 12 }
+    skip_to("09:29:50")
+    _ = write_bytes("bo", "{request}\n", 0s)
+    wait(1s)
 
+    // One comes just in time for Bo's warning, one is too late, and one has begun.
+    expect publish("bo {each("10:00", "09:45", "09:00")} The lift stops.") == "OK 13"
+    wait(15s)
     (earlier, later) = listen("bo").cut_text("NOTICE 13 ")
-    expect later is not none and earlier.count("REMINDER ") <= 6
+    expect 1 <= earlier.count(keyword) <= 6
+    expect later?.count("NOTICE ") == 0
+
+    rest = if request == "DONE" { send("bo", "DONE") } else { later else "" }
+    expect earlier.count(keyword) + rest.count(keyword) == 12
   })
 }
 
