@@ -20,8 +20,8 @@ import ./workplace { Workplace }
 // How long notices wait for a new connection's first request, which may be the day's plan.
 const time_to_send_plan = 2s
 
-// How often a connection looks for notices that can't wait, while a request is waiting for the
-// disk.
+// How often a connection looks for notices that can't wait, while it's held up by the disk or by a
+// slow reader.
 const time_between_looks = 500ms
 
 type Session {
@@ -29,6 +29,20 @@ type Session {
   silent_since: Moment?,           // when the person signed in, if they have sent nothing since
   sent: Map<Id, Receipt> = Map(),  // what this connection has sent
   latest_emergency: Id? = none,    // the last one that this connection has looked at
+}
+
+// Which of the notices that are due get sent.
+type Scope =
+  | all_due
+  | urgent       // those that can't wait for a break
+  | last_chance  // of those, the ones that would still give the whole warning
+
+fn Scope.covers(self, outlook: Outlook, effect: Moment) -> Bool {
+  match self {
+    :all_due => true
+    :urgent => outlook.is_urgent(effect)
+    :last_chance => outlook.is_last_chance(effect)
+  }
 }
 
 // Any reminders come before the text.
@@ -90,13 +104,10 @@ fn Session.relay_urgent(
   edit connection: Connection,
   workplace: Workplace,
 ) -> EndReason? {
-  var next_look = Clock.monotonic() + time_between_looks
+  var last_look = Clock.now()
   while tasks.may_wait()
-      and pulse.key.wait_until(
-        forever,
-        () => @has_new_emergency() or next_look <= Clock.monotonic(),
-      ) {
-    next_look = Clock.monotonic() + time_between_looks
+      and pulse.key.wait_until(forever, () => @has_new_emergency() or is_time_to_look(last_look)) {
+    last_look = Clock.now()
 
     // A cancel mustn't cut a message in two.
     tasks.uncanceled(5s, () => @send_urgent(edit connection, workplace)) catch reason {
@@ -107,11 +118,15 @@ fn Session.relay_urgent(
   none
 }
 
-// Sends what can't wait for the end of a request.
+// Sends what can't wait for the end of a request or a backlog.
 fn Session.send_urgent(edit self, edit connection: Connection, workplace: Workplace) {
   @send_unsaved_emergencies(edit connection, workplace.clock())
   inbox = database.state().inbox(@name)
-  _ = @deliver(edit connection, inbox, workplace.clock(), is_plan_settled: false)
+  _ = @deliver(edit connection, inbox, workplace.clock(), :urgent)
+}
+
+fn is_time_to_look(last_look: Moment) -> Bool {
+  not last_look.is_within_last(time_between_looks, Clock.now())
 }
 
 fn Session.has_new_emergency(self) -> Bool { Emergencies.latest() != @latest_emergency }
@@ -135,7 +150,9 @@ fn Session.deliver_then_wait(
   inbox = database.state().inbox(@name)
   clock = workplace.clock()
   wait_ends = @end_of_wait_for_plan(clock.now)
-  next_notice = @deliver(edit connection, inbox, clock, is_plan_settled: wait_ends is none)
+  scope: Scope = if wait_ends is none { :all_due } else { :last_chance }
+  next_notice = @deliver(edit connection, inbox, clock, scope)
+  if is_time_to_look(clock.now) { @send_urgent(edit connection, workplace) }
   next_due = wait_ends else next_notice
   news = database.watch(state => state.inbox(@name) != inbox) catch _ { fail EndReason.aborted }
 
@@ -151,14 +168,13 @@ fn Session.end_of_wait_for_plan(self, now: Moment) -> Moment? {
   if since <= now < since + time_to_send_plan { since + time_to_send_plan } else { none }
 }
 
-// Sends what's due, with emergencies first, and returns when the next notice will be. While the
-// plan may be about to change, a notice is held back unless that would cost its warning.
+// Sends what's due, with emergencies first, and returns when to look again.
 fn Session.deliver(
   edit self,
   edit connection: Connection,
   inbox: Inbox,
   clock: WallClock,
-  is_plan_settled: Bool,
+  scope: Scope,
 ) -> Moment? {
   unsent = @unsent(inbox.owed, clock.now)
   for (id, announcement) in unsent {
@@ -176,9 +192,12 @@ fn Session.deliver(
     choice = outlook.choose(period.start)
     if choice.at > clock.now {
       waiting.push(choice.at)
-    } else if is_plan_settled or outlook.is_last_chance(period.start) {
+    } else if scope.covers(outlook, period.start) {
       notice = wording.notice(id, announcement, period, inbox.plan, choice, clock)
       @send(edit connection, id, notice, inbox.plan.warning)
+
+      // By now the break may be over, or another notice may be urgent.
+      if scope is :all_due and is_time_to_look(clock.now) { return clock.now }
     }
   }
 
@@ -259,8 +278,13 @@ fn Session.send_reminders(edit self, edit connection: Connection, workplace: Wor
   state = database.state()
   plan = state.plan_of(@name)
   unconfirmed = state.owed_to(@name).filter(id => @sent.has(id))
+  var last_look = clock.now
   for id in (state.confirmed_by(@name) + unconfirmed).sorted() {
-    if @has_new_emergency() { @send_urgent(edit connection, workplace) }
+    if @has_new_emergency() or is_time_to_look(last_look) {
+      last_look = Clock.now()
+      @send_urgent(edit connection, workplace)
+    }
+
     announcement = state.announcement(id)
     if announcement.subject is :change(period) and clock.now < announcement.lapses() {
       connection.send(wording.reminder(id, announcement, period, plan, clock))

@@ -46,6 +46,11 @@ pub fn Outlook.choose(self, effect: Moment) -> Choice {
   }
 }
 
+// Whether a notice can wait no longer, or is already late.
+pub fn Outlook.is_urgent(self, effect: Moment) -> Bool {
+  effect - @now <= @warning + sending_margin
+}
+
 // Whether these are the last few seconds in which a notice would give the whole warning.
 pub fn Outlook.is_last_chance(self, effect: Moment) -> Bool {
   claim result == (@warning <= effect - @now <= @warning + 5s)
