@@ -650,14 +650,14 @@ test "no backlog holds up a notice that can't wait, or runs on into the next tas
   })
 }
 
-test "a slow reader whose request is stuck on the disk isn't cut off, and can't stall a shutdown" {
+test "a reader may pause for a minute, whatever the disk does, but can't stall a shutdown" {
   with_morning(() => {
     start_work("bo", longest_plan())
     for n in 1..=12 { expect publish("bo 10:00 No. {n}") == "OK {n}" }
     skip_to("09:29:50")
-    set_disk_fault(:slow(20s))
+    set_disk_fault(each(:ok, :slow(8s), :slow(20s)))
     _ = write_bytes("bo", "OVERRUN 11:00\n", 0s)
-    wait(25s)
+    wait(each(12s, 25s, 55s))
     set_disk_fault(:ok)
     if each(true, false) {
       expect listen("bo").count("\nEND ") == 12
