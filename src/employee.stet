@@ -1,5 +1,6 @@
 // Serves an employee who has signed in: answers their requests, and sends each notice when it's
 // due.
+import queue
 import tasks
 import server/listener { Connection, EndReason }
 import server/rules
@@ -86,36 +87,38 @@ fn Session.answer(
 ) -> Reply {
   asker = copy self
   clock = workplace.clock()
-  (failure, reply) = tasks.race(
-    () => @relay_urgent(edit connection, workplace),
-    () => talk.attempt(() => asker.respond(line, clock)) catch reason {
-      Reply { text: wording.refusal(reason) }
-    },
+  (reply, _) = queue.Queue<Reply>.new(1).with_handle(
+    replies => tasks.all(
+      () => @relay_urgent(edit connection, workplace, () => queue.pop(replies)),
+      () => queue.put(replies, talk.attempt(() => asker.respond(line, clock)) catch reason {
+        Reply { text: wording.refusal(reason) }
+      }),
+    )
   )
-  if failure is some(reason) { fail reason }
   reply
 }
 
 // ## Sending notices and emergencies
 
-// Runs until it's canceled, or else returns why the connection failed.
+// Runs until the reply is ready, and returns it.
 fn Session.relay_urgent(
   edit self,
   edit connection: Connection,
   workplace: Workplace,
-) -> EndReason? {
+  wait_for_reply: fn() -> tasks.Next<Reply>,
+) -> Reply {
   var last_look = Clock.now()
-  while tasks.may_wait()
-      and pulse.key.wait_until(forever, () => @has_new_emergency() or is_time_to_look(last_look)) {
+  while tasks.may_wait() {
+    (next, _) = tasks.race(
+      wait_for_reply,
+      () => pulse.key.wait_until(forever, () => @has_new_emergency() or is_time_to_look(last_look)),
+    )
+    if next is :ok(reply) { return reply }
     last_look = Clock.now()
-
-    // A cancel mustn't cut a message in two.
-    tasks.uncanceled(5s, () => @send_urgent(edit connection, workplace)) catch reason {
-      return reason
-    }
+    @send_urgent(edit connection, workplace)
   }
 
-  none
+  fail EndReason.aborted
 }
 
 // Sends what can't wait for the end of a request or a backlog.
