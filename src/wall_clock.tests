@@ -21,3 +21,8 @@ test "a time that the clocks skip or repeat needs its offset" {
   expect clock.parse_time("2027-10-31T02:30") fails :clocks
   expect clock.parse_time("2027-10-31T02:30+01:00") == time.parse("2027-10-31T01:30:00Z")
 }
+
+test "a date with no time is refused" {
+  local = berlin()
+  expect WallClock { zone: local, now: at("09:00") }.parse_period("2027-03-02") fails :time
+}
