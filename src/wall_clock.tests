@@ -22,7 +22,14 @@ test "a time that the clocks skip or repeat needs its offset" {
   expect clock.parse_time("2027-10-31T02:30+01:00") == time.parse("2027-10-31T01:30:00Z")
 }
 
-test "a date with no time is refused" {
+test "however a date is written, its time of day is never guessed" {
   local = berlin()
-  expect WallClock { zone: local, now: at("09:00") }.parse_period("2027-03-02") fails :time
+  clock = WallClock { zone: local, now: at("09:00") }
+  date = each("2027-03-02", "20270302", "2027-061", "2027061", "2027-W09-2")
+  rest = each("", "T", "Z", "+01:00", "[Europe/Tirane]", "+01:00[Europe/Tirane]")
+  expect clock.parse_time(date + rest) fails :time
+  expect clock.parse_period("09:00..{date}{rest}") fails :time
+
+  time_of_day = if date.has('-') { "T14:00" } else { "T1400" }
+  expect clock.parse_time(date + time_of_day) == at("13:00") + 24h
 }
