@@ -19,6 +19,9 @@ pub fn WallClock.parse_time(self, text: Str) -> Moment {
   found = if time.TimeOfDay.parse(text) is some(time_of_day) {
     @zone.to_moment(zone.LocalTime { date: @today(), time: time_of_day })
   } else {
+    // The library would take a date by itself for midnight. A zone's name may follow in brackets.
+    (stamp, _) = text.cut('[')
+    if not stamp.bytes.any(byte => byte is 'T' | 't' | ' ') { fail Refusal.time }
     parsed = zone.parse_iso8601(text) else fail Refusal.time
     parsed.moment_in(@zone)
   }

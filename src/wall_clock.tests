@@ -26,7 +26,7 @@ test "however a date is written, its time of day is never guessed" {
   local = berlin()
   clock = WallClock { zone: local, now: at("09:00") }
   date = each("2027-03-02", "20270302", "2027-061", "2027061", "2027-W09-2")
-  rest = each("", "T", "Z", "+01:00", "[Europe/Tirane]", "+01:00[Europe/Tirane]")
+  rest = each("", "T", "Z", "+01:00", " +01:00", "[Europe/Tirane]", "+01:00[Europe/Tirane]")
   expect clock.parse_time(date + rest) fails :time
   expect clock.parse_period("09:00..{date}{rest}") fails :time
 
