@@ -33,3 +33,10 @@ test "however a date is written, its time of day is never guessed" {
   time_of_day = if date.has('-') { "T14:00" } else { "T1400" }
   expect clock.parse_time(date + time_of_day) == at("13:00") + 24h
 }
+
+test "a time that the clocks repeat is shown with its offset" {
+  local = berlin()
+  clock = WallClock { zone: local, now: at("09:00") }
+  expect clock.show(time.parse("2027-10-31T00:30:00Z") else panic("not a time"))
+    == "Sun 31 Oct 2027 02:30+02:00"
+}
