@@ -40,3 +40,11 @@ test "a time that the clocks repeat is shown with its offset" {
   expect clock.show(time.parse("2027-10-31T00:30:00Z") else panic("not a time"))
     == "Sun 31 Oct 2027 02:30+02:00"
 }
+
+test "no two times around a change of the clocks are shown alike" {
+  local = berlin()
+  change = time.parse(each("2027-03-28T01:00:00Z", "2027-10-31T01:00:00Z")) else panic("not a time")
+  clock = WallClock { zone: local, now: change + each(-48h, -1h, 1h) }
+  shown = List.filled_by(400, i => clock.show(change + 15m * (i - 200)))
+  expect Set.of(shown).size == 400
+}
