@@ -60,7 +60,7 @@ But Ann finishes early, so she isn't interrupted after all:
 ## The protocol
 A request is one line of UTF-8, and the first is `HELLO token`. Requests are carried out in order, except that an emergency doesn't wait for its turn. Replies come in order, and each ends with a line that begins with `OK` or `ERR reason`. After `ERR unsure`, or no reply, the request may or may not have been saved. Notices, emergencies and reports can arrive at any time, and `BYE` says why the broker is closing the connection.
 
-A time is `14:00` for today, or `2027-03-02T14:00`, with an offset such as `+01:00` if it isn't local. A period is `14:00..15:00`, and ends on the day that it starts unless its end has a date.
+A time is `14:00` for today, or `2027-03-02T14:00`, with an offset such as `+01:00` if it isn't local. In the hour that repeats when the clocks go back, a time needs its offset, and is shown with it. A period is `14:00..15:00`, and ends on the day that it starts unless its end has a date.
 
 | An employee sends | |
 |-|-|

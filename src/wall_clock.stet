@@ -35,7 +35,8 @@ pub fn WallClock.show(self, moment: Moment) -> Text {
   local = @zone.to_local(moment)
   date = if local.date == @today() { "" } else { "%a %-d %b %Y " }
   seconds = if local.time.second == 0 { "" } else { ":%S" }
-  @zone.format("{date}%H:%M{seconds}", moment)
+  offset = if @zone.to_moment(local) is :unique(_) { "" } else { "%:z" }
+  @zone.format("{date}%H:%M{seconds}{offset}", moment)
 }
 
 pub fn WallClock.show_minute(self, moment: Moment) -> Text { @show(moment.round_down(1m)) }
