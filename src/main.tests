@@ -461,6 +461,7 @@ test "someone who connects later gets an emergency first, until it's stale" {
 test "a half-typed command doesn't hold up an emergency" {
   with_morning(() => {
     _ = write_bytes("ann", "DO", 1s)
+    wait(2m)
     expect send("sam", "EMERGENCY Leave now.").ends_with("OK 1")
     expect listen("ann", 10ms).starts_with("EMERGENCY 1 ")
     expect send("ann", "NE") == "OK Post"
