@@ -460,11 +460,12 @@ test "someone who connects later gets an emergency first, until it's stale" {
 
 test "a half-typed command doesn't hold up an emergency" {
   with_morning(() => {
-    _ = write_bytes("ann", "DO", 1s)
-    wait(2m)
+    typed = each(0..=4)
+    _ = write_bytes("ann", "DONE"[..typed], 1s)
+    wait(each(0s, 2m, 3h), jumps: 10)
     expect send("sam", "EMERGENCY Leave now.").ends_with("OK 1")
     expect listen("ann", 10ms).starts_with("EMERGENCY 1 ")
-    expect send("ann", "NE") == "OK Post"
+    expect send("ann", "DONE"[typed..]) == "OK Post"
     expect send("ann", "EMERGENCY Go home.").starts_with("ERR unknown ")
   })
 }
