@@ -13,7 +13,6 @@ import ./workplace { Workplace }
 const max_hello_size = 1024
 
 pub const options: listener.Options = listener.Options {
-  read_timeout: 60s,
   shutdown_timeout: 4s,
   files_per_connection: 0,
   memory_per_connection: 256 << 10,
@@ -41,7 +40,8 @@ pub fn handle_connection(edit connection: listener.Connection, workplace: Workpl
   (role, name) = identify(connection.socket, token, workplace)
     else return connection.send(wording.refusal(:token))
 
-  connection.idle_timeout = forever  // People who have signed in mostly listen.
+  // People who have signed in mostly listen, and may leave a command half typed.
+  connection.idle_timeout = forever
   connection.send("OK {role.name} {name}\n")
   match role {
     :employee => employee.serve(edit connection, name, workplace)
