@@ -116,6 +116,13 @@ test "a stranger is disconnected, and their later lines aren't run" {
   })
 }
 
+test "one employee can't take every connection" {
+  with_morning(() => {
+    replies = List.filled_by(30, n => send("bo {n}", "HELLO {token("bo")}"))
+    expect replies[29].starts_with("BYE ")
+  })
+}
+
 test "a mistake leaves the plan as it was, and the connection open" {
   with_server(() => {
     start_work("ann", "PLAN 1h")
