@@ -3,6 +3,8 @@
 pub shared port Presence = Connections { arrive, leave, is_connected }
 
 pub type Connections { names: List<Text> = [] }  // A name is here once for each connection.
+  // Nobody can crowd the others out.
+  claim every name: Text { @names.count(each => each == name) <= 20 }
 
 pub fn Connections.new() -> Connections { Connections {} }
 
