@@ -93,7 +93,7 @@ The reply to all but `GOT` has a report for each recipient. The middle four belo
 | `OFFLINE` | An extra line for someone who hasn't confirmed it and isn't connected. |
 | `UNSAVED` | In place of the first six, for an emergency that went out but isn't on disk yet. The broker keeps trying to save it. |
 
-A plan may have 100 entries, a title 200 bytes and a message 1,000 bytes. Each supervisor may have 1,000 changes on record.
+A plan may have 100 entries, a title 200 bytes and a message 1,000 bytes. Each supervisor may have 1,000 changes on record, and each employee 20 connections.
 
 ## What's proved, and what's tested
 The numbers are those of the rules in NOTES.md. Proofs about saved data take the store's word for what its tables do.

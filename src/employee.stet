@@ -61,7 +61,7 @@ pub fn serve(edit connection: Connection, name: Str, workplace: Workplace) {
   claim never uses State.names_with_plans
   claim never uses State.remove_plan
 
-  _visit = Presence.arrive(name)
+  _visit = Presence.arrive(name) else return connection.send(wording.too_many_connections)
   var session = Session { name, silent_since: Clock.now() }
   loop {
     line = session.deliver_then_wait(edit connection, workplace) else continue

@@ -116,10 +116,24 @@ test "a stranger is disconnected, and their later lines aren't run" {
   })
 }
 
+test "a stranger who never finishes their first line is disconnected" {
+  with_server(() => {
+    _ = write_bytes("eve", "HELLO ", 1s)
+    expect listen("eve", 70s) == "BYE A whole line did not arrive in time."
+  })
+}
+
 test "one employee can't take every connection" {
   with_morning(() => {
     replies = List.filled_by(30, n => send("bo {n}", "HELLO {token("bo")}"))
-    expect replies[29].starts_with("BYE ")
+    expect replies[..20].all(reply => reply == "OK employee bo")
+    expect replies[20..].all(reply => reply.ends_with("\nBYE You have too many connections open."))
+
+    expect sign_in("sue") == "" and send("sue", "EMERGENCY Leave now.").ends_with("OK 1")
+    for n in 0..20 { expect listen("bo {n}", 10ms).starts_with("EMERGENCY 1 ") }
+    close("bo 0")
+    wait(1s)
+    expect sign_in("bo").starts_with("EMERGENCY 1 ")
   })
 }
 

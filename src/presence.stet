@@ -1,5 +1,8 @@
 // Which employees are connected, so that a supervisor knows whom to tell in person.
 
+// This has room for several devices, and for dead connections that haven't timed out yet.
+const max_connections_each = 20
+
 pub shared port Presence = Connections { arrive, leave, is_connected }
 
 pub type Connections { names: List<Text> = [] }  // A name is here once for each connection.
@@ -11,7 +14,10 @@ pub fn Connections.new() -> Connections { Connections {} }
 // However a connection ends, its Visit is dropped.
 pub unique type Visit { name: Text } cleanup Presence.leave(name)
 
-fn Connections.arrive(edit self, name: Str) -> Visit {
+fn Connections.arrive(edit self, name: Str) -> Visit? {
+  claim (result is none) == ((old @names).count(each => each == name) == 20)
+
+  if @names.count(each => each == name) >= max_connections_each { return none }
   @names.push(name)
   Visit { name }
 }

@@ -12,6 +12,8 @@ pub fn refusal(reason: Refusal) -> Text { "ERR {reason.name} {reason.explanation
 
 // ## For employees
 
+pub const too_many_connections = "BYE You have too many connections open.\n"
+
 pub fn timetable(plan: Plan, clock: WallClock) -> Text {
   "WARNING {length(plan.warning)}\n" + (list("ENTRY", plan.remaining(clock.now), clock) else "")
 }
