@@ -416,6 +416,17 @@ test "a change that's over isn't sent, and its author is told so until they conf
   })
 }
 
+test "bad news that clears up and comes back is told again, even if it was confirmed before" {
+  with_morning(() => {
+    expect publish("ann 09:20 The lift stops.") == "OK 1" and send("sam", "GOT 1") == "OK"
+    _ = send("ann", "PLAN 5m")
+    expect listen("sam").starts_with("WAITING 1 ann ")
+    close("sam")
+    _ = send("ann", "PLAN 30m")
+    expect sign_in("sam").starts_with("SHORT 1 ann ")
+  })
+}
+
 test "the supervisor sees who isn't connected, while there's time to tell them in person" {
   with_morning(() => {
     expect send("ann's phone", "HELLO {token("ann")}") == "OK employee ann"
