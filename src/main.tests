@@ -874,6 +874,29 @@ test "a notice comes exactly when its person is free or their warning begins" (a
   })
 }
 
+// In each turn, Ann asks for a warning and ten minutes pass.
+data Turn { half_hours: Int where 0 <= it <= 4, is_sam_away: Bool, confirms: Bool }
+
+test "a supervisor's last word on someone who can't have their warning says so" (turns: [Turn; 8]) {
+  with_morning(() => {
+    var heard = send("sam", "CHANGE ann 10:25 The lift stops.")
+    for index, turn in turns {
+      if turn.is_sam_away { close("sam") }
+      warning = 30 * turn.half_hours
+      _ = send("ann", "PLAN {warning}m")
+      minute = 10 * (index + 1)
+      skip_to(after_nine(minute))
+      heard.add("\n{if turn.is_sam_away { sign_in("sam") } else { listen("sam") }}")
+      if turn.confirms { expect send("sam", "GOT 1") == "OK" }
+
+      if warning > 85 - minute {
+        last_word = heard.lines().last_where(line => line.contains(" 1 ann ")) else ""
+        expect last_word.starts_with(if warning > 85 { "SHORT " } else { "UNCONFIRMED " })
+      }
+    }
+  })
+}
+
 // ## A generated workplace, against the model
 
 // Plans and changes are only a few minutes long, so that their edges often meet.
