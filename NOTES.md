@@ -30,6 +30,6 @@ SPEC.md is a short brief. These are the readings that its owner should confirm.
 - An emergency goes out even if the disk is full or slow. A shutdown has one last try at saving it. One that was never saved is lost in a restart, and its number may be used again.
 - An emergency goes out ahead of up to 1,000 of its author's requests that are still waiting, so its number may be lower than theirs.
 - Only employees are sent emergencies. One goes ahead of any notices or reminders that are still to be sent, but not of what's already on its way.
-- A supervisor's `GOT` confirms every report that was sent before the broker read it. A new connection isn't sent a report that's the same as the last one confirmed, even if it cleared up in between. The `TOLD_SHORT` or `MISSED` that follows is still sent.
+- A supervisor's new connection isn't sent a report that they have confirmed, unless it has changed and come back since.
 - A mistake after signing in leaves the connection open, unless the line is over 32 KB.
 - An announcement is forgotten 30 days after it's over. A plan is removed an hour after the broker restarts without its owner in `EMPLOYEES`.

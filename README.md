@@ -111,7 +111,7 @@ Sending the notice at that moment is only tested, and so is turning its occasion
 
 **What a notice lists (4).** It's proved that every moment still to come of each task and break is listed as changed if it's in the change's period, and otherwise as the same. Nothing is made up, listed twice or out of order (src/impact.stet). Writing those lists out as lines is only tested.
 
-**Short notice (5).** It's proved that a delivery counts as going well only if the person had their warning or can still have it, that a late change counts as short from the start, and that nobody counts as told until they confirm (src/standing.stet). When the broker looks for news of a change, it's proved to find everyone who got short notice, unless that very report is what the supervisor last heard (src/supervisor.stet). Looking every second, sending the reports, remembering what was heard, and noting when a notice was sent are only tested.
+**Short notice (5).** It's proved that a delivery counts as going well only if the person had their warning or can still have it, that a late change counts as short from the start, and that nobody counts as told until they confirm (src/standing.stet). When the broker looks for news of a change, it's proved to find everyone who got short notice, unless that very report is the last that the connection sent, or the supervisor has confirmed it and no new plan has changed it since (src/supervisor.stet, src/state.stet). Looking every second, sending the reports, remembering what was heard, and noting when a notice was sent are only tested.
 
 **Nothing is lost (6).** These are proved in src/state.stet:
 - A change that's accepted is on record as it was given, with a delivery for each recipient. It's owed to each of them until they confirm it. The record only refuses one that's over, or whose author has 1,000 or more announcements on it.

@@ -55,7 +55,7 @@ pub fn serve(edit connection: Connection, name: Str, workplace: Workplace) {
   // An employee's connection reads and edits nobody's plan but theirs, and confirms for nobody
   // else.
   claim before State.plan_of(_, owner) { owner == name }
-  claim before State.set_plan(_, owner, _) { owner == name }
+  claim before State.set_plan(_, owner, _, _) { owner == name }
   claim before State.confirm(_, _, recipient, _) { recipient == name }
   claim never uses State.warning_of
   claim never uses State.names_with_plans
@@ -240,7 +240,7 @@ fn Session.send(edit self, edit connection: Connection, id: Id, text: Str, warni
 fn Session.respond(self, line: [u8], clock: WallClock) -> Reply {
   match protocol.parse_employee_request(line, clock) {
     :set_plan(plan) => {
-      database.change(rules.no_caller(), (state, _) => state.set_plan(@name, plan))
+      database.change(rules.no_caller(), (state, tx) => state.set_plan(@name, plan, tx.now))
       Reply { text: "OK\n", has_reminders: true }
     }
     :done => {
@@ -269,7 +269,7 @@ fn Session.edit_task(self, make_edit: pure fn(edit Plan, Moment) -> Title fails 
   database.change(rules.no_caller(), (state, tx) => {
     var plan = state.plan_of(@name)
     title = make_edit(edit plan, tx.now)
-    state.set_plan(@name, plan)
+    state.set_plan(@name, plan, tx.now)
     title
   })
 }

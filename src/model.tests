@@ -31,6 +31,7 @@ type Letter {
   confirmed: Sending? = none,
   reported: Verdict? = none,  // on Sam's present connection
   acknowledged: Verdict = :waiting,
+  has_differed: Bool = false,  // from that verdict, at any time since
 }
 
 pub type Model {
@@ -206,7 +207,10 @@ pub fn Model.status(edit self, id: Int) {
 
 pub fn Model.acknowledge(edit self, id: Int) {
   for edit letter in @letters {
-    if letter.id == id and letter.reported is some(verdict) { letter.acknowledged = verdict }
+    if letter.id == id and letter.reported is some(verdict) {
+      letter.acknowledged = verdict
+      letter.has_differed = false
+    }
   }
 
   @say("sam", if @letters.any(letter => letter.id == id) { "OK" } else { no_such_notice })
@@ -305,12 +309,15 @@ fn Model.list_minutes(self, who: Who, keyword: Str, is_wanted: fn(Int) -> Bool) 
 // ## Reports
 
 pub fn Model.deliver_news(edit self) {
-  if not @is_sam_connected { return }
   for index in 0..@letters.size {
     earlier = @letters[index].reported else @letters[index].acknowledged
     (verdict, _) = @judge(@letters[index])
     was_and_is_well = earlier is :waiting | :told and verdict is :waiting | :told
-    if verdict != earlier and not was_and_is_well { @report(index) }
+    if verdict != @letters[index].acknowledged { @letters[index].has_differed = true }
+    may_be_back = @letters[index].reported is none and @letters[index].has_differed
+    if @is_sam_connected and (verdict != earlier or may_be_back) and not was_and_is_well {
+      @report(index)
+    }
   }
 }
 

@@ -2,7 +2,7 @@
 // calls this code.
 import ./announcement { Announcement, Id }
 import ./plan { Plan }
-import ./state { State }
+import ./state { is_in_name_order, Report, State }
 import ./timing { Outlook }
 import ./wall_clock { WallClock }
 import ./wording
@@ -38,15 +38,27 @@ pub fn plan_changes_no_report(
 
   reports_before = state.reports(id, clock.now)
   lines_before = wording.reports(id, reports_before, state, clock)
-  state.set_plan(name, other)
+  state.set_plan(name, other, clock.now)
   reports_after = state.reports(id, clock.now)
   lines_after = wording.reports(id, reports_after, state, clock)
   prove state.announcement(id) == announcement
-  prove reports_before.size == reports_after.size
-  prove every i, report in reports_before { report.name == reports_after[i].name }
-  prove every i, report in reports_before { report.delivery == reports_after[i].delivery }
-  prove every i, report in reports_before { report.standing == reports_after[i].standing }
+  prove every each: Text { state.delivery(id, each) == (old state).delivery(id, each) }
+  prove every report in reports_before { reports_after.has(report) }
+  prove every report in reports_after { reports_before.has(report) }
+  proof order_settles_list(reports_before, reports_after)
   prove reports_before == reports_after
   prove lines_before == lines_after
   reports_before == reports_after and lines_before == lines_after
+}
+
+proof fn order_settles_list(a: [Report], b: [Report]) {
+  require is_in_name_order(a) and is_in_name_order(b)
+  require every report in a { b.has(report) }
+  require every report in b { a.has(report) }
+  claim a == b
+
+  if not a.is_empty() and not b.is_empty() {
+    prove a[0] == b[0]
+    order_settles_list(a[1..], b[1..])
+  }
 }

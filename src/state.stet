@@ -14,6 +14,7 @@ const max_changes_per_supervisor = 1000
 pub data Delivery {
   receipt: Receipt? = none,
   acknowledged: Standing = :waiting,  // the last report of it that the author confirmed
+  has_moved_on: Bool = false,  // whether a new warning has changed its standing since that report
 }
 
 // All that decides what a person is sent.
@@ -96,10 +97,45 @@ fn State.warning_of(self, name: Str) -> Duration { @plans.read(name, plan => pla
 
 pub fn State.names_with_plans(self) -> List<Text> { @plans.all().keys() }
 
-pub fn State.set_plan(edit self, name: Str, plan: Plan) {
+pub fn State.set_plan(edit self, name: Str, plan: Plan, now: Moment) {
   claim @plan_of(name) == plan and @plans.differs_only_at(old @plans, name)
 
+  // It marks each delivery whose standing it changes, and touches no other.
+  claim every id: Id, recipient: Text {
+    if (old self).delivery(id, recipient) is some(delivery)
+        and recipient == name
+        and delivery.receipt is none
+        and moves_standing(@announcement(id), (old self).plan_of(name), plan, now) {
+      @delivery(id, recipient) == Delivery { ..delivery, has_moved_on: true }
+    } else {
+      @delivery(id, recipient) == (old self).delivery(id, recipient)
+    }
+  }
+
+  earlier = @plan_of(name)
+  owed = @owed_to(name)
+  for at, id in owed {
+    invariant every key: (Id, Text) {
+      if key.1 == name
+          and owed[..at].has(key.0)
+          and moves_standing(@announcement(key.0), earlier, plan, now)
+          and (old @deliveries).row(key) is some(delivery) {
+        @deliveries.row(key) == Delivery { ..delivery, has_moved_on: true }
+      } else {
+        @deliveries.row(key) == (old @deliveries).row(key)
+      }
+    }
+
+    if moves_standing(@announcement(id), earlier, plan, now) {
+      _ = @deliveries.update((id, name), delivery => { delivery.has_moved_on = true })
+    }
+  }
+
   @plans.put(name, plan)
+}
+
+fn moves_standing(owed: Announcement, from: Plan, to: Plan, now: Moment) -> Bool {
+  standing.assess(owed, none, from.warning, now) != standing.assess(owed, none, to.warning, now)
 }
 
 pub fn State.remove_plan(edit self, name: Str) {
@@ -246,7 +282,14 @@ pub fn State.confirm(edit self, id: Id, name: Str, receipt: Receipt) {
 
 // ## Reports
 
+pub spec fn is_in_name_order(reports: [Report]) -> Bool {
+  every j in 0..reports.size {
+    every i in 0..j { reports[i].name < reports[j].name }
+  }
+}
+
 pub fn State.reports(self, id: Id, now: Moment) -> List<Report> {
+  claim is_in_name_order(result)
   claim every name: Text {
     if @delivery(id, name) is not none {
       any report in result { report.name == name }
@@ -271,7 +314,11 @@ pub fn State.reports(self, id: Id, now: Moment) -> List<Report> {
   })
 }
 
-pub fn State.acknowledge(edit self, id: Id, name: Str, heard: Standing) {
-  is_known = @deliveries.update((id, name), delivery => { delivery.acknowledged = heard })
+pub fn State.acknowledge(edit self, id: Id, current: Report, heard: Standing) {
+  is_known = @deliveries.update((id, current.name), delivery => {
+    delivery.acknowledged = heard
+    delivery.has_moved_on = heard != current.standing
+  })
+
   if not is_known { fail Refusal.no_such_notice }
 }

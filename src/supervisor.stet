@@ -152,22 +152,27 @@ fn Session.send_news(edit self, socket: net.Conn, workplace: Workplace) {
 
 // Returns the reports to send unasked.
 fn Session.news(self, state: State, id: Id, now: Moment) -> List<Report> {
-  // Whoever gets short notice is reported, unless that very report is what the supervisor last
-  // heard.
+  // Whoever gets short notice is reported, unless that very report is what this connection last
+  // said, or the supervisor has confirmed it and it has stood ever since.
   claim every name: Text {
-    if state.delivery(id, name) is some(Delivery { receipt, acknowledged }) {
+    if state.delivery(id, name) is some(Delivery { receipt, acknowledged, has_moved_on }) {
       warning = state.plan_of(name).warning
       current = standing.assess(state.announcement(id), receipt, warning, now)
       if standing.is_short_notice(state.announcement(id), receipt, warning, now) {
         current.is_concern
-          and (current == (@heard.get((id, name)) else acknowledged)
+          and (@heard.get((id, name)) == current
+            or (not @heard.has((id, name)) and current == acknowledged and not has_moved_on)
             or any report in result { report.name == name and report.standing == current })
       }
     }
   }
 
   state.reports(id, now).filter(report => {
-    report.standing.is_news(@heard.get((id, report.name)) else report.delivery.acknowledged)
+    if @heard.get((id, report.name)) is some(heard) { return report.standing.is_news(heard) }
+
+    // An earlier connection may have said that the bad news had cleared up.
+    report.standing.is_news(report.delivery.acknowledged)
+      or (report.standing.is_concern and report.delivery.has_moved_on)
   })
 }
 
@@ -190,10 +195,10 @@ fn Session.respond(edit self, job: Job, workplace: Workplace) -> Text {
     :report(id) => @status(id, workplace.clock())
     :refuse(reason) => fail reason
     :acknowledge(id) => {
-      database.change(rules.no_caller(), (state, _) => {
+      database.change(rules.no_caller(), (state, tx) => {
         state.check_author(id, @name)
-        for name in state.recipients(id) {
-          if @heard.get((id, name)) is some(heard) { state.acknowledge(id, name, heard) }
+        for report in state.reports(id, tx.now) {
+          if @heard.get((id, report.name)) is some(heard) { state.acknowledge(id, report, heard) }
         }
       })
 
