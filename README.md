@@ -107,15 +107,15 @@ The numbers are those of the rules in NOTES.md. Proofs about saved data take the
 
 Sending the notice at that moment is only tested, and so is turning its occasion into the `WHY` line.
 
-**Emergencies (3).** It's proved that the task that reads a supervisor's requests, and raises their emergencies, neither saves anything nor sends replies, and that an emergency isn't marked as saved unless a save has succeeded. That it reaches people at once is only tested, including with a full or slow disk, a half-typed command and a backlog of notices or requests.
+**Emergencies (3).** It's proved that the task that reads a supervisor's requests, and raises their emergencies, doesn't call the functions that save or reply, and that an emergency isn't marked as saved unless a save has succeeded. The list of who's connected is proved to refuse an employee's 21st connection, and no earlier one. That an emergency reaches people at once is only tested, including with a full or slow disk, a half-typed command and a backlog of notices or requests.
 
 **What a notice lists (4).** It's proved that every moment still to come of each task and break is listed as changed if it's in the change's period, and otherwise as the same. Nothing is made up, listed twice or out of order (src/impact.stet). Writing those lists out as lines is only tested.
 
 **Short notice (5).** It's proved that a delivery counts as going well only if the person had their warning or can still have it, that a late change counts as short from the start, and that nobody counts as told until they confirm (src/standing.stet). When the broker looks for news of a change, it's proved to find everyone who got short notice, unless that very report is the last that the connection sent, or the supervisor has confirmed it and no new plan has changed it since (src/supervisor.stet, src/state.stet). Looking every second, sending the reports, remembering what was heard, and noting when a notice was sent are only tested.
 
 **Nothing is lost (6).** These are proved in src/state.stet:
-- A change that's accepted is on record as it was given, with a delivery for each recipient. It's owed to each of them until they confirm it. The record only refuses one that's over, or whose author has 1,000 or more announcements on it.
-- No save rewords or removes an announcement until it expires, loses one of its deliveries, changes a confirmation, leaves a delivery without its announcement, or lets the count of numbers fall behind. That's also checked at every save.
+- A change that's accepted is on record as it was given, with a delivery for each recipient, and is only taken for a repeat if none of them has a later change. It's owed to each of them until they confirm it, and one person's `GOT` confirms nothing else. The record only refuses one that's over, or whose author has 1,000 or more announcements on it.
+- No save rewords or removes an announcement until 30 days after it's over, loses one of its deliveries, changes a confirmation, leaves a delivery without its announcement, or lets the count of numbers fall behind. That's also checked at every save.
 
 Sending what's owed on each new connection, and surviving crashes and disk faults, are only tested.
 

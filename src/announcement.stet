@@ -33,7 +33,11 @@ pub fn Announcement.lapses(self) -> Moment {
   }
 }
 
-pub fn Announcement.has_expired(self, now: Moment) -> Bool { @lapses() + time_on_record <= now }
+pub fn Announcement.has_expired(self, now: Moment) -> Bool {
+  claim result == (@lapses() + 30 * 24h <= now)
+
+  @lapses() + time_on_record <= now
+}
 
 // When the copy that a person confirmed was sent, and the warning that they were then asking for.
 pub data Receipt { sent: Moment, warning: Duration }

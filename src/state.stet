@@ -159,6 +159,8 @@ pub fn State.published_by(self, author: Str) -> List<Id> {
 }
 
 pub fn State.check_author(self, id: Id, name: Str) {
+  claim succeeds == @published_by(name).has(id)
+
   if @announcements.get(id)?.author != name { fail Refusal.no_such_notice }
 }
 
@@ -275,6 +277,13 @@ pub fn State.confirmed_by(self, name: Str) -> List<Id> {
 
 // If a person has two devices, the first to confirm is the one that counts.
 pub fn State.confirm(edit self, id: Id, name: Str, receipt: Receipt) {
+  // It confirms one notice for one person.
+  claim @deliveries.differs_only_at(old @deliveries, (id, name))
+  claim if (old self).delivery(id, name) is some(earlier) {
+    succeeds
+      and @delivery(id, name) == Delivery { ..earlier, receipt: earlier.receipt else receipt }
+  }
+
   is_known =
     @deliveries.update((id, name), delivery => { delivery.receipt = delivery.receipt else receipt })
   if not is_known { fail Refusal.no_such_notice }
@@ -315,6 +324,10 @@ pub fn State.reports(self, id: Id, now: Moment) -> List<Report> {
 }
 
 pub fn State.acknowledge(edit self, id: Id, current: Report, heard: Standing) {
+  // It silences one report, and confirms no notice on anyone's behalf.
+  claim @deliveries.differs_only_at(old @deliveries, (id, current.name))
+  claim @delivery(id, current.name)?.receipt == (old self).delivery(id, current.name)?.receipt
+
   is_known = @deliveries.update((id, current.name), delivery => {
     delivery.acknowledged = heard
     delivery.has_moved_on = heard != current.standing

@@ -89,6 +89,7 @@ fn read_requests(
 // Raises an emergency at once, and leaves all else for its turn.
 fn begin(request: SupervisorRequest, author: Str, workplace: Workplace) -> Job {
   claim if succeeds and request is :emergency(_, _) { Emergencies.raise called }
+  claim if request is :emergency(:everyone, _) { succeeds }
 
   match request {
     :change(audience, period, message) => :publish(period, message, workplace.recipients(audience))

@@ -35,6 +35,7 @@ pub fn Workplace.clock(self) -> WallClock { WallClock { zone: @zone, now: Clock.
 
 // Returns each name once, in sorted order.
 pub fn Workplace.recipients(self, audience: Audience) -> List<Text> {
+  claim if audience is :everyone { succeeds and result == @employees.names() }
   claim if audience is :only(asked) and succeeds {
     every name: Text { result.has(name) == asked.has(name) }
   }
