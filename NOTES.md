@@ -3,11 +3,15 @@
 ## Open questions
 SPEC.md is a short brief. These are the readings that its owner should confirm.
 
-- **How does the broker learn of an overrun?** Someone absorbed in a task won't stop to report one. So a task lasts until its owner says that it's done. The cost is that someone who never says so gets each notice at the last moment that keeps their warning.
+- **How does the broker learn of an overrun?** Someone absorbed in a task won't stop to report one. So a task lasts until its owner says that it's done. The cost is that someone who never says so gets each notice at the last moment that keeps their warning, and gets short notice if they've gone home by then. The alternative is to end a task by itself after some time.
 - **What if no break comes in time?** The warning wins. The notice waits as long as it can, in case the task ends early, and then interrupts.
 - **Does a change rewrite a person's plan?** No. A change names a period, and the notice says which parts of the plan fall inside it. Only its owner edits a plan.
-- **Can a change be withdrawn?** Not yet. A supervisor publishes a correction. Each notice is timed by itself, so a correction that takes effect sooner can arrive first, and should say what it replaces.
-- **How much may a supervisor learn?** They see when each person should get a notice, whether they're connected, and the warning of anyone who got less. They never see a plan, but could guess at an overrun from those times.
+- **Can a change be withdrawn?** Not yet. A supervisor publishes a correction. Each notice is timed by itself, so a correction that takes effect sooner can arrive first, and should say what it replaces. The alternative is a command that withdraws a change.
+- **How much may a supervisor learn?** They see when each person should get a notice, whether they're connected, and the warning of anyone who got less. They never see a plan, but from those times could work out anyone's warning, their next break and when their task should end. The alternative is to leave the time out of `WAITING`.
+- **Should a supervisor's `GOT` name the report?** It confirms every report that's sent before its `OK`. So if it crosses with a new report and the connection then drops, only `STATUS` shows that report, which is a gap in rule 5. Closing it takes a new form of `GOT` in every client.
+- **May a number be used twice?** An emergency that could never be saved is lost in a restart, and its number may be used again, so a client mustn't skip a number that it has seen. The alternative is long numbers that come from the clock.
+- **Should a faulty emergency go out anyway?** One with a tab, over 1,000 bytes or one unknown name is refused whole. The alternative is to send what can be sent, and say so.
+- **Is `2027-03-02T09:00-10:00` a mistake?** It's read as 09:00 at an offset of ten hours, though its writer may have meant a period. The alternative is to accept only UTC and the workplace's own offset.
 
 ## Rules that must always hold
 1. I get the warning that I asked for, if I'm connected and the change was published in time.
@@ -27,7 +31,7 @@ SPEC.md is a short brief. These are the readings that its owner should confirm.
 - A notice that could wait for a break also waits while a request on that connection is being saved. One that can't wait goes out meanwhile, and ahead of a slow reader's backlog. If a break ends partway through a backlog, the rest is timed afresh.
 - The warning that someone had is counted from when the copy that they confirmed was sent, and compared with what they were then asking for.
 - A change that has begun is accepted, and one that's over is refused. One with no end counts as over after seven days, and an emergency after twelve hours. What's over isn't sent.
-- An emergency goes out even if the disk is full or slow. A shutdown has one last try at saving it. One that was never saved is lost in a restart, and its number may be used again.
+- An emergency goes out even if the disk is full or slow. A shutdown has one last try at saving it.
 - An emergency goes out ahead of up to 1,000 of its author's requests that are still waiting, so its number may be lower than theirs.
 - Only employees are sent emergencies. One goes ahead of any notices or reminders that are still to be sent, but not of what's already on its way.
 - A supervisor's new connection isn't sent a report that they have confirmed, unless it has changed and come back since.

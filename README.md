@@ -78,7 +78,7 @@ The replies to `PLAN` and `SHOW` have a `REMINDER` of each change that the perso
 | `EMERGENCY message` | Tells every employee at once. |
 | `EMERGENCY_TO who message` | Tells just those employees at once. |
 | `STATUS number` | Reports on one of their own announcements. |
-| `GOT number` | Confirms the reports so far. Until then, each new connection is sent the bad news again. |
+| `GOT number` | Confirms the reports so far. Until then, each new connection is sent the bad news again. If its `OK` doesn't arrive, send `STATUS`, since it may have confirmed a report that was lost too. |
 
 The reply to all but `GOT` has a report for each recipient. The middle four below are also sent unasked, and so is the report that clears one up.
 
