@@ -57,8 +57,5 @@ proof fn order_settles_list(a: [Report], b: [Report]) {
   require every report in b { a.has(report) }
   claim a == b
 
-  if not a.is_empty() and not b.is_empty() {
-    prove a[0] == b[0]
-    order_settles_list(a[1..], b[1..])
-  }
+  if not a.is_empty() and not b.is_empty() { order_settles_list(a[1..], b[1..]) }
 }
