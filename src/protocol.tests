@@ -1,3 +1,4 @@
+import zone { Zone }
 import ./helpers { at, plan_from }
 
 test "a plan has a warning, tasks and breaks, and drops what has already ended" {
@@ -25,4 +26,35 @@ test "a faulty plan is refused, with the reason" {
   expect plan_from("5m | task 09:00..10:00 A | task 09:59..11:00 B") fails :order
   expect plan_from("5m | task 10:00..11:00 A | task 09:00..10:00 B") fails :order
   expect plan_from("5m" + " | task 09:00..10:00 A".repeat(101)) fails :too_many_entries
+}
+
+const samples: List<Text> = [
+  "PLAN 1h30m | task 09:00..10:30 Zoë's post | break 2027-03-02T10:30+01:00..10:45 Tea",
+  "OVERRUN 2027-03-01T10:40:30Z",
+  "CHANGE ann,bo 2027-03-02T10:50..11:15 The team meets in room 2.",
+  "EMERGENCY_TO ann Leave now.",
+  "STATUS 12",
+]
+
+// Returns the texts in the request that will be sent on, or none if both roles would be refused.
+fn texts_in(line: [u8]) -> List<Text>? {
+  utc = Zone.new_utc()
+  clock = WallClock { zone: utc, now: at("09:00") }
+  request = parse_employee_request(line, clock) catch _ {
+    other = parse_supervisor_request(line, clock) catch _ { return none }
+    return if other is :change(_, _, message) | :emergency(_, message) { [message] } else { [] }
+  }
+
+  if request is :set_plan(plan) { plan.entries.map(entry => "{entry.title}") } else { [] }
+}
+
+test "a damaged request is refused, or else is safe to print" (place: u8, cut: u8, added: u8) {
+  for sample in samples {
+    expect texts_in(sample) is not none
+    from = Int(place) % sample.size
+    to = min(from + Int(cut) % 8, sample.size)
+    for text in texts_in(concat([sample.bytes[..from], [added], sample.bytes[to..]])) else [] {
+      expect text.bytes.all(byte => byte >= ' ' and byte != 127)
+    }
+  }
 }
