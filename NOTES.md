@@ -28,7 +28,7 @@ SPEC.md is a short brief. These are the readings that its owner should confirm.
 - A task that's past its expected end is expected to end at the next whole minute. What follows keeps its length, and never starts before its planned time.
 - Someone who has sent no plan has no tasks, and has asked for no warning.
 - On a new connection, notices wait up to two seconds for the first request, which may be the day's plan. Emergencies don't, and nor does a notice in the last five seconds before its warning begins.
-- A notice that could wait for a break also waits while a request on that connection is being saved. One that can't wait goes out meanwhile, and ahead of a slow reader's backlog. If a break ends partway through a backlog, the rest is timed afresh.
+- A notice that could wait for a break also waits while a request on that connection is being saved. One that can't wait goes out meanwhile, and ahead of any reminders or notices that can. If a break ends partway through a backlog, the rest is timed afresh.
 - The warning that someone had is counted from when the copy that they confirmed was sent, and compared with what they were then asking for.
 - A change that has begun is accepted, and one that's over is refused. One with no end counts as over after seven days, and an emergency after twelve hours. What's over isn't sent.
 - An emergency goes out even if the disk is full or slow. A shutdown has one last try at saving it.
