@@ -313,6 +313,38 @@ test "a repeated change is one notice, and a faulty one is none" {
   })
 }
 
+test "a period that's written with a hyphen is refused, wherever a time is read" {
+  with_morning(() => {
+    start_work("bo", "PLAN 5m")
+    for slip in ["2027-03-02T09:00-10:00", "2027-03-02T14:00-15:00", "2027-03-02T23:00-00:00"] {
+      expect publish("bo {slip} Meeting")
+        == "ERR time Write a time as 14:00 or 2027-03-01T14:00, and a period as 14:00..15:00."
+      expect publish("bo 11:00..{slip} Meeting").starts_with("ERR time ")
+      expect send("ann", "OVERRUN {slip}").starts_with("ERR time ")
+      expect send("ann", "PLAN 5m | task {slip} Post").starts_with("ERR time ")
+    }
+
+    expect listen("bo") == ""
+    expect publish("bo 2027-03-02T09:00+01:00 Meeting") == "OK 1"
+    expect listen("bo").contains("WHEN Tue 2 Mar 2027 08:00 onward")
+  })
+}
+
+test "west of Greenwich, a hyphen may begin the workplace's own offset" {
+  with_server(() => {
+    send_sigterm()
+    start(["TZ=EST5EDT,M3.2.0,M11.1.0"])  // New York
+    expect sign_in("sam") == ""
+    for moment in ["03-02T09:00-05:00", "03-02T14:00Z", "11-07T01:30-04:00", "11-07T01:30-05:00"] {
+      expect publish("ann 2027-{moment} Meeting").starts_with("OK ")
+    }
+
+    for moment in ["03-02T09:00-04:00", "03-02T09:00-10:00"] {
+      expect publish("ann 2027-{moment} Meeting").starts_with("ERR time ")
+    }
+  })
+}
+
 test "a change that's published again after a correction is a new notice" {
   with_morning(() => {
     start_work("bo", "PLAN 5m")
