@@ -34,6 +34,46 @@ test "however a date is written, its time of day is never guessed" {
   expect clock.parse_time(date + time_of_day) == at("13:00") + 24h
 }
 
+// Each has its offset in minutes, on 2 March 2027.
+const zones: List<(Text, Int)> = [
+  ("UTC0", 0),
+  ("CET-1CEST,M3.5.0,M10.5.0/3", 60),
+  ("NST3:30NDT,M3.2.0,M11.1.0", -210),
+  ("EST5EDT,M3.2.0,M11.1.0", -300),
+  ("HST10", -600),
+]
+
+const spellings_of_nine: List<Text> = [
+  "2027-03-02T09:00",
+  "2027-03-02t09",
+  "2027-03-02 09:00:00.0 ",
+  "20270302T0900",
+  "2027-061T09:00",
+  "2027-W09-2T09:00",
+]
+
+test "nothing after a hyphen can move a time, in any zone or spelling" {
+  (rule, own_offset) = zones[each(0..zones.size)]
+  local = zone.parse_posix(rule) else panic("not a zone")
+  clock = WallClock { zone: local, now: at("09:00") }
+  nine = spellings_of_nine[each(0..spellings_of_nine.size)]
+  tag = each("", "[America/Port-au-Prince]")
+  expect clock.parse_time("{nine.trim()}Z{tag}") == at("09:00") + 24h
+  for minutes in 0..24 * 60 by 30 {
+    (hh, mm) = ((minutes / 60).zero_pad(2), (minutes % 60).zero_pad(2))
+    var offsets: List<Text> = ["{hh}:{mm}", "{hh}{mm}"]
+    if mm == "00" { offsets.push(hh) }
+    for offset in offsets {
+      expect clock.parse_time("{nine}+{offset}{tag}") == at("09:00") + 24h - 1m * minutes
+      if minutes > 0 and -minutes == own_offset {
+        expect clock.show(clock.parse_time("{nine}-{offset}{tag}")) == "Tue 2 Mar 2027 09:00"
+      } else {
+        expect clock.parse_time("{nine}-{offset}{tag}") fails :time
+      }
+    }
+  }
+}
+
 test "a time that the clocks repeat is shown with its offset" {
   local = berlin()
   clock = WallClock { zone: local, now: at("09:00") }
