@@ -11,7 +11,6 @@ SPEC.md is a short brief. These are the readings that its owner should confirm.
 - **Should a supervisor's `GOT` name the report?** It confirms every report that's sent before its `OK`. So if it crosses with a new report and the connection then drops, only `STATUS` shows that report, which is a gap in rule 5. Closing it takes a new form of `GOT` in every client.
 - **May a number be used twice?** An emergency that could never be saved is lost in a restart, and its number may be used again, so a client mustn't skip a number that it has seen. The alternative is long numbers that come from the clock.
 - **Should a faulty emergency go out anyway?** One with a tab, over 1,000 bytes or one unknown name is refused whole. The alternative is to send what can be sent, and say so.
-- **Is `2027-03-02T09:00-10:00` a mistake?** It's read as 09:00 at an offset of ten hours, though its writer may have meant a period. The alternative is to accept only UTC and the workplace's own offset.
 
 ## Rules that must always hold
 1. I get the warning that I asked for, if I'm connected and the change was published in time.

@@ -62,6 +62,8 @@ A request is one line of UTF-8, and the first is `HELLO token`. Requests are car
 
 A time is `14:00` for today, or `2027-03-02T14:00`, with an offset such as `+01:00` if it isn't local. In the hour that repeats when the clocks go back, a time needs its offset, and is shown with it. A period is `14:00..15:00`, and ends on the day that it starts unless its end has a date.
 
+An offset with a minus sign is only accepted if it's the workplace's own at that moment, and `-00:00` never is. So `2027-03-02T09:00-10:00`, which looks like a period, gives `ERR time`. But a hyphen followed by the workplace's own offset is still an offset: in New York, `2027-03-02T04:00-05:00` means 04:00 onward.
+
 | An employee sends | |
 |-|-|
 | `PLAN warning \| task period title \| break period title …` | Replaces their plan. The warning is like `30m`, `2h` or `1d`. Entries go in order, and those that have already ended count as done. The plan is saved, so a new connection needn't send it again. |

@@ -473,7 +473,10 @@ test "the supervisor sees who isn't connected, while there's time to tell them i
 }
 
 test "extreme times and warnings are saved and reported like any others" {
-  with_morning(() => {
+  with_server(() => {
+    send_sigterm()
+    start(["TZ=<-12>12"])
+    expect sign_in("sam") == ""
     start_work("bo", "PLAN 30000y | task 0000-01-01T00:00+14:00..9999-12-31T23:59-12:00 Post")
     expect publish("bo 9999-12-31T23:59-12:00 We close.") == "OK 1"
     expect listen("bo").contains("could not wait")

@@ -4,7 +4,7 @@ pub table Refusal  | explanation: Str {
   unknown          | "That is not a command that you can send."
   token            | "Begin with HELLO and your token."
   usage            | "A part of the command is missing or out of place."
-  time             | "Write a time as 14:00 or 2027-03-01T14:00."
+  time             | "Write a time as 14:00 or 2027-03-01T14:00, and a period as 14:00..15:00."
   clocks           | "The clocks change at that time. Add the date and the offset from UTC."
   period           | "Write a period as 14:00..15:00, with the end after the start."
   warning          | "Write the warning as 30m, 2h or 1d."

@@ -21,14 +21,24 @@ pub fn WallClock.parse_time(self, text: Str) -> Moment {
   } else {
     // The library would take a date by itself for midnight. A zone's name may follow in brackets.
     (stamp, _) = text.cut('[')
-    if not stamp.bytes.any(byte => byte is 'T' | 't' | ' ') { fail Refusal.time }
+    date_size = stamp.bytes.find_where(byte => byte is 'T' | 't' | ' ') else fail Refusal.time
     parsed = zone.parse_iso8601(text) else fail Refusal.time
+
+    // Whoever writes 09:00-10:00 most likely means a period.
+    if stamp.bytes[date_size..].has('-') and not @has_own_minus_offset(parsed) { fail Refusal.time }
     parsed.moment_in(@zone)
   }
 
   // A guess at a time that's skipped or repeated could cost someone an hour of warning.
   :unique(moment) = found else fail Refusal.clocks
   moment
+}
+
+// That's never -00:00, since UTC's own offset is +00:00.
+fn WallClock.has_own_minus_offset(self, parsed: zone.ParsedTime) -> Bool {
+  :unique(moment) = parsed.moment_in(@zone) else return false
+  own = @zone.offset_at(moment).seconds
+  own < 0 and parsed.offset == own
 }
 
 pub fn WallClock.show(self, moment: Moment) -> Text {
