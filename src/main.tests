@@ -28,8 +28,8 @@ fn with_server(scenario: fn()) {
 }
 
 // Sends a line on the named connection, which stays open, and returns the lines that come back.
-fn send(connection: Str, line: Str) -> Text {
-  write_bytes(connection, "{line}\n", 1s).bytes().utf8_lossy().trim_end()
+fn send(connection: Str, line: [u8]) -> Text {
+  write_bytes(connection, concat([line, "\n"]), 1s).bytes().utf8_lossy().trim_end()
 }
 
 // Returns the next lines that the server sends by itself, if any come in time.
@@ -735,6 +735,73 @@ test "a reader may pause for a minute, whatever the disk does, but can't stall a
       send_sigterm()
       expect checkpoint().at - since.at < 10_000
     }
+  })
+}
+
+// ## Faulty emergencies
+
+fn unconfirmed(id: Int, name: Str) -> Text {
+  "UNCONFIRMED {id} {name} should have it by now, and has not confirmed it\n"
+}
+
+fn unknown(id: Int, name: Str) -> Text {
+  "UNKNOWN {id} \"{name}\" is not an employee, and was not told\n"
+}
+
+fn alarm(id: Int, message: Str) -> Text {
+  "EMERGENCY {id} from sam, published at 09:00\nWHAT {message}\nEND {id}"
+}
+
+test "a mistyped name doesn't stop an emergency for those who are named" {
+  with_morning(() => {
+    expect sign_in("bo") == ""
+    expect send("sam", "EMERGENCY_TO boo,ann,boo Leave now.")
+      == "{unknown(1, "boo")}{unconfirmed(1, "ann")}OK 1"
+    expect listen("ann", 10ms) == alarm(1, "Leave now.")
+    expect send("sam", "STATUS 1") == "{unconfirmed(1, "ann")}OK 1"
+
+    expect send("sam", "EMERGENCY_TO ann, bo Leave now.").starts_with(unknown(2, ""))
+    expect listen("ann", 10ms) == alarm(2, "bo Leave now.")
+    expect send("sam", "EMERGENCY_TO boo Leave now.").starts_with("ERR no_such_person ")
+    expect listen("ann") == "" and listen("bo") == ""
+  })
+}
+
+fn expect_all_to_read(line: [u8], message: Str, is_altered: Bool = true) {
+  with_morning(() => {
+    expect sign_in("bo") == ""
+    altered = if is_altered { "ALTERED 1 {message}\n" } else { "" }
+    expect send("sam", line) == "{altered}{unconfirmed(1, "ann")}{unconfirmed(1, "bo")}OK 1"
+    for name in ["ann", "bo"] { expect listen(name, 10ms) == alarm(1, message) }
+  })
+}
+
+test "an emergency with bad characters goes out without them" {
+  expect_all_to_read("EMERGENCY\tLeave\rnow.", "Leave now.")
+  expect_all_to_read("\u{7}EMERGENCY Leave now.", "Leave now.")
+  expect_all_to_read(concat(["EMERGENCY Caf", [0xE9], " on fire"]), "Caf\u{FFFD} on fire")
+  expect_all_to_read("EMERGENCY Leave now.\r\r", "Leave now.")
+  expect_all_to_read("EMERGENCY Leave now.\r", "Leave now.", is_altered: false)
+}
+
+test "an emergency that's too long is cut between characters" {
+  longest = "é".repeat(500)
+  expect_all_to_read("EMERGENCY {longest}", longest, is_altered: false)
+  expect_all_to_read("EMERGENCY \t{longest}\u{7}", longest)
+  expect_all_to_read("EMERGENCY é{longest}", "{"é".repeat(497)} [cut]")
+  expect_all_to_read("EMERGENCY a{longest}", "a{"é".repeat(496)} [cut]")
+}
+
+test "an empty emergency is refused, and so is a change with bad text" {
+  with_morning(() => {
+    for line in ["EMERGENCY", "EMERGENCY \u{7}", "EMERGENCY_TO ann,boo\t"] {
+      expect send("sam", line).starts_with("ERR text ")
+    }
+
+    expect publish("ann 09:10 Leave\tnow.").starts_with("ERR text ")
+    expect publish("ann 09:10 {"é".repeat(501)}").starts_with("ERR text ")
+    expect send("sam", concat(["CHANGE ann 09:10 Caf", [0xE9]])).starts_with("ERR unknown ")
+    expect listen("ann") == ""
   })
 }
 
