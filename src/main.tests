@@ -805,6 +805,115 @@ test "an empty emergency is refused, and so is a change with bad text" {
   })
 }
 
+// Pieces of a pasted message, each with what should go out for it.
+table Scrap  | shown: Str {
+  word       | "Go"
+  accent     | "é"
+  emoji      | "🔥"
+  page       | "{"p".repeat(991)}"
+  space      | " "
+  tab        | " "
+  forged_ok  | " OK 9"
+  forged_end | " END 1"
+  next_line  | " "
+  escape     | " [2K"
+  reversal   | " "
+  latin_1    | "\u{FFFD}"
+}
+
+fn Scrap.typed(self) -> List<u8> {
+  text = match self {
+    :tab => "\t"
+    :forged_ok => "\rOK 9"
+    :forged_end => "\u{2028}END 1"
+    :next_line => "\u{85}"
+    :escape => "\u{1B}[2K"
+    :reversal => "\u{202E}"
+    :latin_1 => return [0xE9]
+    else => @shown
+  }
+
+  copy text.bytes
+}
+
+// Returns the message that should go out, once its characters are mended.
+fn within_limit(text: Str) -> Text {
+  if text.size <= 1000 { return text }
+  var kept = ""
+  for char in text.chars {
+    if kept.size + char.utf8_size() > 994 { break }
+    kept.push_char(char)
+  }
+
+  "{kept} [cut]"
+}
+
+table Addressee | shown: Str {
+  ann           | "ann"
+  bo            | "bo"
+  misspelled    | "boo"
+  supervisor    | "sam"
+  empty         | ""
+  star          | "*"
+  quoted        | "\"ann\""
+  latin_1       | "ann\u{FFFD}"
+}
+
+fn Addressee.typed(self) -> List<u8> {
+  if self is :latin_1 { concat(["ann", [0xE9]]) } else { copy @shown.bytes }
+}
+
+type Addressees = List<Addressee> where 2 <= it.size <= 6
+type Scraps = List<Scrap> where it.size <= 16
+
+test "whatever is typed, all that can be sent goes at once, and forges no line" (
+  names: Addressees,
+  scraps: Scraps,
+  is_disk_full: Bool,
+) {
+  pasted = scraps.flat_map(scrap => scrap.typed())
+  mended = scraps.map(scrap => scrap.shown).join("")
+  message = within_limit(mended.trim())
+  told = [Addressee.ann, :bo].filter(name => names.has(name)).map(name => name.shown)
+
+  var reply = ""
+  if pasted != mended.bytes or message != mended.trim() or names.has(:latin_1) {
+    reply.add("ALTERED 1 {message}\n")
+  }
+
+  for index, name in names {
+    if name is not :ann | :bo and not names[..index].has(name) { reply.add(unknown(1, name.shown)) }
+  }
+
+  reports = if is_disk_full {
+    "UNSAVED 1 has gone out, but is not saved yet, so nobody can confirm it\n"
+  } else {
+    told.map(name => unconfirmed(1, name)).join("")
+  }
+
+  with_morning(() => {
+    expect sign_in("bo") == ""
+    if is_disk_full { set_disk_fault(:full) }
+    audience = names.map(name => name.typed()).join(",")
+    _ = write_bytes("sam", concat(["EMERGENCY_TO ", audience, " ", pasted, "\n"]), 0s)
+    for name in ["ann", "bo"] {
+      is_told = message != "" and told.has(name)
+      expect listen(name, 10ms) == if is_told { alarm(1, message) } else { "" }
+    }
+
+    if message == "" {
+      expect listen("sam").starts_with("ERR text ")
+    } else if told.is_empty() {
+      expect listen("sam").starts_with("ERR no_such_person ")
+    } else {
+      expect listen("sam") == "{reply}{reports}OK 1"
+      expect send("sam", "STATUS 1") == "{reports}OK 1"
+    }
+
+    set_disk_fault(:ok)
+  })
+}
+
 // ## Old data
 
 test "an announcement is forgotten a month after it's over, and a leaver's plan within the hour" {

@@ -91,6 +91,19 @@ fn begin(request: SupervisorRequest, author: Str, workplace: Workplace) -> Job {
   claim if succeeds and request is :emergency(_, _) { Emergencies.raise called }
   claim if request is :emergency(:everyone, _) { succeeds }
 
+  // It's raised for each employee who's named and nobody else, whatever the other names are.
+  claim if request is :emergency(:only(names), _) {
+    succeeds == names.any(name => workplace.employees.has(name))
+  }
+
+  claim before Emergencies.raise(raised) {
+    if request is :emergency(:only(names), _) {
+      every name: Text {
+        raised.recipients.has(name) == (names.has(name) and workplace.employees.has(name))
+      }
+    }
+  }
+
   match request {
     :change(audience, period, message) => :publish(period, message, workplace.recipients(audience))
     :emergency(audience, message) => {
