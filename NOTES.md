@@ -10,16 +10,16 @@ SPEC.md is a short brief. These are the readings that its owner should confirm.
 - **How much may a supervisor learn?** They see when each person should get a notice, whether they're connected, and the warning of anyone who got less. They never see a plan, but from those times could work out anyone's warning, their next break and when their task should end. The alternative is to leave the time out of `WAITING`.
 - **Should a supervisor's `GOT` name the report?** It confirms every report that's sent before its `OK`. So if it crosses with a new report and the connection then drops, only `STATUS` shows that report, which is a gap in rule 5. Closing it takes a new form of `GOT` in every client.
 - **May a number be used twice?** An emergency that could never be saved is lost in a restart, and its number may be used again, so a client mustn't skip a number that it has seen. The alternative is long numbers that come from the clock.
-- **Should a faulty emergency go out anyway?** One with a tab, over 1,000 bytes or one unknown name is refused whole. The alternative is to send what can be sent, and say so.
 
 ## Rules that must always hold
 1. I get the warning that I asked for, if I'm connected and the change was published in time.
 2. A notice never interrupts my task, even one that overruns, while it could wait and still give me my warning.
-3. An emergency message reaches me at once, whatever I'm doing.
+3. An emergency message that names me reaches me at once, whatever I'm doing and whatever other names are mistyped.
 4. A notice tells me truly which parts of my plan change and which stay the same, and leaves none out.
 5. As a supervisor, I'm told of everyone who got short notice of my change.
 6. A dropped connection or a restart never loses a notice that's meant for me.
 7. Nobody else can read or edit my plan, and only a supervisor can publish.
+8. Nothing that a supervisor types can pass for a line of the broker's.
 
 ## Other rules
 - A notice that can't wait for a break is sent five seconds before the warning begins.

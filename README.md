@@ -95,6 +95,13 @@ The reply to all but `GOT` has a report for each recipient. The middle four belo
 | `OFFLINE` | An extra line for someone who hasn't confirmed it and isn't connected. |
 | `UNSAVED` | In place of the first six, for an emergency that went out but isn't on disk yet. The broker keeps trying to save it. |
 
+An emergency is only refused if its message is empty, or if none of its names is an employee's. Anywhere in its line, a control character becomes a space, and what isn't UTF-8 becomes U+FFFD. A message that's then over 1,000 bytes, once trimmed, keeps the whole characters that fit in 994, followed by ` [cut]`. These lines come before the reports in its reply, and `STATUS` doesn't repeat them:
+
+| Line | |
+|-|-|
+| `ALTERED number message` | The line was mended or the message was cut, and this is what went out. |
+| `UNKNOWN number "name" is not an employee, and was not told` | Once for each such name, even an empty one, in the order given. A space ends the names, so `ann, bo` names Ann and an empty name. |
+
 A plan may have 100 entries, a title 200 bytes and a message 1,000 bytes. Each supervisor may have 1,000 changes on record, and each employee 20 connections.
 
 ## What's proved, and what's tested
@@ -109,7 +116,7 @@ The numbers are those of the rules in NOTES.md. Proofs about saved data take the
 
 Sending the notice at that moment is only tested, and so is turning its occasion into the `WHY` line.
 
-**Emergencies (3).** It's proved that the task that reads a supervisor's requests, and raises their emergencies, doesn't call the functions that save or reply, and that an emergency isn't marked as saved unless a save has succeeded. The list of who's connected is proved to refuse an employee's 21st connection, and no earlier one. That an emergency reaches people at once is only tested, including with a full or slow disk, a half-typed command and a backlog of notices or requests.
+**Emergencies (3).** It's proved that the task that reads a supervisor's requests, and raises their emergencies, doesn't call the functions that save or reply, and that an emergency isn't marked as saved unless a save has succeeded. Once an emergency's line is read, it's proved to be raised for every employee that it names and for nobody else, whatever its other names are. Mending a text is proved to leave no control character, and cutting it to keep all the characters that fit. The list of who's connected is proved to refuse an employee's 21st connection, and no earlier one. That an emergency reaches people at once is only tested, including with a full or slow disk, a half-typed command and a backlog of notices or requests. So are splitting its line into names and a message, and the `ALTERED` and `UNKNOWN` lines.
 
 **What a notice lists (4).** It's proved that every moment still to come of each task and break is listed as changed if it's in the change's period, and otherwise as the same. Nothing is made up, listed twice or out of order (src/impact.stet). Writing those lists out as lines is only tested.
 

@@ -1,6 +1,6 @@
 // Parses a line into a request. README.md lists the commands.
 import time
-import ./announcement { Id, Message, Period }
+import ./announcement { Id, max_message_size, Message, Period }
 import ./plan { Entry, Kind, Plan, Title, Warning }
 import ./refusal { Refusal }
 import ./wall_clock { WallClock }
@@ -8,11 +8,13 @@ import ./wall_clock { WallClock }
 // This has room for the largest plan.
 pub const max_line_size = 32 << 10
 
+const cut_mark = " [cut]"
+
 pub type EmployeeRequest = set_plan(Plan) | done | overrun(until: Moment) | show | got(Id)
 
 pub type SupervisorRequest =
   | change(Audience, Period, Message)
-  | emergency(Audience, Message)
+  | emergency(Audience, Message, is_altered: Bool)
   | status(Id)
   | got(Id)
 
@@ -34,6 +36,7 @@ pub fn parse_employee_request(line: [u8], clock: WallClock) -> EmployeeRequest {
 }
 
 pub fn parse_supervisor_request(line: [u8], clock: WallClock) -> SupervisorRequest {
+  if parse_emergency(line) is some(emergency) { return emergency }
   match first_word(line.utf8() else fail Refusal.unknown) {
     ("CHANGE", rest) => {
       (audience, details) = first_word(rest)
@@ -41,15 +44,39 @@ pub fn parse_supervisor_request(line: [u8], clock: WallClock) -> SupervisorReque
       (start, end) = clock.parse_period(period)
       :change(parse_audience(audience), Period { start, end }, parse_message(message))
     }
-    ("EMERGENCY", message) => :emergency(:everyone, parse_message(message))
-    ("EMERGENCY_TO", rest) => {
-      (audience, message) = first_word(rest)
-      :emergency(parse_audience(audience), parse_message(message))
-    }
     ("STATUS", id) => :status(parse_id(id))
     ("GOT", id) => :got(parse_id(id))
     else => fail Refusal.unknown
   }
+}
+
+// Its author may not stay to read a refusal, so an emergency's faulty text is mended. Returns none
+// for any other command.
+fn parse_emergency(line: [u8]) -> SupervisorRequest? {
+  mended = make_printable(line)
+  (audience, text) = match first_word(mended) {
+    ("EMERGENCY", rest) => ("*", rest)
+    ("EMERGENCY_TO", rest) => first_word(rest)
+    else => return none
+  }
+
+  message = parse_message(cut_to_fit(text))
+  :emergency(parse_audience(audience), message, is_altered: mended.bytes != line or message != text)
+}
+
+fn cut_to_fit(text: Str) -> Text {
+  // What fits is left whole. The rest keeps every character that ends within 994 bytes.
+  claim result.size <= 1000
+  claim if text.size <= 1000 {
+    result == text
+  } else {
+    kept = result.size - 6
+    result.bytes == text.bytes[..kept] + " [cut]".bytes
+      and every end in kept + 1..=994 { not text.is_boundary(end) }
+  }
+
+  if text.size <= max_message_size { return text }
+  text.first_bytes(max_message_size - cut_mark.size) + cut_mark
 }
 
 fn parse_id(text: Str) -> Id { text.to_int() else fail Refusal.usage }
@@ -85,6 +112,18 @@ fn parse_entry(text: Str, clock: WallClock) -> Entry {
 // With a control character, such as CR, a text could pass for a line of the broker's.
 fn printable(text: Str) -> Text {
   if text.char_list().any(char => char.is_unsafe_to_print()) { fail Refusal.text }
+  text
+}
+
+fn make_printable(line: [u8]) -> Text {
+  // Nothing is left that could end a line, or move a terminal's cursor.
+  claim every char in result.char_list() { not char.is_unsafe_to_print() }
+
+  var text = ""
+  for char in line.utf8_lossy().chars {
+    text.push_char(if char.is_unsafe_to_print() { ' ' } else { char })
+  }
+
   text
 }
 

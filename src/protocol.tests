@@ -42,7 +42,7 @@ fn texts_in(line: [u8]) -> List<Text>? {
   clock = WallClock { zone: utc, now: at("09:00") }
   request = parse_employee_request(line, clock) catch _ {
     other = parse_supervisor_request(line, clock) catch _ { return none }
-    return if other is :change(_, _, message) | :emergency(_, message) { [message] } else { [] }
+    return if other is :change(_, _, message) | :emergency(_, message, _) { [message] } else { [] }
   }
 
   if request is :set_plan(plan) { plan.entries.map(entry => "{entry.title}") } else { [] }

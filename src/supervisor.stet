@@ -34,7 +34,7 @@ type Session {
 // What's left to do for a request, once it has been read.
 type Job =
   | publish(Period, Message, recipients: List<Text>)
-  | report_emergency(Id)
+  | report_emergency(Id, altered: Message?, strangers: List<Text>)
   | report(Id)
   | acknowledge(Id)
   | refuse(Refusal)
@@ -88,30 +88,32 @@ fn read_requests(
 
 // Raises an emergency at once, and leaves all else for its turn.
 fn begin(request: SupervisorRequest, author: Str, workplace: Workplace) -> Job {
-  claim if succeeds and request is :emergency(_, _) { Emergencies.raise called }
-  claim if request is :emergency(:everyone, _) { succeeds }
+  claim if succeeds and request is :emergency(_, _, _) { Emergencies.raise called }
+  claim if request is :emergency(:everyone, _, _) { succeeds }
 
   // It's raised for each employee who's named and nobody else, whatever the other names are.
-  claim if request is :emergency(:only(names), _) {
+  claim if request is :emergency(:only(names), _, _) {
     succeeds == names.any(name => workplace.employees.has(name))
   }
 
   claim before Emergencies.raise(raised) {
-    if request is :emergency(:only(names), _) {
+    if request is :emergency(:only(names), _, _) {
       every name: Text {
         raised.recipients.has(name) == (names.has(name) and workplace.employees.has(name))
       }
+    } else {
+      raised.recipients == workplace.employees.names()
     }
   }
 
   match request {
     :change(audience, period, message) => :publish(period, message, workplace.recipients(audience))
-    :emergency(audience, message) => {
-      recipients = workplace.recipients(audience)
+    :emergency(audience, message, is_altered) => {
+      (recipients, strangers) = workplace.recipients_and_strangers(audience)
       id = Numbering.next_id()
       announcement = Announcement { author, published: Clock.now(), message, subject: :emergency }
       Emergencies.raise(Emergency { id, announcement, recipients })
-      :report_emergency(id)
+      :report_emergency(id, if is_altered { message } else { none }, strangers)
     }
     :status(id) => :report(id)
     :got(id) => :acknowledge(id)
@@ -202,9 +204,9 @@ fn Session.respond(edit self, job: Job, workplace: Workplace) -> Text {
       id = @publish_change(period, message, recipients)
       @status(id, workplace.clock())
     }
-    :report_emergency(id) => {
+    :report_emergency(id, altered, strangers) => {
       _ = emergencies.wait_until_saved(id)
-      @status(id, workplace.clock())
+      wording.slips(id, altered, strangers) + @status(id, workplace.clock())
     }
     :report(id) => @status(id, workplace.clock())
     :refuse(reason) => fail reason

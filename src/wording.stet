@@ -1,6 +1,6 @@
 // The lines that the broker sends. Each begins with a keyword for programs, and goes on in plain,
 // literal words for people.
-import ./announcement { Announcement, Id, Period }
+import ./announcement { Announcement, Id, Message, Period }
 import ./impact { Impact }
 import ./plan { Entry, Plan }
 import ./refusal { Refusal }
@@ -122,6 +122,16 @@ fn report(
 }
 
 pub fn offline(id: Id, name: Str) -> Text { "OFFLINE {id} {name} is not connected\n" }
+
+// How an emergency differed from what was typed. `altered` is the message as it went out.
+pub fn slips(id: Id, altered: Message?, strangers: [Text]) -> Text {
+  var lines = altered.map(message => "ALTERED {id} {message}\n") else ""
+  for name in strangers {
+    lines.add("UNKNOWN {id} \"{name}\" is not an employee, and was not told\n")
+  }
+
+  lines
+}
 
 pub fn unsaved(id: Id) -> Text {
   "UNSAVED {id} has gone out, but is not saved yet, so nobody can confirm it\n"

@@ -44,3 +44,12 @@ pub fn Workplace.recipients(self, audience: Audience) -> List<Text> {
   if not names.all(name => @employees.has(name)) { fail Refusal.no_such_person }
   Set.of(names).keys().sorted()
 }
+
+// Returns the recipients of an emergency, and then each other name once, in the order given.
+pub fn Workplace.recipients_and_strangers(self, audience: Audience) -> (List<Text>, List<Text>) {
+  :only(names) = audience else return (@employees.names(), [])
+  distinct = Set.of(names).keys()
+  recipients = distinct.filter(name => @employees.has(name))
+  if recipients.is_empty() { fail Refusal.no_such_person }
+  (recipients.sorted(), distinct.filter(name => not @employees.has(name)))
+}
