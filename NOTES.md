@@ -32,6 +32,7 @@ SPEC.md is a short brief. These are the readings that its owner should confirm.
 - A change that has begun is accepted, and one that's over is refused. One with no end counts as over after seven days, and an emergency after twelve hours. What's over isn't sent.
 - An emergency goes out even if the disk is full or slow. A shutdown has one last try at saving it.
 - An emergency goes out ahead of up to 1,000 of its author's requests that are still waiting, so its number may be lower than theirs.
+- Among an emergency's names, an employee's exact name is left as it is, even if it has a mark that sets the direction of text. Otherwise they couldn't be named, which would break rule 3.
 - Only employees are sent emergencies. One goes ahead of any notices or reminders that are still to be sent, but not of what's already on its way.
 - A supervisor's new connection isn't sent a report that they have confirmed, unless it has changed and come back since.
 - A mistake after signing in leaves the connection open, unless the line is over 32 KB.

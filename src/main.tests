@@ -767,6 +767,22 @@ test "a mistyped name doesn't stop an emergency for those who are named" {
   })
 }
 
+test "an emergency reaches an employee whose own name has a right-to-left mark" {
+  with_server(() => {
+    dan = "דן\u{200F}"
+    send_sigterm()
+    start(["EMPLOYEES=ann:{token("ann")},{dan}:{token("dan")}"])
+    expect send("dan", "HELLO {token("dan")}").starts_with("OK ")
+    expect sign_in("ann") == "" and sign_in("sam") == ""
+    reports = unconfirmed(1, "ann") + unconfirmed(1, dan)
+    expect send("sam", "EMERGENCY_TO {dan},ann Leave now.") == "{reports}OK 1"
+    for name in ["ann", "dan"] { expect listen(name, 10ms) == alarm(1, "Leave now.") }
+
+    // In a message, it's mended like any other text.
+    expect send("sam", "EMERGENCY_TO ann Help {dan}").starts_with("ALTERED 2 Help דן\n")
+  })
+}
+
 fn expect_all_to_read(line: [u8], message: Str, is_altered: Bool = true) {
   with_morning(() => {
     expect sign_in("bo") == ""

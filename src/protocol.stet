@@ -35,8 +35,12 @@ pub fn parse_employee_request(line: [u8], clock: WallClock) -> EmployeeRequest {
   }
 }
 
-pub fn parse_supervisor_request(line: [u8], clock: WallClock) -> SupervisorRequest {
-  if parse_emergency(line) is some(emergency) { return emergency }
+pub fn parse_supervisor_request(
+  line: [u8],
+  clock: WallClock,
+  is_employee: fn(Str) -> Bool,
+) -> SupervisorRequest {
+  if parse_emergency(line, is_employee) is some(emergency) { return emergency }
   match first_word(line.utf8() else fail Refusal.unknown) {
     ("CHANGE", rest) => {
       (audience, details) = first_word(rest)
@@ -52,16 +56,26 @@ pub fn parse_supervisor_request(line: [u8], clock: WallClock) -> SupervisorReque
 
 // Its author may not stay to read a refusal, so an emergency's faulty text is mended. Returns none
 // for any other command.
-fn parse_emergency(line: [u8]) -> SupervisorRequest? {
-  mended = make_printable(line)
+fn parse_emergency(line: [u8], is_employee: fn(Str) -> Bool) -> SupervisorRequest? {
+  mended = line.utf8_lossy().split(' ').map(word => mend_word(word, is_employee)).join(" ")
   (audience, text) = match first_word(mended) {
     ("EMERGENCY", rest) => ("*", rest)
     ("EMERGENCY_TO", rest) => first_word(rest)
     else => return none
   }
 
-  message = parse_message(cut_to_fit(text))
+  message = parse_message(cut_to_fit(make_printable(text).trim()))
   :emergency(parse_audience(audience), message, is_altered: mended.bytes != line or message != text)
+}
+
+// An employee's name is spared, since it may have a mark that sets the direction of text.
+fn mend_word(word: Str, is_employee: fn(Str) -> Bool) -> Text {
+  parts = word.split(',').map(part => {
+    mended = make_printable(part)
+    if mended != part and is_employee(part) { copy part } else { mended }
+  })
+
+  parts.join(",")
 }
 
 fn cut_to_fit(text: Str) -> Text {
@@ -115,12 +129,12 @@ fn printable(text: Str) -> Text {
   text
 }
 
-fn make_printable(line: [u8]) -> Text {
+fn make_printable(typed: Str) -> Text {
   // Nothing is left that could end a line, or move a terminal's cursor.
   claim every char in result.char_list() { not char.is_unsafe_to_print() }
 
   var text = ""
-  for char in line.utf8_lossy().chars {
+  for char in typed.chars {
     text.push_char(if char.is_unsafe_to_print() { ' ' } else { char })
   }
 

@@ -41,7 +41,7 @@ fn texts_in(line: [u8]) -> List<Text>? {
   utc = Zone.new_utc()
   clock = WallClock { zone: utc, now: at("09:00") }
   request = parse_employee_request(line, clock) catch _ {
-    other = parse_supervisor_request(line, clock) catch _ { return none }
+    other = parse_supervisor_request(line, clock, name => name == "ann") catch _ { return none }
     return if other is :change(_, _, message) | :emergency(_, message, _) { [message] } else { [] }
   }
 

@@ -75,7 +75,11 @@ fn read_requests(
     connection.mark_idle()
     line = connection.read_line(protocol.max_line_size) catch reason { return reason }
     job = begin(
-      protocol.parse_supervisor_request(line, workplace.clock()),
+      protocol.parse_supervisor_request(
+        line,
+        workplace.clock(),
+        word => workplace.employees.has(word),
+      ),
       name,
       workplace,
     ) catch reason {
