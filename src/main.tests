@@ -487,6 +487,87 @@ test "extreme times and warnings are saved and reported like any others" {
   })
 }
 
+// ## Confirming reports
+
+// Leaves the first three words of each line, as in "SHORT 1 bo".
+fn headlines(text: Str) -> List<Text> {
+  text.lines().map(line => line.words().list().first_items(3).join(" "))
+}
+
+// Runs a scenario in which a reply has told Sam that Ann is short of warning, and that Bo isn't.
+fn with_ann_short(scenario: fn()) {
+  with_server(() => {
+    start_work("ann", "PLAN 2h")
+    start_work("bo", "PLAN 30m")
+    expect sign_in("sam") == ""
+    expect headlines(send("sam", "CHANGE ann,bo 10:00..10:15 The lift stops."))
+      == ["SHORT 1 ann", "WAITING 1 bo", "OK 1"]
+    for name in ["ann", "bo"] { expect listen(name).starts_with("NOTICE 1 ") }
+    scenario()
+  })
+}
+
+// Goes on until Sam has been told, unasked, that Bo is short too.
+fn with_both_short(scenario: fn()) {
+  with_ann_short(() => {
+    expect send("bo", "PLAN 2h").ends_with("OK")
+    expect headlines(listen("sam")) == ["SHORT 1 bo"]
+    scenario()
+  })
+}
+
+test "a plain GOT confirms the reply, and not a report that may have crossed with it" {
+  with_both_short(() => {
+    expect send("sam", "GOT 1") == "OK"
+    expect headlines(reconnect("sam")) == ["SHORT 1 bo"]
+    power_loss()
+    start([])
+    expect headlines(reconnect("sam")) == ["SHORT 1 bo"]
+
+    expect headlines(send("sam", "STATUS 1")).starts_with(["SHORT 1 ann", "SHORT 1 bo"])
+    expect send("sam", "GOT 1") == "OK"
+    expect reconnect("sam") == "" and listen("sam") == ""
+  })
+}
+
+test "a report that came unasked is confirmed by its kind and its name" {
+  with_both_short(() => {
+    expect send("sam", "GOT 1") == "OK"
+    expect headlines(reconnect("sam")) == ["SHORT 1 bo"]
+    expect send("sam", "GOT 1 UNCONFIRMED bo") == "OK"
+    for names in ["bo,cy", "*", "bo,*", "bo,"] {
+      expect send("sam", "GOT 1 SHORT {names}").starts_with("ERR no_such_person ")
+    }
+
+    for rest in ["OFFLINE bo", "UNSAVED bo", "short bo", "SHORT", "bo", "SHORT bo ann"] {
+      expect send("sam", "GOT 1 {rest}").starts_with("ERR usage ")
+    }
+
+    expect sign_in("sue") == ""
+    expect send("sue", "GOT 1 SHORT bo,cy").starts_with("ERR no_such_notice ")
+    expect send("bo", "GOT 1 SHORT bo").starts_with("ERR usage ")
+
+    expect headlines(reconnect("sam")) == ["SHORT 1 bo"]
+    expect send("sam", "GOT 1 SHORT bo") == "OK" and send("sam", "GOT 1") == "OK"
+    expect reconnect("sam") == "" and listen("sam") == ""
+  })
+}
+
+test "a GOT from a connection that's behind doesn't undo another's" {
+  with_ann_short(() => {
+    expect headlines(send("phone", "HELLO {token("sam")}")).has("SHORT 1 ann")
+
+    // A new connection has just looked for news, so it won't hear of Bo's plan for a second.
+    _ = reconnect("sam")
+    expect headlines(send("sam", "STATUS 1")).has("WAITING 1 bo")
+    expect send("bo", "PLAN 2h").ends_with("OK")
+    expect headlines(send("phone", "STATUS 1")).has("SHORT 1 bo")
+    requests = [("phone", "GOT 1"), ("sam", each("GOT 1", "GOT 1 WAITING bo"))]
+    expect tasks.map(requests, ((name, line)) => send(name, line)) == ["OK", "OK"]
+    expect reconnect("sam") == "" and listen("sam") == ""
+  })
+}
+
 // ## Emergencies
 
 test "an emergency interrupts at once, each time it's raised, and other notices still wait" {
