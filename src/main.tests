@@ -4,7 +4,7 @@ import server/scenarios {
   wait, write_bytes, write_bytes_until,
 }
 import ./helpers { at }
-import ./model { after_nine, Model, Slot, Span, Who }
+import ./model { after_nine, Model, Slot, Span, Verdict, Who }
 
 with scenarios
 
@@ -1205,6 +1205,42 @@ test "a supervisor's last word on someone who can't have their warning says so" 
   })
 }
 
+// In each round, someone asks for a warning, ten minutes pass, and Sam sends both forms of GOT.
+data Round {
+  planner: Who,
+  half_hours: Int where 0 <= it <= 4,
+  named: [(Verdict, Who); 3],
+  is_dropped: Bool,
+}
+
+test "unasked bad news comes on each new connection until it's named" (rounds: [Round; 8]) {
+  with_ann_short(() => {
+    expect send("sam", "GOT 1") == "OK"
+    var owed = Map<Text, Text>()  // the kind of each person's bad news
+    for index, round in rounds {
+      _ = send(round.planner.name, "PLAN {30 * round.half_hours}m")
+      soon = listen("sam")
+      skip_to("{after_nine(10 * (index + 1))}:30")
+      for line in headlines(soon) + headlines(listen("sam")) {
+        [kind, _, name] = line.words().list() else panic("not a report")
+        if kind == "WAITING" { _ = owed.swap_remove(name) } else { owed[name] = kind }
+      }
+
+      expect send("sam", "GOT 1") == "OK"
+      for (verdict, who) in round.named {
+        kind = verdict.name.upper_ascii()
+        expect send("sam", "GOT 1 {kind} {who.name}") == "OK"
+        if owed.get(who.name) == kind { _ = owed.swap_remove(who.name) }
+      }
+
+      if round.is_dropped {
+        bad_news = headlines(reconnect("sam")).filter(line => not line.starts_with("WAITING "))
+        expect bad_news.sorted() == owed.map((name, kind) => "{kind} 1 {name}").sorted()
+      }
+    }
+  })
+}
+
 // ## A generated workplace, against the model
 
 // Plans and changes are only a few minutes long, so that their edges often meet.
@@ -1229,6 +1265,7 @@ type Step =
   | power_cut
   | status(numbers_ago: Few)
   | acknowledge(numbers_ago: Few)
+  | acknowledge_named(numbers_ago: Few, verdicts: [Verdict; 3], Recipients)
   | sam_leaves
 
 // Something happens 20 seconds into each minute.
@@ -1316,7 +1353,14 @@ fn Trial.disconnect(edit self, who: Who) {
 fn Trial.take_step(edit self, step: Step) {
   minute = @model.minute()
   if step is :done(who) | :overrun(who, _) | :plan(who, _) | :show(who) { @connect(who) }
-  if step is :change(_, _, _) | :emergency(_) | :status(_) | :acknowledge(_) { @connect_sam() }
+  if step is :change(_, _, _)
+      | :emergency(_)
+      | :status(_)
+      | :acknowledge(_)
+      | :acknowledge_named(_, _, _) {
+    @connect_sam()
+  }
+
   match step {
     :change(recipients, ahead, extra_length) => {
       first = minute + ahead
@@ -1364,6 +1408,14 @@ fn Trial.take_step(edit self, step: Step) {
       id = @model.last_id - numbers_ago
       @model.acknowledge(id)
       @ask("sam", "GOT {id}")
+    }
+    :acknowledge_named(numbers_ago, verdicts, recipients) => {
+      id = @model.last_id - numbers_ago
+      names = recipients.list().map(who => who.name).join(",")
+      for verdict in verdicts {
+        @model.acknowledge_named(id, verdict, recipients.list())
+        @ask("sam", "GOT {id} {verdict.name.upper_ascii()} {names}")
+      }
     }
     :sam_leaves => @disconnect_sam()
     :leave(who) => @disconnect(who)

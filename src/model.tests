@@ -19,7 +19,7 @@ type Person {
 // When a notice was sent, and the warning that its person was then asking for.
 data Sending { minute: Int, warning: Int }
 
-type Verdict = waiting | told | short | told_short | unconfirmed | missed
+pub type Verdict = waiting | told | short | told_short | unconfirmed | missed
 
 // One announcement for one person.
 type Letter {
@@ -29,7 +29,8 @@ type Letter {
   span: Span?,            // An emergency has none.
   sent: Sending? = none,  // on the person's present connection
   confirmed: Sending? = none,
-  reported: Verdict? = none,  // on Sam's present connection
+  reported: Verdict? = none,   // on Sam's present connection
+  was_in_reply: Bool = false,  // whether that report was part of a reply
   acknowledged: Verdict = :waiting,
   has_differed: Bool = false,  // from that verdict, at any time since
 }
@@ -193,7 +194,7 @@ pub fn Model.status(edit self, id: Int) {
   letters = @letters.filter(letter => letter.id == id)
   if letters.is_empty() { return @say("sam", no_such_notice) }
   for index in 0..@letters.size {
-    if @letters[index].id == id { @report(index) }
+    if @letters[index].id == id { @report(index, is_in_reply: true) }
   }
 
   for letter in letters {
@@ -207,13 +208,31 @@ pub fn Model.status(edit self, id: Int) {
 
 pub fn Model.acknowledge(edit self, id: Int) {
   for edit letter in @letters {
-    if letter.id == id and letter.reported is some(verdict) {
-      letter.acknowledged = verdict
-      letter.has_differed = false
-    }
+    if letter.id == id and letter.was_in_reply { letter.acknowledge() }
   }
 
   @say("sam", if @letters.any(letter => letter.id == id) { "OK" } else { no_such_notice })
+}
+
+pub fn Model.acknowledge_named(edit self, id: Int, verdict: Verdict, names: [Who]) {
+  recipients = @letters.filter(letter => letter.id == id).map(letter => letter.to)
+  if recipients.is_empty() { return @say("sam", no_such_notice) }
+  if not names.all(name => recipients.has(name)) {
+    return @say("sam", "ERR no_such_person One of those names is not a recipient's.")
+  }
+
+  for edit letter in @letters {
+    if letter.id == id and names.has(letter.to) and letter.reported == verdict {
+      letter.acknowledge()
+    }
+  }
+
+  @say("sam", "OK")
+}
+
+fn Letter.acknowledge(edit self) {
+  @acknowledged = @reported else return
+  @has_differed = false
 }
 
 // ## Notices
@@ -316,16 +335,17 @@ pub fn Model.deliver_news(edit self) {
     if verdict != @letters[index].acknowledged { @letters[index].has_differed = true }
     may_be_back = @letters[index].reported is none and @letters[index].has_differed
     if @is_sam_connected and (verdict != earlier or may_be_back) and not was_and_is_well {
-      @report(index)
+      @report(index, is_in_reply: false)
     }
   }
 }
 
-fn Model.report(edit self, index: Int) {
+fn Model.report(edit self, index: Int, is_in_reply: Bool) {
   letter = copy @letters[index]
   (verdict, detail) = @judge(letter)
   @say("sam", "{verdict.name.upper_ascii()} {letter.id} {letter.to.name} {detail}")
   @letters[index].reported = verdict
+  @letters[index].was_in_reply = is_in_reply
 }
 
 // Everything happens a little after the start of its minute, so 09:10 is too late for ten minutes'

@@ -328,6 +328,14 @@ pub fn State.acknowledge(edit self, id: Id, current: Report, heard: Standing) {
   claim @deliveries.differs_only_at(old @deliveries, (id, current.name))
   claim @delivery(id, current.name)?.receipt == (old self).delivery(id, current.name)?.receipt
 
+  // Once the present report is confirmed, an older one can't take its place.
+  claim if (old self).delivery(id, current.name) is some(earlier) {
+    was_confirmed = earlier.acknowledged == current.standing and not earlier.has_moved_on
+    @delivery(id, current.name) is some(later)
+      and (later.acknowledged == current.standing and not later.has_moved_on)
+        == (was_confirmed or heard == current.standing)
+  }
+
   is_known = @deliveries.update((id, current.name), delivery => {
     delivery.acknowledged = heard
     delivery.has_moved_on = heard != current.standing
