@@ -8,7 +8,6 @@ SPEC.md is a short brief. These are the readings that its owner should confirm.
 - **Does a change rewrite a person's plan?** No. A change names a period, and the notice says which parts of the plan fall inside it. Only its owner edits a plan.
 - **Can a change be withdrawn?** Not yet. A supervisor publishes a correction. Each notice is timed by itself, so a correction that takes effect sooner can arrive first, and should say what it replaces. The alternative is a command that withdraws a change.
 - **How much may a supervisor learn?** They see when each person should get a notice, whether they're connected, and the warning of anyone who got less. They never see a plan, but from those times could work out anyone's warning, their next break and when their task should end. The alternative is to leave the time out of `WAITING`.
-- **Should a supervisor's `GOT` name the report?** It confirms every report that's sent before its `OK`. So if it crosses with a new report and the connection then drops, only `STATUS` shows that report, which is a gap in rule 5. Closing it takes a new form of `GOT` in every client.
 - **May a number be used twice?** An emergency that could never be saved is lost in a restart, and its number may be used again, so a client mustn't skip a number that it has seen. The alternative is long numbers that come from the clock.
 
 ## Rules that must always hold
@@ -16,7 +15,7 @@ SPEC.md is a short brief. These are the readings that its owner should confirm.
 2. A notice never interrupts my task, even one that overruns, while it could wait and still give me my warning.
 3. An emergency message that names me reaches me at once, whatever I'm doing and whatever other names are mistyped.
 4. A notice tells me truly which parts of my plan change and which stay the same, and leaves none out.
-5. As a supervisor, I'm told of everyone who got short notice of my change.
+5. As a supervisor, I'm told of everyone who got short notice of my change. Bad news that was sent to me unasked, and still holds, comes on each new connection until I confirm that very report.
 6. A dropped connection or a restart never loses a notice that's meant for me.
 7. Nobody else can read or edit my plan, and only a supervisor can publish.
 8. Nothing that a supervisor types can pass for a line of the broker's.
@@ -35,5 +34,6 @@ SPEC.md is a short brief. These are the readings that its owner should confirm.
 - Among an emergency's names, an employee's exact name is left as it is, even if it has a mark that sets the direction of text. Otherwise they couldn't be named, which would break rule 3.
 - Only employees are sent emergencies. One goes ahead of any notices or reminders that are still to be sent, but not of what's already on its way.
 - A supervisor's new connection isn't sent a report that they have confirmed, unless it has changed and come back since.
+- A supervisor's `GOT` with a space among its names, or with `REPORT` in lower case, gives `ERR usage`.
 - A mistake after signing in leaves the connection open, unless the line is over 32 KB.
 - An announcement is forgotten 30 days after it's over. A plan is removed an hour after the broker restarts without its owner in `EMPLOYEES`.

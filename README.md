@@ -80,9 +80,10 @@ The replies to `PLAN` and `SHOW` have a `REMINDER` of each change that the perso
 | `EMERGENCY message` | Tells every employee at once. |
 | `EMERGENCY_TO who message` | Tells just those employees at once. |
 | `STATUS number` | Reports on one of their own announcements. |
-| `GOT number` | Confirms the reports so far. Until then, each new connection is sent the bad news again. If its `OK` doesn't arrive, send `STATUS`, since it may have confirmed a report that was lost too. |
+| `GOT number` | Confirms the reports that were part of a reply, and not those that were sent unasked. **Read the reply before you send it.** |
+| `GOT number REPORT names` | Confirms the named people's reports of that kind, asked for or not, as in `GOT 1 SHORT ann,bo`. `REPORT` is one of the first six below. If a name isn't a recipient's, or is `*`, nothing is confirmed. |
 
-The reply to all but `GOT` has a report for each recipient. The middle four below are also sent unasked, and so is the report that clears one up.
+The reply to all but `GOT` has a report for each recipient. The middle four below are also sent unasked, and so is the report that clears one up. Each new connection is sent them again until they're confirmed. Both forms of `GOT` go by the last report that this connection sent of each recipient, and neither undoes an earlier confirmation.
 
 | Report | |
 |-|-|
@@ -120,7 +121,7 @@ Sending the notice at that moment is only tested, and so is turning its occasion
 
 **What a notice lists (4).** It's proved that every moment still to come of each task and break is listed as changed if it's in the change's period, and otherwise as the same. Nothing is made up, listed twice or out of order (src/impact.stet). Writing those lists out as lines is only tested.
 
-**Short notice (5).** It's proved that a delivery counts as going well only if the person had their warning or can still have it, that a late change counts as short from the start, and that nobody counts as told until they confirm (src/standing.stet). When the broker looks for news of a change, it's proved to find everyone who got short notice, unless that very report is the last that the connection sent, or the supervisor has confirmed it and no new plan has changed it since (src/supervisor.stet, src/state.stet). Looking every second, sending the reports, remembering what was heard, and noting when a notice was sent are only tested.
+**Short notice (5).** It's proved that a delivery counts as going well only if the person had their warning or can still have it, that a late change counts as short from the start, and that nobody counts as told until they confirm (src/standing.stet). When the broker looks for news of a change, it's proved to find everyone who got short notice, unless that very report is the last that the connection sent, or the supervisor has confirmed it and no new plan has changed it since (src/supervisor.stet, src/state.stet). A supervisor's `GOT` is proved to confirm only a report that its connection has noted as the last sent, and one that came unasked only if it names that kind and that person. It's also proved not to undo the confirmation of a report that still holds. Looking every second, sending the reports, remembering what was heard and whether it was asked for, confirming all that a `GOT` covers, and noting when a notice was sent are only tested.
 
 **Nothing is lost (6).** These are proved in src/state.stet:
 - A change that's accepted is on record as it was given, with a delivery for each recipient, and is only taken for a repeat if none of them has a later change. It's owed to each of them until they confirm it, and one person's `GOT` confirms nothing else. The record only refuses one that's over, or whose author has 1,000 or more announcements on it.

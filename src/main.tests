@@ -443,7 +443,9 @@ test "a change that's over isn't sent, and its author is told so until they conf
     missed = "MISSED 1 bo never confirmed it, and it is now over"
     expect sign_in("sam") == missed
     expect reconnect("sam") == missed
-    expect send("sam", "GOT 1") == "OK"
+    expect send("sam", "GOT 1 MISSED ann,bo")
+      == "ERR no_such_person One of those names is not a recipient's."
+    expect send("sam", "GOT 1 MISSED bo") == "OK"
     expect reconnect("sam") == "" and listen("sam") == ""
   })
 }
@@ -1195,10 +1197,12 @@ test "a supervisor's last word on someone who can't have their warning says so" 
       minute = 10 * (index + 1)
       skip_to(after_nine(minute))
       heard.add("\n{if turn.is_sam_away { sign_in("sam") } else { listen("sam") }}")
-      if turn.confirms { expect send("sam", "GOT 1") == "OK" }
+      last_word = heard.lines().last_where(line => line.contains(" 1 ann ")) else ""
+      if turn.confirms {
+        expect send("sam", "GOT 1 {last_word.cut(' ').0} ann") == "OK"
+      }
 
       if warning > 85 - minute {
-        last_word = heard.lines().last_where(line => line.contains(" 1 ann ")) else ""
         expect last_word.starts_with(if warning > 85 { "SHORT " } else { "UNCONFIRMED " })
       }
     }

@@ -3,6 +3,7 @@ import time
 import ./announcement { Id, max_message_size, Message, Period }
 import ./plan { Entry, Kind, Plan, Title, Warning }
 import ./refusal { Refusal }
+import ./standing { Standing }
 import ./wall_clock { WallClock }
 
 // This has room for the largest plan.
@@ -16,9 +17,12 @@ pub type SupervisorRequest =
   | change(Audience, Period, Message)
   | emergency(Audience, Message, is_altered: Bool)
   | status(Id)
-  | got(Id)
+  | got(Id, Selection)
 
 pub type Audience = everyone | only(List<Text>)
+
+// Which reports a supervisor's GOT confirms.
+pub type Selection = in_replies | named(Standing, List<Text>)
 
 // Returns the token.
 pub fn parse_hello(line: [u8]) -> Str? { (try (try line.utf8()).strip_prefix("HELLO ")).trim() }
@@ -49,7 +53,10 @@ pub fn parse_supervisor_request(
       :change(parse_audience(audience), Period { start, end }, parse_message(message))
     }
     ("STATUS", id) => :status(parse_id(id))
-    ("GOT", id) => :got(parse_id(id))
+    ("GOT", rest) => {
+      (id, selection) = first_word(rest)
+      :got(parse_id(id), parse_selection(selection))
+    }
     else => fail Refusal.unknown
   }
 }
@@ -96,8 +103,19 @@ fn cut_to_fit(text: Str) -> Text {
 fn parse_id(text: Str) -> Id { text.to_int() else fail Refusal.usage }
 
 fn parse_audience(text: Str) -> Audience {
-  if text == "*" { :everyone } else { :only(text.split(',').map(name => copy name)) }
+  if text == "*" { :everyone } else { :only(parse_names(text)) }
 }
+
+// Reads "SHORT ann,bo", or nothing.
+fn parse_selection(text: Str) -> Selection {
+  if text.is_empty() { return :in_replies }
+  (keyword, names) = first_word(text)
+  kind = Standing.all.first_where(each => each.keyword() == keyword) else fail Refusal.usage
+  if names.is_empty() or names.has(' ') { fail Refusal.usage }
+  :named(kind, parse_names(names))
+}
+
+fn parse_names(text: Str) -> List<Text> { text.split(',').map(name => copy name) }
 
 fn parse_message(text: Str) -> Message { Message.of(printable(text)) else fail Refusal.text }
 

@@ -34,6 +34,7 @@ const samples: List<Text> = [
   "CHANGE ann,bo 2027-03-02T10:50..11:15 The team meets in room 2.",
   "EMERGENCY_TO ann Leave now.",
   "STATUS 12",
+  "GOT 12 TOLD_SHORT ann,bo",
 ]
 
 // Returns the texts in the request that will be sent on, or none if both roles would be refused.

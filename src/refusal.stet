@@ -1,4 +1,4 @@
-// Why a request was refused. The client gets "ERR", the case's name and its explanation.
+// Why a request was refused. The client gets "ERR", the case's code and its explanation.
 
 pub table Refusal  | explanation: Str {
   unknown          | "That is not a command that you can send."
@@ -15,7 +15,12 @@ pub table Refusal  | explanation: Str {
   no_task          | "No task is under way."
   past             | "That time has already passed."
   no_such_person   | "One of those names is not an employee's."
+  not_a_recipient  | "One of those names is not a recipient's."
   no_such_notice   | "You have no open notice with that number."
   unsaved          | "That could not be saved. Try again later."
   unsure           | "That may or may not have been saved. Check before you send it again."
+}
+
+pub fn Refusal.code(self) -> Str {
+  if self is :not_a_recipient { "no_such_person" } else { @name }
 }

@@ -10,6 +10,8 @@ pub table Standing | is_concern: Bool {
   missed           | true   // It lapsed before they confirmed it.
 }
 
+pub fn Standing.keyword(self) -> Text { @name.upper_ascii() }
+
 // `warning` is what the person asks for at present.
 pub fn assess(
   announcement: Announcement,

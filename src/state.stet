@@ -337,6 +337,8 @@ pub fn State.acknowledge(edit self, id: Id, current: Report, heard: Standing) {
   }
 
   is_known = @deliveries.update((id, current.name), delivery => {
+    // Another connection may already have confirmed a report that this one has yet to send.
+    if delivery.acknowledged == current.standing and not delivery.has_moved_on { return }
     delivery.acknowledged = heard
     delivery.has_moved_on = heard != current.standing
   })

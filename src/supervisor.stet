@@ -10,7 +10,7 @@ import ./announcement { Announcement, Id, Message, Period }
 import ./emergencies { Emergencies, Emergency }
 import ./numbering { Numbering }
 import ./presence { Presence }
-import ./protocol { Audience, SupervisorRequest }
+import ./protocol { Audience, Selection, SupervisorRequest }
 import ./pulse
 import ./refusal { Refusal }
 import ./standing { Standing }
@@ -26,9 +26,11 @@ const time_between_looks = 1s
 // This has room for a supervisor's whole quota of changes.
 const max_waiting_jobs = 1000
 
+data Heard { standing: Standing, is_in_reply: Bool }
+
 type Session {
   name: Text,
-  heard: Map<(Id, Text), Standing> = Map(),  // what this connection last said of each delivery
+  heard: Map<(Id, Text), Heard> = Map(),  // what this connection last said of each delivery
 }
 
 // What's left to do for a request, once it has been read.
@@ -36,7 +38,7 @@ type Job =
   | publish(Period, Message, recipients: List<Text>)
   | report_emergency(Id, altered: Message?, strangers: List<Text>)
   | report(Id)
-  | acknowledge(Id)
+  | acknowledge(Id, Selection)
   | refuse(Refusal)
 
 // One task reads and another answers, so an emergency never waits for the requests before it.
@@ -120,7 +122,7 @@ fn begin(request: SupervisorRequest, author: Str, workplace: Workplace) -> Job {
       :report_emergency(id, if is_altered { message } else { none }, strangers)
     }
     :status(id) => :report(id)
-    :got(id) => :acknowledge(id)
+    :got(id, selection) => :acknowledge(id, selection)
   }
 }
 
@@ -165,7 +167,10 @@ fn Session.send_news(edit self, socket: net.Conn, workplace: Workplace) {
   @heard.retain((key, _) => state.has_announcement(key.0))
   for id in state.published_by(@name) {
     news = @news(state, id, clock.now)
-    if not news.is_empty() { send(socket, @tell(id, news, state, clock)) }
+    if not news.is_empty() {
+      send(socket, @tell(id, news, state, clock, is_in_reply: false))
+    }
+
     _ = tasks.yield_now()
   }
 }
@@ -180,7 +185,7 @@ fn Session.news(self, state: State, id: Id, now: Moment) -> List<Report> {
       current = standing.assess(state.announcement(id), receipt, warning, now)
       if standing.is_short_notice(state.announcement(id), receipt, warning, now) {
         current.is_concern
-          and (@heard.get((id, name)) == current
+          and (@heard.get((id, name))?.standing == current
             or (not @heard.has((id, name)) and current == acknowledged and not has_moved_on)
             or any report in result { report.name == name and report.standing == current })
       }
@@ -188,7 +193,9 @@ fn Session.news(self, state: State, id: Id, now: Moment) -> List<Report> {
   }
 
   state.reports(id, now).filter(report => {
-    if @heard.get((id, report.name)) is some(heard) { return report.standing.is_news(heard) }
+    if @heard.get((id, report.name)) is some(heard) {
+      return report.standing.is_news(heard.standing)
+    }
 
     // An earlier connection may have said that the bad news had cleared up.
     report.standing.is_news(report.delivery.acknowledged)
@@ -197,8 +204,18 @@ fn Session.news(self, state: State, id: Id, now: Moment) -> List<Report> {
 }
 
 // Returns a line for each report, and notes that the supervisor has heard it.
-fn Session.tell(edit self, id: Id, reports: [Report], state: State, clock: WallClock) -> Text {
-  for report in reports { @heard[(id, report.name)] = report.standing }
+fn Session.tell(
+  edit self,
+  id: Id,
+  reports: [Report],
+  state: State,
+  clock: WallClock,
+  is_in_reply: Bool,
+) -> Text {
+  for report in reports {
+    @heard[(id, report.name)] = Heard { standing: report.standing, is_in_reply }
+  }
+
   wording.reports(id, reports, state, clock)
 }
 
@@ -214,16 +231,39 @@ fn Session.respond(edit self, job: Job, workplace: Workplace) -> Text {
     }
     :report(id) => @status(id, workplace.clock())
     :refuse(reason) => fail reason
-    :acknowledge(id) => {
+    :acknowledge(id, selection) => {
       database.change(rules.no_caller(), (state, tx) => {
-        state.check_author(id, @name)
-        for report in state.reports(id, tx.now) {
-          if @heard.get((id, report.name)) is some(heard) { state.acknowledge(id, report, heard) }
-        }
+        @acknowledge(edit state, id, selection, tx.now)
       })
 
       "OK\n"
     }
+  }
+}
+
+fn Session.acknowledge(self, edit state: State, id: Id, selection: Selection, now: Moment) {
+  // It only confirms what this connection last said, and what came unasked has to be named.
+  claim before State.acknowledge(_, confirmed_id, report, confirmed) {
+    confirmed_id == id
+      and @heard.get((id, report.name)) is some(heard)
+      and heard.standing == confirmed
+      and (heard.is_in_reply or selection is :named(_, _))
+      and if selection is :named(kind, names) { kind == confirmed and names.has(report.name) }
+  }
+
+  state.check_author(id, @name)
+  if selection is :named(_, names) and not Set.of(state.recipients(id)).has_all(Set.of(names)) {
+    fail Refusal.not_a_recipient
+  }
+
+  for report in state.reports(id, now) {
+    heard = @heard.get((id, report.name)) else continue
+    is_selected = match selection {
+      :in_replies => heard.is_in_reply
+      :named(kind, names) => heard.standing == kind and names.has(report.name)
+    }
+
+    if is_selected { state.acknowledge(id, report, heard.standing) }
   }
 }
 
@@ -247,7 +287,7 @@ fn Session.status(edit self, id: Id, clock: WallClock) -> Text {
   state.check_author(id, @name)
   reports = state.reports(id, clock.now)
   owed = reports.filter(report => report.delivery.receipt is none).map(report => report.name)
-  "{@tell(id, reports, state, clock)}{list_offline(id, owed)}OK {id}\n"
+  "{@tell(id, reports, state, clock, is_in_reply: true)}{list_offline(id, owed)}OK {id}\n"
 }
 
 fn list_offline(id: Id, names: [Text]) -> Text {

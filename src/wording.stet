@@ -8,7 +8,7 @@ import ./state { Report, State }
 import ./timing { Choice, Outlook }
 import ./wall_clock { WallClock }
 
-pub fn refusal(reason: Refusal) -> Text { "ERR {reason.name} {reason.explanation}\n" }
+pub fn refusal(reason: Refusal) -> Text { "ERR {reason.code()} {reason.explanation}\n" }
 
 // ## For employees
 
@@ -118,7 +118,7 @@ fn report(
       panic("the standing doesn't fit its delivery")
   }
 
-  "{report.standing.name.upper_ascii()} {id} {report.name} {detail}\n"
+  "{report.standing.keyword()} {id} {report.name} {detail}\n"
 }
 
 pub fn offline(id: Id, name: Str) -> Text { "OFFLINE {id} {name} is not connected\n" }
