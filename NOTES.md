@@ -1,14 +1,7 @@
 # Notes
 
 ## Open questions
-SPEC.md is a short brief. These are the readings that its owner should confirm.
-
-- **How does the broker learn of an overrun?** Someone absorbed in a task won't stop to report one. So a task lasts until its owner says that it's done. The cost is that someone who never says so gets each notice at the last moment that keeps their warning, and gets short notice if they've gone home by then. The alternative is to end a task by itself after some time.
-- **What if no break comes in time?** The warning wins. The notice waits as long as it can, in case the task ends early, and then interrupts.
-- **Does a change rewrite a person's plan?** No. A change names a period, and the notice says which parts of the plan fall inside it. Only its owner edits a plan.
-- **Can a change be withdrawn?** Not yet. A supervisor publishes a correction. Each notice is timed by itself, so a correction that takes effect sooner can arrive first, and should say what it replaces. The alternative is a command that withdraws a change.
-- **How much may a supervisor learn?** They see when each person should get a notice, whether they're connected, and the warning of anyone who got less. They never see a plan, but from those times could work out anyone's warning, their next break and when their task should end. The alternative is to leave the time out of `WAITING`.
-- **May a number be used twice?** An emergency that could never be saved is lost in a restart, and its number may be used again, so a client mustn't skip a number that it has seen. The alternative is long numbers that come from the clock.
+None.
 
 ## Rules that must always hold
 1. I get the warning that I asked for, if I'm connected and the change was published in time.
@@ -21,6 +14,15 @@ SPEC.md is a short brief. These are the readings that its owner should confirm.
 8. Nothing that a supervisor types can pass for a line of the broker's.
 
 ## Other rules
+The owner has decided these:
+- A task lasts until `DONE`, however long it overruns.
+- The warning wins over a break. If none comes in time, the notice waits as long as it can, and then interrupts.
+- A change never rewrites a plan. Only its owner edits it.
+- `WAITING` keeps its time, though a supervisor could work out from it someone's warning, their next break and when their task should end.
+- An emergency that could never be saved is lost in a restart, and its number may be reused. So a client mustn't skip a number that it has seen.
+- Withdrawing a change is left for a later ticket, so a supervisor publishes a correction. That can arrive first, and should say what it replaces.
+
+The rest are the broker's own:
 - A notice that can't wait for a break is sent five seconds before the warning begins.
 - A person is between tasks whenever no task is under way, and for ten seconds after `DONE`.
 - A task that's past its expected end is expected to end at the next whole minute. What follows keeps its length, and never starts before its planned time.

@@ -72,6 +72,8 @@ An offset with a minus sign is only accepted if it's the workplace's own at that
 | `SHOW` | Lists the plan at its expected times. |
 | `GOT number` | Confirms a `NOTICE` or an `EMERGENCY`. Until then, each new connection is sent it again. |
 
+**Send `DONE` before you go home.** Otherwise the broker takes you to be still on your task, and holds a notice until the last moment that keeps your warning. If you're no longer connected by then, you only get it when you come back, with less warning than you asked for.
+
 The replies to `PLAN` and `SHOW` have a `REMINDER` of each change that the person has been told of and that isn't over, set against their plan as it is now.
 
 | A supervisor sends | |
