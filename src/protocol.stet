@@ -64,6 +64,7 @@ pub fn parse_supervisor_request(
 // Its author may not stay to read a refusal, so an emergency's faulty text is mended. Returns none
 // for any other command.
 fn parse_emergency(line: [u8], is_employee: fn(Str) -> Bool) -> SupervisorRequest? {
+  if not line.contains("EMERGENCY") { return none }
   mended = line.utf8_lossy().split(' ').map(word => mend_word(word, is_employee)).join(" ")
   (audience, text) = match first_word(mended) {
     ("EMERGENCY", rest) => ("*", rest)

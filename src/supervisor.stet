@@ -36,7 +36,7 @@ type Session {
 // What's left to do for a request, once it has been read.
 type Job =
   | publish(Period, Message, recipients: List<Text>)
-  | report_emergency(Id, altered: Message?, strangers: List<Text>)
+  | report_emergency(Id, altered: Message?, strangers: Text?)
   | report(Id)
   | acknowledge(Id, Selection)
   | refuse(Refusal)
@@ -119,7 +119,10 @@ fn begin(request: SupervisorRequest, author: Str, workplace: Workplace) -> Job {
       id = Numbering.next_id()
       announcement = Announcement { author, published: Clock.now(), message, subject: :emergency }
       Emergencies.raise(Emergency { id, announcement, recipients })
-      :report_emergency(id, if is_altered { message } else { none }, strangers)
+
+      // Many jobs may be waiting, and a list of short names takes ten times the room of its text.
+      joined = if strangers.is_empty() { none } else { strangers.join(",") }
+      :report_emergency(id, if is_altered { message } else { none }, joined)
     }
     :status(id) => :report(id)
     :got(id, selection) => :acknowledge(id, selection)

@@ -123,10 +123,12 @@ fn report(
 
 pub fn offline(id: Id, name: Str) -> Text { "OFFLINE {id} {name} is not connected\n" }
 
-// How an emergency differed from what was typed. `altered` is the message as it went out.
-pub fn slips(id: Id, altered: Message?, strangers: [Text]) -> Text {
+// How an emergency differed from what was typed. `altered` is the message as it went out, and
+// `strangers` has commas between its names.
+pub fn slips(id: Id, altered: Message?, strangers: Text?) -> Text {
   var lines = altered.map(message => "ALTERED {id} {message}\n") else ""
-  for name in strangers {
+  names = strangers else return lines
+  for name in names.split(',') {
     lines.add("UNKNOWN {id} \"{name}\" is not an employee, and was not told\n")
   }
 
