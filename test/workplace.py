@@ -13,12 +13,13 @@ NAMES = [f"person{i}" for i in range(int(os.environ.get("EMPLOYEE_COUNT", "30"))
 TOKENS = {name: secrets.token_hex(16) for name in NAMES + ["sam"]}
 PORT = int(os.environ["PORT"])
 QUOTA = 1000
+MAX_LINE = 32 << 10
 
 
 class Client:
     def __init__(self, name):
         self.socket = socket.create_connection(("127.0.0.1", PORT), timeout=60)
-        self.lines = self.socket.makefile()
+        self.lines = self.socket.makefile(encoding="utf-8")
         self.ask(f"HELLO {TOKENS[name]}")
 
     def read_until(self, *starts):
@@ -41,6 +42,10 @@ class Client:
 
 def stamp(seconds):
     return time.strftime("%Y-%m-%dT%H:%M:%SZ", time.gmtime(seconds))
+
+
+def number_in(line):
+    return int(line.split()[1])
 
 
 def send_largest_plans(people):
@@ -79,6 +84,31 @@ def check_emergency(sam, people):
     sam.read_until("OK")
 
 
+def check_largest_faulty_emergencies(sam, people):
+    sam.socket.sendall(b"EMERGENCY ".ljust(MAX_LINE, b"\xe9") + b"\n")
+    message = "\ufffd" * 331 + " [cut]"
+    for person in people:
+        assert person.read_until("END")[1] == f"WHAT {message}"
+    reply = sam.read_until("OK")
+    assert f"ALTERED {number_in(reply[-1])} {message}" in reply
+
+    ending = f"{','.join(NAMES)} Leave now."
+    strangers = [f"{n:04}" for n in range((MAX_LINE - len("EMERGENCY_TO " + ending)) // 5)]
+    reply = sam.ask(f"EMERGENCY_TO {','.join(strangers)},{ending}")
+    assert [line.split('"')[1] for line in reply if line.startswith("UNKNOWN")] == strangers
+    for person in people:
+        assert person.read_until("END")[1] == "WHAT Leave now."
+    return number_in(reply[-1])
+
+
+def check_largest_got(sam, number):
+    line = f"GOT {number} UNCONFIRMED {','.join(NAMES)}"
+    repeat = f",{NAMES[0]}"
+    sam.ask(line + repeat * ((MAX_LINE - len(line)) // len(repeat)))
+    news = Client("sam").ask("GOT 1")
+    assert {number_in(report) for report in news[:-1]} == {number - 2, number - 1}  # the other emergencies
+
+
 def check_largest_backlog(person):
     person.ask("DONE")
     assert sum(line.startswith("NOTICE") for line in person.read_until(f"END {QUOTA}")) == QUOTA - 1
@@ -101,6 +131,8 @@ def main():
         check_warning_is_kept(sam, people)
         fill_quota(sam)
         check_emergency(sam, people)
+        number = check_largest_faulty_emergencies(sam, people)
+        check_largest_got(sam, number)
         check_largest_backlog(people[0])
         server.terminate()
         assert server.wait(10) == 0
