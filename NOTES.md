@@ -1,7 +1,7 @@
 # Notes
 
 ## Open questions
-None.
+- **May an employee's name have a mark that sets the direction of text?** `EMPLOYEES` accepts one, though it counts as a control character. Turning it into a space in `EMERGENCY_TO` would break rule 3, so an exact name is left alone there. The alternative is to refuse such names at startup.
 
 ## Rules that must always hold
 1. I get the warning that I asked for, if I'm connected and the change was published in time.
@@ -33,7 +33,6 @@ The rest are the broker's own:
 - A change that has begun is accepted, and one that's over is refused. One with no end counts as over after seven days, and an emergency after twelve hours. What's over isn't sent.
 - An emergency goes out even if the disk is full or slow. A shutdown has one last try at saving it.
 - An emergency goes out ahead of up to 1,000 of its author's requests that are still waiting, so its number may be lower than theirs.
-- Among an emergency's names, an employee's exact name is left as it is, even if it has a mark that sets the direction of text. Otherwise they couldn't be named, which would break rule 3.
 - Only employees are sent emergencies. One goes ahead of any notices or reminders that are still to be sent, but not of what's already on its way.
 - A supervisor's new connection isn't sent a report that they have confirmed, unless it has changed and come back since.
 - A supervisor's `GOT` with a space among its names, or with `REPORT` in lower case, gives `ERR usage`.

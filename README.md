@@ -98,7 +98,7 @@ The reply to all but `GOT` has a report for each recipient. The middle four belo
 | `OFFLINE` | An extra line for someone who hasn't confirmed it and isn't connected. |
 | `UNSAVED` | In place of the first six, for an emergency that went out but isn't on disk yet. The broker keeps trying to save it. |
 
-An emergency is only refused if its message is empty, or if none of its names is an employee's. Anywhere in its line, a control character becomes a space, and what isn't UTF-8 becomes U+FFFD. A message that's then over 1,000 bytes, once trimmed, keeps the whole characters that fit in 994, followed by ` [cut]`. These lines come before the reports in its reply, and `STATUS` doesn't repeat them:
+An emergency is only refused if its message is empty, or if none of its names is an employee's. Anywhere in its line, a control character becomes a space, and what isn't UTF-8 becomes U+FFFD, though an employee's exact name in `who` is left alone. A message that's then over 1,000 bytes, once trimmed, keeps the whole characters that fit in 994, followed by ` [cut]`. These lines come before the reports in its reply, and `STATUS` doesn't repeat them:
 
 | Line | |
 |-|-|
@@ -119,11 +119,11 @@ The numbers are those of the rules in NOTES.md. Proofs about saved data take the
 
 Sending the notice at that moment is only tested, and so is turning its occasion into the `WHY` line.
 
-**Emergencies (3).** It's proved that the task that reads a supervisor's requests, and raises their emergencies, doesn't call the functions that save or reply, and that an emergency isn't marked as saved unless a save has succeeded. Once an emergency's line is read, it's proved to be raised for every employee that it names and for nobody else, whatever its other names are. Mending a text is proved to leave no control character, and cutting it to keep all the characters that fit. The list of who's connected is proved to refuse an employee's 21st connection, and no earlier one. That an emergency reaches people at once is only tested, including with a full or slow disk, a half-typed command and a backlog of notices or requests. So are splitting its line into names and a message, and the `ALTERED` and `UNKNOWN` lines.
+**Emergencies (3 and 8).** It's proved that the task that reads a supervisor's requests, and raises their emergencies, doesn't call the functions that save or reply, and that an emergency isn't marked as saved unless a save has succeeded. Once an emergency's line is read, it's proved to be raised for every employee that it names and for nobody else, whatever its other names are. Mending its message is proved to leave no control character, and cutting it to keep all the characters that fit. The list of who's connected is proved to refuse an employee's 21st connection, and no earlier one. That an emergency reaches people at once is only tested, including with a full or slow disk, a half-typed command and a backlog of notices or requests. So are splitting its line into names and a message, the `ALTERED` and `UNKNOWN` lines, and that nothing typed can pass for a line of the broker's.
 
 **What a notice lists (4).** It's proved that every moment still to come of each task and break is listed as changed if it's in the change's period, and otherwise as the same. Nothing is made up, listed twice or out of order (src/impact.stet). Writing those lists out as lines is only tested.
 
-**Short notice (5).** It's proved that a delivery counts as going well only if the person had their warning or can still have it, that a late change counts as short from the start, and that nobody counts as told until they confirm (src/standing.stet). When the broker looks for news of a change, it's proved to find everyone who got short notice, unless that very report is the last that the connection sent, or the supervisor has confirmed it and no new plan has changed it since (src/supervisor.stet, src/state.stet). A supervisor's `GOT` is proved to confirm only a report that its connection has noted as the last sent, and one that came unasked only if it names that kind and that person. It's also proved not to undo the confirmation of a report that still holds. Looking every second, sending the reports, remembering what was heard and whether it was asked for, confirming all that a `GOT` covers, and noting when a notice was sent are only tested.
+**Short notice (5).** It's proved that a delivery counts as going well only if the person had their warning or can still have it, that a late change counts as short from the start, and that nobody counts as told until they confirm (src/standing.stet). When the broker looks for news of a change, it's proved to find everyone who got short notice, unless that very report is the last that the connection sent, or the supervisor has confirmed it and no new plan has changed it since (src/supervisor.stet, src/state.stet). A supervisor's `GOT` is proved to confirm only a report that its connection has noted as the last sent, and one that came unasked only if it names that kind and that person. It's also proved not to undo the confirmation of a report that has stood ever since. Looking every second, sending the reports, remembering what was heard and whether it was asked for, confirming all that a `GOT` covers, and noting when a notice was sent are only tested.
 
 **Nothing is lost (6).** These are proved in src/state.stet:
 - A change that's accepted is on record as it was given, with a delivery for each recipient, and is only taken for a repeat if none of them has a later change. It's owed to each of them until they confirm it, and one person's `GOT` confirms nothing else. The record only refuses one that's over, or whose author has 1,000 or more announcements on it.
