@@ -1,17 +1,21 @@
 # Notes
 
 ## Open questions
-- **May an employee's name have a mark that sets the direction of text?** `EMPLOYEES` accepts one, though it counts as a control character. Turning it into a space in `EMERGENCY_TO` would break rule 3, so an exact name is left alone there. The alternative is to refuse such names at startup.
+- **May a replacement be withdrawn once it's over, if an earlier version isn't?** It gives `ERR past`, as any change that's over does. Whoever expects the earlier version is still sent the replacement, which cancels it.
+- **Should a version that's over still set someone's warning?** It does, for as long as they expect it. So they get its next replacement at once, as `SHORT`. If all that they expect is over, a withdrawal has them `MISSED` from the start.
 
 ## Rules that must always hold
 1. I get the warning that I asked for, if I'm connected and the change was published in time.
 2. A notice never interrupts my task, even one that overruns, while it could wait and still give me my warning.
 3. An emergency message that names me reaches me at once, whatever I'm doing and whatever other names are mistyped.
 4. A notice tells me truly which parts of my plan change and which stay the same, and leaves none out.
-5. As a supervisor, I'm told of everyone who got short notice of my change. Bad news that was sent to me unasked, and still holds, comes on each new connection until I confirm that very report.
+5. As a supervisor, I'm told of everyone who got short notice of my change. Bad news that was sent to me unasked, and still holds, comes on each new connection until I confirm that very report, or cancel that version.
 6. A dropped connection or a restart never loses a notice that's meant for me.
 7. Nobody else can read or edit my plan, and only a supervisor can publish.
 8. Nothing that a supervisor types can pass for a line of the broker's.
+9. If I expect a change and it's cancelled, I'm owed word of that, with my warning, however often it was replaced and whatever connections drop or restarts happen. I expect a version if I was sent it, and haven't confirmed a later one.
+10. Once a cancellation is accepted, nothing more goes out that presents the old version as holding.
+11. I'm never told of a cancelled version that I wasn't sent, unless a crash, a disk fault or older data leaves that in doubt.
 
 ## Other rules
 The owner has decided these:
@@ -20,7 +24,7 @@ The owner has decided these:
 - A change never rewrites a plan. Only its owner edits it.
 - `WAITING` keeps its time, though a supervisor could work out from it someone's warning, their next break and when their task should end.
 - An emergency that could never be saved is lost in a restart, and its number may be reused. So a client mustn't skip a number that it has seen.
-- Withdrawing a change is left for a later ticket, so a supervisor publishes a correction. That can arrive first, and should say what it replaces.
+- An employee's name may have a mark that sets the direction of text, and `EMERGENCY_TO` leaves that name alone.
 
 The rest are the broker's own:
 - A notice that can't wait for a break is sent five seconds before the warning begins.
@@ -29,12 +33,15 @@ The rest are the broker's own:
 - Someone who has sent no plan has no tasks, and has asked for no warning.
 - On a new connection, notices wait up to two seconds for the first request, which may be the day's plan. Emergencies don't, and nor does a notice in the last five seconds before its warning begins.
 - A notice that could wait for a break also waits while a request on that connection is being saved. One that can't wait goes out meanwhile, and ahead of any reminders or notices that can. If a break ends partway through a backlog, the rest is timed afresh.
-- The warning that someone had is counted from when the copy that they confirmed was sent, and compared with what they were then asking for.
+- The warning that someone had is counted from when the copy that they confirmed was sent, and compared with what they were then asking for. It runs to the earliest start that the copy gave, whatever they confirm afterward.
 - A change that has begun is accepted, and one that's over is refused. One with no end counts as over after seven days, and an emergency after twelve hours. What's over isn't sent.
 - An emergency goes out even if the disk is full or slow. A shutdown has one last try at saving it.
 - An emergency goes out ahead of up to 1,000 of its author's requests that are still waiting, so its number may be lower than theirs.
 - Only employees are sent emergencies. One goes ahead of any notices or reminders that are still to be sent, but not of what's already on its way.
 - A supervisor's new connection isn't sent a report that they have confirmed, unless it has changed and come back since.
-- A supervisor's `GOT` with a space among its names, or with `REPORT` in lower case, gives `ERR usage`.
+- A supervisor's `GOT` with a space among its names, or with a `REPORT` that's `SPARED` or in lower case, gives `ERR usage`. One for a cancelled version is accepted.
+- A notice counts as sent once the broker begins to write it. A cancellation doesn't stop what's already on its way.
+- A withdrawal or a replacement stands until it's cancelled itself, so repeating it gives its number even once it's over. `CHANGE` can be a repeat of a replacement that stands, and a withdrawal doesn't count as a change published since.
+- A replacement's `REMINDER` stops when its own period is over, even if a version that it cancelled isn't.
 - A mistake after signing in leaves the connection open, unless the line is over 32 KB.
-- An announcement is forgotten 30 days after it's over. A plan is removed an hour after the broker restarts without its owner in `EMPLOYEES`.
+- An announcement is forgotten 30 days after all its versions are over. A plan is removed an hour after the broker restarts without its owner in `EMPLOYEES`.
