@@ -17,6 +17,10 @@ pub type Message = Text where 1 <= it.size <= max_message_size
 // When a change is in effect. With no end, it applies from then on.
 pub data Period { start: Moment, end: Moment? } where start <= (end else start)
 
+// The time that a notice is about. Its warning counts back from the start, and it's over at the
+// end.
+pub data Span { start: Moment, end: Moment }
+
 pub type Subject = change(Period) | emergency
 
 pub data Announcement { author: Text, published: Moment, message: Message, subject: Subject }
@@ -31,6 +35,11 @@ pub fn Announcement.lapses(self) -> Moment {
     :change(period) => period.end else (period.start + open_change_lifetime)
     :emergency => @published + emergency_lifetime
   }
+}
+
+pub fn Announcement.span(self) -> Span? {
+  :change(period) = @subject else return none
+  Span { start: period.start, end: @lapses() }
 }
 
 pub fn Announcement.has_expired(self, now: Moment) -> Bool {

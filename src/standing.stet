@@ -1,5 +1,5 @@
 // How an announcement stands for one of its recipients, which is what its author is told.
-import ./announcement { Announcement, Period, Receipt }
+import ./announcement { Announcement, Receipt, Span }
 
 pub table Standing | is_concern: Bool {
   waiting          | false  // There's still time for the whole warning.
@@ -12,44 +12,50 @@ pub table Standing | is_concern: Bool {
 
 pub fn Standing.keyword(self) -> Text { @name.upper_ascii() }
 
-// `warning` is what the person asks for at present.
+// `span` is the time that it's about for this person, and an emergency has none. `warning` is what
+// they ask for at present.
 pub fn assess(
   announcement: Announcement,
+  span: Span?,
   receipt: Receipt?,
   warning: Duration,
   now: Moment,
 ) -> Standing {
-  spec is_current = announcement.published <= now < announcement.lapses()
-
   // All is reported to be well only if the person had their warning, or can still have it.
-  claim if announcement.subject is :change(Period { start, .. }) {
+  claim if span is some(Span { start, end }) {
     match receipt {
       some(got) => result.is_concern == (start - got.sent < got.warning)
-      none => result.is_concern == (start - now < warning or announcement.lapses() <= now)
+      none => result.is_concern == (start - now < warning or end <= now)
     }
   }
 
   // A change that comes too late is reported as short from the moment it's published.
-  claim if announcement.subject is :change(Period { start, .. })
+  claim if span is some(Span { start, end })
       and receipt is none
-      and is_current {
+      and now < end
+      and announcement.published <= now {
     (result is :short) == (start - announcement.published < warning)
   }
 
   // Nobody is said to have been told unless they confirmed it.
   claim (result is :told | :told_short) == (receipt is not none)
-  claim if announcement.subject is :emergency { result.is_concern == (receipt is none) }
-  claim (result is :missed) == (receipt is none and announcement.lapses() <= now)
-
-  if receipt is none and announcement.lapses() <= now { return :missed }
-  :change(period) = announcement.subject
-    else return if receipt is none { :unconfirmed } else { :told }
-  if receipt is some(got) {
-    return if period.start - got.sent < got.warning { :told_short } else { :told }
+  claim if span is some(Span { end, .. }) {
+    (result is :missed) == (receipt is none and end <= now)
   }
 
-  if period.start - now >= warning { return :waiting }
-  if period.start - announcement.published < warning { :short } else { :unconfirmed }
+  claim if announcement.subject is :emergency and span is none {
+    result.is_concern == (receipt is none)
+      and (result is :missed) == (receipt is none and announcement.lapses() <= now)
+  }
+
+  if receipt is none and (span?.end else announcement.lapses()) <= now { return :missed }
+  start = span?.start else return if receipt is none { :unconfirmed } else { :told }
+  if receipt is some(got) {
+    return if start - got.sent < got.warning { :told_short } else { :told }
+  }
+
+  if start - now >= warning { return :waiting }
+  if start - announcement.published < warning { :short } else { :unconfirmed }
 }
 
 // Whether to tell the author, unasked, given what they last heard.
@@ -65,13 +71,13 @@ pub fn Standing.is_news(self, last_heard: Standing) -> Bool {
 
 // Whether the person had less warning of a change than they asked for, or is now bound to.
 pub spec fn is_short_notice(
-  announcement: Announcement,
+  span: Span?,
   receipt: Receipt?,
   warning: Duration,
   now: Moment,
 ) -> Bool {
-  announcement.subject is :change(period) and match receipt {
-    some(got) => period.start - got.sent < got.warning
-    none => period.start - now < warning
+  span is some(Span { start, .. }) and match receipt {
+    some(got) => start - got.sent < got.warning
+    none => start - now < warning
   }
 }

@@ -1,7 +1,7 @@
 // The saved data, and the rules that every change to it has to follow.
 import server/saved_state
 import server/store
-import ./announcement { Announcement, Id, Receipt }
+import ./announcement { Announcement, Id, Receipt, Span }
 import ./plan { Plan }
 import ./refusal { Refusal }
 import ./standing { Standing }
@@ -20,7 +20,7 @@ pub data Delivery {
 // All that decides what a person is sent.
 pub data Inbox { plan: Plan, owed: List<Id> }
 
-pub data Report { name: Text, delivery: Delivery, standing: Standing }
+pub data Report { name: Text, delivery: Delivery, span: Span?, standing: Standing }
 
 data AnnouncementIndexes { author: store.Index<Text> }
 data DeliveryIndexes { owed_to: store.Index<Text>, confirmed_by: store.Index<Text> }
@@ -135,7 +135,8 @@ pub fn State.set_plan(edit self, name: Str, plan: Plan, now: Moment) {
 }
 
 fn moves_standing(owed: Announcement, from: Plan, to: Plan, now: Moment) -> Bool {
-  standing.assess(owed, none, from.warning, now) != standing.assess(owed, none, to.warning, now)
+  standing.assess(owed, owed.span(), none, from.warning, now)
+    != standing.assess(owed, owed.span(), none, to.warning, now)
 }
 
 pub fn State.remove_plan(edit self, name: Str) {
@@ -307,8 +308,10 @@ pub fn State.reports(self, id: Id, now: Moment) -> List<Report> {
 
   claim every report in result {
     @delivery(id, report.name) == report.delivery
+      and report.span == @announcement(id).span()
       and report.standing == standing.assess(
         @announcement(id),
+        report.span,
         report.delivery.receipt,
         @plan_of(report.name).warning,
         now,
@@ -316,10 +319,12 @@ pub fn State.reports(self, id: Id, now: Moment) -> List<Report> {
   }
 
   announcement = @announcement(id)
+  span = announcement.span()
   @deliveries.all().under(id).to_list().map((((_, name), delivery)) => Report {
     name,
     delivery,
-    standing: standing.assess(announcement, delivery.receipt, @warning_of(name), now),
+    span,
+    standing: standing.assess(announcement, span, delivery.receipt, @warning_of(name), now),
   })
 }
 

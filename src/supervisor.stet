@@ -185,8 +185,9 @@ fn Session.news(self, state: State, id: Id, now: Moment) -> List<Report> {
   claim every name: Text {
     if state.delivery(id, name) is some(Delivery { receipt, acknowledged, has_moved_on }) {
       warning = state.plan_of(name).warning
-      current = standing.assess(state.announcement(id), receipt, warning, now)
-      if standing.is_short_notice(state.announcement(id), receipt, warning, now) {
+      span = state.announcement(id).span()
+      current = standing.assess(state.announcement(id), span, receipt, warning, now)
+      if standing.is_short_notice(span, receipt, warning, now) {
         current.is_concern
           and (@heard.get((id, name))?.standing == current
             or (not @heard.has((id, name)) and current == acknowledged and not has_moved_on)

@@ -102,16 +102,16 @@ fn report(
   plan: Plan,
   clock: WallClock,
 ) -> Text {
-  detail = match (report.standing, announcement.subject, report.delivery.receipt) {
-    (:waiting, :change(period), _) => {
-      choice = Outlook(plan, clock.now).choose(period.start)
+  detail = match (report.standing, report.span, report.delivery.receipt) {
+    (:waiting, some(span), _) => {
+      choice = Outlook(plan, clock.now).choose(span.start)
       "should get it at {clock.show_minute(choice.at)}"
     }
-    (:short, :change(period), _) =>
-      "gets short notice {compare(plan.warning, period.start - announcement.published)}"
+    (:short, some(span), _) =>
+      "gets short notice {compare(plan.warning, span.start - announcement.published)}"
     (:told, _, some(got)) => "got it at {clock.show_minute(got.sent)}"
-    (:told_short, :change(period), some(got)) =>
-      "got it at {clock.show_minute(got.sent)} {compare(got.warning, period.start - got.sent)}"
+    (:told_short, some(span), some(got)) =>
+      "got it at {clock.show_minute(got.sent)} {compare(got.warning, span.start - got.sent)}"
     (:unconfirmed, _, _) => "should have it by now, and has not confirmed it"
     (:missed, _, _) => "never confirmed it, and it is now over"
     (:waiting | :short | :told | :told_short, _, _) =>
