@@ -21,25 +21,37 @@ pub data Period { start: Moment, end: Moment? } where start <= (end else start)
 // end.
 pub data Span { start: Moment, end: Moment }
 
-pub type Subject = change(Period) | emergency
+pub type Subject = change(Period) | emergency | withdrawal
 
-pub data Announcement { author: Text, published: Moment, message: Message, subject: Subject }
+pub data Announcement {
+  author: Text,
+  published: Moment,
+  message: Message,
+  subject: Subject,
+  original: Id? = none,  // the first version of the change that it replaces or withdraws
+}
 
 // Once an announcement has lapsed, sending it would only mislead.
 pub fn Announcement.lapses(self) -> Moment {
   claim if @subject is :change(Period { end: some(end), .. }) { result == end }
   claim if @subject is :change(Period { start, end: none }) { result == start + 7 * 24h }
   claim if @subject is :emergency { result == @published + 12h }
+  claim if @subject is :withdrawal { result == @published }
 
   match @subject {
     :change(period) => period.end else (period.start + open_change_lifetime)
     :emergency => @published + emergency_lifetime
+    :withdrawal => @published  // It only matters for as long as the versions that it cancels do.
   }
 }
 
 pub fn Announcement.span(self) -> Span? {
   :change(period) = @subject else return none
   Span { start: period.start, end: @lapses() }
+}
+
+pub fn Announcement.says_the_same(self, other: Announcement) -> Bool {
+  @subject == other.subject and @author == other.author and @message == other.message
 }
 
 pub fn Announcement.has_expired(self, now: Moment) -> Bool {

@@ -22,13 +22,14 @@ import ./wording
 import ./workplace { Workplace }
 
 // Only an employee's own connection sets a plan or confirms a notice, and only a supervisor's
-// publishes.
+// publishes or cancels.
 claim never uses State.set_plan except [employee.serve]
 claim never uses State.confirm except [employee.serve]
 claim never uses State.remove_plan except [tidying.run]
 claim never uses State.publish_change except [supervisor.serve]
+claim never uses State.cancel except [supervisor.serve]
 claim never uses Emergencies.raise except [supervisor.serve]
-claim never uses State.add except [State.publish_change, emergencies.keep_saving]
+claim never uses State.add except [State.publish_change, State.cancel, emergencies.keep_saving]
 claim never uses employee.serve except [talk.handle_connection]
 claim never uses supervisor.serve except [talk.handle_connection]
 

@@ -17,6 +17,7 @@ pub table Refusal  | explanation: Str {
   no_such_person   | "One of those names is not an employee's."
   not_a_recipient  | "One of those names is not a recipient's."
   no_such_notice   | "You have no open notice with that number."
+  withdrawn        | "That change has already been withdrawn or replaced."
   unsaved          | "That could not be saved. Try again later."
   unsure           | "That may or may not have been saved. Check before you send it again."
 }

@@ -6,7 +6,7 @@ import ./plan { Plan }
 import ./refusal { Refusal }
 import ./standing { Standing }
 
-// Emergencies have no quota.
+// Emergencies and withdrawals have no quota.
 const max_changes_per_supervisor = 1000
 
 // One announcement on its way to one person. Writing to a socket doesn't show that anyone got it,
@@ -17,16 +17,22 @@ pub data Delivery {
   has_moved_on: Bool = false,  // whether a new warning has changed its standing since that report
 }
 
+// A version that has been withdrawn or replaced.
+data Cancellation { sent_to: Set<Text>? = none }  // If that isn't known, it's taken as everyone.
+
 // All that decides what a person is sent.
 pub data Inbox { plan: Plan, owed: List<Id> }
 
 pub data Report { name: Text, delivery: Delivery, span: Span?, standing: Standing }
 
-data AnnouncementIndexes { author: store.Index<Text> }
+data AnnouncementIndexes { author: store.Index<Text>, original: store.Index<Id> }
 data DeliveryIndexes { owed_to: store.Index<Text>, confirmed_by: store.Index<Text> }
 
 AnnouncementIndexes is store.Indexes<Id, Announcement> {
-  fn add_keys(edit self, _id: Id, announcement: Announcement) { @author.add(announcement.author) }
+  fn add_keys(edit self, id: Id, announcement: Announcement) {
+    @author.add(announcement.author)
+    @original.add(announcement.original else id)
+  }
 }
 
 DeliveryIndexes is store.Indexes<(Id, Text), Delivery> {
@@ -39,6 +45,7 @@ pub type State {
   plans: store.Table<Text, Plan> = store.Table(),
   announcements: store.Table<Id, Announcement, store.InMemory, AnnouncementIndexes> = store.Table(),
   deliveries: store.Table<(Id, Text), Delivery, store.InMemory, DeliveryIndexes> = store.Table(),
+  cancellations: store.Table<Id, Cancellation> = store.Table(),
   pub readonly last_id: Id = 0,
 }
 
@@ -172,8 +179,10 @@ pub fn State.publish_change(edit self, new_id: Id, change: Announcement, recipie
   // The change is on record as it was given, with a delivery for each recipient.
   claim if succeeds {
     @announcements.row(result) is some(saved)
-      and Announcement { ..saved, published: change.published } == change
+      and Announcement { ..saved, published: change.published, original: change.original } == change
   }
+
+  claim if succeeds and result != new_id { not @is_cancelled(result) }
 
   claim if succeeds {
     every name in recipients { @delivery(result, name) is not none }
@@ -194,21 +203,23 @@ pub fn State.publish_change(edit self, new_id: Id, change: Announcement, recipie
   }
 
   if change.lapses() <= change.published { fail Refusal.past }
-  var changes = 0
   for id in @published_by(change.author) {
-    repeated = Announcement { ..@announcement(id), published: change.published }
-    if repeated == change
+    if @announcement(id).says_the_same(change)
+        and not @is_cancelled(id)
         and @recipients(id) == recipients
         and not @has_change_after(id, recipients) {
       return id
     }
-
-    if repeated.subject is :change(_) { changes += 1 }
   }
 
-  if changes >= max_changes_per_supervisor { fail Refusal.too_many_changes }
+  @check_quota(change.author)
   @add(new_id, change, recipients)
   new_id
+}
+
+fn State.check_quota(self, author: Str) {
+  changes = @published_by(author).count(id => @announcement(id).subject is :change(_))
+  if changes >= max_changes_per_supervisor { fail Refusal.too_many_changes }
 }
 
 fn State.has_change_after(self, id: Id, names: [Text]) -> Bool {
@@ -236,8 +247,16 @@ pub fn State.add(edit self, id: Id, announcement: Announcement, recipients: [Tex
   for name in recipients { @deliveries.insert((id, name), Delivery {}) }
 }
 
+// A change's versions come oldest first, so that none outlasts the one that cancelled it.
 pub fn State.expired(self, now: Moment) -> List<Id> {
-  @announcements.all().keys().filter(id => @announcement(id).has_expired(now))
+  @announcements.all()
+    .keys()
+    .filter(id => not @is_cancelled(id) and @has_expired(id, now))
+    .flat_map(id => @versions(id))
+}
+
+pub fn State.has_expired(self, id: Id, now: Moment) -> Bool {
+  @versions(id).all(version => @announcement(version).has_expired(now))
 }
 
 pub fn State.forget(edit self, id: Id) {
@@ -247,6 +266,43 @@ pub fn State.forget(edit self, id: Id) {
   prove every name: Text { @delivery(id, name) is none }
   prove @recipients(id).is_empty()
   @announcements.remove(id)
+  @cancellations.remove(id)
+}
+
+// ## Versions
+
+// Returns a change, its replacements and any withdrawal, oldest first. `id` may be any of them.
+fn State.versions(self, id: Id) -> List<Id> {
+  @announcements.all_with_key(it => it.original, @announcement(id).original else id).keys()
+}
+
+pub fn State.latest(self, id: Id) -> Id { @versions(id).last() else panic("it's a version itself") }
+
+pub fn State.is_cancelled(self, id: Id) -> Bool { @cancellations.has(id) }
+
+// Cancels a change, and publishes its withdrawal or replacement to the same people. A repeat
+// returns the earlier id, unless that has been cancelled too.
+pub fn State.cancel(edit self, id: Id, new_id: Id, successor: Announcement) -> Id {
+  @check_author(id, successor.author)
+  change = @announcement(id)
+
+  // Versions go by their numbers. A higher number than this request's wasn't in use when it began.
+  if change.subject is not :change(_) or new_id <= id { fail Refusal.no_such_notice }
+  if @is_cancelled(id) {
+    [next] = @versions(id).filter(version => version > id) else fail Refusal.withdrawn
+    if not @announcement(next).says_the_same(successor) { fail Refusal.withdrawn }
+    return next
+  }
+
+  if change.lapses() <= successor.published { fail Refusal.past }
+  if successor.subject is :change(_) {
+    if successor.lapses() <= successor.published { fail Refusal.past }
+    @check_quota(successor.author)
+  }
+
+  @add(new_id, Announcement { ..successor, original: change.original else id }, @recipients(id))
+  @cancellations.insert(id, Cancellation {})
+  new_id
 }
 
 // ## Deliveries

@@ -53,3 +53,60 @@ test "a supervisor's quota of changes is their own, and leaves out emergencies" 
   expect state.publish_change(1001, change("sam", "One more."), ["ann"]) fails :too_many_changes
   expect state.publish_change(1002, change("sue", "One more."), ["ann"]) == 1002
 }
+
+// ## Versions
+
+fn withdrawal(message: Str) -> Announcement {
+  Announcement { ..change("sam", message), subject: :withdrawal }
+}
+
+fn moved_to(start: Str, end: Str) -> Announcement {
+  period = Period { start: at(start), end: at(end) }
+  Announcement { ..change("sam", "Moved"), subject: :change(period) }
+}
+
+fn with_meeting() -> State {
+  var state = State {}
+  state.add(1, change("sam", "Meeting"), ["ann", "bo"])
+  state
+}
+
+test "replacements count toward the quota, and withdrawals work without it" {
+  var state = with_meeting()
+  expect state.cancel(1, 2, withdrawal("It is off.")) == 2
+  for id in 3..=1000 { state.add(id, change("sam", "{id}"), ["ann"]) }
+
+  expect state.cancel(3, 1001, change("sam", "The last.")) == 1001
+  expect state.cancel(3, 1002, change("sam", "The last.")) == 1001
+  expect state.cancel(4, 1003, change("sam", "One more.")) fails :too_many_changes
+  expect state.cancel(4, 1004, withdrawal("It is off.")) == 1004
+  expect state.publish_change(1005, change("sam", "One more."), ["ann"]) fails :too_many_changes
+}
+
+test "a request is only a repeat of a version that stands" {
+  var state = with_meeting()
+  moved = moved_to("12:00", "13:00")
+  expect state.cancel(1, 2, moved) == 2
+  expect state.cancel(1, 3, Announcement { ..moved, published: at("14:00") }) == 2
+  expect state.publish_change(4, moved, ["ann", "bo"]) == 2
+
+  expect state.cancel(2, 5, moved) == 5
+  expect state.cancel(1, 6, moved) fails :withdrawn
+  expect state.cancel(5, 7, withdrawal("It is off.")) == 7
+  expect state.publish_change(8, moved, ["ann", "bo"]) == 8
+}
+
+test "a request can't cancel a change that was numbered after it" {
+  var state = State {}
+  state.add(2, change("sam", "Meeting"), ["ann"])
+  expect state.cancel(2, 1, withdrawal("It is off.")) fails :no_such_notice
+}
+
+test "all versions are kept until 30 days after all are over" {
+  var state = with_meeting()
+  expect state.cancel(1, 2, moved_to("15:00", "16:00")) == 2
+  expect state.cancel(2, 3, moved_to("12:00", "13:00")) == 3
+  expect state.cancel(3, 4, withdrawal("It is off.")) == 4
+  expect state.expired(at("15:59") + 30 * 24h).is_empty()
+  expect state.expired(at("16:00") + 30 * 24h) == [1, 2, 3, 4]
+}

@@ -18,7 +18,7 @@ fn tidy(workplace: Workplace) {
   for id in database.state().expired(Clock.now()) {
     database.change(rules.no_caller(), (state, tx) => {
       // The clock may have been set back since the list was made.
-      if state.announcement(id).has_expired(tx.now) { state.forget(id) }
+      if state.has_expired(id, tx.now) { state.forget(id) }
     })
   }
 
