@@ -21,6 +21,13 @@ pub data Period { start: Moment, end: Moment? } where start <= (end else start)
 // end.
 pub data Span { start: Moment, end: Moment }
 
+pub fn Span.covering(spans: [Span]) -> Span? {
+  Span {
+    start: try spans.map(span => span.start).min(),
+    end: try spans.map(span => span.end).max(),
+  }
+}
+
 pub type Subject = change(Period) | emergency | withdrawal
 
 pub data Announcement {
@@ -60,5 +67,6 @@ pub fn Announcement.has_expired(self, now: Moment) -> Bool {
   @lapses() + time_on_record <= now
 }
 
-// When the copy that a person confirmed was sent, and the warning that they were then asking for.
-pub data Receipt { sent: Moment, warning: Duration }
+// When the copy that a person confirmed was sent, the warning that they were then asking for, and
+// the time that it was about.
+pub data Receipt { sent: Moment, warning: Duration, span: Span? = none }

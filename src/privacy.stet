@@ -1,6 +1,6 @@
 // Proves that a supervisor's reports give away no more of a plan than NOTES.md allows. Nothing
 // calls this code.
-import ./announcement { Announcement, Id }
+import ./announcement { Id, Span }
 import ./plan { Plan }
 import ./state { is_in_name_order, Report, State }
 import ./timing { Outlook }
@@ -10,11 +10,11 @@ import ./wording
 // All that a supervisor may learn from the plan of someone who hasn't confirmed a change.
 type Disclosure = nothing_at_all | due_at(Moment) | got_less_than(Duration)
 
-fn disclosure(plan: Plan, announcement: Announcement, now: Moment) -> Disclosure {
-  :change(period) = announcement.subject else return :nothing_at_all
-  if announcement.lapses() <= now { return :nothing_at_all }
-  if period.start - now < plan.warning { return :got_less_than(plan.warning) }
-  :due_at(Outlook(plan, now).choose(period.start).at.round_down(1m))
+fn disclosure(plan: Plan, span: Span?, now: Moment) -> Disclosure {
+  Span { start, end } = span else return :nothing_at_all
+  if end <= now { return :nothing_at_all }
+  if start - now < plan.warning { return :got_less_than(plan.warning) }
+  :due_at(Outlook(plan, now).choose(start).at.round_down(1m))
 }
 
 // Giving someone any other plan changes no report and no line of one, as long as the two plans
@@ -30,9 +30,9 @@ pub fn plan_changes_no_report(
 
   if not state.has_announcement(id) { return true }
   announcement = state.announcement(id)
+  span = state.span(id, announcement, name)
   if state.owed_to(name).has(id)
-      and disclosure(state.plan_of(name), announcement, clock.now)
-        != disclosure(other, announcement, clock.now) {
+      and disclosure(state.plan_of(name), span, clock.now) != disclosure(other, span, clock.now) {
     return true
   }
 

@@ -112,7 +112,7 @@ fn parse_selection(text: Str) -> Selection {
   if text.is_empty() { return :in_replies }
   (keyword, names) = first_word(text)
   kind = Standing.all.first_where(each => each.keyword() == keyword) else fail Refusal.usage
-  if names.is_empty() or names.has(' ') { fail Refusal.usage }
+  if kind is :spared or names.is_empty() or names.has(' ') { fail Refusal.usage }
   :named(kind, parse_names(names))
 }
 

@@ -8,12 +8,13 @@ pub table Standing | is_concern: Bool {
   told_short       | true   // They confirmed it, but had less warning than they asked for.
   unconfirmed      | true   // It should have reached them by now.
   missed           | true   // It lapsed before they confirmed it.
+  spared           | false  // It withdraws a change that they were never sent.
 }
 
 pub fn Standing.keyword(self) -> Text { @name.upper_ascii() }
 
-// `span` is the time that it's about for this person, and an emergency has none. `warning` is what
-// they ask for at present.
+// `span` is the time that it's about for this person. An emergency has none, and nor does a
+// withdrawal that they needn't hear of. `warning` is what they ask for at present.
 pub fn assess(
   announcement: Announcement,
   span: Span?,
@@ -48,6 +49,10 @@ pub fn assess(
       and (result is :missed) == (receipt is none and announcement.lapses() <= now)
   }
 
+  claim (result is :spared)
+    == (announcement.subject is :withdrawal and span is none and receipt is none)
+
+  if announcement.subject is :withdrawal and span is none and receipt is none { return :spared }
   if receipt is none and (span?.end else announcement.lapses()) <= now { return :missed }
   start = span?.start else return if receipt is none { :unconfirmed } else { :told }
   if receipt is some(got) {
@@ -61,12 +66,12 @@ pub fn assess(
 // Whether to tell the author, unasked, given what they last heard.
 pub fn Standing.is_news(self, last_heard: Standing) -> Bool {
   // Bad news is told once, and so is its clearing up. Nothing else troubles the author.
-  claim if self == last_heard { not result }
-  claim if self != last_heard {
-    result == not (self is :waiting | :told and last_heard is :waiting | :told)
+  claim if self == last_heard or self is :spared { not result }
+  claim if self != last_heard and self is not :spared {
+    result == not (self is :waiting | :told and last_heard is :waiting | :told | :spared)
   }
 
-  self != last_heard and (@is_concern or last_heard.is_concern)
+  self != last_heard and self is not :spared and (@is_concern or last_heard.is_concern)
 }
 
 // Whether the person had less warning of a change than they asked for, or is now bound to.

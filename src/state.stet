@@ -20,6 +20,9 @@ pub data Delivery {
 // A version that has been withdrawn or replaced.
 data Cancellation { sent_to: Set<Text>? = none }  // If that isn't known, it's taken as everyone.
 
+// Who has been sent each change.
+pub type SentTo = Map<Id, Set<Text>>
+
 // All that decides what a person is sent.
 pub data Inbox { plan: Plan, owed: List<Id> }
 
@@ -27,6 +30,7 @@ pub data Report { name: Text, delivery: Delivery, span: Span?, standing: Standin
 
 data AnnouncementIndexes { author: store.Index<Text>, original: store.Index<Id> }
 data DeliveryIndexes { owed_to: store.Index<Text>, confirmed_by: store.Index<Text> }
+data CancellationIndexes { unsettled: store.Index<Id> }
 
 AnnouncementIndexes is store.Indexes<Id, Announcement> {
   fn add_keys(edit self, id: Id, announcement: Announcement) {
@@ -41,11 +45,17 @@ DeliveryIndexes is store.Indexes<(Id, Text), Delivery> {
   }
 }
 
+CancellationIndexes is store.Indexes<Id, Cancellation> {
+  fn add_keys(edit self, id: Id, cancellation: Cancellation) {
+    if cancellation.sent_to is none { @unsettled.add(id) }
+  }
+}
+
 pub type State {
   plans: store.Table<Text, Plan> = store.Table(),
   announcements: store.Table<Id, Announcement, store.InMemory, AnnouncementIndexes> = store.Table(),
   deliveries: store.Table<(Id, Text), Delivery, store.InMemory, DeliveryIndexes> = store.Table(),
-  cancellations: store.Table<Id, Cancellation> = store.Table(),
+  cancellations: store.Table<Id, Cancellation, store.InMemory, CancellationIndexes> = store.Table(),
   pub readonly last_id: Id = 0,
 }
 
@@ -107,12 +117,12 @@ pub fn State.names_with_plans(self) -> List<Text> { @plans.all().keys() }
 pub fn State.set_plan(edit self, name: Str, plan: Plan, now: Moment) {
   claim @plan_of(name) == plan and @plans.differs_only_at(old @plans, name)
 
-  // It marks each delivery whose standing it changes, and touches no other.
+  // It marks each delivery whose report it changes, and touches no other.
   claim every id: Id, recipient: Text {
     if (old self).delivery(id, recipient) is some(delivery)
         and recipient == name
         and delivery.receipt is none
-        and moves_standing(@announcement(id), (old self).plan_of(name), plan, now) {
+        and (old self).moves_standing(id, name, (old self).plan_of(name), plan, now) {
       @delivery(id, recipient) == Delivery { ..delivery, has_moved_on: true }
     } else {
       @delivery(id, recipient) == (old self).delivery(id, recipient)
@@ -120,30 +130,28 @@ pub fn State.set_plan(edit self, name: Str, plan: Plan, now: Moment) {
   }
 
   earlier = @plan_of(name)
-  owed = @owed_to(name)
-  for at, id in owed {
+  moved = @owed_to(name).filter(id => @moves_standing(id, name, earlier, plan, now))
+  for at, id in moved {
     invariant every key: (Id, Text) {
-      if key.1 == name
-          and owed[..at].has(key.0)
-          and moves_standing(@announcement(key.0), earlier, plan, now)
-          and (old @deliveries).row(key) is some(delivery) {
+      if key.1 == name and moved[..at].has(key.0) and (old @deliveries).row(key) is some(delivery) {
         @deliveries.row(key) == Delivery { ..delivery, has_moved_on: true }
       } else {
         @deliveries.row(key) == (old @deliveries).row(key)
       }
     }
 
-    if moves_standing(@announcement(id), earlier, plan, now) {
-      _ = @deliveries.update((id, name), delivery => { delivery.has_moved_on = true })
-    }
+    _ = @deliveries.update((id, name), delivery => { delivery.has_moved_on = true })
   }
 
   @plans.put(name, plan)
 }
 
-fn moves_standing(owed: Announcement, from: Plan, to: Plan, now: Moment) -> Bool {
-  standing.assess(owed, owed.span(), none, from.warning, now)
-    != standing.assess(owed, owed.span(), none, to.warning, now)
+fn State.moves_standing(self, id: Id, name: Str, from: Plan, to: Plan, now: Moment) -> Bool {
+  if @is_cancelled(id) { return false }
+  owed = @announcement(id)
+  span = @span(id, owed, name)
+  standing.assess(owed, span, none, from.warning, now)
+    != standing.assess(owed, span, none, to.warning, now)
 }
 
 pub fn State.remove_plan(edit self, name: Str) {
@@ -305,9 +313,40 @@ pub fn State.cancel(edit self, id: Id, new_id: Id, successor: Announcement) -> I
   new_id
 }
 
+// Returns the cancelled versions that don't yet say who was sent them.
+pub fn State.unsettled(self) -> List<Id> { @cancellations.all_by(it => it.unsettled).keys() }
+
+pub fn State.settle(edit self, sent: SentTo) {
+  for id, names in sent {
+    _ = @cancellations.update(id, row => { row.sent_to = row.sent_to else names })
+  }
+}
+
+// Returns the cancelled versions of a change that a person expects, oldest first.
+fn State.expected(self, id: Id, name: Str) -> List<Id> {
+  versions = @versions(id)
+  confirmed = versions.last_where(version => @receipt(version, name) is not none)
+  versions.filter(version => version >= (confirmed else version) and @was_sent(version, name))
+}
+
+// Whether a version is cancelled, and the person was sent it or may have been.
+fn State.was_sent(self, id: Id, name: Str) -> Bool {
+  @cancellations.read(id, row => row.sent_to?.has(name) else true) else false
+}
+
+// Returns the time that an announcement is about for one person. That takes in the versions that it
+// cancels for them, since losing something that they've prepared for is a change too.
+pub fn State.span(self, id: Id, announcement: Announcement, name: Str) -> Span? {
+  if announcement.original is none { return announcement.span() }
+  if @receipt(id, name) is some(got) { return got.span }
+  Span.covering((@expected(id, name) + [id]).filter_map(version => @announcement(version).span()))
+}
+
 // ## Deliveries
 
 pub spec fn State.delivery(self, id: Id, name: Text) -> Delivery? { @deliveries.row((id, name)) }
+
+fn State.receipt(self, id: Id, name: Str) -> Receipt? { @deliveries.get((id, name))?.receipt }
 
 pub fn State.recipients(self, id: Id) -> List<Text> {
   claim every name: Text { result.has(name) == (@delivery(id, name) is not none) }
@@ -364,7 +403,7 @@ pub fn State.reports(self, id: Id, now: Moment) -> List<Report> {
 
   claim every report in result {
     @delivery(id, report.name) == report.delivery
-      and report.span == @announcement(id).span()
+      and report.span == @span(id, @announcement(id), report.name)
       and report.standing == standing.assess(
         @announcement(id),
         report.span,
@@ -375,12 +414,10 @@ pub fn State.reports(self, id: Id, now: Moment) -> List<Report> {
   }
 
   announcement = @announcement(id)
-  span = announcement.span()
-  @deliveries.all().under(id).to_list().map((((_, name), delivery)) => Report {
-    name,
-    delivery,
-    span,
-    standing: standing.assess(announcement, span, delivery.receipt, @warning_of(name), now),
+  @deliveries.all().under(id).to_list().map((((_, name), delivery)) => {
+    span = @span(id, announcement, name)
+    current = standing.assess(announcement, span, delivery.receipt, @warning_of(name), now)
+    Report { name, delivery, span, standing: current }
   })
 }
 

@@ -110,3 +110,25 @@ test "all versions are kept until 30 days after all are over" {
   expect state.expired(at("15:59") + 30 * 24h).is_empty()
   expect state.expired(at("16:00") + 30 * 24h) == [1, 2, 3, 4]
 }
+
+test "a person's warning counts from the earliest version that they expect" {
+  var state = with_meeting()
+  expect state.cancel(1, 2, moved_to("12:00", "13:00")) == 2
+  expect state.cancel(2, 3, withdrawal("It is off.")) == 3
+  expect state.expected(3, "bo") == [1, 2]  // It's in doubt until it's settled.
+
+  state.settle(Map.of(state.unsettled(), id => (id, Set<Text>.of(["ann"]))))
+  both = Span { start: at("10:00"), end: at("13:00") }
+  expect state.reports(3, at("11:00")).map(report => (report.span, report.standing))
+    == [(some(both), :unconfirmed), (none, :spared)]
+
+  receipt = Receipt { sent: at("11:00"), warning: 0s, span: both }
+  state.confirm(2, "ann", receipt)
+  expect state.expected(3, "ann") == [2]
+  expect state.reports(3, at("11:00"))[0].standing is :waiting
+
+  // Once she confirms, it goes by the copy that she was sent.
+  state.confirm(3, "ann", receipt)
+  expect state.expected(3, "ann").is_empty()
+  expect state.reports(3, at("11:00"))[0].standing is :told_short
+}

@@ -185,7 +185,7 @@ fn Session.news(self, state: State, id: Id, now: Moment) -> List<Report> {
   claim every name: Text {
     if state.delivery(id, name) is some(Delivery { receipt, acknowledged, has_moved_on }) {
       warning = state.plan_of(name).warning
-      span = state.announcement(id).span()
+      span = state.span(id, state.announcement(id), name)
       current = standing.assess(state.announcement(id), span, receipt, warning, now)
       if standing.is_short_notice(span, receipt, warning, now) {
         current.is_concern

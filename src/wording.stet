@@ -114,6 +114,7 @@ fn report(
       "got it at {clock.show_minute(got.sent)} {compare(got.warning, span.start - got.sent)}"
     (:unconfirmed, _, _) => "should have it by now, and has not confirmed it"
     (:missed, _, _) => "never confirmed it, and it is now over"
+    (:spared, _, _) => "was never sent it"
     (:waiting | :short | :told | :told_short, _, _) =>
       panic("the standing doesn't fit its delivery")
   }
