@@ -4,14 +4,14 @@ import queue
 import tasks
 import server/listener { Connection, EndReason }
 import server/rules
-import ./announcement { Announcement, Id, Receipt }
+import ./announcement { Announcement, Id, Receipt, Span }
 import ./emergencies { Emergencies, Emergency }
 import ./plan { Plan, Title }
 import ./presence { Presence }
 import ./protocol
 import ./pulse
 import ./refusal { Refusal }
-import ./state { database, Inbox, State }
+import ./state { database, Inbox, Notice, State }
 import ./talk
 import ./timing { Outlook }
 import ./wall_clock { WallClock }
@@ -179,8 +179,10 @@ fn Session.deliver(
   clock: WallClock,
   scope: Scope,
 ) -> Moment? {
-  unsent = @unsent(inbox.owed, clock.now)
-  for (id, announcement) in unsent {
+  state = database.state()
+  unsent =
+    inbox.owed.filter(id => not @sent.has(id)).filter_map(id => state.notice(id, @name, clock.now))
+  for Notice { id, announcement, .. } in unsent {
     if announcement.subject is :emergency {
       @send_emergency(edit connection, id, announcement, clock)
     }
@@ -188,16 +190,18 @@ fn Session.deliver(
 
   outlook = Outlook(inbox.plan, clock.now)
   var waiting = List<Moment>()
-  for (id, announcement) in unsent {
+  for notice in unsent {
     // A slow reader may take a long time over the rest, so start again with the emergency.
     if @has_new_emergency() { return clock.now }
-    :change(period) = announcement.subject else continue
-    choice = outlook.choose(period.start)
+    span = notice.span else continue
+    choice = outlook.choose(span.start)
     if choice.at > clock.now {
       waiting.push(choice.at)
-    } else if scope.covers(outlook, period.start) {
-      notice = wording.notice(id, announcement, period, inbox.plan, choice, clock)
-      @send(edit connection, id, notice, inbox.plan.warning)
+    } else if scope.covers(outlook, span.start) {
+      // It may have been cancelled while a slow reader took the last one.
+      if database.state().is_cancelled(notice.id) { continue }
+      text = wording.notice(notice, span.start, state, inbox.plan, choice, clock)
+      @send(edit connection, notice.id, text, inbox.plan.warning, span)
 
       // By now the break may be over, or another notice may be urgent.
       if scope is :all_due and is_time_to_look(clock.now) { return clock.now }
@@ -205,16 +209,6 @@ fn Session.deliver(
   }
 
   waiting.min()
-}
-
-// Returns the announcements that this connection has yet to send, unless they have lapsed.
-fn Session.unsent(self, owed: [Id], now: Moment) -> List<(Id, Announcement)> {
-  state = database.state()
-  owed.filter_map(id => {
-    if @sent.has(id) { return none }
-    announcement = state.announcement(id)
-    if now < announcement.lapses() { (id, announcement) } else { none }
-  })
 }
 
 fn Session.send_emergency(
@@ -225,14 +219,21 @@ fn Session.send_emergency(
   clock: WallClock,
 ) {
   if not @sent.has(id) and clock.now < emergency.lapses() {
-    @send(edit connection, id, wording.emergency(id, emergency, clock), warning: 0s)
+    @send(edit connection, id, wording.emergency(id, emergency, clock), warning: 0s, span: none)
   }
 }
 
-fn Session.send(edit self, edit connection: Connection, id: Id, text: Str, warning: Duration) {
+fn Session.send(
+  edit self,
+  edit connection: Connection,
+  id: Id,
+  text: Str,
+  warning: Duration,
+  span: Span?,
+) {
   connection.send(text)
   connection.flush()
-  @sent[id] = Receipt { sent: Clock.now(), warning }
+  @sent[id] = Receipt { sent: Clock.now(), warning, span }
 }
 
 // ## Carrying out requests
@@ -288,9 +289,10 @@ fn Session.send_reminders(edit self, edit connection: Connection, workplace: Wor
       @send_urgent(edit connection, workplace)
     }
 
+    if database.state().is_cancelled(id) { continue }
     announcement = state.announcement(id)
-    if announcement.subject is :change(period) and clock.now < announcement.lapses() {
-      connection.send(wording.reminder(id, announcement, period, plan, clock))
+    if announcement.subject is :change(_) and clock.now < announcement.lapses() {
+      connection.send(wording.reminder(id, announcement, plan, clock))
     }
   }
 }

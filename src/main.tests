@@ -541,7 +541,9 @@ test "a report that came unasked is confirmed by its kind and its name" {
       expect send("sam", "GOT 1 SHORT {names}").starts_with("ERR no_such_person ")
     }
 
-    for rest in ["OFFLINE bo", "UNSAVED bo", "short bo", "SHORT", "bo", "SHORT bo ann"] {
+    for rest in [
+      "OFFLINE bo", "UNSAVED bo", "SPARED bo", "short bo", "SHORT", "bo", "SHORT bo ann",
+    ] {
       expect send("sam", "GOT 1 {rest}").starts_with("ERR usage ")
     }
 
@@ -1013,6 +1015,85 @@ test "whatever is typed, all that can be sent goes at once, and forges no line" 
   })
 }
 
+// ## Withdrawing and replacing
+
+const workday =
+  "PLAN 30m | task 09:00..10:30 Post | break 10:30..10:45 Tea | task 10:45..13:00 Scan"
+
+// Runs a scenario in which Ann has confirmed change 1, and Bo is still waiting for it.
+fn with_meeting(scenario: fn()) {
+  with_server(() => {
+    start_work("bo", workday)
+    start_work("ann", "PLAN 30m")
+    expect sign_in("sam") == "" and publish("ann,bo 12:00..12:30 Meeting") == "OK 1"
+    expect listen("ann").starts_with("NOTICE 1 ") and send("ann", "GOT 1") == "OK"
+    expect send("ann", workday).starts_with("REMINDER 1 ")
+    scenario()
+  })
+}
+
+// Leaves just the versions that an employee is told of, as in "NOTICE 2, CANCELS 1".
+fn outline(text: Str) -> Text {
+  text.lines()
+    .filter(line => line.cut(' ').0 is "NOTICE" | "CANCELS" | "REMINDER" | "WITHDRAWN")
+    .map(line => line.words().list().first_items(2).join(" "))
+    .join(", ")
+}
+
+test "someone who was sent a change just before a crash hears that it's replaced" {
+  with_meeting(() => {
+    skip_to("10:30")
+    expect outline(send("bo", "DONE")) == "NOTICE 1"
+    kill()
+    start([])
+    skip_to("10:35")
+    expect reconnect("sam") == "" and send("sam", "REPLACE 1 10:40..10:50 Sooner").ends_with("OK 2")
+
+    (back, heard, report) =
+      each(("11:00", "NOTICE 2, CANCELS 1", "SHORT 2 bo"), ("12:31", "", "MISSED 2 bo"))
+    skip_to(back)
+    expect reconnect("bo") == "" and outline(listen("bo")) == heard
+    _ = listen("sam")
+    expect headlines(send("sam", "STATUS 2"))[1] == report
+    expect send("sam", "WITHDRAW 2 It is off.").starts_with("ERR past ")
+  })
+}
+
+test "a cancellation that's refused leaves the change as it was" {
+  with_meeting(() => {
+    expect sign_in("sue") == "" and send("sam", "EMERGENCY_TO ann Call home.").ends_with("OK 2")
+    for (name, id) in [("sue", 1), ("sam", 2), ("sam", 99)] {
+      expect send(name, "WITHDRAW {id} It is off.").starts_with("ERR no_such_notice ")
+      expect send(name, "REPLACE {id} 14:00 Later").starts_with("ERR no_such_notice ")
+    }
+
+    expect send("bo", "WITHDRAW 1 It is off.").starts_with("ERR unknown ")
+    expect send("sam", "WITHDRAW It is off.").starts_with("ERR usage ")
+    expect send("sam", "WITHDRAW 1").starts_with("ERR text ")
+    expect send("sam", "REPLACE 1 14:00 Later\rEND 2").starts_with("ERR text ")
+    expect send("sam", "REPLACE 1 Later").starts_with("ERR time ")
+    expect send("sam", "REPLACE 1 08:00..08:30 Earlier").starts_with("ERR past ")
+    set_disk_fault(:full)
+    expect send("sam", "REPLACE 1 14:00 Later").starts_with("ERR unsaved ")
+    set_disk_fault(:ok)
+    wait(10s)
+
+    skip_to("10:30")
+    expect outline(send("bo", "DONE")) == "NOTICE 1"
+    skip_to("12:31")
+    expect listen("sam").starts_with("MISSED 1 bo ")
+    expect send("sam", "WITHDRAW 1 It is off.").starts_with("ERR past ")
+  })
+}
+
+test "a change that's cancelled in a slow reader's backlog isn't sent" {
+  with_backlog(() => {
+    expect send("sam", "WITHDRAW 12 It is off.").ends_with("OK 13")
+    heard = listen("bo")
+    expect heard.contains("NOTICE 11 ") and not heard.contains("NOTICE 12 ")
+  })
+}
+
 // ## Old data
 
 test "an announcement is forgotten a month after it's over, and a leaver's plan within the hour" {
@@ -1031,6 +1112,24 @@ test "an announcement is forgotten a month after it's over, and a leaver's plan 
     expect publish("bo 2027-06-02T09:00 We move back.") == "OK 3"
     expect stored_rows("plans").size == 1
     expect reconnect("bo") == "" and send("bo", "SHOW").starts_with("WARNING 30 minutes")
+  })
+}
+
+test "a change's versions are forgotten together, a month after the last is over" {
+  with_meeting(() => {
+    expect send("sam", "REPLACE 1 2027-03-10T12:00..12:30 Next week").ends_with("OK 2")
+    expect send("sam", "WITHDRAW 2 It is off.").ends_with("OK 3")
+    for name in ["ann", "bo"] { close(name) }
+    for is_kept in [true, false] {
+      move_clock(31 * 24h)
+      wait(61m)
+      _ = reconnect("sam")
+      for id in 1..=3 {
+        expect send("sam", "STATUS {id}").ends_with("OK {id}") == is_kept
+      }
+    }
+
+    expect stored_rows("cancellations").is_empty()
   })
 }
 

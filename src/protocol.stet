@@ -1,6 +1,6 @@
 // Parses a line into a request. README.md lists the commands.
 import time
-import ./announcement { Id, max_message_size, Message, Period }
+import ./announcement { Id, max_message_size, Message, Period, Subject }
 import ./plan { Entry, Kind, Plan, Title, Warning }
 import ./refusal { Refusal }
 import ./standing { Standing }
@@ -16,6 +16,7 @@ pub type EmployeeRequest = set_plan(Plan) | done | overrun(until: Moment) | show
 pub type SupervisorRequest =
   | change(Audience, Period, Message)
   | emergency(Audience, Message, is_altered: Bool)
+  | cancel(Id, Subject, Message)  // with a withdrawal, or with a change that replaces it
   | status(Id)
   | got(Id, Selection)
 
@@ -49,8 +50,16 @@ pub fn parse_supervisor_request(
     ("CHANGE", rest) => {
       (audience, details) = first_word(rest)
       (period, message) = first_word(details)
-      (start, end) = clock.parse_period(period)
-      :change(parse_audience(audience), Period { start, end }, parse_message(message))
+      :change(parse_audience(audience), parse_period(period, clock), parse_message(message))
+    }
+    ("WITHDRAW", rest) => {
+      (id, message) = first_word(rest)
+      :cancel(parse_id(id), :withdrawal, parse_message(message))
+    }
+    ("REPLACE", rest) => {
+      (id, details) = first_word(rest)
+      (period, message) = first_word(details)
+      :cancel(parse_id(id), :change(parse_period(period, clock)), parse_message(message))
     }
     ("STATUS", id) => :status(parse_id(id))
     ("GOT", rest) => {
@@ -102,6 +111,11 @@ fn cut_to_fit(text: Str) -> Text {
 }
 
 fn parse_id(text: Str) -> Id { text.to_int() else fail Refusal.usage }
+
+fn parse_period(text: Str, clock: WallClock) -> Period {
+  (start, end) = clock.parse_period(text)
+  Period { start, end }
+}
 
 fn parse_audience(text: Str) -> Audience {
   if text == "*" { :everyone } else { :only(parse_names(text)) }

@@ -33,6 +33,8 @@ const samples: List<Text> = [
   "OVERRUN 2027-03-01T10:40:30Z",
   "CHANGE ann,bo 2027-03-02T10:50..11:15 The team meets in room 2.",
   "EMERGENCY_TO ann Leave now.",
+  "WITHDRAW 12 It is off.",
+  "REPLACE 12 10:50..11:15 The team meets earlier.",
   "STATUS 12",
   "GOT 12 TOLD_SHORT ann,bo",
 ]
@@ -43,7 +45,11 @@ fn texts_in(line: [u8]) -> List<Text>? {
   clock = WallClock { zone: utc, now: at("09:00") }
   request = parse_employee_request(line, clock) catch _ {
     other = parse_supervisor_request(line, clock, name => name == "ann") catch _ { return none }
-    return if other is :change(_, _, message) | :emergency(_, message, _) { [message] } else { [] }
+    return if other is :change(_, _, message) | :cancel(_, _, message) | :emergency(_, message, _) {
+      [message]
+    } else {
+      []
+    }
   }
 
   if request is :set_plan(plan) { plan.entries.map(entry => "{entry.title}") } else { [] }

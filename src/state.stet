@@ -26,6 +26,9 @@ pub type SentTo = Map<Id, Set<Text>>
 // All that decides what a person is sent.
 pub data Inbox { plan: Plan, owed: List<Id> }
 
+// An announcement as it is for one person, with the earlier versions that they expect.
+pub data Notice { id: Id, announcement: Announcement, span: Span?, cancels: List<Id> }
+
 pub data Report { name: Text, delivery: Delivery, span: Span?, standing: Standing }
 
 data AnnouncementIndexes { author: store.Index<Text>, original: store.Index<Id> }
@@ -365,6 +368,17 @@ pub fn State.owed_to(self, name: Str) -> List<Id> {
   }
 
   @deliveries.all_with_key(it => it.owed_to, name).keys().map(key => key.0)
+}
+
+// For an announcement that's owed to someone, returns what they should be sent, if anything.
+pub fn State.notice(self, id: Id, name: Str, now: Moment) -> Notice? {
+  if @is_cancelled(id) { return none }
+  announcement = @announcement(id)
+  cancels = if announcement.original is none { List<Id>() } else { @expected(id, name) }
+  if announcement.subject is :withdrawal and cancels.is_empty() { return none }
+  span = @span(id, announcement, name)
+  if (span?.end else announcement.lapses()) <= now { return none }
+  Notice { id, announcement, span, cancels }
 }
 
 pub fn State.confirmed_by(self, name: Str) -> List<Id> {

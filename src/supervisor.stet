@@ -6,7 +6,7 @@ import tasks
 import server/listener { Connection, EndReason }
 import server/rules
 import server/saved_state
-import ./announcement { Announcement, Id, Message, Period }
+import ./announcement { Announcement, Id, Message, Period, Subject }
 import ./emergencies { Emergencies, Emergency }
 import ./numbering { Numbering }
 import ./presence { Presence }
@@ -36,6 +36,7 @@ type Session {
 // What's left to do for a request, once it has been read.
 type Job =
   | publish(Period, Message, recipients: List<Text>)
+  | cancel(Id, Subject, Message)
   | report_emergency(Id, altered: Message?, strangers: Text?)
   | report(Id)
   | acknowledge(Id, Selection)
@@ -124,6 +125,7 @@ fn begin(request: SupervisorRequest, author: Str, workplace: Workplace) -> Job {
       joined = if strangers.is_empty() { none } else { strangers.join(",") }
       :report_emergency(id, if is_altered { message } else { none }, joined)
     }
+    :cancel(id, subject, message) => :cancel(id, subject, message)
     :status(id) => :report(id)
     :got(id, selection) => :acknowledge(id, selection)
   }
@@ -165,10 +167,13 @@ fn send(socket: net.Conn, text: Str) {
 }
 
 fn Session.send_news(edit self, socket: net.Conn, workplace: Workplace) {
-  state = database.state()
-  clock = workplace.clock()
+  var state = database.state()
   @heard.retain((key, _) => state.has_announcement(key.0))
   for id in state.published_by(@name) {
+    // It may have been cancelled while a slow reader took the last reports.
+    state = database.state()
+    if not state.has_announcement(id) or state.is_cancelled(id) { continue }
+    clock = workplace.clock()
     news = @news(state, id, clock.now)
     if not news.is_empty() {
       send(socket, @tell(id, news, state, clock, is_in_reply: false))
@@ -229,6 +234,10 @@ fn Session.respond(edit self, job: Job, workplace: Workplace) -> Text {
       id = @publish_change(period, message, recipients)
       @status(id, workplace.clock())
     }
+    :cancel(id, subject, message) => {
+      successor = @cancel(id, subject, message)
+      @status(successor, workplace.clock())
+    }
     :report_emergency(id, altered, strangers) => {
       _ = emergencies.wait_until_saved(id)
       wording.slips(id, altered, strangers) + @status(id, workplace.clock())
@@ -282,6 +291,16 @@ fn Session.publish_change(self, period: Period, message: Message, recipients: [T
   id
 }
 
+fn Session.cancel(self, id: Id, subject: Subject, message: Message) -> Id {
+  new_id = Numbering.next_id()
+  successor = database.change(rules.no_caller(), (state, tx) => {
+    state.cancel(id, new_id, Announcement { author: @name, published: tx.now, message, subject })
+  })
+
+  pulse.key.wake_all()
+  successor
+}
+
 fn Session.status(edit self, id: Id, clock: WallClock) -> Text {
   if Emergencies.find_unsaved(id) is some(emergency) and emergency.announcement.author == @name {
     return "{wording.unsaved(id)}{list_offline(id, emergency.recipients)}OK {id}\n"
@@ -289,8 +308,11 @@ fn Session.status(edit self, id: Id, clock: WallClock) -> Text {
 
   state = database.state()
   state.check_author(id, @name)
+  if state.is_cancelled(id) { return "{wording.withdrawn(id, state.latest(id))}OK {id}\n" }
   reports = state.reports(id, clock.now)
-  owed = reports.filter(report => report.delivery.receipt is none).map(report => report.name)
+  owed = reports
+    .filter(report => report.delivery.receipt is none and report.standing is not :spared)
+    .map(report => report.name)
   "{@tell(id, reports, state, clock, is_in_reply: true)}{list_offline(id, owed)}OK {id}\n"
 }
 

@@ -4,11 +4,13 @@ import ./announcement { Announcement, Id, Message, Period }
 import ./impact { Impact }
 import ./plan { Entry, Plan }
 import ./refusal { Refusal }
-import ./state { Report, State }
+import ./state { Notice, Report, State }
 import ./timing { Choice, Outlook }
 import ./wall_clock { WallClock }
 
 pub fn refusal(reason: Refusal) -> Text { "ERR {reason.code()} {reason.explanation}\n" }
+
+pub fn withdrawn(id: Id, latest: Id) -> Text { "WITHDRAWN {id} by notice {latest}\n" }
 
 // ## For employees
 
@@ -19,34 +21,46 @@ pub fn timetable(plan: Plan, clock: WallClock) -> Text {
 }
 
 pub fn emergency(id: Id, announcement: Announcement, clock: WallClock) -> Text {
-  "EMERGENCY {id} {heading(announcement, clock)}END {id}\n"
+  "EMERGENCY {id} {heading(announcement, clock)}WHAT {announcement.message}\nEND {id}\n"
 }
 
-// `period` is when the change is in effect.
+// `effect` is the time that the person's warning counts back from.
 pub fn notice(
-  id: Id,
-  change: Announcement,
-  period: Period,
+  to_send: Notice,
+  effect: Moment,
+  state: State,
   plan: Plan,
   choice: Choice,
   clock: WallClock,
 ) -> Text {
-  why = why_now(choice, period.start, plan.warning)
-  "NOTICE {id} {heading(change, clock)}{explain(period, plan, clock)}WHY {why}\nEND {id}\n"
+  Notice { id, announcement, cancels, .. } = to_send
+  "NOTICE {id} {heading(announcement, clock)}"
+    + cancels.map(version => cancelled(version, state.announcement(version), clock)).join("")
+    + explain(announcement, plan, clock)
+    + "WHY {why_now(choice, effect, plan.warning)}\nEND {id}\n"
+}
+
+fn cancelled(id: Id, version: Announcement, clock: WallClock) -> Text {
+  :change(period) = version.subject else panic("only a change can be cancelled")
+  "CANCELS {id} ({describe_period(period, clock)}) {version.message}\n"
 }
 
 // A notice that the person has already had, set against their plan as it is now.
-pub fn reminder(
-  id: Id,
-  change: Announcement,
-  period: Period,
-  plan: Plan,
-  clock: WallClock,
-) -> Text {
-  "REMINDER {id} {heading(change, clock)}{explain(period, plan, clock)}END {id}\n"
+pub fn reminder(id: Id, change: Announcement, plan: Plan, clock: WallClock) -> Text {
+  "REMINDER {id} {heading(change, clock)}{explain(change, plan, clock)}END {id}\n"
 }
 
-fn explain(period: Period, plan: Plan, clock: WallClock) -> Text {
+fn explain(announcement: Announcement, plan: Plan, clock: WallClock) -> Text {
+  details = if announcement.subject is :change(period) {
+    describe_impact(period, plan, clock)
+  } else {
+    list("SAME", plan.remaining(clock.now), clock) else "SAME You have nothing planned.\n"
+  }
+
+  "WHAT {announcement.message}\n{details}"
+}
+
+fn describe_impact(period: Period, plan: Plan, clock: WallClock) -> Text {
   impact = Impact(plan, period, clock.now)
   "WHEN {describe_period(period, clock)}\n"
     + (list("CHANGES", impact.changed, clock)
@@ -62,7 +76,6 @@ fn list(keyword: Str, entries: [Entry], clock: WallClock) -> Text? {
 
 fn heading(announcement: Announcement, clock: WallClock) -> Text {
   "from {announcement.author}, published at {clock.show_minute(announcement.published)}\n"
-    + "WHAT {announcement.message}\n"
 }
 
 fn why_now(choice: Choice, effect: Moment, warning: Duration) -> Str {
