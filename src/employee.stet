@@ -11,6 +11,7 @@ import ./presence { Presence }
 import ./protocol
 import ./pulse
 import ./refusal { Refusal }
+import ./sendings { Sendings }
 import ./state { database, Inbox, Notice, State }
 import ./talk
 import ./timing { Outlook }
@@ -179,7 +180,7 @@ fn Session.deliver(
   clock: WallClock,
   scope: Scope,
 ) -> Moment? {
-  state = database.state()
+  state = sendings.settled_state()
   unsent =
     inbox.owed.filter(id => not @sent.has(id)).filter_map(id => state.notice(id, @name, clock.now))
   for Notice { id, announcement, .. } in unsent {
@@ -200,6 +201,9 @@ fn Session.deliver(
     } else if scope.covers(outlook, span.start) {
       // It may have been cancelled while a slow reader took the last one.
       if database.state().is_cancelled(notice.id) { continue }
+
+      // This comes before any wait, so that a cancellation can't overlook it.
+      Sendings.note(notice.id, @name)
       text = wording.notice(notice, span.start, state, inbox.plan, choice, clock)
       @send(edit connection, notice.id, text, inbox.plan.warning, span)
 

@@ -14,6 +14,7 @@ import ./numbering { Counter, Numbering }
 import ./presence { Connections, Presence }
 import ./privacy
 import ./pulse
+import ./sendings { Sendings }
 import ./state { database, State }
 import ./supervisor
 import ./talk
@@ -51,7 +52,12 @@ fn run_listener(address: net.Address, workplace: Workplace) {
     connection => talk.handle_connection(edit connection, workplace),
     talk.send_goodbye,
     background: () => {
-      _ = tasks.all(pulse.run, emergencies.keep_saving, () => tidying.run(workplace))
+      _ = tasks.all(
+        pulse.run,
+        emergencies.keep_saving,
+        sendings.keep_settling,
+        () => tidying.run(workplace),
+      )
     },
   )
   if not has_listened { tasks.quit(1) }
@@ -63,7 +69,11 @@ fn main() {
   workplace = Workplace.from_settings()
   with saved_state.Store = database.open() {
     counter = Counter { last_id: database.state().last_id }
-    with Numbering = counter, Emergencies = Unsaved(), Presence = Connections() {
+    ledger = sendings.load()
+    with Numbering = counter,
+        Emergencies = Unsaved(),
+        Presence = Connections(),
+        Sendings = take ledger {
       database.upkeep().run(() => run_listener(options.listen, workplace))
     }
   }

@@ -1040,6 +1040,155 @@ fn outline(text: Str) -> Text {
     .join(", ")
 }
 
+test "a withdrawal comes at a break, to just those who were sent the change" {
+  with_meeting(() => {
+    skip_to("09:10")
+    spared = "SPARED 2 bo was never sent it\nOK 2"
+    expect send("sam", "WITHDRAW 1 It is off.") == "WAITING 2 ann should get it at 10:30\n{spared}"
+    expect send("sam", "STATUS 1") == "WITHDRAWN 1 by notice 2\nOK 1"
+
+    skip_to("10:30")
+    expect send("bo", "DONE") == "OK Post" and listen("bo") == ""
+    expect send("ann", "DONE") == """
+      OK Post
+      NOTICE 2 from sam, published at 09:10
+      CANCELS 1 (12:00 to 12:30) Meeting
+      WHAT It is off.
+      SAME 10:30 to 10:45 Tea (break)
+      SAME 10:45 to 13:00 Scan
+      WHY You are on a break.
+      END 2
+      """
+    expect send("ann", "GOT 2") == "OK"
+    expect send("sam", "STATUS 2") == "TOLD 2 ann got it at 10:30\n{spared}"
+    skip_to("12:31")
+    expect listen("sam") == "" and send("sam", "STATUS 2").ends_with(spared)
+  })
+}
+
+test "the warning of a later version counts back from the one that's expected" {
+  with_meeting(() => {
+    skip_to("09:05")
+    for name in ["ann", "bo"] { expect send(name, "OVERRUN 14:00") == "OK Post" }
+    expect send("sam", "REPLACE 1 16:00..16:30 Later")
+      == "WAITING 2 ann should get it at 11:29\nWAITING 2 bo should get it at 14:00\nOK 2"
+    skip_to("11:29:54")
+    expect outline(listen("ann")) == "NOTICE 2, CANCELS 1" and listen("bo") == ""
+  })
+}
+
+test "a late withdrawal is short notice, and the cancelled version's reports stop" {
+  with_meeting(() => {
+    skip_to("09:05")
+    close("bo")
+    skip_to("11:30")
+    expect listen("sam").starts_with("UNCONFIRMED 1 bo ")
+    skip_to("11:44:59.500")
+    short = "SHORT 2 ann gets short notice (asked for 30 minutes, given 15 minutes)"
+    expect send("sam", "WITHDRAW 1 It is off.") == "{short}\nSPARED 2 bo was never sent it\nOK 2"
+    expect listen("ann", 10ms).ends_with("so it could not wait.\nEND 2")
+    expect reconnect("sam") == short and listen("sam") == ""
+
+    expect send("ann", "GOT 2") == "OK"
+    expect listen("sam")
+      == "TOLD_SHORT 2 ann got it at 11:44 (asked for 30 minutes, given 15 minutes)"
+  })
+}
+
+test "one notice cancels all that a person expects, however often it was replaced" {
+  with_meeting(() => {
+    skip_to("09:10")
+    expect send("sam", "REPLACE 1 14:00..14:30 Second").ends_with("OK 2")
+    expect send("sam", "REPLACE 2 15:00..15:30 Third").ends_with("OK 3")
+    expect send("sam", "STATUS 1") == "WITHDRAWN 1 by notice 3\nOK 1"
+    skip_to("10:30")
+    expect outline(send("ann", "DONE")) == "NOTICE 3, CANCELS 1"
+    expect outline(send("bo", "DONE")) == "NOTICE 3"
+
+    confirms = each(false, true)
+    if confirms { expect send("ann", "GOT 3") == "OK" }
+    skip_to("10:35")
+    expect send("sam", "WITHDRAW 3 It is off.").ends_with("OK 4")
+    expect outline(listen("ann", 10ms))
+      == if confirms { "NOTICE 4, CANCELS 3" } else { "NOTICE 4, CANCELS 1, CANCELS 3" }
+    expect outline(listen("bo", 10ms)) == "NOTICE 4, CANCELS 3"
+
+    // Confirming a cancelled version doesn't stand in for its withdrawal.
+    expect send("bo", "GOT 3") == "OK" and send("bo", "GOT 1").starts_with("ERR no_such_notice ")
+    expect reconnect("bo") == "" and outline(listen("bo")) == "NOTICE 4, CANCELS 3"
+  })
+}
+
+test "a repeated withdrawal is one notice, and the change can then be published anew" {
+  with_meeting(() => {
+    for _ in 0..2 {
+      expect send("sam", "WITHDRAW 1 It is off.").ends_with("OK 2")
+    }
+
+    expect send("sam", "WITHDRAW 1 Sorry.").starts_with("ERR withdrawn ")
+    expect send("sam", "REPLACE 1 14:00 Later").starts_with("ERR withdrawn ")
+    expect send("sam", "WITHDRAW 2 Sorry.").starts_with("ERR no_such_notice ")
+    expect publish("ann,bo 12:00..12:30 Meeting") == "OK 7"
+    skip_to("10:30")
+    expect outline(send("ann", "DONE")) == "NOTICE 2, CANCELS 1, NOTICE 7"
+    expect outline(send("bo", "DONE")) == "NOTICE 7"
+  })
+}
+
+test "a crash doesn't bring back doubt about someone who was spared" {
+  with_meeting(() => {
+    expect send("sam", "WITHDRAW 1 It is off.").contains("SPARED 2 bo ")
+    power_loss()
+    start([])
+    expect reconnect("sam") == "" and send("sam", "STATUS 2").contains("SPARED 2 bo ")
+  })
+}
+
+test "a withdrawal that's stuck on a slow disk reaches just those who were sent the change meanwhile" {
+  with_meeting(() => {
+    is_there = each(true, false)
+    if not is_there { close("bo") }
+    skip_to("11:29:50")
+    set_disk_fault(:slow(20s))
+    expect send("sam", "WITHDRAW 1 It is off.") == ""
+    if is_there {
+      expect outline(listen("bo", 10s)) == "NOTICE 1" and time_now() < at("11:30")
+    }
+
+    // The withdrawal is saved, and the list of who was sent the change isn't yet.
+    expect outline(listen("ann", 1m)) == "NOTICE 2, CANCELS 1"
+    if not is_there { expect sign_in("bo") == "" }
+    expect outline(listen("bo")) == if is_there { "NOTICE 2, CANCELS 1" } else { "" }
+    wait(1s)
+    expect listen("sam").contains(if is_there { "UNCONFIRMED 2 bo " } else { "SPARED 2 bo " })
+    power_loss()
+    set_disk_fault(:ok)
+    start([])
+    if is_there {
+      expect reconnect("bo") == "" and outline(listen("bo")) == "NOTICE 2, CANCELS 1"
+    }
+  })
+}
+
+test "when two cancellations race with the change itself, one wins and tells whoever got it" {
+  with_meeting(() => {
+    expect send("phone", "HELLO {token("sam")}") == "OK supervisor sam"
+    skip_to("10:30")
+    requests = [
+      ("sam", "REPLACE 1 14:00 Later"),
+      ("phone", "WITHDRAW 1 It is off."),
+      ("bo", "DONE"),
+    ]
+    replies = simulate(only: [], () => tasks.map(requests, ((name, line)) => send(name, line)))
+    expect replies.count(reply => reply.starts_with("ERR withdrawn ")) == 1
+    expect send("ann", "DONE").count("CANCELS 1 ") == 1
+
+    (earlier, later) = (replies[2] + listen("bo")).cut_text("CANCELS 1 ")
+    expect earlier.contains("NOTICE 1 ") == (later is not none)
+    expect not (later else "").contains("NOTICE ")
+  })
+}
+
 test "someone who was sent a change just before a crash hears that it's replaced" {
   with_meeting(() => {
     skip_to("10:30")
@@ -1090,7 +1239,7 @@ test "a change that's cancelled in a slow reader's backlog isn't sent" {
   with_backlog(() => {
     expect send("sam", "WITHDRAW 12 It is off.").ends_with("OK 13")
     heard = listen("bo")
-    expect heard.contains("NOTICE 11 ") and not heard.contains("NOTICE 12 ")
+    expect heard.contains("NOTICE 11 ") and heard.ends_with("END 11")
   })
 }
 

@@ -319,6 +319,13 @@ pub fn State.cancel(edit self, id: Id, new_id: Id, successor: Announcement) -> I
 // Returns the cancelled versions that don't yet say who was sent them.
 pub fn State.unsettled(self) -> List<Id> { @cancellations.all_by(it => it.unsettled).keys() }
 
+// Returns those, and the changes that stand, which don't say so either.
+pub fn State.unlisted(self) -> List<Id> {
+  @unsettled() + @announcements.all().keys().filter(id => {
+    not @is_cancelled(id) and @announcement(id).subject is :change(_)
+  })
+}
+
 pub fn State.settle(edit self, sent: SentTo) {
   for id, names in sent {
     _ = @cancellations.update(id, row => { row.sent_to = row.sent_to else names })

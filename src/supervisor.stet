@@ -13,6 +13,7 @@ import ./presence { Presence }
 import ./protocol { Audience, Selection, SupervisorRequest }
 import ./pulse
 import ./refusal { Refusal }
+import ./sendings
 import ./standing { Standing }
 import ./state { database, Delivery, Report, State }
 import ./talk
@@ -171,7 +172,7 @@ fn Session.send_news(edit self, socket: net.Conn, workplace: Workplace) {
   @heard.retain((key, _) => state.has_announcement(key.0))
   for id in state.published_by(@name) {
     // It may have been cancelled while a slow reader took the last reports.
-    state = database.state()
+    state = sendings.settled_state()
     if not state.has_announcement(id) or state.is_cancelled(id) { continue }
     clock = workplace.clock()
     news = @news(state, id, clock.now)
@@ -245,7 +246,9 @@ fn Session.respond(edit self, job: Job, workplace: Workplace) -> Text {
     :report(id) => @status(id, workplace.clock())
     :refuse(reason) => fail reason
     :acknowledge(id, selection) => {
+      lists = sendings.unsettled()
       database.change(rules.no_caller(), (state, tx) => {
+        state.settle(lists)  // The reports that were sent went by these.
         @acknowledge(edit state, id, selection, tx.now)
       })
 
@@ -298,6 +301,7 @@ fn Session.cancel(self, id: Id, subject: Subject, message: Message) -> Id {
   })
 
   pulse.key.wake_all()
+  sendings.wait_until_settled(id)
   successor
 }
 
@@ -306,7 +310,7 @@ fn Session.status(edit self, id: Id, clock: WallClock) -> Text {
     return "{wording.unsaved(id)}{list_offline(id, emergency.recipients)}OK {id}\n"
   }
 
-  state = database.state()
+  state = sendings.settled_state()
   state.check_author(id, @name)
   if state.is_cancelled(id) { return "{wording.withdrawn(id, state.latest(id))}OK {id}\n" }
   reports = state.reports(id, clock.now)

@@ -1,6 +1,7 @@
 // Removes what the broker no longer needs to know.
 import tasks
 import server/rules
+import ./sendings { Sendings }
 import ./state { database, State }
 import ./workplace { Workplace }
 
@@ -20,6 +21,8 @@ fn tidy(workplace: Workplace) {
       // The clock may have been set back since the list was made.
       if state.has_expired(id, tx.now) { state.forget(id) }
     })
+
+    if not database.state().has_announcement(id) { Sendings.forget(id) }
   }
 
   for name in database.state().names_with_plans() {
