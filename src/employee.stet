@@ -285,18 +285,30 @@ fn Session.send_reminders(edit self, edit connection: Connection, workplace: Wor
   clock = workplace.clock()
   state = database.state()
   plan = state.plan_of(@name)
-  unconfirmed = state.owed_to(@name).filter(id => @sent.has(id))
+  unconfirmed = state.owed_to(@name).filter(id => @sent.has(id) or state.is_cancelled(id))
   var last_look = clock.now
+  var cancels = Map<Id, List<Id>>()  // by notice, so that many versions share the work
   for id in (state.confirmed_by(@name) + unconfirmed).sorted() {
     if @has_new_emergency() or is_time_to_look(last_look) {
       last_look = Clock.now()
       @send_urgent(edit connection, workplace)
     }
 
-    if database.state().is_cancelled(id) { continue }
+    // It may have been cancelled while a slow reader took the last one.
+    if database.state().is_cancelled(id) {
+      latest = database.state().latest(id)
+      expected = cancels.get_or_insert_by(latest, () => {
+        sendings.settled_state().notice(latest, @name, clock.now)?.cancels else []
+      })
+
+      if expected.has(id) { connection.send(wording.withdrawn(id, latest)) }
+      continue
+    }
+
     announcement = state.announcement(id)
     if announcement.subject is :change(_) and clock.now < announcement.lapses() {
       connection.send(wording.reminder(id, announcement, plan, clock))
+      connection.flush()  // Held back for the next reply, it could go out after a cancellation.
     }
   }
 }

@@ -1066,6 +1066,44 @@ test "a withdrawal comes at a break, to just those who were sent the change" {
   })
 }
 
+test "a plan shows a replaced change as withdrawn, until its replacement is confirmed" {
+  with_meeting(() => {
+    skip_to("09:10")
+    expect send("sam", "REPLACE 1 10:50..11:15 Earlier")
+      == "WAITING 2 ann should get it at 10:19\nWAITING 2 bo should get it at 10:19\nOK 2"
+    skip_to("09:15")
+    expect send("ann", "SHOW").starts_with("WITHDRAWN 1 by notice 2\nWARNING ")
+    expect send("ann", workday) == "WITHDRAWN 1 by notice 2\nOK"
+    expect send("bo", "SHOW").starts_with("WARNING ")
+
+    skip_to("10:19:55")
+    for (name, cancels) in [("ann", "CANCELS 1 (12:00 to 12:30) Meeting\n"), ("bo", "")] {
+      expect listen(name, 1100ms).starts_with(
+        "NOTICE 2 from sam, published at 09:10\n{cancels}WHAT Earlier\n"
+          + "WHEN 10:50 to 11:15\nCHANGES 10:50 to 11:15 Scan\n"
+      )
+    }
+
+    expect outline(send("ann", "SHOW")) == "WITHDRAWN 1, REMINDER 2"
+    expect send("ann", "GOT 2") == "OK" and outline(send("ann", "SHOW")) == "REMINDER 2"
+  })
+}
+
+test "a change that went to an earlier connection shows as withdrawn, until it's over" {
+  with_meeting(() => {
+    expect send("bo", "PLAN 30m").contains("NOTICE 1 ")
+    close("bo")
+    expect send("sam", "WITHDRAW 1 It is off.").ends_with("OFFLINE 2 bo is not connected\nOK 2")
+    expect sign_in("bo") == ""
+    heard = send("bo", "SHOW")
+    expect outline(heard) == "WITHDRAWN 1, NOTICE 2, CANCELS 1"
+    expect heard.contains("WHAT It is off.\nSAME You have nothing planned.\nWHY ")
+    expect outline(send("bo", "SHOW")) == "WITHDRAWN 1"
+    skip_to("12:30")
+    expect outline(send("bo", "SHOW")) == ""
+  })
+}
+
 test "the warning of a later version counts back from the one that's expected" {
   with_meeting(() => {
     skip_to("09:05")
@@ -1240,6 +1278,28 @@ test "a change that's cancelled in a slow reader's backlog isn't sent" {
     expect send("sam", "WITHDRAW 12 It is off.").ends_with("OK 13")
     heard = listen("bo")
     expect heard.contains("NOTICE 11 ") and heard.ends_with("END 11")
+  })
+}
+
+test "a change that's cancelled while a slow reader takes their reminders isn't among the rest" {
+  with_backlog(() => {
+    expect listen("bo").count("NOTICE ") == 12
+    _ = write_bytes("bo", "SHOW\n", 0s)
+    wait(1s)
+    expect send("sam", "WITHDRAW 12 It is off.").contains("OK 13")
+    heard = outline(listen("bo"))
+    expect heard.contains("NOTICE 13, CANCELS 12") and heard.ends_with("REMINDER 11, WITHDRAWN 12")
+  })
+}
+
+test "a reminder isn't held back behind a slow request until after it's cancelled" {
+  with_meeting(() => {
+    set_disk_fault(:slow(20s))
+    expect send("sam", "WITHDRAW 1 It is off.") == ""
+    expect outline(send("ann", "SHOW\nOVERRUN 10:35")) == "REMINDER 1"
+    expect listen("sam", 1m).ends_with("OK 2")
+    expect outline(listen("ann", 1m)) == ""
+    set_disk_fault(:ok)
   })
 }
 

@@ -287,7 +287,10 @@ fn State.versions(self, id: Id) -> List<Id> {
   @announcements.all_with_key(it => it.original, @announcement(id).original else id).keys()
 }
 
-pub fn State.latest(self, id: Id) -> Id { @versions(id).last() else panic("it's a version itself") }
+pub fn State.latest(self, id: Id) -> Id {
+  versions = @announcements.all_with_key(it => it.original, @announcement(id).original else id)
+  versions.reversed().limit(1).keys()[0]
+}
 
 pub fn State.is_cancelled(self, id: Id) -> Bool { @cancellations.has(id) }
 
