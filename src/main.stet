@@ -43,7 +43,7 @@ data Options is cli.Cli {
   listen: net.Address,  // where clients connect
 }
 
-fn run_listener(address: net.Address, workplace: Workplace) {
+fn run_listener(address: net.Address, workplace: Workplace, handover: Path) {
   has_listened = listener.serve(
     address.host,
     address.port,
@@ -60,6 +60,7 @@ fn run_listener(address: net.Address, workplace: Workplace) {
       )
     },
   )
+  sendings.hand_over(handover)
   if not has_listened { tasks.quit(1) }
 }
 
@@ -67,14 +68,15 @@ fn main() {
   system.private_file_modes()  // so that this machine's other users can't read the plans
   options = cli.read<Options>("notices")
   workplace = Workplace.from_settings()
+  handover = sendings.handover_file()
   with saved_state.Store = database.open() {
     counter = Counter { last_id: database.state().last_id }
-    ledger = sendings.load()
+    ledger = sendings.take_over(handover)
     with Numbering = counter,
         Emergencies = Unsaved(),
         Presence = Connections(),
         Sendings = take ledger {
-      database.upkeep().run(() => run_listener(options.listen, workplace))
+      database.upkeep().run(() => run_listener(options.listen, workplace, handover))
     }
   }
 }

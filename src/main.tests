@@ -1040,8 +1040,19 @@ fn outline(text: Str) -> Text {
     .join(", ")
 }
 
+fn start_again() {
+  start([])
+  for name in ["ann", "bo", "sam"] { _ = reconnect(name) }
+}
+
 test "a withdrawal comes at a break, to just those who were sent the change" {
   with_meeting(() => {
+    skip_to("09:05")
+    for _ in 0..each(0, 1, 2) {
+      send_sigterm()
+      start_again()
+    }
+
     skip_to("09:10")
     spared = "SPARED 2 bo was never sent it\nOK 2"
     expect send("sam", "WITHDRAW 1 It is off.") == "WAITING 2 ann should get it at 10:30\n{spared}"
@@ -1170,6 +1181,70 @@ test "a repeated withdrawal is one notice, and the change can then be published 
     skip_to("10:30")
     expect outline(send("ann", "DONE")) == "NOTICE 2, CANCELS 1, NOTICE 7"
     expect outline(send("bo", "DONE")) == "NOTICE 7"
+  })
+}
+
+test "whatever the disk does and however the broker stops, a change that was sent is cancelled" {
+  with_meeting(() => {
+    // A clean shutdown says that Bo wasn't sent it, and that mustn't outlast the next run.
+    send_sigterm()
+    (at_start, fault) = each(
+      (scenarios.DiskFault.full, scenarios.DiskFault.full),
+      (:ok, :full),
+      (:ok, :slow(20s)),
+      (:ok, :error),
+      (:ok, :ok),
+    )
+    set_disk_fault(at_start, optional: true)
+    start_again()
+    set_disk_fault(fault, optional: true)
+    skip_to("11:29:55")
+    expect outline(listen("bo")) == "NOTICE 1" and time_now() < at("11:30")
+    match each(1..=3) {
+      1 => kill()
+      2 => power_loss()
+      else => send_sigterm()
+    }
+
+    set_disk_fault(:ok)
+    start([])
+    _ = reconnect("sam")
+    expect send("sam", "WITHDRAW 1 It is off.").contains("OK 2")
+    expect outline(reconnect("bo") + listen("bo")) == "NOTICE 2, CANCELS 1"
+  })
+}
+
+test "a damaged handover leaves doubt, and a later shutdown doesn't clear that up" {
+  with_meeting(() => {
+    send_sigterm()
+    handover = scenarios.read_file("data/sent.json") else panic("no handover")
+    scenarios.write_file("data/sent.json", handover[..each(0, handover.size - 2)])
+    start([])
+    send_sigterm()
+    start_again()
+    expect send("sam", "WITHDRAW 1 It is off.").contains("WAITING 2 bo ")
+  })
+}
+
+test "whatever fails, a replacement that's sent until it's accepted cancels what was sent, once" {
+  with_meeting(() => {
+    skip_to("10:30")
+    request = "REPLACE 1 14:00..14:30 Later"
+    replies = simulate(() => {
+      answers = tasks.map([("bo", "DONE"), ("sam", request)], ((name, line)) => send(name, line))
+      start([])
+      answers
+    })
+
+    // A store that started on a full disk takes a few seconds to notice that there's room.
+    wait(15s)
+    _ = reconnect("sam")
+    expect headlines(send("sam", request)).any(line => line.starts_with("OK "))
+    for name in ["ann", "bo"] {
+      heard = reconnect(name) + send(name, "PLAN 30m")
+      expect heard.count("NOTICE ") == 1 and heard.contains("WHAT Later")
+      if name == "ann" or replies[0].contains("NOTICE 1 ") { expect heard.contains("CANCELS 1 ") }
+    }
   })
 }
 

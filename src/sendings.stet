@@ -3,6 +3,9 @@
 //
 // A change may still go out while its cancellation is being saved. So its list is only saved, or
 // "settled", after that, when it can no longer grow.
+import io
+import json { Json }
+import settings
 import tasks
 import server/rules
 import server/saved_state
@@ -23,11 +26,7 @@ fn Ledger.lists_for(self, ids: [Id]) -> SentTo { Map.of(ids, id => (id, @sent.ge
 
 fn Ledger.forget(edit self, id: Id) { @sent.swap_remove(id) }
 
-// An earlier run may have sent any change to any of its recipients.
-pub fn load() -> Ledger {
-  state = database.state()
-  Ledger { sent: Map.of(state.unlisted(), id => (id, Set.of(state.recipients(id)))) }
-}
+// ## Settling
 
 // Returns the lists that are ready to be settled.
 pub fn unsettled() -> SentTo { Sendings.lists_for(database.state().unsettled()) }
@@ -63,4 +62,44 @@ fn settle(lists: SentTo) {
   database.change(rules.no_caller(), (state, _) => state.settle(lists))
   for id, _ in lists { Sendings.forget(id) }
   settled.wake_all()
+}
+
+// ## Restarts
+
+// What a clean shutdown leaves for the next run, which has to remove it before it sends anything.
+// It's a file of its own, since on a full disk that can be removed, and a row of the store can't.
+data Handover { lists: List<(Id, List<Text>)> }
+
+Handover is Json { is_saved = true }
+
+pub fn handover_file() -> Path { "{settings.path("DATA") else "data"}/sent.json" }
+
+// Without a handover, an earlier run may have sent any change to any of its recipients.
+pub fn take_over(file: Path) -> Ledger {
+  claim if succeeds { io.remove(file, true) returned _ }
+
+  handover = json.decode_saved<Handover>(io.read(file)) catch e {
+    if e is not io.Error(io.Error { reason: :missing, .. }) {
+      Log.line("can't read who was sent each change: {e}")
+    }
+
+    Handover { lists: [] }
+  }
+
+  io.remove(file)
+  state = database.state()
+  known = Map.of_pairs(handover.lists)
+  Ledger {
+    sent: Map.of(state.unlisted(), id => (id, Set.of(known.get(id) else state.recipients(id)))),
+  }
+}
+
+// Every connection has to have ended.
+pub fn hand_over(file: Path) {
+  lists = Sendings.lists_for(database.state().unlisted()).map((id, names) => (id, names.keys()))
+
+  // A sync could stall the shutdown, and a file that's lost or torn only leaves doubt.
+  io.save(file, json.encode(Handover { lists }), durable: false) catch e {
+    Log.line("can't save who was sent each change: {e}")
+  }
 }
