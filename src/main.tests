@@ -1654,6 +1654,9 @@ type Step =
   | acknowledge(numbers_ago: Few)
   | acknowledge_named(numbers_ago: Few, verdicts: [Verdict; 3], Recipients)
   | sam_leaves
+  | withdraw(numbers_before_last_change: Few)
+  | replace(numbers_before_last_change: Few, Ahead, extra_length: Few?)
+  | restart
 
 // Something happens 20 seconds into each minute.
 type Steps = [Step; 30]
@@ -1678,6 +1681,14 @@ fn Sketch.slots(self, who: Who, minute: Int) -> List<Slot> {
   }
 
   slots
+}
+
+// Returns a period that isn't over, and how it's typed.
+fn draw_period(minute: Int, ahead: Ahead, extra_length: Few?) -> (Span, Text) {
+  first = minute + ahead
+  end = extra_length.map(extra => max(first, minute) + 1 + extra)
+  until = end.map(last => "..{after_nine(last)}") else ""
+  (Span { start: first, end }, "{after_nine(first)}{until}")
 }
 
 fn Trial.write(edit self, name: Str, text: Str, limit: Duration) {
@@ -1741,6 +1752,8 @@ fn Trial.take_step(edit self, step: Step) {
   minute = @model.minute()
   if step is :done(who) | :overrun(who, _) | :plan(who, _) | :show(who) { @connect(who) }
   if step is :change(_, _, _)
+      | :withdraw(_)
+      | :replace(_, _, _)
       | :emergency(_)
       | :status(_)
       | :acknowledge(_)
@@ -1750,11 +1763,20 @@ fn Trial.take_step(edit self, step: Step) {
 
   match step {
     :change(recipients, ahead, extra_length) => {
-      first = minute + ahead
-      end = extra_length.map(extra => max(first, minute) + 1 + extra)
-      id = @model.publish(recipients.list(), Span { start: first, end })
-      until = end.map(last => "..{after_nine(last)}") else ""
-      @ask("sam", "CHANGE {recipients.word()} {after_nine(first)}{until} No. {id}")
+      (span, typed) = draw_period(minute, ahead, extra_length)
+      id = @model.publish(recipients.list(), span)
+      @ask("sam", "CHANGE {recipients.word()} {typed} No. {id}")
+    }
+    :withdraw(numbers_before) => {
+      id = (@model.last_change() else 0) - numbers_before
+      new_id = @model.cancel(id, none)
+      @ask("sam", "WITHDRAW {id} No. {new_id}")
+    }
+    :replace(numbers_before, ahead, extra_length) => {
+      (span, typed) = draw_period(minute, ahead, extra_length)
+      id = (@model.last_change() else 0) - numbers_before
+      new_id = @model.cancel(id, span)
+      @ask("sam", "REPLACE {id} {typed} No. {new_id}")
     }
     :done(who) => {
       @model.finish(who)
@@ -1779,7 +1801,15 @@ fn Trial.take_step(edit self, step: Step) {
       @ask(who.name, "SHOW")
     }
     :got(who) if not @model.is_connected(who) => @connect(who)
-    :got(who) => for id in @model.confirm(who) { @ask(who.name, "GOT {id}") }
+    :got(who) => while @model.confirm(who) is some(id) {
+      @ask(who.name, "GOT {id}")
+
+      // That may change a later version's report, so Sam is given time to hear of it.
+      if @model.is_cancelled(id) {
+        wait(1100ms)
+        @model.deliver_news()
+      }
+    }
     :emergency(recipients) => {
       id = @model.publish(recipients.list(), none)
       @ask("sam", "EMERGENCY_TO {recipients.word()} No. {id}")
@@ -1806,9 +1836,14 @@ fn Trial.take_step(edit self, step: Step) {
     }
     :sam_leaves => @disconnect_sam()
     :leave(who) => @disconnect(who)
-    :power_cut => {
-      power_loss()
+    :power_cut | :restart => {
+      if step is :power_cut {
+        power_loss()
+        @model.crash()
+      }
+
       start([])
+      @model.restart()
       @disconnect_sam()
       @connect_sam()
       for who in Who.all {
@@ -1819,11 +1854,7 @@ fn Trial.take_step(edit self, step: Step) {
   }
 }
 
-test "everyone is sent just what the model says, and when" (
-  anns: Sketch,
-  bos: Sketch,
-  steps: Steps,
-) {
+fn run_trial(anns: Sketch, bos: Sketch, steps: [Step]) {
   with_server(() => {
     var trial = Trial {}
     trial.skip_to(4, 20)
@@ -1845,4 +1876,34 @@ test "everyone is sent just what the model says, and when" (
       }
     }
   })
+}
+
+test "everyone is sent just what the model says, and when" (
+  anns: Sketch,
+  bos: Sketch,
+  steps: Steps,
+) {
+  run_trial(anns, bos, steps)
+}
+
+// A version is published, something else happens, and then someone confirms or looks at their plan.
+data Edition { ahead: Ahead, extra_length: Few, step: Step, who: Who, confirms: Bool }
+
+test "a change that's replaced again and again, and then withdrawn, goes as the model says" (
+  anns: Sketch,
+  bos: Sketch,
+  editions: [Edition; 5],
+) {
+  var steps = List<Step>()
+  for index, Edition { ahead, extra_length, step, who, confirms } in editions {
+    steps.push(match index {
+      0 => :change(:both, ahead, extra_length)
+      4 => :withdraw(0)
+      else => :replace(0, ahead, extra_length)
+    })
+
+    steps += [step, if confirms { :got(who) } else { :show(who) }]
+  }
+
+  run_trial(anns, bos, steps)
 }

@@ -16,8 +16,8 @@ type Person {
   last_done: Int? = none,  // in seconds
 }
 
-// When a notice was sent, and the warning that its person was then asking for.
-data Sending { minute: Int, warning: Int }
+// When a notice was sent, the warning that its person was then asking for, and its earliest start.
+data Sending { minute: Int, warning: Int, start: Int? }
 
 pub type Verdict = waiting | told | short | told_short | unconfirmed | missed
 
@@ -26,8 +26,10 @@ type Letter {
   id: Int,
   to: Who,
   published: Int,
-  span: Span?,            // An emergency has none.
-  sent: Sending? = none,  // on the person's present connection
+  span: Span?,                  // An emergency has none, and nor does a withdrawal.
+  earlier: List<Int> = [],      // the numbers of the versions before it
+  may_have_gone: Bool = false,  // on any connection
+  sent: Sending? = none,        // on the person's present connection
   confirmed: Sending? = none,
   reported: Verdict? = none,   // on Sam's present connection
   was_in_reply: Bool = false,  // whether that report was part of a reply
@@ -86,6 +88,16 @@ pub fn Model.disconnect_sam(edit self) {
   for edit letter in @letters { letter.reported = none }
 }
 
+// A number that a refusal used up was never shown to anyone, and is free again.
+pub fn Model.restart(edit self) { @last_id = @letters.last()?.id else 0 }
+
+// After this, nobody can tell which of the changes that stand had gone out.
+pub fn Model.crash(edit self) {
+  for index in 0..@letters.size {
+    if not @is_cancelled(@letters[index].id) { @letters[index].may_have_gone = true }
+  }
+}
+
 // ## Plans
 
 // What's under way or still to come.
@@ -136,13 +148,18 @@ pub fn Model.show(edit self, who: Who) {
 }
 
 fn Model.remind(edit self, who: Who, before_ok: Str = "") {
-  reminders = @letters
-    .filter(letter => letter.to == who and not letter.is_over(@minute()))
-    .filter(letter => letter.was_sent())
-    .filter_map(
-      letter => letter.span.map(span => "REMINDER {@explain(letter, span)}END {letter.id}\n")
-    )
+  reminders = @letters.filter(letter => letter.to == who).filter_map(letter => @reminder(letter))
   @say(who.name, "{reminders.join("")}{before_ok}OK")
+}
+
+fn Model.reminder(self, letter: Letter) -> Text? {
+  if @is_cancelled(letter.id) {
+    if not @is_expected(letter) or @is_all_over(@latest(letter)) { return none }
+    return @withdrawn(letter)
+  }
+
+  if letter.span is none or letter.is_over(@minute()) or not letter.was_sent() { return none }
+  "REMINDER {letter.heading()}{@explain(letter)}END {letter.id}\n"
 }
 
 const no_task = "ERR no_task No task is under way."
@@ -161,18 +178,15 @@ pub fn Model.overrun(edit self, who: Who, until: Int) {
   @people[Int(who)].slots[index] = Slot { ..task, end: until }
 }
 
-// Confirms all that the person has been sent, and returns the numbers.
-pub fn Model.confirm(edit self, who: Who) -> List<Int> {
-  var ids = List<Int>()
-  for edit letter in @letters {
-    if letter.to == who and letter.sent is not none and letter.confirmed is none {
-      letter.confirmed = letter.sent
-      ids.push(letter.id)
-    }
-  }
+// Confirms the first of what the person has been sent and hasn't confirmed, and returns its number.
+pub fn Model.confirm(edit self, who: Who) -> Int? {
+  index = try @letters.find_where(letter => {
+    letter.to == who and letter.sent is not none and letter.confirmed is none
+  })
 
-  for _ in ids { @say(who.name, "OK") }
-  ids
+  @letters[index].confirmed = @letters[index].sent
+  @say(who.name, "OK")
+  @letters[index].id
 }
 
 // ## A supervisor's requests
@@ -193,12 +207,13 @@ const no_such_notice = "ERR no_such_notice You have no open notice with that num
 pub fn Model.status(edit self, id: Int) {
   letters = @letters.filter(letter => letter.id == id)
   if letters.is_empty() { return @say("sam", no_such_notice) }
+  if @is_cancelled(id) { return @say("sam", "{@withdrawn(letters[0])}OK {id}") }
   for index in 0..@letters.size {
     if @letters[index].id == id { @report(index, is_in_reply: true) }
   }
 
   for letter in letters {
-    if letter.confirmed is none and not @is_connected(letter.to) {
+    if letter.confirmed is none and not @is_connected(letter.to) and not @is_spared(letter) {
       @say("sam", "OFFLINE {id} {letter.to.name} is not connected")
     }
   }
@@ -235,7 +250,81 @@ fn Letter.acknowledge(edit self) {
   @has_differed = false
 }
 
+// ## Versions
+
+// Replaces a change, or with no span, withdraws it. Even a refusal uses up a number.
+pub fn Model.cancel(edit self, id: Int, span: Span?) -> Int {
+  @last_id += 1
+  letters = @letters.filter(letter => letter.id == id and letter.span is not none)
+  if letters.is_empty() {
+    @say("sam", no_such_notice)
+  } else if @is_cancelled(id) {
+    @say("sam", "ERR withdrawn That change has already been withdrawn or replaced.")
+  } else if letters[0].is_over(@minute()) {
+    @say("sam", "ERR past That time has already passed.")
+  } else {
+    for Letter { to, earlier, .. } in letters {
+      @letters.push(Letter {
+        id: @last_id,
+        to,
+        published: @minute(),
+        span,
+        earlier: earlier + [id],
+      })
+    }
+
+    @status(@last_id)
+  }
+
+  @last_id
+}
+
+pub fn Model.last_change(self) -> Int? {
+  @letters.last_where(letter => letter.span is not none)?.id
+}
+
+pub fn Model.is_cancelled(self, id: Int) -> Bool { @letters.any(letter => letter.earlier.has(id)) }
+
+fn Model.later_versions(self, letter: Letter) -> List<Letter> {
+  @letters.filter(other => other.to == letter.to and other.earlier.has(letter.id))
+}
+
+fn Model.latest(self, letter: Letter) -> Letter { @later_versions(letter).last() else letter }
+
+fn Model.withdrawn(self, letter: Letter) -> Text {
+  "WITHDRAWN {letter.id} by notice {@latest(letter).id}\n"
+}
+
+fn Model.is_expected(self, letter: Letter) -> Bool {
+  letter.may_have_gone and @later_versions(letter).all(later => later.confirmed is none)
+}
+
+fn Model.cancelled_by(self, letter: Letter) -> List<Letter> {
+  @letters.filter(
+    other => other.to == letter.to and letter.earlier.has(other.id) and @is_expected(other)
+  )
+}
+
+// The versions that a letter's notice speaks of.
+fn Model.versions_in(self, letter: Letter) -> List<Letter> {
+  (@cancelled_by(letter) + [letter]).filter(version => version.span is not none)
+}
+
+fn Model.earliest_start(self, letter: Letter) -> Int? {
+  @versions_in(letter).filter_map(version => version.span?.start).min()
+}
+
+fn Model.is_all_over(self, letter: Letter) -> Bool {
+  not letter.is_emergency() and @versions_in(letter).all(version => version.is_over(@minute()))
+}
+
+fn Model.is_spared(self, letter: Letter) -> Bool {
+  not letter.is_emergency() and letter.confirmed is none and @versions_in(letter).is_empty()
+}
+
 // ## Notices
+
+fn Letter.is_emergency(self) -> Bool { @span is none and @earlier.is_empty() }
 
 fn Span.has(self, minute: Int) -> Bool { @start <= minute < (@end else (minute + 1)) }
 
@@ -245,18 +334,24 @@ fn Letter.was_sent(self) -> Bool { @sent is not none or @confirmed is not none }
 
 fn Model.mark_sent(edit self, index: Int) {
   warning = @people[Int(@letters[index].to)].warning
-  @letters[index].sent = Sending { minute: @minute(), warning }
+  @letters[index].sent = Sending {
+    minute: @minute(),
+    warning,
+    start: @earliest_start(@letters[index]),
+  }
+
+  @letters[index].may_have_gone = true
 }
 
-fn Letter.heading(self) -> Text {
-  "{@id} from sam, published at {after_nine(@published)}\nWHAT No. {@id}\n"
+fn Letter.heading(self, cancels: Str = "") -> Text {
+  "{@id} from sam, published at {after_nine(@published)}\n{cancels}WHAT No. {@id}\n"
 }
 
 // Returns the letters that could be sent now, each with its position.
 fn Model.unsent(self) -> List<(Int, Letter)> {
   var unsent = List<(Int, Letter)>()
   for index, letter in @letters {
-    if letter.was_sent() or letter.is_over(@minute()) { continue }
+    if letter.was_sent() or @is_cancelled(letter.id) or @is_all_over(letter) { continue }
     if @is_connected(letter.to) { unsent.push((index, letter)) }
   }
 
@@ -265,7 +360,7 @@ fn Model.unsent(self) -> List<(Int, Letter)> {
 
 pub fn Model.deliver_emergencies(edit self) {
   for (index, letter) in @unsent() {
-    if letter.span is not none { continue }
+    if not letter.is_emergency() { continue }
     @say(letter.to.name, "EMERGENCY {letter.heading()}END {letter.id}")
     @mark_sent(index)
   }
@@ -273,17 +368,22 @@ pub fn Model.deliver_emergencies(edit self) {
 
 pub fn Model.deliver_notices(edit self) {
   for (index, letter) in @unsent() {
-    span = letter.span else continue
-    why = @reason_to_send(letter.to, span) else continue
-    @say(letter.to.name, "NOTICE {@explain(letter, span)}WHY {why}\nEND {letter.id}")
+    start = @earliest_start(letter) else continue
+    why = @reason_to_send(letter.to, start) else continue
+    cancels = @cancelled_by(letter).filter_map(version => {
+      "CANCELS {version.id} ({(try version.span).in_words()}) No. {version.id}\n"
+    })
+
+    heading = letter.heading(cancels.join(""))
+    @say(letter.to.name, "NOTICE {heading}{@explain(letter)}WHY {why}\nEND {letter.id}")
     @mark_sent(index)
   }
 }
 
 // Returns none if the notice should wait.
-fn Model.reason_to_send(self, who: Who, span: Span) -> Text? {
+fn Model.reason_to_send(self, who: Who, start: Int) -> Text? {
   person = @people[Int(who)]
-  warning_begins = (span.start - person.warning) * 60
+  warning_begins = (start - person.warning) * 60
   if @now > warning_begins {
     return "This comes with less warning than you asked for, so it could not wait."
   }
@@ -300,12 +400,19 @@ fn Model.reason_to_send(self, who: Who, span: Span) -> Text? {
   "Waiting for a break would give you less warning than you asked for."
 }
 
-fn Model.explain(self, letter: Letter, span: Span) -> Text {
-  Span { start, end } = span
-  until = if end is some(minute) { "to {after_nine(minute)}" } else { "onward" }
+fn Span.in_words(self) -> Text {
+  until = if @end is some(minute) { "to {after_nine(minute)}" } else { "onward" }
+  "{after_nine(@start)} {until}"
+}
+
+fn Model.explain(self, letter: Letter) -> Text {
+  span = letter.span else {
+    return @list_minutes(letter.to, "SAME", _ => true) else "SAME You have nothing planned.\n"
+  }
+
   changes = @list_minutes(letter.to, "CHANGES", minute => span.has(minute))
   same = @list_minutes(letter.to, "SAME", minute => not span.has(minute))
-  "{letter.heading()}WHEN {after_nine(start)} {until}\n"
+  "WHEN {span.in_words()}\n"
     + (changes else "CHANGES You have nothing planned at that time.\n")
     + (same else "SAME You have nothing planned at other times.\n")
 }
@@ -329,6 +436,7 @@ fn Model.list_minutes(self, who: Who, keyword: Str, is_wanted: fn(Int) -> Bool) 
 
 pub fn Model.deliver_news(edit self) {
   for index in 0..@letters.size {
+    if @is_cancelled(@letters[index].id) or @is_spared(@letters[index]) { continue }
     earlier = @letters[index].reported else @letters[index].acknowledged
     (verdict, _) = @judge(@letters[index])
     was_and_is_well = earlier is :waiting | :told and verdict is :waiting | :told
@@ -342,6 +450,10 @@ pub fn Model.deliver_news(edit self) {
 
 fn Model.report(edit self, index: Int, is_in_reply: Bool) {
   letter = copy @letters[index]
+  if @is_spared(letter) {
+    return @say("sam", "SPARED {letter.id} {letter.to.name} was never sent it")
+  }
+
   (verdict, detail) = @judge(letter)
   @say("sam", "{verdict.name.upper_ascii()} {letter.id} {letter.to.name} {detail}")
   @letters[index].reported = verdict
@@ -351,24 +463,24 @@ fn Model.report(edit self, index: Int, is_in_reply: Bool) {
 // Everything happens a little after the start of its minute, so 09:10 is too late for ten minutes'
 // warning of 09:20.
 fn Model.judge(self, letter: Letter) -> (Verdict, Text) {
-  if letter.confirmed is some(Sending { minute, warning }) {
+  if letter.confirmed is some(Sending { minute, warning, start }) {
     got_it = "got it at {after_nine(minute)}"
-    if letter.span is some(span) and minute >= span.start - warning {
-      return (:told_short, "{got_it} {shortfall(warning, span.start - minute)}")
+    if start is some(first) and minute >= first - warning {
+      return (:told_short, "{got_it} {shortfall(warning, first - minute)}")
     }
 
     return (:told, got_it)
   }
 
-  if letter.is_over(@minute()) { return (:missed, "never confirmed it, and it is now over") }
-  if letter.span is some(span) {
+  if @is_all_over(letter) { return (:missed, "never confirmed it, and it is now over") }
+  if @earliest_start(letter) is some(start) {
     warning = @people[Int(letter.to)].warning
-    if letter.published >= span.start - warning {
-      return (:short, "gets short notice {shortfall(warning, span.start - letter.published)}")
+    if letter.published >= start - warning {
+      return (:short, "gets short notice {shortfall(warning, start - letter.published)}")
     }
 
-    if @minute() < span.start - warning {
-      due = @due_minute(letter.to, last: span.start - warning - 1)
+    if @minute() < start - warning {
+      due = @due_minute(letter.to, last: start - warning - 1)
       return (:waiting, "should get it at {after_nine(due)}")
     }
   }
