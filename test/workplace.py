@@ -3,10 +3,12 @@
 
 EMPLOYEE_COUNT sets the size of the workplace.
 """
+import contextlib
 import os
 import secrets
 import socket
 import subprocess
+import tempfile
 import time
 
 NAMES = [f"person{i}" for i in range(int(os.environ.get("EMPLOYEE_COUNT", "30")))]
@@ -117,15 +119,47 @@ def check_largest_backlog(person):
     assert person.read_until("BYE") == ["BYE That line is too long."]
 
 
-def main():
+def replace_up_to_quota(sam, person):
+    """The person is sent every version, and confirms none. Returns the versions' numbers."""
+    start = stamp(time.time())
+    numbers = []
+    for count in range(QUOTA):
+        command = f"REPLACE {numbers[-1]}" if numbers else "CHANGE *"
+        numbers.append(number_in(sam.ask(f"{command} {start} {count:m>1000}")[-1]))
+        person.read_until(f"END {numbers[-1]}")
+    sam.ask(f"REPLACE {numbers[-1]} {start} One more.", "ERR too_many_changes")
+    return numbers
+
+
+def check_largest_withdrawal(sam, person, numbers):
+    reply = sam.ask(f"WITHDRAW {numbers[-1]} {'w' * 1000}")
+    assert sum(line.startswith("SPARED") for line in reply) == len(NAMES) - 1
+    latest = number_in(reply[-1])
+    person.read_until(f"NOTICE {latest} ")
+    assert [number_in(line) for line in person.read_until("END") if line.startswith("CANCELS")] == numbers
+    assert person.ask("SHOW")[:QUOTA] == [f"WITHDRAWN {number} by notice {latest}" for number in numbers]
+
+
+@contextlib.contextmanager
+def broker(folder):
     settings = {
         "EMPLOYEES": ",".join(f"{name}:{TOKENS[name]}" for name in NAMES),
         "SUPERVISORS": f"sam:{TOKENS['sam']}",
+        "DATA": folder,
     }
     command = [os.environ["PROGRAM"], "--listen", f"127.0.0.1:{PORT}"]
     server = subprocess.Popen(command, env=os.environ | settings, stdout=subprocess.PIPE)
     try:
         assert server.stdout.readline().startswith(b"listening")
+        yield
+        server.terminate()
+        assert server.wait(10) == 0
+    finally:
+        server.kill()
+
+
+def main():
+    with tempfile.TemporaryDirectory() as folder, broker(folder):
         sam, people = Client("sam"), [Client(name) for name in NAMES]
         send_largest_plans(people)
         check_warning_is_kept(sam, people)
@@ -134,10 +168,15 @@ def main():
         number = check_largest_faulty_emergencies(sam, people)
         check_largest_got(sam, number)
         check_largest_backlog(people[0])
-        server.terminate()
-        assert server.wait(10) == 0
-    finally:
-        server.kill()
+
+    with tempfile.TemporaryDirectory() as folder:
+        with broker(folder):
+            sam, person = Client("sam"), Client(NAMES[0])
+            send_largest_plans([person])
+            numbers = replace_up_to_quota(sam, person)
+            check_emergency(sam, [person])
+        with broker(folder):
+            check_largest_withdrawal(Client("sam"), Client(NAMES[0]), numbers)
 
 
 main()
