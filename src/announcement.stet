@@ -22,6 +22,13 @@ pub data Period { start: Moment, end: Moment? } where start <= (end else start)
 pub data Span { start: Moment, end: Moment }
 
 pub fn Span.covering(spans: [Span]) -> Span? {
+  claim (result is none) == spans.is_empty()
+  claim if result is some(whole) {
+    (every span in spans { whole.start <= span.start and span.end <= whole.end })
+      and (any span in spans { span.start == whole.start })
+      and (any span in spans { span.end == whole.end })
+  }
+
   Span {
     start: try spans.map(span => span.start).min(),
     end: try spans.map(span => span.end).max(),

@@ -58,6 +58,7 @@ pub fn serve(edit connection: Connection, name: Str, workplace: Workplace) {
   claim before State.plan_of(_, owner) { owner == name }
   claim before State.set_plan(_, owner, _, _) { owner == name }
   claim before State.confirm(_, _, recipient, _) { recipient == name }
+  claim before Sendings.note(_, recipient) { recipient == name }
   claim never uses State.warning_of
   claim never uses State.names_with_plans
   claim never uses State.remove_plan
@@ -180,6 +181,10 @@ fn Session.deliver(
   clock: WallClock,
   scope: Scope,
 ) -> Moment? {
+  claim before wording.notice(to_send, _, _, _, _, _) {
+    last State.is_cancelled(_, to_send.id) returned false and Sendings.note(to_send.id, _) called
+  }
+
   state = sendings.settled_state()
   unsent =
     inbox.owed.filter(id => not @sent.has(id)).filter_map(id => state.notice(id, @name, clock.now))

@@ -43,6 +43,27 @@ pub fn plan_changes_no_report(
   lines_after = wording.reports(id, reports_after, state, clock)
   prove state.announcement(id) == announcement
   prove every each: Text { state.delivery(id, each) == (old state).delivery(id, each) }
+  prove every each: Text, version: Id {
+    state.expects(each, version, id) == (old state).expects(each, version, id)
+  }
+
+  prove every each: Text, version: Id {
+    state.part(each, version, id) == (old state).part(each, version, id)
+  }
+
+  prove every a in reports_before { state.is_span_for(a.name, id, announcement, a.span) }
+  prove every a in reports_before {
+    every b in reports_after {
+      if a.name == b.name { a.span == b.span }
+    }
+  }
+
+  prove every a in reports_before {
+    every b in reports_after {
+      if a.name == b.name { a == b }
+    }
+  }
+
   prove every report in reports_before { reports_after.has(report) }
   prove every report in reports_after { reports_before.has(report) }
   proof order_settles_list(reports_before, reports_after)

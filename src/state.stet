@@ -97,6 +97,18 @@ pub State is saved_state.Stored {
       tx.keeps_rule("every delivery has its announcement", none_added_alone and none_left_behind)
     proved require kept_together
 
+    cancellations_last = after.cancellations.all_changes(
+      before.cancellations,
+      (id, earlier, later) => {
+        cancellation = later else return not after.announcements.has(id)
+        earlier?.sent_to is none or earlier?.sent_to == cancellation.sent_to
+      },
+    )
+
+    kept_cancellations =
+      tx.keeps_rule("a cancellation is final, and so is who was sent it", cancellations_last)
+    proved require kept_cancellations
+
     // Otherwise a restart could reuse a number, and a new emergency would pass for a saved one.
     numbers_are_counted = before.last_id <= after.last_id
       and after.announcements.all_changes(before.announcements, (id, earlier, _) => {
@@ -282,8 +294,34 @@ pub fn State.forget(edit self, id: Id) {
 
 // ## Versions
 
+spec fn is_rising(ids: [Id]) -> Bool {
+  every j in 0..ids.size {
+    every i in 0..j { ids[i] < ids[j] }
+  }
+}
+
+pub spec fn State.is_version_of(self, version: Id, id: Id) -> Bool {
+  @announcements.row(version) is some(one)
+    and @announcements.row(id) is some(other)
+    and (one.original else version) == (other.original else id)
+}
+
+// Whether it's a cancelled version of `id` that the person may have been sent, and they have
+// confirmed no later one.
+pub spec fn State.expects(self, name: Text, version: Id, id: Id) -> Bool {
+  @is_version_of(version, id)
+    and @cancellations.row(version) is some(row)
+    and (if row.sent_to is some(names) { names.has(name) })
+    and every later: Id {
+      if later > version and @is_version_of(later, id) { @delivery(later, name)?.receipt is none }
+    }
+}
+
 // Returns a change, its replacements and any withdrawal, oldest first. `id` may be any of them.
 fn State.versions(self, id: Id) -> List<Id> {
+  claim is_rising(result)
+  claim every version: Id { result.has(version) == @is_version_of(version, id) }
+
   @announcements.all_with_key(it => it.original, @announcement(id).original else id).keys()
 }
 
@@ -297,6 +335,25 @@ pub fn State.is_cancelled(self, id: Id) -> Bool { @cancellations.has(id) }
 // Cancels a change, and publishes its withdrawal or replacement to the same people. A repeat
 // returns the earlier id, unless that has been cancelled too.
 pub fn State.cancel(edit self, id: Id, new_id: Id, successor: Announcement) -> Id {
+  // It does both or neither.
+  claim if fails { identical(self, old self) }
+  claim if succeeds {
+    @is_cancelled(id)
+      and @announcements.row(id)?.author == successor.author
+      and @announcements.row(result) is some(saved)
+      and Announcement { ..saved, published: successor.published, original: successor.original }
+        == successor
+      and result > id
+      and @is_version_of(result, id)
+  }
+
+  // The new version is owed to each of the old one's recipients.
+  claim if succeeds and not (old self).is_cancelled(id) {
+    every name: Text {
+      if @delivery(id, name) is not none { @delivery(result, name) == Delivery {} }
+    }
+  }
+
   @check_author(id, successor.author)
   change = @announcement(id)
 
@@ -337,6 +394,9 @@ pub fn State.settle(edit self, sent: SentTo) {
 
 // Returns the cancelled versions of a change that a person expects, oldest first.
 fn State.expected(self, id: Id, name: Str) -> List<Id> {
+  claim is_rising(result)
+  claim every version: Id { result.has(version) == @expects(name, version, id) }
+
   versions = @versions(id)
   confirmed = versions.last_where(version => @receipt(version, name) is not none)
   versions.filter(version => version >= (confirmed else version) and @was_sent(version, name))
@@ -347,12 +407,69 @@ fn State.was_sent(self, id: Id, name: Str) -> Bool {
   @cancellations.read(id, row => row.sent_to?.has(name) else true) else false
 }
 
+pub spec fn State.is_span_for(
+  self,
+  name: Text,
+  id: Id,
+  announcement: Announcement,
+  span: Span?,
+) -> Bool {
+  if announcement.original is none { return span == announcement.span() }
+  if @delivery(id, name)?.receipt is some(got) { span == got.span } else { @covers(name, id, span) }
+}
+
+// Whether a span runs from the earliest start to the latest end of `id` and the versions that the
+// person expects.
+pub spec fn State.covers(self, name: Text, id: Id, span: Span?) -> Bool {
+  (every version: Id {
+    if @part(name, version, id) is some(part) {
+      span is some(whole) and whole.start <= part.start and part.end <= whole.end
+    }
+  })
+    and if span is some(whole) {
+      (any version: Id { @part(name, version, id)?.start == whole.start })
+        and (any version: Id { @part(name, version, id)?.end == whole.end })
+    }
+}
+
+pub spec fn State.part(self, name: Text, version: Id, id: Id) -> Span? {
+  if version == id or @expects(name, version, id) {
+    (try @announcements.row(version)).span()
+  } else {
+    none
+  }
+}
+
 // Returns the time that an announcement is about for one person. That takes in the versions that it
 // cancels for them, since losing something that they've prepared for is a change too.
 pub fn State.span(self, id: Id, announcement: Announcement, name: Str) -> Span? {
+  claim @is_span_for(name, id, announcement, result)
+
   if announcement.original is none { return announcement.span() }
   if @receipt(id, name) is some(got) { return got.span }
-  Span.covering((@expected(id, name) + [id]).filter_map(version => @announcement(version).span()))
+  versions = @expected(id, name) + [id]
+  var parts = List<Span>()
+  for version in versions {
+    if @announcement(version).span() is some(part) { parts.push(part) }
+  }
+
+  prove every version in versions {
+    if @announcements.row(version)?.span() is some(part) { parts.has(part) }
+  }
+
+  prove every version in versions {
+    @part(name, version, id) == @announcements.row(version)?.span()
+  }
+
+  prove every part in parts {
+    any version in versions { @part(name, version, id) == part }
+  }
+
+  prove every version: Id {
+    if @part(name, version, id) is some(part) { parts.has(part) }
+  }
+
+  Span.covering(parts)
 }
 
 // ## Deliveries
@@ -382,11 +499,48 @@ pub fn State.owed_to(self, name: Str) -> List<Id> {
 
 // For an announcement that's owed to someone, returns what they should be sent, if anything.
 pub fn State.notice(self, id: Id, name: Str, now: Moment) -> Notice? {
+  spec is_successor = @announcement(id).original is not none
+
+  claim if @is_cancelled(id) { result is none }
+
+  // It cancels just the versions that the person expects, oldest first.
+  claim if result is some(notice) {
+    notice.id == id and is_rising(notice.cancels) and every version: Id {
+      notice.cancels.has(version) == (is_successor and @expects(name, version, id))
+    }
+  }
+
+  // Nobody is left to prepare for a cancelled version, or is warned for a later time than its own.
+  claim every version: Id {
+    if is_successor
+        and not @is_cancelled(id)
+        and @delivery(id, name)?.receipt is none
+        and @expects(name, version, id)
+        and @announcements.row(version)?.span() is some(lost)
+        and now < lost.end {
+      result?.span is some(span) and span.start <= lost.start
+    }
+  }
+
+  claim if result is some(notice) and notice.cancels.is_empty() {
+    @announcement(id).subject is not :withdrawal
+  }
+
   if @is_cancelled(id) { return none }
   announcement = @announcement(id)
   cancels = if announcement.original is none { List<Id>() } else { @expected(id, name) }
   if announcement.subject is :withdrawal and cancels.is_empty() { return none }
   span = @span(id, announcement, name)
+  prove every version: Id {
+    if @expects(name, version, id) {
+      @part(name, version, id) == @announcements.row(version)?.span()
+    }
+  }
+
+  prove every version: Id {
+    if is_successor and @expects(name, version, id) and version < id { @covers(name, id, span) }
+  }
+
   if (span?.end else announcement.lapses()) <= now { return none }
   Notice { id, announcement, span, cancels }
 }
@@ -428,6 +582,7 @@ pub fn State.reports(self, id: Id, now: Moment) -> List<Report> {
   claim every report in result {
     @delivery(id, report.name) == report.delivery
       and report.span == @span(id, @announcement(id), report.name)
+      and @is_span_for(report.name, id, @announcement(id), report.span)
       and report.standing == standing.assess(
         @announcement(id),
         report.span,
