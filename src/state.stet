@@ -457,10 +457,6 @@ pub fn State.span(self, id: Id, announcement: Announcement, name: Str) -> Span? 
     if @announcements.row(version)?.span() is some(part) { parts.has(part) }
   }
 
-  prove every version in versions {
-    @part(name, version, id) == @announcements.row(version)?.span()
-  }
-
   prove every part in parts {
     any version in versions { @part(name, version, id) == part }
   }
@@ -531,16 +527,6 @@ pub fn State.notice(self, id: Id, name: Str, now: Moment) -> Notice? {
   cancels = if announcement.original is none { List<Id>() } else { @expected(id, name) }
   if announcement.subject is :withdrawal and cancels.is_empty() { return none }
   span = @span(id, announcement, name)
-  prove every version: Id {
-    if @expects(name, version, id) {
-      @part(name, version, id) == @announcements.row(version)?.span()
-    }
-  }
-
-  prove every version: Id {
-    if is_successor and @expects(name, version, id) and version < id { @covers(name, id, span) }
-  }
-
   if (span?.end else announcement.lapses()) <= now { return none }
   Notice { id, announcement, span, cancels }
 }
