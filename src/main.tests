@@ -1095,6 +1095,8 @@ test "a plan shows a replaced change as withdrawn, until its replacement is conf
       )
     }
 
+    skip_to("10:30")
+    expect send("bo", "DONE") == "OK Post" and listen("bo") == ""
     expect outline(send("ann", "SHOW")) == "WITHDRAWN 1, REMINDER 2"
     expect send("ann", "GOT 2") == "OK" and outline(send("ann", "SHOW")) == "REMINDER 2"
   })

@@ -132,3 +132,19 @@ test "a person's warning counts from the earliest version that they expect" {
   expect state.expected(3, "ann").is_empty()
   expect state.reports(3, at("11:00"))[0].standing is :told_short
 }
+
+test "the rules refuse to undo a cancellation, or to rewrite who was sent it" {
+  var before = with_meeting()
+  expect before.cancel(1, 2, withdrawal("It is off.")) == 2
+  before.settle(Map.of_pairs([(1, Set<Text>.of(["ann"]))]))
+
+  var after = copy before, tx = saved_state.fake_tx("", at("09:30"))
+  if each(true, false) {
+    after.cancellations.remove(1)
+  } else {
+    after.cancellations.put(1, Cancellation { sent_to: Set() })
+  }
+
+  saved_state.run_rules(before, after, edit tx)
+  expect tx.broken_rule is not none
+}
