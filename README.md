@@ -8,7 +8,7 @@ Employees connect over TCP with their tasks, their preferred breaks and the warn
 2. the next time that they're between tasks
 3. the last moment before their warning begins, even during a task
 
-The choice is revised whenever a task overruns or ends early. A change that comes too late goes out at once, and the supervisor is told who got short notice. Emergency messages never wait for a break.
+The choice is revised whenever a task overruns or ends early. A change that comes too late goes out at once, and the supervisor is told who got short notice. Emergency messages never wait for a break. A change can be withdrawn or replaced, and whoever expects it is warned of that too.
 
 ## Running it
 
@@ -74,11 +74,13 @@ An offset with a minus sign is only accepted if it's the workplace's own at that
 
 **Send `DONE` before you go home.** Otherwise the broker takes you to be still on your task, and holds a notice until the last moment that keeps your warning. If you're no longer connected by then, you only get it when you come back, with less warning than you asked for.
 
-The replies to `PLAN` and `SHOW` have a `REMINDER` of each change that the person has been told of and that isn't over, set against their plan as it is now.
+The replies to `PLAN` and `SHOW` have a `REMINDER` of each change that the person has been told of and that isn't over, set against their plan as it is now. A cancelled version has none.
 
 | A supervisor sends | |
 |-|-|
 | `CHANGE who when message` | Publishes a change. `who` is `ann,bo`, or `*` for every employee. `when` is a period, or a time from which it applies. Sending the same change again makes no second notice, unless another change has been published for one of those people since. |
+| `WITHDRAW number message` | Cancels one of their own changes. |
+| `REPLACE number when message` | Cancels it, and publishes a new version to the same people, both or neither. That version can be withdrawn or replaced in turn. |
 | `EMERGENCY message` | Tells every employee at once. |
 | `EMERGENCY_TO who message` | Tells just those employees at once. |
 | `STATUS number` | Reports on one of their own announcements. |
@@ -95,6 +97,7 @@ The reply to all but `GOT` has a report for each recipient. The middle four belo
 | `TOLD_SHORT` | They confirmed it, but had less warning than they asked for. |
 | `UNCONFIRMED` | They should have it by now, and haven't confirmed it. |
 | `MISSED` | It was over before they confirmed it. |
+| `SPARED` | They needn't hear of a withdrawal, since they were never sent the change. It never comes unasked, needs no `GOT`, and has no `OFFLINE`. |
 | `OFFLINE` | An extra line for someone who hasn't confirmed it and isn't connected. |
 | `UNSAVED` | In place of the first six, for an emergency that went out but isn't on disk yet. The broker keeps trying to save it. |
 
@@ -105,7 +108,26 @@ An emergency is only refused if its message is empty, or if none of its names is
 | `ALTERED number message` | The line was mended or the message was cut, and this is what went out. |
 | `UNKNOWN number "name" is not an employee, and was not told` | Once for each such name, even an empty one, in the order given. A space ends the names, so `ann, bo` names Ann and an empty name. |
 
-A plan may have 100 entries, a title 200 bytes and a message 1,000 bytes. Each supervisor may have 1,000 changes on record, and each employee 20 connections.
+A plan may have 100 entries, a title 200 bytes and a message 1,000 bytes. Each supervisor may have 1,000 changes on record, counting replacements but not withdrawals, and each employee 20 connections.
+
+### Withdrawing and replacing
+A withdrawal or a replacement takes a new number, and is answered as `CHANGE` is. A number that isn't one of the supervisor's changes gives `ERR no_such_notice`. A cancelled change gives `ERR withdrawn`, except that repeating the request that cancelled it gives the same number, while that one stands. Any other change that's over gives `ERR past`.
+
+A cancelled version is never sent again, and `CHANGE` is never taken for a repeat of it. Its reports stop, and its `STATUS` is just `WITHDRAWN number by notice latest`. An employee's `GOT` for it works as before.
+
+A person *expects* a version if they were sent it, on any connection, and haven't confirmed a later one. Someone who expects none hears nothing of a withdrawal, and gets a replacement as an ordinary change. Anyone else gets one notice, with a `CANCELS` line for each version that they expect, oldest first:
+
+    NOTICE 2 from sam, published at 09:10
+    CANCELS 1 (12:00 to 12:30) Meeting
+    WHAT It is off.
+    SAME 10:30 to 10:45 Tea (break)
+    SAME 10:45 to 13:00 Scan
+    WHY You are on a break.
+    END 2
+
+Their warning counts back from the earliest start among those versions and the new one, and the notice is only over once they all are. Until then, or until they confirm it, `PLAN` and `SHOW` give that `WITHDRAWN` line in place of each of those versions.
+
+**After a crash, someone may be told of a cancelled version that they never saw.** So that no notice waits for the disk, the broker notes who was sent a change in memory. It saves that just after the change is cancelled, and at a clean shutdown, in `sent.json` in the data folder. If neither was saved, every recipient is taken to have been sent the change. That covers the changes that stood at a crash, at a shutdown with a full disk or a power cut just after it, or in older data or a backup. The broker removes that file as it starts, and won't start if it can't. Never put an old copy of it back.
 
 ## What's proved, and what's tested
 The numbers are those of the rules in NOTES.md. Proofs about saved data take the store's word for what its tables do.
@@ -123,23 +145,31 @@ Sending the notice at that moment is only tested, and so is turning its occasion
 
 **What a notice lists (4).** It's proved that every moment still to come of each task and break is listed as changed if it's in the change's period, and otherwise as the same. Nothing is made up, listed twice or out of order (src/impact.stet). Writing those lists out as lines is only tested.
 
-**Short notice (5).** It's proved that a delivery counts as going well only if the person had their warning or can still have it, that a late change counts as short from the start, and that nobody counts as told until they confirm (src/standing.stet). When the broker looks for news of a change, it's proved to find everyone who got short notice, unless that very report is the last that the connection sent, or the supervisor has confirmed it and no new plan has changed it since (src/supervisor.stet, src/state.stet). A supervisor's `GOT` is proved to confirm only a report that its connection has noted as the last sent, and one that came unasked only if it names that kind and that person. It's also proved not to undo the confirmation of a report that has stood ever since. Looking every second, sending the reports, remembering what was heard and whether it was asked for, confirming all that a `GOT` covers, and noting when a notice was sent are only tested.
+**Short notice (5).** It's proved that a delivery counts as going well only if the person had their warning or can still have it, that a late change counts as short from the start, and that nobody counts as told until they confirm (src/standing.stet). When the broker looks for news of a change that stands, it's proved to find everyone who got short notice, unless that very report is the last that the connection sent, or the supervisor has confirmed it and no new plan has changed it since (src/supervisor.stet, src/state.stet). A supervisor's `GOT` is proved to confirm only a report that its connection has noted as the last sent, and one that came unasked only if it names that kind and that person. It's also proved not to undo the confirmation of a report that has stood ever since. Looking every second, sending the reports, remembering what was heard and whether it was asked for, confirming all that a `GOT` covers, and noting when a notice was sent are only tested.
 
 **Nothing is lost (6).** These are proved in src/state.stet:
-- A change that's accepted is on record as it was given, with a delivery for each recipient, and is only taken for a repeat if none of them has a later change. It's owed to each of them until they confirm it, and one person's `GOT` confirms nothing else. The record only refuses one that's over, or whose author has 1,000 or more announcements on it.
+- A change that's accepted is on record as it was given, with a delivery for each recipient, and is only taken for a repeat if it isn't cancelled and none of them has a later change. It's listed as owed to each of them until they confirm it, and one person's `GOT` confirms nothing else. The record only refuses one that's over, or whose author has 1,000 or more announcements on it.
 - No save rewords or removes an announcement until 30 days after it's over, loses one of its deliveries, changes a confirmation, leaves a delivery without its announcement, or lets the count of numbers fall behind. That's also checked at every save.
 
 Sending what's owed on each new connection, and surviving crashes and disk faults, are only tested.
 
+**Cancelling (9 to 11).** These are proved in src/state.stet, of the record as it stands:
+- A change is only cancelled in its author's name, and together with a later version that's owed to each of its recipients. A refusal changes nothing.
+- No save undoes a cancellation while its change is on record, or rewrites who was sent it. That's also checked at every save.
+- No notice is made of a cancelled version. The latest one cancels just the versions that the person expects, oldest first, and a withdrawal makes no notice for someone who expects none.
+- Until they confirm it, there's a notice for anyone who expects a version that isn't over. Their report goes by the earliest start and the latest end of those versions and the new one.
+
+Noting who was sent a version, and keeping that through restarts, crashes and disk faults, are only tested. So are which requests are refused or taken for repeats, stopping a backlog, reminders and reports, the `CANCELS` and `WITHDRAWN` lines, and keeping all versions until the last has expired.
+
 **Privacy (7).** These are proved of the whole program:
 - A client is only served under the name and role that its token was verified for (src/talk.stet). Comparing tokens is left to the library.
 - An employee's connection reads and sets no plan but their own, and confirms for nobody else (src/employee.stet). Nothing else sets a plan, and one is only removed if its owner is no longer an employee.
-- Only a supervisor's connection publishes a change or raises an emergency, and it only reads plans to make reports (src/main.stet).
+- Only a supervisor's connection publishes or cancels a change or raises an emergency, and it only reads plans to make reports (src/main.stet).
 - A report depends on a plan only while its owner hasn't confirmed a change, and then only on the minute when they should get it or, once they can't have their warning, on that warning (src/privacy.stet). After they confirm, it shows what was saved then: when the notice was sent, and their warning if they got less.
 
-Those claims name the functions that reach the plans today, so a new one in src/state.stet needs a claim too. They say nothing of how long a reply takes. That a supervisor sees only their own announcements is only tested, and so is reading requests.
+Those claims name the functions that reach the plans today, so a new one in src/state.stet needs a claim too. They say nothing of how long a reply takes, or of what a supervisor can infer from whether someone was sent a cancelled version. That a supervisor sees only their own announcements is only tested, and so is reading requests.
 
 ## The code
-plan.stet, timing.stet, impact.stet and standing.stet make the decisions, and do no input or output. talk.stet signs a client in, and employee.stet or supervisor.stet then serves it, reading with protocol.stet and writing with wording.stet. state.stet has what's saved, and emergencies.stet holds an emergency until it is.
+plan.stet, timing.stet, impact.stet and standing.stet make the decisions, and do no input or output. talk.stet signs a client in, and employee.stet or supervisor.stet then serves it, reading with protocol.stet and writing with wording.stet. state.stet has what's saved, emergencies.stet holds an emergency until it is, and sendings.stet does the same for who was sent each change.
 
-src/main.tests runs the whole broker on a simulated clock, network and disk. One of its tests generates half an hour of plans, overruns, changes, emergencies, dropped connections and power cuts, and compares every line that two employees and a supervisor are sent with the plain broker in src/model.tests. Another plays the same morning with two different plans, and expects nobody else to see a difference. test/workplace.py runs the built program with the largest plans, messages and lists of names.
+src/main.tests runs the whole broker on a simulated clock, network and disk. One of its tests generates half an hour of plans, overruns, changes, cancellations, emergencies, dropped connections, restarts and power cuts, and compares every line that two employees and a supervisor are sent with the plain broker in src/model.tests. Another plays the same morning with two different plans, and expects nobody else to see a difference. test/workplace.py runs the built program with the largest plans, messages, lists of names and chains of replacements.
