@@ -60,6 +60,12 @@ pub fn Announcement.lapses(self) -> Moment {
 }
 
 pub fn Announcement.span(self) -> Span? {
+  claim if @subject is :change(Period { start, .. }) {
+    result == Span { start, end: @lapses() }
+  } else {
+    result is none
+  }
+
   :change(period) = @subject else return none
   Span { start: period.start, end: @lapses() }
 }
