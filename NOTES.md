@@ -1,8 +1,8 @@
 # Notes
 
 ## Open questions
-- **May a replacement be withdrawn once it's over, if an earlier version isn't?** It gives `ERR past`, as any change that's over does. Whoever expects the earlier version is still sent the replacement, which cancels it.
-- **Should a version that's over still set someone's warning?** It does, for as long as they expect it. So they get its next replacement at once, as `SHORT`. If all that they expect is over, a withdrawal has them `MISSED` from the start.
+- **Should `singly` hold back a notice whose warning is about to begin?** The ticket makes no exception, but rules 1 and 9 outrank it. So that notice goes out five seconds before the warning begins, even if another is still unconfirmed.
+- **Should `singly` hold back a notice that's already late?** It doesn't. The brief only lets a notice wait while its warning can still be given, and a late one could be over before the person had heard of it.
 
 ## Rules that must always hold
 1. I get the warning that I asked for, if I'm connected and the change was published in time.
@@ -16,6 +16,8 @@
 9. If I expect a change and it's cancelled, I'm owed word of that, with my warning, however often it was replaced and whatever connections drop or restarts happen. I expect a version if I was sent it, and haven't confirmed a later one.
 10. Once a cancellation is accepted, nothing more goes out that presents the old version as holding.
 11. I'm never told of a cancelled version that I wasn't sent, unless a crash, a disk fault or older data leaves that in doubt.
+12. If I ask for it, the notices that have waited for my break come one by one, as I confirm them, for as long as they can wait and still give me my warning.
+13. A notice that's held back isn't forgotten.
 
 ## Other rules
 The owner has decided these:
@@ -25,6 +27,8 @@ The owner has decided these:
 - `WAITING` keeps its time, though a supervisor could work out from it someone's warning, their next break and when their task should end.
 - An emergency that could never be saved is lost in a restart, and its number may be reused. So a client mustn't skip a number that it has seen.
 - An employee's name may have a mark that sets the direction of text, and `EMERGENCY_TO` leaves that name alone.
+- A replacement that's over gives `ERR past`, even if an earlier version isn't over. Whoever expects that version is still sent the replacement, which cancels it.
+- A version that's over still sets the warning of someone who expects it, since they may have been left waiting for it. So they get its next replacement at once, as `SHORT`. If all that they expect is over, a withdrawal has them `MISSED` from the start.
 
 The rest are the broker's own:
 - A notice that can't wait for a break is sent five seconds before the warning begins.
@@ -43,5 +47,7 @@ The rest are the broker's own:
 - A notice counts as sent once the broker begins to write it. A cancellation doesn't stop what's already on its way.
 - A withdrawal or a replacement stands until it's cancelled itself, so repeating it gives its number even once it's over. `CHANGE` can be a repeat of a replacement that stands, and a withdrawal doesn't count as a change published since.
 - A replacement's `REMINDER` stops when its own period is over, even if a version that it cancelled isn't.
+- With `singly`, every notice that a connection has sent holds back the rest, including one that couldn't wait or that came before `singly` was turned on. An emergency holds nothing back, and is never held back.
+- A notice that was held back is timed afresh, so if the break has ended by then, it waits for the next.
 - A mistake after signing in leaves the connection open, unless the line is over 32 KB.
 - An announcement is forgotten 30 days after all its versions are over. A plan is removed an hour after the broker restarts without its owner in `EMPLOYEES`.
