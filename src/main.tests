@@ -1380,6 +1380,25 @@ test "a reminder isn't held back behind a slow request until after it's cancelle
   })
 }
 
+// ## One at a time
+
+const singly_workday =
+  "PLAN 30m singly | task 09:00..10:30 Post | break 10:30..10:45 Tea | task 10:45..13:00 Scan"
+
+const singly_line = "SINGLY Notices come one at a time."
+
+test "singly is saved with the plan, and lasts until a plan without it" {
+  with_server(() => {
+    start_work("ann", singly_workday)
+    expect send("ann", "OVERRUN 10:00") == "OK Post" and send("ann", "DONE") == "OK Post"
+    power_loss()
+    start([])
+    expect reconnect("ann") == ""
+    expect send("ann", "SHOW").starts_with("WARNING 30 minutes\n{singly_line}\nENTRY 10:30 ")
+    expect send("ann", "PLAN 30m") == "OK" and send("ann", "SHOW") == "WARNING 30 minutes\nOK"
+  })
+}
+
 // ## Old data
 
 test "an announcement is forgotten a month after it's over, and a leaver's plan within the hour" {

@@ -14,6 +14,7 @@ pub data Plan {
   warning: Warning = 0s,
   entries: List<Entry> = [],  // what comes after the last finished task, at its planned times
   last_done: Moment? = none,  // when that task was finished
+  is_singly: Bool = false,    // whether notices come one at a time
 }
 
 pub spec fn is_in_order(entries: [Entry]) -> Bool {
@@ -23,10 +24,11 @@ pub spec fn is_in_order(entries: [Entry]) -> Bool {
 }
 
 // Entries that have already ended count as done, so a whole day's plan can be sent at any time.
-pub fn Plan.new(warning: Warning, entries: [Entry], now: Moment) -> Plan {
+pub fn Plan.new(warning: Warning, is_singly: Bool, entries: [Entry], now: Moment) -> Plan {
   claim succeeds == (entries.size <= 100 and is_in_order(entries))
   claim if succeeds {
     result.warning == warning
+      and result.is_singly == is_singly
       and result.last_done is none
       and result.entries == entries.filter(entry => now < entry.end)
   }
@@ -36,7 +38,7 @@ pub fn Plan.new(warning: Warning, entries: [Entry], now: Moment) -> Plan {
     if entries[i].start < entries[i - 1].end { fail Refusal.order }
   }
 
-  Plan { warning, entries: entries.filter(entry => entry.end > now) }
+  Plan { warning, is_singly, entries: entries.filter(entry => entry.end > now) }
 }
 
 // Returns the entries at the times that they're now expected. An overrun pushes back what follows,
@@ -129,7 +131,7 @@ pub fn Plan.overrun(edit self, until: Moment, now: Moment) -> Title {
 
   claim succeeds == (now < until and before.expected(now).any(entry => has_begun(entry, now)))
   claim if fails { self == before }
-  claim @warning == before.warning and @last_done == before.last_done
+  claim self == Plan { ..before, entries: @entries }
   claim @entries.size == before.entries.size
 
   // That task is the only entry that's edited.

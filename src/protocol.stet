@@ -134,12 +134,16 @@ fn parse_names(text: Str) -> List<Text> { text.split(',').map(name => copy name)
 
 fn parse_message(text: Str) -> Message { Message.of(printable(text)) else fail Refusal.text }
 
-// Reads "30m | task 09:00..10:30 Sort the post | break 10:30..10:45 Tea".
+// Reads "30m | task 09:00..10:30 Sort the post | break 10:30..10:45 Tea". The warning may be
+// followed by "singly".
 fn parse_plan(text: Str, clock: WallClock) -> Plan {
   parts = text.split('|').list()
-  duration = time.parse_duration(parts[0].trim()) else fail Refusal.warning
+  head = parts[0].trim()
+  before_singly = head.strip_suffix(" singly")
+  duration = time.parse_duration((before_singly else head).trim()) else fail Refusal.warning
   warning = Warning.of(duration) else fail Refusal.warning
-  Plan(warning, parts[1..].map(part => parse_entry(part, clock)), clock.now)
+  entries = parts[1..].map(part => parse_entry(part, clock))
+  Plan(warning, is_singly: before_singly is not none, entries, clock.now)
 }
 
 fn parse_entry(text: Str, clock: WallClock) -> Entry {

@@ -11,6 +11,23 @@ test "a plan has a warning, tasks and breaks, and drops what has already ended" 
   ]
 }
 
+test "the word singly may follow the warning, and no other word may" {
+  for warning in ["30m", "1h 30m", "2 days ", "0s"] {
+    plain = plan_from("{warning} | task 09:00..10:00 Work singly")
+    expect not plain.is_singly
+    expect plan_from("{warning} singly| task 09:00..10:00 Work singly")
+      == Plan { ..plain, is_singly: true }
+  }
+
+  for head in ["singly", "30 singly", "-5m singly", "singly 30m", "30msingly"] {
+    expect plan_from(head) fails :warning
+  }
+
+  for words in ["slowly", "SINGLY", "singly singly", "singly please"] {
+    expect plan_from("30m {words}") fails :warning
+  }
+}
+
 test "a faulty plan is refused, with the reason" {
   expect plan_from("") fails :warning
   expect plan_from("-5m") fails :warning
@@ -30,6 +47,7 @@ test "a faulty plan is refused, with the reason" {
 
 const samples: List<Text> = [
   "PLAN 1h30m | task 09:00..10:30 Zoë's post | break 2027-03-02T10:30+01:00..10:45 Tea",
+  "PLAN 1h 30m singly | task 09:00..10:30 Post",
   "OVERRUN 2027-03-01T10:40:30Z",
   "CHANGE ann,bo 2027-03-02T10:50..11:15 The team meets in room 2.",
   "EMERGENCY_TO ann Leave now.",

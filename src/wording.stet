@@ -17,7 +17,9 @@ pub fn withdrawn(id: Id, latest: Id) -> Text { "WITHDRAWN {id} by notice {latest
 pub const too_many_connections = "BYE You have too many connections open.\n"
 
 pub fn timetable(plan: Plan, clock: WallClock) -> Text {
-  "WARNING {length(plan.warning)}\n" + (list("ENTRY", plan.remaining(clock.now), clock) else "")
+  singly = if plan.is_singly { "SINGLY Notices come one at a time.\n" } else { "" }
+  entries = list("ENTRY", plan.remaining(clock.now), clock) else ""
+  "WARNING {length(plan.warning)}\n{singly}{entries}"
 }
 
 pub fn emergency(id: Id, announcement: Announcement, clock: WallClock) -> Text {
