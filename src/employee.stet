@@ -195,22 +195,24 @@ fn Session.deliver(
   }
 
   outlook = Outlook(inbox.plan, clock.now)
-  var waiting = List<Moment>()
+  var waiting = List<Moment>(), hold_ends = @end_of_hold(state, inbox, clock.now)
   for notice in unsent {
     // A slow reader may take a long time over the rest, so start again with the emergency.
     if @has_new_emergency() { return clock.now }
     span = notice.span else continue
-    choice = outlook.choose(span.start)
-    if choice.at > clock.now {
-      waiting.push(choice.at)
+    due = outlook.due(span.start, hold_ends)
+    if due > clock.now {
+      waiting.push(due)
     } else if scope.covers(outlook, span.start) {
       // It may have been cancelled while a slow reader took the last one.
       if database.state().is_cancelled(notice.id) { continue }
 
       // This comes before any wait, so that a cancellation can't overlook it.
       Sendings.note(notice.id, @name)
+      choice = outlook.choose(span.start)
       text = wording.notice(notice, span.start, state, inbox.plan, choice, clock)
       @send(edit connection, notice.id, text, inbox.plan.warning, span)
+      if inbox.plan.is_singly { hold_ends = max(hold_ends, span.end) }
 
       // By now the break may be over, or another notice may be urgent.
       if scope is :all_due and is_time_to_look(clock.now) { return clock.now }
@@ -218,6 +220,14 @@ fn Session.deliver(
   }
 
   waiting.min()
+}
+
+// Returns when the notices that hold back the others will be over, or `now` if none does.
+// Confirming or cancelling one ends its hold sooner, and changes the inbox.
+fn Session.end_of_hold(self, state: State, inbox: Inbox, now: Moment) -> Moment {
+  if not inbox.plan.is_singly { return now }
+  unconfirmed = inbox.owed.filter(id => @sent.has(id))
+  unconfirmed.filter_map(id => state.notice(id, @name, now)?.span?.end).max() else now
 }
 
 fn Session.send_emergency(

@@ -36,7 +36,7 @@ pub fn Outlook.new(plan: Plan, now: Moment) -> Outlook {
 
 // Chooses for a change that takes effect at `effect`.
 pub fn Outlook.choose(self, effect: Moment) -> Choice {
-  last_chance = max(effect - @warning - sending_margin, @now)
+  last_chance = @last_chance(effect)
   if @next_break is some(start) and start <= last_chance {
     Choice { at: start, occasion: :preferred_break }
   } else if @next_gap <= last_chance {
@@ -44,6 +44,15 @@ pub fn Outlook.choose(self, effect: Moment) -> Choice {
   } else {
     Choice { at: last_chance, occasion: :during_task }
   }
+}
+
+// When a notice is due, if an earlier one holds it back until `hold_ends`. The warning wins.
+pub fn Outlook.due(self, effect: Moment, hold_ends: Moment) -> Moment {
+  max(@choose(effect).at, min(hold_ends, @last_chance(effect)))
+}
+
+fn Outlook.last_chance(self, effect: Moment) -> Moment {
+  max(effect - @warning - sending_margin, @now)
 }
 
 // Whether a notice can wait no longer, or is already late.
