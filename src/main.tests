@@ -1899,9 +1899,22 @@ fn Trial.compare(edit self) {
   }
 
   if @model.is_sam_connected { @write("sam", "", 1ms) }
-  for name in ["ann", "bo", "sam"] {
-    expect hide_seconds(@heard.swap_remove(name) else "") == @model.take_output(name)
+  for name in ["ann", "bo"] {
+    expect (@heard.swap_remove(name) else "") == @model.take_output(name)
   }
+
+  expect sort_news(hide_seconds(@heard.swap_remove("sam") else ""))
+    == sort_news(@model.take_output("sam"))
+}
+
+// Sorts the reports that follow the last reply by their numbers. The broker may be partway through
+// a look for news when something changes, and then the lower numbers come with its next look.
+fn sort_news(text: Str) -> Text {
+  lines = text.lines()
+  last_reply = lines.find_last_where(line => line.cut(' ').0 is "OK" | "ERR")
+  news_starts = last_reply.map(index => index + 1) else 0
+  news = lines[news_starts..].sorted_by(line => line.words().get(1)?.to_int() else 0)
+  (lines[..news_starts] + news).join("\n")
 }
 
 // Turns "given 39 seconds)" into "given N seconds)".
