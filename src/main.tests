@@ -1825,7 +1825,7 @@ type Few = Int where 0 <= it <= 4
 type Ahead = Int where -1 <= it <= 12
 
 // A plan, with its times counted from when it's sent.
-data Sketch { warning: Few, begun_ago: Few, parts: [Part; 5] }
+data Sketch { warning: Few, is_singly: Bool, begun_ago: Few, parts: [Part; 5] }
 data Part { is_break: Bool, has_gap_before: Bool, extra_length: Few }
 
 type Recipients = both | just(Who)
@@ -1991,21 +1991,24 @@ fn Trial.take_step(edit self, step: Step) {
     }
     :plan(who, sketch) => {
       slots = sketch.slots(who, minute)
-      @model.plan(who, sketch.warning, slots)
+      @model.plan(who, sketch.warning, sketch.is_singly, slots)
       entries = slots.map(slot => {
         kind = if slot.is_break { "break" } else { "task" }
         " | {kind} {after_nine(slot.start)}..{after_nine(slot.end)} {slot.title}"
       })
 
-      @ask(who.name, "PLAN {sketch.warning}m{entries.join("")}")
+      singly = if sketch.is_singly { " singly" } else { "" }
+      @ask(who.name, "PLAN {sketch.warning}m{singly}{entries.join("")}")
     }
     :show(who) => {
       @model.show(who)
       @ask(who.name, "SHOW")
     }
     :got(who) if not @model.is_connected(who) => @connect(who)
-    :got(who) => while @model.confirm(who) is some(id) {
+    :got(who) => for id in @model.unconfirmed(who) {
+      @model.confirm(who, id)
       @ask(who.name, "GOT {id}")
+      @model.deliver_notices()
 
       // That may change a later version's report, so Sam is given time to hear of it.
       if @model.is_cancelled(id) {
@@ -2109,4 +2112,29 @@ test "a change that's replaced again and again, and then withdrawn, goes as the 
   }
 
   run_trial(anns, bos, steps)
+}
+
+// Something happens, and then Ann ends a task, confirms what she has been sent or looks at her
+// plan.
+data Beat { step: Step, response: Response }
+type Response = done | got | show
+
+test "a backlog for someone who asks for one at a time goes as the model says" (
+  anns: Sketch,
+  bos: Sketch,
+  changes: [(Few, Few); 4],
+  beats: [Beat; 6],
+) {
+  var steps = changes.map(((later, extra_length)) => Step.change(:both, 8 + later, extra_length))
+  steps.push(:done(:ann))
+  for Beat { step, response } in beats {
+    steps.push(step)
+    steps.push(match response {
+      :done => :done(:ann)
+      :got => :got(:ann)
+      :show => :show(:ann)
+    })
+  }
+
+  run_trial(Sketch { ..anns, is_singly: true }, bos, steps)
 }

@@ -12,6 +12,7 @@ pub data Span { start: Int, end: Int? }
 
 type Person {
   warning: Int = 0,
+  is_singly: Bool = false,
   slots: List<Slot> = [],
   last_done: Int? = none,  // in seconds
 }
@@ -136,15 +137,16 @@ fn minutes_in_words(minutes: Int) -> Text {
 
 // ## An employee's requests
 
-pub fn Model.plan(edit self, who: Who, warning: Int, slots: [Slot]) {
+pub fn Model.plan(edit self, who: Who, warning: Int, is_singly: Bool, slots: [Slot]) {
   minute = @minute()
-  @people[Int(who)] = Person { warning, slots: slots.filter(slot => slot.end > minute) }
+  @people[Int(who)] = Person { warning, is_singly, slots: slots.filter(slot => slot.end > minute) }
   @remind(who)
 }
 
 pub fn Model.show(edit self, who: Who) {
   entries = @timetable(who).map(slot => slot.line("ENTRY")).join("")
-  @remind(who, "WARNING {minutes_in_words(@people[Int(who)].warning)}\n{entries}")
+  singly = if @people[Int(who)].is_singly { "SINGLY Notices come one at a time.\n" } else { "" }
+  @remind(who, "WARNING {minutes_in_words(@people[Int(who)].warning)}\n{singly}{entries}")
 }
 
 fn Model.remind(edit self, who: Who, before_ok: Str = "") {
@@ -178,15 +180,19 @@ pub fn Model.overrun(edit self, who: Who, until: Int) {
   @people[Int(who)].slots[index] = Slot { ..task, end: until }
 }
 
-// Confirms the first of what the person has been sent and hasn't confirmed, and returns its number.
-pub fn Model.confirm(edit self, who: Who) -> Int? {
-  index = try @letters.find_where(letter => {
-    letter.to == who and letter.sent is not none and letter.confirmed is none
-  })
+// Returns the numbers of what the person has been sent and hasn't confirmed.
+pub fn Model.unconfirmed(self, who: Who) -> List<Int> {
+  @letters.filter(letter => letter.awaits(who)).map(letter => letter.id)
+}
 
-  @letters[index].confirmed = @letters[index].sent
+fn Letter.awaits(self, who: Who) -> Bool { @to == who and @sent is not none and @confirmed is none }
+
+pub fn Model.confirm(edit self, who: Who, id: Int) {
+  for edit letter in @letters {
+    if letter.to == who and letter.id == id { letter.confirmed = letter.sent }
+  }
+
   @say(who.name, "OK")
-  @letters[index].id
 }
 
 // ## A supervisor's requests
@@ -369,6 +375,7 @@ pub fn Model.deliver_emergencies(edit self) {
 pub fn Model.deliver_notices(edit self) {
   for (index, letter) in @unsent() {
     start = @earliest_start(letter) else continue
+    if @is_held_back(letter.to, start) { continue }
     why = @reason_to_send(letter.to, start) else continue
     cancels = @cancelled_by(letter).filter_map(version => {
       "CANCELS {version.id} ({(try version.span).in_words()}) No. {version.id}\n"
@@ -378,6 +385,17 @@ pub fn Model.deliver_notices(edit self) {
     @say(letter.to.name, "NOTICE {heading}{@explain(letter)}WHY {why}\nEND {letter.id}")
     @mark_sent(index)
   }
+}
+
+fn Model.is_held_back(self, who: Who, start: Int) -> Bool {
+  person = @people[Int(who)]
+  can_wait = @now + 5 < (start - person.warning) * 60
+  person.is_singly and can_wait and @letters.any(other => {
+    other.awaits(who)
+      and not other.is_emergency()
+      and not @is_cancelled(other.id)
+      and not @is_all_over(other)
+  })
 }
 
 // Returns none if the notice should wait.
