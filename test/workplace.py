@@ -50,11 +50,11 @@ def number_in(line):
     return int(line.split()[1])
 
 
-def send_largest_plans(people):
+def send_largest_plans(people, head="30m", kind="task"):
     start = time.time() - 60
-    tasks = [f"task {stamp(start + i * 3600)}..{stamp(start + (i + 1) * 3600)} {'t' * 200}" for i in range(100)]
+    entries = [f"{kind} {stamp(start + i * 3600)}..{stamp(start + (i + 1) * 3600)} {'t' * 200}" for i in range(100)]
     for person in people:
-        person.ask(" | ".join(["PLAN 30m"] + tasks))
+        person.ask(" | ".join([f"PLAN {head}"] + entries))
 
 
 def check_warning_is_kept(sam, people):
@@ -119,6 +119,15 @@ def check_largest_backlog(person):
     assert person.read_until("BYE") == ["BYE That line is too long."]
 
 
+def check_largest_backlog_singly(person):
+    send_largest_plans([person], "30m singly", "break")
+    began = time.time()
+    for number in range(2, QUOTA + 1):
+        assert person.read_until("END")[0].startswith(f"NOTICE {number} ")
+        assert person.ask(f"GOT {number}") == ["OK"]
+    print(f"{QUOTA - 1} notices came one at a time in {time.time() - began:.1f} s")
+
+
 def replace_up_to_quota(sam, person):
     """The person is sent every version, and confirms none. Returns the versions' numbers."""
     start = stamp(time.time())
@@ -168,6 +177,7 @@ def main():
         number = check_largest_faulty_emergencies(sam, people)
         check_largest_got(sam, number)
         check_largest_backlog(people[0])
+        check_largest_backlog_singly(people[1])
 
     with tempfile.TemporaryDirectory() as folder:
         with broker(folder):
