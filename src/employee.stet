@@ -225,6 +225,22 @@ fn Session.deliver(
 // Returns when the notices that hold back the others will be over, or `now` if none does.
 // Confirming or cancelling one ends its hold sooner, and changes the inbox.
 fn Session.end_of_hold(self, state: State, inbox: Inbox, now: Moment) -> Moment {
+  claim if not inbox.plan.is_singly { result == now }
+
+  // Each notice that this connection has sent, and that still stands, holds back the others.
+  claim every id in inbox.owed {
+    if inbox.plan.is_singly and @sent.has(id) and state.notice(id, @name, now)?.span is some(span) {
+      now < span.end <= result
+    }
+  }
+
+  // Nothing else does.
+  claim result == now or any id in inbox.owed {
+    @sent.has(id)
+      and not state.is_cancelled(id)
+      and state.notice(id, @name, now)?.span?.end == result
+  }
+
   if not inbox.plan.is_singly { return now }
   unconfirmed = inbox.owed.filter(id => @sent.has(id))
   unconfirmed.filter_map(id => state.notice(id, @name, now)?.span?.end).max() else now

@@ -81,6 +81,28 @@ pub proof fn waiting_never_costs_warning(plan: Plan, now: Moment, effect: Moment
   claim if at > now { effect - at >= plan.warning + 5s }
 }
 
+// However long the hold, a notice is due in time for the whole warning, or else at once.
+pub proof fn holding_never_costs_warning(
+  plan: Plan,
+  now: Moment,
+  effect: Moment,
+  hold_ends: Moment,
+) {
+  spec due = Outlook(plan, now).due(effect, hold_ends)
+
+  claim due == now or (due > now and effect - due >= plan.warning + 5s)
+}
+
+// A hold puts off a notice until it ends or the notice can wait no longer, and does nothing else.
+pub proof fn a_hold_only_delays(plan: Plan, now: Moment, effect: Moment, hold_ends: Moment) {
+  spec chosen = Outlook(plan, now).choose(effect).at
+  spec due = Outlook(plan, now).due(effect, hold_ends)
+  spec could_wait = effect - now > plan.warning + 5s
+
+  claim chosen <= due <= max(chosen, hold_ends)
+  claim (due == now) == (chosen == now and not (hold_ends > now and could_wait))
+}
+
 // A notice isn't sent in the middle of a task, or planned for one, if it could wait any longer.
 pub proof fn no_needless_interruption(plan: Plan, now: Moment, effect: Moment) {
   spec at = Outlook(plan, now).choose(effect).at
