@@ -8,7 +8,7 @@ Employees connect over TCP with their tasks, their preferred breaks and the warn
 2. the next time that they're between tasks
 3. the last moment before their warning begins, even during a task
 
-The choice is revised whenever a task overruns or ends early. A change that comes too late goes out at once, and the supervisor is told who got short notice. Emergency messages never wait for a break. A change can be withdrawn or replaced, and whoever expects it is warned of that too.
+The choice is revised whenever a task overruns or ends early. A change that comes too late goes out at once, and the supervisor is told who got short notice. Emergency messages never wait for a break. Anyone can ask for their notices one at a time. A change can be withdrawn or replaced, and whoever expects it is warned of that too.
 
 ## Running it
 
@@ -66,10 +66,10 @@ An offset with a minus sign is only accepted if it's the workplace's own at that
 
 | An employee sends | |
 |-|-|
-| `PLAN warning \| task period title \| break period title …` | Replaces their plan. The warning is like `30m`, `2h` or `1d`. Entries go in order, and those that have already ended count as done. The plan is saved, so a new connection needn't send it again. |
+| `PLAN warning \| task period title \| break period title …` | Replaces their plan. The warning is like `30m`, `2h` or `1d`, and may be followed by `singly`. Entries go in order, and those that have already ended count as done. The plan is saved, so a new connection needn't send it again. |
 | `DONE` | Ends the task that's under way. **A task lasts until `DONE`,** and pushes back what follows if it overruns. |
 | `OVERRUN time` | Says when that task is now expected to end. This is optional. |
-| `SHOW` | Lists the plan at its expected times. |
+| `SHOW` | Gives the warning, then a `SINGLY` line if that's on, and lists the plan at its expected times. |
 | `GOT number` | Confirms a `NOTICE` or an `EMERGENCY`. Until then, each new connection is sent it again. |
 
 **Send `DONE` before you go home.** Otherwise the broker takes you to be still on your task, and holds a notice until the last moment that keeps your warning. If you're no longer connected by then, you only get it when you come back, with less warning than you asked for.
@@ -110,6 +110,13 @@ An emergency is only refused if its message is empty, or if none of its names is
 
 A plan may have 100 entries, a title 200 bytes and a message 1,000 bytes. Each supervisor may have 1,000 changes on record, counting replacements but not withdrawals, and each employee 20 connections.
 
+### Notices one at a time
+An employee asks for this with the word `singly`, as in `PLAN 30m singly | task …`, and a plan without it turns it off. Once a connection has been sent a notice, it holds back the others until that one is confirmed, cancelled or over. Then it sends the next that's due, lowest number first. A confirmation counts whichever of their connections it comes from, and a new connection starts afresh.
+
+A notice that's held back hasn't been sent, so it has no reminder and can't be confirmed. Supervisors' reports take no account of the hold.
+
+**The warning wins over `singly`.** A notice that's still held back five seconds before its warning begins goes out then, and one that's already late isn't held back. Nor is an emergency.
+
 ### Withdrawing and replacing
 A withdrawal or a replacement takes a new number, and is answered as `CHANGE` is. A number that isn't one of the supervisor's changes gives `ERR no_such_notice`. A cancelled change gives `ERR withdrawn`, except that repeating the request that cancelled it gives the same number, while that one stands. Any other change that's over gives `ERR past`.
 
@@ -140,6 +147,13 @@ The numbers are those of the rules in NOTES.md. Proofs about saved data take the
 - A plan is accepted if it's in order and not too long. `DONE` and `OVERRUN` work whenever a task has begun, provided that the new end is still to come, and touch no other task.
 
 Sending the notice at that moment is only tested, and so is turning its occasion into the `WHY` line.
+
+**One at a time (1, 12 and 13).** These are proved in src/timing.stet and src/employee.stet:
+- However long a hold lasts, a notice is due either now, or early enough to give the whole warning.
+- A hold never brings a notice forward, or puts it off beyond the hold's end. While it lasts, a notice is only due if it can wait no longer.
+- When a connection begins to look for notices, it finds a hold just if the plan has `singly` and it has sent a notice that's still unconfirmed, and isn't cancelled or over.
+
+Holding back the rest of a batch once its first notice has gone, sending the next when a hold ends, and their order are only tested. So are reading the word `singly`, and the `SINGLY` line.
 
 **Emergencies (3 and 8).** It's proved that the task that reads a supervisor's requests, and raises their emergencies, doesn't call the functions that save or reply, and that an emergency isn't marked as saved unless a save has succeeded. Once an emergency's line is read, it's proved to be raised for every employee that it names and for nobody else, whatever its other names are. Mending its message is proved to leave no control character, and cutting it to keep all the characters that fit. The list of who's connected is proved to refuse an employee's 21st connection, and no earlier one. That an emergency reaches people at once is only tested, including with a full or slow disk, a half-typed command and a backlog of notices or requests. So are splitting its line into names and a message, the `ALTERED` and `UNKNOWN` lines, and that nothing typed can pass for a line of the broker's.
 
@@ -172,4 +186,4 @@ Those claims name the functions that reach the plans today, so a new one in src/
 ## The code
 plan.stet, timing.stet, impact.stet and standing.stet make the decisions, and do no input or output. talk.stet signs a client in, and employee.stet or supervisor.stet then serves it, reading with protocol.stet and writing with wording.stet. state.stet has what's saved, emergencies.stet holds an emergency until it is, and sendings.stet does the same for who was sent each change.
 
-src/main.tests runs the whole broker on a simulated clock, network and disk. One of its tests generates half an hour of plans, overruns, changes, cancellations, emergencies, dropped connections, restarts and power cuts, and compares every line that two employees and a supervisor are sent with the plain broker in src/model.tests. Another plays the same morning with two different plans, and expects nobody else to see a difference. test/workplace.py runs the built program with the largest plans, messages, lists of names and chains of replacements.
+src/main.tests runs the whole broker on a simulated clock, network and disk. One of its tests generates half an hour of plans, overruns, changes, cancellations, emergencies, dropped connections, restarts and power cuts, and compares every line that two employees and a supervisor are sent with the plain broker in src/model.tests. Another plays the same morning with two different plans, and expects nobody else to see a difference. test/workplace.py runs the built program with the largest plans, messages, lists of names, backlogs and chains of replacements.
