@@ -151,9 +151,9 @@ Sending the notice at that moment is only tested, and so is turning its occasion
 **One at a time (1, 12 and 13).** These are proved in src/timing.stet and src/employee.stet:
 - However long a hold lasts, a notice is due either now, or early enough to give the whole warning.
 - A hold never brings a notice forward, or puts it off beyond the hold's end. While it lasts, a notice is only due if it can wait no longer.
-- When a connection begins to look for notices, it finds a hold just if the plan has `singly` and it has sent a notice that's still unconfirmed, and isn't cancelled or over.
+- When a connection begins to look for notices, it finds a hold only if the plan has `singly`, and it has sent a notice that's still owed and isn't cancelled. The hold runs to the end of each such notice that it finds on record.
 
-Holding back the rest of a batch once its first notice has gone, sending the next when a hold ends, and their order are only tested. So are reading the word `singly`, and the `SINGLY` line.
+Finding those notices and their ends, holding back the rest of a batch once its first has gone, sending the next when a hold ends, and their order are only tested. So are reading the word `singly`, and the `SINGLY` line.
 
 **Emergencies (3 and 8).** It's proved that the task that reads a supervisor's requests, and raises their emergencies, doesn't call the functions that save or reply, and that an emergency isn't marked as saved unless a save has succeeded. Once an emergency's line is read, it's proved to be raised for every employee that it names and for nobody else, whatever its other names are. Mending its message is proved to leave no control character, and cutting it to keep all the characters that fit. The list of who's connected is proved to refuse an employee's 21st connection, and no earlier one. That an emergency reaches people at once is only tested, including with a full or slow disk, a half-typed command and a backlog of notices or requests. So are splitting its line into names and a message, the `ALTERED` and `UNKNOWN` lines, and that nothing typed can pass for a line of the broker's.
 
