@@ -137,43 +137,56 @@ Their warning counts back from the earliest start among those versions and the n
 **After a crash, someone may be told of a cancelled version that they never saw.** So that no notice waits for the disk, the broker notes who was sent a change in memory. It saves that just after the change is cancelled, and at a clean shutdown, in `sent.json` in the data folder. If neither was saved, every recipient is taken to have been sent the change. That covers the changes that stood at a crash, at a shutdown with a full disk or a power cut just after it, or in older data or a backup. The broker removes that file as it starts, and won't start if it can't. Never put an old copy of it back.
 
 ## What's proved, and what's tested
-The numbers are those of the rules in NOTES.md. Proofs about saved data take the store's word for what its tables do.
+The numbers are those of the rules in NOTES.md. The proofs are mostly of the broker's decisions and its record. Reading requests, handing the right plan, times and author to those decisions, and writing and sending the lines are only tested. Proofs about saved data take the store's word for what its tables do.
 
-**When a notice comes (1 and 2).** These are proved for every plan and time, in src/timing.stet and src/plan.stet:
+**When a notice comes (1 and 2).** These are proved for every plan and time, in src/timing.stet and src/plan.stet. They leave out `singly`, which can hold a notice past its break and into a task.
 - The moment that's chosen is either now, or early enough to give the whole warning.
-- It's in the first preferred break, if one comes in time, and otherwise no later than the next gap between tasks. It's in the middle of a task only if no task ends in time and the notice can wait no longer, or if it's now and the person finished another task in the last ten seconds.
-- The occasion that's chosen with it is true: the person is on a break, is between tasks, or is on a task and the notice can't wait.
-- A task that isn't done is never taken to have ended. Entries never overlap or start early, and each keeps its title and its length, unless it's a task that's overrunning.
+- It's in the first preferred break, if one comes in time, and otherwise no later than the next gap between tasks. The ten seconds after `DONE` count as a gap.
+- It interrupts a task only if no task ends in time and the notice can wait no longer.
+- The reason that's chosen for its `WHY` line is true: the person is on a break, is between tasks, or is on a task and the notice can't wait.
+- A task that's on the plan is never taken to have ended. A new `PLAN` does drop every entry whose time has passed, done or not.
+- Entries never overlap or start early, and each keeps its title and its length, unless it's a task that's overrunning.
 - A plan is accepted if it's in order and not too long. `DONE` and `OVERRUN` work whenever a task has begun, provided that the new end is still to come, and touch no other task.
-
-Sending the notice at that moment is only tested, and so is turning its occasion into the `WHY` line.
 
 **One at a time (1, 12 and 13).** These are proved in src/timing.stet and src/employee.stet:
 - However long a hold lasts, a notice is due either now, or early enough to give the whole warning.
-- A hold never brings a notice forward, or puts it off beyond the hold's end. While it lasts, a notice is only due if it can wait no longer.
-- When a connection begins to look for notices, it finds a hold only if the plan has `singly`, and it has sent a notice that's still owed and isn't cancelled. The hold runs to the end of each such notice that it finds on record.
+- A hold never brings a notice forward. While it lasts, a notice is only due if it can wait no longer.
+- Once a hold ends, a notice is timed as if there had been none. If the break is over by then, it may wait for the next.
+- A hold only begins if the plan has `singly`, and the connection has sent a notice that isn't confirmed or cancelled.
 
-Finding those notices and their ends, holding back the rest of a batch once its first has gone, sending the next when a hold ends, and their order are only tested. So are reading the word `singly`, and the `SINGLY` line.
+That every such notice holds back the rest, including those that fall due with it, is only tested. So is sending the next when a hold ends, lowest number first.
 
-**Emergencies (3 and 8).** It's proved that the task that reads a supervisor's requests, and raises their emergencies, doesn't call the functions that save or reply, and that an emergency isn't marked as saved unless a save has succeeded. Once an emergency's line is read, it's proved to be raised for every employee that it names and for nobody else, whatever its other names are. Mending its message is proved to leave no control character, and cutting it to keep all the characters that fit. The list of who's connected is proved to refuse an employee's 21st connection, and no earlier one. That an emergency reaches people at once is only tested, including with a full or slow disk, a half-typed command and a backlog of notices or requests. So are splitting its line into names and a message, the `ALTERED` and `UNKNOWN` lines, and that nothing typed can pass for a line of the broker's.
+**Emergencies (3 and 8).** These are proved:
+- An emergency is raised for every employee in its list of names and for nobody else, whatever the other names are. A space or a control character ends that list, so anyone named after one isn't in it.
+- The code that raises it neither saves nor replies, and it isn't marked as saved unless a save has succeeded.
+- Mending its message leaves no control character, and cutting it keeps all the characters that fit.
+- An employee is refused a connection just when 20 of theirs are listed as open.
 
-**What a notice lists (4).** It's proved that every moment still to come of each task and break is listed as changed if it's in the change's period, and otherwise as the same. Nothing is made up, listed twice or out of order (src/impact.stet). Writing those lists out as lines is only tested.
+That an emergency reaches people at once is only tested, including with a full or slow disk, a half-typed command and a backlog of notices or requests. So are taking a closed connection off that list, and that nothing typed can pass for a line of the broker's.
 
-**Short notice (5).** It's proved that a delivery counts as going well only if the person had their warning or can still have it, that a late change counts as short from the start, and that nobody counts as told until they confirm (src/standing.stet). When the broker looks for news of a change that stands, it's proved to find everyone who got short notice, unless that very report is the last that the connection sent, or the supervisor has confirmed it and no new plan has changed it since (src/supervisor.stet, src/state.stet). A supervisor's `GOT` is proved to confirm only a report that its connection has noted as the last sent, and one that came unasked only if it names that kind and that person. It's also proved not to undo the confirmation of a report that has stood ever since. Looking every second, sending the reports, remembering what was heard and whether it was asked for, confirming all that a `GOT` covers, and noting when a notice was sent are only tested.
+**What a notice lists (4).** It's proved that every moment still to come of each task and break is listed as changed if it's in the change's period, and otherwise as the same. Nothing is made up, listed twice or out of order (src/impact.stet). That's for one change at a time, so a part that's listed as the same may still be touched by another change.
+
+**Short notice (5).** These are proved in src/standing.stet, src/supervisor.stet and src/state.stet:
+- A report says that all is well only if the person can still have their warning, or had the one that they were asking for when the notice was sent.
+- A late change counts as short from the start, and nobody counts as told until they confirm.
+- The search for news of a change that stands finds everyone who got short notice. It may leave out a report that's the last that the connection sent of that person, or one that the supervisor has confirmed and no new plan has changed since.
+- A supervisor's `GOT` confirms only the last report that its connection noted as sent, and one that came unasked only if it names that kind and that person. It doesn't undo the confirmation of a report that has stood ever since.
+
+It isn't proved that bad news is told again whenever it clears up and comes back, and REVIEWS.md has a case where it isn't. Searching every second, remembering what was sent, when and whether it was asked for, and confirming all that a `GOT` covers are only tested.
 
 **Nothing is lost (6).** These are proved in src/state.stet:
 - A change that's accepted is on record as it was given, with a delivery for each recipient, and is only taken for a repeat if it isn't cancelled and none of them has a later change. It's listed as owed to each of them until they confirm it, and one person's `GOT` confirms nothing else. The record only refuses one that's over, or whose author has 1,000 or more announcements on it.
 - No save rewords or removes an announcement until 30 days after it's over, loses one of its deliveries, changes a confirmation, leaves a delivery without its announcement, or lets the count of numbers fall behind. That's also checked at every save.
 
-Sending what's owed on each new connection, and surviving crashes and disk faults, are only tested.
+Making a notice of each change that's owed, sending it on each new connection, and surviving crashes and disk faults, are only tested.
 
 **Cancelling (9 to 11).** These are proved in src/state.stet, of the record as it stands:
-- A change is only cancelled in its author's name, and together with a later version that's owed to each of its recipients. A refusal changes nothing.
+- A change is only cancelled by a later version that has the same author and is owed to each of its recipients. A refusal changes nothing.
 - No save undoes a cancellation while its change is on record, or rewrites who was sent it. That's also checked at every save.
 - No notice is made of a cancelled version. The latest one cancels just the versions that the person expects, oldest first, and a withdrawal makes no notice for someone who expects none.
 - Until they confirm it, there's a notice for anyone who expects a version that isn't over. Their report goes by the earliest start and the latest end of those versions and the new one.
 
-Noting who was sent a version, and keeping that through restarts, crashes and disk faults, are only tested. So are which requests are refused or taken for repeats, stopping a backlog, reminders and reports, the `CANCELS` and `WITHDRAWN` lines, and keeping all versions until the last has expired.
+Noting who was sent a version, and keeping that through restarts, crashes and disk faults, are only tested. So are which requests are refused or taken for repeats, stopping a cancelled version's reminders, reports and notices in a backlog, and keeping all versions until the last has expired.
 
 **Privacy (7).** These are proved of the whole program:
 - A client is only served under the name and role that its token was verified for (src/talk.stet). Comparing tokens is left to the library.
@@ -181,7 +194,7 @@ Noting who was sent a version, and keeping that through restarts, crashes and di
 - Only a supervisor's connection publishes or cancels a change or raises an emergency, and it only reads plans to make reports (src/main.stet).
 - A report depends on a plan only while its owner hasn't confirmed a change, and then only on the minute when they should get it or, once they can't have their warning, on that warning (src/privacy.stet). After they confirm, it shows what was saved then: when the notice was sent, and their warning if they got less.
 
-Those claims name the functions that reach the plans today, so a new one in src/state.stet needs a claim too. They say nothing of how long a reply takes, or of what a supervisor can infer from whether someone was sent a cancelled version. That a supervisor sees only their own announcements is only tested, and so is reading requests.
+Those claims name the functions that reach the plans today, so a new one in src/state.stet needs a claim too. They say nothing of how long a reply takes, or of what a supervisor can infer from whether someone was sent a cancelled version. That a supervisor can only see, withdraw or replace their own announcements is only tested.
 
 ## The code
 plan.stet, timing.stet, impact.stet and standing.stet make the decisions, and do no input or output. talk.stet signs a client in, and employee.stet or supervisor.stet then serves it, reading with protocol.stet and writing with wording.stet. state.stet has what's saved, emergencies.stet holds an emergency until it is, and sendings.stet does the same for who was sent each change.
