@@ -823,6 +823,33 @@ test "a reader may pause for a minute, whatever the disk does, but can't stall a
   })
 }
 
+// ## The order of emergencies
+
+// Raises an emergency as Sam, and doesn't wait for the reply.
+fn raise(names: Str, message: Str) {
+  _ = write_bytes("sam", "EMERGENCY_TO {names} {message}\n", 0s)
+}
+
+test "someone who signs in gets a saved emergency before the later ones that aren't saved" {
+  with_server(() => {
+    expect sign_in("bo") == "" and sign_in("sam") == ""
+    expect send("sam", "EMERGENCY The drill is over.").ends_with("OK 1")
+    var heard = alarm(1, "The drill is over.")
+    expect listen("bo", 10ms) == heard
+
+    set_disk_fault(each(:full, :slow(20s)))
+    for (id, message) in [(2, "Real fire."), (3, "Use the east door.")] {
+      raise("*", message)
+      expect listen("bo", 10ms) == alarm(id, message)
+      heard.add("\n{alarm(id, message)}")
+    }
+
+    expect sign_in("ann") == heard
+    set_disk_fault(:ok)
+    expect listen("ann", 1m) == ""
+  })
+}
+
 // ## Faulty emergencies
 
 fn unconfirmed(id: Int, name: Str) -> Text {
