@@ -850,6 +850,78 @@ test "someone who signs in gets a saved emergency before the later ones that are
   })
 }
 
+// Returns the numbers of the emergencies in the text.
+fn emergencies_in(text: Str) -> List<Int> {
+  text.lines().filter_map(line => (try line.strip_prefix("EMERGENCY ")).cut(' ').0.to_int())
+}
+
+// A flood is more than Ann's connection holds, and she doesn't read it until the next incident.
+type Incident = alarm(Recipients) | flood | request | pause | new_connection
+type DiskState = ok | full | slow | error
+
+test "a connection has all its emergencies at once and in order, whatever the disk does" (
+  incidents: [(DiskState, Incident); 8],
+) {
+  with_morning(() => {
+    var last_id = 0, owed = List<Int>(), heard = ""
+    for (disk, incident) in incidents {
+      fault: scenarios.DiskFault = match disk {
+        :ok => :ok
+        :full => :full
+        :slow => :slow(4s)
+        :error => :error
+      }
+
+      set_disk_fault(fault, optional: true)
+      match incident {
+        :alarm(recipients) => {
+          raise(recipients.word(), "Leave now.")
+          last_id += 1
+          if recipients.list().has(:ann) { owed.push(last_id) }
+        }
+        :flood => {
+          for _ in 0..70 {
+            raise("ann", "e".repeat(1000))
+            last_id += 1
+            owed.push(last_id)
+          }
+
+          continue
+        }
+        :request => heard.add(write_bytes("ann", "OVERRUN 11:00\n", 0s).bytes().utf8_lossy())
+        :pause => wait(6s)
+        :new_connection => heard = "{reconnect("ann")}\n"
+      }
+
+      heard.add(write_bytes("ann", "", 10ms).bytes().utf8_lossy())
+      expect emergencies_in(heard) == owed
+      expect emergencies_in(send("phone", "HELLO {token("ann")}")) == owed
+      close("phone")
+    }
+
+    set_disk_fault(:ok)
+  })
+}
+
+test "an emergency that made room for a thousand more never follows them, even if it's then saved" {
+  with_morning(() => {
+    set_disk_fault(:slow(20s))
+    raise("bo", "The drill is over.")
+    wait(2s)
+    is_for_bo = each(true, false)
+    for _ in 0..1000 {
+      raise(if is_for_bo { "bo" } else { "ann" }, "Real fire.")
+    }
+
+    close("ann")
+    var heard = sign_in("bo")
+    set_disk_fault(:ok)
+    heard.add("\n{listen("bo", 30s)}")
+    expect emergencies_in(heard) == if is_for_bo { List.filled_by(1000, n => n + 2) } else { [1] }
+    expect reconnect("bo").starts_with("EMERGENCY 1 ")
+  })
+}
+
 // ## Faulty emergencies
 
 fn unconfirmed(id: Int, name: Str) -> Text {
