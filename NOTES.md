@@ -7,7 +7,7 @@
 ## Rules that must always hold
 1. I get the warning that I asked for, if I'm connected and the change was published in time.
 2. A notice never interrupts my task, even one that overruns, while it could wait and still give me my warning.
-3. An emergency message that names me reaches me at once, whatever I'm doing and whatever other names are mistyped.
+3. An emergency message that names me reaches me at once, whatever I'm doing and whatever other names are mistyped. Each connection is sent mine in the order that they were published, saved or not.
 4. A notice tells me truly which parts of my plan change and which stay the same, and leaves none out.
 5. As a supervisor, I'm told of everyone who got short notice of my change. Bad news that was sent to me unasked, and still holds, comes on each new connection until I confirm that very report, or cancel that version.
 6. A dropped connection or a restart never loses a notice that's meant for me.
@@ -40,6 +40,7 @@ The rest are the broker's own:
 - The warning that someone had is counted from when the copy that they confirmed was sent, and compared with what they were then asking for. It runs to the earliest start that the copy gave, whatever they confirm afterward.
 - A change that has begun is accepted, and one that's over is refused. One with no end counts as over after seven days, and an emergency after twelve hours. What's over isn't sent.
 - An emergency goes out even if the disk is full or slow. A shutdown has one last try at saving it.
+- Up to 1,000 emergencies wait in memory to be saved, and then the oldest makes room. If that one is saved after all, it's left out on a connection that has been sent a later one.
 - An emergency goes out ahead of up to 1,000 of its author's requests that are still waiting, so its number may be lower than theirs.
 - Only employees are sent emergencies. One goes ahead of any notices or reminders that are still to be sent, but not of what's already on its way.
 - A supervisor's new connection isn't sent a report that they have confirmed, unless it has changed and come back since.

@@ -51,6 +51,15 @@ fn Unsaved.mark_saved(edit self, ids: [Id]) {
   list_changed.wake_all()
 }
 
+// Returns the emergencies that someone has yet to confirm, saved or not, oldest first. One that has
+// only just been saved may come twice.
+pub fn owed_to(name: Str) -> List<(Id, Announcement)> {
+  unsaved = Emergencies.unsaved()
+    .filter(emergency => emergency.recipients.any(recipient => recipient == name))
+    .map(emergency => (emergency.id, emergency.announcement))
+  (database.state().emergencies_owed_to(name) + unsaved).sorted_by(((id, _)) => id)
+}
+
 // Returns false if the announcement is an emergency that's still only in memory after a short wait.
 pub fn wait_until_saved(id: Id) -> Bool {
   list_changed.wait_until(time_to_save, () => not Emergencies.is_unsaved(id))

@@ -4,15 +4,15 @@ import queue
 import tasks
 import server/listener { Connection, EndReason }
 import server/rules
-import ./announcement { Announcement, Id, Receipt, Span }
-import ./emergencies { Emergencies, Emergency }
+import ./announcement { Id, Receipt, Span }
+import ./emergencies { Emergencies }
 import ./plan { Plan, Title }
 import ./presence { Presence }
 import ./protocol
 import ./pulse
 import ./refusal { Refusal }
 import ./sendings { Sendings }
-import ./state { database, Inbox, Notice, State }
+import ./state { database, Inbox, State }
 import ./talk
 import ./timing { Outlook }
 import ./wall_clock { WallClock }
@@ -31,6 +31,7 @@ type Session {
   silent_since: Moment?,           // when the person signed in, if they have sent nothing since
   sent: Map<Id, Receipt> = Map(),  // what this connection has sent
   latest_emergency: Id? = none,    // the last one that this connection has looked at
+  last_emergency_sent: Id = 0,
 }
 
 // Which of the notices that are due get sent.
@@ -125,7 +126,7 @@ fn Session.relay_urgent(
 
 // Sends what can't wait for the end of a request or a backlog.
 fn Session.send_urgent(edit self, edit connection: Connection, workplace: Workplace) {
-  @send_unsaved_emergencies(edit connection, workplace.clock())
+  @send_emergencies(edit connection, workplace.clock())
   inbox = database.state().inbox(@name)
   _ = @deliver(edit connection, inbox, workplace.clock(), :urgent)
 }
@@ -136,10 +137,13 @@ fn is_time_to_look(last_look: Moment) -> Bool {
 
 fn Session.has_new_emergency(self) -> Bool { Emergencies.latest() != @latest_emergency }
 
-fn Session.send_unsaved_emergencies(edit self, edit connection: Connection, clock: WallClock) {
+// A later emergency may correct an earlier one, so none is ever sent after a later one.
+fn Session.send_emergencies(edit self, edit connection: Connection, clock: WallClock) {
   @latest_emergency = Emergencies.latest()
-  for Emergency { id, announcement, recipients } in Emergencies.unsaved() {
-    if recipients.has(@name) { @send_emergency(edit connection, id, announcement, clock) }
+  for (id, emergency) in emergencies.owed_to(@name) {
+    if id <= @last_emergency_sent or emergency.lapses() <= clock.now { continue }
+    @send(edit connection, id, wording.emergency(id, emergency, clock), warning: 0s, span: none)
+    @last_emergency_sent = id
   }
 }
 
@@ -149,9 +153,7 @@ fn Session.deliver_then_wait(
   edit connection: Connection,
   workplace: Workplace,
 ) -> List<u8>? {
-  // This comes before the store is read, so that an emergency that's being saved can't be missed.
-  @send_unsaved_emergencies(edit connection, workplace.clock())
-
+  @send_emergencies(edit connection, workplace.clock())
   inbox = database.state().inbox(@name)
   clock = workplace.clock()
   wait_ends = @end_of_wait_for_plan(clock.now)
@@ -173,7 +175,7 @@ fn Session.end_of_wait_for_plan(self, now: Moment) -> Moment? {
   if since <= now < since + time_to_send_plan { since + time_to_send_plan } else { none }
 }
 
-// Sends what's due, with emergencies first, and returns when to look again.
+// Sends the notices that are due, and returns when to look again.
 fn Session.deliver(
   edit self,
   edit connection: Connection,
@@ -188,12 +190,6 @@ fn Session.deliver(
   state = sendings.settled_state()
   unsent =
     inbox.owed.filter(id => not @sent.has(id)).filter_map(id => state.notice(id, @name, clock.now))
-  for Notice { id, announcement, .. } in unsent {
-    if announcement.subject is :emergency {
-      @send_emergency(edit connection, id, announcement, clock)
-    }
-  }
-
   outlook = Outlook(inbox.plan, clock.now)
   var waiting = List<Moment>(), hold_ends = @end_of_hold(state, inbox, clock.now)
   for notice in unsent {
@@ -244,18 +240,6 @@ fn Session.end_of_hold(self, state: State, inbox: Inbox, now: Moment) -> Moment 
   if not inbox.plan.is_singly { return now }
   unconfirmed = inbox.owed.filter(id => @sent.has(id))
   unconfirmed.filter_map(id => state.notice(id, @name, now)?.span?.end).max() else now
-}
-
-fn Session.send_emergency(
-  edit self,
-  edit connection: Connection,
-  id: Id,
-  emergency: Announcement,
-  clock: WallClock,
-) {
-  if not @sent.has(id) and clock.now < emergency.lapses() {
-    @send(edit connection, id, wording.emergency(id, emergency, clock), warning: 0s, span: none)
-  }
 }
 
 fn Session.send(

@@ -493,6 +493,12 @@ pub fn State.owed_to(self, name: Str) -> List<Id> {
   @deliveries.all_with_key(it => it.owed_to, name).keys().map(key => key.0)
 }
 
+pub fn State.emergencies_owed_to(self, name: Str) -> List<(Id, Announcement)> {
+  @owed_to(name)
+    .filter(id => @announcements.read(id, owed => owed.subject is :emergency) == true)
+    .map(id => (id, @announcement(id)))
+}
+
 // For an announcement that's owed to someone, returns what they should be sent, if anything.
 pub fn State.notice(self, id: Id, name: Str, now: Moment) -> Notice? {
   spec is_successor = @announcement(id).original is not none
