@@ -967,6 +967,27 @@ test "an emergency reaches an employee whose own name has a right-to-left mark" 
   })
 }
 
+test "a mark that sets the direction of text doesn't end an emergency's names" {
+  with_morning(() => {
+    expect sign_in("bo") == ""
+    for index, names in ["ann\u{200E},bo", "ann,\u{200F}bo", "an\u{200E}n,bo"] {
+      id = index + 1
+      expect send("sam", "EMERGENCY_TO {names} Fire")
+        == "ALTERED {id} Fire\n{unconfirmed(id, "ann")}{unconfirmed(id, "bo")}OK {id}"
+      for name in ["ann", "bo"] { expect listen(name, 10ms) == alarm(id, "Fire") }
+    }
+
+    expect send("sam", "EMERGENCY_TO zed\u{200E},bo Fire")
+      == "ALTERED 4 Fire\n{unknown(4, "zed")}{unconfirmed(4, "bo")}OK 4"
+    expect listen("bo", 10ms) == alarm(4, "Fire") and listen("ann") == ""
+
+    expect send("sam", "EMERGENCY_TO ann,bo\tFire, leave\u{200E}now").ends_with("OK 5")
+    for name in ["ann", "bo"] { expect listen(name, 10ms) == alarm(5, "Fire, leave now") }
+    expect send("sam", "EMERGENCY_TO ann, bo Fire").ends_with("OK 6")
+    expect listen("ann", 10ms) == alarm(6, "bo Fire") and listen("bo") == ""
+  })
+}
+
 fn expect_all_to_read(line: [u8], message: Str, is_altered: Bool = true) {
   with_morning(() => {
     expect sign_in("bo") == ""
