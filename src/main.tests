@@ -1078,10 +1078,16 @@ table Addressee | shown: Str {
   star          | "*"
   quoted        | "\"ann\""
   latin_1       | "ann\u{FFFD}"
+  marked_ann    | "ann"
+  marked_zed    | "zed"
 }
 
 fn Addressee.typed(self) -> List<u8> {
-  if self is :latin_1 { concat(["ann", [0xE9]]) } else { copy @shown.bytes }
+  match self {
+    :latin_1 => concat(["ann", [0xE9]])
+    :marked_ann | :marked_zed => concat(["\u{2066}", @shown, "\u{2069}"])
+    else => copy @shown.bytes
+  }
 }
 
 type Addressees = List<Addressee> where 2 <= it.size <= 6
@@ -1095,15 +1101,17 @@ test "whatever is typed, all that can be sent goes at once, and forges no line" 
   pasted = scraps.flat_map(scrap => scrap.typed())
   mended = scraps.map(scrap => scrap.shown).join("")
   message = within_limit(mended.trim())
-  told = [Addressee.ann, :bo].filter(name => names.has(name)).map(name => name.shown)
+  seen = names.map(name => name.shown)
+  told = ["ann", "bo"].filter(name => seen.has(name))
+  has_faulty_name = names.any(name => name.typed() != name.shown.bytes)
 
   var reply = ""
-  if pasted != mended.bytes or message != mended.trim() or names.has(:latin_1) {
+  if pasted != mended.bytes or message != mended.trim() or has_faulty_name {
     reply.add("ALTERED 1 {message}\n")
   }
 
-  for index, name in names {
-    if name is not :ann | :bo and not names[..index].has(name) { reply.add(unknown(1, name.shown)) }
+  for index, name in seen {
+    if not told.has(name) and not seen[..index].has(name) { reply.add(unknown(1, name)) }
   }
 
   reports = if is_disk_full {

@@ -1,3 +1,4 @@
+import unicode
 import zone { Zone }
 import ./helpers { at, plan_from }
 
@@ -82,4 +83,68 @@ test "a damaged request is refused, or else is safe to print" (place: u8, cut: u
       expect text.bytes.all(byte => byte >= ' ' and byte != 127)
     }
   }
+}
+
+// ## An emergency's names
+
+const dan = "dan\u{200F}"
+
+const staff: List<Text> = [
+  "ann",
+  "bo",
+  dan,
+  "\u{202B}eli\u{202C}",
+  "fay\u{2028}lee",
+  "\u{200F}\u{200E}",
+]
+
+fn read_emergency(line: Str) -> SupervisorRequest? {
+  parse_emergency(line, name => staff.any(employee => employee == name))
+}
+
+// Unicode's own list of the characters that set the direction of text.
+fn direction_marks() -> List<Text> {
+  ranges = unicode.property_ranges("Bidi_Control") else panic("no such property")
+  var marks = List<Text>()
+  for range in ranges.chunks(2) {
+    for code in range[0]..=range[1] { marks.push("{Char.of(u32(code)) else panic("not a Char")}") }
+  }
+
+  marks
+}
+
+test "wherever a mark is, an emergency is for the people whose names can be seen" {
+  expect direction_marks().size == 12
+  for mark in direction_marks() {
+    for (names, audience) in [
+      ("*", Audience.everyone),
+      ("ann,zed,,bo", :only(["ann", "zed", "", "bo"])),
+    ] {
+      for gap in [" ", "\t", " {mark}{mark} ", "{mark}", "\u{7}{mark}"] {
+        for end in [" ", "\t", "\u{85}", "\u{2028}"] {
+          for place in 0..=names.size {
+            typed = "{names[..place]}{mark}{names[place..]}"
+            expect read_emergency("{mark}EMERGENCY_TO{gap}{typed}{end}Go,{mark}bo{mark}")
+              == :emergency(audience, "Go, bo", is_altered: true)
+          }
+        }
+      }
+    }
+  }
+}
+
+test "an employee's exact name is left alone, wherever it is in the list" {
+  for name in staff {
+    for names in ["{name}", "{name},bo", "ann,{name}", "ann,{name},bo"] {
+      expect read_emergency("EMERGENCY_TO {names} Go")
+        == :emergency(:only(parse_names(names)), "Go", is_altered: false)
+    }
+  }
+
+  for line in ["EMERGENCY_TO\t{dan},ann,{dan} Go", "EMERGENCY_TO {dan},a\u{200E}nn,{dan}\tGo"] {
+    expect read_emergency(line) == :emergency(:only([dan, "ann", dan]), "Go", is_altered: true)
+  }
+
+  expect read_emergency("EMERGENCY_TO {dan}\u{200E},bo Go")
+    == :emergency(:only(["dan", "bo"]), "Go", is_altered: true)
 }
