@@ -7,7 +7,7 @@
 ## Rules that must always hold
 1. I get the warning that I asked for, if I'm connected and the change was published in time.
 2. A notice never interrupts my task, even one that overruns, while it could wait and still give me my warning.
-3. An emergency message that names me reaches me at once, whatever I'm doing and whatever other names are mistyped. Each connection is sent mine in the order that they were published, saved or not.
+3. An emergency message that names me reaches me at once, whatever I'm doing and whatever other names are mistyped, unless the slip puts a space or a control character before my name, which ends the list. A mark that sets the direction of text doesn't end it. Each connection is sent mine in the order that they were published, saved or not.
 4. A notice tells me truly which parts of my plan change and which stay the same, and leaves none out.
 5. As a supervisor, I'm told of everyone who got short notice of my change. Bad news that was sent to me unasked, and still holds, comes on each new connection until I confirm that very report, or cancel that version.
 6. A dropped connection or a restart never loses a notice that's meant for me.

@@ -101,12 +101,12 @@ The reply to all but `GOT` has a report for each recipient. The middle four belo
 | `OFFLINE` | An extra line for someone who hasn't confirmed it and isn't connected. |
 | `UNSAVED` | In place of the first six, for an emergency that went out but isn't on disk yet. The broker keeps trying to save it. |
 
-An emergency is only refused if its message is empty, or if none of its names is an employee's. Anywhere in its line, a control character becomes a space, and what isn't UTF-8 becomes U+FFFD, though an employee's exact name in `who` is left alone. A message that's then over 1,000 bytes, once trimmed, keeps the whole characters that fit in 994, followed by ` [cut]`. These lines come before the reports in its reply, and `STATUS` doesn't repeat them:
+An emergency is only refused if its message is empty, or if none of its names is an employee's. Anywhere in its line, a control character becomes a space, and what isn't UTF-8 becomes U+FFFD. In `who`, an employee's exact name is left alone, and a mark that sets the direction of text is dropped from any other name. Elsewhere such a mark becomes a space too. A message that's then over 1,000 bytes, once trimmed, keeps the whole characters that fit in 994, followed by ` [cut]`. These lines come before the reports in its reply, and `STATUS` doesn't repeat them:
 
 | Line | |
 |-|-|
 | `ALTERED number message` | The line was mended or the message was cut, and this is what went out. |
-| `UNKNOWN number "name" is not an employee, and was not told` | Once for each such name, even an empty one, in the order given. A space ends the names, so `ann, bo` names Ann and an empty name. |
+| `UNKNOWN number "name" is not an employee, and was not told` | Once for each such name, even an empty one, in the order given. **A space or any control character but such a mark ends the names,** so `ann, bo` names Ann and an empty name, and Bo isn't told. |
 
 A plan may have 100 entries, a title 200 bytes and a message 1,000 bytes. Each supervisor may have 1,000 changes on record, counting replacements but not withdrawals, and each employee 20 connections.
 

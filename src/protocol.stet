@@ -1,5 +1,6 @@
 // Parses a line into a request. README.md lists the commands.
 import time
+import unicode
 import ./announcement { Id, max_message_size, Message, Period, Subject }
 import ./plan { Entry, Kind, Plan, Title, Warning }
 import ./refusal { Refusal }
@@ -74,26 +75,57 @@ pub fn parse_supervisor_request(
 // for any other command.
 fn parse_emergency(line: [u8], is_employee: fn(Str) -> Bool) -> SupervisorRequest? {
   if not line.contains("EMERGENCY") { return none }
-  mended = line.utf8_lossy().split(' ').map(word => mend_word(word, is_employee)).join(" ")
-  (audience, text) = match first_word(mended) {
-    ("EMERGENCY", rest) => ("*", rest)
-    ("EMERGENCY_TO", rest) => first_word(rest)
+  spaced = line.utf8_lossy().split(' ').map(word => space_out(word, is_employee)).join(" ")
+  (_, request) = unicode.split_prefix_where(spaced, char => is_gap(char))
+  (command, rest) = unicode.split_prefix_where(request, char => not is_gap(char))
+  (audience, text) = match command {
+    "EMERGENCY" => ("*", rest.trim())
+    "EMERGENCY_TO" => cut_names(rest, is_employee)
     else => return none
   }
 
   message = parse_message(cut_to_fit(make_printable(text).trim()))
-  :emergency(parse_audience(audience), message, is_altered: mended.bytes != line or message != text)
+  has_lost_marks = count_marks(audience) < count_marks(spaced)
+  is_altered = spaced.bytes != line or has_lost_marks or message != text
+  :emergency(parse_audience(audience), message, is_altered)
 }
 
-// An employee's name is spared, since it may have a mark that sets the direction of text.
-fn mend_word(word: Str, is_employee: fn(Str) -> Bool) -> Text {
+// Makes a space of each control character, except marks and those in an employee's own name.
+fn space_out(word: Str, is_employee: fn(Str) -> Bool) -> Text {
   parts = word.split(',').map(part => {
-    mended = make_printable(part)
-    if mended != part and is_employee(part) { copy part } else { mended }
+    pieces = unicode.split_where(part, char => char.is_unsafe_to_print() and not is_mark(char))
+    if pieces.size > 1 and is_employee(part) { copy part } else { pieces.join(" ") }
   })
 
   parts.join(",")
 }
+
+// Returns the list of names, and the text after it. Nobody can see a mark, so it's dropped unless
+// the name is exactly an employee's, and a word that has nothing else isn't the list.
+fn cut_names(text: Str, is_employee: fn(Str) -> Bool) -> (Text, Str) {
+  var rest = text
+  loop {
+    (word, after) = first_word(rest)
+    names = word.split(',').map(name => {
+      if is_employee(name) { copy name } else { drop_marks(name) }
+    })
+
+    list = names.join(",")
+    if not list.is_empty() or after.is_empty() { return (list, after) }
+    rest = after
+  }
+}
+
+// Whether it's a mark that sets the direction of text.
+fn is_mark(char: Char) -> Bool {
+  char is '\u{61C}' | '\u{200E}' | '\u{200F}' | '\u{202A}'..='\u{202E}' | '\u{2066}'..='\u{2069}'
+}
+
+fn is_gap(char: Char) -> Bool { char == ' ' or is_mark(char) }
+
+fn count_marks(text: Str) -> Int { text.char_list().count(char => is_mark(char)) }
+
+fn drop_marks(text: Str) -> Text { unicode.split_where(text, char => is_mark(char)).join("") }
 
 fn cut_to_fit(text: Str) -> Text {
   // What fits is left whole. The rest keeps every character that ends within 994 bytes.
