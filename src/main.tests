@@ -1575,6 +1575,31 @@ test "a change that's cancelled while a slow reader takes their reminders isn't 
   })
 }
 
+test "in a slow reader's backlog, the exceptions are those that stand when each notice is sent" {
+  with_morning(() => {
+    start_work("bo", longest_plan())
+    for n in 1..=12 {
+      expect publish("bo 10:00..{after_nine(100 - n)} No. {n}") == "OK {n}"
+    }
+
+    expect publish("bo 10:00..10:01 Short") == "OK 13" and publish("bo 10:00 Long") == "OK 14"
+    skip_to("09:29:55")
+    wait(2s)
+
+    // Bo's phone confirms the last change before his first connection has been sent it.
+    expect (send("phone", "HELLO {token("bo")}") + listen("phone")).contains("NOTICE 14 ")
+    expect send("phone", "GOT 14") == "OK"
+    close("phone")
+    for n in 1..=11 {
+      expect send("sam", "WITHDRAW {n} It is off.").contains("\nOK ")
+    }
+
+    notice = (listen("bo").cut_text("NOTICE 13 ").1 else "").cut_text("END 13").0
+    expect exceptions_in(notice)
+      == ["EXCEPT 12 (10:00 to 10:28) No. 12", "EXCEPT 14 (10:00 onward) Long"]
+  })
+}
+
 test "a reminder isn't held back behind a slow request until after it's cancelled" {
   with_meeting(() => {
     set_disk_fault(:slow(20s))
@@ -2296,6 +2321,16 @@ test "everyone is sent just what the model says, and when" (
   steps: Steps,
 ) {
   run_trial(anns, bos, steps)
+}
+
+test "many changes in the same few minutes point to each other as the model says" (
+  anns: Sketch,
+  bos: Sketch,
+  changes: [(Few, Few?); 8],
+  steps: [Step; 4],
+) {
+  crowd = changes.map(((later, extra_length)) => Step.change(:both, 3 * later, extra_length))
+  run_trial(anns, bos, crowd[..4] + [Step.got(:ann)] + steps + crowd[4..] + [Step.withdraw(0)])
 }
 
 // A version is published, something else happens, and then someone confirms or looks at their plan.

@@ -382,7 +382,8 @@ pub fn Model.deliver_notices(edit self) {
     })
 
     heading = letter.heading(cancels.join(""))
-    @say(letter.to.name, "NOTICE {heading}{@explain(letter)}WHY {why}\nEND {letter.id}")
+    body = @explain(letter) + @exceptions(letter)
+    @say(letter.to.name, "NOTICE {heading}{body}WHY {why}\nEND {letter.id}")
     @mark_sent(index)
   }
 }
@@ -433,6 +434,25 @@ fn Model.explain(self, letter: Letter) -> Text {
   "WHEN {span.in_words()}\n"
     + (changes else "CHANGES You have nothing planned at that time.\n")
     + (same else "SAME You have nothing planned at other times.\n")
+}
+
+// Points to the changes that have a reminder, and that cover a minute which is listed as the same.
+fn Model.exceptions(self, letter: Letter) -> Text {
+  var lines = List<Text>()
+  for other in @letters {
+    if other.to != letter.to or not (@reminder(other) else "").starts_with("REMINDER ") { continue }
+    span = other.span else continue
+    shared_minutes = @list_minutes(letter.to, "SAME", minute => {
+      span.has(minute) and letter.span?.has(minute) != true
+    })
+
+    if shared_minutes is not none {
+      lines.push("EXCEPT {other.id} ({span.in_words()}) No. {other.id}\n")
+    }
+  }
+
+  more = if lines.size > 5 { "MORE Send SHOW to see your other changes.\n" } else { "" }
+  lines.first_items(5).join("") + more
 }
 
 // Goes through the plan a minute at a time, and returns a line for each run of wanted minutes.
