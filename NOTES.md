@@ -8,7 +8,7 @@
 1. I get the warning that I asked for, if I'm connected and the change was published in time.
 2. A notice never interrupts my task, even one that overruns, while it could wait and still give me my warning.
 3. An emergency message that names me reaches me at once, whatever I'm doing and whatever other names are mistyped, unless the slip puts a space or a control character before my name, which ends the list. A mark that sets the direction of text doesn't end it. Each connection is sent mine in the order that they were published, saved or not.
-4. A notice tells me truly which parts of my plan change and which stay the same, and leaves none out.
+4. A notice tells me truly which parts of my plan change and which stay the same, and leaves none out. It never calls a part the same without pointing me to the other changes to it that I'd be reminded of.
 5. As a supervisor, I'm told of everyone who got short notice of my change. Bad news that was sent to me unasked, and still holds, comes on each new connection until I confirm that very report, or cancel that version.
 6. A dropped connection or a restart never loses a notice that's meant for me.
 7. Nobody else can read or edit my plan, and only a supervisor can publish.
@@ -47,6 +47,7 @@ The rest are the broker's own:
 - A supervisor's `GOT` with a space among its names, or with a `REPORT` that's `SPARED` or in lower case, gives `ERR usage`. One for a cancelled version is accepted.
 - A notice counts as sent once the broker begins to write it. A cancellation doesn't stop what's already on its way.
 - A withdrawal or a replacement stands until it's cancelled itself, so repeating it gives its number even once it's over. `CHANGE` can be a repeat of a replacement that stands, and a withdrawal doesn't count as a change published since.
+- For `EXCEPT`, as for `CHANGES`, a change with no end covers all the time after its start, until it's over.
 - A replacement's `REMINDER` stops when its own period is over, even if a version that it cancelled isn't.
 - With `singly`, every notice that a connection has sent holds back the rest, including one that couldn't wait or that came before `singly` was turned on. An emergency holds nothing back, and is never held back.
 - A notice that was held back is timed afresh, so if the break has ended by then, it waits for the next.

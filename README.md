@@ -76,6 +76,8 @@ An offset with a minus sign is only accepted if it's the workplace's own at that
 
 The replies to `PLAN` and `SHOW` have a `REMINDER` of each change that the person has been told of and that isn't over, set against their plan as it is now. A cancelled version has none.
 
+`CHANGES` and `SAME` are about that one change. So after its last `SAME` line, a notice has `EXCEPT number (period) message` for each other change that this connection would be reminded of, and whose period shares some time with a part that's listed as the same. They go lowest number first, and after five, `MORE Send SHOW to see your other changes.` stands for any others. Reminders have neither, since they come together.
+
 | A supervisor sends | |
 |-|-|
 | `CHANGE who when message` | Publishes a change. `who` is `ann,bo`, or `*` for every employee. `when` is a period, or a time from which it applies. Sending the same change again makes no second notice, unless another change has been published for one of those people since. |

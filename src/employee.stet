@@ -4,9 +4,10 @@ import queue
 import tasks
 import server/listener { Connection, EndReason }
 import server/rules
-import ./announcement { Id, Receipt, Span }
+import ./announcement { Id, Period, Receipt, Span }
 import ./emergencies { Emergencies }
-import ./plan { Plan, Title }
+import ./impact
+import ./plan { Entry, Plan, Title }
 import ./presence { Presence }
 import ./protocol
 import ./pulse
@@ -183,7 +184,7 @@ fn Session.deliver(
   clock: WallClock,
   scope: Scope,
 ) -> Moment? {
-  claim before wording.notice(to_send, _, _, _, _, _) {
+  claim before wording.notice(to_send, _, _, _, _, _, _) {
     last State.is_cancelled(_, to_send.id) returned false and Sendings.note(to_send.id, _) called
   }
 
@@ -192,6 +193,7 @@ fn Session.deliver(
     inbox.owed.filter(id => not @sent.has(id)).filter_map(id => state.notice(id, @name, clock.now))
   outlook = Outlook(inbox.plan, clock.now)
   var waiting = List<Moment>(), hold_ends = @end_of_hold(state, inbox, clock.now)
+  var changes = List<(Id, Period)>()  // listed once for a whole backlog
   for notice in unsent {
     // A slow reader may take a long time over the rest, so start again with the emergency.
     if @has_new_emergency() { return clock.now }
@@ -200,13 +202,17 @@ fn Session.deliver(
     if due > clock.now {
       waiting.push(due)
     } else if scope.covers(outlook, span.start) {
-      // It may have been cancelled while a slow reader took the last one.
-      if database.state().is_cancelled(notice.id) { continue }
+      // It or another may have been cancelled while a slow reader took the last one.
+      current = database.state()
+      if current.is_cancelled(notice.id) { continue }
 
       // This comes before any wait, so that a cancellation can't overlook it.
       Sendings.note(notice.id, @name)
       choice = outlook.choose(span.start)
-      text = wording.notice(notice, span.start, state, inbox.plan, choice, clock)
+      if changes.is_empty() { changes = state.changes_for(@name, clock.now) }
+      same = impact.left_the_same(inbox.plan, notice.announcement.subject, clock.now)
+      others = @exceptions(current, notice.id, same, changes)
+      text = wording.notice(notice, span.start, others, state, inbox.plan, choice, clock)
       @send(edit connection, notice.id, text, inbox.plan.warning, span)
       if inbox.plan.is_singly { hold_ends = max(hold_ends, span.end) }
 
@@ -216,6 +222,26 @@ fn Session.deliver(
   }
 
   waiting.min()
+}
+
+// Returns the other changes that have a reminder, and that touch what a notice lists as the same.
+// It stops once there are more than the notice can list.
+fn Session.exceptions(
+  self,
+  state: State,
+  notice: Id,
+  same: [Entry],
+  changes: [(Id, Period)],
+) -> List<Id> {
+  var found = List<Id>()
+  for (id, period) in changes {
+    if id == notice or not impact.shares_time(period, same) { continue }
+    is_told = @sent.has(id) or state.receipt(id, @name) is not none
+    if is_told and not state.is_cancelled(id) { found.push(id) }
+    if found.size > wording.max_exceptions { break }
+  }
+
+  found
 }
 
 // Returns when the notices that hold back the others will be over, or `now` if none does.

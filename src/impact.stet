@@ -1,5 +1,5 @@
 // Works out which parts of a person's plan a change touches, and which stay the same.
-import ./announcement { Period }
+import ./announcement { Period, Subject }
 import ./plan { Entry, is_in_order, Kind, Plan }
 
 // An entry that's only partly inside the change's period is split between the two lists.
@@ -71,6 +71,15 @@ fn split(entries: [Entry], period: Period) -> Impact {
   }
 
   impact
+}
+
+// Returns the parts of a plan that a notice lists as the same. A withdrawal lists all of it.
+pub fn left_the_same(plan: Plan, subject: Subject, now: Moment) -> List<Entry> {
+  if subject is :change(period) { Impact(plan, period, now).same } else { plan.remaining(now) }
+}
+
+pub fn shares_time(period: Period, parts: [Entry]) -> Bool {
+  parts.any(part => max(period.start, part.start) < min(period.end else part.end, part.end))
 }
 
 // However late someone is running, a notice never leaves out a task that they have yet to finish.

@@ -1,7 +1,7 @@
 // The saved data, and the rules that every change to it has to follow.
 import server/saved_state
 import server/store
-import ./announcement { Announcement, Id, Receipt, Span }
+import ./announcement { Announcement, Id, Period, Receipt, Span }
 import ./plan { Plan }
 import ./refusal { Refusal }
 import ./standing { Standing }
@@ -472,7 +472,7 @@ pub fn State.span(self, id: Id, announcement: Announcement, name: Str) -> Span? 
 
 pub spec fn State.delivery(self, id: Id, name: Text) -> Delivery? { @deliveries.row((id, name)) }
 
-fn State.receipt(self, id: Id, name: Str) -> Receipt? { @deliveries.get((id, name))?.receipt }
+pub fn State.receipt(self, id: Id, name: Str) -> Receipt? { @deliveries.get((id, name))?.receipt }
 
 pub fn State.recipients(self, id: Id) -> List<Text> {
   claim every name: Text { result.has(name) == (@delivery(id, name) is not none) }
@@ -491,6 +491,19 @@ pub fn State.owed_to(self, name: Str) -> List<Id> {
   }
 
   @deliveries.all_with_key(it => it.owed_to, name).keys().map(key => key.0)
+}
+
+// Returns each change that's meant for someone and isn't over, lowest number first.
+pub fn State.changes_for(self, name: Str, now: Moment) -> List<(Id, Period)> {
+  (@confirmed_by(name) + @owed_to(name)).sorted().filter_map(id => {
+    try @announcements.read(id, change => {
+      if change.subject is :change(period) and now < change.lapses() {
+        some((id, period))
+      } else {
+        none
+      }
+    })
+  })
 }
 
 pub fn State.emergencies_owed_to(self, name: Str) -> List<(Id, Announcement)> {

@@ -14,6 +14,8 @@ pub fn withdrawn(id: Id, latest: Id) -> Text { "WITHDRAWN {id} by notice {latest
 
 // ## For employees
 
+pub const max_exceptions = 5
+
 pub const too_many_connections = "BYE You have too many connections open.\n"
 
 pub fn timetable(plan: Plan, clock: WallClock) -> Text {
@@ -26,25 +28,41 @@ pub fn emergency(id: Id, announcement: Announcement, clock: WallClock) -> Text {
   "EMERGENCY {id} {heading(announcement, clock)}WHAT {announcement.message}\nEND {id}\n"
 }
 
-// `effect` is the time that the person's warning counts back from.
+// `effect` is the time that the person's warning counts back from, and `exceptions` are the other
+// changes to what it lists as the same.
 pub fn notice(
   to_send: Notice,
   effect: Moment,
+  exceptions: [Id],
   state: State,
   plan: Plan,
   choice: Choice,
   clock: WallClock,
 ) -> Text {
   Notice { id, announcement, cancels, .. } = to_send
+  more = if exceptions.size > max_exceptions {
+    "MORE Send SHOW to see your other changes.\n"
+  } else {
+    ""
+  }
+
   "NOTICE {id} {heading(announcement, clock)}"
-    + cancels.map(version => cancelled(version, state.announcement(version), clock)).join("")
+    + mention("CANCELS", cancels, state, clock)
     + explain(announcement, plan, clock)
+    + mention("EXCEPT", exceptions.first_items(max_exceptions), state, clock)
+    + more
     + "WHY {why_now(choice, effect, plan.warning)}\nEND {id}\n"
 }
 
-fn cancelled(id: Id, version: Announcement, clock: WallClock) -> Text {
-  :change(period) = version.subject else panic("only a change can be cancelled")
-  "CANCELS {id} ({describe_period(period, clock)}) {version.message}\n"
+// Returns a line for each of these changes.
+fn mention(keyword: Str, ids: [Id], state: State, clock: WallClock) -> Text {
+  lines = ids.map(id => {
+    change = state.announcement(id)
+    :change(period) = change.subject else panic("only a change is cancelled or is an exception")
+    "{keyword} {id} ({describe_period(period, clock)}) {change.message}\n"
+  })
+
+  lines.join("")
 }
 
 // A notice that the person has already had, set against their plan as it is now.
