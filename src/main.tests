@@ -650,6 +650,81 @@ test "a GOT from a connection that's behind doesn't undo another's" {
   })
 }
 
+// ## Bad news that comes back
+
+// Ann is sent three versions of a meeting, and confirms none. Then it's 09:31.
+fn with_three_versions(scenario: fn()) {
+  with_server(() => {
+    start_work("ann", "PLAN 30m")
+    expect sign_in("sam") == ""
+    _ = notice_after("CHANGE ann 10:00..10:30 Meeting")
+    _ = notice_after("REPLACE 1 14:00..14:30 Meeting")
+    _ = notice_after("REPLACE 2 15:00..15:30 Meeting")
+    skip_to("09:31")
+    expect headlines(listen("sam")) == ["UNCONFIRMED 3 ann"]
+    scenario()
+  })
+}
+
+test "bad news that an employee's GOT cleared up is told again when it comes back" {
+  with_three_versions(() => {
+    expect send("sam", "GOT 3 UNCONFIRMED ann") == "OK"
+    is_cleared = each(true, false)
+    if is_cleared {
+      expect send("ann", "GOT 2") == "OK" and headlines(listen("sam")) == ["WAITING 3 ann"]
+    }
+
+    for name in ["ann", "sam"] { close(name) }
+    skip_to("13:45")
+    news = if is_cleared { unconfirmed(3, "ann") } else { "" }
+    expect sign_in("sam") == news.trim() and reconnect("sam") == news.trim()
+    send_sigterm()
+    start([])
+    expect reconnect("sam") == news.trim()
+    expect send("sam", "GOT 3 UNCONFIRMED ann") == "OK"
+    expect reconnect("sam") == "" and listen("sam") == ""
+  })
+}
+
+test "bad news that removing a leaver's plan cleared up is told again when it comes back" {
+  with_server(() => {
+    start_work("bo", "PLAN 5h")
+    close("bo")
+    expect sign_in("sam") == "" and publish("bo 14:30..15:00 Meeting") == "OK 1"
+    skip_to("09:31")
+    expect headlines(listen("sam")) == ["UNCONFIRMED 1 bo"]
+    expect send("sam", "GOT 1 UNCONFIRMED bo") == "OK"
+    send_sigterm()
+    start(["EMPLOYEES=ann:{token("ann")}"])
+    expect reconnect("sam") == ""
+    wait(61m)
+    expect listen("sam") == "WAITING 1 bo should get it at 10:31"
+
+    close("sam")
+    skip_to("14:35")
+    expect headlines(sign_in("sam")) == ["UNCONFIRMED 1 bo"]
+  })
+}
+
+test "bad news that a clock's being set back cleared up is told again when it comes back" {
+  with_three_versions(() => {
+    expect send("sam", "GOT 3 UNCONFIRMED ann") == "OK"
+    is_running = each(true, false)
+    if not is_running { send_sigterm() }
+    if is_running { set_disk_fault(each(:ok, :full), optional: true) }
+    skip_to("09:20")
+    if not is_running { start([]) }
+    expect headlines(reconnect("sam")) == ["WAITING 3 ann"]
+
+    close("sam")
+    wait(2s)
+    skip_to("09:31")
+    set_disk_fault(:ok)
+    wait(15s)
+    expect headlines(sign_in("sam")) == ["UNCONFIRMED 3 ann"]
+  })
+}
+
 // ## Emergencies
 
 test "an emergency interrupts at once, each time it's raised, and other notices still wait" {
