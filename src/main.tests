@@ -725,6 +725,53 @@ test "bad news that a clock's being set back cleared up is told again when it co
   })
 }
 
+// What happens to Ann, and the hour that the clock is then set to, which may be an earlier one.
+data Twist { event: Event, hour: Int where 9 <= it <= 15, confirms: Bool }
+type Event = asks_for(Hours) | confirms(Version) | leaves | restart
+type Hours = Int where 0 <= it <= 5
+type Version = Int where 1 <= it <= 2
+
+// Expects a new connection to be sent the bad news that STATUS gives, unless Sam has confirmed it
+// and it has stood ever since. Returns the report.
+fn check_news(edit confirmed: Text?) -> Text {
+  wait(2s)
+  unasked = headlines(reconnect("sam")).filter(line => not line.starts_with("WAITING "))
+  report = copy headlines(send("sam", "STATUS 3"))[0]
+  if confirmed != report { confirmed = none }
+  is_news = confirmed is none and not report.starts_with("WAITING ")
+  expect unasked == if is_news { [report] } else { [] }
+  report
+}
+
+test "confirmed bad news is told again just if it has changed since, whatever changed it" (
+  twists: [Twist; 6],
+) {
+  with_three_versions(() => {
+    expect send("sam", "GOT 3 UNCONFIRMED ann") == "OK"
+    var confirmed: Text? = "UNCONFIRMED 3 ann", has_left = false
+    for Twist { event, hour, confirms } in twists {
+      match event {
+        :asks_for(hours) => if not has_left { _ = send("ann", "PLAN {hours}h") }
+        :confirms(id) => if not has_left { _ = send("ann", "GOT {id}") }
+        :leaves | :restart => {
+          has_left = event is :leaves
+          send_sigterm()
+          start(["EMPLOYEES={if has_left { "bo" } else { "ann" }}:{token("ann")}"])
+          if has_left { wait(1h, jumps: 10) } else { _ = reconnect("ann") }
+        }
+      }
+
+      _ = check_news(edit confirmed)
+      skip_to("{hour.zero_pad(2)}:31")
+      report = check_news(edit confirmed)
+      if confirms {
+        expect send("sam", "GOT 3") == "OK"
+        confirmed = report
+      }
+    }
+  })
+}
+
 // ## Emergencies
 
 test "an emergency interrupts at once, each time it's raised, and other notices still wait" {
