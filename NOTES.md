@@ -9,7 +9,7 @@
 2. A notice never interrupts my task, even one that overruns, while it could wait and still give me my warning.
 3. An emergency message that names me reaches me at once, whatever I'm doing and whatever other names are mistyped, unless the slip puts a space or a control character before my name, which ends the list. A mark that sets the direction of text doesn't end it. Each connection is sent mine in the order that they were published, saved or not.
 4. A notice tells me truly which parts of my plan change and which stay the same, and leaves none out. It never calls a part the same without pointing me to the other changes to it that I'd be reminded of.
-5. As a supervisor, I'm told of everyone who got short notice of my change. Bad news that was sent to me unasked, and still holds, comes on each new connection until I confirm that very report, or cancel that version.
+5. As a supervisor, I'm told of everyone who got short notice of my change. Bad news that was sent to me unasked, and still holds, comes on each new connection until I confirm that very report, or cancel that version. Bad news that I've confirmed is told again if it clears up and comes back, whatever cleared it.
 6. A dropped connection or a restart never loses a notice that's meant for me.
 7. Nobody else can read or edit my plan, and only a supervisor can publish.
 8. Nothing that a supervisor types can pass for a line of the broker's.
@@ -43,7 +43,7 @@ The rest are the broker's own:
 - Up to 1,000 emergencies wait in memory to be saved, and then the oldest makes room. If that one is saved after all, it's left out on a connection that has been sent a later one.
 - An emergency goes out ahead of up to 1,000 of its author's requests that are still waiting, so its number may be lower than theirs.
 - Only employees are sent emergencies. One goes ahead of any notices or reminders that are still to be sent, but not of what's already on its way.
-- A supervisor's new connection isn't sent a report that they have confirmed, unless it has changed and come back since.
+- A supervisor's new connection isn't sent a report that they have confirmed, unless it has changed and come back since. If setting the clock back changed it, that's only known once it can be saved.
 - A supervisor's `GOT` with a space among its names, or with a `REPORT` that's `SPARED` or in lower case, gives `ERR usage`. One for a cancelled version is accepted.
 - A notice counts as sent once the broker begins to write it. A cancellation doesn't stop what's already on its way.
 - A withdrawal or a replacement stands until it's cancelled itself, so repeating it gives its number even once it's over. `CHANGE` can be a repeat of a replacement that stands, and a withdrawal doesn't count as a change published since.

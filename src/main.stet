@@ -15,6 +15,7 @@ import ./presence { Connections, Presence }
 import ./privacy
 import ./pulse
 import ./sendings { Sendings }
+import ./setbacks
 import ./state { database, State }
 import ./supervisor
 import ./talk
@@ -35,7 +36,7 @@ claim never uses employee.serve except [talk.handle_connection]
 claim never uses supervisor.serve except [talk.handle_connection]
 
 // Plans are only read for their owners, and to work out a report (privacy.stet).
-claim never uses State.plan_of except [employee.serve, wording.reports]
+claim never uses State.plan_of except [employee.serve, wording.reports, State.remove_plan]
 claim never uses State.warning_of except [State.reports]
 claim never uses State.names_with_plans except [tidying.run]
 
@@ -56,6 +57,7 @@ fn run_listener(address: net.Address, workplace: Workplace, handover: Path) {
         pulse.run,
         emergencies.keep_saving,
         sendings.keep_settling,
+        () => setbacks.watch(workplace),
         () => tidying.run(workplace),
       )
     },

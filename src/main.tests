@@ -725,6 +725,28 @@ test "bad news that a clock's being set back cleared up is told again when it co
   })
 }
 
+test "setting the clock only brings back a confirmed report if it changed that report" {
+  with_three_versions(() => {
+    skip_to("15:31")
+    expect headlines(send("sam", "STATUS 3"))[0] == "MISSED 3 ann" and send("sam", "GOT 3") == "OK"
+    wait(2s)
+    skip_to("15:30:10")
+    wait(2s)
+    expect reconnect("sam") == "" and listen("sam") == ""
+
+    skip_to("10:00")
+    expect headlines(listen("sam")) == ["UNCONFIRMED 3 ann"]
+    wait(2s)
+    expect send("sam", "GOT 3 UNCONFIRMED ann") == "OK"
+    close("sam")
+    skip_to("15:29:58")
+    wait(5s)
+    skip_to("15:29")
+    wait(2s)
+    expect headlines(sign_in("sam")) == ["UNCONFIRMED 3 ann"]
+  })
+}
+
 // What happens to Ann, and the hour that the clock is then set to, which may be an earlier one.
 data Twist { event: Event, hour: Int where 9 <= it <= 15, confirms: Bool }
 type Event = asks_for(Hours) | confirms(Version) | leaves | restart

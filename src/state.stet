@@ -14,7 +14,7 @@ const max_changes_per_supervisor = 1000
 pub data Delivery {
   receipt: Receipt? = none,
   acknowledged: Standing = :waiting,  // the last report of it that the author confirmed
-  has_moved_on: Bool = false,  // whether a new warning has changed its standing since that report
+  has_moved_on: Bool = false,  // whether anything but passing time has changed that report since
 }
 
 // A version that has been withdrawn or replaced.
@@ -144,21 +144,14 @@ pub fn State.set_plan(edit self, name: Str, plan: Plan, now: Moment) {
     }
   }
 
-  earlier = @plan_of(name)
-  moved = @owed_to(name).filter(id => @moves_standing(id, name, earlier, plan, now))
-  for at, id in moved {
-    invariant every key: (Id, Text) {
-      if key.1 == name and moved[..at].has(key.0) and (old @deliveries).row(key) is some(delivery) {
-        @deliveries.row(key) == Delivery { ..delivery, has_moved_on: true }
-      } else {
-        @deliveries.row(key) == (old @deliveries).row(key)
-      }
-    }
-
-    _ = @deliveries.update((id, name), delivery => { delivery.has_moved_on = true })
-  }
-
+  @mark_moved(@moved_by_plan(name, plan, now), name)
   @plans.put(name, plan)
+}
+
+// Returns what's owed to someone, and would be reported differently if they had this plan.
+fn State.moved_by_plan(self, name: Str, plan: Plan, now: Moment) -> List<Id> {
+  earlier = @plan_of(name)
+  @owed_to(name).filter(id => @moves_standing(id, name, earlier, plan, now))
 }
 
 fn State.moves_standing(self, id: Id, name: Str, from: Plan, to: Plan, now: Moment) -> Bool {
@@ -169,9 +162,10 @@ fn State.moves_standing(self, id: Id, name: Str, from: Plan, to: Plan, now: Mome
     != standing.assess(owed, span, none, to.warning, now)
 }
 
-pub fn State.remove_plan(edit self, name: Str) {
+pub fn State.remove_plan(edit self, name: Str, now: Moment) {
   claim @plans.row(name) is none and @plans.differs_only_at(old @plans, name)
 
+  @mark_moved(@moved_by_plan(name, Plan {}, now), name)
   @plans.remove(name)
 }
 
@@ -555,17 +549,34 @@ pub fn State.confirmed_by(self, name: Str) -> List<Id> {
 }
 
 // If a person has two devices, the first to confirm is the one that counts.
-pub fn State.confirm(edit self, id: Id, name: Str, receipt: Receipt) {
-  // It confirms one notice for one person.
-  claim @deliveries.differs_only_at(old @deliveries, (id, name))
+pub fn State.confirm(edit self, id: Id, name: Str, receipt: Receipt, now: Moment) {
+  // It confirms one notice for one person, and may only mark their other deliveries.
+  claim every other: Id, recipient: Text {
+    other == id and recipient == name
+      or @delivery(other, recipient) == (old self).delivery(other, recipient)
+      or (recipient == name
+        and (old self).delivery(other, name) is some(earlier)
+        and @delivery(other, name) == Delivery { ..earlier, has_moved_on: true })
+  }
+
   claim if (old self).delivery(id, name) is some(earlier) {
     succeeds
       and @delivery(id, name) == Delivery { ..earlier, receipt: earlier.receipt else receipt }
   }
 
+  before = copy self
   is_known =
     @deliveries.update((id, name), delivery => { delivery.receipt = delivery.receipt else receipt })
   if not is_known { fail Refusal.no_such_notice }
+
+  // They no longer expect the earlier versions, so the one that stands may now be in time.
+  moved = @versions(id).filter(version => {
+    version != id
+      and not @is_cancelled(version)
+      and @standing_of(version, name, now) != before.standing_of(version, name, now)
+  })
+
+  @mark_moved(moved, name)
 }
 
 // ## Reports
@@ -603,6 +614,28 @@ pub fn State.reports(self, id: Id, now: Moment) -> List<Report> {
     current = standing.assess(announcement, span, delivery.receipt, @warning_of(name), now)
     Report { name, delivery, span, standing: current }
   })
+}
+
+fn State.standing_of(self, id: Id, name: Str, now: Moment) -> Standing {
+  announcement = @announcement(id)
+  span = @span(id, announcement, name)
+  standing.assess(announcement, span, @receipt(id, name), @plan_of(name).warning, now)
+}
+
+// Whatever changes a report has to call this, or one that was confirmed won't be told again if it
+// comes back. Passing time needn't, since it never brings a report back.
+pub fn State.mark_moved(edit self, ids: [Id], name: Str) {
+  for at, id in ids {
+    invariant every key: (Id, Text) {
+      if key.1 == name and ids[..at].has(key.0) and (old @deliveries).row(key) is some(delivery) {
+        @deliveries.row(key) == Delivery { ..delivery, has_moved_on: true }
+      } else {
+        @deliveries.row(key) == (old @deliveries).row(key)
+      }
+    }
+
+    _ = @deliveries.update((id, name), delivery => { delivery.has_moved_on = true })
+  }
 }
 
 pub fn State.acknowledge(edit self, id: Id, current: Report, heard: Standing) {

@@ -13,7 +13,7 @@ pub fn run(workplace: Workplace) {
 }
 
 fn tidy(workplace: Workplace) {
-  claim before State.remove_plan(_, name) { not workplace.employees.has(name) }
+  claim before State.remove_plan(_, name, _) { not workplace.employees.has(name) }
 
   // Each is a change of its own, so that other writers don't wait for all of them.
   for id in database.state().expired(Clock.now()) {
@@ -27,6 +27,6 @@ fn tidy(workplace: Workplace) {
 
   for name in database.state().names_with_plans() {
     if workplace.employees.has(name) { continue }
-    database.change(rules.no_caller(), (state, _) => state.remove_plan(name))
+    database.change(rules.no_caller(), (state, tx) => state.remove_plan(name, tx.now))
   }
 }
