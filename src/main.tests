@@ -330,6 +330,25 @@ test "a period that's written with a hyphen is refused, wherever a time is read"
   })
 }
 
+test "a period that's written with spaces is refused, and isn't taken for a time with no end" {
+  with_evening(() => {
+    for ending in ["- 21:00", "\u{2013}21:00", "..21:00", "To 9pm", "until 2027-12-01T21:00"] {
+      expect publish("ann 20:00 {ending} Meeting").starts_with("ERR time ")
+    }
+
+    expect listen("ann") == ""
+    for message in ["- Meeting", "Tom has 2 visitors", "to room 2", "21 visitors come"] {
+      expect notice_after("CHANGE ann 20:00 {message}")
+        .contains("\nWHAT {message}\nWHEN 20:00 onward\n")
+    }
+
+    expect notice_after("CHANGE ann 20:00..21:00 - 2 visitors")
+      .contains("\nWHAT - 2 visitors\nWHEN 20:00 to 21:00\n")
+    expect send("sam", "REPLACE 1 20:00 to 21:00 Meeting").starts_with("ERR time ")
+    expect listen("ann") == "" and send("sam", "STATUS 1").starts_with("WAITING 1 ann ")
+  })
+}
+
 test "west of Greenwich, a hyphen may begin the workplace's own offset" {
   with_server(() => {
     send_sigterm()
