@@ -85,6 +85,45 @@ test "a damaged request is refused, or else is safe to print" (place: u8, cut: u
   }
 }
 
+// ## Periods
+
+fn read_request(line: Str) -> SupervisorRequest {
+  utc = Zone.new_utc()
+  parse_supervisor_request(line, WallClock { zone: utc, now: at("09:00") }, name => name == "ann")
+}
+
+// Returns the word with each mix of capitals and small letters.
+fn spellings(word: Str) -> List<Text> {
+  var found: List<Text> = [""]
+  for char in word.chars {
+    found = found.flat_map(start => Set.of(["{start}{char}", "{start}{char.upper_ascii()}"]).keys())
+  }
+
+  found
+}
+
+test "the end of a period is never taken for the message, and all else is" {
+  links = ["-", "\u{2013}", "..", "to", "until"].flat_map(link => spellings(link))
+  other_words: List<Text> = ["", ".", "--", "\u{2014}", "t", "too", "till", "up to", "é"]
+  command = each("CHANGE ann", "REPLACE 1")
+  for word in links + other_words {
+    for spaces in ["", " ", "   "] {
+      for rest in ["0", "9pm Meeting", "21:00 Meeting", "room 2", ":", "é"] {
+        message = "{word}{spaces}{rest}"
+        for when in ["20:00", "2027-03-02T20:00+01:00", "20:00 ", "20:00..21:00"] {
+          line = "{command} {when} {message}"
+          if links.has(word) and rest[0].is_digit() and not when.contains("..") {
+            expect read_request(line) fails :time
+          } else {
+            expect read_request(line) is :change(_, _, text) | :cancel(_, _, text)
+              and text == message.trim()
+          }
+        }
+      }
+    }
+  }
+}
+
 // ## An emergency's names
 
 const dan = "dan\u{200F}"
