@@ -64,6 +64,8 @@ A time is `14:00` for today, or `2027-03-02T14:00`, with an offset such as `+01:
 
 An offset with a minus sign is only accepted if it's the workplace's own at that moment, and `-00:00` never is. So `2027-03-02T09:00-10:00`, which looks like a period, gives `ERR time`. But a hyphen followed by the workplace's own offset is still an offset: in New York, `2027-03-02T04:00-05:00` means 04:00 onward.
 
+A period has no spaces. Where `CHANGE` or `REPLACE` has a time with no end, it gives `ERR time` if the message begins with a hyphen, an en dash, `..`, `to` or `until`, in capitals or not, then any spaces, and then a digit. **Any other wording is taken as the message,** so `20:00 till 21:00` means 20:00 onward.
+
 | An employee sends | |
 |-|-|
 | `PLAN warning \| task period title \| break period title …` | Replaces their plan. The warning is like `30m`, `2h` or `1d`, and may be followed by `singly`. Entries go in order, and those that have already ended count as done. The plan is saved, so a new connection needn't send it again. |

@@ -50,17 +50,18 @@ pub fn parse_supervisor_request(
   match first_word(line.utf8() else fail Refusal.unknown) {
     ("CHANGE", rest) => {
       (audience, details) = first_word(rest)
-      (period, message) = first_word(details)
-      :change(parse_audience(audience), parse_period(period, clock), parse_message(message))
+      (period, message) = parse_change(details, clock)
+      :change(parse_audience(audience), period, message)
     }
     ("WITHDRAW", rest) => {
       (id, message) = first_word(rest)
       :cancel(parse_id(id), :withdrawal, parse_message(message))
     }
     ("REPLACE", rest) => {
-      (id, details) = first_word(rest)
-      (period, message) = first_word(details)
-      :cancel(parse_id(id), :change(parse_period(period, clock)), parse_message(message))
+      (number, details) = first_word(rest)
+      id = parse_id(number)
+      (period, message) = parse_change(details, clock)
+      :cancel(id, :change(period), message)
     }
     ("STATUS", id) => :status(parse_id(id))
     ("GOT", rest) => {
@@ -144,9 +145,20 @@ fn cut_to_fit(text: Str) -> Text {
 
 fn parse_id(text: Str) -> Id { text.to_int() else fail Refusal.usage }
 
-fn parse_period(text: Str, clock: WallClock) -> Period {
-  (start, end) = clock.parse_period(text)
-  Period { start, end }
+// Reads "14:00..15:00 Meeting", or the same with no end.
+fn parse_change(text: Str, clock: WallClock) -> (Period, Message) {
+  (period, message) = first_word(text)
+  (start, end) = clock.parse_period(period)
+  if end is none and looks_like_an_end(message) { fail Refusal.time }
+  (Period { start, end }, parse_message(message))
+}
+
+// Whether a message begins as the rest of "20:00 - 21:00" or "20:00 to 9pm" does.
+fn looks_like_an_end(message: Str) -> Bool {
+  lower = message.lower_ascii()
+  ["-", "\u{2013}", "..", "to", "until"].any(link => {
+    lower.strip_prefix(link)?.trim_chars(" ").get(0)?.is_digit() == true
+  })
 }
 
 fn parse_audience(text: Str) -> Audience {
