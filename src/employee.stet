@@ -224,6 +224,20 @@ fn Session.deliver(
   waiting.min()
 }
 
+spec fn Session.is_exception(
+  self,
+  state: State,
+  notice: Id,
+  same: [Entry],
+  id: Id,
+  period: Period,
+) -> Bool {
+  id != notice
+    and not state.is_cancelled(id)
+    and (@sent.has(id) or state.delivery(id, @name)?.receipt is not none)
+    and impact.shares_time(period, same)
+}
+
 // Returns the other changes that have a reminder, and that touch what a notice lists as the same.
 // It stops once there are more than the notice can list.
 fn Session.exceptions(
@@ -233,6 +247,17 @@ fn Session.exceptions(
   same: [Entry],
   changes: [(Id, Period)],
 ) -> List<Id> {
+  // Unless there are more than five, none is left out.
+  claim result.size > 5 or every (id, period) in changes {
+    if @is_exception(state, notice, same, id, period) { result.has(id) }
+  }
+
+  claim every id in result {
+    any (other, period) in changes {
+      other == id and @is_exception(state, notice, same, id, period)
+    }
+  }
+
   var found = List<Id>()
   for (id, period) in changes {
     if id == notice or not impact.shares_time(period, same) { continue }

@@ -79,6 +79,10 @@ pub fn left_the_same(plan: Plan, subject: Subject, now: Moment) -> List<Entry> {
 }
 
 pub fn shares_time(period: Period, parts: [Entry]) -> Bool {
+  claim result == any part in parts {
+    any moment: Moment { part.start <= moment < part.end and covers(period, moment) }
+  }
+
   parts.any(part => max(period.start, part.start) < min(period.end else part.end, part.end))
 }
 

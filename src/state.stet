@@ -165,6 +165,13 @@ fn State.moves_standing(self, id: Id, name: Str, from: Plan, to: Plan, now: Mome
 pub fn State.remove_plan(edit self, name: Str, now: Moment) {
   claim @plans.row(name) is none and @plans.differs_only_at(old @plans, name)
 
+  // It marks each delivery whose report it changes.
+  claim every id in (old self).owed_to(name) {
+    if (old self).moves_standing(id, name, (old self).plan_of(name), Plan {}, now) {
+      @delivery(id, name)?.has_moved_on == true
+    }
+  }
+
   @mark_moved(@moved_by_plan(name, Plan {}, now), name)
   @plans.remove(name)
 }
@@ -489,14 +496,22 @@ pub fn State.owed_to(self, name: Str) -> List<Id> {
 
 // Returns each change that's meant for someone and isn't over, lowest number first.
 pub fn State.changes_for(self, name: Str, now: Moment) -> List<(Id, Period)> {
-  (@confirmed_by(name) + @owed_to(name)).sorted().filter_map(id => {
-    try @announcements.read(id, change => {
-      if change.subject is :change(period) and now < change.lapses() {
-        some((id, period))
-      } else {
-        none
-      }
-    })
+  claim every id: Id, period: Period {
+    result.has((id, period))
+      == (@delivery(id, name) is not none
+        and @announcements.row(id) is some(change)
+        and change.subject == :change(period)
+        and now < change.lapses())
+  }
+
+  ids = (@confirmed_by(name) + @owed_to(name)).sorted()
+  prove every id: Id { ids.has(id) == (@delivery(id, name) is not none) }
+  ids.filter_map(id => (id, try @period_to_come(id, now)))
+}
+
+fn State.period_to_come(self, id: Id, now: Moment) -> Period? {
+  try @announcements.read(id, change => {
+    if change.subject is :change(period) and now < change.lapses() { some(period) } else { none }
   })
 }
 
@@ -545,11 +560,24 @@ pub fn State.notice(self, id: Id, name: Str, now: Moment) -> Notice? {
 }
 
 pub fn State.confirmed_by(self, name: Str) -> List<Id> {
+  claim every id: Id { result.has(id) == (@delivery(id, name)?.receipt is not none) }
+
   @deliveries.all_with_key(it => it.confirmed_by, name).keys().map(key => key.0)
 }
 
 // If a person has two devices, the first to confirm is the one that counts.
 pub fn State.confirm(edit self, id: Id, name: Str, receipt: Receipt, now: Moment) {
+  // It marks each of the person's other deliveries whose report it changes.
+  claim every other: Id {
+    if succeeds
+        and other != id
+        and @has_announcement(other)
+        and not @is_cancelled(other)
+        and @delivery(other, name)?.has_moved_on == false {
+      @reports_alike(old self, other, name, now)
+    }
+  }
+
   // It confirms one notice for one person, and may only mark their other deliveries.
   claim every other: Id, recipient: Text {
     other == id and recipient == name
@@ -576,7 +604,21 @@ pub fn State.confirm(edit self, id: Id, name: Str, receipt: Receipt, now: Moment
       and @standing_of(version, name, now) != before.standing_of(version, name, now)
   })
 
+  spec unmarked = self
   @mark_moved(moved, name)
+  prove every other: Id {
+    if @has_announcement(other) { @reports_alike(unmarked, other, name, now) }
+  } by {
+    report_is_kept(self, unmarked, other, name, now)
+  }
+
+  prove every other: Id {
+    if @has_announcement(other) and not @is_version_of(other, id) {
+      @reports_alike(before, other, name, now)
+    }
+  } by {
+    report_is_kept(self, before, other, name, now)
+  }
 }
 
 // ## Reports
@@ -622,9 +664,40 @@ fn State.standing_of(self, id: Id, name: Str, now: Moment) -> Standing {
   standing.assess(announcement, span, @receipt(id, name), @plan_of(name).warning, now)
 }
 
+spec fn State.reports_alike(self, other: State, id: Id, name: Text, now: Moment) -> Bool {
+  if @standing_of(id, name, now) returns here {
+    if other.standing_of(id, name, now) returns there { here == there }
+  }
+}
+
+// A report goes by no delivery but the person's own of that change's versions, and not by marks.
+proof fn report_is_kept(a: State, b: State, id: Id, name: Text, now: Moment) {
+  require identical(a.plans, b.plans) and identical(a.announcements, b.announcements)
+  require identical(a.cancellations, b.cancellations) and a.has_announcement(id)
+  require every version: Id {
+    if a.is_version_of(version, id) {
+      a.delivery(version, name)?.receipt == b.delivery(version, name)?.receipt
+    }
+  }
+
+  claim a.reports_alike(b, id, name, now)
+
+  prove every version: Id { a.expects(name, version, id) == b.expects(name, version, id) }
+  prove every version: Id { a.part(name, version, id) == b.part(name, version, id) }
+}
+
 // Whatever changes a report has to call this, or one that was confirmed won't be told again if it
 // comes back. Passing time needn't, since it never brings a report back.
 pub fn State.mark_moved(edit self, ids: [Id], name: Str) {
+  claim identical(self, State { ..old self, deliveries: @deliveries })
+  claim every key: (Id, Text) {
+    if key.1 == name and ids.has(key.0) and (old @deliveries).row(key) is some(delivery) {
+      @deliveries.row(key) == Delivery { ..delivery, has_moved_on: true }
+    } else {
+      @deliveries.row(key) == (old @deliveries).row(key)
+    }
+  }
+
   for at, id in ids {
     invariant every key: (Id, Text) {
       if key.1 == name and ids[..at].has(key.0) and (old @deliveries).row(key) is some(delivery) {
