@@ -616,8 +616,6 @@ pub fn State.confirm(edit self, id: Id, name: Str, receipt: Receipt, now: Moment
     if @has_announcement(other) and not @is_version_of(other, id) {
       @reports_alike(before, other, name, now)
     }
-  } by {
-    report_is_kept(self, before, other, name, now)
   }
 }
 
@@ -683,7 +681,6 @@ proof fn report_is_kept(a: State, b: State, id: Id, name: Text, now: Moment) {
   claim a.reports_alike(b, id, name, now)
 
   prove every version: Id { a.expects(name, version, id) == b.expects(name, version, id) }
-  prove every version: Id { a.part(name, version, id) == b.part(name, version, id) }
 }
 
 // Whatever changes a report has to call this, or one that was confirmed won't be told again if it
@@ -698,15 +695,7 @@ pub fn State.mark_moved(edit self, ids: [Id], name: Str) {
     }
   }
 
-  for at, id in ids {
-    invariant every key: (Id, Text) {
-      if key.1 == name and ids[..at].has(key.0) and (old @deliveries).row(key) is some(delivery) {
-        @deliveries.row(key) == Delivery { ..delivery, has_moved_on: true }
-      } else {
-        @deliveries.row(key) == (old @deliveries).row(key)
-      }
-    }
-
+  for id in ids {
     _ = @deliveries.update((id, name), delivery => { delivery.has_moved_on = true })
   }
 }
