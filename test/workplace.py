@@ -128,6 +128,31 @@ def check_largest_backlog_singly(person):
     print(f"{QUOTA - 1} notices came one at a time in {time.time() - began:.1f} s")
 
 
+def check_most_exceptions(sam, person):
+    """Each change is in what the others list as the same."""
+    start = time.time() + 86400
+    for number in range(1, QUOTA + 1):
+        period = f"{stamp(start + number * 60)}..{stamp(start + (number + 1) * 60)}"
+        sam.ask(f"CHANGE {NAMES[0]} {period} {number:m>1000}")
+    person.ask("DONE")
+    for number in range(1, QUOTA + 1):
+        notice = person.read_until("END")
+        assert [number_in(line) for line in notice if line.startswith("EXCEPT")] == list(range(1, min(number, 6)))
+        assert notice[-3].startswith("MORE") == (number > 6)
+
+
+def check_most_marks(sam):
+    """Someone who signs in afterward gets them all, in order."""
+    marks = "\u200e" * ((MAX_LINE - 100) // 6)
+    lines = [f"EMERGENCY_TO {NAMES[0]}{marks},{marks}{NAMES[1]} Fire"]
+    lines.append("EMERGENCY_TO " + "\u200e " * ((MAX_LINE - 100) // 4) + f"{NAMES[1]} Fire")
+    lines += [f"EMERGENCY_TO {NAMES[1]} Fire"] * QUOTA
+    numbers = [number_in(sam.ask(line)[-1]) for line in lines]
+    person = Client(NAMES[1])
+    for number in numbers:
+        assert person.read_until("END")[1:] == ["WHAT Fire", f"END {number}"]
+
+
 def replace_up_to_quota(sam, person):
     """The person is sent every version, and confirms none. Returns the versions' numbers."""
     start = stamp(time.time())
@@ -187,6 +212,12 @@ def main():
             check_emergency(sam, [person])
         with broker(folder):
             check_largest_withdrawal(Client("sam"), Client(NAMES[0]), numbers)
+
+    with tempfile.TemporaryDirectory() as folder, broker(folder):
+        sam, person = Client("sam"), Client(NAMES[0])
+        send_largest_plans([person])
+        check_most_exceptions(sam, person)
+        check_most_marks(sam)
 
 
 main()
