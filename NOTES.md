@@ -1,8 +1,7 @@
 # Notes
 
 ## Open questions
-- **Should `singly` hold back a notice whose warning is about to begin?** The ticket makes no exception, but rules 1 and 9 outrank it. So that notice goes out five seconds before the warning begins, even if another is still unconfirmed.
-- **Should `singly` hold back a notice that's already late?** It doesn't. The brief only lets a notice wait while its warning can still be given, and a late one could be over before the person had heard of it.
+- **Should an emergency be sent again once a later one is confirmed?** It is, until it's confirmed itself. So if Ann confirms "Real fire" and not "The drill is over", her next connection is sent just the older one.
 
 ## Rules that must always hold
 1. I get the warning that I asked for, if I'm connected and the change was published in time.
@@ -29,15 +28,16 @@ The owner has decided these:
 - An employee's name may have a mark that sets the direction of text, and `EMERGENCY_TO` leaves that name alone.
 - A replacement that's over gives `ERR past`, even if an earlier version isn't over. Whoever expects that version is still sent the replacement, which cancels it.
 - A version that's over still sets the warning of someone who expects it, since they may have been left waiting for it. So they get its next replacement at once, as `SHORT`. If all that they expect is over, a withdrawal has them `MISSED` from the start.
+- `singly` doesn't hold back a notice whose warning is about to begin, or one that's already late.
 
 The rest are the broker's own:
 - A notice that can't wait for a break is sent five seconds before the warning begins.
 - A person is between tasks whenever no task is under way, and for ten seconds after `DONE`.
 - A task that's past its expected end is expected to end at the next whole minute. What follows keeps its length, and never starts before its planned time.
 - Someone who has sent no plan has no tasks, and has asked for no warning.
-- On a new connection, notices wait up to two seconds for the first request, which may be the day's plan. Emergencies don't, and nor does a notice in the last five seconds before its warning begins.
+- On a silent new connection, notices wait up to three seconds for the first request, which may be the day's plan. Emergencies don't, and nor does a notice in the last five seconds before its warning begins.
 - A notice that could wait for a break also waits while a request on that connection is being saved. One that can't wait goes out meanwhile, and ahead of any reminders or notices that can. If a break ends partway through a backlog, the rest is timed afresh.
-- The warning that someone had is counted from when the copy that they confirmed was sent, and compared with what they were then asking for. It runs to the earliest start that the copy gave, whatever they confirm afterward.
+- The warning that someone had is counted from when the copy that they confirmed was sent, and compared with what they were then asking for, even if they only confirm it after the change is over. It runs to the earliest start that the copy gave, whatever they confirm afterward.
 - A change that has begun is accepted, and one that's over is refused. One with no end counts as over after seven days, and an emergency after twelve hours. What's over isn't sent.
 - An emergency goes out even if the disk is full or slow. A shutdown has one last try at saving it.
 - Up to 1,000 emergencies wait in memory to be saved, and then the oldest makes room. If that one is saved after all, it's left out on a connection that has been sent a later one.

@@ -76,7 +76,7 @@ A period has no spaces. Where `CHANGE` or `REPLACE` has a time with no end, it g
 
 **Send `DONE` before you go home.** Otherwise the broker takes you to be still on your task, and holds a notice until the last moment that keeps your warning. If you're no longer connected by then, you only get it when you come back, with less warning than you asked for.
 
-The replies to `PLAN` and `SHOW` have a `REMINDER` of each change that the person has been told of and that isn't over, set against their plan as it is now. A cancelled version has none.
+The replies to `PLAN` and `SHOW` have a `REMINDER` of each change that the person has confirmed, or was sent on this connection, and that isn't over. It's set against their plan as it is now. A cancelled version has none.
 
 `CHANGES` and `SAME` are about that one change. So after its last `SAME` line, a notice has `EXCEPT number (period) message` for each other change that this connection would be reminded of, and whose period shares some time with a part that's listed as the same. They go lowest number first, and after five, `MORE Send SHOW to see your other changes.` stands for any others. Reminders have neither, since they come together.
 
@@ -91,7 +91,7 @@ The replies to `PLAN` and `SHOW` have a `REMINDER` of each change that the perso
 | `GOT number` | Confirms the reports that were part of a reply, and not those that were sent unasked. **Read the reply before you send it.** |
 | `GOT number REPORT names` | Confirms the named people's reports of that kind, asked for or not, as in `GOT 1 SHORT ann,bo`. `REPORT` is one of the first six below. If a name isn't a recipient's, or is `*`, nothing is confirmed. |
 
-The reply to all but `GOT` has a report for each recipient. The middle four below are also sent unasked, and so is the report that clears one up. Each new connection is sent them again until they're confirmed. Both forms of `GOT` go by the last report that this connection sent of each recipient, and neither undoes an earlier confirmation.
+The reply to all but `GOT` has a report for each recipient. The middle four below are also sent unasked, and so is the report that clears one up. Each new connection is sent them again until they're confirmed, and that starts afresh if one clears up and comes back. Both forms of `GOT` go by the last report that this connection sent of each recipient, and neither undoes an earlier confirmation.
 
 | Report | |
 |-|-|
@@ -100,12 +100,12 @@ The reply to all but `GOT` has a report for each recipient. The middle four belo
 | `SHORT` | It was published too late for their warning, and they haven't confirmed it yet. |
 | `TOLD_SHORT` | They confirmed it, but had less warning than they asked for. |
 | `UNCONFIRMED` | They should have it by now, and haven't confirmed it. |
-| `MISSED` | It was over before they confirmed it. |
+| `MISSED` | It's over, and they haven't confirmed it. A later `GOT` still counts from when their copy was sent, so this can turn into `TOLD`. |
 | `SPARED` | They needn't hear of a withdrawal, since they were never sent the change. It never comes unasked, needs no `GOT`, and has no `OFFLINE`. |
 | `OFFLINE` | An extra line for someone who hasn't confirmed it and isn't connected. |
 | `UNSAVED` | In place of the first six, for an emergency that went out but isn't on disk yet. The broker keeps trying to save it. |
 
-An emergency is only refused if its message is empty, or if none of its names is an employee's. Anywhere in its line, a control character becomes a space, and what isn't UTF-8 becomes U+FFFD. In `who`, an employee's exact name is left alone, and a mark that sets the direction of text is dropped from any other name. Elsewhere such a mark becomes a space too. A message that's then over 1,000 bytes, once trimmed, keeps the whole characters that fit in 994, followed by ` [cut]`. These lines come before the reports in its reply, and `STATUS` doesn't repeat them:
+Each connection is sent its emergencies in the order that they were published, saved or not. An emergency is only refused if its message is empty, or if none of its names is an employee's. Anywhere in its line, a control character becomes a space, and what isn't UTF-8 becomes U+FFFD. In `who`, an employee's exact name is left alone, and a mark that sets the direction of text is dropped from any other name. Elsewhere such a mark becomes a space too. A message that's then over 1,000 bytes, once trimmed, keeps the whole characters that fit in 994, followed by ` [cut]`. These lines come before the reports in its reply, and `STATUS` doesn't repeat them:
 
 | Line | |
 |-|-|
@@ -138,7 +138,24 @@ A person *expects* a version if they were sent it, on any connection, and haven'
 
 Their warning counts back from the earliest start among those versions and the new one, and the notice is only over once they all are. Until then, or until they confirm it, `PLAN` and `SHOW` give that `WITHDRAWN` line in place of each of those versions.
 
-**After a crash, someone may be told of a cancelled version that they never saw.** So that no notice waits for the disk, the broker notes who was sent a change in memory. It saves that just after the change is cancelled, and at a clean shutdown, in `sent.json` in the data folder. If neither was saved, every recipient is taken to have been sent the change. That covers the changes that stood at a crash, at a shutdown with a full disk or a power cut just after it, or in older data or a backup. The broker removes that file as it starts, and won't start if it can't. Never put an old copy of it back.
+**After a crash, someone may be told of a cancelled version that they never saw.** So that no notice waits for the disk, the broker notes who was sent a change in memory. It saves that just after the change is cancelled, and at a clean shutdown, in `sent.json` in the data folder. If neither was saved, every recipient is taken to have been sent the change. That covers the changes that stood at a crash, at a shutdown with a full disk or a power cut just after it, or in older data or a backup. The broker removes that file as it starts, and won't start if it can't. Never put an old copy of it back, and remove it from a copy of the folder before you restore that, or someone who was sent a change may be `SPARED` its withdrawal.
+
+### Things to watch for
+For employees:
+- Sending a plan again, even just to change the warning, ends any task that's past its planned end.
+- A time with no date is today's. So tomorrow's plan, sent in the evening without dates, gets `OK` and leaves an empty plan.
+- A second `DONE` ends the next task, if that has begun. After a lost reply, send `SHOW` first.
+- An overrun can move a task or a break into a change that you were told of, and no notice says so. `SHOW` does.
+- A notice that only an earlier connection was sent has no reminder, and can't be confirmed, until it comes again.
+
+For supervisors:
+- `EMERGENCY TO bo …`, with a space, goes to everyone, and an emergency can't be withdrawn.
+- `TOLD` goes by the warning that someone was asking for when they were sent the notice, which is none before their first plan.
+- A change that's sent again after a lost reply becomes a twin, if another was published for one of its people in between. Withdrawing one leaves the other, and no command lists your changes.
+- A change with no end is over after seven days. Someone who was away until then never hears of it, and it can't be withdrawn.
+- `*` means the employees at the time. Someone who joins later is sent neither that change nor its replacements.
+- A supervisor's changes still go out after they have left, and nobody else can cancel them.
+- The end of a period doesn't take its start's offset. In London, `2027-07-02T14:00+02:00..15:00` is two hours long.
 
 ## What's proved, and what's tested
 The numbers are those of the rules in NOTES.md. The proofs are mostly of the broker's decisions and its record. Reading requests, handing the right plan, times and author to those decisions, and writing and sending the lines are only tested. Proofs about saved data take the store's word for what its tables do.

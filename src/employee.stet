@@ -20,7 +20,8 @@ import ./wall_clock { WallClock }
 import ./wording
 import ./workplace { Workplace }
 
-// How long notices wait for a new connection's first request, which may be the day's plan.
+// How long notices wait for a new connection's first request, which may be the day's plan. It can
+// take a second more to notice that this is up.
 const time_to_send_plan = 2s
 
 // How often a connection looks for notices that can't wait, while it's held up by the disk or by a
