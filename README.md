@@ -178,22 +178,23 @@ The numbers are those of the rules in NOTES.md. The proofs are mostly of the bro
 That every such notice holds back the rest, including those that fall due with it, is only tested. So is sending the next when a hold ends, lowest number first.
 
 **Emergencies (3 and 8).** These are proved:
-- An emergency is raised for every employee in its list of names and for nobody else, whatever the other names are. A space or a control character ends that list, so anyone named after one isn't in it.
+- An emergency is raised for every employee in its list of names and for nobody else, whatever the other names are. A space or a control character, other than a mark that sets the direction of text, ends that list, so anyone named after one isn't in it.
 - The code that raises it neither saves nor replies, and it isn't marked as saved unless a save has succeeded.
 - Mending its message leaves no control character, and cutting it keeps all the characters that fit.
 - An employee is refused a connection just when 20 of theirs are listed as open.
 
-That an emergency reaches people at once is only tested, including with a full or slow disk, a half-typed command and a backlog of notices or requests. So are taking a closed connection off that list, and that nothing typed can pass for a line of the broker's.
+That emergencies reach people at once and in order is only tested, including with a full or slow disk, a half-typed command and a backlog of notices or requests. So are reading the list of names and dropping its marks, taking a closed connection off that list, and that nothing typed can pass for a line of the broker's.
 
-**What a notice lists (4).** It's proved that every moment still to come of each task and break is listed as changed if it's in the change's period, and otherwise as the same. Nothing is made up, listed twice or out of order (src/impact.stet). That's for one change at a time, so a part that's listed as the same may still be touched by another change.
+**What a notice lists (4).** It's proved that every moment still to come of each task and break is listed as changed if it's in the change's period, and otherwise as the same. Nothing is made up, listed twice or out of order (src/impact.stet). That's for one change at a time. It's also proved that, unless there are more than five, a notice's exceptions are just those of the person's other changes that they have confirmed or this connection has sent, that aren't cancelled or over, and that share a moment with the parts that the search is given (src/employee.stet and src/state.stet). That those are the parts listed as the same, the order, which five are given, and the `MORE` line are only tested.
 
 **Short notice (5).** These are proved in src/standing.stet, src/supervisor.stet and src/state.stet:
 - A report says that all is well only if the person can still have their warning, or had the one that they were asking for when the notice was sent.
 - A late change counts as short from the start, and nobody counts as told until they confirm.
-- The search for news of a change that stands finds everyone who got short notice. It may leave out a report that's the last that the connection sent of that person, or one that the supervisor has confirmed and no new plan has changed since.
+- The search for news of a change that stands finds everyone who got short notice. It may leave out a report that's the last that the connection sent of that person, or one that the supervisor has confirmed and that isn't marked as changed since.
+- A new plan, the removal of a plan and an employee's `GOT` each mark that person's reports that they change, other than that of the notice that's confirmed.
 - A supervisor's `GOT` confirms only the last report that its connection noted as sent, and one that came unasked only if it names that kind and that person. It doesn't undo the confirmation of a report that has stood ever since.
 
-It isn't proved that bad news is told again whenever it clears up and comes back, and REVIEWS.md has a case where it isn't. Searching every second, remembering what was sent, when and whether it was asked for, and confirming all that a `GOT` covers are only tested.
+That nothing else clears up bad news without a mark, including setting the clock, is only tested. So are searching every second, remembering what was sent, when and whether it was asked for, and confirming all that a `GOT` covers.
 
 **Nothing is lost (6).** These are proved in src/state.stet:
 - A change that's accepted is on record as it was given, with a delivery for each recipient, and is only taken for a repeat if it isn't cancelled and none of them has a later change. It's listed as owed to each of them until they confirm it, and one person's `GOT` confirms nothing else. The record only refuses one that's over, or whose author has 1,000 or more announcements on it.
@@ -212,12 +213,12 @@ Noting who was sent a version, and keeping that through restarts, crashes and di
 **Privacy (7).** These are proved of the whole program:
 - A client is only served under the name and role that its token was verified for (src/talk.stet). Comparing tokens is left to the library.
 - An employee's connection reads and sets no plan but their own, and confirms for nobody else (src/employee.stet). Nothing else sets a plan, and one is only removed if its owner is no longer an employee.
-- Only a supervisor's connection publishes or cancels a change or raises an emergency, and it only reads plans to make reports (src/main.stet).
+- Only a supervisor's connection publishes or cancels a change or raises an emergency, and it only reads plans to make reports (src/main.stet). Outside a connection, a plan is only read to work out reports, or as it's removed.
 - A report depends on a plan only while its owner hasn't confirmed a change, and then only on the minute when they should get it or, once they can't have their warning, on that warning (src/privacy.stet). After they confirm, it shows what was saved then: when the notice was sent, and their warning if they got less.
 
 Those claims name the functions that reach the plans today, so a new one in src/state.stet needs a claim too. They say nothing of how long a reply takes, or of what a supervisor can infer from whether someone was sent a cancelled version. That a supervisor can only see, withdraw or replace their own announcements is only tested.
 
 ## The code
-plan.stet, timing.stet, impact.stet and standing.stet make the decisions, and do no input or output. talk.stet signs a client in, and employee.stet or supervisor.stet then serves it, reading with protocol.stet and writing with wording.stet. state.stet has what's saved, emergencies.stet holds an emergency until it is, and sendings.stet does the same for who was sent each change.
+plan.stet, timing.stet, impact.stet and standing.stet make the decisions, and do no input or output. talk.stet signs a client in, and employee.stet or supervisor.stet then serves it, reading with protocol.stet and writing with wording.stet. state.stet has what's saved, emergencies.stet holds an emergency until it is, and sendings.stet does the same for who was sent each change. setbacks.stet marks the confirmed reports that change when the clock is set.
 
-src/main.tests runs the whole broker on a simulated clock, network and disk. One of its tests generates half an hour of plans, overruns, changes, cancellations, emergencies, dropped connections, restarts and power cuts, and compares every line that two employees and a supervisor are sent with the plain broker in src/model.tests. Another plays the same morning with two different plans, and expects nobody else to see a difference. test/workplace.py runs the built program with the largest plans, messages, lists of names, backlogs and chains of replacements.
+src/main.tests runs the whole broker on a simulated clock, network and disk. One of its tests generates half an hour of plans, overruns, changes, cancellations, emergencies, dropped connections, restarts and power cuts, and compares every line that two employees and a supervisor are sent with the plain broker in src/model.tests. Another plays the same morning with two different plans, and expects nobody else to see a difference. test/workplace.py runs the built program with the largest plans, messages, lists of names, backlogs, exceptions and chains of replacements.

@@ -1,4 +1,5 @@
 # Reviews
+These describe the broker as it was. Their bugs and questions 1, 2 and 7 have since been dealt with, and README.md warns of the rest.
 
 ## 2027-01-08, after `singly`
 I read the code and ran the built broker, with a simulated clock for the cases that take hours. I tried:
