@@ -1163,6 +1163,139 @@ test "an emergency that made room for a thousand more never follows them, even i
   })
 }
 
+// ## Confirming a later emergency
+
+// Opens a new connection, and returns all that it's sent, including what waits for a first request.
+fn next_connection(name: Str) -> Text { "{reconnect(name)}\n{listen(name, 4s)}".trim() }
+
+// Ann is sent an alarm and its all-clear, and confirms just the all-clear. Bo isn't connected.
+fn with_all_clear(scenario: fn()) {
+  with_morning(() => {
+    for (id, message) in [(1, "Fire. Leave now."), (2, "All clear. Come back in.")] {
+      expect send("sam", "EMERGENCY {message}").ends_with("OK {id}")
+      expect listen("ann", 10ms) == alarm(id, message)
+    }
+
+    expect send("ann", "GOT 2") == "OK"
+    scenario()
+  })
+}
+
+test "an alarm doesn't come back once the all-clear is confirmed" {
+  with_all_clear(() => {
+    expect next_connection("ann") == ""
+    if each(true, false) { send_sigterm() } else { power_loss() }
+    start([])
+    expect next_connection("ann") == ""
+    expect sign_in("bo") == "{alarm(1, "Fire. Leave now.")}\n{alarm(2, "All clear. Come back in.")}"
+  })
+}
+
+test "an alarm that's left out stays unconfirmed, and is then missed" {
+  with_all_clear(() => {
+    _ = reconnect("ann")
+    expect send("ann", "GOT 1").starts_with("ERR no_such_notice ")
+    _ = listen("sam")
+    expect send("sam", "STATUS 1").starts_with(unconfirmed(1, "ann"))
+    skip_to("21:01")
+    expect headlines(listen("sam")).has("MISSED 1 ann")
+    expect send("sam", "STATUS 1").starts_with("MISSED 1 ann ")
+  })
+}
+
+test "a connection that was sent the alarm can confirm it after the all-clear" {
+  with_all_clear(() => {
+    expect send("ann", "GOT 1") == "OK"
+    _ = listen("sam")
+    expect send("sam", "STATUS 1").starts_with("TOLD 1 ann got it at 09:00\n")
+  })
+}
+
+test "confirming an emergency stops the earlier ones of any author, and no later one" {
+  with_morning(() => {
+    expect sign_in("sue") == ""
+    for (id, author) in [(1, "sam"), (2, "sue"), (3, "sam")] {
+      expect send(author, "EMERGENCY No. {id}").ends_with("OK {id}")
+    }
+
+    expect emergencies_in(listen("ann")) == [1, 2, 3] and send("ann", "GOT 2") == "OK"
+    set_disk_fault(:full)
+    raise("*", "No. 4")
+    expect listen("ann", 10ms) == alarm(4, "No. 4")
+    expect reconnect("ann") == "{alarm(3, "No. 3")}\n{alarm(4, "No. 4")}"
+    set_disk_fault(:ok)
+  })
+}
+
+test "one person's confirmation stops nobody else's emergency" {
+  with_morning(() => {
+    expect sign_in("bo") == ""
+    expect send("sam", "EMERGENCY Fire.").ends_with("OK 1")
+    expect send("sam", "EMERGENCY_TO bo Use the east door.").ends_with("OK 2")
+    expect emergencies_in(listen("bo")) == [1, 2] and send("bo", "GOT 2") == "OK"
+    expect next_connection("bo") == "" and next_connection("ann") == alarm(1, "Fire.")
+  })
+}
+
+test "confirming a notice stops no emergency, and confirming an emergency stops no notice" {
+  with_server(() => {
+    start_work("ann", "PLAN 30m")
+    expect sign_in("sam") == ""
+    _ = notice_after("CHANGE ann 12:00..12:30 Meeting")
+    expect send("sam", "EMERGENCY Fire.").ends_with("OK 2") and listen("ann") == alarm(2, "Fire.")
+    _ = notice_after("CHANGE ann 14:00..14:30 Training")
+    expect send("ann", "GOT 3") == "OK"
+
+    expect reconnect("ann") == alarm(2, "Fire.") and outline(listen("ann")) == "NOTICE 1"
+    expect send("ann", "GOT 2") == "OK"
+    expect reconnect("ann") == "" and outline(listen("ann")) == "NOTICE 1"
+  })
+}
+
+test "a confirmation that isn't saved stops no emergency" {
+  with_morning(() => {
+    expect send("sam", "EMERGENCY Fire.").ends_with("OK 1")
+    fills_first = each(true, false)
+    if fills_first { set_disk_fault(:full) }
+    raise("*", "All clear.")
+    wait(2s)
+    expect emergencies_in(listen("ann")) == [1, 2]
+    if not fills_first { set_disk_fault(:full) }
+    expect (send("ann", "GOT 2") + listen("ann")).starts_with("ERR unsaved ")
+    expect emergencies_in(reconnect("ann")) == [1, 2]
+    set_disk_fault(:ok)
+  })
+}
+
+test "a connection that's already open is still sent the alarm, and can confirm it" {
+  with_backlog(() => {
+    expect send("phone", "HELLO {token("bo")}").starts_with("OK ")
+    _ = listen("phone")
+    for id in [13, 14] {
+      expect send("sam", "EMERGENCY No. {id}").ends_with("OK {id}")
+    }
+
+    expect emergencies_in(listen("phone")) == [13, 14] and send("phone", "GOT 14") == "OK"
+    expect emergencies_in(listen("bo")) == [13] and send("bo", "GOT 13") == "OK"
+  })
+}
+
+test "an emergency that was left out to make room is stopped by confirming a later one" {
+  with_morning(() => {
+    close("ann")
+    set_disk_fault(:slow(20s))
+    raise("bo", "The drill is over.")
+    wait(2s)
+    for _ in 0..1000 { raise("bo", "Real fire.") }
+    expect sign_in("bo").starts_with("EMERGENCY 2 ")
+    set_disk_fault(:ok)
+    wait(30s)
+    expect listen("bo") == "" and send("bo", "GOT 1000") == "OK"
+    expect reconnect("bo") == alarm(1001, "Real fire.")
+    expect headlines(send("phone", "HELLO {token("sam")}")).has("UNCONFIRMED 1 bo")
+  })
+}
+
 // ## Faulty emergencies
 
 fn unconfirmed(id: Int, name: Str) -> Text {
