@@ -1296,6 +1296,118 @@ test "an emergency that was left out to make room is stopped by confirming a lat
   })
 }
 
+// Ann has two devices, and Bo has one.
+table Device | owner: Who {
+  desk       | :ann
+  phone      | :ann
+  tablet     | :bo
+}
+
+type Happening =
+  | alarm(Recipients, is_sues: Bool)
+  | change
+  | got(Device, numbers_ago: Few)
+  | new_connection(Device)
+  | clock_is_set(Few)  // to that many times five hours after 09:00
+  | restart(is_power_cut: Bool)
+
+data Raised { id: Int, author: Text, recipients: List<Who>, ends: Moment }
+
+// What has been published, sent to each device and confirmed, as the clients saw it.
+type History {
+  last_id: Int = 0,
+  raised: List<Raised> = [],
+  heard: Map<Device, Text> = Map(),
+  confirmed: Set<(Who, Int)> = Set(),
+}
+
+// Returns the emergencies that a new connection should be sent.
+fn History.due(self, who: Who) -> List<Int> {
+  now = time_now()
+  @raised
+    .filter(one => one.recipients.has(who) and now < one.ends)
+    .map(one => one.id)
+    .filter(id => not @raised.any(other => other.id >= id and @confirmed.has((who, other.id))))
+}
+
+fn History.connect(edit self, device: Device) {
+  if @heard.has(device) { close(device.name) }
+  @heard[device] = send(device.name, "HELLO {token(device.owner.name)}")
+  expect emergencies_in(@heard.get(device) else "") == @due(device.owner)
+}
+
+fn History.connect_all(edit self) {
+  for name in ["sam", "sue"] { _ = sign_in(name) }
+  for device in Device.all { @connect(device) }
+}
+
+fn History.play(edit self, happening: Happening) {
+  match happening {
+    :alarm(recipients, is_sues) => {
+      @last_id += 1
+      author = if is_sues { "sue" } else { "sam" }
+      expect send(author, "EMERGENCY_TO {recipients.word()} Go.").contains("OK {@last_id}")
+      ends = time_now() + 12h
+      @raised.push(Raised { id: @last_id, author, recipients: recipients.list(), ends })
+    }
+    :change => {
+      @last_id += 1
+      expect send("sam", "CHANGE * 2028-01-01T09:00 No. {@last_id}").contains("OK {@last_id}")
+    }
+    :got(device, numbers_ago) => {
+      id = @last_id - numbers_ago
+      was_sent = (@heard.get(device) else "").lines().has("END {id}")
+      expect send(device.name, "GOT {id}").starts_with("OK") == was_sent
+      if was_sent { _ = @confirmed.add((device.owner, id)) }
+    }
+    :new_connection(device) => @connect(device)
+    :clock_is_set(count) => move_clock(at("09:00") + 5h * count - time_now())
+    :restart(is_power_cut) => {
+      if is_power_cut { power_loss() } else { send_sigterm() }
+      start([])
+      for name in ["sam", "sue"] { close(name) }
+      @connect_all()
+    }
+  }
+}
+
+fn History.check(edit self) {
+  wait(4s)  // Notices wait for a new connection's first request.
+  for device in Device.all {
+    @heard.get_or_insert(device, "").add("\n{listen(device.name, 10ms)}")
+  }
+
+  for who in Who.all {
+    expect emergencies_in(send("new", "HELLO {token(who.name)}")) == @due(who)
+    close("new")
+  }
+
+  for name in ["sam", "sue"] { _ = listen(name, 10ms) }
+  for Raised { id, author, recipients, ends } in @raised {
+    reports = headlines(send(author, "STATUS {id}"))
+    unless_told = if time_now() < ends { "UNCONFIRMED" } else { "MISSED" }
+    for who in recipients {
+      kind = if @confirmed.has((who, id)) { "TOLD" } else { unless_told }
+      expect reports.has("{kind} {id} {who.name}")
+    }
+  }
+}
+
+test "a new connection gets just the emergencies since the last that its person confirmed" (
+  rounds: [(Recipients, Bool, Device, Few, Happening); 6],
+) {
+  with_server(() => {
+    var history = History {}
+    history.connect_all()
+    for (recipients, is_sues, device, numbers_ago, other) in rounds {
+      for happening in [Happening.alarm(recipients, is_sues), other, :got(device, numbers_ago)] {
+        history.play(happening)
+        history.check()
+      }
+    }
+  })
+}
+
 // ## Faulty emergencies
 
 fn unconfirmed(id: Int, name: Str) -> Text {
@@ -2364,6 +2476,7 @@ type Step =
   | plan(Who, Sketch)
   | show(Who)
   | got(Who)
+  | got_last(Who)
   | emergency(Recipients)
   | leave(Who)
   | power_cut
@@ -2478,6 +2591,18 @@ fn Trial.disconnect(edit self, who: Who) {
   close(who.name)
 }
 
+fn Trial.confirm(edit self, who: Who, id: Int) {
+  @model.confirm(who, id)
+  @ask(who.name, "GOT {id}")
+  @model.deliver_notices()
+
+  // That may change a later version's report, so Sam is given time to hear of it.
+  if @model.is_cancelled(id) {
+    wait(1100ms)
+    @model.deliver_news()
+  }
+}
+
 fn Trial.take_step(edit self, step: Step) {
   minute = @model.minute()
   if step is :done(who) | :overrun(who, _) | :plan(who, _) | :show(who) { @connect(who) }
@@ -2531,18 +2656,9 @@ fn Trial.take_step(edit self, step: Step) {
       @model.show(who)
       @ask(who.name, "SHOW")
     }
-    :got(who) if not @model.is_connected(who) => @connect(who)
-    :got(who) => for id in @model.unconfirmed(who) {
-      @model.confirm(who, id)
-      @ask(who.name, "GOT {id}")
-      @model.deliver_notices()
-
-      // That may change a later version's report, so Sam is given time to hear of it.
-      if @model.is_cancelled(id) {
-        wait(1100ms)
-        @model.deliver_news()
-      }
-    }
+    :got(who) | :got_last(who) if not @model.is_connected(who) => @connect(who)
+    :got(who) => for id in @model.unconfirmed(who) { @confirm(who, id) }
+    :got_last(who) => if @model.unconfirmed(who).last() is some(id) { @confirm(who, id) }
     :emergency(recipients) => {
       id = @model.publish(recipients.list(), none)
       @ask("sam", "EMERGENCY_TO {recipients.word()} No. {id}")
@@ -2627,6 +2743,18 @@ test "many changes in the same few minutes point to each other as the model says
 ) {
   crowd = changes.map(((later, extra_length)) => Step.change(:both, 3 * later, extra_length))
   run_trial(anns, bos, crowd[..4] + [Step.got(:ann)] + steps + crowd[4..] + [Step.withdraw(0)])
+}
+
+test "emergencies that are confirmed out of order go as the model says" (
+  anns: Sketch,
+  bos: Sketch,
+  rounds: [(Recipients, Step, Who); 3],
+) {
+  steps = rounds.flat_map(((recipients, step, who)) => {
+    [Step.emergency(:both), :emergency(recipients), :got_last(who), step]
+  })
+
+  run_trial(anns, bos, steps + [Step.restart])
 }
 
 // A version is published, something else happens, and then someone confirms or looks at their plan.

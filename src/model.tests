@@ -364,9 +364,18 @@ fn Model.unsent(self) -> List<(Int, Letter)> {
   unsent
 }
 
+fn Model.has_confirmed_later_emergency(self, letter: Letter) -> Bool {
+  @letters.any(other => {
+    other.to == letter.to
+      and other.id > letter.id
+      and other.is_emergency()
+      and other.confirmed is not none
+  })
+}
+
 pub fn Model.deliver_emergencies(edit self) {
   for (index, letter) in @unsent() {
-    if not letter.is_emergency() { continue }
+    if not letter.is_emergency() or @has_confirmed_later_emergency(letter) { continue }
     @say(letter.to.name, "EMERGENCY {letter.heading()}END {letter.id}")
     @mark_sent(index)
   }
