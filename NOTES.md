@@ -1,7 +1,7 @@
 # Notes
 
 ## Open questions
-- **Should an emergency be sent again once a later one is confirmed?** It is, until it's confirmed itself. So if Ann confirms "Real fire" and not "The drill is over", her next connection is sent just the older one.
+None.
 
 ## Rules that must always hold
 1. I get the warning that I asked for, if I'm connected and the change was published in time.
@@ -9,7 +9,7 @@
 3. An emergency message that names me reaches me at once, whatever I'm doing and whatever other names are mistyped, unless the slip puts a space or a control character before my name, which ends the list. A mark that sets the direction of text doesn't end it. Each connection is sent mine in the order that they were published, saved or not.
 4. A notice tells me truly which parts of my plan change and which stay the same, and leaves none out. It never calls a part the same without pointing me to the other changes to it that I'd be reminded of.
 5. As a supervisor, I'm told of everyone who got short notice of my change. Bad news that was sent to me unasked, and still holds, comes on each new connection until I confirm that very report, or cancel that version. Bad news that I've confirmed is told again if it clears up and comes back, whatever cleared it.
-6. A dropped connection or a restart never loses a notice that's meant for me.
+6. A dropped connection or a restart never loses a notice that's meant for me. An emergency that rule 14 stops doesn't count as lost.
 7. Nobody else can read or edit my plan, and only a supervisor can publish.
 8. Nothing that a supervisor types can pass for a line of the broker's.
 9. If I expect a change and it's cancelled, I'm owed word of that, with my warning, however often it was replaced and whatever connections drop or restarts happen. I expect a version if I was sent it, and haven't confirmed a later one.
@@ -17,6 +17,9 @@
 11. I'm never told of a cancelled version that I wasn't sent, unless a crash, a disk fault or older data leaves that in doubt.
 12. If I ask for it, the notices that have waited for my break come one by one, as I confirm them, for as long as they can wait and still give me my warning.
 13. A notice that's held back isn't forgotten.
+14. Once I've confirmed an emergency, no new connection of mine is sent an older one, whoever wrote either, also after a restart or a crash.
+15. Any other emergency that's meant for me, and isn't over, comes on each new connection until I confirm it.
+16. I'm only reported as told of an emergency if I confirmed that very one.
 
 ## Other rules
 The owner has decided these:
@@ -29,6 +32,7 @@ The owner has decided these:
 - A replacement that's over gives `ERR past`, even if an earlier version isn't over. Whoever expects that version is still sent the replacement, which cancels it.
 - A version that's over still sets the warning of someone who expects it, since they may have been left waiting for it. So they get its next replacement at once, as `SHORT`. If all that they expect is over, a withdrawal has them `MISSED` from the start.
 - `singly` doesn't hold back a notice whose warning is about to begin, or one that's already late.
+- Confirming an emergency stops an earlier one even if that connection left it out, because it had made room for a thousand more.
 
 The rest are the broker's own:
 - A notice that can't wait for a break is sent five seconds before the warning begins.

@@ -72,9 +72,11 @@ A period has no spaces. Where `CHANGE` or `REPLACE` has a time with no end, it g
 | `DONE` | Ends the task that's under way. **A task lasts until `DONE`,** and pushes back what follows if it overruns. |
 | `OVERRUN time` | Says when that task is now expected to end. This is optional. |
 | `SHOW` | Gives the warning, then a `SINGLY` line if that's on, and lists the plan at its expected times. |
-| `GOT number` | Confirms a `NOTICE` or an `EMERGENCY`. Until then, each new connection is sent it again. |
+| `GOT number` | Confirms a `NOTICE` or an `EMERGENCY`. Until then, each new connection is sent it again, unless it's an emergency and they have confirmed a later one. |
 
 **Send `DONE` before you go home.** Otherwise the broker takes you to be still on your task, and holds a notice until the last moment that keeps your warning. If you're no longer connected by then, you only get it when you come back, with less warning than you asked for.
+
+Once someone has confirmed an emergency, a connection of theirs that signs in afterward is sent no earlier one, whoever wrote either. That doesn't confirm the earlier one, so its author still sees `UNCONFIRMED` and then `MISSED`, and can check in person. A connection that was sent it can still confirm it, and on any other, `GOT` gives `ERR no_such_notice`. Connections that are already open aren't affected, and nor are notices.
 
 The replies to `PLAN` and `SHOW` have a `REMINDER` of each change that the person has confirmed, or was sent on this connection, and that isn't over. It's set against their plan as it is now. A cancelled version has none.
 
@@ -147,8 +149,10 @@ For employees:
 - A second `DONE` ends the next task, if that has begun. After a lost reply, send `SHOW` first.
 - An overrun can move a task or a break into a change that you were told of, and no notice says so. `SHOW` does.
 - A notice that only an earlier connection was sent has no reminder, and can't be confirmed, until it comes again.
+- **Confirming an emergency stops every earlier one, even an unrelated one,** since the broker can't tell whether one corrects another. So read them all before you confirm the last.
 
 For supervisors:
+- Someone who confirms a later emergency, even another supervisor's about something else, isn't sent yours on a new connection. If it stays `UNCONFIRMED`, check in person.
 - `EMERGENCY TO bo …`, with a space, goes to everyone, and an emergency can't be withdrawn.
 - `TOLD` goes by the warning that someone was asking for when they were sent the notice, which is none before their first plan.
 - A change that's sent again after a lost reply becomes a twin, if another was published for one of its people in between. Withdrawing one leaves the other, and no command lists your changes.

@@ -33,7 +33,7 @@ type Session {
   silent_since: Moment?,           // when the person signed in, if they have sent nothing since
   sent: Map<Id, Receipt> = Map(),  // what this connection has sent
   latest_emergency: Id? = none,    // the last one that this connection has looked at
-  last_emergency_sent: Id = 0,
+  emergencies_after: Id,           // the last one that it has sent, or that was confirmed before it
 }
 
 // Which of the notices that are due get sent.
@@ -67,7 +67,8 @@ pub fn serve(edit connection: Connection, name: Str, workplace: Workplace) {
   claim never uses State.remove_plan
 
   _visit = Presence.arrive(name) else return connection.send(wording.too_many_connections)
-  var session = Session { name, silent_since: Clock.now() }
+  emergencies_after = database.state().last_confirmed_emergency(name) else 0
+  var session = Session { name, silent_since: Clock.now(), emergencies_after }
   loop {
     line = session.deliver_then_wait(edit connection, workplace) else continue
     session.silent_since = none
@@ -139,13 +140,14 @@ fn is_time_to_look(last_look: Moment) -> Bool {
 
 fn Session.has_new_emergency(self) -> Bool { Emergencies.latest() != @latest_emergency }
 
-// A later emergency may correct an earlier one, so none is ever sent after a later one.
+// A later emergency may correct an earlier one, so none is ever sent after a later one, or to a
+// connection that signed in after a later one was confirmed.
 fn Session.send_emergencies(edit self, edit connection: Connection, clock: WallClock) {
   @latest_emergency = Emergencies.latest()
   for (id, emergency) in emergencies.owed_to(@name) {
-    if id <= @last_emergency_sent or emergency.lapses() <= clock.now { continue }
+    if id <= @emergencies_after or emergency.lapses() <= clock.now { continue }
     @send(edit connection, id, wording.emergency(id, emergency, clock), warning: 0s, span: none)
-    @last_emergency_sent = id
+    @emergencies_after = id
   }
 }
 

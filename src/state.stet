@@ -515,10 +515,17 @@ fn State.period_to_come(self, id: Id, now: Moment) -> Period? {
   })
 }
 
+fn State.is_emergency(self, id: Id) -> Bool {
+  @announcements.read(id, announcement => announcement.subject is :emergency) == true
+}
+
 pub fn State.emergencies_owed_to(self, name: Str) -> List<(Id, Announcement)> {
-  @owed_to(name)
-    .filter(id => @announcements.read(id, owed => owed.subject is :emergency) == true)
-    .map(id => (id, @announcement(id)))
+  @owed_to(name).filter(id => @is_emergency(id)).map(id => (id, @announcement(id)))
+}
+
+// Returns the latest emergency that someone has confirmed, even if it's over.
+pub fn State.last_confirmed_emergency(self, name: Str) -> Id? {
+  @confirmed_by(name).filter(id => @is_emergency(id)).max()
 }
 
 // For an announcement that's owed to someone, returns what they should be sent, if anything.
