@@ -1296,6 +1296,19 @@ test "an emergency that was left out to make room is stopped by confirming a lat
   })
 }
 
+test "an alarm that was dated by a wrong clock doesn't come back when the all-clear grows old" {
+  with_morning(() => {
+    move_clock(365 * 24h)
+    expect send("sam", "EMERGENCY Fire.").ends_with("OK 1")
+    skip_to("09:00")
+    expect send("sam", "EMERGENCY All clear.").contains("OK 2")
+    expect emergencies_in(listen("ann")) == [1, 2] and send("ann", "GOT 2") == "OK"
+    move_clock(31 * 24h)
+    wait(61m, jumps: 10)
+    expect next_connection("ann") == ""
+  })
+}
+
 // Ann has two devices, and Bo has one.
 table Device | owner: Who {
   desk       | :ann
