@@ -279,11 +279,20 @@ pub fn State.expired(self, now: Moment) -> List<Id> {
     .flat_map(id => @versions(id))
 }
 
-pub fn State.has_expired(self, id: Id, now: Moment) -> Bool {
+fn State.has_expired(self, id: Id, now: Moment) -> Bool {
   @versions(id).all(version => @announcement(version).has_expired(now))
 }
 
-pub fn State.forget(edit self, id: Id) {
+pub fn State.forget_if_expired(edit self, id: Id, now: Moment) {
+  // Forgetting one announcement never brings back an emergency.
+  claim every other: Id, name: Text {
+    if other != id and (old self).is_stopped(other, name) { @is_stopped(other, name) }
+  }
+
+  if @has_expired(id, now) { @forget(id) }
+}
+
+fn State.forget(edit self, id: Id) {
   claim @deliveries.count_under(id) == 0
 
   for name in @recipients(id) { @deliveries.remove((id, name)) }
@@ -513,6 +522,17 @@ fn State.period_to_come(self, id: Id, now: Moment) -> Period? {
   try @announcements.read(id, change => {
     if change.subject is :change(period) and now < change.lapses() { some(period) } else { none }
   })
+}
+
+pub spec fn State.has_confirmed_emergency(self, name: Text, id: Id) -> Bool {
+  @announcements.row(id)?.subject is some(:emergency) and @delivery(id, name)?.receipt is not none
+}
+
+// Whether it's an emergency that the person hasn't confirmed, though they have a later one.
+spec fn State.is_stopped(self, id: Id, name: Text) -> Bool {
+  @announcements.row(id)?.subject is some(:emergency)
+    and @delivery(id, name) is some(Delivery { receipt: none, .. })
+    and any later: Id { later > id and @has_confirmed_emergency(name, later) }
 }
 
 fn State.is_emergency(self, id: Id) -> Bool {

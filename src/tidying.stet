@@ -17,11 +17,8 @@ fn tidy(workplace: Workplace) {
 
   // Each is a change of its own, so that other writers don't wait for all of them.
   for id in database.state().expired(Clock.now()) {
-    database.change(rules.no_caller(), (state, tx) => {
-      // The clock may have been set back since the list was made.
-      if state.has_expired(id, tx.now) { state.forget(id) }
-    })
-
+    // The clock may have been set back since the list was made.
+    database.change(rules.no_caller(), (state, tx) => state.forget_if_expired(id, tx.now))
     if not database.state().has_announcement(id) { Sendings.forget(id) }
   }
 
