@@ -56,4 +56,4 @@ The rest are the broker's own:
 - With `singly`, every notice that a connection has sent holds back the rest, including one that couldn't wait or that came before `singly` was turned on. An emergency holds nothing back, and is never held back.
 - A notice that was held back is timed afresh, so if the break has ended by then, it waits for the next.
 - A mistake after signing in leaves the connection open, unless the line is over 32 KB.
-- An announcement is forgotten 30 days after all its versions are over. A plan is removed an hour after the broker restarts without its owner in `EMPLOYEES`.
+- An announcement is forgotten 30 days after all its versions are over. But the last emergency that someone has confirmed is kept while an earlier one that they haven't is on record, which only matters if the clock was set back between them. A plan is removed an hour after the broker restarts without its owner in `EMPLOYEES`.

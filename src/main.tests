@@ -1306,6 +1306,10 @@ test "an alarm that was dated by a wrong clock doesn't come back when the all-cl
     move_clock(31 * 24h)
     wait(61m, jumps: 10)
     expect next_connection("ann") == ""
+
+    move_clock(365 * 24h)
+    wait(61m, jumps: 10)
+    expect stored_rows("announcements").is_empty()
   })
 }
 

@@ -289,11 +289,34 @@ pub fn State.forget_if_expired(edit self, id: Id, now: Moment) {
     if other != id and (old self).is_stopped(other, name) { @is_stopped(other, name) }
   }
 
-  if @has_expired(id, now) { @forget(id) }
+  if @has_expired(id, now) and not @stops_emergency(id) { @forget(id) }
+}
+
+// Whether it's the last emergency that someone has confirmed, and an earlier one is still owed to
+// them. That one only expires later if the clock was set back in between.
+fn State.stops_emergency(self, id: Id) -> Bool {
+  claim every other: Id, name: Text {
+    if not result and @is_stopped(other, name) {
+      any later: Id {
+        later > other and later != id and @has_confirmed_emergency(name, later)
+      }
+    }
+  }
+
+  if not @is_emergency(id) { return false }
+  earlier = @announcements.all().before(id).keys().filter(other => @is_emergency(other))
+  @recipients(id).any(name => {
+    earlier.any(other => @deliveries.get((other, name)) is some(Delivery { receipt: none, .. }))
+      and @last_confirmed_emergency(name) == id
+  })
 }
 
 fn State.forget(edit self, id: Id) {
   claim @deliveries.count_under(id) == 0
+  claim @announcements.differs_only_at(old @announcements, id)
+  claim every other: Id, name: Text {
+    if other != id { @delivery(other, name) == (old self).delivery(other, name) }
+  }
 
   for name in @recipients(id) { @deliveries.remove((id, name)) }
   prove every name: Text { @delivery(id, name) is none }
@@ -545,6 +568,11 @@ pub fn State.emergencies_owed_to(self, name: Str) -> List<(Id, Announcement)> {
 
 // Returns the latest emergency that someone has confirmed, even if it's over.
 pub fn State.last_confirmed_emergency(self, name: Str) -> Id? {
+  claim if result is some(id) { @has_confirmed_emergency(name, id) }
+  claim every id: Id {
+    if @has_confirmed_emergency(name, id) { result is some(latest) and id <= latest }
+  }
+
   @confirmed_by(name).filter(id => @is_emergency(id)).max()
 }
 

@@ -52,6 +52,20 @@ test "a supervisor's quota of changes is their own, and leaves out emergencies" 
   expect state.publish_change(1002, change("sue", "One more."), ["ann"]) == 1002
 }
 
+test "an expired emergency is only kept while it stops an earlier one" {
+  var state = State {}
+  alarm = Announcement { ..change("sam", "Leave now."), subject: :emergency }
+  state.add(1, Announcement { ..alarm, published: at("09:00") + 365 * 24h }, ["ann"])
+  for id in 2..=5 { state.add(id, alarm, ["ann", "bo"]) }
+  receipt = Receipt { sent: at("09:00"), warning: 0s }
+  for id in [2, 3] { state.confirm(id, "ann", receipt, at("09:00")) }
+  state.confirm(5, "bo", receipt, at("09:00"))
+
+  now = at("21:00") + 30 * 24h
+  for id in state.expired(now) { state.forget_if_expired(id, now) }
+  expect state.published_by("sam") == [1, 3, 5]
+}
+
 // ## Versions
 
 fn withdrawal(message: Str) -> Announcement {
