@@ -2366,6 +2366,36 @@ test "whatever fails, an emergency that's said to be saved reaches someone who c
   })
 }
 
+test "whatever fails, an alarm is stopped just if the all-clear is reported as confirmed" {
+  with_all_clear(() => {
+    for id in [3, 4] { expect send("sam", "EMERGENCY No. {id}").contains("OK {id}") }
+    expect emergencies_in(listen("ann")) == [3, 4]
+    reply = simulate(() => send("ann", "GOT 4"))
+    power_loss()
+    start([])
+    _ = reconnect("sam")
+    is_told = send("sam", "STATUS 4").starts_with("TOLD 4 ann ")
+    if reply == "OK" { expect is_told }
+    expect emergencies_in(next_connection("ann")) == if is_told { [] } else { [3, 4] }
+    expect send("sam", "STATUS 3").starts_with(unconfirmed(3, "ann"))
+  })
+}
+
+test "a confirmation that races with a new connection and a new emergency only stops the old ones" {
+  with_morning(() => {
+    for id in [1, 2] {
+      expect send("sam", "EMERGENCY No. {id}").ends_with("OK {id}")
+    }
+
+    expect emergencies_in(listen("ann")) == [1, 2]
+    requests = [("ann", "GOT 2"), ("phone", "HELLO {token("ann")}"), ("sam", "EMERGENCY No. 3")]
+    replies = simulate(only: [], () => tasks.map(requests, ((name, line)) => send(name, line)))
+    expect emergencies_in("{replies[0]}\n{listen("ann")}") == [3]
+    expect emergencies_in("{replies[1]}\n{listen("phone")}") is [1, 2, 3] | [3]
+    expect emergencies_in(reconnect("ann")) == [3]
+  })
+}
+
 // ## A generated morning
 
 type Minutes = Int where 1 <= it <= 60
