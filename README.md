@@ -189,6 +189,13 @@ That every such notice holds back the rest, including those that fall due with i
 
 That emergencies reach people at once and in order is only tested, including with a full or slow disk, a half-typed command and a backlog of notices or requests. So are reading the list of names and dropping its marks, taking a closed connection off that list, and that nothing typed can pass for a line of the broker's.
 
+**Confirming a later emergency (14 to 16).** These are proved in src/employee.stet, src/state.stet and src/standing.stet:
+- As someone signs in, the broker finds the last emergency on record that they have confirmed, and that connection is never sent an earlier one. A notice that they've confirmed doesn't count, and nor does anyone else's confirmation.
+- Forgetting an old announcement never brings back an emergency that a later one had stopped.
+- A `GOT` confirms just the one that it names, and nobody counts as told of one that they haven't confirmed.
+
+That every other emergency comes on each new connection is only tested. So are serving open connections and notices as usual, and keeping a confirmation through restarts, crashes and disk faults.
+
 **What a notice lists (4).** It's proved that every moment still to come of each task and break is listed as changed if it's in the change's period, and otherwise as the same. Nothing is made up, listed twice or out of order (src/impact.stet). That's for one change at a time. It's also proved that, unless there are more than five, a notice's exceptions are just those of the person's other changes that they have confirmed or this connection has sent, that aren't cancelled or over, and that share a moment with the parts that the search is given (src/employee.stet and src/state.stet). That those are the parts listed as the same, the order, which five are given, and the `MORE` line are only tested.
 
 **Short notice (5).** These are proved in src/standing.stet, src/supervisor.stet and src/state.stet:
@@ -225,4 +232,4 @@ Those claims name the functions that reach the plans today, so a new one in src/
 ## The code
 plan.stet, timing.stet, impact.stet and standing.stet make the decisions, and do no input or output. talk.stet signs a client in, and employee.stet or supervisor.stet then serves it, reading with protocol.stet and writing with wording.stet. state.stet has what's saved, emergencies.stet holds an emergency until it is, and sendings.stet does the same for who was sent each change. setbacks.stet marks the confirmed reports that change when the clock is set.
 
-src/main.tests runs the whole broker on a simulated clock, network and disk. One of its tests generates half an hour of plans, overruns, changes, cancellations, emergencies, dropped connections, restarts and power cuts, and compares every line that two employees and a supervisor are sent with the plain broker in src/model.tests. Another plays the same morning with two different plans, and expects nobody else to see a difference. test/workplace.py runs the built program with the largest plans, messages, lists of names, backlogs, exceptions and chains of replacements.
+src/main.tests runs the whole broker on a simulated clock, network and disk. One of its tests generates half an hour of plans, overruns, changes, cancellations, emergencies, dropped connections, restarts and power cuts, and compares every line that two employees and a supervisor are sent with the plain broker in src/model.tests. Another draws emergencies and confirms them in any order, on several devices. A third plays the same morning with two different plans, and expects nobody else to see a difference. test/workplace.py runs the built program with the largest plans, messages, lists of names, backlogs, exceptions and chains of replacements.

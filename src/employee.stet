@@ -33,7 +33,8 @@ type Session {
   silent_since: Moment?,           // when the person signed in, if they have sent nothing since
   sent: Map<Id, Receipt> = Map(),  // what this connection has sent
   latest_emergency: Id? = none,    // the last one that this connection has looked at
-  emergencies_after: Id,           // the last one that it has sent, or that was confirmed before it
+  last_emergency_sent: Id = 0,
+  last_emergency_confirmed: Id,  // as of when the person signed in
 }
 
 // Which of the notices that are due get sent.
@@ -66,9 +67,17 @@ pub fn serve(edit connection: Connection, name: Str, workplace: Workplace) {
   claim never uses State.names_with_plans
   claim never uses State.remove_plan
 
+  // It's sent no emergency from before the last that the person had confirmed when they signed in.
+  claim State.last_confirmed_emergency.calls.size <= 1
+  claim before wording.emergency(id, _, _) {
+    last State.last_confirmed_emergency(_, owner) returned confirmed
+      and owner == name
+      and id > (confirmed else 0)
+  }
+
   _visit = Presence.arrive(name) else return connection.send(wording.too_many_connections)
-  emergencies_after = database.state().last_confirmed_emergency(name) else 0
-  var session = Session { name, silent_since: Clock.now(), emergencies_after }
+  last_emergency_confirmed = database.state().last_confirmed_emergency(name) else 0
+  var session = Session { name, silent_since: Clock.now(), last_emergency_confirmed }
   loop {
     line = session.deliver_then_wait(edit connection, workplace) else continue
     session.silent_since = none
@@ -145,9 +154,10 @@ fn Session.has_new_emergency(self) -> Bool { Emergencies.latest() != @latest_eme
 fn Session.send_emergencies(edit self, edit connection: Connection, clock: WallClock) {
   @latest_emergency = Emergencies.latest()
   for (id, emergency) in emergencies.owed_to(@name) {
-    if id <= @emergencies_after or emergency.lapses() <= clock.now { continue }
+    if id <= @last_emergency_sent or id <= @last_emergency_confirmed { continue }
+    if emergency.lapses() <= clock.now { continue }
     @send(edit connection, id, wording.emergency(id, emergency, clock), warning: 0s, span: none)
-    @emergencies_after = id
+    @last_emergency_sent = id
   }
 }
 
