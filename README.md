@@ -232,4 +232,4 @@ Those claims name the functions that reach the plans today, so a new one in src/
 ## The code
 plan.stet, timing.stet, impact.stet and standing.stet make the decisions, and do no input or output. talk.stet signs a client in, and employee.stet or supervisor.stet then serves it, reading with protocol.stet and writing with wording.stet. state.stet has what's saved, emergencies.stet holds an emergency until it is, and sendings.stet does the same for who was sent each change. setbacks.stet marks the confirmed reports that change when the clock is set.
 
-src/main.tests runs the whole broker on a simulated clock, network and disk. One of its tests generates half an hour of plans, overruns, changes, cancellations, emergencies, dropped connections, restarts and power cuts, and compares every line that two employees and a supervisor are sent with the plain broker in src/model.tests. Another draws emergencies and confirms them in any order, on several devices. A third plays the same morning with two different plans, and expects nobody else to see a difference. test/workplace.py runs the built program with the largest plans, messages, lists of names, backlogs, exceptions and chains of replacements.
+src/main.tests runs the whole broker on a simulated clock, network and disk. One of its tests generates half an hour of plans, overruns, changes, cancellations, emergencies, dropped connections, restarts and power cuts, and compares every line that two employees and a supervisor are sent with the plain broker in src/model.tests. Another draws emergencies and confirms them in any order, on several devices. A third plays the same morning with two different plans, and expects nobody else to see a difference. test/workplace.py runs the built program with the largest plans, messages, lists of names, backlogs, exceptions and chains of replacements, and with a thousand emergencies.

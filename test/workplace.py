@@ -153,6 +153,20 @@ def check_most_marks(sam):
         assert person.read_until("END")[1:] == ["WHAT Fire", f"END {number}"]
 
 
+def check_most_stopped_emergencies(sam):
+    """One person confirms just the last but one, and another all but the first and the last."""
+    numbers = [number_in(sam.ask(f"EMERGENCY {'e' * 1000}")[-1]) for _ in range(QUOTA)]
+    for name, confirmed in [(NAMES[2], numbers[-2:-1]), (NAMES[3], numbers[1:-1])]:
+        person = Client(name)
+        person.read_until(f"END {numbers[-1]}")
+        for number in confirmed:
+            person.ask(f"GOT {number}")
+        began = time.time()
+        reply = Client(name).ask(f"GOT {numbers[0]}", "ERR no_such_notice")
+        print(f"after {len(confirmed)} confirmed, a new connection took {time.time() - began:.3f} s")
+        assert [number_in(line) for line in reply if line.startswith("EMERGENCY")] == numbers[-1:]
+
+
 def replace_up_to_quota(sam, person):
     """The person is sent every version, and confirms none. Returns the versions' numbers."""
     start = stamp(time.time())
@@ -218,6 +232,9 @@ def main():
         send_largest_plans([person])
         check_most_exceptions(sam, person)
         check_most_marks(sam)
+
+    with tempfile.TemporaryDirectory() as folder, broker(folder):
+        check_most_stopped_emergencies(Client("sam"))
 
 
 main()
