@@ -1,7 +1,7 @@
 # Notes
 
 ## Open questions
-None.
+- **Should a connection that's already open be sent an alarm whose all-clear is confirmed?** It is. So if one of Ann's devices has fallen behind in its reading, and she confirms the all-clear on another, the slow one may then be sent just the alarm.
 
 ## Rules that must always hold
 1. I get the warning that I asked for, if I'm connected and the change was published in time.
