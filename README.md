@@ -150,6 +150,7 @@ For employees:
 - An overrun can move a task or a break into a change that you were told of, and no notice says so. `SHOW` does.
 - A notice that only an earlier connection was sent has no reminder, and can't be confirmed, until it comes again.
 - **Confirming an emergency stops every earlier one, even an unrelated one,** since the broker can't tell whether one corrects another. So read them all before you confirm the last.
+- A device that has fallen behind may show an alarm whose all-clear you confirmed on another.
 
 For supervisors:
 - Someone who confirms a later emergency, even another supervisor's about something else, isn't sent yours on a new connection. If it stays `UNCONFIRMED`, check in person.
@@ -173,7 +174,7 @@ The numbers are those of the rules in NOTES.md. The proofs are mostly of the bro
 - Entries never overlap or start early, and each keeps its title and its length, unless it's a task that's overrunning.
 - A plan is accepted if it's in order and not too long. `DONE` and `OVERRUN` work whenever a task has begun, provided that the new end is still to come, and touch no other task.
 
-**One at a time (1, 12 and 13).** These are proved in src/timing.stet and src/employee.stet:
+**One at a time (1, 6 and 12).** These are proved in src/timing.stet and src/employee.stet:
 - However long a hold lasts, a notice is due either now, or early enough to give the whole warning.
 - A hold never brings a notice forward. While it lasts, a notice is only due if it can wait no longer.
 - Once a hold ends, a notice is timed as if there had been none. If the break is over by then, it may wait for the next.
@@ -189,7 +190,7 @@ That every such notice holds back the rest, including those that fall due with i
 
 That emergencies reach people at once and in order is only tested, including with a full or slow disk, a half-typed command and a backlog of notices or requests. So are reading the list of names and dropping its marks, taking a closed connection off that list, and that nothing typed can pass for a line of the broker's.
 
-**Confirming a later emergency (14 to 16).** These are proved in src/employee.stet, src/state.stet and src/standing.stet:
+**Confirming a later emergency (5, 6 and 13).** These are proved in src/employee.stet, src/state.stet and src/standing.stet:
 - As someone signs in, the broker finds the last emergency on record that they have confirmed, and that connection is never sent an earlier one. A notice that they've confirmed doesn't count, and nor does anyone else's confirmation.
 - Forgetting an old announcement never brings back an emergency that a later one had stopped.
 - A `GOT` confirms just the one that it names, and nobody counts as told of one that they haven't confirmed.
