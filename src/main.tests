@@ -106,6 +106,36 @@ test "an overrun moves the rest of the plan, and DONE ends the task" {
   })
 }
 
+test "sending a plan again ends a task that's past its planned end" {
+  with_server(() => {
+    entries = "task 09:00..09:30 Post | task 11:00..12:00 Scan"
+    start_work("ann", "PLAN 30m | {entries}")
+    expect sign_in("sam") == "" and publish("ann 14:00..14:30 Meeting") == "OK 1"
+    skip_to("09:40")
+    expect listen("ann") == ""
+    expect send("ann", "PLAN 1h | {entries}") == """
+      OK
+      NOTICE 1 from sam, published at 09:00
+      WHAT Meeting
+      WHEN 14:00 to 14:30
+      CHANGES You have nothing planned at that time.
+      SAME 11:00 to 12:00 Scan
+      WHY You are between tasks.
+      END 1
+      """
+    expect send("ann", "DONE").starts_with("ERR no_task ")
+  })
+}
+
+test "a second DONE ends the next task, if that has begun" {
+  with_server(() => {
+    start_work("ann", "PLAN 30m | task 09:00..09:30 Post | task 09:30..11:00 Scan")
+    skip_to("09:40")
+    expect send("ann", "DONE") == "OK Post" and send("ann", "DONE") == "OK Scan"
+    expect send("ann", "DONE").starts_with("ERR no_task ")
+  })
+}
+
 test "a stranger is disconnected, and their later lines aren't run" {
   with_server(() => {
     for line in ["SHOW", "HELLO ", "HELLO ann", "HELLO {token("eve")}"] {
@@ -364,6 +394,17 @@ test "west of Greenwich, a hyphen may begin the workplace's own offset" {
   })
 }
 
+test "the end of a period doesn't take its start's offset" {
+  with_server(() => {
+    send_sigterm()
+    start(["TZ=GMT0BST,M3.5.0/1,M10.5.0"])  // London
+    start_work("ann", "PLAN 30m")
+    expect sign_in("sam") == ""
+    expect notice_after("CHANGE ann 2027-07-02T14:00+02:00..15:00 Call")
+      .contains("\nWHEN Fri 2 Jul 2027 13:00 to Fri 2 Jul 2027 15:00\n")
+  })
+}
+
 test "a change that's published again after a correction is a new notice" {
   with_morning(() => {
     start_work("bo", "PLAN 5m")
@@ -401,6 +442,25 @@ test "a change that came before the plan is explained again with it, but a waiti
       """
     expect send("bo", "SHOW").contains("Training")
     expect not send("ann", "SHOW").contains("Training")
+  })
+}
+
+test "an overrun into a change brings no notice, and SHOW tells of it" {
+  with_server(() => {
+    start_work("ann", "PLAN 30m | task 09:30..10:00 Post")
+    expect sign_in("sam") == ""
+    _ = notice_after("CHANGE ann 11:00..11:30 Meeting")
+    expect send("ann", "GOT 1") == "OK"
+    skip_to("09:40")
+    expect send("ann", "OVERRUN 11:15") == "OK Post" and listen("ann") == ""
+    expect send("ann", "SHOW").starts_with("""
+      REMINDER 1 from sam, published at 09:00
+      WHAT Meeting
+      WHEN 11:00 to 11:30
+      CHANGES 11:00 to 11:15 Post
+      SAME 09:30 to 11:00 Post
+      END 1
+      """)
   })
 }
 
@@ -544,6 +604,18 @@ test "a change that's over isn't sent, and its author is told so until they conf
       == "ERR no_such_person One of those names is not a recipient's."
     expect send("sam", "GOT 1 MISSED bo") == "OK"
     expect reconnect("sam") == "" and listen("sam") == ""
+  })
+}
+
+test "a GOT after the change is over counts from when the notice was sent" {
+  with_server(() => {
+    start_work("ann", "PLAN 30m")
+    expect sign_in("sam") == ""
+    _ = notice_after("CHANGE ann 10:00..10:30 Meeting")
+    skip_to("10:31")
+    _ = listen("sam")
+    expect headlines(send("sam", "STATUS 1")) == ["MISSED 1 ann", "OK 1"]
+    expect send("ann", "GOT 1") == "OK" and listen("sam") == "TOLD 1 ann got it at 09:00"
   })
 }
 
@@ -1439,6 +1511,11 @@ fn alarm(id: Int, message: Str) -> Text {
   "EMERGENCY {id} from sam, published at 09:00\nWHAT {message}\nEND {id}"
 }
 
+test "EMERGENCY TO, with a space, goes to everyone" {
+  message = "TO bo Come to the office."
+  expect_all_to_read("EMERGENCY {message}", message, is_altered: false)
+}
+
 test "a mistyped name doesn't stop an emergency for those who are named" {
   with_morning(() => {
     expect sign_in("bo") == ""
@@ -1814,6 +1891,40 @@ test "a repeated withdrawal is one notice, and the change can then be published 
     skip_to("10:30")
     expect outline(send("ann", "DONE")) == "NOTICE 2, CANCELS 1, NOTICE 7"
     expect outline(send("bo", "DONE")) == "NOTICE 7"
+  })
+}
+
+test "withdrawing a change leaves its twin" {
+  with_server(() => {
+    expect sign_in("sam") == "" and sign_in("sue") == ""
+    expect publish("ann 12:00..12:30 Meeting") == "OK 1"
+    expect send("sue", "CHANGE * 13:00..13:30 Lunch").ends_with("OK 2")
+    expect publish("ann 12:00..12:30 Meeting") == "OK 3"
+    expect send("sam", "WITHDRAW 3 It is off.") == "SPARED 4 ann was never sent it\nOK 4"
+    expect outline(sign_in("ann") + listen("ann", 4s)) == "NOTICE 1, NOTICE 2"
+  })
+}
+
+test "a change isn't for someone who joins later, and still goes out after its author has left" {
+  with_server(() => {
+    send_sigterm()
+    start(["EMPLOYEES=ann:{token("ann")}"])
+    expect sign_in("sam") == "" and publish("* 12:00..12:30 Meeting") == "OK 1"
+
+    both = "EMPLOYEES=ann:{token("ann")},bo:{token("bo")}"
+    send_sigterm()
+    start([both])
+    expect reconnect("sam") == ""
+    expect headlines(send("sam", "REPLACE 1 13:00..13:30 Meeting"))
+      == ["WAITING 2 ann", "OFFLINE 2 ann", "OK 2"]
+
+    send_sigterm()
+    start([both, "SUPERVISORS=sue:{token("sue")}"])
+    expect sign_in("sue") == ""
+    expect send("sue", "WITHDRAW 2 It is off.").starts_with("ERR no_such_notice ")
+    heard = sign_in("ann") + listen("ann", 4s)
+    expect heard.starts_with("NOTICE 2 from sam,") and outline(heard) == "NOTICE 2"
+    expect sign_in("bo") == "" and listen("bo", 4s) == ""
   })
 }
 
