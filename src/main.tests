@@ -5,6 +5,7 @@ import server/scenarios {
 }
 import ./helpers { at }
 import ./model { after_nine, Model, Slot, Span, Verdict, Who }
+import ./scenes/lines { alarm, emergencies_in, exceptions_in, headlines, outline, unconfirmed }
 
 with scenarios
 
@@ -484,10 +485,6 @@ fn notice_after(request: Str) -> Text {
   notice
 }
 
-fn exceptions_in(text: Str) -> List<Text> {
-  text.lines().filter(line => line.cut(' ').0 is "EXCEPT" | "MORE").map(line => copy line)
-}
-
 test "a notice that calls an hour the same points to the other change in it" {
   with_evening(() => {
     _ = notice_after("CHANGE ann 20:00..21:00 Meeting")
@@ -659,11 +656,6 @@ test "extreme times and warnings are saved and reported like any others" {
 }
 
 // ## Confirming reports
-
-// Leaves the first three words of each line, as in "SHORT 1 bo".
-fn headlines(text: Str) -> List<Text> {
-  text.lines().map(line => line.words().list().first_items(3).join(" "))
-}
 
 // Runs a scenario in which a reply has told Sam that Ann is short of warning, and that Bo isn't.
 fn with_ann_short(scenario: fn()) {
@@ -1163,11 +1155,6 @@ test "someone who signs in gets a saved emergency before the later ones that are
   })
 }
 
-// Returns the numbers of the emergencies in the text.
-fn emergencies_in(text: Str) -> List<Int> {
-  text.lines().filter_map(line => (try line.strip_prefix("EMERGENCY ")).cut(' ').0.to_int())
-}
-
 // A flood is more than Ann's connection holds, and she doesn't read it until the next incident.
 type Incident = alarm(Recipients) | flood | request | pause | new_connection
 type DiskState = ok | full | slow | error
@@ -1499,16 +1486,8 @@ test "a new connection gets just the emergencies since the last that its person 
 
 // ## Faulty emergencies
 
-fn unconfirmed(id: Int, name: Str) -> Text {
-  "UNCONFIRMED {id} {name} should have it by now, and has not confirmed it\n"
-}
-
 fn unknown(id: Int, name: Str) -> Text {
   "UNKNOWN {id} \"{name}\" is not an employee, and was not told\n"
-}
-
-fn alarm(id: Int, message: Str) -> Text {
-  "EMERGENCY {id} from sam, published at 09:00\nWHAT {message}\nEND {id}"
 }
 
 test "EMERGENCY TO, with a space, goes to everyone" {
@@ -1738,14 +1717,6 @@ fn with_meeting(scenario: fn()) {
     expect send("ann", workday).starts_with("REMINDER 1 ")
     scenario()
   })
-}
-
-// Leaves just the versions that an employee is told of, as in "NOTICE 2, CANCELS 1".
-fn outline(text: Str) -> Text {
-  text.lines()
-    .filter(line => line.cut(' ').0 is "NOTICE" | "CANCELS" | "REMINDER" | "WITHDRAWN")
-    .map(line => line.words().list().first_items(2).join(" "))
-    .join(", ")
 }
 
 fn start_again() {
