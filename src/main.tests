@@ -6,63 +6,15 @@ import server/scenarios {
 import ./helpers { at }
 import ./model { after_nine, Model, Slot, Span, Verdict, Who }
 import ./scenes/lines { alarm, emergencies_in, exceptions_in, headlines, outline, unconfirmed }
+import ./scenes/steps {
+  listen, notice_after, publish, raise, reconnect, restart, send, sign_in, skip_to, start_again,
+  start_work, stop, Stop, time_now, token, with_server,
+}
 
 with scenarios
 
 const morning = "PLAN 30m | task 09:00..10:00 Post | task 10:00..10:30 Filing"
   + " | break 10:30..10:45 Tea | task 10:45..12:00 Scanning"
-
-fn token(name: Str) -> Text { "{name}-0123456789abcdef" }
-
-fn with_server(scenario: fn()) {
-  scenarios.run(
-    main,
-    settings: [
-      "--listen",
-      "127.0.0.1:8090",
-      "TZ=UTC",
-      "EMPLOYEES=ann:{token("ann")},bo:{token("bo")}",
-      "SUPERVISORS=sam:{token("sam")},sue:{token("sue")}",
-    ],
-    scenario,
-  )
-}
-
-// Sends a line on the named connection, which stays open, and returns the lines that come back.
-fn send(connection: Str, line: [u8]) -> Text {
-  write_bytes(connection, concat([line, "\n"]), 1s).bytes().utf8_lossy().trim_end()
-}
-
-// Returns the next lines that the server sends by itself, if any come in time.
-fn listen(connection: Str, limit: Duration = 3s) -> Text {
-  write_bytes(connection, "", limit).bytes().utf8_lossy().trim_end()
-}
-
-fn time_now() -> Moment { Moment.from_ms(checkpoint().at) }
-
-// Moves the clock on, which is much cheaper than simulating each second.
-fn skip_to(time_of_day: Str) { move_clock(at(time_of_day) - time_now()) }
-
-// Opens a connection with the person's name, and returns what comes after the greeting.
-fn sign_in(name: Str) -> Text {
-  reply = send(name, "HELLO {token(name)}")
-  (greeting, rest) = reply.cut('\n')
-  expect greeting.starts_with("OK ") and greeting.ends_with(" {name}")
-  rest else ""
-}
-
-fn reconnect(name: Str) -> Text {
-  close(name)
-  sign_in(name)
-}
-
-fn start_work(name: Str, plan: Str) {
-  expect sign_in(name) == ""
-  expect send(name, plan) == "OK"
-}
-
-// Publishes a change as Sam, and returns the last line of the reply.
-fn publish(change: Str) -> Text { send("sam", "CHANGE {change}").lines().last() else "" }
 
 // Runs a scenario in which Ann has started her morning, Sam is connected and Bo isn't.
 fn with_morning(scenario: fn()) {
@@ -78,8 +30,7 @@ fn with_morning(scenario: fn()) {
 test "a plan is its owner's alone, and survives a power failure" {
   with_server(() => {
     start_work("ann", morning)
-    power_loss()
-    start([])
+    restart(:power_cut)
 
     expect reconnect("ann") == "" and sign_in("bo") == ""
     expect send("bo", "SHOW") == "WARNING none\nOK"
@@ -181,7 +132,7 @@ test "a shutdown doesn't wait for people who are listening" {
   with_server(() => {
     start_work("ann", morning)
     since = checkpoint()
-    send_sigterm()
+    stop(:shutdown)
     expect since.exit_codes() == [0]
     expect checkpoint().at - since.at < 1000
   })
@@ -194,7 +145,7 @@ test "a shutdown waits a little for a change that's being saved, but not for a s
     _ = write_bytes("sam", "CHANGE ann 11:30 The lift stops.\n", 10ms)
     _ = write_bytes("sue", "HELLO {token("sue")}\nEMERGENCY Leave now.\n", 10ms)
     since = checkpoint()
-    send_sigterm()
+    stop(:shutdown)
     expect checkpoint().at - since.at < 10_000
     if delay == 1s {
       expect listen("sam").ends_with("OK 1\nBYE The broker is stopping.")
@@ -382,8 +333,7 @@ test "a period that's written with spaces is refused, and isn't taken for a time
 
 test "west of Greenwich, a hyphen may begin the workplace's own offset" {
   with_server(() => {
-    send_sigterm()
-    start(["TZ=EST5EDT,M3.2.0,M11.1.0"])  // New York
+    restart(:shutdown, settings: ["TZ=EST5EDT,M3.2.0,M11.1.0"])  // New York
     expect sign_in("sam") == ""
     for moment in ["03-02T09:00-05:00", "03-02T14:00Z", "11-07T01:30-04:00", "11-07T01:30-05:00"] {
       expect publish("ann 2027-{moment} Meeting").starts_with("OK ")
@@ -397,8 +347,7 @@ test "west of Greenwich, a hyphen may begin the workplace's own offset" {
 
 test "the end of a period doesn't take its start's offset" {
   with_server(() => {
-    send_sigterm()
-    start(["TZ=GMT0BST,M3.5.0/1,M10.5.0"])  // London
+    restart(:shutdown, settings: ["TZ=GMT0BST,M3.5.0/1,M10.5.0"])  // London
     start_work("ann", "PLAN 30m")
     expect sign_in("sam") == ""
     expect notice_after("CHANGE ann 2027-07-02T14:00+02:00..15:00 Call")
@@ -475,14 +424,6 @@ fn with_evening(scenario: fn()) {
     expect sign_in("sam") == ""
     scenario()
   })
-}
-
-// Has Sam send a request, and returns the notice that Ann gets at once.
-fn notice_after(request: Str) -> Text {
-  expect send("sam", request).lines().last()?.starts_with("OK ") == true
-  notice = listen("ann", 10ms)
-  expect notice.starts_with("NOTICE ")
-  notice
 }
 
 test "a notice that calls an hour the same points to the other change in it" {
@@ -642,14 +583,12 @@ test "the supervisor sees who isn't connected, while there's time to tell them i
 
 test "extreme times and warnings are saved and reported like any others" {
   with_server(() => {
-    send_sigterm()
-    start(["TZ=<-12>12"])
+    restart(:shutdown, settings: ["TZ=<-12>12"])
     expect sign_in("sam") == ""
     start_work("bo", "PLAN 30000y | task 0000-01-01T00:00+14:00..9999-12-31T23:59-12:00 Post")
     expect publish("bo 9999-12-31T23:59-12:00 We close.") == "OK 1"
     expect listen("bo").contains("could not wait")
-    power_loss()
-    start([])
+    restart(:power_cut)
     expect reconnect("sam").starts_with("SHORT 1 bo ")
     expect reconnect("bo") == "" and send("bo", "DONE").starts_with("OK Post")
   })
@@ -683,8 +622,7 @@ test "a plain GOT confirms the reply, and not a report that may have crossed wit
   with_both_short(() => {
     expect send("sam", "GOT 1") == "OK"
     expect headlines(reconnect("sam")) == ["SHORT 1 bo"]
-    power_loss()
-    start([])
+    restart(:power_cut)
     expect headlines(reconnect("sam")) == ["SHORT 1 bo"]
 
     expect headlines(send("sam", "STATUS 1")).starts_with(["SHORT 1 ann", "SHORT 1 bo"])
@@ -761,8 +699,7 @@ test "bad news that an employee's GOT cleared up is told again when it comes bac
     skip_to("13:45")
     news = if is_cleared { unconfirmed(3, "ann") } else { "" }
     expect sign_in("sam") == news.trim() and reconnect("sam") == news.trim()
-    send_sigterm()
-    start([])
+    restart(:shutdown)
     expect reconnect("sam") == news.trim()
     expect send("sam", "GOT 3 UNCONFIRMED ann") == "OK"
     expect reconnect("sam") == "" and listen("sam") == ""
@@ -777,8 +714,7 @@ test "bad news that removing a leaver's plan cleared up is told again when it co
     skip_to("09:31")
     expect headlines(listen("sam")) == ["UNCONFIRMED 1 bo"]
     expect send("sam", "GOT 1 UNCONFIRMED bo") == "OK"
-    send_sigterm()
-    start(["EMPLOYEES=ann:{token("ann")}"])
+    restart(:shutdown, settings: ["EMPLOYEES=ann:{token("ann")}"])
     expect reconnect("sam") == ""
     wait(61m)
     expect listen("sam") == "WAITING 1 bo should get it at 10:31"
@@ -793,10 +729,10 @@ test "bad news that a clock's being set back cleared up is told again when it co
   with_three_versions(() => {
     expect send("sam", "GOT 3 UNCONFIRMED ann") == "OK"
     is_running = each(true, false)
-    if not is_running { send_sigterm() }
+    if not is_running { stop(:shutdown) }
     if is_running { set_disk_fault(each(:ok, :full), optional: true) }
     skip_to("09:20")
-    if not is_running { start([]) }
+    if not is_running { start_again() }
     expect headlines(reconnect("sam")) == ["WAITING 3 ann"]
 
     close("sam")
@@ -860,8 +796,9 @@ test "confirmed bad news is told again just if it has changed since, whatever ch
         :confirms(id) => if not has_left { _ = send("ann", "GOT {id}") }
         :leaves | :restart => {
           has_left = event is :leaves
-          send_sigterm()
-          start(["EMPLOYEES={if has_left { "bo" } else { "ann" }}:{token("ann")}"])
+          restart(:shutdown, settings: [
+            "EMPLOYEES={if has_left { "bo" } else { "ann" }}:{token("ann")}",
+          ])
           if has_left { wait(1h, jumps: 10) } else { _ = reconnect("ann") }
         }
       }
@@ -943,8 +880,7 @@ test "an emergency goes out while the disk is full, and is saved once there's ro
     set_disk_fault(:ok)
     expect listen("ann", 20s) == ""
     expect send("ann", "GOT 2") == "OK"
-    power_loss()
-    start([])
+    restart(:power_cut)
     expect reconnect("bo").starts_with("EMERGENCY 2 ") and reconnect("ann") == ""
   })
 }
@@ -956,8 +892,7 @@ test "a shutdown saves every emergency that has gone out, if the disk works by t
     expect listen("ann", 10ms).starts_with("EMERGENCY 1 ")
     wait(each(0s, 2s, 4900ms, 6s))
     set_disk_fault(:ok)
-    send_sigterm()
-    start([])
+    restart(:shutdown)
     expect sign_in("bo").starts_with("EMERGENCY 1 ")
   })
 }
@@ -1122,18 +1057,13 @@ test "a reader may pause for a minute, whatever the disk does, but can't stall a
       expect listen("bo").count("\nEND ") == 12
     } else {
       since = checkpoint()
-      send_sigterm()
+      stop(:shutdown)
       expect checkpoint().at - since.at < 10_000
     }
   })
 }
 
 // ## The order of emergencies
-
-// Raises an emergency as Sam, and doesn't wait for the reply.
-fn raise(names: Str, message: Str) {
-  _ = write_bytes("sam", "EMERGENCY_TO {names} {message}\n", 0s)
-}
 
 test "someone who signs in gets a saved emergency before the later ones that aren't saved" {
   with_server(() => {
@@ -1243,8 +1173,7 @@ fn with_all_clear(scenario: fn()) {
 test "an alarm doesn't come back once the all-clear is confirmed" {
   with_all_clear(() => {
     expect next_connection("ann") == ""
-    if each(true, false) { send_sigterm() } else { power_loss() }
-    start([])
+    restart(each(:shutdown, :power_cut))
     expect next_connection("ann") == ""
     expect sign_in("bo") == "{alarm(1, "Fire. Leave now.")}\n{alarm(2, "All clear. Come back in.")}"
   })
@@ -1439,8 +1368,7 @@ fn History.play(edit self, happening: Happening) {
     :new_connection(device) => @connect(device)
     :clock_is_set(count) => move_clock(at("09:00") + 5h * count - time_now())
     :restart(is_power_cut) => {
-      if is_power_cut { power_loss() } else { send_sigterm() }
-      start([])
+      restart(if is_power_cut { :power_cut } else { :shutdown })
       for name in ["sam", "sue"] { close(name) }
       @connect_all()
     }
@@ -1513,8 +1441,7 @@ test "a mistyped name doesn't stop an emergency for those who are named" {
 test "an emergency reaches an employee whose own name has a right-to-left mark" {
   with_server(() => {
     dan = "דן\u{200F}"
-    send_sigterm()
-    start(["EMPLOYEES=ann:{token("ann")},{dan}:{token("dan")}"])
+    restart(:shutdown, settings: ["EMPLOYEES=ann:{token("ann")},{dan}:{token("dan")}"])
     expect send("dan", "HELLO {token("dan")}").starts_with("OK ")
     expect sign_in("ann") == "" and sign_in("sam") == ""
     reports = unconfirmed(1, "ann") + unconfirmed(1, dan)
@@ -1719,18 +1646,10 @@ fn with_meeting(scenario: fn()) {
   })
 }
 
-fn start_again() {
-  start([])
-  for name in ["ann", "bo", "sam"] { _ = reconnect(name) }
-}
-
 test "a withdrawal comes at a break, to just those who were sent the change" {
   with_meeting(() => {
     skip_to("09:05")
-    for _ in 0..each(0, 1, 2) {
-      send_sigterm()
-      start_again()
-    }
+    for _ in 0..each(0, 1, 2) { restart(:shutdown, reconnecting: ["ann", "bo", "sam"]) }
 
     skip_to("09:10")
     spared = "SPARED 2 bo was never sent it\nOK 2"
@@ -1878,19 +1797,16 @@ test "withdrawing a change leaves its twin" {
 
 test "a change isn't for someone who joins later, and still goes out after its author has left" {
   with_server(() => {
-    send_sigterm()
-    start(["EMPLOYEES=ann:{token("ann")}"])
+    restart(:shutdown, settings: ["EMPLOYEES=ann:{token("ann")}"])
     expect sign_in("sam") == "" and publish("* 12:00..12:30 Meeting") == "OK 1"
 
     both = "EMPLOYEES=ann:{token("ann")},bo:{token("bo")}"
-    send_sigterm()
-    start([both])
+    restart(:shutdown, settings: [both])
     expect reconnect("sam") == ""
     expect headlines(send("sam", "REPLACE 1 13:00..13:30 Meeting"))
       == ["WAITING 2 ann", "OFFLINE 2 ann", "OK 2"]
 
-    send_sigterm()
-    start([both, "SUPERVISORS=sue:{token("sue")}"])
+    restart(:shutdown, settings: [both, "SUPERVISORS=sue:{token("sue")}"])
     expect sign_in("sue") == ""
     expect send("sue", "WITHDRAW 2 It is off.").starts_with("ERR no_such_notice ")
     heard = sign_in("ann") + listen("ann", 4s)
@@ -1902,7 +1818,7 @@ test "a change isn't for someone who joins later, and still goes out after its a
 test "whatever the disk does and however the broker stops, a change that was sent is cancelled" {
   with_meeting(() => {
     // A clean shutdown says that Bo wasn't sent it, and that mustn't outlast the next run.
-    send_sigterm()
+    stop(:shutdown)
     (at_start, fault) = each(
       (scenarios.DiskFault.full, scenarios.DiskFault.full),
       (:ok, :full),
@@ -1911,19 +1827,13 @@ test "whatever the disk does and however the broker stops, a change that was sen
       (:ok, :ok),
     )
     set_disk_fault(at_start, optional: true)
-    start_again()
+    start_again(reconnecting: ["ann", "bo", "sam"])
     set_disk_fault(fault, optional: true)
     skip_to("11:29:55")
     expect outline(listen("bo")) == "NOTICE 1" and time_now() < at("11:30")
-    match each(1..=3) {
-      1 => kill()
-      2 => power_loss()
-      else => send_sigterm()
-    }
-
+    stop(each(Stop.all))
     set_disk_fault(:ok)
-    start([])
-    _ = reconnect("sam")
+    start_again(reconnecting: ["sam"])
     expect send("sam", "WITHDRAW 1 It is off.").contains("OK 2")
     expect outline(reconnect("bo") + listen("bo")) == "NOTICE 2, CANCELS 1"
   })
@@ -1931,12 +1841,11 @@ test "whatever the disk does and however the broker stops, a change that was sen
 
 test "a damaged handover leaves doubt, and a later shutdown doesn't clear that up" {
   with_meeting(() => {
-    send_sigterm()
+    stop(:shutdown)
     handover = scenarios.read_file("data/sent.json") else panic("no handover")
     scenarios.write_file("data/sent.json", handover[..each(0, handover.size - 2)])
-    start([])
-    send_sigterm()
     start_again()
+    restart(:shutdown, reconnecting: ["ann", "bo", "sam"])
     expect send("sam", "WITHDRAW 1 It is off.").contains("WAITING 2 bo ")
   })
 }
@@ -1947,7 +1856,7 @@ test "whatever fails, a replacement that's sent until it's accepted cancels what
     request = "REPLACE 1 14:00..14:30 Later"
     replies = simulate(() => {
       answers = tasks.map([("bo", "DONE"), ("sam", request)], ((name, line)) => send(name, line))
-      start([])
+      start_again()
       answers
     })
 
@@ -1966,8 +1875,7 @@ test "whatever fails, a replacement that's sent until it's accepted cancels what
 test "a crash doesn't bring back doubt about someone who was spared" {
   with_meeting(() => {
     expect send("sam", "WITHDRAW 1 It is off.").contains("SPARED 2 bo ")
-    power_loss()
-    start([])
+    restart(:power_cut)
     expect reconnect("sam") == "" and send("sam", "STATUS 2").contains("SPARED 2 bo ")
   })
 }
@@ -1989,9 +1897,9 @@ test "a withdrawal that's stuck on a slow disk reaches just those who were sent 
     expect outline(listen("bo")) == if is_there { "NOTICE 2, CANCELS 1" } else { "" }
     wait(1s)
     expect listen("sam").contains(if is_there { "UNCONFIRMED 2 bo " } else { "SPARED 2 bo " })
-    power_loss()
+    stop(:power_cut)
     set_disk_fault(:ok)
-    start([])
+    start_again()
     if is_there {
       expect reconnect("bo") == "" and outline(listen("bo")) == "NOTICE 2, CANCELS 1"
     }
@@ -2021,8 +1929,7 @@ test "someone who was sent a change just before a crash hears that it's replaced
   with_meeting(() => {
     skip_to("10:30")
     expect outline(send("bo", "DONE")) == "NOTICE 1"
-    kill()
-    start([])
+    restart(:crash)
     skip_to("10:35")
     expect reconnect("sam") == "" and send("sam", "REPLACE 1 10:40..10:50 Sooner").ends_with("OK 2")
 
@@ -2129,8 +2036,7 @@ test "singly is saved with the plan, and lasts until a plan without it" {
   with_server(() => {
     start_work("ann", singly_workday)
     expect send("ann", "OVERRUN 10:00") == "OK Post" and send("ann", "DONE") == "OK Post"
-    power_loss()
-    start([])
+    restart(:power_cut)
     expect reconnect("ann") == ""
     expect send("ann", "SHOW").starts_with("WARNING 30 minutes\n{singly_line}\nENTRY 10:30 ")
     expect send("ann", "PLAN 30m") == "OK" and send("ann", "SHOW") == "WARNING 30 minutes\nOK"
@@ -2225,8 +2131,7 @@ test "a cancelled notice holds nothing back, and its withdrawal waits its turn" 
 
 test "each connection starts afresh, and a confirmation on one counts for all" {
   with_three_changes(() => {
-    send_sigterm()
-    start([])
+    restart(:shutdown)
     skip_to("10:35")
     close("ann")
     for name in ["ann", "phone"] {
@@ -2313,8 +2218,7 @@ test "an announcement is forgotten a month after it's over, and a leaver's plan 
     start_work("bo", morning)
     expect publish("bo 11:00..12:00 The lift stops.") == "OK 1"
     expect publish("bo 2027-06-01T09:00 We move upstairs.") == "OK 2"
-    send_sigterm()
-    start(["EMPLOYEES=bo:{token("bo")}"])
+    restart(:shutdown, settings: ["EMPLOYEES=bo:{token("bo")}"])
     move_clock(31 * 24h)
     wait(61m)
 
@@ -2430,8 +2334,7 @@ test "whatever fails, a change that's sent until it's accepted arrives once, and
       expect publish(change).starts_with("OK ")
     }
 
-    power_loss()
-    start([])
+    restart(:power_cut)
     expect sign_in("ann") == "" and listen("ann").count("The lift stops.") == 1
     expect reconnect("sam").count("ann gets short notice") == 1
   })
@@ -2440,8 +2343,7 @@ test "whatever fails, a change that's sent until it's accepted arrives once, and
 test "whatever fails, an emergency that's said to be saved reaches someone who connects later" {
   with_morning(() => {
     reply = simulate(() => send("sam", "EMERGENCY Leave now."))
-    power_loss()
-    start([])
+    restart(:power_cut)
     if reply.ends_with("OK 1") and not reply.contains("UNSAVED") {
       expect sign_in("bo").count("Leave now.") == 1
     }
@@ -2453,9 +2355,7 @@ test "whatever fails, an alarm is stopped just if the all-clear is reported as c
     for id in [3, 4] { expect send("sam", "EMERGENCY No. {id}").contains("OK {id}") }
     expect emergencies_in(listen("ann")) == [3, 4]
     reply = simulate(() => send("ann", "GOT 4"))
-    power_loss()
-    start([])
-    _ = reconnect("sam")
+    restart(:power_cut, reconnecting: ["sam"])
     is_told = send("sam", "STATUS 4").starts_with("TOLD 4 ann ")
     if reply == "OK" { expect is_told }
     expect emergencies_in(next_connection("ann")) == if is_told { [] } else { [3, 4] }
@@ -2507,9 +2407,7 @@ test "a notice comes exactly when its person is free or their warning begins" (a
             .contains("OK {published}")
         }
         :crash => {
-          kill()
-          start([])
-          _ = reconnect("sam")
+          restart(:crash, reconnecting: ["sam"])
           heard = reconnect("ann")
         }
       }
@@ -2815,12 +2713,8 @@ fn Trial.take_step(edit self, step: Step) {
     :sam_leaves => @disconnect_sam()
     :leave(who) => @disconnect(who)
     :power_cut | :restart => {
-      if step is :power_cut {
-        power_loss()
-        @model.crash()
-      }
-
-      start([])
+      restart(if step is :power_cut { :power_cut } else { :shutdown })
+      if step is :power_cut { @model.crash() }
       @model.restart()
       @disconnect_sam()
       @connect_sam()
