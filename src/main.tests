@@ -1,29 +1,20 @@
 // These tests run the real main on a simulated network, disk and clock, from just after 09:00.
 import server/scenarios {
-  checkpoint, close, kill, move_clock, power_loss, send_sigterm, set_disk_fault, start, stored_rows,
-  wait, write_bytes, write_bytes_until,
+  checkpoint, close, move_clock, set_disk_fault, stored_rows, wait, write_bytes,
 }
 import ./helpers { at }
 import ./model { after_nine, Model, Slot, Span, Verdict, Who }
+import ./scenes/draws { Few, Recipients }
 import ./scenes/lines { alarm, emergencies_in, exceptions_in, headlines, outline, unconfirmed }
+import ./scenes/situations {
+  longest_plan, morning, with_backlog, with_evening, with_meeting, with_morning, workday,
+}
 import ./scenes/steps {
   listen, notice_after, publish, raise, reconnect, restart, send, sign_in, skip_to, start_again,
-  start_work, stop, Stop, time_now, token, with_server,
+  start_work, Stop, stop, time_now, token, with_server,
 }
 
 with scenarios
-
-const morning = "PLAN 30m | task 09:00..10:00 Post | task 10:00..10:30 Filing"
-  + " | break 10:30..10:45 Tea | task 10:45..12:00 Scanning"
-
-// Runs a scenario in which Ann has started her morning, Sam is connected and Bo isn't.
-fn with_morning(scenario: fn()) {
-  with_server(() => {
-    start_work("ann", morning)
-    expect sign_in("sam") == ""
-    scenario()
-  })
-}
 
 // ## Signing in, and plans
 
@@ -417,14 +408,6 @@ test "an overrun into a change brings no notice, and SHOW tells of it" {
 // ## Exceptions to what's the same
 
 const more_line = "MORE Send SHOW to see your other changes."
-
-fn with_evening(scenario: fn()) {
-  with_server(() => {
-    start_work("ann", "PLAN 30m | task 20:00..23:00 Scan")
-    expect sign_in("sam") == ""
-    scenario()
-  })
-}
 
 test "a notice that calls an hour the same points to the other change in it" {
   with_evening(() => {
@@ -964,27 +947,6 @@ test "an emergency goes out at once, whatever its author has asked for first" (e
     }
 
     expect count_replies(replies) == requests.count("\n")
-  })
-}
-
-// Each notice or reminder against this plan is over 20 KB, and a connection holds 64 KB unread.
-fn longest_plan() -> Text {
-  var plan = "PLAN 30m"
-  for n in 0..100 {
-    plan.add(" | task {after_nine(n)}..{after_nine(n + 1)} {"t".repeat(200)}")
-  }
-
-  plan
-}
-
-// Runs a scenario in which twelve long notices have just come due, and Bo isn't reading.
-fn with_backlog(scenario: fn()) {
-  with_morning(() => {
-    start_work("bo", longest_plan())
-    for n in 1..=12 { expect publish("bo 10:00 No. {n}") == "OK {n}" }
-    skip_to("09:29:55")
-    wait(2s)
-    scenario()
   })
 }
 
@@ -1630,21 +1592,6 @@ test "whatever is typed, all that can be sent goes at once, and forges no line" 
 }
 
 // ## Withdrawing and replacing
-
-const workday =
-  "PLAN 30m | task 09:00..10:30 Post | break 10:30..10:45 Tea | task 10:45..13:00 Scan"
-
-// Runs a scenario in which Ann has confirmed change 1, and Bo is still waiting for it.
-fn with_meeting(scenario: fn()) {
-  with_server(() => {
-    start_work("bo", workday)
-    start_work("ann", "PLAN 30m")
-    expect sign_in("sam") == "" and publish("ann,bo 12:00..12:30 Meeting") == "OK 1"
-    expect listen("ann").starts_with("NOTICE 1 ") and send("ann", "GOT 1") == "OK"
-    expect send("ann", workday).starts_with("REMINDER 1 ")
-    scenario()
-  })
-}
 
 test "a withdrawal comes at a break, to just those who were sent the change" {
   with_meeting(() => {
@@ -2486,15 +2433,11 @@ test "unasked bad news comes on each new connection until it's named" (rounds: [
 
 // ## A generated workplace, against the model
 
-// Plans and changes are only a few minutes long, so that their edges often meet.
-type Few = Int where 0 <= it <= 4
 type Ahead = Int where -1 <= it <= 12
 
 // A plan, with its times counted from when it's sent.
 data Sketch { warning: Few, is_singly: Bool, begun_ago: Few, parts: [Part; 5] }
 data Part { is_break: Bool, has_gap_before: Bool, extra_length: Few }
-
-type Recipients = both | just(Who)
 
 type Step =
   | change(Recipients, Ahead, extra_length: Few?)
@@ -2520,14 +2463,6 @@ type Steps = [Step; 30]
 
 // The real broker and the model, side by side.
 type Trial { model: Model = Model(), heard: Map<Text, Text> = Map() }
-
-fn Recipients.list(self) -> List<Who> {
-  if self is :just(who) { [who] } else { [:ann, :bo] }
-}
-
-fn Recipients.word(self) -> Text {
-  if self is :just(who) { who.name } else { "*" }
-}
 
 fn Sketch.slots(self, who: Who, minute: Int) -> List<Slot> {
   var slots = List<Slot>(), end = minute - @begun_ago
