@@ -2,7 +2,9 @@
 import server/scenarios { close, wait, write_bytes }
 import ../model { after_nine, Model, Slot, Span, Verdict, Who }
 import ./draws { Few, Recipients }
-import ./steps { restart, skip_to, token, with_server }
+import ./steps { restart, skip_to, Stop, token, with_server }
+
+// ## What a trial is made of
 
 pub type Ahead = Int where -1 <= it <= 12
 
@@ -30,9 +32,6 @@ pub type Step =
   | replace(numbers_before_last_change: Few, Ahead, extra_length: Few?)
   | restart
 
-// The real broker and the model, side by side.
-type Trial { model: Model = Model(), heard: Map<Text, Text> = Map() }
-
 fn Sketch.slots(self, who: Who, minute: Int) -> List<Slot> {
   var slots = List<Slot>(), end = minute - @begun_ago
   for index, part in @parts {
@@ -52,6 +51,11 @@ fn draw_period(minute: Int, ahead: Ahead, extra_length: Few?) -> (Span, Text) {
   (Span { start: first, end }, "{after_nine(first)}{until}")
 }
 
+// ## The two side by side
+
+// The real broker and the model, side by side.
+type Trial { model: Model = Model(), heard: Map<Text, Text> = Map() }
+
 fn Trial.write(edit self, name: Str, text: Str, limit: Duration) {
   @heard.get_or_insert(name, "").add(write_bytes(name, text, limit).bytes().utf8_lossy())
 }
@@ -61,21 +65,6 @@ fn Trial.ask(edit self, name: Str, line: Str) { @write(name, "{line}\n", 1s) }
 fn Trial.skip_to(edit self, minute: Int, second: Int) {
   @model.now = minute * 60 + second
   skip_to("{after_nine(minute)}:{second.zero_pad(2)}")
-}
-
-// Expects everyone to have been sent just what the model says.
-fn Trial.compare(edit self) {
-  for who in Who.all {
-    if @model.is_connected(who) { @write(who.name, "", 1ms) }
-  }
-
-  if @model.is_sam_connected { @write("sam", "", 1ms) }
-  for name in ["ann", "bo"] {
-    expect (@heard.swap_remove(name) else "") == @model.take_output(name)
-  }
-
-  expect sort_news(hide_seconds(@heard.swap_remove("sam") else ""))
-    == sort_news(@model.take_output("sam"))
 }
 
 // Sorts the reports that follow the last reply by their numbers. The broker may be partway through
@@ -97,6 +86,23 @@ fn hide_seconds(text: Str) -> Text {
 
   hidden
 }
+
+// Expects everyone to have been sent just what the model says.
+fn Trial.compare(edit self) {
+  for who in Who.all {
+    if @model.is_connected(who) { @write(who.name, "", 1ms) }
+  }
+
+  if @model.is_sam_connected { @write("sam", "", 1ms) }
+  for name in ["ann", "bo"] {
+    expect (@heard.swap_remove(name) else "") == @model.take_output(name)
+  }
+
+  expect sort_news(hide_seconds(@heard.swap_remove("sam") else ""))
+    == sort_news(@model.take_output("sam"))
+}
+
+// ## Connections
 
 fn Trial.connect_sam(edit self) {
   if @model.is_sam_connected { return }
@@ -122,6 +128,52 @@ fn Trial.disconnect(edit self, who: Who) {
   close(who.name)
 }
 
+fn Trial.restart(edit self, how: Stop) {
+  restart(how)
+  if how is not :shutdown { @model.crash() }
+  @model.restart()
+  @disconnect_sam()
+  @connect_sam()
+  for who in Who.all {
+    @disconnect(who)
+    @connect(who)
+  }
+}
+
+// ## An employee's requests
+
+fn Trial.plan(edit self, who: Who, sketch: Sketch) {
+  @connect(who)
+  slots = sketch.slots(who, @model.minute())
+  @model.plan(who, sketch.warning, sketch.is_singly, slots)
+  entries = slots.map(slot => {
+    kind = if slot.is_break { "break" } else { "task" }
+    " | {kind} {after_nine(slot.start)}..{after_nine(slot.end)} {slot.title}"
+  })
+
+  singly = if sketch.is_singly { " singly" } else { "" }
+  @ask(who.name, "PLAN {sketch.warning}m{singly}{entries.join("")}")
+}
+
+fn Trial.finish(edit self, who: Who) {
+  @connect(who)
+  @model.finish(who)
+  @ask(who.name, "DONE")
+}
+
+fn Trial.overrun(edit self, who: Who, extra: Few) {
+  @connect(who)
+  until = @model.minute() + 1 + extra
+  @model.overrun(who, until)
+  @ask(who.name, "OVERRUN {after_nine(until)}")
+}
+
+fn Trial.show(edit self, who: Who) {
+  @connect(who)
+  @model.show(who)
+  @ask(who.name, "SHOW")
+}
+
 fn Trial.confirm(edit self, who: Who, id: Int) {
   @model.confirm(who, id)
   @ask(who.name, "GOT {id}")
@@ -134,99 +186,82 @@ fn Trial.confirm(edit self, who: Who, id: Int) {
   }
 }
 
-fn Trial.take_step(edit self, step: Step) {
-  minute = @model.minute()
-  if step is :done(who) | :overrun(who, _) | :plan(who, _) | :show(who) { @connect(who) }
-  if step is :change(_, _, _)
-      | :withdraw(_)
-      | :replace(_, _, _)
-      | :emergency(_)
-      | :status(_)
-      | :acknowledge(_)
-      | :acknowledge_named(_, _, _) {
-    @connect_sam()
+// ## A supervisor's requests
+
+fn Trial.change(edit self, recipients: Recipients, ahead: Ahead, extra_length: Few?) {
+  @connect_sam()
+  (span, typed) = draw_period(@model.minute(), ahead, extra_length)
+  id = @model.publish(recipients.list(), span)
+  @ask("sam", "CHANGE {recipients.word()} {typed} No. {id}")
+}
+
+fn Trial.withdraw(edit self, id: Int) {
+  @connect_sam()
+  new_id = @model.cancel(id, none)
+  @ask("sam", "WITHDRAW {id} No. {new_id}")
+}
+
+fn Trial.replace(edit self, id: Int, ahead: Ahead, extra_length: Few?) {
+  @connect_sam()
+  (span, typed) = draw_period(@model.minute(), ahead, extra_length)
+  new_id = @model.cancel(id, span)
+  @ask("sam", "REPLACE {id} {typed} No. {new_id}")
+}
+
+fn Trial.emergency(edit self, recipients: Recipients) {
+  @connect_sam()
+  id = @model.publish(recipients.list(), none)
+  @ask("sam", "EMERGENCY_TO {recipients.word()} No. {id}")
+  @model.deliver_emergencies()
+  @compare()  // No time is allowed for these.
+}
+
+fn Trial.status(edit self, id: Int) {
+  @connect_sam()
+  @model.status(id)
+  @ask("sam", "STATUS {id}")
+}
+
+fn Trial.acknowledge(edit self, id: Int) {
+  @connect_sam()
+  @model.acknowledge(id)
+  @ask("sam", "GOT {id}")
+}
+
+fn Trial.acknowledge_named(edit self, id: Int, verdicts: [Verdict], recipients: Recipients) {
+  @connect_sam()
+  names = recipients.list().map(who => who.name).join(",")
+  for verdict in verdicts {
+    @model.acknowledge_named(id, verdict, recipients.list())
+    @ask("sam", "GOT {id} {verdict.name.upper_ascii()} {names}")
   }
+}
 
+// ## Running a trial
+
+fn Trial.take_step(edit self, step: Step) {
+  last_id = @model.last_id
+  last_change = @model.last_change() else 0
   match step {
-    :change(recipients, ahead, extra_length) => {
-      (span, typed) = draw_period(minute, ahead, extra_length)
-      id = @model.publish(recipients.list(), span)
-      @ask("sam", "CHANGE {recipients.word()} {typed} No. {id}")
-    }
-    :withdraw(numbers_before) => {
-      id = (@model.last_change() else 0) - numbers_before
-      new_id = @model.cancel(id, none)
-      @ask("sam", "WITHDRAW {id} No. {new_id}")
-    }
-    :replace(numbers_before, ahead, extra_length) => {
-      (span, typed) = draw_period(minute, ahead, extra_length)
-      id = (@model.last_change() else 0) - numbers_before
-      new_id = @model.cancel(id, span)
-      @ask("sam", "REPLACE {id} {typed} No. {new_id}")
-    }
-    :done(who) => {
-      @model.finish(who)
-      @ask(who.name, "DONE")
-    }
-    :overrun(who, extra) => {
-      @model.overrun(who, minute + 1 + extra)
-      @ask(who.name, "OVERRUN {after_nine(minute + 1 + extra)}")
-    }
-    :plan(who, sketch) => {
-      slots = sketch.slots(who, minute)
-      @model.plan(who, sketch.warning, sketch.is_singly, slots)
-      entries = slots.map(slot => {
-        kind = if slot.is_break { "break" } else { "task" }
-        " | {kind} {after_nine(slot.start)}..{after_nine(slot.end)} {slot.title}"
-      })
-
-      singly = if sketch.is_singly { " singly" } else { "" }
-      @ask(who.name, "PLAN {sketch.warning}m{singly}{entries.join("")}")
-    }
-    :show(who) => {
-      @model.show(who)
-      @ask(who.name, "SHOW")
-    }
+    :plan(who, sketch) => @plan(who, sketch)
+    :done(who) => @finish(who)
+    :overrun(who, extra) => @overrun(who, extra)
+    :show(who) => @show(who)
     :got(who) | :got_last(who) if not @model.is_connected(who) => @connect(who)
     :got(who) => for id in @model.unconfirmed(who) { @confirm(who, id) }
     :got_last(who) => if @model.unconfirmed(who).last() is some(id) { @confirm(who, id) }
-    :emergency(recipients) => {
-      id = @model.publish(recipients.list(), none)
-      @ask("sam", "EMERGENCY_TO {recipients.word()} No. {id}")
-      @model.deliver_emergencies()
-      @compare()  // No time is allowed for these.
-    }
-    :status(numbers_ago) => {
-      id = @model.last_id - numbers_ago
-      @model.status(id)
-      @ask("sam", "STATUS {id}")
-    }
-    :acknowledge(numbers_ago) => {
-      id = @model.last_id - numbers_ago
-      @model.acknowledge(id)
-      @ask("sam", "GOT {id}")
-    }
-    :acknowledge_named(numbers_ago, verdicts, recipients) => {
-      id = @model.last_id - numbers_ago
-      names = recipients.list().map(who => who.name).join(",")
-      for verdict in verdicts {
-        @model.acknowledge_named(id, verdict, recipients.list())
-        @ask("sam", "GOT {id} {verdict.name.upper_ascii()} {names}")
-      }
-    }
-    :sam_leaves => @disconnect_sam()
+    :change(recipients, ahead, extra_length) => @change(recipients, ahead, extra_length)
+    :withdraw(before) => @withdraw(last_change - before)
+    :replace(before, ahead, extra_length) => @replace(last_change - before, ahead, extra_length)
+    :emergency(recipients) => @emergency(recipients)
+    :status(ago) => @status(last_id - ago)
+    :acknowledge(ago) => @acknowledge(last_id - ago)
+    :acknowledge_named(ago, verdicts, recipients) =>
+      @acknowledge_named(last_id - ago, verdicts, recipients)
     :leave(who) => @disconnect(who)
-    :power_cut | :restart => {
-      restart(if step is :power_cut { :power_cut } else { :shutdown })
-      if step is :power_cut { @model.crash() }
-      @model.restart()
-      @disconnect_sam()
-      @connect_sam()
-      for who in Who.all {
-        @disconnect(who)
-        @connect(who)
-      }
-    }
+    :sam_leaves => @disconnect_sam()
+    :restart => @restart(:shutdown)
+    :power_cut => @restart(:power_cut)
   }
 }
 
