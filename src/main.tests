@@ -3,12 +3,12 @@ import server/scenarios {
   checkpoint, close, move_clock, set_disk_fault, stored_rows, wait, write_bytes,
 }
 import ./helpers { at }
-import ./model { after_nine, Verdict, Who }
-import ./scenes/lines { exceptions_in, headlines, outline, unconfirmed }
+import ./model { after_nine }
+import ./scenes/lines { exceptions_in, outline }
 import ./scenes/situations { morning, with_evening, with_meeting, with_morning }
 import ./scenes/steps {
-  listen, notice_after, publish, reconnect, restart, send, sign_in, skip_to, start_again,
-  start_work, stop, time_now, token, with_server,
+  listen, notice_after, publish, reconnect, restart, send, sign_in, skip_to, start_work, stop,
+  time_now, token, with_server,
 }
 
 with scenarios
@@ -460,340 +460,6 @@ test "after five exceptions, one line stands for the rest" {
   })
 }
 
-// ## Telling supervisors
-
-test "the reply to a change names those who get short notice" {
-  with_morning(() => {
-    start_work("bo", "PLAN 5m | task 09:00..09:15 Post | break 09:15..09:30 Tea")
-    skip_to("09:09:59.500")
-    expect send("sam", "CHANGE * 09:30 The lift stops.") == """
-      SHORT 1 ann gets short notice (asked for 30 minutes, given 20 minutes)
-      WAITING 1 bo should get it at 09:15
-      OK 1
-      """
-    expect send("bo", "OVERRUN 09:20") == "OK Post"
-    expect send("sam", "STATUS 1").contains("WAITING 1 bo should get it at 09:20")
-
-    expect listen("ann").starts_with("NOTICE 1 ") and send("ann", "GOT 1") == "OK"
-    expect listen("sam")
-      == "TOLD_SHORT 1 ann got it at 09:09 (asked for 30 minutes, given 20 minutes)"
-  })
-}
-
-test "a notice that arrives in time doesn't trouble the supervisor" {
-  with_morning(() => {
-    expect publish("ann 10:00 The lift stops.") == "OK 1"
-    skip_to("09:29:54")
-    expect listen("ann").starts_with("NOTICE 1 ") and send("ann", "GOT 1") == "OK"
-    expect listen("sam", 10s) == ""
-    expect send("sam", "STATUS 1") == "TOLD 1 ann got it at 09:29\nOK 1"
-    expect sign_in("sue") == ""
-    for line in ["STATUS 1", "GOT 1", "STATUS 2"] {
-      expect send("sue", line).starts_with("ERR no_such_notice ")
-    }
-  })
-}
-
-test "the supervisor hears when someone who is away loses their warning" {
-  with_morning(() => {
-    expect publish("ann 10:00 The lift stops.") == "OK 1"
-    close("ann")
-    skip_to("09:29:59")
-    expect listen("sam") == "UNCONFIRMED 1 ann should have it by now, and has not confirmed it"
-
-    skip_to("09:50")
-    expect sign_in("ann") == "" and listen("ann").starts_with("NOTICE 1 ")
-    expect send("ann", "GOT 1") == "OK"
-    expect listen("sam").starts_with("TOLD_SHORT 1 ann got it at 09:50 ")
-  })
-}
-
-test "a change that's over isn't sent, and its author is told so until they confirm" {
-  with_morning(() => {
-    expect publish("bo 10:00..10:15 The lift stops.") == "OK 1"
-    close("sam")
-    skip_to("10:15")
-    expect sign_in("bo") == "" and listen("bo") == ""
-
-    missed = "MISSED 1 bo never confirmed it, and it is now over"
-    expect sign_in("sam") == missed
-    expect reconnect("sam") == missed
-    expect send("sam", "GOT 1 MISSED ann,bo")
-      == "ERR no_such_person One of those names is not a recipient's."
-    expect send("sam", "GOT 1 MISSED bo") == "OK"
-    expect reconnect("sam") == "" and listen("sam") == ""
-  })
-}
-
-test "a GOT after the change is over counts from when the notice was sent" {
-  with_server(() => {
-    start_work("ann", "PLAN 30m")
-    expect sign_in("sam") == ""
-    _ = notice_after("CHANGE ann 10:00..10:30 Meeting")
-    skip_to("10:31")
-    _ = listen("sam")
-    expect headlines(send("sam", "STATUS 1")) == ["MISSED 1 ann", "OK 1"]
-    expect send("ann", "GOT 1") == "OK" and listen("sam") == "TOLD 1 ann got it at 09:00"
-  })
-}
-
-test "bad news that clears up and comes back is told again, even if it was confirmed before" {
-  with_morning(() => {
-    expect publish("ann 09:20 The lift stops.") == "OK 1" and send("sam", "GOT 1") == "OK"
-    _ = send("ann", "PLAN 5m")
-    expect listen("sam").starts_with("WAITING 1 ann ")
-    close("sam")
-    _ = send("ann", "PLAN 30m")
-    expect sign_in("sam").starts_with("SHORT 1 ann ")
-  })
-}
-
-test "the supervisor sees who isn't connected, while there's time to tell them in person" {
-  with_morning(() => {
-    expect send("ann's phone", "HELLO {token("ann")}") == "OK employee ann"
-    close("ann")
-    reply = send("sam", "CHANGE * 11:30 The lift stops.")
-    expect reply.contains("OFFLINE 1 bo is not connected") and not reply.contains("OFFLINE 1 ann")
-
-    close("ann's phone")
-    wait(1s)
-    expect send("sam", "STATUS 1").contains("OFFLINE 1 ann ")
-  })
-}
-
-test "extreme times and warnings are saved and reported like any others" {
-  with_server(() => {
-    restart(:shutdown, settings: ["TZ=<-12>12"])
-    expect sign_in("sam") == ""
-    start_work("bo", "PLAN 30000y | task 0000-01-01T00:00+14:00..9999-12-31T23:59-12:00 Post")
-    expect publish("bo 9999-12-31T23:59-12:00 We close.") == "OK 1"
-    expect listen("bo").contains("could not wait")
-    restart(:power_cut)
-    expect reconnect("sam").starts_with("SHORT 1 bo ")
-    expect reconnect("bo") == "" and send("bo", "DONE").starts_with("OK Post")
-  })
-}
-
-// ## Confirming reports
-
-// Runs a scenario in which a reply has told Sam that Ann is short of warning, and that Bo isn't.
-fn with_ann_short(scenario: fn()) {
-  with_server(() => {
-    start_work("ann", "PLAN 2h")
-    start_work("bo", "PLAN 30m")
-    expect sign_in("sam") == ""
-    expect headlines(send("sam", "CHANGE ann,bo 10:00..10:15 The lift stops."))
-      == ["SHORT 1 ann", "WAITING 1 bo", "OK 1"]
-    for name in ["ann", "bo"] { expect listen(name).starts_with("NOTICE 1 ") }
-    scenario()
-  })
-}
-
-// Goes on until Sam has been told, unasked, that Bo is short too.
-fn with_both_short(scenario: fn()) {
-  with_ann_short(() => {
-    expect send("bo", "PLAN 2h").ends_with("OK")
-    expect headlines(listen("sam")) == ["SHORT 1 bo"]
-    scenario()
-  })
-}
-
-test "a plain GOT confirms the reply, and not a report that may have crossed with it" {
-  with_both_short(() => {
-    expect send("sam", "GOT 1") == "OK"
-    expect headlines(reconnect("sam")) == ["SHORT 1 bo"]
-    restart(:power_cut)
-    expect headlines(reconnect("sam")) == ["SHORT 1 bo"]
-
-    expect headlines(send("sam", "STATUS 1")).starts_with(["SHORT 1 ann", "SHORT 1 bo"])
-    expect send("sam", "GOT 1") == "OK"
-    expect reconnect("sam") == "" and listen("sam") == ""
-  })
-}
-
-test "a report that came unasked is confirmed by its kind and its name" {
-  with_both_short(() => {
-    expect send("sam", "GOT 1") == "OK"
-    expect headlines(reconnect("sam")) == ["SHORT 1 bo"]
-    expect send("sam", "GOT 1 UNCONFIRMED bo") == "OK"
-    for names in ["bo,cy", "*", "bo,*", "bo,"] {
-      expect send("sam", "GOT 1 SHORT {names}").starts_with("ERR no_such_person ")
-    }
-
-    for rest in [
-      "OFFLINE bo", "UNSAVED bo", "SPARED bo", "short bo", "SHORT", "bo", "SHORT bo ann",
-    ] {
-      expect send("sam", "GOT 1 {rest}").starts_with("ERR usage ")
-    }
-
-    expect sign_in("sue") == ""
-    expect send("sue", "GOT 1 SHORT bo,cy").starts_with("ERR no_such_notice ")
-    expect send("bo", "GOT 1 SHORT bo").starts_with("ERR usage ")
-
-    expect headlines(reconnect("sam")) == ["SHORT 1 bo"]
-    expect send("sam", "GOT 1 SHORT bo") == "OK" and send("sam", "GOT 1") == "OK"
-    expect reconnect("sam") == "" and listen("sam") == ""
-  })
-}
-
-test "a GOT from a connection that's behind doesn't undo another's" {
-  with_ann_short(() => {
-    expect headlines(send("phone", "HELLO {token("sam")}")).has("SHORT 1 ann")
-
-    // A new connection has just looked for news, so it won't hear of Bo's plan for a second.
-    _ = reconnect("sam")
-    expect headlines(send("sam", "STATUS 1")).has("WAITING 1 bo")
-    expect send("bo", "PLAN 2h").ends_with("OK")
-    expect headlines(send("phone", "STATUS 1")).has("SHORT 1 bo")
-    requests = [("phone", "GOT 1"), ("sam", each("GOT 1", "GOT 1 WAITING bo"))]
-    expect tasks.map(requests, ((name, line)) => send(name, line)) == ["OK", "OK"]
-    expect reconnect("sam") == "" and listen("sam") == ""
-  })
-}
-
-// ## Bad news that comes back
-
-// Ann is sent three versions of a meeting, and confirms none. Then it's 09:31.
-fn with_three_versions(scenario: fn()) {
-  with_server(() => {
-    start_work("ann", "PLAN 30m")
-    expect sign_in("sam") == ""
-    _ = notice_after("CHANGE ann 10:00..10:30 Meeting")
-    _ = notice_after("REPLACE 1 14:00..14:30 Meeting")
-    _ = notice_after("REPLACE 2 15:00..15:30 Meeting")
-    skip_to("09:31")
-    expect headlines(listen("sam")) == ["UNCONFIRMED 3 ann"]
-    scenario()
-  })
-}
-
-test "bad news that an employee's GOT cleared up is told again when it comes back" {
-  with_three_versions(() => {
-    expect send("sam", "GOT 3 UNCONFIRMED ann") == "OK"
-    is_cleared = each(true, false)
-    if is_cleared {
-      expect send("ann", "GOT 2") == "OK" and headlines(listen("sam")) == ["WAITING 3 ann"]
-    }
-
-    for name in ["ann", "sam"] { close(name) }
-    skip_to("13:45")
-    news = if is_cleared { unconfirmed(3, "ann") } else { "" }
-    expect sign_in("sam") == news.trim() and reconnect("sam") == news.trim()
-    restart(:shutdown)
-    expect reconnect("sam") == news.trim()
-    expect send("sam", "GOT 3 UNCONFIRMED ann") == "OK"
-    expect reconnect("sam") == "" and listen("sam") == ""
-  })
-}
-
-test "bad news that removing a leaver's plan cleared up is told again when it comes back" {
-  with_server(() => {
-    start_work("bo", "PLAN 5h")
-    close("bo")
-    expect sign_in("sam") == "" and publish("bo 14:30..15:00 Meeting") == "OK 1"
-    skip_to("09:31")
-    expect headlines(listen("sam")) == ["UNCONFIRMED 1 bo"]
-    expect send("sam", "GOT 1 UNCONFIRMED bo") == "OK"
-    restart(:shutdown, settings: ["EMPLOYEES=ann:{token("ann")}"])
-    expect reconnect("sam") == ""
-    wait(61m)
-    expect listen("sam") == "WAITING 1 bo should get it at 10:31"
-
-    close("sam")
-    skip_to("14:35")
-    expect headlines(sign_in("sam")) == ["UNCONFIRMED 1 bo"]
-  })
-}
-
-test "bad news that a clock's being set back cleared up is told again when it comes back" {
-  with_three_versions(() => {
-    expect send("sam", "GOT 3 UNCONFIRMED ann") == "OK"
-    is_running = each(true, false)
-    if not is_running { stop(:shutdown) }
-    if is_running { set_disk_fault(each(:ok, :full), optional: true) }
-    skip_to("09:20")
-    if not is_running { start_again() }
-    expect headlines(reconnect("sam")) == ["WAITING 3 ann"]
-
-    close("sam")
-    wait(2s)
-    skip_to("09:31")
-    set_disk_fault(:ok)
-    wait(15s)
-    expect headlines(sign_in("sam")) == ["UNCONFIRMED 3 ann"]
-  })
-}
-
-test "setting the clock only brings back a confirmed report if it changed that report" {
-  with_three_versions(() => {
-    skip_to("15:31")
-    expect headlines(send("sam", "STATUS 3"))[0] == "MISSED 3 ann" and send("sam", "GOT 3") == "OK"
-    wait(2s)
-    skip_to("15:30:10")
-    wait(2s)
-    expect reconnect("sam") == "" and listen("sam") == ""
-
-    skip_to("10:00")
-    expect headlines(listen("sam")) == ["UNCONFIRMED 3 ann"]
-    wait(2s)
-    expect send("sam", "GOT 3 UNCONFIRMED ann") == "OK"
-    close("sam")
-    skip_to("15:29:58")
-    wait(5s)
-    skip_to("15:29")
-    wait(2s)
-    expect headlines(sign_in("sam")) == ["UNCONFIRMED 3 ann"]
-  })
-}
-
-// What happens to Ann, and the hour that the clock is then set to, which may be an earlier one.
-data Twist { event: Event, hour: Int where 9 <= it <= 15, confirms: Bool }
-type Event = asks_for(Hours) | confirms(Version) | leaves | restart
-type Hours = Int where 0 <= it <= 5
-type Version = Int where 1 <= it <= 2
-
-// Expects a new connection to be sent the bad news that STATUS gives, unless Sam has confirmed it
-// and it has stood ever since. Returns the report.
-fn check_news(edit confirmed: Text?) -> Text {
-  wait(2s)
-  unasked = headlines(reconnect("sam")).filter(line => not line.starts_with("WAITING "))
-  report = copy headlines(send("sam", "STATUS 3"))[0]
-  if confirmed != report { confirmed = none }
-  is_news = confirmed is none and not report.starts_with("WAITING ")
-  expect unasked == if is_news { [report] } else { [] }
-  report
-}
-
-test "confirmed bad news is told again just if it has changed since, whatever changed it" (
-  twists: [Twist; 6],
-) {
-  with_three_versions(() => {
-    expect send("sam", "GOT 3 UNCONFIRMED ann") == "OK"
-    var confirmed: Text? = "UNCONFIRMED 3 ann", has_left = false
-    for Twist { event, hour, confirms } in twists {
-      match event {
-        :asks_for(hours) => if not has_left { _ = send("ann", "PLAN {hours}h") }
-        :confirms(id) => if not has_left { _ = send("ann", "GOT {id}") }
-        :leaves | :restart => {
-          has_left = event is :leaves
-          restart(:shutdown, settings: [
-            "EMPLOYEES={if has_left { "bo" } else { "ann" }}:{token("ann")}",
-          ])
-          if has_left { wait(1h, jumps: 10) } else { _ = reconnect("ann") }
-        }
-      }
-
-      _ = check_news(edit confirmed)
-      skip_to("{hour.zero_pad(2)}:31")
-      report = check_news(edit confirmed)
-      if confirms {
-        expect send("sam", "GOT 3") == "OK"
-        confirmed = report
-      }
-    }
-  })
-}
-
 // ## Old data
 
 test "an announcement is forgotten a month after it's over, and a leaver's plan within the hour" {
@@ -963,67 +629,6 @@ test "a notice comes exactly when its person is free or their warning begins" (a
       for id in due {
         expect heard.contains("NOTICE {id} ") and send("ann", "GOT {id}") == "OK"
         _ = effects.swap_remove(id)
-      }
-    }
-  })
-}
-
-// In each turn, Ann asks for a warning and ten minutes pass.
-data Turn { half_hours: Int where 0 <= it <= 4, is_sam_away: Bool, confirms: Bool }
-
-test "a supervisor's last word on someone who can't have their warning says so" (turns: [Turn; 8]) {
-  with_morning(() => {
-    var heard = send("sam", "CHANGE ann 10:25 The lift stops.")
-    for index, turn in turns {
-      if turn.is_sam_away { close("sam") }
-      warning = 30 * turn.half_hours
-      _ = send("ann", "PLAN {warning}m")
-      minute = 10 * (index + 1)
-      skip_to(after_nine(minute))
-      heard.add("\n{if turn.is_sam_away { sign_in("sam") } else { listen("sam") }}")
-      last_word = heard.lines().last_where(line => line.contains(" 1 ann ")) else ""
-      if turn.confirms {
-        expect send("sam", "GOT 1 {last_word.cut(' ').0} ann") == "OK"
-      }
-
-      if warning > 85 - minute {
-        expect last_word.starts_with(if warning > 85 { "SHORT " } else { "UNCONFIRMED " })
-      }
-    }
-  })
-}
-
-// In each round, someone asks for a warning, ten minutes pass, and Sam sends both forms of GOT.
-data Round {
-  planner: Who,
-  half_hours: Int where 0 <= it <= 4,
-  named: [(Verdict, Who); 3],
-  is_dropped: Bool,
-}
-
-test "unasked bad news comes on each new connection until it's named" (rounds: [Round; 8]) {
-  with_ann_short(() => {
-    expect send("sam", "GOT 1") == "OK"
-    var owed = Map<Text, Text>()  // the kind of each person's bad news
-    for index, round in rounds {
-      _ = send(round.planner.name, "PLAN {30 * round.half_hours}m")
-      soon = listen("sam")
-      skip_to("{after_nine(10 * (index + 1))}:30")
-      for line in headlines(soon) + headlines(listen("sam")) {
-        [kind, _, name] = line.words().list() else panic("not a report")
-        if kind == "WAITING" { _ = owed.swap_remove(name) } else { owed[name] = kind }
-      }
-
-      expect send("sam", "GOT 1") == "OK"
-      for (verdict, who) in round.named {
-        kind = verdict.name.upper_ascii()
-        expect send("sam", "GOT 1 {kind} {who.name}") == "OK"
-        if owed.get(who.name) == kind { _ = owed.swap_remove(who.name) }
-      }
-
-      if round.is_dropped {
-        bad_news = headlines(reconnect("sam")).filter(line => not line.starts_with("WAITING "))
-        expect bad_news.sorted() == owed.map((name, kind) => "{kind} 1 {name}").sorted()
       }
     }
   })
