@@ -24,9 +24,9 @@ import ./workplace { Workplace }
 // take a second more to notice that this is up.
 const time_to_send_plan = 2s
 
-// How often a connection looks for notices that can't wait, while it's held up by the disk or by a
+// How often a connection checks for notices that can't wait, while it's held up by the disk or by a
 // slow reader.
-const time_between_looks = 500ms
+const urgent_check_interval = 500ms
 
 type Session {
   name: Text,
@@ -122,14 +122,17 @@ fn Session.relay_urgent(
   workplace: Workplace,
   wait_for_reply: fn() -> tasks.Next<Reply>,
 ) -> Reply {
-  var last_look = Clock.now()
+  var last_check = Clock.now()
   while tasks.may_wait() {
     (next, _) = tasks.race(
       wait_for_reply,
-      () => pulse.key.wait_until(forever, () => @has_new_emergency() or is_time_to_look(last_look)),
+      () => pulse.key.wait_until(
+        forever,
+        () => @has_new_emergency() or is_urgent_check_due(last_check),
+      ),
     )
     if next is :ok(reply) { return reply }
-    last_look = Clock.now()
+    last_check = Clock.now()
     @send_urgent(edit connection, workplace)
   }
 
@@ -143,8 +146,8 @@ fn Session.send_urgent(edit self, edit connection: Connection, workplace: Workpl
   _ = @deliver(edit connection, inbox, workplace.clock(), :urgent)
 }
 
-fn is_time_to_look(last_look: Moment) -> Bool {
-  not last_look.is_within_last(time_between_looks, Clock.now())
+fn is_urgent_check_due(last_check: Moment) -> Bool {
+  not last_check.is_within_last(urgent_check_interval, Clock.now())
 }
 
 fn Session.has_new_emergency(self) -> Bool { Emergencies.latest() != @latest_emergency }
@@ -156,7 +159,13 @@ fn Session.send_emergencies(edit self, edit connection: Connection, clock: WallC
   for (id, emergency) in emergencies.owed_to(@name) {
     if id <= @last_emergency_sent or id <= @last_emergency_confirmed { continue }
     if emergency.lapses() <= clock.now { continue }
-    @send(edit connection, id, wording.emergency(id, emergency, clock), warning: 0s, span: none)
+    @send_with_receipt(
+      edit connection,
+      id,
+      wording.emergency(id, emergency, clock),
+      warning: 0s,
+      span: none,
+    )
     @last_emergency_sent = id
   }
 }
@@ -173,7 +182,7 @@ fn Session.deliver_then_wait(
   wait_ends = @end_of_wait_for_plan(clock.now)
   scope: Scope = if wait_ends is none { :all_due } else { :last_chance }
   next_notice = @deliver(edit connection, inbox, clock, scope)
-  if is_time_to_look(clock.now) { @send_urgent(edit connection, workplace) }
+  if is_urgent_check_due(clock.now) { @send_urgent(edit connection, workplace) }
   next_due = wait_ends else next_notice
   news = database.watch(state => state.inbox(@name) != inbox) catch _ { fail EndReason.aborted }
 
@@ -226,11 +235,11 @@ fn Session.deliver(
       same = impact.left_the_same(inbox.plan, notice.announcement.subject, clock.now)
       others = @exceptions(current, notice.id, same, changes)
       text = wording.notice(notice, span.start, others, state, inbox.plan, choice, clock)
-      @send(edit connection, notice.id, text, inbox.plan.warning, span)
+      @send_with_receipt(edit connection, notice.id, text, inbox.plan.warning, span)
       if inbox.plan.is_singly { hold_ends = max(hold_ends, span.end) }
 
       // By now the break may be over, or another notice may be urgent.
-      if scope is :all_due and is_time_to_look(clock.now) { return clock.now }
+      if scope is :all_due and is_urgent_check_due(clock.now) { return clock.now }
     }
   }
 
@@ -306,7 +315,8 @@ fn Session.end_of_hold(self, state: State, inbox: Inbox, now: Moment) -> Moment 
   unconfirmed.filter_map(id => state.notice(id, @name, now)?.span?.end).max() else now
 }
 
-fn Session.send(
+// Sends a notice or an emergency, and keeps the receipt that a GOT for it will save.
+fn Session.send_with_receipt(
   edit self,
   edit connection: Connection,
   id: Id,
@@ -365,11 +375,11 @@ fn Session.send_reminders(edit self, edit connection: Connection, workplace: Wor
   state = database.state()
   plan = state.plan_of(@name)
   unconfirmed = state.owed_to(@name).filter(id => @sent.has(id) or state.is_cancelled(id))
-  var last_look = clock.now
+  var last_check = clock.now
   var cancels = Map<Id, List<Id>>()  // by notice, so that many versions share the work
   for id in (state.confirmed_by(@name) + unconfirmed).sorted() {
-    if @has_new_emergency() or is_time_to_look(last_look) {
-      last_look = Clock.now()
+    if @has_new_emergency() or is_urgent_check_due(last_check) {
+      last_check = Clock.now()
       @send_urgent(edit connection, workplace)
     }
 

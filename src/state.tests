@@ -77,14 +77,14 @@ fn moved_to(start: Str, end: Str) -> Announcement {
   Announcement { ..change("sam", "Moved"), subject: :change(period) }
 }
 
-fn with_meeting() -> State {
+fn state_with_one_change() -> State {
   var state = State {}
   state.add(1, change("sam", "Meeting"), ["ann", "bo"])
   state
 }
 
 test "replacements count toward the quota, and withdrawals work without it" {
-  var state = with_meeting()
+  var state = state_with_one_change()
   expect state.cancel(1, 2, withdrawal("It is off.")) == 2
   for id in 3..=1000 { state.add(id, change("sam", "{id}"), ["ann"]) }
 
@@ -96,7 +96,7 @@ test "replacements count toward the quota, and withdrawals work without it" {
 }
 
 test "a request is only a repeat of a version that stands" {
-  var state = with_meeting()
+  var state = state_with_one_change()
   moved = moved_to("12:00", "13:00")
   expect state.cancel(1, 2, moved) == 2
   expect state.cancel(1, 3, Announcement { ..moved, published: at("14:00") }) == 2
@@ -115,7 +115,7 @@ test "a request can't cancel a change that was numbered after it" {
 }
 
 test "all versions are kept until 30 days after all are over" {
-  var state = with_meeting()
+  var state = state_with_one_change()
   expect state.cancel(1, 2, moved_to("15:00", "16:00")) == 2
   expect state.cancel(2, 3, moved_to("12:00", "13:00")) == 3
   expect state.cancel(3, 4, withdrawal("It is off.")) == 4
@@ -124,7 +124,7 @@ test "all versions are kept until 30 days after all are over" {
 }
 
 test "a person's warning counts from the earliest version that they expect" {
-  var state = with_meeting()
+  var state = state_with_one_change()
   expect state.cancel(1, 2, moved_to("12:00", "13:00")) == 2
   expect state.cancel(2, 3, withdrawal("It is off.")) == 3
   expect state.expected(3, "bo") == [1, 2]  // It's in doubt until it's settled.
@@ -146,7 +146,7 @@ test "a person's warning counts from the earliest version that they expect" {
 }
 
 test "the rules refuse to undo a cancellation, or to rewrite who was sent it" {
-  var before = with_meeting()
+  var before = state_with_one_change()
   expect before.cancel(1, 2, withdrawal("It is off.")) == 2
   before.settle(Map.of_pairs([(1, Set<Text>.of(["ann"]))]))
 

@@ -22,7 +22,7 @@ import ./wording
 import ./workplace { Workplace }
 
 // Looking for news reads all of a supervisor's deliveries, so it's done no more often than this.
-const time_between_looks = 1s
+const news_interval = 1s
 
 // This has room for a supervisor's whole quota of changes.
 const max_waiting_jobs = 1000
@@ -73,7 +73,7 @@ fn read_requests(
   claim never uses saved_state.Database.change
   claim never uses emergencies.wait_until_saved
   claim never uses Connection.send
-  claim never uses send
+  claim never uses write
 
   loop {
     connection.mark_idle()
@@ -144,7 +144,7 @@ fn answer_requests(
   while tasks.may_wait() {
     if next_look <= Clock.monotonic() {
       session.send_news(socket, workplace)
-      next_look = Clock.monotonic() + time_between_looks
+      next_look = Clock.monotonic() + news_interval
     }
 
     job = match tasks.within(next_look - Clock.monotonic(), next_job) {
@@ -157,12 +157,12 @@ fn answer_requests(
       wording.refusal(reason)
     }
 
-    send(socket, reply)
+    write(socket, reply)
   }
 }
 
 // If the client has gone, the reading task finds that out, once it has read all that they sent.
-fn send(socket: net.Conn, text: Str) {
+fn write(socket: net.Conn, text: Str) {
   outcome = tasks.idle_write_timeout(talk.options.write_timeout, () => Net.write(socket, text))
   if outcome is not :sent | :closed { fail EndReason.aborted }
 }
@@ -177,7 +177,7 @@ fn Session.send_news(edit self, socket: net.Conn, workplace: Workplace) {
     clock = workplace.clock()
     news = @news(state, id, clock.now)
     if not news.is_empty() {
-      send(socket, @tell(id, news, state, clock, is_in_reply: false))
+      write(socket, @tell(id, news, state, clock, is_in_reply: false))
     }
 
     _ = tasks.yield_now()
