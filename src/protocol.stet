@@ -17,9 +17,13 @@ pub type EmployeeRequest = set_plan(Plan) | done | overrun(until: Moment) | show
 pub type SupervisorRequest =
   | change(Audience, Period, Message)
   | emergency(Audience, Message, is_altered: Bool)
-  | cancel(Id, Subject, Message)  // with a withdrawal, or with a change that replaces it
-  | status(Id)
-  | got(Id, Selection)
+  | follow_up(Id, FollowUp)
+
+// A request about an announcement that already has its number.
+pub type FollowUp =
+  | cancel(Subject, Message)  // with a withdrawal, or with a change that replaces it
+  | status
+  | got(Selection)
 
 pub type Audience = everyone | only(List<Text>)
 
@@ -55,18 +59,18 @@ pub fn parse_supervisor_request(
     }
     ("WITHDRAW", rest) => {
       (id, message) = first_word(rest)
-      :cancel(parse_id(id), :withdrawal, parse_message(message))
+      :follow_up(parse_id(id), :cancel(:withdrawal, parse_message(message)))
     }
     ("REPLACE", rest) => {
       (number, details) = first_word(rest)
       id = parse_id(number)
       (period, message) = parse_change(details, clock)
-      :cancel(id, :change(period), message)
+      :follow_up(id, :cancel(:change(period), message))
     }
-    ("STATUS", id) => :status(parse_id(id))
+    ("STATUS", id) => :follow_up(parse_id(id), :status)
     ("GOT", rest) => {
       (id, selection) = first_word(rest)
-      :got(parse_id(id), parse_selection(selection))
+      :follow_up(parse_id(id), :got(parse_selection(selection)))
     }
     else => fail Refusal.unknown
   }

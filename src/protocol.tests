@@ -64,7 +64,9 @@ fn texts_in(line: [u8]) -> List<Text>? {
   clock = WallClock { zone: utc, now: at("09:00") }
   request = parse_employee_request(line, clock) catch _ {
     other = parse_supervisor_request(line, clock, name => name == "ann") catch _ { return none }
-    return if other is :change(_, _, message) | :cancel(_, _, message) | :emergency(_, message, _) {
+    return if other is :change(_, _, message)
+        | :follow_up(_, :cancel(_, message))
+        | :emergency(_, message, _) {
       [message]
     } else {
       []
@@ -115,7 +117,7 @@ test "the end of a period is never taken for the message, and all else is" {
           if links.has(word) and rest[0].is_digit() and not when.contains("..") {
             expect read_request(line) fails :time
           } else {
-            expect read_request(line) is :change(_, _, text) | :cancel(_, _, text)
+            expect read_request(line) is :change(_, _, text) | :follow_up(_, :cancel(_, text))
               and text == message.trim()
           }
         }

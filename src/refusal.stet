@@ -22,6 +22,9 @@ pub table Refusal  | explanation: Str {
   unsure           | "That may or may not have been saved. Check before you send it again."
 }
 
+// The protocol has one code for a name that can't be used, whether it isn't an employee's or, in a
+// supervisor's GOT, isn't a recipient's. Those are two refusals so that each has a true
+// explanation.
 pub fn Refusal.code(self) -> Str {
   if self is :not_a_recipient { "no_such_person" } else { @name }
 }

@@ -10,7 +10,7 @@ import ./announcement { Announcement, Id, Message, Period, Subject }
 import ./emergencies { Emergencies, Emergency }
 import ./numbering { Numbering }
 import ./presence { Presence }
-import ./protocol { Audience, Selection, SupervisorRequest }
+import ./protocol { Audience, FollowUp, Selection, SupervisorRequest }
 import ./pulse
 import ./refusal { Refusal }
 import ./sendings
@@ -34,13 +34,12 @@ type Session {
   heard: Map<(Id, Text), Heard> = Map(),  // what this connection last said of each delivery
 }
 
-// What's left to do for a request, once it has been read.
+// What's left to do for a request once `begin` has dealt with it. By then a change's names have
+// been checked, and an emergency has gone out. A follow-up waits just as it was read.
 type Job =
   | publish(Period, Message, recipients: List<Text>)
-  | cancel(Id, Subject, Message)
   | report_emergency(Id, altered: Message?, strangers: Text?)
-  | report(Id)
-  | acknowledge(Id, Selection)
+  | follow_up(Id, FollowUp)
   | refuse(Refusal)
 
 // One task reads and another answers, so an emergency never waits for the requests before it.
@@ -126,9 +125,7 @@ fn begin(request: SupervisorRequest, author: Str, workplace: Workplace) -> Job {
       joined = if strangers.is_empty() { none } else { strangers.join(",") }
       :report_emergency(id, if is_altered { message } else { none }, joined)
     }
-    :cancel(id, subject, message) => :cancel(id, subject, message)
-    :status(id) => :report(id)
-    :got(id, selection) => :acknowledge(id, selection)
+    :follow_up(id, follow_up) => :follow_up(id, follow_up)
   }
 }
 
@@ -235,17 +232,23 @@ fn Session.respond(edit self, job: Job, workplace: Workplace) -> Text {
       id = @publish_change(period, message, recipients)
       @status(id, workplace.clock())
     }
-    :cancel(id, subject, message) => {
-      successor = @cancel(id, subject, message)
-      @status(successor, workplace.clock())
-    }
     :report_emergency(id, altered, strangers) => {
       _ = emergencies.wait_until_saved(id)
       wording.slips(id, altered, strangers) + @status(id, workplace.clock())
     }
-    :report(id) => @status(id, workplace.clock())
+    :follow_up(id, follow_up) => @follow_up(id, follow_up, workplace)
     :refuse(reason) => fail reason
-    :acknowledge(id, selection) => {
+  }
+}
+
+fn Session.follow_up(edit self, id: Id, request: FollowUp, workplace: Workplace) -> Text {
+  match request {
+    :cancel(subject, message) => {
+      successor = @cancel(id, subject, message)
+      @status(successor, workplace.clock())
+    }
+    :status => @status(id, workplace.clock())
+    :got(selection) => {
       lists = sendings.unsettled()
       database.change(rules.no_caller(), (state, tx) => {
         state.settle(lists)  // The reports that were sent went by these.
