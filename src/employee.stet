@@ -61,7 +61,7 @@ pub fn serve(edit connection: Connection, name: Str, workplace: Workplace) {
   // else.
   claim before State.plan_of(_, owner) { owner == name }
   claim before State.set_plan(_, owner, _, _) { owner == name }
-  claim before State.confirm(_, _, recipient, _, _) { recipient == name }
+  claim before State.confirm_delivery(_, _, recipient, _, _) { recipient == name }
   claim before Sendings.note(_, recipient) { recipient == name }
   claim never uses State.warning_of
   claim never uses State.names_with_plans
@@ -352,7 +352,10 @@ fn Session.respond(self, line: [u8], clock: WallClock) -> Reply {
     :got(id) => {
       receipt = @sent.get(id) else fail Refusal.no_such_notice
       if not emergencies.wait_until_saved(id) { fail Refusal.unsaved }
-      database.change(rules.no_caller(), (state, tx) => state.confirm(id, @name, receipt, tx.now))
+      database.change(
+        rules.no_caller(),
+        (state, tx) => state.confirm_delivery(id, @name, receipt, tx.now),
+      )
       Reply { text: "OK\n" }
     }
   }

@@ -26,7 +26,7 @@ import ./workplace { Workplace }
 // Only an employee's own connection sets a plan or confirms a notice, and only a supervisor's
 // publishes or cancels.
 claim never uses State.set_plan except [employee.serve]
-claim never uses State.confirm except [employee.serve]
+claim never uses State.confirm_delivery except [employee.serve]
 claim never uses State.remove_plan except [tidying.run]
 claim never uses State.publish_change except [supervisor.serve]
 claim never uses State.cancel except [supervisor.serve]

@@ -34,7 +34,7 @@ type Letter {
   confirmed: Sending? = none,
   reported: Verdict? = none,   // on Sam's present connection
   was_in_reply: Bool = false,  // whether that report was part of a reply
-  acknowledged: Verdict = :waiting,
+  confirmed_verdict: Verdict = :waiting,
   has_differed: Bool = false,  // from that verdict, at any time since
 }
 
@@ -227,15 +227,15 @@ pub fn Model.status(edit self, id: Int) {
   @say("sam", "OK {id}")
 }
 
-pub fn Model.acknowledge(edit self, id: Int) {
+pub fn Model.confirm_replies(edit self, id: Int) {
   for edit letter in @letters {
-    if letter.id == id and letter.was_in_reply { letter.acknowledge() }
+    if letter.id == id and letter.was_in_reply { letter.confirm_report() }
   }
 
   @say("sam", if @letters.any(letter => letter.id == id) { "OK" } else { no_such_notice })
 }
 
-pub fn Model.acknowledge_named(edit self, id: Int, verdict: Verdict, names: [Who]) {
+pub fn Model.confirm_named(edit self, id: Int, verdict: Verdict, names: [Who]) {
   recipients = @letters.filter(letter => letter.id == id).map(letter => letter.to)
   if recipients.is_empty() { return @say("sam", no_such_notice) }
   if not names.all(name => recipients.has(name)) {
@@ -244,15 +244,15 @@ pub fn Model.acknowledge_named(edit self, id: Int, verdict: Verdict, names: [Who
 
   for edit letter in @letters {
     if letter.id == id and names.has(letter.to) and letter.reported == verdict {
-      letter.acknowledge()
+      letter.confirm_report()
     }
   }
 
   @say("sam", "OK")
 }
 
-fn Letter.acknowledge(edit self) {
-  @acknowledged = @reported else return
+fn Letter.confirm_report(edit self) {
+  @confirmed_verdict = @reported else return
   @has_differed = false
 }
 
@@ -484,10 +484,10 @@ fn Model.list_minutes(self, who: Who, keyword: Str, is_wanted: fn(Int) -> Bool) 
 pub fn Model.deliver_news(edit self) {
   for index in 0..@letters.size {
     if @is_cancelled(@letters[index].id) or @is_spared(@letters[index]) { continue }
-    earlier = @letters[index].reported else @letters[index].acknowledged
+    earlier = @letters[index].reported else @letters[index].confirmed_verdict
     (verdict, _) = @judge(@letters[index])
     was_and_is_well = earlier is :waiting | :told and verdict is :waiting | :told
-    if verdict != @letters[index].acknowledged { @letters[index].has_differed = true }
+    if verdict != @letters[index].confirmed_verdict { @letters[index].has_differed = true }
     may_be_back = @letters[index].reported is none and @letters[index].has_differed
     if @is_sam_connected and (verdict != earlier or may_be_back) and not was_and_is_well {
       @report(index, is_in_reply: false)

@@ -45,11 +45,11 @@ fn find_moved(workplace: Workplace, now: Moment) -> List<(Id, Text)> {
 
 // Once the person has confirmed a notice, its report is final.
 fn needs_mark(report: Report) -> Bool {
-  Delivery { receipt, acknowledged, has_moved_on } = report.delivery
+  Delivery { receipt, confirmed_report, has_report_changed } = report.delivery
   receipt is none
-    and acknowledged.is_concern
-    and acknowledged != report.standing
-    and not has_moved_on
+    and confirmed_report.is_concern
+    and confirmed_report != report.standing
+    and not has_report_changed
 }
 
 fn try_to_mark(moved: Set<(Id, Text)>) -> Bool {

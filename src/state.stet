@@ -13,8 +13,14 @@ const max_changes_per_supervisor = 1000
 // so it's owed until the person confirms it.
 pub data Delivery {
   receipt: Receipt? = none,
-  acknowledged: Standing = :waiting,  // the last report of it that the author confirmed
-  has_moved_on: Bool = false,  // whether anything but passing time has changed that report since
+  confirmed_report: Standing = :waiting,  // the last report of it that the author confirmed
+  // whether anything but passing time has changed that report since
+  has_report_changed: Bool = false,
+}
+
+// These are the names that the two fields have on disk.
+pub Delivery is store.Row {
+  confirmed_report as "acknowledged", has_report_changed as "has_moved_on"
 }
 
 // A version that has been withdrawn or replaced.
@@ -138,7 +144,7 @@ pub fn State.set_plan(edit self, name: Str, plan: Plan, now: Moment) {
         and recipient == name
         and delivery.receipt is none
         and (old self).moves_standing(id, name, (old self).plan_of(name), plan, now) {
-      @delivery(id, recipient) == Delivery { ..delivery, has_moved_on: true }
+      @delivery(id, recipient) == Delivery { ..delivery, has_report_changed: true }
     } else {
       @delivery(id, recipient) == (old self).delivery(id, recipient)
     }
@@ -168,7 +174,7 @@ pub fn State.remove_plan(edit self, name: Str, now: Moment) {
   // It marks each delivery whose report it changes.
   claim every id in (old self).owed_to(name) {
     if (old self).moves_standing(id, name, (old self).plan_of(name), Plan {}, now) {
-      @delivery(id, name)?.has_moved_on == true
+      @delivery(id, name)?.has_report_changed == true
     }
   }
 
@@ -621,14 +627,14 @@ pub fn State.confirmed_by(self, name: Str) -> List<Id> {
 }
 
 // If a person has two devices, the first to confirm is the one that counts.
-pub fn State.confirm(edit self, id: Id, name: Str, receipt: Receipt, now: Moment) {
+pub fn State.confirm_delivery(edit self, id: Id, name: Str, receipt: Receipt, now: Moment) {
   // It marks each of the person's other deliveries whose report it changes.
   claim every other: Id {
     if succeeds
         and other != id
         and @has_announcement(other)
         and not @is_cancelled(other)
-        and @delivery(other, name)?.has_moved_on == false {
+        and @delivery(other, name)?.has_report_changed == false {
       @reports_alike(old self, other, name, now)
     }
   }
@@ -639,7 +645,7 @@ pub fn State.confirm(edit self, id: Id, name: Str, receipt: Receipt, now: Moment
       or @delivery(other, recipient) == (old self).delivery(other, recipient)
       or (recipient == name
         and (old self).delivery(other, name) is some(earlier)
-        and @delivery(other, name) == Delivery { ..earlier, has_moved_on: true })
+        and @delivery(other, name) == Delivery { ..earlier, has_report_changed: true })
   }
 
   claim if (old self).delivery(id, name) is some(earlier) {
@@ -744,35 +750,35 @@ pub fn State.mark_moved(edit self, ids: [Id], name: Str) {
   claim identical(self, State { ..old self, deliveries: @deliveries })
   claim every key: (Id, Text) {
     if key.1 == name and ids.has(key.0) and (old @deliveries).row(key) is some(delivery) {
-      @deliveries.row(key) == Delivery { ..delivery, has_moved_on: true }
+      @deliveries.row(key) == Delivery { ..delivery, has_report_changed: true }
     } else {
       @deliveries.row(key) == (old @deliveries).row(key)
     }
   }
 
   for id in ids {
-    _ = @deliveries.update((id, name), delivery => { delivery.has_moved_on = true })
+    _ = @deliveries.update((id, name), delivery => { delivery.has_report_changed = true })
   }
 }
 
-pub fn State.acknowledge(edit self, id: Id, current: Report, heard: Standing) {
+pub fn State.confirm_report(edit self, id: Id, current: Report, heard: Standing) {
   // It silences one report, and confirms no notice on anyone's behalf.
   claim @deliveries.differs_only_at(old @deliveries, (id, current.name))
   claim @delivery(id, current.name)?.receipt == (old self).delivery(id, current.name)?.receipt
 
   // Once the present report is confirmed, an older one can't take its place.
   claim if (old self).delivery(id, current.name) is some(earlier) {
-    was_confirmed = earlier.acknowledged == current.standing and not earlier.has_moved_on
+    was_confirmed = earlier.confirmed_report == current.standing and not earlier.has_report_changed
     @delivery(id, current.name) is some(later)
-      and (later.acknowledged == current.standing and not later.has_moved_on)
+      and (later.confirmed_report == current.standing and not later.has_report_changed)
         == (was_confirmed or heard == current.standing)
   }
 
   is_known = @deliveries.update((id, current.name), delivery => {
     // Another connection may already have confirmed a report that this one has yet to send.
-    if delivery.acknowledged == current.standing and not delivery.has_moved_on { return }
-    delivery.acknowledged = heard
-    delivery.has_moved_on = heard != current.standing
+    if delivery.confirmed_report == current.standing and not delivery.has_report_changed { return }
+    delivery.confirmed_report = heard
+    delivery.has_report_changed = heard != current.standing
   })
 
   if not is_known { fail Refusal.no_such_notice }

@@ -11,7 +11,7 @@ fn change(author: Str, message: Str) -> Announcement {
 fn is_allowed(now: Moment, make_edit: fn(edit State) fails Refusal) -> Bool {
   var before = State {}
   before.add(1, change("sam", "The lift stops."), ["ann", "bo"])
-  before.confirm(1, "ann", Receipt { sent: at("09:10"), warning: 30m }, at("09:10"))
+  before.confirm_delivery(1, "ann", Receipt { sent: at("09:10"), warning: 30m }, at("09:10"))
 
   var after = copy before, tx = saved_state.fake_tx("", now)
   make_edit(edit after)
@@ -29,7 +29,7 @@ test "the rules refuse to lose or rewrite anything until it has expired" {
 
   expect is_allowed(at("11:00") + 30 * 24h, state => state.forget(1))
   receipt = Receipt { sent: now, warning: 0s }
-  expect is_allowed(now, state => state.confirm(1, each("ann", "bo"), receipt, now))
+  expect is_allowed(now, state => state.confirm_delivery(1, each("ann", "bo"), receipt, now))
 }
 
 test "the rules refuse a delivery without its announcement, and a number that isn't counted" {
@@ -58,8 +58,8 @@ test "an expired emergency is only kept while it stops an earlier one" {
   state.add(1, Announcement { ..alarm, published: at("09:00") + 365 * 24h }, ["ann"])
   for id in 2..=5 { state.add(id, alarm, ["ann", "bo"]) }
   receipt = Receipt { sent: at("09:00"), warning: 0s }
-  for id in [2, 3] { state.confirm(id, "ann", receipt, at("09:00")) }
-  state.confirm(5, "bo", receipt, at("09:00"))
+  for id in [2, 3] { state.confirm_delivery(id, "ann", receipt, at("09:00")) }
+  state.confirm_delivery(5, "bo", receipt, at("09:00"))
 
   now = at("21:00") + 30 * 24h
   for id in state.expired(now) { state.forget_if_expired(id, now) }
@@ -135,12 +135,12 @@ test "a person's warning counts from the earliest version that they expect" {
     == [(some(both), :unconfirmed), (none, :spared)]
 
   receipt = Receipt { sent: at("11:00"), warning: 0s, span: both }
-  state.confirm(2, "ann", receipt, at("11:00"))
+  state.confirm_delivery(2, "ann", receipt, at("11:00"))
   expect state.expected(3, "ann") == [2]
   expect state.reports(3, at("11:00"))[0].standing is :waiting
 
   // Once she confirms, it goes by the copy that she was sent.
-  state.confirm(3, "ann", receipt, at("11:00"))
+  state.confirm_delivery(3, "ann", receipt, at("11:00"))
   expect state.expected(3, "ann").is_empty()
   expect state.reports(3, at("11:00"))[0].standing is :told_short
 }

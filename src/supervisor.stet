@@ -186,14 +186,17 @@ fn Session.news(self, state: State, id: Id, now: Moment) -> List<Report> {
   // Whoever gets short notice is reported, unless that very report is what this connection last
   // said, or the supervisor has confirmed it and it has stood ever since.
   claim every name: Text {
-    if state.delivery(id, name) is some(Delivery { receipt, acknowledged, has_moved_on }) {
+    if state.delivery(id, name)
+        is some(Delivery { receipt, confirmed_report, has_report_changed }) {
       warning = state.plan_of(name).warning
       span = state.span(id, state.announcement(id), name)
       current = standing.assess(state.announcement(id), span, receipt, warning, now)
       if standing.is_short_notice(span, receipt, warning, now) {
         current.is_concern
           and (@heard.get((id, name))?.standing == current
-            or (not @heard.has((id, name)) and current == acknowledged and not has_moved_on)
+            or (not @heard.has((id, name))
+              and current == confirmed_report
+              and not has_report_changed)
             or any report in result { report.name == name and report.standing == current })
       }
     }
@@ -205,8 +208,8 @@ fn Session.news(self, state: State, id: Id, now: Moment) -> List<Report> {
     }
 
     // An earlier connection may have said that the bad news had cleared up.
-    report.standing.is_news(report.delivery.acknowledged)
-      or (report.standing.is_concern and report.delivery.has_moved_on)
+    report.standing.is_news(report.delivery.confirmed_report)
+      or (report.standing.is_concern and report.delivery.has_report_changed)
   })
 }
 
@@ -252,7 +255,7 @@ fn Session.follow_up(edit self, id: Id, request: FollowUp, workplace: Workplace)
       lists = sendings.unsettled()
       database.change(rules.no_caller(), (state, tx) => {
         state.settle(lists)  // The reports that were sent went by these.
-        @acknowledge(edit state, id, selection, tx.now)
+        @confirm_reports(edit state, id, selection, tx.now)
       })
 
       "OK\n"
@@ -260,9 +263,9 @@ fn Session.follow_up(edit self, id: Id, request: FollowUp, workplace: Workplace)
   }
 }
 
-fn Session.acknowledge(self, edit state: State, id: Id, selection: Selection, now: Moment) {
+fn Session.confirm_reports(self, edit state: State, id: Id, selection: Selection, now: Moment) {
   // It only confirms what this connection last said, and what came unasked has to be named.
-  claim before State.acknowledge(_, confirmed_id, report, confirmed) {
+  claim before State.confirm_report(_, confirmed_id, report, confirmed) {
     confirmed_id == id
       and @heard.get((id, report.name)) is some(heard)
       and heard.standing == confirmed
@@ -282,7 +285,7 @@ fn Session.acknowledge(self, edit state: State, id: Id, selection: Selection, no
       :named(kind, names) => heard.standing == kind and names.has(report.name)
     }
 
-    if is_selected { state.acknowledge(id, report, heard.standing) }
+    if is_selected { state.confirm_report(id, report, heard.standing) }
   }
 }
 

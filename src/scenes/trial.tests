@@ -25,8 +25,8 @@ pub type Step =
   | leave(Who)
   | power_cut
   | status(numbers_ago: Few)
-  | acknowledge(numbers_ago: Few)
-  | acknowledge_named(numbers_ago: Few, verdicts: [Verdict; 3], Recipients)
+  | confirm_replies(numbers_ago: Few)
+  | confirm_named(numbers_ago: Few, verdicts: [Verdict; 3], Recipients)
   | sam_leaves
   | withdraw(numbers_before_last_change: Few)
   | replace(numbers_before_last_change: Few, Ahead, extra_length: Few?)
@@ -222,17 +222,17 @@ fn Trial.status(edit self, id: Int) {
   @ask("sam", "STATUS {id}")
 }
 
-fn Trial.acknowledge(edit self, id: Int) {
+fn Trial.confirm_replies(edit self, id: Int) {
   @connect_sam()
-  @model.acknowledge(id)
+  @model.confirm_replies(id)
   @ask("sam", "GOT {id}")
 }
 
-fn Trial.acknowledge_named(edit self, id: Int, verdicts: [Verdict], recipients: Recipients) {
+fn Trial.confirm_named(edit self, id: Int, verdicts: [Verdict], recipients: Recipients) {
   @connect_sam()
   names = recipients.list().map(who => who.name).join(",")
   for verdict in verdicts {
-    @model.acknowledge_named(id, verdict, recipients.list())
+    @model.confirm_named(id, verdict, recipients.list())
     @ask("sam", "GOT {id} {verdict.name.upper_ascii()} {names}")
   }
 }
@@ -255,9 +255,8 @@ fn Trial.take_step(edit self, step: Step) {
     :replace(before, ahead, extra_length) => @replace(last_change - before, ahead, extra_length)
     :emergency(recipients) => @emergency(recipients)
     :status(ago) => @status(last_id - ago)
-    :acknowledge(ago) => @acknowledge(last_id - ago)
-    :acknowledge_named(ago, verdicts, recipients) =>
-      @acknowledge_named(last_id - ago, verdicts, recipients)
+    :confirm_replies(ago) => @confirm_replies(last_id - ago)
+    :confirm_named(ago, verdicts, recipients) => @confirm_named(last_id - ago, verdicts, recipients)
     :leave(who) => @disconnect(who)
     :sam_leaves => @disconnect_sam()
     :restart => @restart(:shutdown)
