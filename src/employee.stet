@@ -388,7 +388,7 @@ fn Session.send_reminders(edit self, edit connection: Connection, workplace: Wor
 
     // It may have been cancelled while a slow reader took the last one.
     if database.state().is_cancelled(id) {
-      latest = database.state().latest(id)
+      latest = database.state().latest_version(id)
       expected = cancels.get_or_insert_by(latest, () => {
         sendings.settled_state().notice(latest, @name, clock.now)?.cancels else []
       })

@@ -28,27 +28,34 @@ fn Ledger.forget(edit self, id: Id) { @sent.swap_remove(id) }
 
 // ## Settling
 
-// Returns the lists that are ready to be settled.
-pub fn unsettled() -> SentTo { Sendings.lists_for(database.state().unsettled()) }
+pub fn lists_to_settle() -> SentTo {
+  Sendings.lists_for(database.state().unsettled_cancellations())
+}
 
 // Returns the saved State, as it will be once it's settled.
 pub fn settled_state() -> Frozen<State> {
   var state = database.state()
-  lists = unsettled()
+  lists = lists_to_settle()
   if not lists.is_empty() { state.edit_value(draft => draft.settle(lists)) }
   state
 }
 
 // Gives up after a short wait. Until it's settled, a crash would leave a cancellation in doubt.
 pub fn wait_until_settled(id: Id) {
-  _ = settled.wait_until(time_to_settle, () => not database.state().unsettled().has(id))
+  _ = settled.wait_until(
+    time_to_settle,
+    () => not database.state().unsettled_cancellations().has(id),
+  )
 }
 
 // Runs until it's canceled.
 pub fn keep_settling() {
   while tasks.may_wait()
-      and pulse.key.wait_until(forever, () => not database.state().unsettled().is_empty()) {
-    settle(unsettled()) catch e {
+      and pulse.key.wait_until(
+        forever,
+        () => not database.state().unsettled_cancellations().is_empty(),
+      ) {
+    settle(lists_to_settle()) catch e {
       Log.line("can't save who was sent a cancelled change: {e}")
       _ = tasks.sleep(5s)
     }
@@ -90,13 +97,17 @@ pub fn take_over(file: Path) -> Ledger {
   state = database.state()
   known = Map.of_pairs(handover.lists)
   Ledger {
-    sent: Map.of(state.unlisted(), id => (id, Set.of(known.get(id) else state.recipients(id)))),
+    sent: Map.of(
+      state.unsettled_changes(),
+      id => (id, Set.of(known.get(id) else state.recipients(id))),
+    ),
   }
 }
 
 // Every connection has to have ended.
 pub fn hand_over(file: Path) {
-  lists = Sendings.lists_for(database.state().unlisted()).map((id, names) => (id, names.keys()))
+  lists =
+    Sendings.lists_for(database.state().unsettled_changes()).map((id, names) => (id, names.keys()))
 
   // A sync could stall the shutdown, and a file that's lost or torn only leaves doubt.
   io.save(file, json.encode(Handover { lists }), durable: false) catch e {

@@ -1,4 +1,6 @@
 // The saved data, and the rules that every change to it has to follow.
+part state/stopped_emergencies, state/versions
+
 import server/saved_state
 import server/store
 import ./announcement { Announcement, Id, Period, Receipt, Span }
@@ -298,25 +300,6 @@ pub fn State.forget_if_expired(edit self, id: Id, now: Moment) {
   if @has_expired(id, now) and not @stops_emergency(id) { @forget(id) }
 }
 
-// Whether it's the last emergency that someone has confirmed, and an earlier one is still owed to
-// them. That one only expires later if the clock was set back in between.
-fn State.stops_emergency(self, id: Id) -> Bool {
-  claim every other: Id, name: Text {
-    if not result and @is_stopped(other, name) {
-      any later: Id {
-        later > other and later != id and @has_confirmed_emergency(name, later)
-      }
-    }
-  }
-
-  if not @is_emergency(id) { return false }
-  earlier = @announcements.all().before(id).keys().filter(other => @is_emergency(other))
-  @recipients(id).any(name => {
-    earlier.any(other => @deliveries.get((other, name)) is some(Delivery { receipt: none, .. }))
-      and @last_confirmed_emergency(name) == id
-  })
-}
-
 fn State.forget(edit self, id: Id) {
   claim @deliveries.count_under(id) == 0
   claim @announcements.differs_only_at(old @announcements, id)
@@ -329,182 +312,6 @@ fn State.forget(edit self, id: Id) {
   prove @recipients(id).is_empty()
   @announcements.remove(id)
   @cancellations.remove(id)
-}
-
-// ## Versions
-
-spec fn is_rising(ids: [Id]) -> Bool {
-  every j in 0..ids.size {
-    every i in 0..j { ids[i] < ids[j] }
-  }
-}
-
-pub spec fn State.is_version_of(self, version: Id, id: Id) -> Bool {
-  @announcements.row(version) is some(one)
-    and @announcements.row(id) is some(other)
-    and (one.original else version) == (other.original else id)
-}
-
-// Whether it's a cancelled version of `id` that the person may have been sent, and they have
-// confirmed no later one.
-pub spec fn State.expects(self, name: Text, version: Id, id: Id) -> Bool {
-  @is_version_of(version, id)
-    and @cancellations.row(version) is some(row)
-    and (if row.sent_to is some(names) { names.has(name) })
-    and every later: Id {
-      if later > version and @is_version_of(later, id) { @delivery(later, name)?.receipt is none }
-    }
-}
-
-// Returns a change, its replacements and any withdrawal, oldest first. `id` may be any of them.
-fn State.versions(self, id: Id) -> List<Id> {
-  claim is_rising(result)
-  claim every version: Id { result.has(version) == @is_version_of(version, id) }
-
-  @announcements.all_with_key(it => it.original, @announcement(id).original else id).keys()
-}
-
-pub fn State.latest(self, id: Id) -> Id {
-  versions = @announcements.all_with_key(it => it.original, @announcement(id).original else id)
-  versions.reversed().limit(1).keys()[0]
-}
-
-pub fn State.is_cancelled(self, id: Id) -> Bool { @cancellations.has(id) }
-
-// Cancels a change, and publishes its withdrawal or replacement to the same people. A repeat
-// returns the earlier id, unless that has been cancelled too.
-pub fn State.cancel(edit self, id: Id, new_id: Id, successor: Announcement) -> Id {
-  // It does both or neither.
-  claim if fails { identical(self, old self) }
-  claim if succeeds {
-    @is_cancelled(id)
-      and @announcements.row(id)?.author == successor.author
-      and @announcements.row(result) is some(saved)
-      and Announcement { ..saved, published: successor.published, original: successor.original }
-        == successor
-      and result > id
-      and @is_version_of(result, id)
-  }
-
-  // The new version is owed to each of the old one's recipients.
-  claim if succeeds and not (old self).is_cancelled(id) {
-    every name: Text {
-      if @delivery(id, name) is not none { @delivery(result, name) == Delivery {} }
-    }
-  }
-
-  @check_author(id, successor.author)
-  change = @announcement(id)
-
-  // Versions go by their numbers. A higher number than this request's wasn't in use when it began.
-  if change.subject is not :change(_) or new_id <= id { fail Refusal.no_such_notice }
-  if @is_cancelled(id) {
-    [next] = @versions(id).filter(version => version > id) else fail Refusal.withdrawn
-    if not @announcement(next).says_the_same(successor) { fail Refusal.withdrawn }
-    return next
-  }
-
-  if change.lapses() <= successor.published { fail Refusal.past }
-  if successor.subject is :change(_) {
-    if successor.lapses() <= successor.published { fail Refusal.past }
-    @check_quota(successor.author)
-  }
-
-  @add(new_id, Announcement { ..successor, original: change.original else id }, @recipients(id))
-  @cancellations.insert(id, Cancellation {})
-  new_id
-}
-
-// Returns the cancelled versions that don't yet say who was sent them.
-pub fn State.unsettled(self) -> List<Id> { @cancellations.all_by(it => it.unsettled).keys() }
-
-// Returns those, and the changes that stand, which don't say so either.
-pub fn State.unlisted(self) -> List<Id> {
-  @unsettled() + @announcements.all().keys().filter(id => {
-    not @is_cancelled(id) and @announcement(id).subject is :change(_)
-  })
-}
-
-pub fn State.settle(edit self, sent: SentTo) {
-  for id, names in sent {
-    _ = @cancellations.update(id, row => { row.sent_to = row.sent_to else names })
-  }
-}
-
-// Returns the cancelled versions of a change that a person expects, oldest first.
-fn State.expected(self, id: Id, name: Str) -> List<Id> {
-  claim is_rising(result)
-  claim every version: Id { result.has(version) == @expects(name, version, id) }
-
-  versions = @versions(id)
-  confirmed = versions.last_where(version => @receipt(version, name) is not none)
-  versions.filter(version => version >= (confirmed else version) and @was_sent(version, name))
-}
-
-// Whether a version is cancelled, and the person was sent it or may have been.
-fn State.was_sent(self, id: Id, name: Str) -> Bool {
-  @cancellations.read(id, row => row.sent_to?.has(name) else true) else false
-}
-
-pub spec fn State.is_span_for(
-  self,
-  name: Text,
-  id: Id,
-  announcement: Announcement,
-  span: Span?,
-) -> Bool {
-  if announcement.original is none { return span == announcement.span() }
-  if @delivery(id, name)?.receipt is some(got) { span == got.span } else { @covers(name, id, span) }
-}
-
-// Whether a span runs from the earliest start to the latest end of `id` and the versions that the
-// person expects.
-pub spec fn State.covers(self, name: Text, id: Id, span: Span?) -> Bool {
-  (every version: Id {
-    if @part(name, version, id) is some(part) {
-      span is some(whole) and whole.start <= part.start and part.end <= whole.end
-    }
-  })
-    and if span is some(whole) {
-      (any version: Id { @part(name, version, id)?.start == whole.start })
-        and (any version: Id { @part(name, version, id)?.end == whole.end })
-    }
-}
-
-pub spec fn State.part(self, name: Text, version: Id, id: Id) -> Span? {
-  if version == id or @expects(name, version, id) {
-    (try @announcements.row(version)).span()
-  } else {
-    none
-  }
-}
-
-// Returns the time that an announcement is about for one person. That takes in the versions that it
-// cancels for them, since losing something that they've prepared for is a change too.
-pub fn State.span(self, id: Id, announcement: Announcement, name: Str) -> Span? {
-  claim @is_span_for(name, id, announcement, result)
-
-  if announcement.original is none { return announcement.span() }
-  if @receipt(id, name) is some(got) { return got.span }
-  versions = @expected(id, name) + [id]
-  var parts = List<Span>()
-  for version in versions {
-    if @announcement(version).span() is some(part) { parts.push(part) }
-  }
-
-  prove every version in versions {
-    if @announcements.row(version)?.span() is some(part) { parts.has(part) }
-  }
-
-  prove every part in parts {
-    any version in versions { @part(name, version, id) == part }
-  }
-
-  prove every version: Id {
-    if @part(name, version, id) is some(part) { parts.has(part) }
-  }
-
-  Span.covering(parts)
 }
 
 // ## Deliveries
@@ -553,33 +360,12 @@ fn State.period_to_come(self, id: Id, now: Moment) -> Period? {
   })
 }
 
-pub spec fn State.has_confirmed_emergency(self, name: Text, id: Id) -> Bool {
-  @announcements.row(id)?.subject is some(:emergency) and @delivery(id, name)?.receipt is not none
-}
-
-// Whether it's an emergency that the person hasn't confirmed, though they have a later one.
-spec fn State.is_stopped(self, id: Id, name: Text) -> Bool {
-  @announcements.row(id)?.subject is some(:emergency)
-    and @delivery(id, name) is some(Delivery { receipt: none, .. })
-    and any later: Id { later > id and @has_confirmed_emergency(name, later) }
-}
-
 fn State.is_emergency(self, id: Id) -> Bool {
   @announcements.read(id, announcement => announcement.subject is :emergency) == true
 }
 
 pub fn State.emergencies_owed_to(self, name: Str) -> List<(Id, Announcement)> {
   @owed_to(name).filter(id => @is_emergency(id)).map(id => (id, @announcement(id)))
-}
-
-// Returns the latest emergency that someone has confirmed, even if it's over.
-pub fn State.last_confirmed_emergency(self, name: Str) -> Id? {
-  claim if result is some(id) { @has_confirmed_emergency(name, id) }
-  claim every id: Id {
-    if @has_confirmed_emergency(name, id) { result is some(latest) and id <= latest }
-  }
-
-  @confirmed_by(name).filter(id => @is_emergency(id)).max()
 }
 
 // For an announcement that's owed to someone, returns what they should be sent, if anything.

@@ -129,7 +129,7 @@ test "a person's warning counts from the earliest version that they expect" {
   expect state.cancel(2, 3, withdrawal("It is off.")) == 3
   expect state.expected(3, "bo") == [1, 2]  // It's in doubt until it's settled.
 
-  state.settle(Map.of(state.unsettled(), id => (id, Set<Text>.of(["ann"]))))
+  state.settle(Map.of(state.unsettled_cancellations(), id => (id, Set<Text>.of(["ann"]))))
   both = Span { start: at("10:00"), end: at("13:00") }
   expect state.reports(3, at("11:00")).map(report => (report.span, report.standing))
     == [(some(both), :unconfirmed), (none, :spared)]

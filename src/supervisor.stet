@@ -252,7 +252,7 @@ fn Session.follow_up(edit self, id: Id, request: FollowUp, workplace: Workplace)
     }
     :status => @status(id, workplace.clock())
     :got(selection) => {
-      lists = sendings.unsettled()
+      lists = sendings.lists_to_settle()
       database.change(rules.no_caller(), (state, tx) => {
         state.settle(lists)  // The reports that were sent went by these.
         @confirm_reports(edit state, id, selection, tx.now)
@@ -318,7 +318,10 @@ fn Session.status(edit self, id: Id, clock: WallClock) -> Text {
 
   state = sendings.settled_state()
   state.check_author(id, @name)
-  if state.is_cancelled(id) { return "{wording.withdrawn(id, state.latest(id))}OK {id}\n" }
+  if state.is_cancelled(id) {
+    return "{wording.withdrawn(id, state.latest_version(id))}OK {id}\n"
+  }
+
   reports = state.reports(id, clock.now)
   owed = reports
     .filter(report => report.delivery.receipt is none and report.standing is not :spared)
