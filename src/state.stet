@@ -1,5 +1,5 @@
 // The saved data, and the rules that every change to it has to follow.
-part state/stopped_emergencies, state/versions
+part state/reports, state/stopped_emergencies, state/versions
 
 import server/saved_state
 import server/store
@@ -133,8 +133,6 @@ pub State is saved_state.Stored {
 // Someone who hasn't sent a plan has no tasks, and has asked for no warning.
 pub fn State.plan_of(self, name: Str) -> Plan { @plans.get(name) else Plan {} }
 
-fn State.warning_of(self, name: Str) -> Duration { @plans.read(name, plan => plan.warning) else 0s }
-
 pub fn State.names_with_plans(self) -> List<Text> { @plans.all().keys() }
 
 pub fn State.set_plan(edit self, name: Str, plan: Plan, now: Moment) {
@@ -154,20 +152,6 @@ pub fn State.set_plan(edit self, name: Str, plan: Plan, now: Moment) {
 
   @mark_moved(@moved_by_plan(name, plan, now), name)
   @plans.put(name, plan)
-}
-
-// Returns what's owed to someone, and would be reported differently if they had this plan.
-fn State.moved_by_plan(self, name: Str, plan: Plan, now: Moment) -> List<Id> {
-  earlier = @plan_of(name)
-  @owed_to(name).filter(id => @moves_standing(id, name, earlier, plan, now))
-}
-
-fn State.moves_standing(self, id: Id, name: Str, from: Plan, to: Plan, now: Moment) -> Bool {
-  if @is_cancelled(id) { return false }
-  owed = @announcement(id)
-  span = @span(id, owed, name)
-  standing.assess(owed, span, none, from.warning, now)
-    != standing.assess(owed, span, none, to.warning, now)
 }
 
 pub fn State.remove_plan(edit self, name: Str, now: Moment) {
@@ -464,108 +448,4 @@ pub fn State.confirm_delivery(edit self, id: Id, name: Str, receipt: Receipt, no
       @reports_alike(before, other, name, now)
     }
   }
-}
-
-// ## Reports
-
-pub spec fn is_in_name_order(reports: [Report]) -> Bool {
-  every j in 0..reports.size {
-    every i in 0..j { reports[i].name < reports[j].name }
-  }
-}
-
-pub fn State.reports(self, id: Id, now: Moment) -> List<Report> {
-  claim is_in_name_order(result)
-  claim every name: Text {
-    if @delivery(id, name) is not none {
-      any report in result { report.name == name }
-    }
-  }
-
-  claim every report in result {
-    @delivery(id, report.name) == report.delivery
-      and report.span == @span(id, @announcement(id), report.name)
-      and @is_span_for(report.name, id, @announcement(id), report.span)
-      and report.standing == standing.assess(
-        @announcement(id),
-        report.span,
-        report.delivery.receipt,
-        @plan_of(report.name).warning,
-        now,
-      )
-  }
-
-  announcement = @announcement(id)
-  @deliveries.all().under(id).to_list().map((((_, name), delivery)) => {
-    span = @span(id, announcement, name)
-    current = standing.assess(announcement, span, delivery.receipt, @warning_of(name), now)
-    Report { name, delivery, span, standing: current }
-  })
-}
-
-fn State.standing_of(self, id: Id, name: Str, now: Moment) -> Standing {
-  announcement = @announcement(id)
-  span = @span(id, announcement, name)
-  standing.assess(announcement, span, @receipt(id, name), @plan_of(name).warning, now)
-}
-
-spec fn State.reports_alike(self, other: State, id: Id, name: Text, now: Moment) -> Bool {
-  if @standing_of(id, name, now) returns here {
-    if other.standing_of(id, name, now) returns there { here == there }
-  }
-}
-
-// A report goes by no delivery but the person's own of that change's versions, and not by marks.
-proof fn report_is_kept(a: State, b: State, id: Id, name: Text, now: Moment) {
-  require identical(a.plans, b.plans) and identical(a.announcements, b.announcements)
-  require identical(a.cancellations, b.cancellations) and a.has_announcement(id)
-  require every version: Id {
-    if a.is_version_of(version, id) {
-      a.delivery(version, name)?.receipt == b.delivery(version, name)?.receipt
-    }
-  }
-
-  claim a.reports_alike(b, id, name, now)
-
-  prove every version: Id { a.expects(name, version, id) == b.expects(name, version, id) }
-}
-
-// Whatever changes a report has to call this, or one that was confirmed won't be told again if it
-// comes back. Passing time needn't, since it never brings a report back.
-pub fn State.mark_moved(edit self, ids: [Id], name: Str) {
-  claim identical(self, State { ..old self, deliveries: @deliveries })
-  claim every key: (Id, Text) {
-    if key.1 == name and ids.has(key.0) and (old @deliveries).row(key) is some(delivery) {
-      @deliveries.row(key) == Delivery { ..delivery, has_report_changed: true }
-    } else {
-      @deliveries.row(key) == (old @deliveries).row(key)
-    }
-  }
-
-  for id in ids {
-    _ = @deliveries.update((id, name), delivery => { delivery.has_report_changed = true })
-  }
-}
-
-pub fn State.confirm_report(edit self, id: Id, current: Report, heard: Standing) {
-  // It silences one report, and confirms no notice on anyone's behalf.
-  claim @deliveries.differs_only_at(old @deliveries, (id, current.name))
-  claim @delivery(id, current.name)?.receipt == (old self).delivery(id, current.name)?.receipt
-
-  // Once the present report is confirmed, an older one can't take its place.
-  claim if (old self).delivery(id, current.name) is some(earlier) {
-    was_confirmed = earlier.confirmed_report == current.standing and not earlier.has_report_changed
-    @delivery(id, current.name) is some(later)
-      and (later.confirmed_report == current.standing and not later.has_report_changed)
-        == (was_confirmed or heard == current.standing)
-  }
-
-  is_known = @deliveries.update((id, current.name), delivery => {
-    // Another connection may already have confirmed a report that this one has yet to send.
-    if delivery.confirmed_report == current.standing and not delivery.has_report_changed { return }
-    delivery.confirmed_report = heard
-    delivery.has_report_changed = heard != current.standing
-  })
-
-  if not is_known { fail Refusal.no_such_notice }
 }
