@@ -21,7 +21,7 @@ pub shared port Emergencies = Unsaved {
   unsaved,
   find_unsaved,
   is_unsaved,
-  mark_saved,
+  remove_saved,
 }
 
 pub type Unsaved { list: List<Emergency> = [], latest_id: Id? = none }
@@ -46,7 +46,7 @@ fn Unsaved.find_unsaved(self, id: Id) -> Emergency? {
 
 fn Unsaved.is_unsaved(self, id: Id) -> Bool { @list.any(emergency => emergency.id == id) }
 
-fn Unsaved.mark_saved(edit self, ids: [Id]) {
+fn Unsaved.remove_saved(edit self, ids: [Id]) {
   @list.retain(emergency => not ids.has(emergency.id))
   list_changed.wake_all()
 }
@@ -88,7 +88,7 @@ fn try_to_save() -> Bool {
 
 fn save(emergencies: [Emergency]) {
   // An emergency stays in memory until it's on disk.
-  claim before Emergencies.mark_saved(_) { saved_state.Database.change returned _ }
+  claim before Emergencies.remove_saved(_) { saved_state.Database.change returned _ }
 
   database.change(rules.no_caller(), (state, _) => {
     for Emergency { id, announcement, recipients } in emergencies {
@@ -97,5 +97,5 @@ fn save(emergencies: [Emergency]) {
     }
   })
 
-  Emergencies.mark_saved(emergencies.map(emergency => emergency.id))
+  Emergencies.remove_saved(emergencies.map(emergency => emergency.id))
 }

@@ -123,8 +123,8 @@ fn Person.has_just_finished(self, now: Int) -> Bool {
 }
 
 fn Slot.line(self, keyword: Str) -> Text {
-  mark = if @is_break { " (break)" } else { "" }
-  "{keyword} {after_nine(@start)} to {after_nine(@end)} {@title}{mark}\n"
+  suffix = if @is_break { " (break)" } else { "" }
+  "{keyword} {after_nine(@start)} to {after_nine(@end)} {@title}{suffix}\n"
 }
 
 fn Model.timetable(self, who: Who) -> List<Slot> {
@@ -338,7 +338,7 @@ fn Letter.is_over(self, minute: Int) -> Bool { @span?.end is some(end) and end <
 
 fn Letter.was_sent(self) -> Bool { @sent is not none or @confirmed is not none }
 
-fn Model.mark_sent(edit self, index: Int) {
+fn Model.note_sent(edit self, index: Int) {
   warning = @people[Int(@letters[index].to)].warning
   @letters[index].sent = Sending {
     minute: @minute(),
@@ -377,7 +377,7 @@ pub fn Model.deliver_emergencies(edit self) {
   for (index, letter) in @unsent() {
     if not letter.is_emergency() or @has_confirmed_later_emergency(letter) { continue }
     @say(letter.to.name, "EMERGENCY {letter.heading()}END {letter.id}")
-    @mark_sent(index)
+    @note_sent(index)
   }
 }
 
@@ -393,7 +393,7 @@ pub fn Model.deliver_notices(edit self) {
     heading = letter.heading(cancels.join(""))
     body = @explain(letter) + @exceptions(letter)
     @say(letter.to.name, "NOTICE {heading}{body}WHY {why}\nEND {letter.id}")
-    @mark_sent(index)
+    @note_sent(index)
   }
 }
 

@@ -1,5 +1,5 @@
 // The saved data, and the rules that every change to it has to follow.
-part state/reports, state/stopped_emergencies, state/versions
+part state/confirmed_reports, state/reports, state/stopped_emergencies, state/versions
 
 import server/saved_state
 import server/store
@@ -15,8 +15,9 @@ const max_changes_per_supervisor = 1000
 // so it's owed until the person confirms it.
 pub data Delivery {
   receipt: Receipt? = none,
-  confirmed_report: Standing = :waiting,  // the last report of it that the author confirmed
-  // whether anything but passing time has changed that report since
+  // The last report of it that the author confirmed, and whether anything but passing time has
+  // changed that report since. state/confirmed_reports.stet has the rule.
+  confirmed_report: Standing = :waiting,
   has_report_changed: Bool = false,
 }
 
@@ -138,33 +139,33 @@ pub fn State.names_with_plans(self) -> List<Text> { @plans.all().keys() }
 pub fn State.set_plan(edit self, name: Str, plan: Plan, now: Moment) {
   claim @plan_of(name) == plan and @plans.differs_only_at(old @plans, name)
 
-  // It marks each delivery whose report it changes, and touches no other.
+  // It flags each delivery whose report it changes, and touches no other.
   claim every id: Id, recipient: Text {
     if (old self).delivery(id, recipient) is some(delivery)
         and recipient == name
         and delivery.receipt is none
-        and (old self).moves_standing(id, name, (old self).plan_of(name), plan, now) {
+        and (old self).plan_changes_report(id, name, (old self).plan_of(name), plan, now) {
       @delivery(id, recipient) == Delivery { ..delivery, has_report_changed: true }
     } else {
       @delivery(id, recipient) == (old self).delivery(id, recipient)
     }
   }
 
-  @mark_moved(@moved_by_plan(name, plan, now), name)
+  @flag_reports(@reports_changed_by_plan(name, plan, now), name)
   @plans.put(name, plan)
 }
 
 pub fn State.remove_plan(edit self, name: Str, now: Moment) {
   claim @plans.row(name) is none and @plans.differs_only_at(old @plans, name)
 
-  // It marks each delivery whose report it changes.
+  // It flags each delivery whose report it changes.
   claim every id in (old self).owed_to(name) {
-    if (old self).moves_standing(id, name, (old self).plan_of(name), Plan {}, now) {
+    if (old self).plan_changes_report(id, name, (old self).plan_of(name), Plan {}, now) {
       @delivery(id, name)?.has_report_changed == true
     }
   }
 
-  @mark_moved(@moved_by_plan(name, Plan {}, now), name)
+  @flag_reports(@reports_changed_by_plan(name, Plan {}, now), name)
   @plans.remove(name)
 }
 
@@ -398,7 +399,7 @@ pub fn State.confirmed_by(self, name: Str) -> List<Id> {
 
 // If a person has two devices, the first to confirm is the one that counts.
 pub fn State.confirm_delivery(edit self, id: Id, name: Str, receipt: Receipt, now: Moment) {
-  // It marks each of the person's other deliveries whose report it changes.
+  // It flags each of the person's other deliveries whose report it changes.
   claim every other: Id {
     if succeeds
         and other != id
@@ -409,7 +410,7 @@ pub fn State.confirm_delivery(edit self, id: Id, name: Str, receipt: Receipt, no
     }
   }
 
-  // It confirms one notice for one person, and may only mark their other deliveries.
+  // It confirms one notice for one person, and may only flag their other deliveries.
   claim every other: Id, recipient: Text {
     other == id and recipient == name
       or @delivery(other, recipient) == (old self).delivery(other, recipient)
@@ -428,19 +429,13 @@ pub fn State.confirm_delivery(edit self, id: Id, name: Str, receipt: Receipt, no
     @deliveries.update((id, name), delivery => { delivery.receipt = delivery.receipt else receipt })
   if not is_known { fail Refusal.no_such_notice }
 
-  // They no longer expect the earlier versions, so the one that stands may now be in time.
-  moved = @versions(id).filter(version => {
-    version != id
-      and not @is_cancelled(version)
-      and @standing_of(version, name, now) != before.standing_of(version, name, now)
-  })
-
-  spec unmarked = self
-  @mark_moved(moved, name)
+  changed = @reports_changed_by_got(before, id, name, now)
+  spec unflagged = self
+  @flag_reports(changed, name)
   prove every other: Id {
-    if @has_announcement(other) { @reports_alike(unmarked, other, name, now) }
+    if @has_announcement(other) { @reports_alike(unflagged, other, name, now) }
   } by {
-    report_is_kept(self, unmarked, other, name, now)
+    report_is_kept(self, unflagged, other, name, now)
   }
 
   prove every other: Id {

@@ -207,9 +207,7 @@ fn Session.news(self, state: State, id: Id, now: Moment) -> List<Report> {
       return report.standing.is_news(heard.standing)
     }
 
-    // An earlier connection may have said that the bad news had cleared up.
-    report.standing.is_news(report.delivery.confirmed_report)
-      or (report.standing.is_concern and report.delivery.has_report_changed)
+    report.is_news_to_new_connection()
   })
 }
 

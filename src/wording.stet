@@ -116,8 +116,8 @@ fn describe_period(period: Period, clock: WallClock) -> Text {
 }
 
 fn describe(entry: Entry, clock: WallClock) -> Text {
-  mark = if entry.kind is :preferred_break { " (break)" } else { "" }
-  "{clock.show(entry.start)} to {clock.show(entry.end)} {entry.title}{mark}"
+  suffix = if entry.kind is :preferred_break { " (break)" } else { "" }
+  "{clock.show(entry.start)} to {clock.show(entry.end)} {entry.title}{suffix}"
 }
 
 // ## For supervisors

@@ -66,7 +66,7 @@ spec fn State.reports_alike(self, other: State, id: Id, name: Text, now: Moment)
   }
 }
 
-// A report goes by no delivery but the person's own of that change's versions, and not by marks.
+// A report goes by no delivery but the person's own of that change's versions, and not by flags.
 proof fn report_is_kept(a: State, b: State, id: Id, name: Text, now: Moment) {
   require identical(a.plans, b.plans) and identical(a.announcements, b.announcements)
   require identical(a.cancellations, b.cancellations) and a.has_announcement(id)
@@ -79,57 +79,4 @@ proof fn report_is_kept(a: State, b: State, id: Id, name: Text, now: Moment) {
   claim a.reports_alike(b, id, name, now)
 
   prove every version: Id { a.expects(name, version, id) == b.expects(name, version, id) }
-}
-
-// Whatever changes a report has to call this, or one that was confirmed won't be told again if it
-// comes back. Passing time needn't, since it never brings a report back.
-pub fn State.mark_moved(edit self, ids: [Id], name: Str) {
-  claim identical(self, State { ..old self, deliveries: @deliveries })
-  claim every key: (Id, Text) {
-    if key.1 == name and ids.has(key.0) and (old @deliveries).row(key) is some(delivery) {
-      @deliveries.row(key) == Delivery { ..delivery, has_report_changed: true }
-    } else {
-      @deliveries.row(key) == (old @deliveries).row(key)
-    }
-  }
-
-  for id in ids {
-    _ = @deliveries.update((id, name), delivery => { delivery.has_report_changed = true })
-  }
-}
-
-fn State.moves_standing(self, id: Id, name: Str, from: Plan, to: Plan, now: Moment) -> Bool {
-  if @is_cancelled(id) { return false }
-  owed = @announcement(id)
-  facts = @facts(id, owed, name, receipt: none)
-  facts.standing(from.warning, now) != facts.standing(to.warning, now)
-}
-
-// Returns what's owed to someone, and would be reported differently if they had this plan.
-fn State.moved_by_plan(self, name: Str, plan: Plan, now: Moment) -> List<Id> {
-  earlier = @plan_of(name)
-  @owed_to(name).filter(id => @moves_standing(id, name, earlier, plan, now))
-}
-
-pub fn State.confirm_report(edit self, id: Id, current: Report, heard: Standing) {
-  // It silences one report, and confirms no notice on anyone's behalf.
-  claim @deliveries.differs_only_at(old @deliveries, (id, current.name))
-  claim @delivery(id, current.name)?.receipt == (old self).delivery(id, current.name)?.receipt
-
-  // Once the present report is confirmed, an older one can't take its place.
-  claim if (old self).delivery(id, current.name) is some(earlier) {
-    was_confirmed = earlier.confirmed_report == current.standing and not earlier.has_report_changed
-    @delivery(id, current.name) is some(later)
-      and (later.confirmed_report == current.standing and not later.has_report_changed)
-        == (was_confirmed or heard == current.standing)
-  }
-
-  is_known = @deliveries.update((id, current.name), delivery => {
-    // Another connection may already have confirmed a report that this one has yet to send.
-    if delivery.confirmed_report == current.standing and not delivery.has_report_changed { return }
-    delivery.confirmed_report = heard
-    delivery.has_report_changed = heard != current.standing
-  })
-
-  if not is_known { fail Refusal.no_such_notice }
 }
