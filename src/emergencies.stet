@@ -17,26 +17,26 @@ pub data Emergency { id: Id, announcement: Announcement, recipients: List<Text> 
 
 pub shared port Emergencies = Unsaved {
   raise,
-  latest,
+  last_raised,
   unsaved,
   find_unsaved,
   is_unsaved,
   remove_saved,
 }
 
-pub type Unsaved { list: List<Emergency> = [], latest_id: Id? = none }
+pub type Unsaved { list: List<Emergency> = [], last_raised_id: Id? = none }
 
 pub fn Unsaved.new() -> Unsaved { Unsaved {} }
 
 fn Unsaved.raise(edit self, take emergency: Emergency) {
   if @list.size >= max_unsaved { _ = @list.remove(0) }
-  @latest_id = emergency.id
+  @last_raised_id = emergency.id
   @list.push(emergency)
   pulse.key.wake_all()
   list_changed.wake_all()
 }
 
-fn Unsaved.latest(self) -> Id? { @latest_id }
+fn Unsaved.last_raised(self) -> Id? { @last_raised_id }
 
 fn Unsaved.unsaved(self) -> List<Emergency> { @list }
 

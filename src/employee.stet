@@ -32,9 +32,12 @@ type Session {
   name: Text,
   silent_since: Moment?,           // when the person signed in, if they have sent nothing since
   sent: Map<Id, Receipt> = Map(),  // what this connection has sent
-  latest_emergency: Id? = none,    // the last one that this connection has looked at
-  last_emergency_sent: Id = 0,
-  last_emergency_confirmed: Id,  // as of when the person signed in
+  // No emergency up to this number is sent. It starts at the last that the person has confirmed,
+  // and rises with each that this connection sends.
+  emergency_cutoff: Id,
+  // What `Emergencies.last_raised` was when this connection last checked. It limits nothing, and
+  // only shows when to check again.
+  last_raised_seen: Id? = none,
 }
 
 // Which of the notices that are due get sent.
@@ -76,8 +79,8 @@ pub fn serve(edit connection: Connection, name: Str, workplace: Workplace) {
   }
 
   _visit = Presence.arrive(name) else return connection.send(wording.too_many_connections)
-  last_emergency_confirmed = database.state().last_confirmed_emergency(name) else 0
-  var session = Session { name, silent_since: Clock.now(), last_emergency_confirmed }
+  emergency_cutoff = database.state().last_confirmed_emergency(name) else 0
+  var session = Session { name, silent_since: Clock.now(), emergency_cutoff }
   loop {
     line = session.deliver_then_wait(edit connection, workplace) else continue
     session.silent_since = none
@@ -150,15 +153,14 @@ fn is_urgent_check_due(last_check: Moment) -> Bool {
   not last_check.is_within_last(urgent_check_interval, Clock.now())
 }
 
-fn Session.has_new_emergency(self) -> Bool { Emergencies.latest() != @latest_emergency }
+fn Session.has_new_emergency(self) -> Bool { Emergencies.last_raised() != @last_raised_seen }
 
 // A later emergency may correct an earlier one, so none is ever sent after a later one, or to a
 // connection that signed in after a later one was confirmed.
 fn Session.send_emergencies(edit self, edit connection: Connection, clock: WallClock) {
-  @latest_emergency = Emergencies.latest()
+  @last_raised_seen = Emergencies.last_raised()
   for (id, emergency) in emergencies.owed_to(@name) {
-    if id <= @last_emergency_sent or id <= @last_emergency_confirmed { continue }
-    if emergency.lapses() <= clock.now { continue }
+    if id <= @emergency_cutoff or emergency.lapses() <= clock.now { continue }
     @send_with_receipt(
       edit connection,
       id,
@@ -166,7 +168,7 @@ fn Session.send_emergencies(edit self, edit connection: Connection, clock: WallC
       warning: 0s,
       span: none,
     )
-    @last_emergency_sent = id
+    @emergency_cutoff = id
   }
 }
 
