@@ -6,7 +6,7 @@ import server/listener { Connection, EndReason }
 import server/rules
 import ./announcement { Id, Period, Receipt, Span }
 import ./emergencies { Emergencies }
-import ./impact
+import ./impact { Impact }
 import ./plan { Entry, Plan, Title }
 import ./presence { Presence }
 import ./protocol
@@ -208,7 +208,7 @@ fn Session.deliver(
   clock: WallClock,
   scope: Scope,
 ) -> Moment? {
-  claim before wording.notice(to_send, _, _, _, _, _, _) {
+  claim before wording.notice(to_send, _, _, _, _, _) {
     last State.is_cancelled(_, to_send.id) returned false and Sendings.note(to_send.id, _) called
   }
 
@@ -232,11 +232,11 @@ fn Session.deliver(
 
       // This comes before any wait, so that a cancellation can't overlook it.
       Sendings.note(notice.id, @name)
-      choice = outlook.choose(span.start)
       if changes.is_empty() { changes = state.changes_for(@name, clock.now) }
-      same = impact.left_the_same(inbox.plan, notice.announcement.subject, clock.now)
-      others = @exceptions(current, notice.id, same, changes)
-      text = wording.notice(notice, span.start, others, state, inbox.plan, choice, clock)
+      parts = Impact.of(inbox.plan, notice.announcement.subject, clock.now)
+      others = @exceptions(current, notice.id, parts.same, changes)
+      text =
+        wording.notice(notice, parts, others, wording.why_now(outlook, span.start), state, clock)
       @send_with_receipt(edit connection, notice.id, text, inbox.plan.warning, span)
       if inbox.plan.is_singly { hold_ends = max(hold_ends, span.end) }
 

@@ -73,9 +73,10 @@ fn split(entries: [Entry], period: Period) -> Impact {
   impact
 }
 
-// Returns the parts of a plan that a notice lists as the same. A withdrawal lists all of it.
-pub fn left_the_same(plan: Plan, subject: Subject, now: Moment) -> List<Entry> {
-  if subject is :change(period) { Impact(plan, period, now).same } else { plan.remaining(now) }
+// Returns what a notice or a reminder lists. A withdrawal leaves all of the plan the same.
+pub fn Impact.of(plan: Plan, subject: Subject, now: Moment) -> Impact {
+  :change(period) = subject else return Impact { same: plan.remaining(now) }
+  Impact(plan, period, now)
 }
 
 pub fn shares_time(period: Period, parts: [Entry]) -> Bool {

@@ -5,7 +5,7 @@ import ./impact { Impact }
 import ./plan { Entry, Plan }
 import ./refusal { Refusal }
 import ./state { Notice, Report, State }
-import ./timing { Choice, Outlook }
+import ./timing { Outlook }
 import ./wall_clock { WallClock }
 
 pub fn refusal(reason: Refusal) -> Text { "ERR {reason.code()} {reason.explanation}\n" }
@@ -28,15 +28,13 @@ pub fn emergency(id: Id, announcement: Announcement, clock: WallClock) -> Text {
   "EMERGENCY {id} {heading(announcement, clock)}WHAT {announcement.message}\nEND {id}\n"
 }
 
-// `effect` is the time that the person's warning counts back from, and `exceptions` are the other
-// changes to what it lists as the same.
+// `exceptions` are the other changes to what it lists as the same, and `why` is from `why_now`.
 pub fn notice(
   to_send: Notice,
-  effect: Moment,
+  impact: Impact,
   exceptions: [Id],
+  why: Str,
   state: State,
-  plan: Plan,
-  choice: Choice,
   clock: WallClock,
 ) -> Text {
   Notice { id, announcement, cancels, .. } = to_send
@@ -48,10 +46,10 @@ pub fn notice(
 
   "NOTICE {id} {heading(announcement, clock)}"
     + mention("CANCELS", cancels, state, clock)
-    + explain(announcement, plan, clock)
+    + explain(announcement, impact, clock)
     + mention("EXCEPT", exceptions.first_items(max_exceptions), state, clock)
     + more
-    + "WHY {why_now(choice, effect, plan.warning)}\nEND {id}\n"
+    + "WHY {why}\nEND {id}\n"
 }
 
 // Returns a line for each of these changes.
@@ -67,25 +65,19 @@ fn mention(keyword: Str, ids: [Id], state: State, clock: WallClock) -> Text {
 
 // A notice that the person has already had, set against their plan as it is now.
 pub fn reminder(id: Id, change: Announcement, plan: Plan, clock: WallClock) -> Text {
-  "REMINDER {id} {heading(change, clock)}{explain(change, plan, clock)}END {id}\n"
+  impact = Impact.of(plan, change.subject, clock.now)
+  "REMINDER {id} {heading(change, clock)}{explain(change, impact, clock)}END {id}\n"
 }
 
-fn explain(announcement: Announcement, plan: Plan, clock: WallClock) -> Text {
-  details = if announcement.subject is :change(period) {
-    describe_impact(period, plan, clock)
-  } else {
-    list("SAME", plan.remaining(clock.now), clock) else "SAME You have nothing planned.\n"
-  }
-
-  "WHAT {announcement.message}\n{details}"
-}
-
-fn describe_impact(period: Period, plan: Plan, clock: WallClock) -> Text {
-  impact = Impact(plan, period, clock.now)
-  "WHEN {describe_period(period, clock)}\n"
-    + (list("CHANGES", impact.changed, clock)
-      else "CHANGES You have nothing planned at that time.\n")
-    + (list("SAME", impact.same, clock) else "SAME You have nothing planned at other times.\n")
+fn explain(announcement: Announcement, impact: Impact, clock: WallClock) -> Text {
+  what = "WHAT {announcement.message}\n"
+  same = list("SAME", impact.same, clock)
+  :change(period) =
+    announcement.subject else return what + (same else "SAME You have nothing planned.\n")
+  changes = list("CHANGES", impact.changed, clock)
+  "{what}WHEN {describe_period(period, clock)}\n"
+    + (changes else "CHANGES You have nothing planned at that time.\n")
+    + (same else "SAME You have nothing planned at other times.\n")
 }
 
 // Returns a line for each entry, or none if there are no entries.
@@ -98,8 +90,10 @@ fn heading(announcement: Announcement, clock: WallClock) -> Text {
   "from {announcement.author}, published at {clock.show_minute(announcement.published)}\n"
 }
 
-fn why_now(choice: Choice, effect: Moment, warning: Duration) -> Str {
-  if effect - choice.at < warning {
+// `effect` is the time that the person's warning counts back from.
+pub fn why_now(outlook: Outlook, effect: Moment) -> Str {
+  choice = outlook.choose(effect)
+  if effect - choice.at < outlook.warning {
     return "This comes with less warning than you asked for, so it could not wait."
   }
 
