@@ -248,6 +248,81 @@ fn Session.deliver(
   waiting.min()
 }
 
+// Returns when the notices that hold back the others will be over, or `now` if none does.
+// Confirming or cancelling one ends its hold sooner, and changes the inbox.
+fn Session.end_of_hold(self, state: State, inbox: Inbox, now: Moment) -> Moment {
+  claim if not inbox.plan.is_singly { result == now }
+
+  // Each notice that this connection has sent, and that still stands, holds back the others.
+  claim every id in inbox.owed {
+    if inbox.plan.is_singly and @sent.has(id) and state.notice(id, @name, now)?.span is some(span) {
+      now < span.end <= result
+    }
+  }
+
+  // Nothing else does.
+  claim result == now or any id in inbox.owed {
+    @sent.has(id)
+      and not state.is_cancelled(id)
+      and state.notice(id, @name, now)?.span?.end == result
+  }
+
+  if not inbox.plan.is_singly { return now }
+  unconfirmed = inbox.owed.filter(id => @sent.has(id))
+  unconfirmed.filter_map(id => state.notice(id, @name, now)?.span?.end).max() else now
+}
+
+// Sends a notice or an emergency, and keeps the receipt that a GOT for it will save.
+fn Session.send_with_receipt(
+  edit self,
+  edit connection: Connection,
+  id: Id,
+  text: Str,
+  warning: Duration,
+  span: Span?,
+) {
+  connection.send(text)
+  connection.flush()
+  @sent[id] = Receipt { sent: Clock.now(), warning, span }
+}
+
+// ## Reminders and exceptions
+
+// Whether this connection points the person back to a change, for as long as that isn't over.
+fn Session.has_reminder(self, state: State, id: Id) -> Bool {
+  (@sent.has(id) or state.receipt(id, @name) is not none) and not state.is_cancelled(id)
+}
+
+// A change may be announced before the person has planned that day, so it's explained again with
+// each new plan. Reminders are sent one at a time, since each repeats the whole plan.
+fn Session.send_reminders(edit self, edit connection: Connection, workplace: Workplace) {
+  clock = workplace.clock()
+  state = database.state()
+  plan = state.plan_of(@name)
+  ids = state.meant_for(@name).filter(id => @has_reminder(state, id) or state.is_cancelled(id))
+  var last_check = clock.now
+  var cancels = Map<Id, List<Id>>()  // by notice, so that many versions share the work
+  for id in ids {
+    if @has_new_emergency() or is_urgent_check_due(last_check) {
+      last_check = Clock.now()
+      @send_urgent(edit connection, workplace)
+    }
+
+    // It may have been cancelled while a slow reader took the last one.
+    if database.state().is_cancelled(id) {
+      latest = database.state().latest_version(id)
+      expected = cancels.get_or_insert_by(latest, () => {
+        sendings.settled_state().notice(latest, @name, clock.now)?.cancels else []
+      })
+
+      if expected.has(id) { connection.send(wording.withdrawn(id, latest)) }
+    } else if state.period_to_come(id, clock.now) is not none {
+      connection.send(wording.reminder(id, state.announcement(id), plan, clock))
+      connection.flush()  // Held back for the next reply, it could go out after a cancellation.
+    }
+  }
+}
+
 spec fn Session.is_exception(
   self,
   state: State,
@@ -285,50 +360,11 @@ fn Session.exceptions(
   var found = List<Id>()
   for (id, period) in changes {
     if id == notice or not impact.shares_time(period, same) { continue }
-    is_told = @sent.has(id) or state.receipt(id, @name) is not none
-    if is_told and not state.is_cancelled(id) { found.push(id) }
+    if @has_reminder(state, id) { found.push(id) }
     if found.size > wording.max_exceptions { break }
   }
 
   found
-}
-
-// Returns when the notices that hold back the others will be over, or `now` if none does.
-// Confirming or cancelling one ends its hold sooner, and changes the inbox.
-fn Session.end_of_hold(self, state: State, inbox: Inbox, now: Moment) -> Moment {
-  claim if not inbox.plan.is_singly { result == now }
-
-  // Each notice that this connection has sent, and that still stands, holds back the others.
-  claim every id in inbox.owed {
-    if inbox.plan.is_singly and @sent.has(id) and state.notice(id, @name, now)?.span is some(span) {
-      now < span.end <= result
-    }
-  }
-
-  // Nothing else does.
-  claim result == now or any id in inbox.owed {
-    @sent.has(id)
-      and not state.is_cancelled(id)
-      and state.notice(id, @name, now)?.span?.end == result
-  }
-
-  if not inbox.plan.is_singly { return now }
-  unconfirmed = inbox.owed.filter(id => @sent.has(id))
-  unconfirmed.filter_map(id => state.notice(id, @name, now)?.span?.end).max() else now
-}
-
-// Sends a notice or an emergency, and keeps the receipt that a GOT for it will save.
-fn Session.send_with_receipt(
-  edit self,
-  edit connection: Connection,
-  id: Id,
-  text: Str,
-  warning: Duration,
-  span: Span?,
-) {
-  connection.send(text)
-  connection.flush()
-  @sent[id] = Receipt { sent: Clock.now(), warning, span }
 }
 
 // ## Carrying out requests
@@ -371,38 +407,4 @@ fn Session.edit_task(self, make_edit: pure fn(edit Plan, Moment) -> Title fails 
     state.set_plan(@name, plan, tx.now)
     title
   })
-}
-
-// A change may be announced before the person has planned that day, so it's explained again with
-// each new plan. Reminders are sent one at a time, since each repeats the whole plan.
-fn Session.send_reminders(edit self, edit connection: Connection, workplace: Workplace) {
-  clock = workplace.clock()
-  state = database.state()
-  plan = state.plan_of(@name)
-  unconfirmed = state.owed_to(@name).filter(id => @sent.has(id) or state.is_cancelled(id))
-  var last_check = clock.now
-  var cancels = Map<Id, List<Id>>()  // by notice, so that many versions share the work
-  for id in (state.confirmed_by(@name) + unconfirmed).sorted() {
-    if @has_new_emergency() or is_urgent_check_due(last_check) {
-      last_check = Clock.now()
-      @send_urgent(edit connection, workplace)
-    }
-
-    // It may have been cancelled while a slow reader took the last one.
-    if database.state().is_cancelled(id) {
-      latest = database.state().latest_version(id)
-      expected = cancels.get_or_insert_by(latest, () => {
-        sendings.settled_state().notice(latest, @name, clock.now)?.cancels else []
-      })
-
-      if expected.has(id) { connection.send(wording.withdrawn(id, latest)) }
-      continue
-    }
-
-    announcement = state.announcement(id)
-    if announcement.subject is :change(_) and clock.now < announcement.lapses() {
-      connection.send(wording.reminder(id, announcement, plan, clock))
-      connection.flush()  // Held back for the next reply, it could go out after a cancellation.
-    }
-  }
 }

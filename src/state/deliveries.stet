@@ -24,6 +24,19 @@ pub fn State.owed_to(self, name: Str) -> List<Id> {
   @deliveries.all_with_key(it => it.owed_to, name).keys().map(key => key.0)
 }
 
+fn State.confirmed_by(self, name: Str) -> List<Id> {
+  claim every id: Id { result.has(id) == (@delivery(id, name)?.receipt is not none) }
+
+  @deliveries.all_with_key(it => it.confirmed_by, name).keys().map(key => key.0)
+}
+
+// Returns all that's meant for someone, confirmed or not, lowest number first.
+pub fn State.meant_for(self, name: Str) -> List<Id> {
+  claim every id: Id { result.has(id) == (@delivery(id, name) is not none) }
+
+  (@confirmed_by(name) + @owed_to(name)).sorted()
+}
+
 // Returns each change that's meant for someone and isn't over, lowest number first.
 pub fn State.changes_for(self, name: Str, now: Moment) -> List<(Id, Period)> {
   claim every id: Id, period: Period {
@@ -34,12 +47,11 @@ pub fn State.changes_for(self, name: Str, now: Moment) -> List<(Id, Period)> {
         and now < change.lapses())
   }
 
-  ids = (@confirmed_by(name) + @owed_to(name)).sorted()
-  prove every id: Id { ids.has(id) == (@delivery(id, name) is not none) }
-  ids.filter_map(id => (id, try @period_to_come(id, now)))
+  @meant_for(name).filter_map(id => (id, try @period_to_come(id, now)))
 }
 
-fn State.period_to_come(self, id: Id, now: Moment) -> Period? {
+// Returns none unless it's a change that isn't over.
+pub fn State.period_to_come(self, id: Id, now: Moment) -> Period? {
   try @announcements.read(id, change => {
     if change.subject is :change(period) and now < change.lapses() { some(period) } else { none }
   })
@@ -89,12 +101,6 @@ pub fn State.notice(self, id: Id, name: Str, now: Moment) -> Notice? {
   span = @span(id, announcement, name)
   if (span?.end else announcement.lapses()) <= now { return none }
   Notice { id, announcement, span, cancels }
-}
-
-pub fn State.confirmed_by(self, name: Str) -> List<Id> {
-  claim every id: Id { result.has(id) == (@delivery(id, name)?.receipt is not none) }
-
-  @deliveries.all_with_key(it => it.confirmed_by, name).keys().map(key => key.0)
 }
 
 // If a person has two devices, the first to confirm is the one that counts.
