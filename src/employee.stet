@@ -5,6 +5,7 @@ import tasks
 import server/listener { Connection, EndReason }
 import server/rules
 import ./announcement { Id, Period, Receipt, Span }
+import ./backlog { Backlog, Scope }
 import ./emergencies { Emergencies }
 import ./impact { Impact }
 import ./plan { Entry, Plan, Title }
@@ -13,7 +14,7 @@ import ./protocol
 import ./pulse
 import ./refusal { Refusal }
 import ./sendings { Sendings }
-import ./state { database, Inbox, State }
+import ./state { database, Inbox, Notice, State }
 import ./talk
 import ./timing { Outlook }
 import ./wall_clock { WallClock }
@@ -38,20 +39,6 @@ type Session {
   // What `Emergencies.last_raised` was when this connection last checked. It limits nothing, and
   // only shows when to check again.
   last_raised_seen: Id? = none,
-}
-
-// Which of the notices that are due get sent.
-type Scope =
-  | all_due
-  | urgent       // those that can't wait for a break
-  | last_chance  // of those, the ones that would still give the whole warning
-
-fn Scope.covers(self, outlook: Outlook, effect: Moment) -> Bool {
-  match self {
-    :all_due => true
-    :urgent => outlook.is_urgent(effect)
-    :last_chance => outlook.is_last_chance(effect)
-  }
 }
 
 // Any reminders come before the text.
@@ -200,6 +187,15 @@ fn Session.end_of_wait_for_plan(self, now: Moment) -> Moment? {
   if since <= now < since + time_to_send_plan { since + time_to_send_plan } else { none }
 }
 
+// What the notices of one backlog are written from. It's all as it was when the backlog began.
+data Setting {
+  state: read State,
+  plan: read Plan,
+  outlook: Outlook,
+  clock: WallClock,
+  changes: List<(Id, Period)>,  // those that might be a notice's exceptions
+}
+
 // Sends the notices that are due, and returns when to look again.
 fn Session.deliver(
   edit self,
@@ -215,37 +211,47 @@ fn Session.deliver(
   state = sendings.settled_state()
   unsent =
     inbox.owed.filter(id => not @sent.has(id)).filter_map(id => state.notice(id, @name, clock.now))
-  outlook = Outlook(inbox.plan, clock.now)
-  var waiting = List<Moment>(), hold_ends = @end_of_hold(state, inbox, clock.now)
-  var changes = List<(Id, Period)>()  // listed once for a whole backlog
-  for notice in unsent {
+  var backlog = Backlog(unsent, inbox.plan, @end_of_hold(state, inbox, clock.now), scope, clock.now)
+  if not backlog.skip_to_due() { return backlog.next_due }
+
+  changes = state.changes_for(@name, clock.now)
+  setting = Setting { state, plan: inbox.plan, outlook: backlog.outlook, clock, changes }
+  while backlog.next() is some((notice, span)) {
     // A slow reader may take a long time over the rest, so start again with the emergency.
     if @has_new_emergency() { return clock.now }
-    span = notice.span else continue
-    due = outlook.due(span.start, hold_ends)
-    if due > clock.now {
-      waiting.push(due)
-    } else if scope.covers(outlook, span.start) {
-      // It or another may have been cancelled while a slow reader took the last one.
-      current = database.state()
-      if current.is_cancelled(notice.id) { continue }
 
-      // This comes before any wait, so that a cancellation can't overlook it.
-      Sendings.note(notice.id, @name)
-      if changes.is_empty() { changes = state.changes_for(@name, clock.now) }
-      parts = Impact.of(inbox.plan, notice.announcement.subject, clock.now)
-      others = @exceptions(current, notice.id, parts.same, changes)
-      text =
-        wording.notice(notice, parts, others, wording.why_now(outlook, span.start), state, clock)
-      @send_with_receipt(edit connection, notice.id, text, inbox.plan.warning, span)
-      if inbox.plan.is_singly { hold_ends = max(hold_ends, span.end) }
+    // It may have been cancelled while a slow reader took the last one.
+    if database.state().is_cancelled(notice.id) { continue }
+    @send_notice(edit connection, notice, span, setting)
+    backlog.hold_behind(span)
 
-      // By now the break may be over, or another notice may be urgent.
-      if scope is :all_due and is_urgent_check_due(clock.now) { return clock.now }
-    }
+    // By now the break may be over, or another notice may be urgent.
+    if scope is :all_due and is_urgent_check_due(clock.now) { return clock.now }
   }
 
-  waiting.min()
+  backlog.next_due
+}
+
+fn Session.send_notice(
+  edit self,
+  edit connection: Connection,
+  notice: Notice,
+  span: Span,
+  setting: Setting,
+) {
+  // This comes before any wait, so that a cancellation can't overlook it.
+  Sendings.note(notice.id, @name)
+  text = @word_notice(notice, span, setting)
+  @send_with_receipt(edit connection, notice.id, text, setting.plan.warning, span)
+}
+
+fn Session.word_notice(self, notice: Notice, span: Span, setting: Setting) -> Text {
+  Setting { state, plan, outlook, clock, changes } = setting
+  parts = Impact.of(plan, notice.announcement.subject, clock.now)
+
+  // One of the other changes may have been cancelled or confirmed since the backlog began.
+  exceptions = @exceptions(database.state(), notice.id, parts.same, changes)
+  wording.notice(notice, parts, exceptions, wording.why_now(outlook, span.start), state, clock)
 }
 
 // Returns when the notices that hold back the others will be over, or `now` if none does.
