@@ -40,6 +40,7 @@ type Session {
   // only shows when to check again.
   last_raised_seen: Id? = none,
 }
+  claim every method { @emergency_cutoff >= old @emergency_cutoff }
 
 // Any reminders come before the text.
 data Reply { text: Text, has_reminders: Bool = false }
@@ -69,6 +70,8 @@ pub fn serve(edit connection: Connection, name: Str, workplace: Workplace) {
   emergency_cutoff = database.state().last_confirmed_emergency(name) else 0
   var session = Session { name, silent_since: Clock.now(), emergency_cutoff }
   loop {
+    invariant session.emergency_cutoff >= emergency_cutoff
+
     line = session.deliver_then_wait(edit connection, workplace) else continue
     session.silent_since = none
     session.forget_expired()
@@ -114,6 +117,8 @@ fn Session.relay_urgent(
 ) -> Reply {
   var last_check = Clock.now()
   while tasks.may_wait() {
+    invariant @emergency_cutoff >= old @emergency_cutoff
+
     (next, _) = tasks.race(
       wait_for_reply,
       () => pulse.key.wait_until(
@@ -147,6 +152,8 @@ fn Session.has_new_emergency(self) -> Bool { Emergencies.last_raised() != @last_
 fn Session.send_emergencies(edit self, edit connection: Connection, clock: WallClock) {
   @last_raised_seen = Emergencies.last_raised()
   for (id, emergency) in emergencies.owed_to(@name) {
+    invariant @emergency_cutoff >= old @emergency_cutoff
+
     if id <= @emergency_cutoff or emergency.lapses() <= clock.now { continue }
     @send_with_receipt(
       edit connection,
@@ -309,6 +316,8 @@ fn Session.send_reminders(edit self, edit connection: Connection, workplace: Wor
   var last_check = clock.now
   var cancels = Map<Id, List<Id>>()  // by notice, so that many versions share the work
   for id in ids {
+    invariant @emergency_cutoff >= old @emergency_cutoff
+
     if @has_new_emergency() or is_urgent_check_due(last_check) {
       last_check = Clock.now()
       @send_urgent(edit connection, workplace)
