@@ -1,61 +1,82 @@
 # Notices Between Work Tasks
 
-A workplace broker that delivers each announcement at a break in a person's tasks, while keeping the warning that they asked for.
+Some people find sudden interruptions costly, and want changes explained ahead of time. This program is a broker for their workplace. It delivers each announcement at a break in a person's tasks, while keeping the warning that they asked for.
 
-Employees connect over TCP with their tasks, their preferred breaks and the warning that they need. Supervisors publish changes. Each person gets the notice at the first of these that leaves their whole warning:
+Employees connect over TCP, and send their tasks, their preferred breaks and the warning that they need. Supervisors publish changes. Each person gets a notice of what changes in their plan and what stays the same. It comes at the first of these that leaves their whole warning:
 
 1. their next preferred break
 2. the next time that they're between tasks
 3. the last moment before their warning begins, even during a task
 
-The choice is revised whenever a task overruns or ends early. A change that comes too late goes out at once, and the supervisor is told who got short notice. Emergency messages never wait for a break. Anyone can ask for their notices one at a time. A change can be withdrawn or replaced, and whoever expects it is warned of that too.
+The choice is revised whenever a task overruns or ends early. A change that comes too late goes out at once, and the supervisor is told who got short notice. Emergency messages never wait for a break.
 
-## Running it
+## Try it
+Run `stet build`, and then paste this into bash in the same folder. It works at any time of day, and may wait a few seconds before it starts.
 
-    stet build
-    ANN=$(openssl rand -hex 16) SAM=$(openssl rand -hex 16)
-    echo "Ann's token is $ANN, and Sam's is $SAM"
-    EMPLOYEES=ann:$ANN SUPERVISORS=sam:$SAM tmp/main --listen 127.0.0.1:7700
+```bash
+ANN_TOKEN=$(openssl rand -hex 16) SAM_TOKEN=$(openssl rand -hex 16) FOLDER=$(mktemp -d)
 
-| Setting | |
+# Start a broker in a made-up time zone, where it will be 09:00 for long enough.
+while [ "$(date +%S)" -ge 45 ]; do sleep 1; done
+exec 3< <(EMPLOYEES=ann:$ANN_TOKEN SUPERVISORS=sam:$SAM_TOKEN DATA=$FOLDER/data \
+  TZ=DEMO$(TZ=UTC+9 date +%H:%M) exec tmp/main --listen 127.0.0.1:7700 2> "$FOLDER/log")
+BROKER=$!
+read -r <&3
+
+# Connect Ann and Sam. `say` sends a request, and `hear` prints a reply or a notice.
+ann=4 sam=5
+exec 4<>/dev/tcp/127.0.0.1/7700 5<>/dev/tcp/127.0.0.1/7700
+hear() { while read -r line; do echo "$1< $line"; [[ $line =~ ^(OK|ERR|END) ]] && break; done <&"${!1}"; }
+say() { echo "$1> $2"; echo "$2" >&"${!1}"; hear "$1"; }
+
+echo "HELLO $ANN_TOKEN" >&$ann; hear ann
+say ann "PLAN 30m | task 09:00..10:30 Sort the post | break 10:30..10:45 Tea | task 10:45..12:00 Scan invoices"
+echo "HELLO $SAM_TOKEN" >&$sam; hear sam
+say sam "CHANGE ann 10:50..11:15 The team meets in room 2."
+say ann "DONE"; hear ann
+say ann "GOT 1"
+say sam "STATUS 1"
+kill $BROKER
+```
+
+Ann asks for 30 minutes of warning. Her break would be too late for Sam's change, so the broker plans to interrupt her at 10:19. But she finishes her task early, and gets the notice then. It prints this:
+
+```text
+ann< OK employee ann
+ann> PLAN 30m | task 09:00..10:30 Sort the post | break 10:30..10:45 Tea | task 10:45..12:00 Scan invoices
+ann< OK
+sam< OK supervisor sam
+sam> CHANGE ann 10:50..11:15 The team meets in room 2.
+sam< WAITING 1 ann should get it at 10:19
+sam< OK 1
+ann> DONE
+ann< OK Sort the post
+ann< NOTICE 1 from sam, published at 09:00
+ann< WHAT The team meets in room 2.
+ann< WHEN 10:50 to 11:15
+ann< CHANGES 10:50 to 11:15 Scan invoices
+ann< SAME 10:30 to 10:45 Tea (break)
+ann< SAME 10:45 to 10:50 Scan invoices
+ann< SAME 11:15 to 12:00 Scan invoices
+ann< WHY You are between tasks.
+ann< END 1
+ann> GOT 1
+ann< OK
+sam> STATUS 1
+sam< TOLD 1 ann got it at 09:00
+sam< OK 1
+```
+
+## Running it for a workplace
+Give each person a token, such as one from `openssl rand -hex 16`. Then run `tmp/main --listen HOST:PORT` with these environment variables:
+
+| Variable | Meaning |
 |-|-|
-| `EMPLOYEES`, `SUPERVISORS` | Comma-separated `name:token` pairs, read at startup. Someone with both roles needs a token for each. |
-| `DATA` | The folder for plans and announcements, which is `data` by default. |
-| `TZ` | The workplace's time zone, which is the machine's by default. |
+| `EMPLOYEES`, `SUPERVISORS` | These list `name:token` pairs with commas between them, and are read at startup. Someone with both roles needs a token for each. |
+| `DATA` | This is the folder for plans and announcements, which is `data` by default. |
+| `TZ` | This is the workplace's time zone, which is the machine's by default. |
 
-The connection isn't encrypted, so use a TLS tunnel or a VPN on a network that you don't trust.
-
-## An example
-Any TCP client will do, such as `nc 127.0.0.1 7700`. Lines with `>` are sent, and the rest come back. At 09:00, Ann asks for 30 minutes of warning:
-
-    > HELLO <Ann's token>
-    OK employee ann
-    > PLAN 30m | task 09:00..10:30 Sort the post | break 10:30..10:45 Tea | task 10:45..12:00 Scan invoices
-    OK
-
-Sam publishes a change. Ann's break would be too late for it:
-
-    > HELLO <Sam's token>
-    OK supervisor sam
-    > CHANGE ann 10:50..11:15 The team meets in room 2.
-    WAITING 1 ann should get it at 10:19
-    OK 1
-
-But Ann finishes early, so she isn't interrupted after all:
-
-    > DONE
-    OK Sort the post
-    NOTICE 1 from sam, published at 09:00
-    WHAT The team meets in room 2.
-    WHEN 10:50 to 11:15
-    CHANGES 10:50 to 11:15 Scan invoices
-    SAME 10:30 to 10:45 Tea (break)
-    SAME 10:45 to 10:50 Scan invoices
-    SAME 11:15 to 12:00 Scan invoices
-    WHY You are between tasks.
-    END 1
-    > GOT 1
-    OK
+**The connection isn't encrypted,** so use a TLS tunnel or a VPN on a network that you don't trust.
 
 ## The protocol
 A request is one line of UTF-8, and the first is `HELLO token`. Requests are carried out in order, except that an emergency doesn't wait for its turn. Replies come in order, and each ends with a line that begins with `OK` or `ERR reason`. After `ERR unsure`, or no reply, the request may or may not have been saved. Notices, emergencies and reports can arrive at any time, and `BYE` says why the broker is closing the connection.
