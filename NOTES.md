@@ -6,7 +6,7 @@
 3. An emergency message that names me reaches me at once, whatever I'm doing and whatever other names are mistyped, unless the slip puts a space or a control character before my name, which ends the list. A mark that sets the direction of text doesn't end it. Each connection is sent mine in the order that they were published, saved or not.
 4. A notice tells me truly which parts of my plan change and which stay the same, and leaves none out. It never calls a part the same without pointing me to the other changes to it that I'd be reminded of.
 5. As a supervisor, I'm told of everyone who got short notice of my change, and nobody is reported as told of an announcement unless they confirmed that very one. Bad news that was sent to me unasked, and still holds, comes on each new connection until I confirm that very report, or cancel that version. Bad news that I've confirmed is told again if it clears up and comes back, whatever cleared it.
-6. A notice or an emergency that's meant for me is never lost to a dropped connection or a restart, or by being held back. Until it's over, it comes on each new connection until I confirm it, unless rule 10 or 13 stops it.
+6. A notice or an emergency that's meant for me is never lost to a dropped connection or a restart, or by being held back, unless it's an emergency that could never be saved. It comes on each new connection until I confirm it or it's over, unless rule 10 or 13 stops it.
 7. Nobody else can read or edit my plan, and a change never rewrites it. Only a supervisor can publish.
 8. Nothing that a supervisor types can pass for a line of the broker's.
 9. If I expect a change and it's cancelled, I'm owed word of that, with my warning, however often it was replaced and whatever connections drop or restarts happen. I expect a version if I was sent it, and haven't confirmed a later one.
@@ -16,7 +16,7 @@
 13. Once I've confirmed an emergency, no new connection of mine is sent an older one, whoever wrote either, also after a restart or a crash.
 
 ## Other rules
-Those that say *(owner)* are the owner's decisions. The rest are the broker's own.
+These are the rules that README.md and its fine print in PROTOCOL.md don't give. Those that say *(owner)* are the owner's decisions. The rest are the broker's own.
 
 ### When a notice comes
 - A notice that can't wait for a break is sent five seconds before the warning begins.

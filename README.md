@@ -78,110 +78,82 @@ Give each person a token, such as one from `openssl rand -hex 16`. Then run `tmp
 
 **The connection isn't encrypted,** so use a TLS tunnel or a VPN on a network that you don't trust.
 
-## The protocol
-A request is one line of UTF-8, and the first is `HELLO token`. Requests are carried out in order, except that an emergency doesn't wait for its turn. Replies come in order, and each ends with a line that begins with `OK` or `ERR reason`. After `ERR unsure`, or no reply, the request may or may not have been saved. Notices, emergencies and reports can arrive at any time, and `BYE` says why the broker is closing the connection.
+## Talking to the broker
+Any TCP client will do, such as `nc`. A request is one line, and the first is `HELLO token`. Each reply ends with a line that begins with `OK` or `ERR reason`. After `ERR unsure`, or no reply, the request may or may not have been saved. Notices, emergencies and reports can arrive at any time.
 
-A time is `14:00` for today, or `2027-03-02T14:00`, with an offset such as `+01:00` if it isn't local. In the hour that repeats when the clocks go back, a time needs its offset, and is shown with it. A period is `14:00..15:00`, and ends on the day that it starts unless its end has a date.
+A time is `14:00` for today, or `2027-03-02T14:00`. A period is `14:00..15:00`, with no spaces. [PROTOCOL.md](PROTOCOL.md) has the limits and the exact rules, which you'll need if you write a client.
 
-An offset with a minus sign is only accepted if it's the workplace's own at that moment, and `-00:00` never is. So `2027-03-02T09:00-10:00`, which looks like a period, gives `ERR time`. But a hyphen followed by the workplace's own offset is still an offset: in New York, `2027-03-02T04:00-05:00` means 04:00 onward.
-
-A period has no spaces. Where `CHANGE` or `REPLACE` has a time with no end, it gives `ERR time` if the message begins with a hyphen, an en dash, `..`, `to` or `until`, in capitals or not, then any spaces, and then a digit. **Any other wording is taken as the message,** so `20:00 till 21:00` means 20:00 onward.
-
-| An employee sends | |
+## An employee's day
+| You send | What it does |
 |-|-|
-| `PLAN warning \| task period title \| break period title …` | Replaces their plan. The warning is like `30m`, `2h` or `1d`, and may be followed by `singly`. Entries go in order, and those that have already ended count as done. The plan is saved, so a new connection needn't send it again. |
-| `DONE` | Ends the task that's under way. **A task lasts until `DONE`,** and pushes back what follows if it overruns. |
-| `OVERRUN time` | Says when that task is now expected to end. This is optional. |
-| `SHOW` | Gives the warning, then a `SINGLY` line if that's on, and lists the plan at its expected times. |
-| `GOT number` | Confirms a `NOTICE` or an `EMERGENCY`. Until then, each new connection is sent it again, unless it's an emergency and they have confirmed a later one. |
+| `PLAN warning \| task period title \| break period title …` | It replaces your plan. Write the warning as `30m`, `2h` or `1d`, and the entries in order. The plan is saved, so a new connection needn't send it again. |
+| `DONE` | It ends the task that's under way. **A task lasts until `DONE`,** and pushes back what follows if it overruns. |
+| `OVERRUN time` | It says when you now expect that task to end. This is optional. |
+| `GOT number` | It confirms a `NOTICE` or an `EMERGENCY`. Until then, each new connection is sent it again, unless it's an emergency and you have confirmed a later one. |
+| `SHOW` | It lists your plan at its expected times, with a `REMINDER` of each change that you've confirmed or this connection was sent. |
 
-**Send `DONE` before you go home.** Otherwise the broker takes you to be still on your task, and holds a notice until the last moment that keeps your warning. If you're no longer connected by then, you only get it when you come back, with less warning than you asked for.
+A notice's `CHANGES` and `SAME` lines are about that one change. An `EXCEPT` line points to another change in the time that it lists as the same, and a `CANCELS` line names an earlier version that no longer holds.
 
-Once someone has confirmed an emergency, a connection of theirs that signs in afterward is sent no earlier one, whoever wrote either. That doesn't confirm the earlier one, so its author still sees `UNCONFIRMED` and then `MISSED`, and can check in person. A connection that was sent it can still confirm it, and on any other, `GOT` gives `ERR no_such_notice`. Connections that are already open aren't affected, and nor are notices.
+To get your notices one at a time, add the word `singly`, as in `PLAN 30m singly | task …`. Each then waits until you've confirmed the one before. **The warning wins over `singly`,** so a notice that can wait no longer comes anyway, and so does an emergency.
 
-The replies to `PLAN` and `SHOW` have a `REMINDER` of each change that the person has confirmed, or was sent on this connection, and that isn't over. It's set against their plan as it is now. A cancelled version has none.
-
-`CHANGES` and `SAME` are about that one change. So after its last `SAME` line, a notice has `EXCEPT number (period) message` for each other change that this connection would be reminded of, and whose period shares some time with a part that's listed as the same. They go lowest number first, and after five, `MORE Send SHOW to see your other changes.` stands for any others. Reminders have neither, since they come together.
-
-| A supervisor sends | |
-|-|-|
-| `CHANGE who when message` | Publishes a change. `who` is `ann,bo`, or `*` for every employee. `when` is a period, or a time from which it applies. Sending the same change again makes no second notice, unless another change has been published for one of those people since. |
-| `WITHDRAW number message` | Cancels one of their own changes. |
-| `REPLACE number when message` | Cancels it, and publishes a new version to the same people, both or neither. That version can be withdrawn or replaced in turn. |
-| `EMERGENCY message` | Tells every employee at once. |
-| `EMERGENCY_TO who message` | Tells just those employees at once. |
-| `STATUS number` | Reports on one of their own announcements. |
-| `GOT number` | Confirms the reports that were part of a reply, and not those that were sent unasked. **Read the reply before you send it.** |
-| `GOT number REPORT names` | Confirms the named people's reports of that kind, asked for or not, as in `GOT 1 SHORT ann,bo`. `REPORT` is one of the first six below. If a name isn't a recipient's, or is `*`, nothing is confirmed. |
-
-The reply to all but `GOT` has a report for each recipient. The middle four below are also sent unasked, and so is the report that clears one up. Each new connection is sent them again until they're confirmed, and that starts afresh if one clears up and comes back. Both forms of `GOT` go by the last report that this connection sent of each recipient, and neither undoes an earlier confirmation.
-
-| Report | |
-|-|-|
-| `WAITING` | There's still time for their whole warning. |
-| `TOLD` | They confirmed it, and had their whole warning. |
-| `SHORT` | It was published too late for their warning, and they haven't confirmed it yet. |
-| `TOLD_SHORT` | They confirmed it, but had less warning than they asked for. |
-| `UNCONFIRMED` | They should have it by now, and haven't confirmed it. |
-| `MISSED` | It's over, and they haven't confirmed it. A later `GOT` still counts from when their copy was sent, so this can turn into `TOLD`. |
-| `SPARED` | They needn't hear of a withdrawal, since they were never sent the change. It never comes unasked, needs no `GOT`, and has no `OFFLINE`. |
-| `OFFLINE` | An extra line for someone who hasn't confirmed it and isn't connected. |
-| `UNSAVED` | In place of the first six, for an emergency that went out but isn't on disk yet. The broker keeps trying to save it. |
-
-Each connection is sent its emergencies in the order that they were published, saved or not. An emergency is only refused if its message is empty, or if none of its names is an employee's. Anywhere in its line, a control character becomes a space, and what isn't UTF-8 becomes U+FFFD. In `who`, an employee's exact name is left alone, and a mark that sets the direction of text is dropped from any other name. Elsewhere such a mark becomes a space too. A message that's then over 1,000 bytes, once trimmed, keeps the whole characters that fit in 994, followed by ` [cut]`. These lines come before the reports in its reply, and `STATUS` doesn't repeat them:
-
-| Line | |
-|-|-|
-| `ALTERED number message` | The line was mended or the message was cut, and this is what went out. |
-| `UNKNOWN number "name" is not an employee, and was not told` | Once for each such name, even an empty one, in the order given. **A space or any control character but such a mark ends the names,** so `ann, bo` names Ann and an empty name, and Bo isn't told. |
-
-A plan may have 100 entries, a title 200 bytes and a message 1,000 bytes. Each supervisor may have 1,000 changes on record, counting replacements but not withdrawals, and each employee 20 connections.
-
-### Notices one at a time
-An employee asks for this with the word `singly`, as in `PLAN 30m singly | task …`, and a plan without it turns it off. Once a connection has been sent a notice, it holds back the others until that one is confirmed, cancelled or over. Then it sends the next that's due, lowest number first. A confirmation counts whichever of their connections it comes from, and a new connection starts afresh.
-
-A notice that's held back hasn't been sent, so it has no reminder and can't be confirmed. Supervisors' reports take no account of the hold.
-
-**The warning wins over `singly`.** A notice that's still held back five seconds before its warning begins goes out then, and one that's already late isn't held back. Nor is an emergency.
-
-### Withdrawing and replacing
-A withdrawal or a replacement takes a new number, and is answered as `CHANGE` is. A number that isn't one of the supervisor's changes gives `ERR no_such_notice`. A cancelled change gives `ERR withdrawn`, except that repeating the request that cancelled it gives the same number, while that one stands. Any other change that's over gives `ERR past`.
-
-A cancelled version is never sent again, and `CHANGE` is never taken for a repeat of it. Its reports stop, and its `STATUS` is just `WITHDRAWN number by notice latest`. An employee's `GOT` for it works as before.
-
-A person *expects* a version if they were sent it, on any connection, and haven't confirmed a later one. Someone who expects none hears nothing of a withdrawal, and gets a replacement as an ordinary change. Anyone else gets one notice, with a `CANCELS` line for each version that they expect, oldest first:
-
-    NOTICE 2 from sam, published at 09:10
-    CANCELS 1 (12:00 to 12:30) Meeting
-    WHAT It is off.
-    SAME 10:30 to 10:45 Tea (break)
-    SAME 10:45 to 13:00 Scan
-    WHY You are on a break.
-    END 2
-
-Their warning counts back from the earliest start among those versions and the new one, and the notice is only over once they all are. Until then, or until they confirm it, `PLAN` and `SHOW` give that `WITHDRAWN` line in place of each of those versions.
-
-**After a crash, someone may be told of a cancelled version that they never saw.** So that no notice waits for the disk, the broker notes who was sent a change in memory. It saves that just after the change is cancelled, and at a clean shutdown, in `sent.json` in the data folder. If neither was saved, every recipient is taken to have been sent the change. That covers the changes that stood at a crash, at a shutdown with a full disk or a power cut just after it, or in older data or a backup. The broker removes that file as it starts, and won't start if it can't. Never put an old copy of it back, and remove it from a copy of the folder before you restore that, or someone who was sent a change may be `SPARED` its withdrawal.
-
-### Things to watch for
-For employees:
+Watch for these each day:
+- **Send `DONE` before you go home.** Otherwise the broker takes you to be still on your task, and holds a notice until the last moment that keeps your warning. If you're no longer connected by then, you only get it when you come back, with less warning than you asked for.
+- **Confirming an emergency stops every earlier one, even an unrelated one,** from coming on a new connection. The broker can't tell whether one corrects another, so read them all before you confirm the last.
 - Sending a plan again, even just to change the warning, ends any task that's past its planned end.
 - A time with no date is today's. So tomorrow's plan, sent in the evening without dates, gets `OK` and leaves an empty plan.
 - A second `DONE` ends the next task, if that has begun. After a lost reply, send `SHOW` first.
 - An overrun can move a task or a break into a change that you were told of, and no notice says so. `SHOW` does.
-- A notice that only an earlier connection was sent has no reminder, and can't be confirmed, until it comes again.
-- **Confirming an emergency stops every earlier one, even an unrelated one,** since the broker can't tell whether one corrects another. So read them all before you confirm the last.
+
+## A supervisor's day
+| You send | What it does |
+|-|-|
+| `CHANGE who when message` | It publishes a change. `who` is `ann,bo`, or `*` for every employee. `when` is a period, or a time from which it applies. |
+| `WITHDRAW number message` | It cancels one of your own changes. Whoever expects that change is told, with their warning. |
+| `REPLACE number when message` | It cancels the change in the same way, and publishes a new version to the same people. |
+| `EMERGENCY message` | It tells every employee at once. |
+| `EMERGENCY_TO who message` | It tells just those employees at once. |
+| `STATUS number` | It reports on one of your own announcements. |
+| `GOT number` | It confirms the reports that were part of a reply, and not those that came unasked. **Read the reply before you send it.** |
+| `GOT number REPORT names` | It confirms those people's reports of that kind, asked for or not, as in `GOT 1 SHORT ann,bo`. |
+
+The reply to all but `GOT` has a report for each recipient. The four in bold are bad news, which also comes unasked, as does the report that clears it up. Each new connection is sent bad news again until you confirm it, and that starts afresh if it clears up and comes back.
+
+| Report | What it means |
+|-|-|
+| `WAITING` | There's still time for their whole warning. |
+| `TOLD` | They confirmed it, and had their whole warning. |
+| **`SHORT`** | It was published too late for their warning, and they haven't confirmed it yet. |
+| **`TOLD_SHORT`** | They confirmed it, but had less warning than they asked for. |
+| **`UNCONFIRMED`** | They should have it by now, and haven't confirmed it. |
+| **`MISSED`** | It's over, and they haven't confirmed it. |
+| `SPARED` | They needn't hear of a withdrawal, since they were never sent the change. |
+| `OFFLINE` | This is an extra line for someone who hasn't confirmed it and isn't connected. |
+| `UNSAVED` | The emergency went out, but isn't on disk yet. The broker keeps trying to save it. |
+
+Watch for these each day:
+- **Put no space in `EMERGENCY_TO`, or among its names.** `EMERGENCY TO bo …` goes to everyone, and an emergency can't be withdrawn. A space or a control character ends the names, so `EMERGENCY_TO ann, bo …` doesn't reach Bo.
+- Read an emergency's reply. An `UNKNOWN` line gives a name that isn't an employee's, and an `ALTERED` line shows what went out if your line had to be mended or cut.
+- Someone who confirms a later emergency, even another supervisor's about something else, isn't sent yours on a new connection. If it stays `UNCONFIRMED`, check in person.
+- **Write a period with `..` and no spaces.** The broker refuses `20:00 - 21:00` and `20:00 to 21:00`, but takes other wording as the message. So `20:00 till 21:00` means 20:00 onward.
+- A change with no end is over after seven days. Someone who was away until then never hears of it, and it can't be withdrawn.
+
+## Rarer things to watch for
+For employees:
 - A device that has fallen behind may show an alarm whose all-clear you confirmed on another.
+- A notice that only an earlier connection was sent has no reminder, and can't be confirmed, until it comes again.
+- After a crash, you may be told that a change is cancelled though you never saw it.
 
 For supervisors:
-- Someone who confirms a later emergency, even another supervisor's about something else, isn't sent yours on a new connection. If it stays `UNCONFIRMED`, check in person.
-- `EMERGENCY TO bo …`, with a space, goes to everyone, and an emergency can't be withdrawn.
 - `TOLD` goes by the warning that someone was asking for when they were sent the notice, which is none before their first plan.
-- A change that's sent again after a lost reply becomes a twin, if another was published for one of its people in between. Withdrawing one leaves the other, and no command lists your changes.
-- A change with no end is over after seven days. Someone who was away until then never hears of it, and it can't be withdrawn.
+- A `GOT` that comes after the change is over still counts from when their copy was sent, so `MISSED` can turn into `TOLD`.
+- Sending the same change again after a lost reply normally makes no second notice. But it becomes a twin if another change was published for one of its people in between. Withdrawing one leaves the other, and no command lists your changes.
 - `*` means the employees at the time. Someone who joins later is sent neither that change nor its replacements.
-- A supervisor's changes still go out after they have left, and nobody else can cancel them.
+- Your changes still go out after you have left, and nobody else can cancel them.
 - The end of a period doesn't take its start's offset. In London, `2027-07-02T14:00+02:00..15:00` is two hours long.
+- A hyphen followed by the workplace's own offset is read as an offset. In New York, `2027-03-02T04:00-05:00` means 04:00 onward.
+
+For whoever runs the broker:
+- A clean shutdown leaves `sent.json` in the data folder, which says who was sent each change. The broker removes that file as it starts, and won't start if it can't. **Never put an old copy of it back,** and remove it from a copy of the folder before you restore that. Otherwise someone who was sent a change may be `SPARED` its withdrawal.
 
 ## What's proved, and what's tested
 The numbers are those of the rules in NOTES.md. The proofs are mostly of the broker's decisions and its record. Reading requests, handing the right plan, times and author to those decisions, and writing and sending the lines are only tested. Proofs about saved data take the store's word for what its tables do.

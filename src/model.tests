@@ -1,5 +1,6 @@
-// A slow, plain broker, written from README.md and NOTES.md, which says what each client should be
-// sent. It shares no code with the real one, so that a slip there can't change it too.
+// A slow, plain broker, which says what each client should be sent. It's written from README.md,
+// PROTOCOL.md and NOTES.md, and shares no code with the real one, so that a slip there can't change
+// it too.
 //
 // Times count from 09:00. Plans and changes are in whole minutes, and only `now` is in seconds.
 
