@@ -158,72 +158,33 @@ For whoever runs the broker:
 ## What's proved, and what's tested
 The numbers are those of the rules in NOTES.md. The proofs are mostly of the broker's decisions and its record. Reading requests, handing the right plan, times and author to those decisions, and writing and sending the lines are only tested. Proofs about saved data take the store's word for what its tables do.
 
-**When a notice comes (1 and 2).** These are proved for every plan and time, in src/timing.stet and src/plan.stet. They leave out `singly`, which can hold a notice past its break and into a task.
-- The moment that's chosen is either now, or early enough to give the whole warning.
-- It's in the first preferred break, if one comes in time, and otherwise no later than the next gap between tasks. The ten seconds after `DONE` count as a gap.
-- It interrupts a task only if no task ends in time and the notice can wait no longer.
-- The reason that's chosen for its `WHY` line is true: the person is on a break, is between tasks, or is on a task and the notice can't wait.
-- A task that's on the plan is never taken to have ended. A new `PLAN` does drop every entry whose time has passed, done or not.
-- Entries never overlap or start early, and each keeps its title and its length, unless it's a task that's overrunning.
-- A plan is accepted if it's in order and not too long. `DONE` and `OVERRUN` work whenever a task has begun, provided that the new end is still to come, and touch no other task.
+**When a notice comes (1 and 2).** For every plan and time, the moment that's chosen is proved to be either now, or early enough for the whole warning. It's in the first preferred break that comes in time, or else no later than the next gap between tasks, which includes the ten seconds after `DONE`. It interrupts a task only if no task ends in time and the notice can wait no longer, and the reason that's chosen for `WHY` is true. It's also proved that a task on the plan is never taken to have ended, that an overrun only pushes back what follows, and that `DONE` and `OVERRUN` touch no other task.
 
-**One at a time (1, 6 and 12).** These are proved in src/timing.stet and src/employee.stet:
-- However long a hold lasts, a notice is due either now, or early enough to give the whole warning.
-- A hold never brings a notice forward. While it lasts, a notice is only due if it can wait no longer.
-- Once a hold ends, a notice is timed as if there had been none. If the break is over by then, it may wait for the next.
-- A hold only begins if the plan has `singly`, and the connection has sent a notice that isn't confirmed or cancelled.
+**One at a time (1, 6 and 12).** `singly` can hold a notice past its break and into a task. It's proved that a hold never costs the warning or brings a notice forward, and that only an unconfirmed notice under `singly` begins one. Once it ends, a notice is timed as if there had been none, so it may wait for the next break. That each such notice holds back all the rest, and that they then come in order, are only tested.
 
-That every such notice holds back the rest, including those that fall due with it, is only tested. So is sending the next when a hold ends, lowest number first.
+**Emergencies (3 and 8).** It's proved that an emergency is raised for just the employees in its list of names, whatever the other names are, and without waiting for the disk. It isn't taken as saved until a save has succeeded. Mending its message leaves no control character, and cutting it keeps all that fits. An employee is refused a connection just when 20 of theirs are listed as open. It's only tested that the names are read correctly, that a closed connection leaves that list, that emergencies arrive at once and in order, and that nothing typed can pass for a line of the broker's.
 
-**Emergencies (3 and 8).** These are proved:
-- An emergency is raised for every employee in its list of names and for nobody else, whatever the other names are. A space or a control character, other than a mark that sets the direction of text, ends that list, so anyone named after one isn't in it.
-- The code that raises it neither saves nor replies, and it isn't marked as saved unless a save has succeeded.
-- Mending its message leaves no control character, and cutting it keeps all the characters that fit.
-- An employee is refused a connection just when 20 of theirs are listed as open.
+**Confirming a later emergency (5, 6 and 13).** It's proved that a connection is sent no emergency older than the last that its person had confirmed when it signed in, and that forgetting old data brings none back. A `GOT` confirms just the one that it names. That every other emergency still comes, and that a confirmation survives restarts and disk faults, are only tested.
 
-That emergencies reach people at once and in order is only tested, including with a full or slow disk, a half-typed command and a backlog of notices or requests. So are reading the list of names and dropping its marks, taking a closed connection off that list, and that nothing typed can pass for a line of the broker's.
+**What a notice lists (4).** It's proved that every moment still to come of each task and break is listed as changed if it's in the change's period, and otherwise as the same. Nothing is made up, listed twice or out of order. Unless there are more than five, the exceptions are just the other changes that have a reminder and share a moment with the parts that the search is given. That those are the parts listed as the same, the order, which five are given, and the `MORE` line are only tested.
 
-**Confirming a later emergency (5, 6 and 13).** These are proved in src/employee.stet, src/state.stet and src/standing.stet:
-- As someone signs in, the broker finds the last emergency on record that they have confirmed, and that connection is never sent an earlier one. A notice that they've confirmed doesn't count, and nor does anyone else's confirmation.
-- Forgetting an old announcement never brings back an emergency that a later one had stopped.
-- A `GOT` confirms just the one that it names, and nobody counts as told of one that they haven't confirmed.
+**Short notice (5).** It's proved that a report says that all is well only if the person can still have their warning, or had the one that they were asking for when the notice was sent. A late change counts as short from the start, and nobody counts as told until they confirm. The search for news finds everyone who got short notice, unless that connection has just said so, or the supervisor has confirmed that report and it isn't flagged as changed. A new plan, a removed plan and an employee's `GOT` flag the reports that they change, other than that of the notice that's confirmed. A supervisor's `GOT` confirms only what its connection noted as sent, and a report that came unasked only by name. It's only tested that setting the clock flags reports, that nothing else has to, that the search runs every second, and that a `GOT` confirms all that it covers.
 
-That every other emergency comes on each new connection is only tested. So are serving open connections and notices as usual, and keeping a confirmation through restarts, crashes and disk faults.
+**Nothing is lost (6).** It's proved that an accepted change is on record as it was given, and is owed to each recipient until they confirm it. The record only refuses one that's over or whose author has 1,000 or more announcements on it, and only takes one for a repeat if none of its people has a later change. Until 30 days after an announcement is over, no save rewords it, removes it, loses one of its recipients or changes their confirmation. That's also checked at every save. Sending what's owed on each new connection, and surviving crashes and disk faults, are only tested.
 
-**What a notice lists (4).** It's proved that every moment still to come of each task and break is listed as changed if it's in the change's period, and otherwise as the same. Nothing is made up, listed twice or out of order (src/impact.stet). That's for one change at a time. It's also proved that, unless there are more than five, a notice's exceptions are just those of the person's other changes that they have confirmed or this connection has sent, that aren't cancelled or over, and that share a moment with the parts that the search is given (src/employee.stet and src/state.stet). That those are the parts listed as the same, the order, which five are given, and the `MORE` line are only tested.
+**Cancelling (9 to 11).** It's proved that a change is only cancelled by a later version from the same author to the same people, that a refusal changes nothing, and that no save undoes a cancellation while its change is on record. No notice is made of a cancelled version. Anyone who expects a version that isn't over has a notice until they confirm it, and it cancels just the versions that they expect. Someone who expects none has no notice of a withdrawal. Noting who was sent a version, which requests are refused or taken for repeats, and stopping a cancelled version's reminders, reports and notices in a backlog are only tested.
 
-**Short notice (5).** These are proved in src/standing.stet, src/supervisor.stet and src/state.stet:
-- A report says that all is well only if the person can still have their warning, or had the one that they were asking for when the notice was sent.
-- A late change counts as short from the start, and nobody counts as told until they confirm.
-- The search for news of a change that stands finds everyone who got short notice. It may leave out a report that's the last that the connection sent of that person, or one that the supervisor has confirmed and that isn't marked as changed since.
-- A new plan, the removal of a plan and an employee's `GOT` each mark that person's reports that they change, other than that of the notice that's confirmed.
-- A supervisor's `GOT` confirms only the last report that its connection noted as sent, and one that came unasked only if it names that kind and that person. It doesn't undo the confirmation of a report that has stood ever since.
-
-That nothing else clears up bad news without a mark, including setting the clock, is only tested. So are searching every second, remembering what was sent, when and whether it was asked for, and confirming all that a `GOT` covers.
-
-**Nothing is lost (6).** These are proved in src/state.stet:
-- A change that's accepted is on record as it was given, with a delivery for each recipient, and is only taken for a repeat if it isn't cancelled and none of them has a later change. It's listed as owed to each of them until they confirm it, and one person's `GOT` confirms nothing else. The record only refuses one that's over, or whose author has 1,000 or more announcements on it.
-- No save rewords or removes an announcement until 30 days after it's over, loses one of its deliveries, changes a confirmation, leaves a delivery without its announcement, or lets the count of numbers fall behind. That's also checked at every save.
-
-Making a notice of each change that's owed, sending it on each new connection, and surviving crashes and disk faults, are only tested.
-
-**Cancelling (9 to 11).** These are proved in src/state.stet, of the record as it stands:
-- A change is only cancelled by a later version that has the same author and is owed to each of its recipients. A refusal changes nothing.
-- No save undoes a cancellation while its change is on record, or rewrites who was sent it. That's also checked at every save.
-- No notice is made of a cancelled version. The latest one cancels just the versions that the person expects, oldest first, and a withdrawal makes no notice for someone who expects none.
-- Until they confirm it, there's a notice for anyone who expects a version that isn't over. Their report goes by the earliest start and the latest end of those versions and the new one.
-
-Noting who was sent a version, and keeping that through restarts, crashes and disk faults, are only tested. So are which requests are refused or taken for repeats, stopping a cancelled version's reminders, reports and notices in a backlog, and keeping all versions until the last has expired.
-
-**Privacy (7).** These are proved of the whole program:
-- A client is only served under the name and role that its token was verified for (src/talk.stet). Comparing tokens is left to the library.
-- An employee's connection reads and sets no plan but their own, and confirms for nobody else (src/employee.stet). Nothing else sets a plan, and one is only removed if its owner is no longer an employee.
-- Only a supervisor's connection publishes or cancels a change or raises an emergency, and it only reads plans to make reports (src/main.stet). Outside a connection, a plan is only read to work out reports, or as it's removed.
-- A report depends on a plan only while its owner hasn't confirmed a change, and then only on the minute when they should get it or, once they can't have their warning, on that warning (src/privacy.stet). After they confirm, it shows what was saved then: when the notice was sent, and their warning if they got less.
-
-Those claims name the functions that reach the plans today, so a new one in src/state.stet needs a claim too. They say nothing of how long a reply takes, or of what a supervisor can infer from whether someone was sent a cancelled version. That a supervisor can only see, withdraw or replace their own announcements is only tested.
+**Privacy (7).** It's proved of the whole program that a client is only served under the name and role that its token was verified for, though comparing tokens is left to the library. An employee's connection reads and sets no plan but their own, and only a supervisor's publishes, cancels or raises an emergency. Otherwise a plan is only read to work out reports, or as it's removed when its owner has left. Of someone's plan, a report gives away only the minute when they should get a notice or did get it, and their warning if they can't have all of it. The proofs say nothing of how long a reply takes, or of what a supervisor can infer from whether someone was sent a cancelled version. That a supervisor can only see, withdraw or replace their own announcements is only tested.
 
 ## The code
-plan.stet, timing.stet, impact.stet and standing.stet make the decisions, and do no input or output. talk.stet signs a client in, and employee.stet or supervisor.stet then serves it, reading with protocol.stet and writing with wording.stet. state.stet has what's saved, emergencies.stet holds an emergency until it is, and sendings.stet does the same for who was sent each change. setbacks.stet marks the confirmed reports that change when the clock is set.
+| In src/ | What it does |
+|-|-|
+| plan.stet, timing.stet, backlog.stet, impact.stet, standing.stet | These make the decisions, and do no input or output. |
+| talk.stet, employee.stet, supervisor.stet | The first signs a client in, and one of the others then serves it. |
+| protocol.stet, mending.stet, wording.stet | These read requests, mend an emergency's line, and write what's sent. |
+| state.stet and state/ | These have what's saved, and its rules. |
+| emergencies.stet, sendings.stet | These hold an emergency, and who was sent each change, until they're saved. |
+| setbacks.stet, tidying.stet | In the background, these notice when the clock is set, and remove old data. |
+| main.stet, privacy.stet | These start the broker, and prove who can learn what of a plan. |
 
-src/main.tests runs the whole broker on a simulated clock, network and disk. One of its tests generates half an hour of plans, overruns, changes, cancellations, emergencies, dropped connections, restarts and power cuts, and compares every line that two employees and a supervisor are sent with the plain broker in src/model.tests. Another draws emergencies and confirms them in any order, on several devices. A third plays the same morning with two different plans, and expects nobody else to see a difference. test/workplace.py runs the built program with the largest plans, messages, lists of names, backlogs, exceptions and chains of replacements, and with a thousand emergencies.
+`stet prove` checks the proofs, and `stet test --scripts` runs the tests. Those in src/main.tests and src/scenes/ run the whole broker on a simulated clock, network and disk, with a file for each topic. src/scenes/against_model.tests generates whole workplaces, and compares every line that's sent with the plain broker in src/model.tests. On the built program, test/workplace.py tries the largest plans, messages and backlogs, and test/readme.py runs the example above.
