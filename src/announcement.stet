@@ -70,6 +70,11 @@ pub fn Announcement.span(self) -> Span? {
   Span { start: period.start, end: @lapses() }
 }
 
+// Returns none unless it's a change that isn't over.
+pub fn Announcement.period_to_come(self, now: Moment) -> Period? {
+  if @subject is :change(period) and now < @lapses() { period } else { none }
+}
+
 pub fn Announcement.says_the_same(self, other: Announcement) -> Bool {
   @subject == other.subject and @author == other.author and @message == other.message
 }

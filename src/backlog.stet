@@ -21,7 +21,7 @@ fn Scope.covers(self, outlook: Outlook, effect: Moment) -> Bool {
 pub type Backlog {
   pub readonly outlook: Outlook,
   pub readonly next_due: Moment? = none,  // for the notices that were passed over, and have to wait
-  notices: Deque<(Notice, Span)>,         // those that it has yet to reach
+  rest: [Notice],                         // those that it has yet to reach
   scope: Scope,
   is_singly: Bool,
   hold_ends: Moment,
@@ -29,40 +29,40 @@ pub type Backlog {
 
 // The notices that were sent before hold these back until `hold_ends`.
 pub fn Backlog.new(
-  take unsent: List<Notice>,
+  unsent: [Notice],
   plan: Plan,
   hold_ends: Moment,
   scope: Scope,
   now: Moment,
 ) -> Backlog {
-  var notices = Deque<(Notice, Span)>()
-  for notice in take unsent {
-    span = notice.span else continue  // It's an emergency.
-    notices.push_back((notice, span))
-  }
-
-  Backlog { outlook: Outlook(plan, now), notices, scope, is_singly: plan.is_singly, hold_ends }
+  Backlog { outlook: Outlook(plan, now), rest: unsent, scope, is_singly: plan.is_singly, hold_ends }
 }
 
 // Passes over the notices that aren't to be sent now. Returns false if that's all of them.
 pub fn Backlog.skip_to_due(edit self) -> Bool {
-  while @notices.first()?.1.start is some(effect) {
-    due = @outlook.due(effect, @hold_ends)
-    if due > @outlook.now {
-      @next_due = min(due, @next_due else due)
-    } else if @scope.covers(@outlook, effect) {
-      return true
+  while not @rest.is_empty() {
+    // An emergency has no span, and isn't sent from here.
+    if @rest[0].span is some(span) {
+      due = @outlook.due(span.start, @hold_ends)
+      if due > @outlook.now {
+        @next_due = min(due, @next_due else due)
+      } else if @scope.covers(@outlook, span.start) {
+        return true
+      }
     }
 
-    _ = @notices.pop_front()
+    @rest = @rest[1..]
   }
 
   false
 }
 
 // Returns the next notice to send now, and the time that it's about.
-pub fn Backlog.next(edit self) -> (Notice, Span)? {
-  if @skip_to_due() { @notices.pop_front() } else { none }
+pub fn Backlog.next(edit self) -> (read Notice, Span)? {
+  if not @skip_to_due() { return none }
+  notice = @rest[0]
+  @rest = @rest[1..]
+  (notice, try notice.span)
 }
 
 // With singly, a notice that has just been sent holds back the rest until it's over.

@@ -155,13 +155,8 @@ fn Session.send_emergencies(edit self, edit connection: Connection, clock: WallC
     invariant @emergency_cutoff >= old @emergency_cutoff
 
     if id <= @emergency_cutoff or emergency.lapses() <= clock.now { continue }
-    @send_with_receipt(
-      edit connection,
-      id,
-      wording.emergency(id, emergency, clock),
-      warning: 0s,
-      span: none,
-    )
+    text = wording.emergency(id, emergency, clock)
+    @send_with_receipt(edit connection, id, text, warning: 0s, span: none)
     @emergency_cutoff = id
   }
 }
@@ -302,8 +297,8 @@ fn Session.send_with_receipt(
 // ## Reminders and exceptions
 
 // Whether this connection points the person back to a change, for as long as that isn't over.
-fn Session.has_reminder(self, state: State, id: Id) -> Bool {
-  (@sent.has(id) or state.receipt(id, @name) is not none) and not state.is_cancelled(id)
+fn Session.has_reminder(self, state: State, id: Id, is_confirmed: Bool) -> Bool {
+  (is_confirmed or @sent.has(id)) and not state.is_cancelled(id)
 }
 
 // A change may be announced before the person has planned that day, so it's explained again with
@@ -312,10 +307,13 @@ fn Session.send_reminders(edit self, edit connection: Connection, workplace: Wor
   clock = workplace.clock()
   state = database.state()
   plan = state.plan_of(@name)
-  ids = state.meant_for(@name).filter(id => @has_reminder(state, id) or state.is_cancelled(id))
+
+  // A cancelled version has no reminder, but may have a WITHDRAWN line in its place.
+  unconfirmed = state.owed_to(@name)
+    .filter(id => state.is_cancelled(id) or @has_reminder(state, id, is_confirmed: false))
   var last_check = clock.now
   var cancels = Map<Id, List<Id>>()  // by notice, so that many versions share the work
-  for id in ids {
+  for id in (state.confirmed_by(@name) + unconfirmed).sorted() {
     invariant @emergency_cutoff >= old @emergency_cutoff
 
     if @has_new_emergency() or is_urgent_check_due(last_check) {
@@ -331,8 +329,12 @@ fn Session.send_reminders(edit self, edit connection: Connection, workplace: Wor
       })
 
       if expected.has(id) { connection.send(wording.withdrawn(id, latest)) }
-    } else if state.period_to_come(id, clock.now) is not none {
-      connection.send(wording.reminder(id, state.announcement(id), plan, clock))
+      continue
+    }
+
+    announcement = state.announcement(id)
+    if announcement.period_to_come(clock.now) is not none {
+      connection.send(wording.reminder(id, announcement, plan, clock))
       connection.flush()  // Held back for the next reply, it could go out after a cancellation.
     }
   }
@@ -375,7 +377,8 @@ fn Session.exceptions(
   var found = List<Id>()
   for (id, period) in changes {
     if id == notice or not impact.shares_time(period, same) { continue }
-    if @has_reminder(state, id) { found.push(id) }
+    is_confirmed = state.receipt(id, @name) is not none
+    if @has_reminder(state, id, is_confirmed) { found.push(id) }
     if found.size > wording.max_exceptions { break }
   }
 

@@ -24,17 +24,10 @@ pub fn State.owed_to(self, name: Str) -> List<Id> {
   @deliveries.all_with_key(it => it.owed_to, name).keys().map(key => key.0)
 }
 
-fn State.confirmed_by(self, name: Str) -> List<Id> {
+pub fn State.confirmed_by(self, name: Str) -> List<Id> {
   claim every id: Id { result.has(id) == (@delivery(id, name)?.receipt is not none) }
 
   @deliveries.all_with_key(it => it.confirmed_by, name).keys().map(key => key.0)
-}
-
-// Returns all that's meant for someone, confirmed or not, lowest number first.
-pub fn State.meant_for(self, name: Str) -> List<Id> {
-  claim every id: Id { result.has(id) == (@delivery(id, name) is not none) }
-
-  (@confirmed_by(name) + @owed_to(name)).sorted()
 }
 
 // Returns each change that's meant for someone and isn't over, lowest number first.
@@ -47,13 +40,11 @@ pub fn State.changes_for(self, name: Str, now: Moment) -> List<(Id, Period)> {
         and now < change.lapses())
   }
 
-  @meant_for(name).filter_map(id => (id, try @period_to_come(id, now)))
-}
-
-// Returns none unless it's a change that isn't over.
-pub fn State.period_to_come(self, id: Id, now: Moment) -> Period? {
-  try @announcements.read(id, change => {
-    if change.subject is :change(period) and now < change.lapses() { some(period) } else { none }
+  ids = (@confirmed_by(name) + @owed_to(name)).sorted()
+  prove every id: Id { ids.has(id) == (@delivery(id, name) is not none) }
+  ids.filter_map(id => {
+    period = try @announcements.read(id, change => change.period_to_come(now))
+    (id, try period)
   })
 }
 

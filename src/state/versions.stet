@@ -13,7 +13,10 @@ pub spec fn State.is_version_of(self, version: Id, id: Id) -> Bool {
     and (one.original else version) == (other.original else id)
 }
 
-fn State.first_version(self, id: Id) -> Id { @announcement(id).original else id }
+fn State.first_version(self, id: Id) -> Id {
+  @announcements.read(id, version => version.original else id)
+    else panic("the id came from this State")
+}
 
 // Returns a change, its replacements and any withdrawal, oldest first. `id` may be any of them.
 fn State.versions(self, id: Id) -> List<Id> {
