@@ -190,7 +190,7 @@ fn Session.end_of_wait_for_plan(self, now: Moment) -> Moment? {
 }
 
 // What the notices of one backlog are written from. It's all as it was when the backlog began.
-data Setting {
+data Snapshot {
   state: read State,
   plan: read Plan,
   outlook: Outlook,
@@ -217,14 +217,14 @@ fn Session.deliver(
   if not backlog.skip_to_due() { return backlog.next_due }
 
   changes = state.changes_for(@name, clock.now)
-  setting = Setting { state, plan: inbox.plan, outlook: backlog.outlook, clock, changes }
+  snapshot = Snapshot { state, plan: inbox.plan, outlook: backlog.outlook, clock, changes }
   while backlog.next() is some((notice, span)) {
     // A slow reader may take a long time over the rest, so start again with the emergency.
     if @has_new_emergency() { return clock.now }
 
     // It may have been cancelled while a slow reader took the last one.
     if database.state().is_cancelled(notice.id) { continue }
-    @send_notice(edit connection, notice, span, setting)
+    @send_notice(edit connection, notice, span, snapshot)
     backlog.hold_behind(span)
 
     // By now the break may be over, or another notice may be urgent.
@@ -239,16 +239,16 @@ fn Session.send_notice(
   edit connection: Connection,
   notice: Notice,
   span: Span,
-  setting: Setting,
+  snapshot: Snapshot,
 ) {
   // This comes before any wait, so that a cancellation can't overlook it.
   Sendings.note(notice.id, @name)
-  text = @word_notice(notice, span, setting)
-  @send_with_receipt(edit connection, notice.id, text, setting.plan.warning, span)
+  text = @word_notice(notice, span, snapshot)
+  @send_with_receipt(edit connection, notice.id, text, snapshot.plan.warning, span)
 }
 
-fn Session.word_notice(self, notice: Notice, span: Span, setting: Setting) -> Text {
-  Setting { state, plan, outlook, clock, changes } = setting
+fn Session.word_notice(self, notice: Notice, span: Span, snapshot: Snapshot) -> Text {
+  Snapshot { state, plan, outlook, clock, changes } = snapshot
   parts = Impact.of(plan, notice.announcement.subject, clock.now)
 
   // One of the other changes may have been cancelled or confirmed since the backlog began.
