@@ -37,7 +37,7 @@ These are the rules that README.md and its fine print in PROTOCOL.md don't give.
 - A plan is removed an hour after the broker restarts without its owner in `EMPLOYEES`.
 
 ### Emergencies that aren't saved yet
-- A shutdown has one last try at saving an emergency. One that could never be saved is lost in a restart, and its number may be reused. So a client mustn't skip a number that it has seen *(owner)*.
+- An emergency goes out even if the disk is full or slow, and a shutdown has one last try at saving it. One that could never be saved is lost in a restart, and its number may be reused. So a client mustn't skip a number that it has seen *(owner)*.
 - Up to 1,000 emergencies wait in memory to be saved, and then the oldest makes room. If that one is saved after all, it's left out on a connection that has been sent a later one, and confirming the later one still stops it *(owner)*.
 
 ### Reports and requests

@@ -37,7 +37,7 @@ Once someone has confirmed an emergency, a connection of theirs that signs in af
 
 An emergency is only refused if its message is empty, or if none of its names is an employee's. Otherwise its line is mended:
 - Anywhere in the line, what isn't UTF-8 becomes U+FFFD, and a control character becomes a space.
-- In `who`, an employee's exact name is left alone, and a mark that sets the direction of text is dropped from any other name. Elsewhere such a mark becomes a space too. A name that has a control character is only taken as exact if it has a space or a comma on each side.
+- In `who`, an employee's exact name is left alone, even if it has a mark that sets the direction of text. Such a mark is dropped from any other name. Elsewhere it becomes a space too. A name that has a control character is only taken as exact if it has a space or a comma on each side.
 - A message that's then over 1,000 bytes, once trimmed, keeps the whole characters that fit in 994, followed by ` [cut]`.
 
 These lines come before the reports in its reply, and `STATUS` doesn't repeat them:
